@@ -1,0 +1,2 @@
+# modfit
+Arithmetic under one long modulus, with a reduction that's fitted to it.

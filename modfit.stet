@@ -1,0 +1,3 @@
+// Arithmetic under one long modulus, with a reduction that's fitted to it.
+
+pub module
