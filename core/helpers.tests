@@ -1,0 +1,29 @@
+// Plain arithmetic and sample data for the tests. Nothing here calls the code that they check.
+
+import big { Integer, Nat }
+import random { Rng }
+
+pub fn value_of(limbs: [Int], width: Size) -> Integer {
+  var value = Integer.from_int(0)
+  for limb in reverse limbs { value = value.shl(width).add_int(limb) }
+  value
+}
+
+// Returns a number of exactly `bits` bits.
+pub fn random_number(edit rng: Rng, bits: Size) -> Nat {
+  if bits == 0 { return Nat.zero() }
+  Nat.from_bytes(rng.bytes(bits.ceil_div(8))).low_bits(bits - 1).add(Nat.from_u64(1).shl(bits - 1))
+}
+
+// Random limbs cancel each other, so only the other patterns come near the worst case.
+pub type Pattern = highest | lowest | alternating | extremes | scattered
+
+pub fn sample_limbs(edit rng: Rng, pattern: Pattern, size: Size, bound: Int) -> List<Int> {
+  List.filled_by(size, i => match pattern {
+    :highest => bound
+    :lowest => -bound
+    :alternating => if i % 2 == 0 { bound } else { -bound }
+    :extremes => bound * rng.between(-1, 1)
+    :scattered => rng.between(0, bound) * if rng.chance(0.5) { 1 } else { -1 }
+  })
+}
