@@ -27,3 +27,13 @@ pub fn sample_limbs(edit rng: Rng, pattern: Pattern, size: Size, bound: Int) -> 
     :scattered => rng.between(0, bound) * if rng.chance(0.5) { 1 } else { -1 }
   })
 }
+
+// Returns column k of a * b. It panics if a sum overflows.
+pub fn plain_column(a: [Int], b: [Int], k: Size) -> Int {
+  var total = 0
+  for i, limb in a {
+    if b.get(k - i) is some(other) { total += limb * other }
+  }
+
+  total
+}

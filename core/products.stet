@@ -1,0 +1,67 @@
+// Multiplies limbs into columns, with no carries. Column k of a product is the sum of a[i] * b[j]
+// for every i + j == k.
+
+// How many columns are worked out side by side.
+pub const block_size = 16
+
+// A limb has to be this close to zero to be multiplied.
+pub const max_factor = (1 << 31) - 1
+
+// Rounds a count of columns up to whole blocks.
+pub fn in_blocks(count: Size) -> Size { count.round_up(block_size) }
+
+// Limbs with a block of zeros on each side, so that a block can be read past either end.
+pub type Padded { words: List<Int>, pub readonly size: Size }
+  where words.size >= size + 2 * block_size
+
+pub fn Padded.with_room(room: Size) -> Padded {
+  Padded { words: List.filled(room + 2 * block_size, 0), size: 0 }
+}
+
+pub fn Padded.of(limbs: [Int]) -> Padded {
+  var padded = Padded.with_room(limbs.size)
+  padded.set(limbs)
+  padded
+}
+
+pub inline fn Padded.set(edit self, limbs: [Int]) {
+  require limbs.size + 2 * block_size <= @words.size
+
+  @size = limbs.size
+  @words[block_size..][..limbs.size].copy_from(limbs)
+  @words[block_size + limbs.size..][..block_size].fill(0)
+}
+
+// Adds the columns of a * b to `columns`, starting from the product's column `first`.
+//
+// The arithmetic wraps because a guard would cost more than the work does. The caller has to know
+// that each limb is within max_factor, and that each column's total fits in a word.
+pub simd fn add_product(edit columns: [Int], a: [Int], b: Padded, first: Size = 0) {
+  require columns.size % block_size == 0
+
+  for at in 0..columns.size by block_size {
+    column = first + at
+
+    // Only these limbs of a have a partner in b for some column of the block.
+    start = max(0, column + 1 - b.size)
+    end = min(a.size, column + block_size)
+    if start >= end { return }
+    window = b.words[block_size + column + 1 - end..]
+    add_block(edit columns[at..at + block_size], a[start..end], window)
+  }
+}
+
+// The last factor meets the window's first block, and each earlier one the block one limb later.
+inline fn add_block(edit block: [Int], factors: [Int], window: [Int]) {
+  require block.size == block_size, window.size >= factors.size + block_size - 1
+
+  var sums = [0; block_size]
+  for i, factor in factors {
+    at = factors.size - 1 - i
+    for lane in 0..block_size {
+      sums[lane] = sums[lane] +% Int(i32.wrap(factor)) * Int(i32.wrap(window[at + lane]))
+    }
+  }
+
+  for lane in 0..block_size { block[lane] = block[lane] +% sums[lane] }
+}
