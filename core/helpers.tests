@@ -37,3 +37,36 @@ pub fn plain_column(a: [Int], b: [Int], k: Size) -> Int {
 
   total
 }
+
+pub fn remainder(value: Integer, modulus: Nat) -> Nat {
+  division = value.div_rem_floor(modulus.to_integer()) else panic("the modulus is 0")
+  division.remainder.magnitude
+}
+
+// Returns the sum of the powers of two in `added`, less those in `subtracted`.
+pub fn from_powers(added: [Size], subtracted: [Size] = []) -> Nat {
+  var total = Integer.from_int(0)
+  for power in added { total = total.add(Integer.from_int(1).shl(power)) }
+  for power in subtracted { total = total.sub(Integer.from_int(1).shl(power)) }
+  total.magnitude
+}
+
+pub type Shape = dense | power_of_two | all_ones | just_below | just_above | sparse | crowded_top
+pub type ModulusBits = Int where 1 <= it <= 700
+
+// Returns a modulus of about `bits` bits.
+pub fn sample_modulus(edit rng: Rng, shape: Shape, bits: Size) -> Nat {
+  require bits >= 1
+
+  power = from_powers([bits])
+  offset = random_number(edit rng, rng.below(bits / 2 + 1))
+  match shape {
+    :dense => random_number(edit rng, bits)
+    :power_of_two => from_powers([bits - 1])
+    :all_ones => from_powers([bits], [0])
+    :just_below => power.checked_sub(offset) else panic("the offset is shorter")
+    :just_above => power.add(offset)
+    :sparse => from_powers([bits + 2, rng.below(bits), 0], [rng.below(bits), rng.below(bits)])
+    :crowded_top => from_powers([bits + 1, bits, rng.below(bits)], [0])
+  }
+}

@@ -3,6 +3,8 @@
 // Each limb has a 64-bit word to itself, but is narrow enough for a vector unit to multiply it as
 // an i32, and for a word to hold a *column*, which is a sum of such products.
 
+import ./products { block_size, in_blocks }
+
 pub const max_width = 28
 
 // A limb or a column may grow this far from zero. The word's last bit is left for a reduction,
@@ -44,3 +46,6 @@ pub fn Layout.spill(self) -> Size { 66.ceil_div(@width) - 1 }
 
 // How many columns the product of two numbers has.
 pub fn Layout.product_size(self) -> Size { 2 * @size - 1 }
+
+// How many words a reduction works in: a carried product, and a block that may hang over its end.
+pub fn Layout.work_size(self) -> Size { in_blocks(@product_size() + @spill()) + block_size }
