@@ -1,0 +1,89 @@
+// Limbs with a bound on how far they've grown. Each operation has a rule that says, from the bounds
+// alone, whether it's safe to go ahead without a carry pass.
+
+import ./barrett { Barrett }
+import ./layout { max_bound, max_width }
+import ./products { Padded, add_product, in_blocks, max_factor }
+
+pub type Bound = Int where 0 <= it <= max_bound
+
+// No limb is further from zero than this once it's been carried.
+pub const max_carried = 1 << max_width
+
+// No limb is further from zero than `bound`.
+pub type Tracked { pub readonly limbs: List<Int>, pub readonly bound: Bound }
+
+// Returns the bound on a sum or a difference, or none if it might overflow.
+pub fn sum_bound(a: Bound, b: Bound) -> Bound? {
+  if a <= max_bound - b { a + b } else { none }
+}
+
+// Returns the bound on a multiple, or none if it might overflow.
+pub fn multiple_bound(bound: Bound, factor: i32) -> Bound? {
+  total = i128(bound) * Int(factor).abs()
+  if total <= max_bound { Int(total) } else { none }
+}
+
+// Returns the bound on the columns of a product of two numbers of `size` limbs, or none if it might
+// overflow. It leaves room to add the product to a carried number.
+pub fn product_bound(a: Bound, b: Bound, size: Size) -> Bound? {
+  if a > max_factor or b > max_factor { return none }
+  total = i128(a * b) * size
+  if total <= max_bound - max_carried { Int(total) } else { none }
+}
+
+pub fn Tracked.zero(size: Size) -> Tracked { Tracked { limbs: List.filled(size, 0), bound: 0 } }
+
+pub fn Tracked.of(take limbs: List<Int>) -> Tracked {
+  var bound: Bound = 0
+  for limb in limbs { bound = max(bound, limb.abs()) }
+  Tracked { limbs, bound }
+}
+
+// Adds `other` to the low limbs. The caller has checked sum_bound, so nothing wraps.
+pub simd fn Tracked.add(edit self, other: Tracked) {
+  require other.limbs.size <= @limbs.size
+
+  @bound = sum_bound(@bound, other.bound) else panic("a carry pass was due")
+  for i, limb in other.limbs { @limbs[i] = @limbs[i] +% limb }
+}
+
+pub simd fn Tracked.sub(edit self, other: Tracked) {
+  require other.limbs.size <= @limbs.size
+
+  @bound = sum_bound(@bound, other.bound) else panic("a carry pass was due")
+  for i, limb in other.limbs { @limbs[i] = @limbs[i] -% limb }
+}
+
+pub simd fn Tracked.scale(edit self, factor: i32) {
+  @bound = multiple_bound(@bound, factor) else panic("a carry pass was due")
+  for edit limb in @limbs { limb = limb *% Int(factor) }
+}
+
+// Adds the columns of a * b.
+pub fn Tracked.add_product(edit self, a: Tracked, b: Tracked, edit scratch: Padded) {
+  require a.limbs.size == b.limbs.size, a.limbs.size >= 1
+
+  size = a.limbs.size
+  growth = product_bound(a.bound, b.bound, size) else panic("a carry pass was due")
+  @bound = sum_bound(@bound, growth) else panic("a carry pass was due")
+  scratch.set(b.limbs)
+  add_product(edit @limbs[..in_blocks(2 * size - 1)], a.limbs, scratch)
+}
+
+// Reduces the first `count` columns to a carried number. The others have to be zero.
+pub fn Tracked.reduce(edit self, edit barrett: Barrett, count: Size) {
+  barrett.reduce(edit @limbs, count)
+  @limbs[barrett.layout.size..].fill(0)
+  @bound = 1 << (barrett.layout.width - 1)
+}
+
+// Replaces the limbs of `target` with as many of the low ones, and leaves zero behind.
+pub fn Tracked.move_to(edit self, edit target: Tracked) {
+  require target.limbs.size <= @limbs.size
+
+  target.limbs.copy_from(@limbs[..target.limbs.size])
+  target.bound = @bound
+  @limbs.fill(0)
+  @bound = 0
+}
