@@ -9,19 +9,16 @@ pub module
 import big { Integer, Nat }
 import xxh
 import ./core/barrett { Barrett }
-import ./core/layout { Layout }
+import ./core/carrier { Carrier }
 import ./core/limbs { join, split }
-import ./core/products { Padded }
 import ./core/tracked { Tracked }
 
 // It holds scratch space, so each thread needs a copy of its own. Copies can share residues.
 pub type Modulus {
   pub readonly value: Nat,
   fingerprint: u64,
-  layout: Layout,
-  barrett: Barrett,
+  carrier: Carrier,
   work: Tracked,  // This is zero between calls.
-  factor: Padded,
 }
 
 // A number under a modulus. One value has many forms, so finish two residues to compare them.
@@ -37,15 +34,13 @@ ZeroModulus is Shown {
 pub fn Modulus.new(value: Nat) -> Modulus fails ZeroModulus {
   if value.is_zero() { fail ZeroModulus {} }
 
-  barrett = Barrett.new(value)
-  layout = barrett.layout
+  carrier = Carrier.new(Barrett.new(value))
+  layout = carrier.layout
   Modulus {
     value,
     fingerprint: xxh.xxh64(value.bytes(), seed: u64(layout.bits())),
-    layout,
-    barrett,
+    carrier,
     work: Tracked.zero(layout.work_size()),
-    factor: Padded.with_room(layout.size),
   }
 }
 
@@ -55,7 +50,7 @@ pub fn Modulus.load(self, number: Nat) -> Residue { @load_integer(number.to_inte
 pub fn Modulus.load_int(self, number: Int) -> Residue { @load_integer(Integer.from_int(number)) }
 
 pub fn Modulus.load_integer(self, number: Integer) -> Residue {
-  limbs = split(@remainder(number), @layout.width, @layout.size)
+  limbs = split(@remainder(number), @carrier.layout.width, @carrier.layout.size)
   Residue { fingerprint: @fingerprint, number: Tracked.of(limbs) }
 }
 
@@ -63,32 +58,68 @@ pub fn Modulus.load_integer(self, number: Integer) -> Residue {
 pub fn Modulus.finish(self, a: Residue) -> Nat {
   require @owns(a)
 
-  @remainder(join(a.number.limbs, @layout.width))
+  @remainder(join(a.number.limbs, @carrier.layout.width))
 }
 
 // Says whether a residue can be used with this modulus.
 pub fn Modulus.owns(self, a: Residue) -> Bool {
-  a.fingerprint == @fingerprint and a.number.limbs.size == @layout.size
+  a.fingerprint == @fingerprint and a.number.limbs.size == @carrier.layout.size
+}
+
+pub fn Modulus.add(edit self, take a: Residue, b: Residue) -> Residue {
+  require @owns(a), @owns(b)
+
+  @carrier.add(edit a.number, :plus, b.number)
+  a
+}
+
+pub fn Modulus.sub(edit self, take a: Residue, b: Residue) -> Residue {
+  require @owns(a), @owns(b)
+
+  @carrier.add(edit a.number, :minus, b.number)
+  a
+}
+
+pub fn Modulus.neg(edit self, take a: Residue) -> Residue { @scale(a, -1) }
+
+// Multiplies by a small number, for about the cost of a sum.
+pub fn Modulus.scale(edit self, take a: Residue, factor: i32) -> Residue {
+  require @owns(a)
+
+  @carrier.scale(edit a.number, factor)
+  a
 }
 
 pub fn Modulus.mul(edit self, take a: Residue, b: Residue) -> Residue {
   require @owns(a), @owns(b)
 
-  @work.add_product(a.number, b.number, edit @factor)
-  @reduce_work(@layout.product_size(), edit a)
+  @carrier.add_product(edit @work, a.number, b.number)
+  @reduce_work_into(edit a)
   a
 }
 
 pub fn Modulus.square(edit self, take a: Residue) -> Residue {
   require @owns(a)
 
-  @work.add_product(a.number, a.number, edit @factor)
-  @reduce_work(@layout.product_size(), edit a)
+  @carrier.add_product(edit @work, a.number, a.number)
+  @reduce_work_into(edit a)
   a
 }
 
-fn Modulus.reduce_work(edit self, count: Size, edit target: Residue) {
-  @work.reduce(edit @barrett, count)
+// Runs a carry pass now. That's never needed for a right answer, but it saves time if a long sum is
+// about to be a factor of many products, since each would carry a copy of it.
+pub fn Modulus.carry(edit self, take a: Residue) -> Residue {
+  require @owns(a)
+
+  @carrier.carry(edit a.number)
+  a
+}
+
+// How many carry passes have run, apart from those in the reduction that finishes each product.
+pub fn Modulus.carry_passes(self) -> Int { @carrier.passes }
+
+fn Modulus.reduce_work_into(edit self, edit target: Residue) {
+  @carrier.reduce(edit @work)
   @work.move_to(edit target.number)
 }
 

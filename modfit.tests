@@ -41,3 +41,96 @@ test "a residue belongs to the modulus that it came from" {
   expect Modulus.new(value).owns(residue)
   expect not Modulus.new(from_powers([200, 4])).owns(residue)
 }
+
+test "a long chain of sums needs no carry pass" {
+  var modulus = Modulus.new(from_powers([300, 7, 1]))
+  step = modulus.load_int(-123_456_789_012)
+  var total = modulus.load_int(0)
+  for _ in 0..1000 { total = modulus.sub(total, step) }
+  expect modulus.finish(total) == nat(123_456_789_012_000)
+  expect modulus.carry_passes() == 0
+}
+
+test "a product of short sums needs no carry pass" (seed: u64, bits: ModulusBits) {
+  var rng = random.new(seed)
+  var modulus = Modulus.new(random_number(edit rng, bits))
+  a = modulus.load(random_number(edit rng, bits))
+  b = modulus.square(a)
+  _ = modulus.mul(modulus.add(a, b), modulus.sub(a, b))
+  expect modulus.carry_passes() == 0
+}
+
+test "doubling runs a carry pass only when the spare bits are used up" {
+  value = from_powers([300, 7, 1])
+  var modulus = Modulus.new(value), x = modulus.load_int(1)
+  for _ in 0..400 { x = modulus.add(x, x) }
+  expect modulus.finish(x) == remainder(from_powers([400]).to_integer(), value)
+  expect 10 <= modulus.carry_passes() <= 20
+}
+
+test "only the factor that has grown is carried, and only until it's carried for good" {
+  var modulus = Modulus.new(from_powers([300, 7, 1]))
+  small = modulus.load_int(3)
+  grown = modulus.scale(modulus.load_int(1000), 2_000_000_000)
+  expect modulus.finish(modulus.mul(small, grown)) == nat(6_000_000_000_000)
+  expect modulus.carry_passes() == 1
+  carried = modulus.carry(grown)
+  expect modulus.finish(modulus.mul(carried, carried)) == nat(2_000_000_000_000).pow(2)
+  expect modulus.carry_passes() == 2
+}
+
+// With only three registers, results often feed each other.
+type Register = Int where 0 <= it <= 2
+
+type Step =
+  | add(Register)
+  | sub(Register)
+  | mul(Register)
+  | square
+  | neg
+  | scale(i32)
+  | double(u8)
+  | carry
+
+// Takes each step on a register, both here and with big's plain arithmetic.
+fn expect_chain(edit modulus: Modulus, seed: u64, steps: [(Register, Step)]) {
+  var rng = random.new(seed)
+  value = copy modulus.value
+  var plain = List.filled_by(3, _ => random_number(edit rng, value.bit_length()).to_integer())
+  var residues = plain.map(number => modulus.load_integer(number))
+  for (target, step) in steps {
+    a = copy residues[target]
+    x = copy plain[target]
+    (residue, exact) = match step {
+      :add(other) => (modulus.add(a, residues[other]), x.add(plain[other]))
+      :sub(other) => (modulus.sub(a, residues[other]), x.sub(plain[other]))
+      :mul(other) => (modulus.mul(a, residues[other]), x.mul(plain[other]))
+      :square => (modulus.square(a), x.mul(x))
+      :neg => (modulus.neg(a), x.neg())
+      :scale(factor) => (modulus.scale(a, factor), x.mul_int(factor))
+      :double(times) => (doubled(edit modulus, a, times % 48), x.shl(times % 48))
+      :carry => (modulus.carry(a), x)
+    }
+
+    expect modulus.finish(residue) == remainder(exact, value)
+    expect residue.number.limbs.all(limb => limb.abs() <= residue.number.bound)
+    residues[target] = residue
+    plain[target] = remainder(exact, value).to_integer()
+  }
+}
+
+fn doubled(edit modulus: Modulus, take a: Residue, times: Size) -> Residue {
+  for _ in 0..times { a = modulus.add(a, a) }
+  a
+}
+
+test "any chain of steps gives true remainders" (
+  seed: u64,
+  shape: Shape,
+  bits: ModulusBits,
+  steps: List<(Register, Step)>,
+) {
+  var rng = random.new(seed)
+  var modulus = Modulus.new(sample_modulus(edit rng, shape, bits))
+  expect_chain(edit modulus, seed, steps)
+}

@@ -6,6 +6,7 @@ import ./layout { max_bound, max_width }
 import ./products { Padded, add_product, in_blocks, max_factor }
 
 pub type Bound = Int where 0 <= it <= max_bound
+pub type Sign = plus | minus
 
 // No limb is further from zero than this once it's been carried.
 pub const max_carried = 1 << max_width
@@ -40,19 +41,20 @@ pub fn Tracked.of(take limbs: List<Int>) -> Tracked {
   Tracked { limbs, bound }
 }
 
-// Adds `other` to the low limbs. The caller has checked sum_bound, so nothing wraps.
-pub simd fn Tracked.add(edit self, other: Tracked) {
-  require other.limbs.size <= @limbs.size
+// Adds zeros above the highest limb.
+pub fn Tracked.grow_to(edit self, size: Size) { @limbs.grow_to(size, 0) }
+
+pub fn Tracked.truncate(edit self, size: Size) { @limbs.truncate(size) }
+
+// The caller has checked sum_bound, so nothing wraps.
+pub simd fn Tracked.add(edit self, sign: Sign, other: Tracked) {
+  require other.limbs.size == @limbs.size
 
   @bound = sum_bound(@bound, other.bound) else panic("a carry pass was due")
-  for i, limb in other.limbs { @limbs[i] = @limbs[i] +% limb }
-}
-
-pub simd fn Tracked.sub(edit self, other: Tracked) {
-  require other.limbs.size <= @limbs.size
-
-  @bound = sum_bound(@bound, other.bound) else panic("a carry pass was due")
-  for i, limb in other.limbs { @limbs[i] = @limbs[i] -% limb }
+  match sign {
+    :plus => for i, limb in other.limbs { @limbs[i] = @limbs[i] +% limb }
+    :minus => for i, limb in other.limbs { @limbs[i] = @limbs[i] -% limb }
+  }
 }
 
 pub simd fn Tracked.scale(edit self, factor: i32) {

@@ -28,8 +28,8 @@ fn is_within_bound(number: Tracked) -> Bool { number.limbs.all(limb => limb.abs(
 
 test "sums and multiples that reach the limit are exact" {
   var number = Tracked.of([1 << 60, -(1 << 60), 5])
-  number.add(Tracked.of([1 << 59, -(1 << 59), 1]))
-  number.sub(Tracked.of([-(1 << 59), 1 << 59]))
+  number.add(:plus, Tracked.of([1 << 59, -(1 << 59), 1]))
+  number.add(:minus, Tracked.of([-(1 << 59), 1 << 59, 0]))
   number.scale(-2)
   expect number.limbs == [-max_bound, max_bound, -12]
   expect number.bound == max_bound
@@ -50,8 +50,8 @@ test "the largest product that's allowed is exact" (seed: u64, pattern: Pattern,
 test "a reduced number moves out, and leaves zero behind" {
   var barrett = Barrett.new(helpers.from_powers([100, 0]))
   size = barrett.layout.size
-  var columns = Tracked.zero(barrett.layout.work_size()), target = Tracked.zero(size)
-  columns.add(Tracked.of(List.filled(size, max_bound)))
+  var columns = Tracked.of(List.filled(size, max_bound)), target = Tracked.zero(size)
+  columns.grow_to(barrett.layout.work_size())
   columns.reduce(edit barrett, size)
   expect is_within_bound(columns)
   columns.move_to(edit target)

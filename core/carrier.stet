@@ -1,0 +1,75 @@
+// Does arithmetic on tracked limbs, and runs a carry pass first only if the bounds call for one.
+
+import ./barrett { Barrett }
+import ./layout { Layout }
+import ./products { Padded }
+import ./tracked { Bound, Sign, Tracked, multiple_bound, product_bound, sum_bound }
+
+pub type Carrier {
+  pub readonly layout: Layout,
+  pub readonly passes: Int,  // This leaves out the reduction that finishes a product.
+  barrett: Barrett,
+  factor: Padded,  // Scratch space.
+}
+
+pub fn Carrier.new(take barrett: Barrett) -> Carrier {
+  layout = barrett.layout
+  Carrier { layout, passes: 0, barrett, factor: Padded.with_room(layout.size) }
+}
+
+// What's carried out of the highest limb is reduced, so the number keeps its size.
+pub fn Carrier.carry(edit self, edit number: Tracked) {
+  number.grow_to(@layout.work_size())
+  number.reduce(edit @barrett, @layout.size)
+  number.truncate(@layout.size)
+  @passes += 1
+}
+
+pub fn Carrier.add(edit self, edit a: Tracked, sign: Sign, b: Tracked) {
+  if can_add(a.bound, b.bound) { return a.add(sign, b) }
+
+  var other = copy b
+  @carry_until(edit a, edit other, can_add)
+  a.add(sign, other)
+}
+
+pub fn Carrier.scale(edit self, edit number: Tracked, factor: i32) {
+  if multiple_bound(number.bound, factor) is none { @carry(edit number) }
+  number.scale(factor)
+}
+
+// Adds a * b to columns that are zero.
+pub fn Carrier.add_product(edit self, edit columns: Tracked, a: Tracked, b: Tracked) {
+  size = @layout.size
+  if can_multiply(a.bound, b.bound, size) { return columns.add_product(a, b, edit @factor) }
+
+  var left = copy a, right = copy b
+  @carry_until(edit left, edit right, (x, y) => can_multiply(x, y, size))
+  columns.add_product(left, right, edit @factor)
+}
+
+// Reduces the columns of products to a carried number.
+pub fn Carrier.reduce(edit self, edit columns: Tracked) {
+  columns.reduce(edit @barrett, @layout.product_size())
+}
+
+// Carries the number that has grown more, and then the other if that wasn't enough. Any operation
+// is safe on two carried numbers.
+fn Carrier.carry_until(
+  edit self,
+  edit a: Tracked,
+  edit b: Tracked,
+  is_safe: fn(Bound, Bound) -> Bool,
+) {
+  if a.bound >= b.bound {
+    @carry(edit a)
+    if not is_safe(a.bound, b.bound) { @carry(edit b) }
+  } else {
+    @carry(edit b)
+    if not is_safe(a.bound, b.bound) { @carry(edit a) }
+  }
+}
+
+fn can_add(a: Bound, b: Bound) -> Bool { sum_bound(a, b) is not none }
+
+fn can_multiply(a: Bound, b: Bound, size: Size) -> Bool { product_bound(a, b, size) is not none }
