@@ -8,14 +8,18 @@ pub module
 
 import big { Integer, Nat }
 import xxh
-import ./core/barrett { Barrett }
 import ./core/carrier { Carrier }
 import ./core/limbs { join, split }
+import ./core/plan as planning { Reducer }
 import ./core/tracked { Tracked }
+
+// How products are reduced, which is `:folding` or `:barrett`. Both give the same answers.
+pub type Plan = planning.Plan
 
 // It holds scratch space, so each thread needs a copy of its own. Copies can share residues.
 pub type Modulus {
   pub readonly value: Nat,
+  pub readonly plan: Plan,
   fingerprint: u64,
   carrier: Carrier,
   work: Tracked,  // This is zero between calls.
@@ -31,16 +35,19 @@ ZeroModulus is Shown {
   fn text(self) -> Text { "the modulus can't be zero" }
 }
 
-pub fn Modulus.new(value: Nat) -> Modulus fails ZeroModulus {
+// Plans folding if the value is close to a power of two or has few signed bits, and otherwise
+// Barrett reduction. You may ask for either plan instead, whatever the value.
+pub fn Modulus.new(value: Nat, plan: Plan? = none) -> Modulus fails ZeroModulus {
   if value.is_zero() { fail ZeroModulus {} }
 
-  carrier = Carrier.new(Barrett.new(value))
-  layout = carrier.layout
+  chosen = plan else planning.plan_for(value)
+  carrier = Carrier.new(Reducer.new(value, chosen))
   Modulus {
     value,
-    fingerprint: xxh.xxh64(value.bytes(), seed: u64(layout.bits())),
+    plan: chosen,
+    fingerprint: xxh.xxh64(concat([value.bytes(), chosen.name])),
+    work: Tracked.zero(carrier.layout.work_size()),
     carrier,
-    work: Tracked.zero(layout.work_size()),
   }
 }
 

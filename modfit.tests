@@ -5,6 +5,14 @@ fn nat(n: u64) -> Nat { Nat.from_u64(n) }
 
 test "zero isn't a modulus" { expect Modulus.new(Nat.zero()) fails ZeroModulus {} }
 
+test "the plan fits the modulus, unless another is asked for" {
+  mersenne = from_powers([521], [0])
+  expect Modulus.new(mersenne).plan == :folding
+  expect Modulus.new(mersenne, :barrett).plan == :barrett
+  expect Modulus.new(nat(10).pow(100)).plan == :barrett
+  expect Modulus.new(nat(10).pow(100), :folding).plan == :folding
+}
+
 test "a number that's loaded and finished is its remainder" {
   modulus = Modulus.new(nat(10))
   expect modulus.finish(modulus.load(nat(1234))) == nat(4)
@@ -15,7 +23,7 @@ test "a number that's loaded and finished is its remainder" {
 
 test "every product under a small modulus is right" {
   value = each(1..=20)
-  var modulus = Modulus.new(nat(u64(value)))
+  var modulus = Modulus.new(nat(u64(value)), each(Plan.all))
   for a in 0..value {
     for b in 0..value {
       product = modulus.mul(modulus.load_int(a), modulus.load_int(b))
@@ -27,7 +35,7 @@ test "every product under a small modulus is right" {
 test "products and squares are true remainders" (seed: u64, shape: Shape, bits: ModulusBits) {
   var rng = random.new(seed)
   value = sample_modulus(edit rng, shape, bits)
-  var modulus = Modulus.new(value)
+  var modulus = Modulus.new(value, each(Plan.all))
   a = random_number(edit rng, rng.below(2 * bits))
   b = random_number(edit rng, bits)
   product = modulus.mul(modulus.load(a), modulus.load(b))
@@ -40,6 +48,7 @@ test "a residue belongs to the modulus that it came from" {
   residue = Modulus.new(value).load_int(5)
   expect Modulus.new(value).owns(residue)
   expect not Modulus.new(from_powers([200, 4])).owns(residue)
+  expect not Modulus.new(value, :barrett).owns(residue)
 }
 
 test "a long chain of sums needs no carry pass" {
@@ -53,7 +62,7 @@ test "a long chain of sums needs no carry pass" {
 
 test "a product of short sums needs no carry pass" (seed: u64, bits: ModulusBits) {
   var rng = random.new(seed)
-  var modulus = Modulus.new(random_number(edit rng, bits))
+  var modulus = Modulus.new(random_number(edit rng, bits), each(Plan.all))
   a = modulus.load(random_number(edit rng, bits))
   b = modulus.square(a)
   _ = modulus.mul(modulus.add(a, b), modulus.sub(a, b))
@@ -124,13 +133,16 @@ fn doubled(edit modulus: Modulus, take a: Residue, times: Size) -> Residue {
   a
 }
 
-test "any chain of steps gives true remainders" (
+test "any chain of steps gives true remainders, under both plans" (
   seed: u64,
   shape: Shape,
   bits: ModulusBits,
   steps: List<(Register, Step)>,
 ) {
   var rng = random.new(seed)
-  var modulus = Modulus.new(sample_modulus(edit rng, shape, bits))
-  expect_chain(edit modulus, seed, steps)
+  value = sample_modulus(edit rng, shape, bits)
+  for plan in Plan.all {
+    var modulus = Modulus.new(value, plan)
+    expect_chain(edit modulus, seed, steps)
+  }
 }

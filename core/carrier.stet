@@ -1,26 +1,26 @@
 // Does arithmetic on tracked limbs, and runs a carry pass first only if the bounds call for one.
 
-import ./barrett { Barrett }
 import ./layout { Layout }
+import ./plan { Reducer }
 import ./products { Padded }
 import ./tracked { Bound, Sign, Tracked, multiple_bound, product_bound, sum_bound }
 
 pub type Carrier {
   pub readonly layout: Layout,
   pub readonly passes: Int,  // This leaves out the reduction that finishes a product.
-  barrett: Barrett,
+  reducer: Reducer,
   factor: Padded,  // Scratch space.
 }
 
-pub fn Carrier.new(take barrett: Barrett) -> Carrier {
-  layout = barrett.layout
-  Carrier { layout, passes: 0, barrett, factor: Padded.with_room(layout.size) }
+pub fn Carrier.new(take reducer: Reducer) -> Carrier {
+  layout = reducer.layout()
+  Carrier { layout, passes: 0, reducer, factor: Padded.with_room(layout.size) }
 }
 
 // What's carried out of the highest limb is reduced, so the number keeps its size.
 pub fn Carrier.carry(edit self, edit number: Tracked) {
   number.grow_to(@layout.work_size())
-  number.reduce(edit @barrett, @layout.size)
+  number.reduce(edit @reducer, @layout.size)
   number.truncate(@layout.size)
   @passes += 1
 }
@@ -50,7 +50,7 @@ pub fn Carrier.add_product(edit self, edit columns: Tracked, a: Tracked, b: Trac
 
 // Reduces the columns of products to a carried number.
 pub fn Carrier.reduce(edit self, edit columns: Tracked) {
-  columns.reduce(edit @barrett, @layout.product_size())
+  columns.reduce(edit @reducer, @layout.product_size())
 }
 
 // Carries the number that has grown more, and then the other if that wasn't enough. Any operation

@@ -1,8 +1,8 @@
 // Limbs with a bound on how far they've grown. Each operation has a rule that says, from the bounds
 // alone, whether it's safe to go ahead without a carry pass.
 
-import ./barrett { Barrett }
-import ./layout { max_bound, max_width }
+import ./layout { Layout, max_bound, max_width }
+import ./plan { Reducer }
 import ./products { Padded, add_product, in_blocks, max_factor }
 
 pub type Bound = Int where 0 <= it <= max_bound
@@ -74,10 +74,18 @@ pub fn Tracked.add_product(edit self, a: Tracked, b: Tracked, edit scratch: Padd
 }
 
 // Reduces the first `count` columns to a carried number. The others have to be zero.
-pub fn Tracked.reduce(edit self, edit barrett: Barrett, count: Size) {
-  barrett.reduce(edit @limbs, count)
-  @limbs[barrett.layout.size..].fill(0)
-  @bound = 1 << (barrett.layout.width - 1)
+pub fn Tracked.reduce(edit self, edit reducer: Reducer, count: Size) {
+  Layout { width, size } = reducer.layout()
+  reducer.reduce(edit @limbs, count)
+  @limbs[size..].fill(0)
+
+  // A fold may leave a little more than half a base in the highest limb.
+  bound = max(1 << (width - 1), @limbs[size - 1].abs())
+  if bound > 1 << width {
+    panic("a reduction leaves less than a base in the highest limb")
+  }
+
+  @bound = bound
 }
 
 // Replaces the limbs of `target` with as many of the low ones, and leaves zero behind.

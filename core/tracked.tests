@@ -1,5 +1,6 @@
 import random
-import ./helpers { Pattern, plain_column, sample_limbs }
+import ./helpers { Pattern, from_powers, plain_column, sample_limbs }
+import ./plan { Plan }
 
 test sum_bound {
   3, 4                 => 7
@@ -48,11 +49,11 @@ test "the largest product that's allowed is exact" (seed: u64, pattern: Pattern,
 }
 
 test "a reduced number moves out, and leaves zero behind" {
-  var barrett = Barrett.new(helpers.from_powers([100, 0]))
-  size = barrett.layout.size
+  var reducer = Reducer.new(from_powers([100, 0]), each(Plan.all))
+  size = reducer.layout().size
   var columns = Tracked.of(List.filled(size, max_bound)), target = Tracked.zero(size)
-  columns.grow_to(barrett.layout.work_size())
-  columns.reduce(edit barrett, size)
+  columns.grow_to(reducer.layout().work_size())
+  columns.reduce(edit reducer, size)
   expect is_within_bound(columns)
   columns.move_to(edit target)
   expect is_within_bound(target) and target.bound <= max_carried

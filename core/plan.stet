@@ -1,0 +1,60 @@
+// Inspects a modulus to choose its reduction, and holds whichever one was prepared.
+
+import big { Nat }
+import ./barrett { Barrett }
+import ./folding { Folding }
+import ./layout { Layout }
+
+// The usual curve primes have five at most.
+const max_signed_bits = 8
+
+pub type Plan = folding | barrett
+
+pub fn plan_for(modulus: Nat) -> Plan {
+  require not modulus.is_zero()
+
+  is_close = 2 * distance_to_power_of_two(modulus).bit_length() <= modulus.bit_length()
+  if is_close or signed_bit_count(modulus) <= max_signed_bits { :folding } else { :barrett }
+}
+
+fn distance_to_power_of_two(number: Nat) -> Nat {
+  require not number.is_zero()
+
+  bits = number.bit_length()
+  down = number.low_bits(bits - 1)
+  up = Nat.from_u64(1).shl(bits).checked_sub(number) else panic("the next power is larger")
+  if down.compare(up) <= 0 { down } else { up }
+}
+
+// Returns the fewest powers of two that give the number, if each may be added or subtracted. That
+// form has a digit wherever n and 3n differ.
+fn signed_bit_count(number: Nat) -> Int {
+  n = number.to_integer()
+  n.bit_xor(n.mul_int(3)).magnitude.count_ones()
+}
+
+pub type Reducer = folding(Folding) | barrett(Barrett)
+
+pub fn Reducer.new(modulus: Nat, plan: Plan) -> Reducer {
+  require not modulus.is_zero()
+
+  match plan {
+    :folding => :folding(Folding.new(modulus))
+    :barrett => :barrett(Barrett.new(modulus))
+  }
+}
+
+pub fn Reducer.layout(self) -> Layout {
+  match self {
+    :folding(folding) => folding.layout
+    :barrett(barrett) => barrett.layout
+  }
+}
+
+// Reduces the number in the first `count` columns to carried limbs in the first `layout().size`.
+pub fn Reducer.reduce(edit self, edit columns: [Int], count: Size) {
+  match edit self {
+    :folding(folding) => folding.reduce(edit columns, count)
+    :barrett(barrett) => barrett.reduce(edit columns, count)
+  }
+}
