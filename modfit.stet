@@ -29,6 +29,9 @@ pub type Modulus {
 // Passing one to a different modulus, or to one with a different plan, panics.
 pub type Residue { fingerprint: u64, number: Tracked }
 
+// A sum of products, which are reduced together instead of one at a time.
+pub type ProductSum { fingerprint: u64, columns: Tracked }
+
 pub data ZeroModulus {}
 
 ZeroModulus is Shown {
@@ -100,7 +103,7 @@ pub fn Modulus.scale(edit self, take a: Residue, factor: i32) -> Residue {
 pub fn Modulus.mul(edit self, take a: Residue, b: Residue) -> Residue {
   require @owns(a), @owns(b)
 
-  @carrier.add_product(edit @work, a.number, b.number)
+  @carrier.add_product(edit @work, :plus, a.number, b.number)
   @reduce_work_into(edit a)
   a
 }
@@ -108,9 +111,41 @@ pub fn Modulus.mul(edit self, take a: Residue, b: Residue) -> Residue {
 pub fn Modulus.square(edit self, take a: Residue) -> Residue {
   require @owns(a)
 
-  @carrier.add_product(edit @work, a.number, a.number)
+  @carrier.add_product(edit @work, :plus, a.number, a.number)
   @reduce_work_into(edit a)
   a
+}
+
+// Returns a sum of no products, which is zero.
+pub fn Modulus.new_sum(self) -> ProductSum {
+  ProductSum { fingerprint: @fingerprint, columns: Tracked.zero(@carrier.layout.work_size()) }
+}
+
+// Says whether a sum can be used with this modulus.
+pub fn Modulus.owns_sum(self, sum: ProductSum) -> Bool {
+  sum.fingerprint == @fingerprint and sum.columns.limbs.size == @carrier.layout.work_size()
+}
+
+pub fn Modulus.add_product(edit self, edit sum: ProductSum, a: Residue, b: Residue) {
+  require @owns_sum(sum), @owns(a), @owns(b)
+
+  @carrier.add_product(edit sum.columns, :plus, a.number, b.number)
+}
+
+pub fn Modulus.sub_product(edit self, edit sum: ProductSum, a: Residue, b: Residue) {
+  require @owns_sum(sum), @owns(a), @owns(b)
+
+  @carrier.add_product(edit sum.columns, :minus, a.number, b.number)
+}
+
+// Returns the sum's value and sets the sum to zero, so that it can be used again.
+pub fn Modulus.drain(edit self, edit sum: ProductSum) -> Residue {
+  require @owns_sum(sum)
+
+  var number = Tracked.zero(@carrier.layout.size)
+  @carrier.reduce(edit sum.columns)
+  sum.columns.move_to(edit number)
+  Residue { fingerprint: @fingerprint, number }
 }
 
 // Runs a carry pass now. That's never needed for a right answer, but it saves time if a long sum is
@@ -122,7 +157,8 @@ pub fn Modulus.carry(edit self, take a: Residue) -> Residue {
   a
 }
 
-// How many carry passes have run, apart from those in the reduction that finishes each product.
+// How many carry passes have run, apart from those in the reduction that finishes a product or a
+// sum of them.
 pub fn Modulus.carry_passes(self) -> Int { @carrier.passes }
 
 fn Modulus.reduce_work_into(edit self, edit target: Residue) {

@@ -88,6 +88,22 @@ test "only the factor that has grown is carried, and only until it's carried for
   expect modulus.carry_passes() == 2
 }
 
+test "a sum of products is reduced only when its columns are full" {
+  // Sixteen limbs of 28 bits leave the least headroom, and each of these is as large as it can be.
+  value = from_powers([447], [0])
+  largest = from_powers(List.filled_by(16, i => 28 * i + 27), List.filled_by(16, i => 28 * i))
+  var modulus = Modulus.new(value, each(Plan.all))
+  x = modulus.load(largest)
+  var sum = modulus.new_sum()
+  for _ in 0..16 { modulus.add_product(edit sum, x, x) }
+  expect modulus.carry_passes() == 0
+  for _ in 0..84 { modulus.add_product(edit sum, x, x) }
+  expect 5 <= modulus.carry_passes() <= 6
+  expected = largest.pow(2).to_integer().mul_int(100)
+  expect modulus.finish(modulus.drain(edit sum)) == remainder(expected, value)
+  expect modulus.finish(modulus.drain(edit sum)) == nat(0)
+}
+
 // With only three registers, results often feed each other.
 type Register = Int where 0 <= it <= 2
 
@@ -100,6 +116,7 @@ type Step =
   | scale(i32)
   | double(u8)
   | carry
+  | cross(Register, Register, u8)
 
 // Takes each step on a register, both here and with big's plain arithmetic.
 fn expect_chain(edit modulus: Modulus, seed: u64, steps: [(Register, Step)]) {
@@ -119,6 +136,10 @@ fn expect_chain(edit modulus: Modulus, seed: u64, steps: [(Register, Step)]) {
       :scale(factor) => (modulus.scale(a, factor), x.mul_int(factor))
       :double(times) => (doubled(edit modulus, a, times % 48), x.shl(times % 48))
       :carry => (modulus.carry(a), x)
+      :cross(b, c, times) => (
+        cross(edit modulus, a, residues[b], residues[c], times % 24),
+        x.mul(plain[b]).mul_int(times % 24).sub(plain[b].mul(plain[c])),
+      )
     }
 
     expect modulus.finish(residue) == remainder(exact, value)
@@ -131,6 +152,14 @@ fn expect_chain(edit modulus: Modulus, seed: u64, steps: [(Register, Step)]) {
 fn doubled(edit modulus: Modulus, take a: Residue, times: Size) -> Residue {
   for _ in 0..times { a = modulus.add(a, a) }
   a
+}
+
+// Returns times * a * b - b * c.
+fn cross(edit modulus: Modulus, a: Residue, b: Residue, c: Residue, times: Size) -> Residue {
+  var sum = modulus.new_sum()
+  modulus.sub_product(edit sum, b, c)
+  for _ in 0..times { modulus.add_product(edit sum, a, b) }
+  modulus.drain(edit sum)
 }
 
 test "any chain of steps gives true remainders, under both plans" (

@@ -38,14 +38,24 @@ pub fn Carrier.scale(edit self, edit number: Tracked, factor: i32) {
   number.scale(factor)
 }
 
-// Adds a * b to columns that are zero.
-pub fn Carrier.add_product(edit self, edit columns: Tracked, a: Tracked, b: Tracked) {
+// Adds or subtracts a * b.
+pub fn Carrier.add_product(edit self, edit columns: Tracked, sign: Sign, a: Tracked, b: Tracked) {
   size = @layout.size
-  if can_multiply(a.bound, b.bound, size) { return columns.add_product(a, b, edit @factor) }
+  if can_multiply(a.bound, b.bound, size) { return @add_safe_product(edit columns, sign, a, b) }
 
   var left = copy a, right = copy b
   @carry_until(edit left, edit right, (x, y) => can_multiply(x, y, size))
-  columns.add_product(left, right, edit @factor)
+  @add_safe_product(edit columns, sign, left, right)
+}
+
+fn Carrier.add_safe_product(edit self, edit columns: Tracked, sign: Sign, a: Tracked, b: Tracked) {
+  growth = product_bound(a.bound, b.bound, @layout.size) else panic("the factors were carried")
+  if not can_add(columns.bound, growth) {
+    @reduce(edit columns)
+    @passes += 1
+  }
+
+  columns.add_product(sign, a, b, edit @factor)
 }
 
 // Reduces the columns of products to a carried number.

@@ -32,6 +32,10 @@ pub inline fn Padded.set(edit self, limbs: [Int]) {
   @words[block_size + limbs.size..][..block_size].fill(0)
 }
 
+pub fn Padded.negate(edit self) {
+  for edit limb in @words[block_size..][..@size] { limb = -limb }
+}
+
 // Adds the columns of a * b to `columns`, starting from the product's column `first`.
 //
 // The arithmetic wraps because a guard would cost more than the work does. The caller has to know

@@ -62,14 +62,15 @@ pub simd fn Tracked.scale(edit self, factor: i32) {
   for edit limb in @limbs { limb = limb *% Int(factor) }
 }
 
-// Adds the columns of a * b.
-pub fn Tracked.add_product(edit self, a: Tracked, b: Tracked, edit scratch: Padded) {
+// Adds or subtracts the columns of a * b.
+pub fn Tracked.add_product(edit self, sign: Sign, a: Tracked, b: Tracked, edit scratch: Padded) {
   require a.limbs.size == b.limbs.size, a.limbs.size >= 1
 
   size = a.limbs.size
   growth = product_bound(a.bound, b.bound, size) else panic("a carry pass was due")
   @bound = sum_bound(@bound, growth) else panic("a carry pass was due")
   scratch.set(b.limbs)
+  if sign is :minus { scratch.negate() }
   add_product(edit @limbs[..in_blocks(2 * size - 1)], a.limbs, scratch)
 }
 

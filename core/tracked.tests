@@ -43,7 +43,7 @@ test "the largest product that's allowed is exact" (seed: u64, pattern: Pattern,
   a = sample_limbs(edit rng, pattern, size, limit)
   b = sample_limbs(edit rng, pattern, size, limit)
   var columns = Tracked.zero(in_blocks(2 * size)), scratch = Padded.with_room(size)
-  columns.add_product(Tracked.of(a), Tracked.of(b), edit scratch)
+  columns.add_product(:plus, Tracked.of(a), Tracked.of(b), edit scratch)
   expect columns.limbs == List.filled_by(columns.limbs.size, k => plain_column(a, b, k))
   expect is_within_bound(columns)
 }
