@@ -59,13 +59,30 @@ pub simd fn add_product(edit columns: [Int], a: [Int], b: Padded, first: Size = 
 inline fn add_block(edit block: [Int], factors: [Int], window: [Int]) {
   require block.size == block_size, window.size >= factors.size + block_size - 1
 
-  var sums = [0; block_size]
-  for i, factor in factors {
-    at = factors.size - 1 - i
-    for lane in 0..block_size {
-      sums[lane] = sums[lane] +% Int(i32.wrap(factor)) * Int(i32.wrap(window[at + lane]))
+  var sums = [0; block_size], done: Size = 0
+
+  // Loads are the bottleneck. Steps that are half a block apart share one, so they go in pairs.
+  while done + block_size <= factors.size {
+    group = factors[factors.size - done - block_size..][..block_size]
+    nearby = window[done..][..2 * block_size - 1]
+    for step in 0..block_size / 2 {
+      add_step(edit sums, group, nearby, step)
+      add_step(edit sums, group, nearby, step + block_size / 2)
     }
+
+    done += block_size
   }
 
+  for step in done..factors.size { add_step(edit sums, factors, window, step) }
   for lane in 0..block_size { block[lane] = block[lane] +% sums[lane] }
+}
+
+inline fn add_step(edit sums: [Int; block_size], factors: [Int], window: [Int], step: Size) {
+  require step < factors.size, step + block_size <= window.size
+
+  // The factor is read inside the loop so that it's broadcast straight from memory.
+  at = factors.size - 1 - step
+  for lane in 0..block_size {
+    sums[lane] = sums[lane] +% Int(i32.wrap(factors[at])) * Int(i32.wrap(window[step + lane]))
+  }
 }
