@@ -90,9 +90,12 @@ test "only the factor that has grown is carried, and only until it's carried for
 
 test "a sum of products is reduced only when its columns are full" {
   // Sixteen limbs of 28 bits leave the least headroom, and each of these is as large as it can be.
-  value = from_powers([447], [0])
-  largest = from_powers(List.filled_by(16, i => 28 * i + 27), List.filled_by(16, i => 28 * i))
-  var modulus = Modulus.new(value, each(Plan.all))
+  (plan, bits) = each((Plan.barrett, 447), (Plan.folding, 411))
+  value = from_powers([bits], [0])
+  full = from_powers(List.filled_by(16, i => 28 * i + 27), List.filled_by(16, i => 28 * i))
+  largest = full.low_bits(bits)
+  var modulus = Modulus.new(value, plan)
+  expect modulus.carrier.layout.width == 28 and modulus.carrier.layout.size == 16
   x = modulus.load(largest)
   var sum = modulus.new_sum()
   for _ in 0..16 { modulus.add_product(edit sum, x, x) }

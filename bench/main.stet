@@ -6,8 +6,8 @@ import modfit { Modulus, Plan }
 import random
 import unicode
 
-const rounds = 15
-const round_time = 4ms
+const rounds = 200
+const round_time = 400us
 
 fn power(exponent: Size) -> Nat { Nat.from_u64(1).shl(exponent) }
 

@@ -22,13 +22,20 @@ pub data Rule { place: Size, drop: Int, runs: List<Run> }
 pub fn Rule.new(modulus: Nat, width: Width, place: Size) -> Rule {
   require not modulus.is_zero()
 
+  digits = short_form(modulus, width, place)
+  Rule { place, drop: place - digits.size, runs: runs_of(digits) }
+}
+
+// Returns the limbs of the number nearest to zero that leaves the same remainder as B^place.
+pub fn short_form(modulus: Nat, width: Width, place: Size) -> List<Int> {
+  require not modulus.is_zero()
+
   division = Nat.from_u64(1).shl(place * width).div_rem(modulus) else panic("the modulus isn't 0")
   below = division.remainder
   above = modulus.checked_sub(below) else panic("a remainder is less than its divisor")
   (distance, sign) = if below.compare(above) <= 0 { (below, 1) } else { (above, -1) }
   size = (distance.bit_length() + slack_bits).ceil_div(width)
-  digits = split(distance, width, size).map(digit => sign * digit)
-  Rule { place, drop: place - size, runs: runs_of(digits) }
+  split(distance, width, size).map(digit => sign * digit)
 }
 
 // Returns how many limbs are left after one fold of a number that has `size`. The limbs above those

@@ -7,13 +7,22 @@
 
 import big { Nat }
 import ./fold_rule { Rule }
+import ./fold_table { Table, spare_bits }
 import ./layout { Layout, Width, max_width }
 import ./limbs { carry_into_last }
 import ./products { Padded, add_product, in_blocks }
 
+// Up to this many limbs, it's quickest to do all the folding by a table.
+const max_table_size = 32
+
+// A rule is only worth its fixed costs if it folds this many limbs at a time.
+const min_drop = 16
+
+// The rule folds the limbs from its place up, and the table those that are left below it.
 pub type Folding {
   pub readonly layout: Layout,
   rule: Rule,
+  table: Table,
   high: Padded,  // Scratch space.
 }
 
@@ -21,17 +30,27 @@ pub type Folding {
 pub fn Folding.new(modulus: Nat, widest: Width = max_width) -> Folding {
   require not modulus.is_zero()
 
-  // A modulus with signed bits just under its highest one gets a few more limbs than it fills, so
-  // that one fold is enough for a carry pass.
-  var bits = modulus.bit_length() + 1
-  loop {
-    layout = Layout.holding(bits, widest)
-    rule = Rule.new(modulus, layout.width, layout.size)
-    if rule.drop >= layout.spill() {
-      return Folding { layout, rule, high: Padded.with_room(layout.size + layout.spill()) }
-    }
+  roomy = Layout.holding(modulus.bit_length() + spare_bits, widest)
+  if roomy.size <= max_table_size {
+    return Folding.with_rows(modulus, roomy, roomy.size - 1 + roomy.spill())
+  }
 
-    bits += layout.width
+  // If there are signed bits just under the highest one, a rule has to start further up to drop
+  // far.
+  tight = Layout.holding(modulus.bit_length() + 1, widest)
+  if Rule.new(modulus, tight.width, tight.size).drop >= min_drop {
+    Folding.with_rows(modulus, tight, 0)
+  } else {
+    Folding.with_rows(modulus, roomy, min_drop)
+  }
+}
+
+fn Folding.with_rows(modulus: Nat, layout: Layout, row_count: Size) -> Folding {
+  Folding {
+    layout,
+    rule: Rule.new(modulus, layout.width, layout.size + row_count),
+    table: Table.new(modulus, layout, row_count),
+    high: Padded.with_room(layout.size + layout.spill()),
   }
 }
 
@@ -43,7 +62,7 @@ pub fn Folding.reduce(edit self, edit columns: [Int], count: Size) {
   Layout { width, size } = @layout
   spill = @layout.spill()
   var top = count + spill
-  while top > size {
+  while top > @rule.place {
     kept = @rule.size_after(top)
 
     // Only the high limbs are carried, along with the few columns that spill into them.
@@ -55,6 +74,11 @@ pub fn Folding.reduce(edit self, edit columns: [Int], count: Size) {
     }
 
     top = kept
+  }
+
+  if top > size {
+    carry_into_last(edit columns[max(0, size - spill)..top], width)
+    @table.fold(edit columns, top)
   }
 
   carry_into_last(edit columns[..size], width)

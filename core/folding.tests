@@ -32,11 +32,28 @@ test "full columns keep their remainder" (
 test "a modulus may end anywhere in a limb, or fill a layout that has no headroom to spare" {
   var rng = random.new(1)
   shape = each(Shape.all_ones, :just_above, :crowded_top)
-  modulus = sample_modulus(edit rng, shape, each(1, 2, 26, 27, 28, 55, 56, 446, 447, 448, 1727))
+  modulus = sample_modulus(
+    edit rng,
+    shape,
+    each(1, 2, 26, 27, 28, 55, 56, 446, 411, 447, 827, 828, 1691, 1727),
+  )
   expect_reduces(edit rng, modulus, max_width, each(Pattern.all))
 }
 
-test "only a modulus whose top is crowded gets extra limbs" {
-  expect Folding.new(from_powers([255], [4, 1, 0])).layout.size == 10
-  expect Folding.new(from_powers([254, 253, 0])).layout.size == 12
+test "a modulus that's too long for a table alone is folded by a rule" (
+  seed: u64,
+  shape: Shape,
+  bits: ModulusBits,
+  pattern: Pattern,
+) {
+  var rng = random.new(seed)
+  expect_reduces(edit rng, sample_modulus(edit rng, shape, 800 + bits), max_width, pattern)
+}
+
+test "a long modulus only gets a table if its top is crowded" {
+  mersenne = Folding.new(from_powers([2203], [0]))
+  expect mersenne.rule.place == mersenne.layout.size
+  crowded = Folding.new(from_powers([2209, 2208, 0]))
+  expect crowded.rule.place == crowded.layout.size + min_drop
+  expect crowded.rule.runs.size == 2 and crowded.rule.drop > min_drop
 }

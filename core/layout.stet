@@ -42,7 +42,9 @@ pub fn Layout.bits(self) -> Size { @size * @width }
 
 // How many of the limbs above it a column can reach when it's carried. A full word is then at most
 // an eighth of the next limb's place value.
-pub fn Layout.spill(self) -> Size { 66.ceil_div(@width) - 1 }
+pub fn Layout.spill(self) -> Size {
+  if @width >= comfortable_width { 2 } else { 66.ceil_div(@width) - 1 }
+}
 
 // How many columns the product of two numbers has.
 pub fn Layout.product_size(self) -> Size { 2 * @size - 1 }

@@ -66,23 +66,27 @@ inline fn add_block(edit block: [Int], factors: [Int], window: [Int]) {
     group = factors[factors.size - done - block_size..][..block_size]
     nearby = window[done..][..2 * block_size - 1]
     for step in 0..block_size / 2 {
-      add_step(edit sums, group, nearby, step)
-      add_step(edit sums, group, nearby, step + block_size / 2)
+      later = step + block_size / 2
+      add_multiple(edit sums, group, block_size - 1 - step, nearby[step..])
+      add_multiple(edit sums, group, block_size - 1 - later, nearby[later..])
     }
 
     done += block_size
   }
 
-  for step in done..factors.size { add_step(edit sums, factors, window, step) }
+  for step in done..factors.size {
+    add_multiple(edit sums, factors, factors.size - 1 - step, window[step..])
+  }
+
   for lane in 0..block_size { block[lane] = block[lane] +% sums[lane] }
 }
 
-inline fn add_step(edit sums: [Int; block_size], factors: [Int], window: [Int], step: Size) {
-  require step < factors.size, step + block_size <= window.size
+// Adds a block of limbs times factors[at]. The factor is read inside the loop so that it's
+// broadcast straight from memory.
+pub inline fn add_multiple(edit sums: [Int; block_size], factors: [Int], at: Size, limbs: [Int]) {
+  require at < factors.size, limbs.size >= block_size
 
-  // The factor is read inside the loop so that it's broadcast straight from memory.
-  at = factors.size - 1 - step
   for lane in 0..block_size {
-    sums[lane] = sums[lane] +% Int(i32.wrap(factors[at])) * Int(i32.wrap(window[step + lane]))
+    sums[lane] = sums[lane] +% Int(i32.wrap(factors[at])) * Int(i32.wrap(limbs[lane]))
   }
 }
