@@ -2,7 +2,7 @@
 //
 // Load numbers into a Modulus, work on the Residues that it returns, and finish those whose values
 // you need. An operation takes its first operand and reuses its memory for the result, so
-// `x = modulus.mul(x, y)` doesn't allocate. If you use that operand again, it's copied first.
+// `x = modulus.mul(x, y)` doesn't copy x. If you use that operand again, it's copied first.
 
 pub module
 

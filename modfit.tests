@@ -178,3 +178,10 @@ test "any chain of steps gives true remainders, under both plans" (
     expect_chain(edit modulus, seed, steps)
   }
 }
+
+test "a modulus that's long enough for Karatsuba's method gives true remainders" {
+  var rng = random.new(1)
+  (plan, shape) = each((Plan.folding, Shape.sparse), (Plan.barrett, Shape.dense))
+  var modulus = Modulus.new(sample_modulus(edit rng, shape, 8200), plan)
+  expect_chain(edit modulus, 1, [(0, :mul(1)), (1, :double(9)), (2, :cross(0, 1, 2)), (1, :square)])
+}

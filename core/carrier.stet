@@ -1,5 +1,6 @@
 // Does arithmetic on tracked limbs, and runs a carry pass first only if the bounds call for one.
 
+import ./karatsuba
 import ./layout { Layout }
 import ./plan { Reducer }
 import ./products { Padded }
@@ -55,7 +56,11 @@ fn Carrier.add_safe_product(edit self, edit columns: Tracked, sign: Sign, a: Tra
     @passes += 1
   }
 
-  columns.add_product(sign, a, b, edit @factor)
+  if @layout.size < karatsuba.min_size { return columns.add_product(sign, a, b, edit @factor) }
+
+  var product = Tracked.of(karatsuba.product(a, b, edit @factor))
+  product.grow_to(columns.limbs.size)
+  columns.add(sign, product)
 }
 
 // Reduces the columns of products to a carried number.

@@ -46,6 +46,13 @@ pub fn Tracked.grow_to(edit self, size: Size) { @limbs.grow_to(size, 0) }
 
 pub fn Tracked.truncate(edit self, size: Size) { @limbs.truncate(size) }
 
+// Returns the limbs below `at`, and the rest.
+pub fn Tracked.split_at(self, at: Size) -> (Tracked, Tracked) {
+  require at <= @limbs.size
+
+  (Tracked { limbs: @limbs[..at], bound: @bound }, Tracked { limbs: @limbs[at..], bound: @bound })
+}
+
 // The caller has checked sum_bound, so nothing wraps.
 pub simd fn Tracked.add(edit self, sign: Sign, other: Tracked) {
   require other.limbs.size == @limbs.size
