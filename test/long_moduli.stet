@@ -1,0 +1,62 @@
+// Checks both plans against big's plain arithmetic, on moduli that are too long for the other
+// tests. It also runs the real vector instructions, which those don't.
+
+import big { Integer, Nat }
+import modfit { Modulus, Plan }
+import random { Rng }
+
+fn power(exponent: Size) -> Integer { Integer.from_int(1).shl(exponent) }
+
+fn random_bits(edit rng: Rng, bits: Size) -> Integer {
+  Nat.from_bytes(rng.bytes(bits.ceil_div(8))).low_bits(bits).to_integer()
+}
+
+// Returns a dense modulus, one that's close to a power of two, and one with few signed bits.
+fn moduli(edit rng: Rng, bits: Size) -> List<Integer> {
+  [
+    power(bits - 1).add(random_bits(edit rng, bits - 1)),
+    power(bits).sub(random_bits(edit rng, min(bits / 2, 100))),
+    power(bits - 1).add(power(bits - 2)).sub(power(rng.below(bits - 2))).add_int(1),
+  ]
+}
+
+// Works out ((a + b) * (a - 1000 b))^2 + 40 (a * b - b * b).
+fn check(edit rng: Rng, value: Integer) {
+  bits = value.magnitude.bit_length()
+  a = random_bits(edit rng, bits)
+  b = random_bits(edit rng, bits).neg()
+  product = remainder(a.add(b).mul(a.sub(b.mul_int(1000))), value).to_integer()
+  expected = remainder(product.mul(product).add(a.sub(b).mul(b).mul_int(40)), value)
+  for plan in Plan.all {
+    var modulus = Modulus.new(value.magnitude, plan)
+    x = modulus.load_integer(a)
+    y = modulus.load_integer(b)
+    var sum = modulus.new_sum()
+    for _ in 0..40 {
+      modulus.add_product(edit sum, x, y)
+      modulus.sub_product(edit sum, y, y)
+    }
+
+    square = modulus.square(modulus.mul(modulus.add(x, y), modulus.sub(x, modulus.scale(y, 1000))))
+    if modulus.finish(modulus.add(square, modulus.drain(edit sum))) != expected {
+      panic("the {plan} plan is wrong for a modulus of {bits} bits")
+    }
+  }
+}
+
+fn remainder(number: Integer, modulus: Integer) -> Nat {
+  division = number.div_rem_floor(modulus) else panic("no modulus here is 0")
+  division.remainder.magnitude
+}
+
+fn main() {
+  var rng = random.new(1)
+  for bits in 3..=2000 {
+    for value in moduli(edit rng, bits) { check(edit rng, value) }
+  }
+
+  // Some of these fill the longest layout of a width, which has the least headroom.
+  for bits in [4096, 6619, 6655, 6656, 25_599, 98_303] {
+    for value in moduli(edit rng, bits) { check(edit rng, value) }
+  }
+}
