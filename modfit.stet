@@ -67,6 +67,7 @@ pub fn Modulus.load_integer(self, number: Integer) -> Residue {
 // Returns the true remainder, from zero up to one less than the modulus.
 pub fn Modulus.finish(self, a: Residue) -> Nat {
   require @owns(a)
+  claim result.value() < @value.value()
 
   @remainder(join(a.number.limbs, @carrier.layout.width))
 }

@@ -7,7 +7,7 @@
 
 import big { Nat }
 import ./layout { Layout, Width, max_width }
-import ./limbs { carry, carry_into_last, split }
+import ./limbs { are_carried, carry, carry_into_last, split }
 import ./products { Padded, add_product, in_blocks }
 
 pub type Barrett {
@@ -40,6 +40,7 @@ pub fn Barrett.new(modulus: Nat, widest: Width = max_width) -> Barrett {
 // Those columns have to be within max_bound, and the others zero.
 pub fn Barrett.reduce(edit self, edit columns: [Int], count: Size) {
   require @layout.size <= count <= @layout.product_size(), columns.size == @layout.work_size()
+  claim @layout == old @layout, are_carried(columns[..@layout.size], @layout.width)
 
   Layout { width, size } = @layout
   spill = @layout.spill()

@@ -9,7 +9,7 @@ import big { Nat }
 import ./fold_rule { Rule }
 import ./fold_table { Table, spare_bits }
 import ./layout { Layout, Width, max_width }
-import ./limbs { carry_into_last }
+import ./limbs { are_carried, carry_into_last }
 import ./products { Padded, add_product, in_blocks }
 
 // Up to this many limbs, it's quickest to do all the folding by a table.
@@ -24,7 +24,7 @@ pub type Folding {
   rule: Rule,
   table: Table,
   high: Padded,  // Scratch space.
-}
+} where rule.drop >= 1
 
 // Works for any modulus, but is quickest for one whose rule has few digits.
 pub fn Folding.new(modulus: Nat, widest: Width = max_width) -> Folding {
@@ -58,11 +58,14 @@ fn Folding.with_rows(modulus: Nat, layout: Layout, row_count: Size) -> Folding {
 // Those columns have to be within max_bound, and the others zero.
 pub fn Folding.reduce(edit self, edit columns: [Int], count: Size) {
   require @layout.size <= count <= @layout.product_size(), columns.size == @layout.work_size()
+  claim @layout == old @layout, are_carried(columns[..@layout.size - 1], @layout.width)
 
   Layout { width, size } = @layout
   spill = @layout.spill()
   var top = count + spill
   while top > @rule.place {
+    decreases top
+
     kept = @rule.size_after(top)
 
     // Only the high limbs are carried, along with the few columns that spill into them.

@@ -53,6 +53,8 @@ fn plain_product(a: Tracked, b: Tracked, edit scratch: Padded) -> List<Int> {
 }
 
 fn sum(low: Tracked, take high: Tracked) -> Tracked {
+  claim result.limbs.size == low.limbs.size
+
   high.grow_to(low.limbs.size)
   high.add(:plus, low)
   high

@@ -51,3 +51,10 @@ pub fn Layout.product_size(self) -> Size { 2 * @size - 1 }
 
 // How many words a reduction works in: a carried product, and a block that may hang over its end.
 pub fn Layout.work_size(self) -> Size { in_blocks(@product_size() + @spill()) + block_size }
+
+// A reduction doesn't carry the low columns first. To each, it adds at most one product of a limb
+// and a digit for every high limb, and there's room for those.
+pub proof fn reduction_has_room(layout: Layout) {
+  spec base = 1 << layout.width
+  claim max_bound + (layout.size + layout.spill()) * base * (base / 2) < 1 << 63
+}

@@ -2,10 +2,15 @@
 
 import big { Integer, Nat }
 import ./layout { Width, max_bound }
+import ./products { are_within }
 
-// Brings every limb into the range from -2^(width - 1) up to but not including 2^(width - 1).
-// Returns what's carried out of the last one.
+// Says whether every limb is within half a base of zero.
+pub spec fn are_carried(limbs: [Int], width: Width) -> Bool { are_within(limbs, 1 << (width - 1)) }
+
+// Returns what's carried out of the last limb.
 pub fn carry(edit limbs: [Int], width: Width) -> Int {
+  claim are_carried(limbs, width)
+
   half = 1 << (width - 1)
   mask = (1 << width) - 1
   var carried = 0
@@ -21,6 +26,7 @@ pub fn carry(edit limbs: [Int], width: Width) -> Int {
 // Carries into the last limb, which keeps whatever reaches it, so that the value doesn't change.
 pub fn carry_into_last(edit limbs: [Int], width: Width) {
   require limbs.size >= 1
+  claim are_carried(limbs[..limbs.size - 1], width)
 
   last = limbs.size - 1
   carried = carry(edit limbs[..last], width)
@@ -47,7 +53,7 @@ fn bits_at(words: [u64], start: Size, width: Width) -> Int {
 
 // Returns the value of limbs that needn't have been carried.
 pub fn join(limbs: [Int], width: Width) -> Integer {
-  require limbs.all(limb => -max_bound <= limb <= max_bound)
+  proved require are_within(limbs, max_bound)
 
   var words = List<u64>(), pending: i128 = 0, offset = 0
   words.reserve(limbs.size * width / 64)

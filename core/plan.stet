@@ -4,6 +4,7 @@ import big { Nat }
 import ./barrett { Barrett }
 import ./folding { Folding }
 import ./layout { Layout }
+import ./limbs { are_carried }
 
 // The usual curve primes have five at most.
 const max_signed_bits = 8
@@ -53,6 +54,9 @@ pub fn Reducer.layout(self) -> Layout {
 
 // Reduces the number in the first `count` columns to carried limbs in the first `layout().size`.
 pub fn Reducer.reduce(edit self, edit columns: [Int], count: Size) {
+  claim @layout() == (old self).layout()
+  claim are_carried(columns[..@layout().size - 1], @layout().width)
+
   match edit self {
     :folding(folding) => folding.reduce(edit columns, count)
     :barrett(barrett) => barrett.reduce(edit columns, count)

@@ -3,16 +3,20 @@
 
 import ./layout { Layout, max_bound, max_width }
 import ./plan { Reducer }
-import ./products { Padded, add_product, in_blocks, max_factor }
+import ./products { Padded, add_product, are_within, column_of, in_blocks, max_factor }
 
 pub type Bound = Int where 0 <= it <= max_bound
 pub type Sign = plus | minus
 
+spec fn signed(sign: Sign, n: Int) -> Int {
+  if sign is :plus { n } else { -n }
+}
+
 // No limb is further from zero than this once it's been carried.
 pub const max_carried = 1 << max_width
 
-// No limb is further from zero than `bound`.
 pub type Tracked { pub readonly limbs: List<Int>, pub readonly bound: Bound }
+  claim are_within(@limbs, @bound)
 
 // Returns the bound on a sum or a difference, or none if it might overflow.
 pub fn sum_bound(a: Bound, b: Bound) -> Bound? {
@@ -33,6 +37,13 @@ pub fn product_bound(a: Bound, b: Bound, size: Size) -> Bound? {
   if total <= max_bound - max_carried { Int(total) } else { none }
 }
 
+// So one carry pass for each operand always makes room.
+pub proof fn carried_numbers_are_safe(layout: Layout, a: Bound, b: Bound, factor: i32) {
+  require a <= 1 << layout.width, b <= 1 << layout.width
+  claim sum_bound(a, b) is not none, multiple_bound(a, factor) is not none
+  claim product_bound(a, b, layout.size) is some(growth) and sum_bound(a, growth) is not none
+}
+
 pub fn Tracked.zero(size: Size) -> Tracked { Tracked { limbs: List.filled(size, 0), bound: 0 } }
 
 pub fn Tracked.of(take limbs: List<Int>) -> Tracked {
@@ -42,20 +53,28 @@ pub fn Tracked.of(take limbs: List<Int>) -> Tracked {
 }
 
 // Adds zeros above the highest limb.
-pub fn Tracked.grow_to(edit self, size: Size) { @limbs.grow_to(size, 0) }
+pub fn Tracked.grow_to(edit self, size: Size) {
+  claim @limbs.size == max(old @limbs.size, size)
+
+  @limbs.grow_to(size, 0)
+}
 
 pub fn Tracked.truncate(edit self, size: Size) { @limbs.truncate(size) }
 
 // Returns the limbs below `at`, and the rest.
 pub fn Tracked.split_at(self, at: Size) -> (Tracked, Tracked) {
   require at <= @limbs.size
+  claim result.0.limbs.size == at, result.1.limbs.size == @limbs.size - at
 
   (Tracked { limbs: @limbs[..at], bound: @bound }, Tracked { limbs: @limbs[at..], bound: @bound })
 }
 
-// The caller has checked sum_bound, so nothing wraps.
+// This and the next two only wrap to save a guard on each limb. Their claims show that they're
+// exact.
 pub simd fn Tracked.add(edit self, sign: Sign, other: Tracked) {
   require other.limbs.size == @limbs.size
+  claim @limbs.size == old @limbs.size
+  claim every i in 0..@limbs.size { @limbs[i] == old @limbs[i] + signed(sign, other.limbs[i]) }
 
   @bound = sum_bound(@bound, other.bound) else panic("a carry pass was due")
   match sign {
@@ -65,6 +84,9 @@ pub simd fn Tracked.add(edit self, sign: Sign, other: Tracked) {
 }
 
 pub simd fn Tracked.scale(edit self, factor: i32) {
+  claim @limbs.size == old @limbs.size
+  claim every i in 0..@limbs.size { @limbs[i] == old @limbs[i] * factor }
+
   @bound = multiple_bound(@bound, factor) else panic("a carry pass was due")
   for edit limb in @limbs { limb = limb *% Int(factor) }
 }
@@ -72,17 +94,39 @@ pub simd fn Tracked.scale(edit self, factor: i32) {
 // Adds or subtracts the columns of a * b.
 pub fn Tracked.add_product(edit self, sign: Sign, a: Tracked, b: Tracked, edit scratch: Padded) {
   require a.limbs.size == b.limbs.size, a.limbs.size >= 1
+  claim @limbs.size == old @limbs.size
+  claim every k in 0..@limbs.size {
+    @limbs[k] == old @limbs[k] + signed(sign, column_of(a.limbs, b.limbs, k))
+  }
 
   size = a.limbs.size
   growth = product_bound(a.bound, b.bound, size) else panic("a carry pass was due")
   @bound = sum_bound(@bound, growth) else panic("a carry pass was due")
   scratch.set(b.limbs)
   if sign is :minus { scratch.negate() }
+  prove every k in 0..@limbs.size {
+    column_of(a.limbs, scratch.limbs(), k) == signed(sign, column_of(a.limbs, b.limbs, k))
+  } by {
+    if sign is :minus {
+      products.terms_are_negated(a.limbs, b.limbs, scratch.limbs(), k, size)
+    }
+  }
+
+  prove every k in 0..@limbs.size { -growth <= column_of(a.limbs, b.limbs, k) <= growth } by {
+    products.terms_are_bounded(a.limbs, b.limbs, k, size, a.bound, b.bound)
+  }
+
+  prove every k in 2 * size - 1..@limbs.size { column_of(a.limbs, b.limbs, k) == 0 } by {
+    products.no_partners(a.limbs, b.limbs, k, 0, size)
+  }
+
   add_product(edit @limbs[..in_blocks(2 * size - 1)], a.limbs, scratch)
 }
 
 // Reduces the first `count` columns to a carried number. The others have to be zero.
 pub fn Tracked.reduce(edit self, edit reducer: Reducer, count: Size) {
+  claim @bound <= 1 << reducer.layout().width
+
   Layout { width, size } = reducer.layout()
   reducer.reduce(edit @limbs, count)
   @limbs[size..].fill(0)

@@ -27,7 +27,7 @@ proof fn steps_are_terms(factors: [Int], window: [Int], lane: Int, count: Int) {
     == column_of(factors, window, k)
 }
 
-proof fn no_partners(a: [Int], b: [Int], k: Int, from: Int, to: Int) {
+pub proof fn no_partners(a: [Int], b: [Int], k: Int, from: Int, to: Int) {
   require 0 <= from <= to <= a.size
   require every i in from..to { limb_at(b, k - i) == 0 }
   claim first_terms(a, b, k, to) == first_terms(a, b, k, from)
