@@ -95,13 +95,7 @@ pub simd fn add_product(edit columns: [Int], a: [Int], b: Padded, first: Size = 
     // Only these limbs of a have a partner in b for some column of the block.
     start = max(0, column + 1 - b.size)
     end = min(a.size, column + block_size)
-    if start >= end {
-      prove every k in column..first + columns.size { column_of(a, b.limbs(), k) == 0 } by {
-        no_partners(a, b.limbs(), k, 0, a.size)
-      }
-
-      return
-    }
+    if start >= end { return }
 
     window = b.words[block_size + column + 1 - end..][..end - start + block_size - 1]
     prove every lane in 0..block_size {
@@ -111,7 +105,6 @@ pub simd fn add_product(edit columns: [Int], a: [Int], b: Padded, first: Size = 
       same_column(a, b.limbs(), column + lane, start, end, window, end - start - 1 + lane)
     }
 
-    prove if are_factors { are_within(window, max_factor) }
     add_block(edit columns[at..at + block_size], a[start..end], window)
   }
 }

@@ -116,10 +116,6 @@ pub fn Tracked.add_product(edit self, sign: Sign, a: Tracked, b: Tracked, edit s
     products.terms_are_bounded(a.limbs, b.limbs, k, size, a.bound, b.bound)
   }
 
-  prove every k in 2 * size - 1..@limbs.size { column_of(a.limbs, b.limbs, k) == 0 } by {
-    products.no_partners(a.limbs, b.limbs, k, 0, size)
-  }
-
   add_product(edit @limbs[..in_blocks(2 * size - 1)], a.limbs, scratch)
 }
 

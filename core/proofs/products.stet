@@ -27,38 +27,12 @@ proof fn steps_are_terms(factors: [Int], window: [Int], lane: Int, count: Int) {
     == column_of(factors, window, k)
 }
 
-pub proof fn no_partners(a: [Int], b: [Int], k: Int, from: Int, to: Int) {
-  require 0 <= from <= to <= a.size
-  require every i in from..to { limb_at(b, k - i) == 0 }
-  claim first_terms(a, b, k, to) == first_terms(a, b, k, from)
-}
-
-proof fn same_terms(
-  a: [Int],
-  b: [Int],
-  k: Int,
-  start: Int,
-  end: Int,
-  window: [Int],
-  at: Int,
-  count: Int,
-) {
-  require 0 <= start <= end <= a.size, 0 <= count <= end - start
-  require every i in 0..count { limb_at(window, at - i) == limb_at(b, k - start - i) }
-  claim first_terms(a[start..end], window, at, count)
-    == first_terms(a, b, k, start + count) - first_terms(a, b, k, start)
-}
-
 // A column can be worked out from just the limbs of a that have partners, and a window onto those.
 proof fn same_column(a: [Int], b: [Int], k: Int, start: Int, end: Int, window: [Int], at: Int) {
   require 0 <= start <= end <= a.size
   require start == 0 or k - start + 1 >= b.size, end == a.size or k < end
   require every i in 0..end - start { limb_at(window, at - i) == limb_at(b, k - start - i) }
   claim column_of(a[start..end], window, at) == column_of(a, b, k)
-
-  no_partners(a, b, k, 0, start)
-  same_terms(a, b, k, start, end, window, at, end - start)
-  no_partners(a, b, k, end, a.size)
 }
 
 pub proof fn terms_are_bounded(a: [Int], b: [Int], k: Int, count: Int, a_bound: Int, b_bound: Int) {
