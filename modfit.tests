@@ -1,4 +1,6 @@
 import random
+import sim
+import tasks
 import ./core/helpers { ModulusBits, Shape, from_powers, random_number, remainder, sample_modulus }
 
 fn nat(n: u64) -> Nat { Nat.from_u64(n) }
@@ -49,6 +51,15 @@ test "a residue belongs to the modulus that it came from" {
   expect Modulus.new(value).owns(residue)
   expect not Modulus.new(from_powers([200, 4])).owns(residue)
   expect not Modulus.new(value, :barrett).owns(residue)
+}
+
+test "mixing moduli panics, and doesn't give a wrong answer" {
+  sim.allow_panics(1)
+  stranger = Modulus.new(nat(13)).load_int(5)
+  expect tasks.isolated(() => Modulus.new(nat(11)).finish(stranger)) fails tasks.StopReport {
+    reason: :panic,
+    ..,
+  }
 }
 
 test "a long chain of sums needs no carry pass" {
