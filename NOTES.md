@@ -10,3 +10,9 @@
 3. No word overflows, however long my chain of sums and products is. A carry pass is skipped only when the tracked bounds rule that out.
 4. I get the same answers from folding as from Barrett reduction.
 5. Any modulus from 1 up works, whether it's odd or even, short or long.
+
+## Other rules that a user would notice
+- Under a modulus of 1, every finished value is 0.
+- Residues can be shared between two Modulus values that have the same number and plan. A mix-up is detected by a 64-bit hash of those.
+- `carry_passes` counts the passes that the bounds forced or the caller asked for. It leaves out the reduction that ends `mul`, `square` and `drain`.
+- A carry pass that's forced on an operand which the call only reads is run on a copy, so it's repeated in each call until the caller uses `carry`.
