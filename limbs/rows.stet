@@ -1,0 +1,154 @@
+// Exact arithmetic on limbs that are kept in floats, eight at a time.
+//
+// A number's *limbs* are its signed digits in base B = 2^width, with the lowest first. They're kept
+// in floats because a vector unit's widest multiplier is the one for those. A float holds every
+// whole number up to 2^53, so here a word *overflows* if it would have to be rounded.
+
+pub const lanes = 8
+
+// A word holds every whole number that's this close to zero.
+pub const max_bound = 1 << 53
+
+pub type Row = [F64; lanes]
+pub const zero_row: Row = [0.0; lanes]
+
+// Enough rows for n limbs. Unless a function says otherwise, the lanes above those are zero.
+pub type Rows<n> = [Row; (n + lanes - 1) / lanes]
+
+// Rounds a count of limbs up to whole rows.
+pub fn in_rows(count: Size) -> Size { count.round_up(lanes) }
+
+pub type Width = Int where 30 <= it <= 48
+
+// A carry pass leaves no limb further from zero than this: half a base, and what a full word
+// carries.
+pub fn carried_bound(width: Width) -> Int { (1 << (width - 1)) + (max_bound >> width) }
+
+// A power of two that numbers are cut at. Floats near `offset` are that far apart, so adding it to
+// a number of up to 2^51 times the power rounds that number to a multiple of the power.
+pub data Base { inverse: F64, offset: F64 }
+
+pub fn Base.new(bits: Size) -> Base {
+  power = F64(1 << bits)
+  Base { inverse: 1.0 / power, offset: power * F64(3 << 51) }
+}
+
+pub inline fn row_at(limbs: [F64], at: Size) -> Row {
+  words = limbs[at..][..lanes]
+  var row = zero_row
+  for lane in 0..lanes { row[lane] = words[lane] }
+  row
+}
+
+pub inline fn put_row(edit limbs: [F64], at: Size, row: Row) {
+  edit words = limbs[at..][..lanes]
+  for lane in 0..lanes { words[lane] = row[lane] }
+}
+
+pub inline fn rows_of<count>(limbs: [F64]) -> [Row; count] {
+  words = limbs[..count * lanes]
+  var rows = [zero_row; count]
+  for index in 0..count { rows[index] = row_at(words, index * lanes) }
+  rows
+}
+
+pub inline fn put_rows<count>(edit limbs: [F64], rows: [Row; count]) {
+  edit words = limbs[..count * lanes]
+  for index in 0..count { put_row(edit words, index * lanes, rows[index]) }
+}
+
+pub inline fn plus(a: Row, b: Row) -> Row {
+  var row = zero_row
+  for lane in 0..lanes { row[lane] = a[lane] + b[lane] }
+  row
+}
+
+pub inline fn minus(a: Row, b: Row) -> Row {
+  var row = zero_row
+  for lane in 0..lanes { row[lane] = a[lane] - b[lane] }
+  row
+}
+
+pub inline fn times(a: Row, b: Row) -> Row {
+  var row = zero_row
+  for lane in 0..lanes { row[lane] = a[lane] * b[lane] }
+  row
+}
+
+// Returns a * b + c, which is rounded only once.
+pub inline fn fused(a: Row, b: Row, c: Row) -> Row {
+  var row = zero_row
+  for lane in 0..lanes { row[lane] = a[lane].mul_add(b[lane], c[lane]) }
+  row
+}
+
+pub inline fn splat(value: F64) -> Row { [value; lanes] }
+
+// Moves a row's lanes up, and fills the gap from the top of the row below.
+pub inline fn shifted(below: Row, above: Row, places: Size) -> Row {
+  require places <= lanes
+
+  var row = zero_row
+  for lane in 0..lanes {
+    row[lane] = if lane < places { below[lanes + lane - places] } else { above[lane - places] }
+  }
+
+  row
+}
+
+// Sets every lane outside `start..end` to zero.
+pub inline fn masked(row: Row, start: Int, end: Int) -> Row {
+  var kept = zero_row
+  for lane in 0..lanes {
+    kept[lane] = if start <= lane < end { row[lane] } else { 0.0 }
+  }
+
+  kept
+}
+
+// A row of numbers in two parts, the first of which is a multiple of the base.
+pub data Parts { high: Row, low: Row }
+
+pub inline fn Base.cut(self, row: Row) -> Parts {
+  high = minus(plus(row, splat(@offset)), splat(@offset))
+  Parts { high, low: minus(row, high) }
+}
+
+// Moves each high part into the next limb. `below` has the high parts of the row below.
+pub inline fn Base.spill(self, below: Row, parts: Parts) -> Row {
+  fused(shifted(below, parts.high, 1), splat(@inverse), parts.low)
+}
+
+// Adds a * b exactly, to parts whose high one includes a base's offset, with either sign. That
+// rounds the high part, and what it loses is at most half a base, which goes to the low one. The
+// products' sizes have to add up to no more than 2^51 bases.
+pub inline fn Parts.add_product(edit self, a: Row, b: Row) {
+  high = fused(a, b, @high)
+  @low = plus(@low, fused(a, b, minus(@high, high)))
+  @high = high
+}
+
+// A carry pass. No limb waits for its neighbor, so each may end up a little over half a base. What
+// the last lane would carry is dropped.
+pub simd fn carry(edit limbs: [F64], base: Base) {
+  require limbs.size % lanes == 0
+
+  var below = zero_row
+  for index in 0..limbs.size / lanes {
+    parts = base.cut(row_at(limbs, index * lanes))
+    put_row(edit limbs, index * lanes, base.spill(below, parts))
+    below = parts.high
+  }
+}
+
+// The same for rows that are in registers.
+pub inline fn carried<count>(rows: [Row; count], base: Base) -> [Row; count] {
+  var result = [zero_row; count], below = zero_row
+  for index in 0..count {
+    parts = base.cut(rows[index])
+    result[index] = base.spill(below, parts)
+    below = parts.high
+  }
+
+  result
+}
