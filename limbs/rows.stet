@@ -18,7 +18,8 @@ pub type Rows<n> = [Row; (n + lanes - 1) / lanes]
 // Rounds a count of limbs up to whole rows.
 pub fn in_rows(count: Size) -> Size { count.round_up(lanes) }
 
-pub type Width = Int where 30 <= it <= 48
+pub const min_width = 30
+pub type Width = Int where min_width <= it <= 48
 
 // A carry pass leaves no limb further from zero than this: half a base, and what a full word
 // carries.

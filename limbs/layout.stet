@@ -1,0 +1,127 @@
+// Chooses how a number is cut into limbs and how those are multiplied, and says how large the
+// factors of a product may be.
+
+import ./rows { Base, Width, carried_bound, in_rows, max_bound, min_width }
+
+pub type Bound = Int where 0 <= it <= max_bound
+
+// A bound on the product of two limbs, in units of 2^48.
+pub type Weight = Int where 0 <= it <= (1 << 58) + 1
+
+// A reduction multiplies limbs by digits of up to half a base. That's exact if the limbs that meet
+// in a column add up to no more than this.
+pub const max_total = 15 << 48
+
+// The highest column of a product isn't carried out of. It's at most this, before what it's passed.
+pub const max_highest_column = 1 << 49
+
+// The schoolbook method is compiled for these counts of limbs. Up to 31, the limbs are narrow
+// enough to multiply two sums without a carry pass.
+pub table Span | size: Size | widest: Width {
+  of_3         | 3          | 46
+  of_7         | 7          | 46
+  of_13        | 13         | 46
+  of_23        | 23         | 46
+  of_31        | 31         | 46
+  of_44        | 44         | 47
+  of_50        | 50         | 47
+}
+
+// Each limb is cut into `planes` digits, and each plane has a transform of `points` complex
+// numbers.
+pub data Grid { planes: Size, points: Size }
+
+// A spectrum holds no more than this many products.
+const max_spectrum_products = 32
+
+pub type Method = schoolbook(Span) | fourier(Grid)
+
+pub type Layout {
+  pub readonly width: Width,
+  pub readonly size: Size,
+  pub readonly method: Method,
+  pub readonly base: Base,
+  pub readonly carried: Bound,
+  pub readonly max_weight: Weight,  // No heavier product is exact.
+}
+
+// Returns the quickest layout that would hold `bits` bits if it had `extra_limbs` more limbs. Of
+// those, it's the one that leaves the most spare bits in each word.
+pub fn Layout.holding(bits: Size, extra_limbs: Size = 0) -> Layout {
+  for span in Span.all {
+    width = max(bits.ceil_div(span.size + extra_limbs), min_width)
+    if width <= span.widest { return Layout.new(width, span.size, :schoolbook(span)) }
+  }
+
+  var points = 64
+  loop {
+    // Six planes are only for numbers so long that a third of any limb is too wide a digit.
+    for (planes, count) in [(2, points), (3, points), (6, points / 2)] {
+      if fitted(Grid { planes, points: count }, bits, extra_limbs) is some(layout) { return layout }
+    }
+
+    points *= 2
+  }
+}
+
+fn fitted(grid: Grid, bits: Size, extra_limbs: Size) -> Layout? {
+  // Barrett reduction multiplies by one more limb than a number has. A fold may add 1 to a limb
+  // for each of the others, which has to be small beside the base.
+  max_size = grid.points - 1
+  narrowest = max(min_width, max_size.bit_width() + 6)
+  width = try Width.of(max(bits.ceil_div(max_size + extra_limbs), narrowest).round_up(grid.planes))
+  layout = Layout.new(width, bits.ceil_div(width) - extra_limbs, :fourier(grid))
+  if layout.max_weight >= 2 * layout.weight(0, 0) { layout } else { none }
+}
+
+pub fn Layout.new(width: Width, size: Size, method: Method) -> Layout {
+  limit = match method {
+    :schoolbook(_) => (8 << width) / size  // A column's products may add up to 2^51 bases.
+    :fourier(grid) => max_transformed_weight(grid, width, size)
+  }
+
+  Layout {
+    width,
+    size,
+    method,
+    base: Base.new(width),
+    carried: carried_bound(width),
+    max_weight: max(0, min(limit, (max_highest_column >> 48) << width) - 1),
+  }
+}
+
+// Percival showed that a product by transforms in floats is out by at most the factors' Euclidean
+// lengths times 2^-53 times a factor that grows with the levels (Math. Comp. 72, 2003, theorem
+// 5.1). Rounding gives the exact product while that's under 1/2. Each level of each of the three
+// transforms adds 1 + sqrt(5) to the factor, and 3 for its roots. The step between them adds less
+// than 16, and each further product in a spectrum 1.
+fn max_transformed_weight(grid: Grid, width: Width, size: Size) -> Int {
+  digit_bits = width / grid.planes
+  error_factor = 19 * grid.points.trailing_zeros() + 16 + max_spectrum_products
+
+  // A digit is at most its limb's bound over this place, and a little more for rounding.
+  place = F64(1 << (width - digit_bits)) / (1.0 + 2.0 / F64(1 << digit_bits))
+  limit = place * place * F64(1 << (52 - 48)) / F64(error_factor * size * grid.planes)
+  min(
+    limit.to_int() else panic("a place has under 48 bits"),
+    max_spectrum_products << (2 * width - 50),
+  )
+}
+
+// Even a small limb may have large digits, so it counts as a carried one.
+pub inline fn Layout.weight(self, a: Bound, b: Bound) -> Weight {
+  Int((i128(max(a, @carried)) * max(b, @carried)) >> 48) + 1
+}
+
+// Returns the bound on the columns of a product that's no heavier than max_weight.
+pub inline fn Layout.column_bound(self, weight: Weight) -> Bound {
+  require weight <= @max_weight
+
+  match @method {
+    :schoolbook(_) => @size * (@carried + (weight << (48 - @width)))
+    :fourier(grid) => (1 << 46) + grid.planes * @carried
+  }
+}
+
+// How many words a number is kept in.
+pub fn Layout.word_count(self) -> Size { in_rows(@size) }

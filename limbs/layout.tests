@@ -1,0 +1,30 @@
+fn shape(bits: Size) -> (Int, Int, Method) {
+  layout = Layout.holding(bits)
+  (layout.width, layout.size, layout.method)
+}
+
+test shape {
+  1      => (30, 3, :schoolbook(:of_3))
+  138    => (46, 3, :schoolbook(:of_3))
+  139    => (30, 7, :schoolbook(:of_7))
+  2350   => (47, 50, :schoolbook(:of_50))
+  2351   => (38, 62, :fourier(Grid { planes: 2, points: 64 }))
+  4200   => (34, 124, :fourier(Grid { planes: 2, points: 128 }))
+  44_550 => (45, 990, :fourier(Grid { planes: 3, points: 1024 }))
+}
+
+test "a layout of any length holds its bits, and has room for carried numbers" (
+  seed: u32,
+  extra: Bool,
+) {
+  bits = (Int(seed) << 1 >> each(0..32)) + 1
+  layout = Layout.holding(bits, Int(extra))
+  expect (layout.size + Int(extra)) * layout.width >= bits
+  expect layout.weight(layout.carried, layout.carried) <= layout.max_weight
+  expect layout.carried + layout.column_bound(layout.max_weight) <= max_bound
+}
+
+test "the schoolbook method's carried columns can all meet in a reduction" {
+  span = each(Span.all)
+  expect (span.size + 1) * carried_bound(span.widest) + max_highest_column <= max_total
+}

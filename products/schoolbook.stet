@@ -1,0 +1,132 @@
+// Multiplies numbers whose size is known as the code is compiled, so that every sum stays in a
+// register. Column k of a product is the sum of a[i] * b[j] for every i + j == k. It's returned as
+// a low part, plus the high part of the column below.
+
+import /limbs/rows {
+  Base, Parts, Row, Rows, lanes, masked, minus, plus, rows_of, shifted, splat, times, zero_row,
+}
+
+// A sum can only take a product every fourth cycle, so each row of columns has up to this many.
+const max_ways = 4
+
+// How many sums fit in the registers, beside the factors.
+const max_sums = 12
+
+// Sums for `count` rows of columns.
+pub type Sums<count> { base: Base, parts: [[Parts; max_ways]; count] }
+
+// The offsets have alternate signs, so that they cancel when the ways are added up.
+pub inline fn Sums.new(base: Base) -> Sums<count> {
+  up = Parts { high: splat(base.offset), low: zero_row }
+  down = Parts { high: splat(-base.offset), low: zero_row }
+  Sums { base, parts: [[up, down, up, down]; count] }
+}
+
+inline fn ways_for(count: Size) -> Size {
+  if 4 * count <= max_sums { 4 } else if 2 * count <= max_sums { 2 } else { 1 }
+}
+
+// Adds a * b to a row. Products with neighboring turns don't wait for each other.
+pub inline fn Sums.add(edit self, row: Size, turn: Size, a: Row, b: Row) {
+  @parts[row][turn % ways_for(count)].add_product(a, b)
+}
+
+// The high part of the last lane is dropped.
+pub inline fn Sums.columns(self) -> [Row; count] {
+  var columns = [zero_row; count], below = zero_row
+  for row in 0..count {
+    ways = @parts[row]
+    total = match ways_for(count) {
+      1 => Parts { high: minus(ways[0].high, splat(@base.offset)), low: ways[0].low }
+      2 => merged(ways[0], ways[1])
+      else => merged(merged(ways[0], ways[1]), merged(ways[2], ways[3]))
+    }
+
+    columns[row] = @base.spill(below, total)
+    below = total.high
+  }
+
+  columns
+}
+
+inline fn merged(a: Parts, b: Parts) -> Parts {
+  Parts { high: plus(a.high, b.high), low: plus(a.low, b.low) }
+}
+
+// Returns the limbs from `start` on, with zeros for any that are outside the rows.
+inline fn window<count>(rows: [Row; count], start: Int) -> Row {
+  index = start >> 3
+  below = if 0 <= index < count { rows[index] } else { zero_row }
+  above = if 0 <= index + 1 < count { rows[index + 1] } else { zero_row }
+  shifted(below, above, lanes - (start & 7))
+}
+
+// Returns `count` columns of a * b, starting from column `first`, which gets no high part from
+// below. The lanes above those mean nothing, unless the product ends there.
+pub inline fn some_columns<a_size, b_size, first, count>(
+  base: Base,
+  a: [F64],
+  b: Rows<b_size>,
+) -> Rows<count> {
+  factors = a[..a_size]
+  a_rows = (a_size + lanes - 1) / lanes
+  rows = (count + lanes - 1) / lanes
+  var sums = Sums<(count + lanes - 1) / lanes>.new(base)
+
+  // Factors that are a row apart meet the same windows, so they go together.
+  for lane in 0..lanes {
+    for distance in 1 - a_rows..rows {
+      start = first + distance * lanes - lane
+      limbs = window(b, start)
+      for row in 0..rows {
+        i = (row - distance) * lanes + lane
+        if 0 <= i < a_size and -min(lanes, count - row * lanes) < start < b_size {
+          sums.add(row, lane, splat(factors[i]), limbs)
+        }
+      }
+    }
+  }
+
+  sums.columns()
+}
+
+// Returns the columns of a * b, for numbers of n limbs.
+pub inline fn product<n>(base: Base, a: [F64], b: [F64]) -> Rows<2 * n> {
+  some_columns<n, n, 0, 2 * n>(base, a, rows_of<(n + lanes - 1) / lanes>(b))
+}
+
+// Returns the columns of a * a, by doubling the products on one side of the diagonal.
+pub inline fn square<n>(base: Base, a: [F64]) -> Rows<2 * n> {
+  factors = a[..n]
+  a_rows = (n + lanes - 1) / lanes
+  var doubled = rows_of<(n + lanes - 1) / lanes>(a)
+  for row in 0..a_rows { doubled[row] = plus(doubled[row], doubled[row]) }
+
+  var sums = Sums<(2 * n + lanes - 1) / lanes>.new(base)
+  for lane in 0..lanes {
+    for distance in 0..a_rows + 1 {
+      start = distance * lanes - lane
+      limbs = window(doubled, start)
+      for row in 0..a_rows {
+        i = row * lanes + lane
+        if i < n and i - lanes < start < n {
+          factor = splat(factors[i])
+          share = if start > i { factor } else { times(factor, diagonal(i - start)) }
+          sums.add(row + distance, lane, share, limbs)
+        }
+      }
+    }
+  }
+
+  sums.columns()
+}
+
+// How much of each doubled product counts, where the diagonal crosses a row at `lane`.
+inline fn diagonal(lane: Size) -> Row {
+  var shares = zero_row
+  for k in 0..lanes {
+    shares[k] = if k < lane { 0.0 } else if k == lane { 0.5 } else { 1.0 }
+  }
+
+  shares
+}
