@@ -70,6 +70,12 @@ pub inline fn minus(a: Row, b: Row) -> Row {
   row
 }
 
+pub inline fn negated(a: Row) -> Row {
+  var row = zero_row
+  for lane in 0..lanes { row[lane] = -a[lane] }
+  row
+}
+
 pub inline fn times(a: Row, b: Row) -> Row {
   var row = zero_row
   for lane in 0..lanes { row[lane] = a[lane] * b[lane] }

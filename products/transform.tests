@@ -1,0 +1,66 @@
+import big { Integer, Nat }
+import random
+
+const precision = 100
+
+fn fixed(x: F64) -> Integer {
+  Integer.from_float(x * 2.0.powi(precision)) else panic("it's finite")
+}
+
+// Checks a node and those below it against half-angle formulas in long fixed point. `cosine` is
+// that of twice the root's angle, and `is_wide` says that the angle is over a quarter turn.
+fn expect_roots(node: Size, cosine: Integer, is_wide: Bool) {
+  if node >= 2048 { return }
+  one = fixed(1.0)
+  re = Integer.from_sign_and_magnitude(is_wide, one.add(cosine).magnitude.shl(precision - 1).sqrt())
+  im = one.sub(cosine).magnitude.shl(precision - 1).sqrt().to_integer()
+  root = root_of(node)
+  error = re.sub(fixed(root.re)).pow(2).add(im.sub(fixed(root.im)).pow(2))
+  expect error.compare(Integer.from_int(3 << (precision - 53)).pow(2)) < 0
+  expect_roots(2 * node, re, false)
+  expect_roots(2 * node + 1, re.neg(), true)
+}
+
+test "the roots are as accurate as the bound on errors assumes" {
+  expect_roots(1, fixed(0.0), false)
+}
+
+fn forward(transform: Transform, edit items: [Complex]) {
+  transform.coarse_forward(edit items)
+  for index, roots in transform.fine {
+    put_pair(edit items, index, fine_forward(pair_at<2>(items, index), roots))
+  }
+}
+
+test "the polynomial x takes the value of each point's root" {
+  transform = Transform.new(each(32, 64, 128, 256))
+  var items = List.filled(2 * transform.points / lanes, zero)
+  items[1].re[1] = 1.0
+  forward(transform, edit items)
+  for index, roots in transform.fine {
+    expect pair_at<2>(items, index) == [[zero, roots[2]], [zero, zero.minus(roots[2])]]
+  }
+}
+
+test "the inverse gives back each coefficient times the number of points" (seed: u64) {
+  var rng = random.new(seed)
+  transform = Transform.new(each(32, 64, 128, 256))
+  var items = List.filled(2 * transform.points / lanes, zero)
+  for edit item in items {
+    for lane in 0..lanes { (item.re[lane], item.im[lane]) = (rng.float(), rng.float()) }
+  }
+
+  before = copy items
+  forward(transform, edit items)
+  for index, roots in transform.fine {
+    put_pair(edit items, index, fine_inverse(pair_at<2>(items, index), roots))
+  }
+
+  transform.coarse_inverse(edit items)
+  for index, item in items {
+    for lane in 0..lanes {
+      expect (item.re[lane] / F64(transform.points) - before[index].re[lane]).abs() < 1e-14
+      expect (item.im[lane] / F64(transform.points) - before[index].im[lane]).abs() < 1e-14
+    }
+  }
+}
