@@ -102,10 +102,7 @@ fn max_transformed_weight(grid: Grid, width: Width, size: Size) -> Int {
   // A digit is at most its limb's bound over this place, and a little more for rounding.
   place = F64(1 << (width - digit_bits)) / (1.0 + 2.0 / F64(1 << digit_bits))
   limit = place * place * F64(1 << (52 - 48)) / F64(error_factor * size * grid.planes)
-  min(
-    limit.to_int() else panic("a place has under 48 bits"),
-    max_spectrum_products << (2 * width - 50),
-  )
+  min(limit, F64(max_spectrum_products << (2 * width - 50))).to_int() else panic("that's an Int")
 }
 
 // Even a small limb may have large digits, so it counts as a carried one.

@@ -88,6 +88,13 @@ pub inline fn Complex.times(self, other: Complex) -> Complex {
   }
 }
 
+pub inline fn Complex.plus_product(self, a: Complex, b: Complex) -> Complex {
+  Complex {
+    re: fused(negated(a.im), b.im, fused(a.re, b.re, @re)),
+    im: fused(a.im, b.re, fused(a.re, b.im, @im)),
+  }
+}
+
 inline fn Complex.times_conjugate(self, other: Complex) -> Complex {
   Complex {
     re: fused(@im, other.im, times(@re, other.re)),
