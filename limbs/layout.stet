@@ -1,7 +1,7 @@
 // Chooses how a number is cut into limbs and how those are multiplied, and says how large the
 // factors of a product may be.
 
-import ./rows { Base, Width, carried_bound, in_rows, max_bound, min_width }
+import ./rows { Base, Width, carried_bound, in_rows, lanes, max_bound, min_width }
 
 pub type Bound = Int where 0 <= it <= max_bound
 
@@ -30,6 +30,9 @@ pub table Span | size: Size | widest: Width {
 // Each limb is cut into `planes` digits, and each plane has a transform of `points` complex
 // numbers.
 pub data Grid { planes: Size, points: Size }
+
+// A fold takes no more than this many limbs of a long product at a time.
+pub const max_fold_stride = 64
 
 // A spectrum holds no more than this many products.
 const max_spectrum_products = 32
@@ -122,3 +125,12 @@ pub inline fn Layout.column_bound(self, weight: Weight) -> Bound {
 
 // How many words a number is kept in.
 pub fn Layout.word_count(self) -> Size { in_rows(@size) }
+
+// How many words a product's columns are kept in. Those above the columns are zero, and let a
+// reduction read whole rows.
+pub fn Layout.work_size(self) -> Size {
+  match @method {
+    :schoolbook(_) => in_rows(2 * @size + 3)
+    :fourier(grid) => max(2 * @word_count() + max_fold_stride + lanes, grid.points)
+  }
+}
