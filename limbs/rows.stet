@@ -148,14 +148,28 @@ pub simd fn carry(edit limbs: [F64], base: Base) {
   }
 }
 
-// The same for rows that are in registers.
-pub inline fn carried<count>(rows: [Row; count], base: Base) -> [Row; count] {
+// The same for rows that are in registers. Only the first `size` limbs are carried out of.
+pub inline fn carried<count>(rows: [Row; count], size: Size, base: Base) -> [Row; count] {
   var result = [zero_row; count], below = zero_row
   for index in 0..count {
-    parts = base.cut(rows[index])
-    result[index] = base.spill(below, parts)
-    below = parts.high
+    high = masked(base.cut(rows[index]).high, 0, size - index * lanes)
+    result[index] = base.spill(below, Parts { high, low: minus(rows[index], high) })
+    below = high
   }
 
   result
 }
+
+// Carries the first `count` limbs into the last of them, which keeps whatever reaches it, so that
+// the value doesn't change.
+pub inline fn carry_into_last(edit limbs: [F64], count: Size, base: Base) {
+  last = limbs[count - 1]
+  if base.carry_of(last) == 0.0 { return carry(edit limbs[..in_rows(count)], base) }
+
+  limbs[count - 1] = 0.0
+  carry(edit limbs[..in_rows(count)], base)
+  limbs[count - 1] += last
+}
+
+// Returns what a carry pass takes from a limb to the next.
+pub inline fn Base.carry_of(self, limb: F64) -> F64 { (limb + @offset - @offset) * @inverse }

@@ -18,9 +18,9 @@ test "carrying keeps the value, and leaves each limb about half a base from zero
 
 test "rows in registers are carried as those in memory are" (seed: u64, width: Width) {
   var rng = random.new(seed)
-  var limbs = sample_words(edit rng, :scattered, 3 * lanes, max_bound)
-  rows = carried(rows_of<3>(limbs), Base.new(width))
-  carry(edit limbs, Base.new(width))
+  var limbs = sample_words(edit rng, :scattered, 21, 1 << each(20, 52))
+  rows = carried(rows_of<3>(limbs), 20, Base.new(width))
+  carry_into_last(edit limbs, 21, Base.new(width))
   expect rows == rows_of<3>(limbs)
 }
 

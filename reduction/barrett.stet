@@ -1,0 +1,97 @@
+// Barrett reduction, which estimates a quotient by multiplying by a reciprocal. This is the version
+// for the schoolbook method, which only works out the halves of its two products that it needs.
+//
+// Below, n is the number of limbs and R is B^n. It divides by the multiple of the modulus that's
+// just under R / 2^s, where s is 55 - width. The estimate keeps one column below its point. That
+// column's low part is at most 2^(s - 3) quotients, the columns that are left out 2^(s - 4), and
+// the reciprocal's rounding 2^(s - 7). So what remains is within R/4 of zero, and its low n limbs
+// are all of it. The usual correcting subtractions aren't needed.
+
+import big { Nat }
+import /limbs/convert { limbs_of }
+import /limbs/layout { Bound, Layout, Span, max_total }
+import /limbs/rows { Row, Rows, carried, lanes, masked, plus, put_rows, rows_of, zero_row }
+import /products/schoolbook { some_columns }
+
+// With one more limb, a layout has this many bits more than the modulus.
+const spare_bits = 55
+
+pub fn layout_for(modulus: Nat) -> Layout {
+  Layout.holding(modulus.bit_length() + spare_bits, extra_limbs: 1)
+}
+
+// The reciprocal is B^2n over the multiple, and has n + 1 limbs.
+pub data Divisor { negated_multiple: List<F64>, reciprocal: List<F64> }
+
+// Divides by the multiple of the modulus that's just under R / 2^slack.
+pub fn Divisor.new(modulus: Nat, layout: Layout, slack: Size) -> Divisor {
+  require not modulus.is_zero()
+
+  (width, size) = (layout.width, layout.size)
+  multiple = modulus.shl(size * width - slack - modulus.bit_length())
+  division =
+    Nat.from_u64(1).shl(2 * size * width).div_rem(multiple) else panic("the multiple isn't 0")
+  Divisor {
+    negated_multiple: limbs_of(multiple.to_integer().neg(), width, size),
+    reciprocal: limbs_of(division.quotient.to_integer(), width, size + 1),
+  }
+}
+
+pub type Barrett {
+  layout: Layout,
+  divisor: Divisor,
+  max_uncarried: Int,  // Up to this bound, neither the columns nor the quotient need a carry pass.
+}
+
+pub fn Barrett.new(modulus: Nat, layout: Layout) -> Barrett {
+  require not modulus.is_zero()
+
+  // A limb of the quotient is at most n + 1 times a carried limb and half a column.
+  terms = layout.size + 1
+  max_quotient = max_total / layout.size
+  Barrett {
+    layout,
+    divisor: Divisor.new(modulus, layout, spare_bits - layout.width),
+    max_uncarried: min(max_total / terms, 2 * (max_quotient / terms - layout.carried)),
+  }
+}
+
+// Sets `result` to carried limbs that leave the same remainder as the columns. Those are within
+// `bound`, and the highest is within max_highest_column.
+pub inline fn Barrett.reduce(self, span: Span, edit result: [F64], columns: [F64], bound: Bound) {
+  match span {
+    :of_3 => @reduce_sized<3>(edit result, columns, bound)
+    :of_7 => @reduce_sized<7>(edit result, columns, bound)
+    :of_13 => @reduce_sized<13>(edit result, columns, bound)
+    :of_23 => @reduce_sized<23>(edit result, columns, bound)
+    :of_31 => @reduce_sized<31>(edit result, columns, bound)
+    :of_44 => @reduce_sized<44>(edit result, columns, bound)
+    :of_50 => @reduce_sized<50>(edit result, columns, bound)
+  }
+}
+
+simd fn Barrett.reduce_sized<n>(self, edit result: [F64], columns: [F64], bound: Bound) {
+  put_rows(edit result, @reduced<n>(rows_of<(2 * n + lanes - 1) / lanes>(columns), bound))
+}
+
+// The same for rows that are in registers.
+pub inline fn Barrett.reduced<n>(self, take columns: Rows<2 * n>, bound: Bound) -> Rows<n> {
+  base = @layout.base
+  must_carry = bound > @max_uncarried
+  if must_carry { columns = carried(columns, 2 * n - 1, base) }
+
+  // A limb of the quotient from n up can't change the low limbs of the result, so it's dropped.
+  var estimate = some_columns<n + 1, 2 * n, 2 * n - 1, n + 1>(base, @divisor.reciprocal, columns)
+  if must_carry {
+    estimate = carried(estimate, (n + lanes) / lanes * lanes, base)
+  }
+
+  estimate[0] = masked(estimate[0], 1, lanes)
+
+  count = (n + lanes - 1) / lanes
+  var rest = some_columns<n, n + 1, 1, n>(base, @divisor.negated_multiple, estimate)
+  for row in 0..count { rest[row] = plus(rest[row], columns[row]) }
+  rest = carried(rest, count * lanes, base)
+  rest[count - 1] = masked(rest[count - 1], 0, n - (count - 1) * lanes)
+  rest
+}

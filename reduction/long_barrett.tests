@@ -1,0 +1,35 @@
+import random { Rng }
+import /core/helpers { ModulusBits, Pattern, Shape, sample_modulus }
+import /limbs/rows { max_bound }
+import /products/multiplier { Multiplier }
+import ./barrett { layout_for }
+import ./checks { expect_reduces }
+
+fn expect_reduces_any(edit rng: Rng, modulus: Nat, pattern: Pattern) {
+  layout = layout_for(modulus)
+  :fourier(grid) = layout.method else panic("the modulus is long")
+  :fourier(fresh) = Multiplier.new(layout) else panic("the modulus is long")
+  var transformer = copy fresh, barrett = LongBarrett.new(modulus, layout, grid, fresh.fourier)
+  for bound in [max_bound, layout.carried] {
+    expect_reduces(edit rng, modulus, layout, pattern, bound, (edit result, edit columns) => {
+      barrett.reduce(edit result, edit columns, edit transformer)
+    })
+  }
+}
+
+test "full columns keep their remainder" (
+  seed: u64,
+  shape: Shape,
+  bits: ModulusBits,
+  pattern: Pattern,
+) {
+  var rng = random.new(seed)
+  expect_reduces_any(edit rng, sample_modulus(edit rng, shape, 2343 + 4 * bits), pattern)
+}
+
+test "a modulus may fill a layout" {
+  var rng = random.new(1)
+  bits = each(64 * 38, 64 * 48, 128 * 36) - 55
+  modulus = sample_modulus(edit rng, each(Shape.power_of_two, :all_ones, :dense), bits)
+  expect_reduces_any(edit rng, modulus, each(Pattern.all))
+}
