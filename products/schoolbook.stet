@@ -31,17 +31,20 @@ pub inline fn Sums.add(edit self, row: Size, turn: Size, a: Row, b: Row) {
   @parts[row][turn % ways_for(count)].add_product(a, b)
 }
 
+pub inline fn Sums.total(self, row: Size) -> Parts {
+  ways = @parts[row]
+  match ways_for(count) {
+    1 => Parts { high: minus(ways[0].high, splat(@base.offset)), low: ways[0].low }
+    2 => merged(ways[0], ways[1])
+    else => merged(merged(ways[0], ways[1]), merged(ways[2], ways[3]))
+  }
+}
+
 // The high part of the last lane is dropped.
 pub inline fn Sums.columns(self) -> [Row; count] {
   var columns = [zero_row; count], below = zero_row
   for row in 0..count {
-    ways = @parts[row]
-    total = match ways_for(count) {
-      1 => Parts { high: minus(ways[0].high, splat(@base.offset)), low: ways[0].low }
-      2 => merged(ways[0], ways[1])
-      else => merged(merged(ways[0], ways[1]), merged(ways[2], ways[3]))
-    }
-
+    total = @total(row)
     columns[row] = @base.spill(below, total)
     below = total.high
   }

@@ -1,0 +1,180 @@
+// Reduction by folding, which replaces a number's high limbs with shifted multiples of themselves.
+//
+// Below, n is the number of limbs and R is B^n. A *fold* takes the limbs from n - 1 up, and adds
+// each one times the digits of the short number that its place leaves as a remainder. Multiplying
+// by a digit does the shifts and adds for all of its signed bits at once, and rows of zero digits
+// are skipped. The limbs add up to less than 2^52, and the short numbers are at most half the
+// modulus, so what's left is within R/4 of zero.
+//
+// A long product is folded from the top, `stride` limbs at a time, by moving the same fold down.
+
+import big { Integer, Nat }
+import /limbs/convert { limbs_of }
+import /limbs/layout { Bound, Layout, max_fold_stride, max_highest_column, max_total }
+import /limbs/rows {
+  Parts, Row, Rows, carried, carry_into_last, lanes, masked, plus, put_row, row_at, shifted, splat,
+  zero_row,
+}
+import /products/schoolbook { Sums }
+
+// A layout has this many bits more than the modulus.
+const spare_bits = 53
+
+// Neighboring limbs are folded this many at a time.
+const group_size = 4
+
+pub fn layout_for(modulus: Nat) -> Layout { Layout.holding(modulus.bit_length() + spare_bits) }
+
+// The groups from `start` up to `end` land on the row of columns that begins at `at`.
+data Strip { at: Size, start: Size, end: Size }
+
+pub type Folding {
+  layout: Layout,
+  stride: Size,
+  highest_start: Size,  // How far up the first fold is moved.
+  strips: List<Strip>,
+  busy_strips: List<Strip>,  // Those that anything lands on or spills into.
+  sources: List<Size>,  // Each group's first limb.
+  digits: List<[Row; group_size]>,  // What each group's limbs are multiplied by.
+  max_uncarried: Bound,  // Up to this bound, a whole product's columns need no carry pass.
+}
+
+// Works for any modulus, but is quickest for one whose short numbers have few digits.
+pub fn Folding.new(modulus: Nat, layout: Layout) -> Folding {
+  require not modulus.is_zero()
+
+  stride = stride_for(layout)
+  short_numbers = short_numbers_for(modulus, layout, stride + 1)
+  var folding = Folding {
+    layout,
+    stride,
+    highest_start: (layout.size - 1).round_down(stride),
+    strips: [],
+    busy_strips: [],
+    sources: [],
+    digits: [],
+    max_uncarried: max_total / (layout.size + 1),
+  }
+
+  for at in 0..layout.size by lanes { folding.add_strip(short_numbers, at) }
+  folding
+}
+
+// A long product's limbs may gain a little from each earlier fold, and still have to fit max_total.
+fn stride_for(layout: Layout) -> Size {
+  if layout.method is :schoolbook(_) { return layout.size }
+  most_limbs = (max_total - max_highest_column) / (layout.carried + 2 * layout.size)
+  min(most_limbs - 1, max_fold_stride).round_down(lanes)
+}
+
+// Returns the limbs of the numbers nearest to zero that leave the same remainders as `count` places
+// from B^(n - 1) up. Limb n - 1 is among those that stay, so its number also takes it away.
+fn short_numbers_for(modulus: Nat, layout: Layout, count: Size) -> List<List<F64>> {
+  require not modulus.is_zero()
+
+  (width, size) = (layout.width, layout.size)
+  var numbers = List<List<F64>>(), place = Nat.from_u64(1).shl((size - 1) * width)
+  for _ in 0..count {
+    below = (place.div_rem(modulus) else panic("the modulus isn't 0")).remainder
+    above = below.to_integer().sub(modulus.to_integer())
+    nearest = if below.compare(above.magnitude) <= 0 { below.to_integer() } else { above }
+    numbers.push(limbs_of(nearest, width, size))
+    place = below.shl(width)
+  }
+
+  numbers[0][size - 1] = -1.0
+  numbers
+}
+
+fn Folding.add_strip(edit self, numbers: [List<F64>], at: Size) {
+  // A single row is folded in registers, by every group.
+  is_alone = @layout.size <= lanes
+  start = @sources.size
+  var next = 0
+  for index, number in numbers {
+    if index < next or not is_alone and row_at(number, at) == zero_row { continue }
+    var group = [zero_row; group_size]
+    for k in 0..min(group_size, numbers.size - index) { group[k] = row_at(numbers[index + k], at) }
+    @sources.push(@layout.size - 1 + index)
+    @digits.push(group)
+    next = index + group_size
+  }
+
+  strip = Strip { at, start, end: @sources.size }
+  @strips.push(strip)
+  is_spilled_into = at > 0 and numbers.any(number => number[at - 1] != 0.0)
+  if strip.end > start or is_spilled_into { @busy_strips.push(strip) }
+}
+
+// Sets `result` to carried limbs that leave the same remainder as the columns, whose highest is
+// within max_highest_column. The columns are used up.
+pub simd fn Folding.reduce(self, edit result: [F64], edit columns: [F64]) {
+  size = @layout.size
+  carry_into_last(edit columns, 2 * size, @layout.base)
+  var start = @highest_start
+  while start > 0 {
+    @fold_in_place(edit columns[start..])
+    start -= @stride
+  }
+
+  var below = Passed { folded: zero_row, carried: zero_row }
+  for strip in @strips {
+    row = @folded_row(columns, strip, edit below)
+    put_row(
+      edit result,
+      strip.at,
+      if strip.at + lanes > size { masked(row, 0, size - strip.at) } else { row },
+    )
+  }
+}
+
+// The high parts of a row, before and after they've spilled into its own lanes.
+data Passed { folded: Row, carried: Row }
+
+// Leaves nothing useful above limb n - 1.
+inline fn Folding.fold_in_place(self, edit columns: [F64]) {
+  var below = Passed { folded: zero_row, carried: zero_row }, at: Size = 0
+  for strip in @busy_strips {
+    if strip.at != at {
+      // The row that the last carry goes to isn't carried itself, until it's folded or landed on.
+      gains = @layout.base.spill(below.carried, Parts { high: zero_row, low: row_at(columns, at) })
+      put_row(edit columns, at, gains)
+      below = Passed { folded: zero_row, carried: zero_row }
+    }
+
+    put_row(edit columns, strip.at, @folded_row(columns, strip, edit below))
+    at = strip.at + lanes
+  }
+}
+
+// Returns a row of the columns with all that lands on it, carried.
+inline fn Folding.folded_row(self, columns: [F64], strip: Strip, edit below: Passed) -> Row {
+  base = @layout.base
+  var sums = Sums<1>.new(base)
+  for group in strip.start..strip.end {
+    limbs = columns[@sources[group]..][..group_size]
+    for k in 0..group_size { sums.add(0, k, splat(limbs[k]), @digits[group][k]) }
+  }
+
+  var total = sums.total(0)
+  total.low = plus(total.low, row_at(columns, strip.at))
+  parts = base.cut(base.spill(below.folded, total))
+  row = base.spill(below.carried, parts)
+  below = Passed { folded: total.high, carried: parts.high }
+  row
+}
+
+// Reduces a product of one row's limbs in registers. Its columns are within `bound`.
+pub inline fn Folding.reduced<n>(self, take columns: Rows<2 * n>, bound: Bound) -> Row {
+  base = @layout.base
+  if bound > @max_uncarried { columns = carried(columns, 2 * n - 1, base) }
+
+  digits = @digits[..(n + group_size) / group_size]
+  var sums = Sums<1>.new(base)
+  for k in 0..n + 1 {
+    limb = columns[(n - 1 + k) / lanes][(n - 1 + k) % lanes]
+    sums.add(0, k, splat(limb), digits[k / group_size][k % group_size])
+  }
+
+  masked(carried([plus(sums.columns()[0], columns[0])], lanes, base)[0], 0, n)
+}

@@ -1,0 +1,76 @@
+import random { Rng }
+import /core/helpers { ModulusBits, Pattern, Shape, from_powers, sample_modulus }
+import /limbs/layout { Span }
+import /limbs/rows { max_bound, rows_of }
+import ./checks { expect_reduces }
+
+fn folding_for(modulus: Nat) -> Folding { Folding.new(modulus, layout_for(modulus)) }
+
+// Reduces full columns. For a single row it does so in registers too, along with the largest that
+// go without a carry pass.
+fn expect_reduces_any(edit rng: Rng, modulus: Nat, pattern: Pattern) {
+  folding = folding_for(modulus)
+  layout = folding.layout
+  expect_reduces(edit rng, modulus, layout, pattern, max_bound, (edit result, edit columns) => {
+    folding.reduce(edit result, edit columns)
+  })
+
+  if layout.size > lanes { return }
+  for bound in [max_bound, folding.max_uncarried] {
+    expect_reduces(edit rng, modulus, layout, pattern, bound, (edit result, edit columns) => {
+      row = if layout.size == 3 {
+        folding.reduced<3>(rows_of<1>(columns), bound)
+      } else {
+        folding.reduced<7>(rows_of<2>(columns), bound)
+      }
+
+      put_row(edit result, 0, row)
+    })
+  }
+}
+
+test "full columns keep their remainder" (
+  seed: u64,
+  shape: Shape,
+  bits: ModulusBits,
+  pattern: Pattern,
+) {
+  var rng = random.new(seed)
+  expect_reduces_any(edit rng, sample_modulus(edit rng, shape, each(1, 3) * bits), pattern)
+}
+
+test "a long product is folded a stride at a time" (
+  seed: u64,
+  shape: Shape,
+  bits: ModulusBits,
+  pattern: Pattern,
+) {
+  var rng = random.new(seed)
+  modulus = sample_modulus(edit rng, shape, 2300 + 8 * bits)
+  expect_reduces_any(edit rng, modulus, pattern)
+}
+
+test "a modulus may be tiny, or fill a layout that has no headroom to spare" {
+  var rng = random.new(1)
+  fullest = Span.all.map(span => span.size * span.widest) + [63 * 38, 63 * 48]
+  bits = each([1] + fullest.map(bits => bits - spare_bits))
+  modulus = sample_modulus(edit rng, each(Shape.power_of_two, :all_ones, :dense), bits)
+  expect_reduces_any(edit rng, modulus, each(Pattern.all))
+}
+
+test "2^308 folds to 19 * 2^53 under 2^255 - 19" {
+  folding = folding_for(from_powers([255], [4, 1, 0]))
+  expect folding.layout.width * folding.layout.size == 308
+  expect folding.digits[0][1] == [0.0, 19.0 * 512.0, 0.0, 0.0, 0.0, 0.0, 0.0, 0.0]
+}
+
+test "rows of zero digits are skipped" {
+  mersenne = folding_for(from_powers([9689], [0]))
+  expect mersenne.digits.size <= mersenne.stride / group_size + 2
+  expect mersenne.busy_strips.size <= mersenne.stride / lanes + 2
+}
+
+test "a power of two drops its high limbs" {
+  folding = folding_for(from_powers([1000]))
+  expect folding.sources == [folding.layout.size - 1]
+}
