@@ -9,9 +9,11 @@ pub module
 import big { Integer, Nat }
 import xxh
 import ./core/carrier { Carrier }
-import ./core/limbs { join, split }
-import ./core/plan as planning { Reducer }
+import ./core/engine { Engine }
+import ./core/plan as planning
 import ./core/tracked { Tracked }
+import ./core/tracked_sum { TrackedSum }
+import ./limbs/convert { join }
 
 // How products are reduced, which is `:folding` or `:barrett`. Both give the same answers.
 pub type Plan = planning.Plan
@@ -22,7 +24,6 @@ pub type Modulus {
   pub readonly plan: Plan,
   fingerprint: u64,
   carrier: Carrier,
-  work: Tracked,  // This is zero between calls.
 }
 
 // A number under a modulus. One value has many forms, so finish two residues to compare them.
@@ -30,7 +31,7 @@ pub type Modulus {
 pub type Residue { fingerprint: u64, number: Tracked }
 
 // A sum of products, which are reduced together instead of one at a time.
-pub type ProductSum { fingerprint: u64, columns: Tracked }
+pub type ProductSum { fingerprint: u64, products: TrackedSum }
 
 pub data ZeroModulus {}
 
@@ -44,24 +45,33 @@ pub fn Modulus.new(value: Nat, plan: Plan? = none) -> Modulus fails ZeroModulus 
   if value.is_zero() { fail ZeroModulus {} }
 
   chosen = plan else planning.plan_for(value)
-  carrier = Carrier.new(Reducer.new(value, chosen))
   Modulus {
     value,
     plan: chosen,
     fingerprint: xxh.xxh64(concat([value.bytes(), chosen.name])),
-    work: Tracked.zero(carrier.layout.work_size()),
-    carrier,
+    carrier: Carrier.new(Engine.new(value, chosen)),
   }
 }
 
 // The number may be larger than the modulus.
-pub fn Modulus.load(self, number: Nat) -> Residue { @load_integer(number.to_integer()) }
+pub fn Modulus.load(self, number: Nat) -> Residue { @load_signed(false, number) }
 
 pub fn Modulus.load_int(self, number: Int) -> Residue { @load_integer(Integer.from_int(number)) }
 
 pub fn Modulus.load_integer(self, number: Integer) -> Residue {
-  limbs = split(@remainder(number), @carrier.layout.width, @carrier.layout.size)
-  Residue { fingerprint: @fingerprint, number: Tracked.of(limbs) }
+  @load_signed(number.negative, number.magnitude)
+}
+
+fn Modulus.load_signed(self, is_negative: Bool, magnitude: Nat) -> Residue {
+  layout = @carrier.engine.layout
+  var number = if magnitude.bit_length() < layout.size * layout.width {
+    Tracked.of(magnitude, layout)
+  } else {
+    Tracked.of(@remainder(magnitude.to_integer()), layout)
+  }
+
+  if is_negative { number.scale(-1) }
+  Residue { fingerprint: @fingerprint, number }
 }
 
 // Returns the true remainder, from zero up to one less than the modulus.
@@ -69,84 +79,80 @@ pub fn Modulus.finish(self, a: Residue) -> Nat {
   require @owns(a)
   claim result.value() < @value.value()
 
-  @remainder(join(a.number.limbs, @carrier.layout.width))
+  @remainder(join(a.number.limbs(), @carrier.engine.layout.width))
 }
 
 // Says whether a residue can be used with this modulus.
-pub fn Modulus.owns(self, a: Residue) -> Bool {
-  a.fingerprint == @fingerprint and a.number.limbs.size == @carrier.layout.size
+pub inline fn Modulus.owns(self, a: Residue) -> Bool {
+  a.fingerprint == @fingerprint and a.number.limbs().size == @carrier.engine.layout.word_count()
 }
 
-pub fn Modulus.add(edit self, take a: Residue, b: Residue) -> Residue {
+pub inline fn Modulus.add(edit self, take a: Residue, b: Residue) -> Residue {
   require @owns(a), @owns(b)
 
   @carrier.add(edit a.number, :plus, b.number)
   a
 }
 
-pub fn Modulus.sub(edit self, take a: Residue, b: Residue) -> Residue {
+pub inline fn Modulus.sub(edit self, take a: Residue, b: Residue) -> Residue {
   require @owns(a), @owns(b)
 
   @carrier.add(edit a.number, :minus, b.number)
   a
 }
 
-pub fn Modulus.neg(edit self, take a: Residue) -> Residue { @scale(a, -1) }
+pub inline fn Modulus.neg(edit self, take a: Residue) -> Residue { @scale(a, -1) }
 
 // Multiplies by a small number, for about the cost of a sum.
-pub fn Modulus.scale(edit self, take a: Residue, factor: i32) -> Residue {
+pub inline fn Modulus.scale(edit self, take a: Residue, factor: i32) -> Residue {
   require @owns(a)
 
   @carrier.scale(edit a.number, factor)
   a
 }
 
-pub fn Modulus.mul(edit self, take a: Residue, b: Residue) -> Residue {
+pub inline fn Modulus.mul(edit self, take a: Residue, b: Residue) -> Residue {
   require @owns(a), @owns(b)
 
-  @carrier.add_product(edit @work, :plus, a.number, b.number)
-  @reduce_work_into(edit a)
+  @carrier.multiply(edit a.number, b.number)
   a
 }
 
-pub fn Modulus.square(edit self, take a: Residue) -> Residue {
+pub inline fn Modulus.square(edit self, take a: Residue) -> Residue {
   require @owns(a)
 
-  @carrier.add_product(edit @work, :plus, a.number, a.number)
-  @reduce_work_into(edit a)
+  @carrier.square(edit a.number)
   a
 }
 
 // Returns a sum of no products, which is zero.
 pub fn Modulus.new_sum(self) -> ProductSum {
-  ProductSum { fingerprint: @fingerprint, columns: Tracked.zero(@carrier.layout.work_size()) }
+  ProductSum { fingerprint: @fingerprint, products: TrackedSum.zero(@carrier.engine) }
 }
 
 // Says whether a sum can be used with this modulus.
-pub fn Modulus.owns_sum(self, sum: ProductSum) -> Bool {
-  sum.fingerprint == @fingerprint and sum.columns.limbs.size == @carrier.layout.work_size()
+pub inline fn Modulus.owns_sum(self, sum: ProductSum) -> Bool {
+  sum.fingerprint == @fingerprint
+    and sum.products.columns.size == @carrier.engine.layout.work_size()
 }
 
-pub fn Modulus.add_product(edit self, edit sum: ProductSum, a: Residue, b: Residue) {
+pub inline fn Modulus.add_product(edit self, edit sum: ProductSum, a: Residue, b: Residue) {
   require @owns_sum(sum), @owns(a), @owns(b)
 
-  @carrier.add_product(edit sum.columns, :plus, a.number, b.number)
+  @carrier.add_product(edit sum.products, :plus, a.number, b.number)
 }
 
-pub fn Modulus.sub_product(edit self, edit sum: ProductSum, a: Residue, b: Residue) {
+pub inline fn Modulus.sub_product(edit self, edit sum: ProductSum, a: Residue, b: Residue) {
   require @owns_sum(sum), @owns(a), @owns(b)
 
-  @carrier.add_product(edit sum.columns, :minus, a.number, b.number)
+  @carrier.add_product(edit sum.products, :minus, a.number, b.number)
 }
 
 // Returns the sum's value and sets the sum to zero, so that it can be used again.
 pub fn Modulus.drain(edit self, edit sum: ProductSum) -> Residue {
   require @owns_sum(sum)
 
-  var number = Tracked.zero(@carrier.layout.size)
-  @carrier.reduce(edit sum.columns)
-  sum.columns.move_to(edit number)
-  Residue { fingerprint: @fingerprint, number }
+  Residue { fingerprint: @fingerprint, number: @carrier.drain(edit sum.products) }
 }
 
 // Runs a carry pass now. That's never needed for a right answer, but it saves time if a long sum is
@@ -161,11 +167,6 @@ pub fn Modulus.carry(edit self, take a: Residue) -> Residue {
 // How many carry passes have run, apart from those in the reduction that finishes a product or a
 // sum of them.
 pub fn Modulus.carry_passes(self) -> Int { @carrier.passes }
-
-fn Modulus.reduce_work_into(edit self, edit target: Residue) {
-  @carrier.reduce(edit @work)
-  @work.move_to(edit target.number)
-}
 
 fn Modulus.remainder(self, number: Integer) -> Nat {
   division = number.div_rem_floor(@value.to_integer()) else panic("the modulus isn't 0")

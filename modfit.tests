@@ -85,34 +85,36 @@ test "doubling runs a carry pass only when the spare bits are used up" {
   var modulus = Modulus.new(value), x = modulus.load_int(1)
   for _ in 0..400 { x = modulus.add(x, x) }
   expect modulus.finish(x) == remainder(from_powers([400]).to_integer(), value)
-  expect 10 <= modulus.carry_passes() <= 20
+
+  // Thirteen limbs of 30 bits have 23 to spare, and both operands are carried each time.
+  expect 30 <= modulus.carry_passes() <= 36
 }
 
 test "only the factor that has grown is carried, and only until it's carried for good" {
   var modulus = Modulus.new(from_powers([300, 7, 1]))
   small = modulus.load_int(3)
-  grown = modulus.scale(modulus.load_int(1000), 2_000_000_000)
-  expect modulus.finish(modulus.mul(small, grown)) == nat(6_000_000_000_000)
+  grown = modulus.scale(modulus.load_int(4_000_000), 2_000_000_000)
+  expect modulus.finish(modulus.mul(small, grown)) == nat(24_000_000_000_000_000)
   expect modulus.carry_passes() == 1
   carried = modulus.carry(grown)
-  expect modulus.finish(modulus.mul(carried, carried)) == nat(2_000_000_000_000).pow(2)
+  expect modulus.finish(modulus.mul(carried, carried)) == nat(8_000_000_000_000_000).pow(2)
   expect modulus.carry_passes() == 2
 }
 
-test "a sum of products is reduced only when its columns are full" {
-  // Sixteen limbs of 28 bits leave the least headroom, and each of these is as large as it can be.
-  (plan, bits) = each((Plan.barrett, 447), (Plan.folding, 411))
+test "a sum of products is carried only when its columns are full" {
+  // Seven limbs of 46 bits leave a row the least headroom, and each of these is as large as it can
+  // be.
+  (plan, bits) = each((Plan.barrett, 313), (Plan.folding, 269))
   value = from_powers([bits], [0])
-  full = from_powers(List.filled_by(16, i => 28 * i + 27), List.filled_by(16, i => 28 * i))
-  largest = full.low_bits(bits)
+  largest = from_powers(List.filled_by(7, i => 46 * i + 45), List.filled_by(7, i => 46 * i))
   var modulus = Modulus.new(value, plan)
-  expect modulus.carrier.layout.width == 28 and modulus.carrier.layout.size == 16
+  expect modulus.carrier.engine.layout.width == 46 and modulus.carrier.engine.layout.size == 7
   x = modulus.load(largest)
   var sum = modulus.new_sum()
-  for _ in 0..16 { modulus.add_product(edit sum, x, x) }
+  for _ in 0..24 { modulus.add_product(edit sum, x, x) }
   expect modulus.carry_passes() == 0
-  for _ in 0..84 { modulus.add_product(edit sum, x, x) }
-  expect 5 <= modulus.carry_passes() <= 6
+  for _ in 0..76 { modulus.add_product(edit sum, x, x) }
+  expect modulus.carry_passes() == 4
   expected = largest.pow(2).to_integer().mul_int(100)
   expect modulus.finish(modulus.drain(edit sum)) == remainder(expected, value)
   expect modulus.finish(modulus.drain(edit sum)) == nat(0)
@@ -157,7 +159,7 @@ fn expect_chain(edit modulus: Modulus, seed: u64, steps: [(Register, Step)]) {
     }
 
     expect modulus.finish(residue) == remainder(exact, value)
-    expect residue.number.limbs.all(limb => limb.abs() <= residue.number.bound)
+    expect residue.number.limbs().all(limb => limb.abs() <= F64(residue.number.bound))
     residues[target] = residue
     plain[target] = remainder(exact, value).to_integer()
   }
@@ -190,7 +192,7 @@ test "any chain of steps gives true remainders, under both plans" (
   }
 }
 
-test "a modulus that's long enough for Karatsuba's method gives true remainders" {
+test "a modulus that's long enough for transforms gives true remainders" {
   var rng = random.new(1)
   (plan, shape) = each((Plan.folding, Shape.sparse), (Plan.barrett, Shape.dense))
   var modulus = Modulus.new(sample_modulus(edit rng, shape, 8200), plan)

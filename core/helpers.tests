@@ -3,12 +3,6 @@
 import big { Integer, Nat }
 import random { Rng }
 
-pub fn value_of(limbs: [Int], width: Size) -> Integer {
-  var value = Integer.from_int(0)
-  for limb in reverse limbs { value = value.shl(width).add_int(limb) }
-  value
-}
-
 // Returns a number of exactly `bits` bits.
 pub fn random_number(edit rng: Rng, bits: Size) -> Nat {
   if bits == 0 { return Nat.zero() }
@@ -26,16 +20,6 @@ pub fn sample_limbs(edit rng: Rng, pattern: Pattern, size: Size, bound: Int) -> 
     :extremes => bound * rng.between(-1, 1)
     :scattered => rng.between(0, bound) * if rng.chance(0.5) { 1 } else { -1 }
   })
-}
-
-// Returns column k of a * b. It panics if a sum overflows.
-pub fn plain_column(a: [Int], b: [Int], k: Size) -> Int {
-  var total = 0
-  for i, limb in a {
-    if b.get(k - i) is some(other) { total += limb * other }
-  }
-
-  total
 }
 
 pub fn remainder(value: Integer, modulus: Nat) -> Nat {

@@ -1,10 +1,6 @@
-// Inspects a modulus to choose its reduction, and holds whichever one was prepared.
+// Inspects a modulus to choose its reduction.
 
 import big { Nat }
-import ./barrett { Barrett }
-import ./folding { Folding }
-import ./layout { Layout }
-import ./limbs { are_carried }
 
 // The usual curve primes have five at most.
 const max_signed_bits = 8
@@ -32,33 +28,4 @@ fn distance_to_power_of_two(number: Nat) -> Nat {
 fn signed_bit_count(number: Nat) -> Int {
   n = number.to_integer()
   n.bit_xor(n.mul_int(3)).magnitude.count_ones()
-}
-
-pub type Reducer = folding(Folding) | barrett(Barrett)
-
-pub fn Reducer.new(modulus: Nat, plan: Plan) -> Reducer {
-  require not modulus.is_zero()
-
-  match plan {
-    :folding => :folding(Folding.new(modulus))
-    :barrett => :barrett(Barrett.new(modulus))
-  }
-}
-
-pub fn Reducer.layout(self) -> Layout {
-  match self {
-    :folding(folding) => folding.layout
-    :barrett(barrett) => barrett.layout
-  }
-}
-
-// Reduces the number in the first `count` columns to carried limbs in the first `layout().size`.
-pub fn Reducer.reduce(edit self, edit columns: [Int], count: Size) {
-  claim @layout() == (old self).layout()
-  claim are_carried(columns[..@layout().size - 1], @layout().width)
-
-  match edit self {
-    :folding(folding) => folding.reduce(edit columns, count)
-    :barrett(barrett) => barrett.reduce(edit columns, count)
-  }
 }

@@ -1,5 +1,6 @@
 import random
-import ./helpers { Pattern, from_powers, plain_column, sample_limbs }
+import /limbs/samples { sample_words, value_of }
+import ./helpers { Pattern, from_powers, remainder }
 import ./plan { Plan }
 
 test sum_bound {
@@ -11,51 +12,45 @@ test sum_bound {
 
 test multiple_bound {
   5, -3                       => 15
-  1 << 31, -0x8000_0000       => max_bound
-  (1 << 31) + 1, -0x8000_0000 => none
+  1 << 22, -0x8000_0000       => max_bound
+  (1 << 22) + 1, -0x8000_0000 => none
   max_bound, 0                => 0
 }
 
-test product_bound {
-  3, 4, 5              => 60
-  max_factor, 1, 1     => max_factor
-  max_factor + 1, 1, 1 => none
-  1, max_factor + 1, 1 => none
-  1 << 29, 1 << 29, 15 => 0x3c00_0000_0000_0000
-  1 << 29, 1 << 29, 16 => none
+test "a column's products may add up to 2^51 bases" {
+  layout = Layout.new(46, 31, :schoolbook(:of_31))
+  limit = (1 << 51) / 31
+  expect product_weight(1 << 46, limit - 8, layout) is not none
+  expect product_weight(1 << 46, limit + 1, layout) is none
+  expect product_weight(max_bound, max_bound, layout) is none
 }
 
-fn is_within_bound(number: Tracked) -> Bool { number.limbs.all(limb => limb.abs() <= number.bound) }
+fn tracked(limbs: [Int], bound: Bound) -> Tracked {
+  var words = limbs.map(limb => F64(limb))
+  words.grow_to(lanes, 0.0)
+  Tracked { words: :list(words), bound }
+}
 
 test "sums and multiples that reach the limit are exact" {
-  var number = Tracked.of([1 << 60, -(1 << 60), 5])
-  number.add(:plus, Tracked.of([1 << 59, -(1 << 59), 1]))
-  number.add(:minus, Tracked.of([-(1 << 59), 1 << 59, 0]))
+  var number = tracked([(1 << 51) - 1, -(1 << 51), 5], 1 << 51)
+  number.add(:plus, tracked([1 << 50, -(1 << 50), 1], 1 << 50))
+  number.add(:minus, tracked([-(1 << 50), 1 << 50, 0], 1 << 50))
   number.scale(-2)
-  expect number.limbs == [-max_bound, max_bound, -12]
+  expect number.limbs() == tracked([2 - max_bound, max_bound, -12], max_bound).limbs()
   expect number.bound == max_bound
 }
 
 test "the largest product that's allowed is exact" (seed: u64, pattern: Pattern, extra: u8) {
   var rng = random.new(seed)
-  size = Int(extra) % 40 + 1
-  limit = ((max_bound - max_carried) / size).isqrt()
-  a = sample_limbs(edit rng, pattern, size, limit)
-  b = sample_limbs(edit rng, pattern, size, limit)
-  var columns = Tracked.zero(in_blocks(2 * size)), scratch = Padded.with_room(size)
-  columns.add_product(:plus, Tracked.of(a), Tracked.of(b), edit scratch)
-  expect columns.limbs == List.filled_by(columns.limbs.size, k => plain_column(a, b, k))
-  expect is_within_bound(columns)
-}
-
-test "a reduced number moves out, and leaves zero behind" {
-  var reducer = Reducer.new(from_powers([100, 0]), each(Plan.all))
-  size = reducer.layout().size
-  var columns = Tracked.of(List.filled(size, max_bound)), target = Tracked.zero(size)
-  columns.grow_to(reducer.layout().work_size())
-  columns.reduce(edit reducer, size)
-  expect is_within_bound(columns)
-  columns.move_to(edit target)
-  expect is_within_bound(target) and target.bound <= max_carried
-  expect columns.bound == 0 and is_within_bound(columns)
+  modulus = from_powers([each(1, 3, 12) * Int(extra) + 1], [0])
+  var engine = Engine.new(modulus, each(Plan.all))
+  (width, size) = (engine.layout.width, engine.layout.size)
+  bound = Int(u64(engine.layout.max_weight - 1).isqrt() << 24)
+  var a = Tracked { words: :list(sample_words(edit rng, pattern, size, bound)), bound }
+  var b = Tracked { words: :list(sample_words(edit rng, pattern, size, bound)), bound }
+  (x, y) = (value_of(a.limbs(), width), value_of(b.limbs(), width))
+  a.multiply(b, edit engine)
+  b.square(edit engine)
+  expect remainder(value_of(a.limbs(), width), modulus) == remainder(x.mul(y), modulus)
+  expect remainder(value_of(b.limbs(), width), modulus) == remainder(y.mul(y), modulus)
 }

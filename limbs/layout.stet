@@ -119,7 +119,7 @@ pub inline fn Layout.column_bound(self, weight: Weight) -> Bound {
 
   match @method {
     :schoolbook(_) => @size * (@carried + (weight << (48 - @width)))
-    :fourier(grid) => (1 << 46) + grid.planes * @carried
+    :fourier(grid) => (1 << 46) + grid.planes * @carried + (weight << (48 - @width))
   }
 }
 

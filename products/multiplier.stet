@@ -10,6 +10,7 @@ pub type Multiplier = schoolbook(Span) | fourier(Transformer)
 
 // A transform and its scratch space.
 pub type Transformer {
+  layout: Layout,
   pub readonly fourier: Fourier,
   pub work: List<Complex>,
   factor: List<F64>,        // The last right-hand factor, since the next is often the same.
@@ -22,7 +23,13 @@ pub fn Multiplier.new(layout: Layout) -> Multiplier {
     :fourier(grid) => {
       fourier = Fourier.new(grid, layout.width)
       factor = List.filled(layout.word_count(), 0.0)
-      :fourier(Transformer { work: fourier.zeros(), factor, spectrum: fourier.zeros(), fourier })
+      :fourier(Transformer {
+        layout,
+        work: fourier.zeros(),
+        factor,
+        spectrum: fourier.zeros(),
+        fourier,
+      })
     }
   }
 }
@@ -124,9 +131,18 @@ simd fn are_equal(a: [F64], b: [F64]) -> Bool {
   true
 }
 
-// A product has no column as high as twice its factors' words, so nothing is passed up.
 fn Transformer.set_columns(self, edit columns: [F64]) {
-  edit words = columns[..2 * @factor.size]
-  words.fill(0.0)
-  _ = @fourier.add_columns(edit words, @work)
+  columns.fill(0.0)
+  @add_columns(edit columns, @work)
+}
+
+// Adds the columns of a product, or a sum of them, given its coefficients. The highest column takes
+// back what it would pass up.
+pub fn Transformer.add_columns(self, edit columns: [F64], coefficients: [Complex]) {
+  count = 2 * @layout.size
+  passed = @fourier.add_columns(edit columns[..in_rows(count)], coefficients) + columns[count]
+  if passed != 0.0 {
+    columns[count - 1] += passed / @layout.base.inverse
+    columns[count] = 0.0
+  }
 }

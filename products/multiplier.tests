@@ -22,3 +22,12 @@ test "every method gives a product's columns, whatever was multiplied before" (
   multiplier.square(layout.base, edit columns, b)
   expect value_of(columns, layout.width) == value_of(b, layout.width).pow(2)
 }
+
+test "the highest column of a long product keeps what it has grown to" {
+  layout = Layout.holding(each(2500, 2530))
+  var multiplier = Multiplier.new(layout), columns = List.filled(layout.work_size(), 0.0)
+  var a = List.filled(layout.word_count(), 0.0)
+  a[layout.size - 1] = F64(2 << layout.width)
+  multiplier.square(layout.base, edit columns, a)
+  expect columns[2 * layout.size - 1..][..2] == [F64(4 << layout.width), 0.0]
+}

@@ -9,7 +9,7 @@
 
 import big { Nat }
 import /limbs/convert { limbs_of }
-import /limbs/layout { Bound, Layout, Span, max_total }
+import /limbs/layout { Bound, Layout, max_total }
 import /limbs/rows { Row, Rows, carried, lanes, masked, plus, put_rows, rows_of, zero_row }
 import /products/schoolbook { some_columns }
 
@@ -58,7 +58,8 @@ pub fn Barrett.new(modulus: Nat, layout: Layout) -> Barrett {
 
 // Sets `result` to carried limbs that leave the same remainder as the columns. Those are within
 // `bound`, and the highest is within max_highest_column.
-pub inline fn Barrett.reduce(self, span: Span, edit result: [F64], columns: [F64], bound: Bound) {
+pub inline fn Barrett.reduce(self, edit result: [F64], columns: [F64], bound: Bound) {
+  :schoolbook(span) = @layout.method else panic("a long number has a LongBarrett")
   match span {
     :of_3 => @reduce_sized<3>(edit result, columns, bound)
     :of_7 => @reduce_sized<7>(edit result, columns, bound)

@@ -1,5 +1,6 @@
 import random { Rng }
 import /core/helpers { Pattern, Shape, sample_modulus }
+import /limbs/layout { Span }
 import /limbs/rows { max_bound }
 import ./checks { expect_reduces }
 
@@ -8,11 +9,10 @@ type ShortBits = Int where 1 <= it <= 2300
 // Reduces full columns, and the largest that go without a carry pass.
 fn expect_reduces_any(edit rng: Rng, modulus: Nat, pattern: Pattern) {
   layout = layout_for(modulus)
-  :schoolbook(span) = layout.method else panic("the modulus is short")
   barrett = Barrett.new(modulus, layout)
   for bound in [max_bound, max(barrett.max_uncarried, 1)] {
     expect_reduces(edit rng, modulus, layout, pattern, bound, (edit result, edit columns) => {
-      barrett.reduce(span, edit result, columns, bound)
+      barrett.reduce(edit result, columns, bound)
     })
   }
 }

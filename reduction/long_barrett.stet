@@ -24,9 +24,10 @@ pub type LongBarrett {
   estimate: List<F64>,  // Scratch space.
 }
 
-pub fn LongBarrett.new(modulus: Nat, layout: Layout, grid: Grid, whole: Fourier) -> LongBarrett {
+pub fn LongBarrett.new(modulus: Nat, layout: Layout, whole: Fourier) -> LongBarrett {
   require not modulus.is_zero()
 
+  :fourier(grid) = layout.method else panic("a short number has a Barrett")
   divisor = Divisor.new(modulus, layout, slack)
   half = Fourier.new(Grid { ..grid, points: grid.points / 2 }, layout.width)
   LongBarrett {

@@ -7,9 +7,8 @@ import ./checks { expect_reduces }
 
 fn expect_reduces_any(edit rng: Rng, modulus: Nat, pattern: Pattern) {
   layout = layout_for(modulus)
-  :fourier(grid) = layout.method else panic("the modulus is long")
   :fourier(fresh) = Multiplier.new(layout) else panic("the modulus is long")
-  var transformer = copy fresh, barrett = LongBarrett.new(modulus, layout, grid, fresh.fourier)
+  var transformer = copy fresh, barrett = LongBarrett.new(modulus, layout, fresh.fourier)
   for bound in [max_bound, layout.carried] {
     expect_reduces(edit rng, modulus, layout, pattern, bound, (edit result, edit columns) => {
       barrett.reduce(edit result, edit columns, edit transformer)

@@ -1,35 +1,0 @@
-import random { Rng }
-import ./helpers { ModulusBits, Pattern, Shape, remainder, sample_limbs, sample_modulus, value_of }
-import ./layout { max_bound }
-
-// Reduces full columns, as many as a number has and as many as a product has.
-fn expect_reduces(edit rng: Rng, modulus: Nat, widest: Width, pattern: Pattern) {
-  var barrett = Barrett.new(modulus, widest)
-  Layout { width, size } = barrett.layout
-  for count in [size, barrett.layout.product_size()] {
-    var columns = sample_limbs(edit rng, pattern, count, max_bound)
-    expected = remainder(value_of(columns, width), modulus)
-    columns.grow_to(barrett.layout.work_size(), 0)
-    barrett.reduce(edit columns, count)
-    expect remainder(value_of(columns[..size], width), modulus) == expected
-    expect columns[..size].all(limb => 2 * limb.abs() <= 1 << width)
-  }
-}
-
-test "full columns keep their remainder" (
-  seed: u64,
-  shape: Shape,
-  bits: ModulusBits,
-  widest: Width,
-  pattern: Pattern,
-) {
-  var rng = random.new(seed)
-  expect_reduces(edit rng, sample_modulus(edit rng, shape, bits), widest, pattern)
-}
-
-test "a modulus may end anywhere in a limb, or fill a layout that has no headroom to spare" {
-  var rng = random.new(1)
-  shape = each(Shape.power_of_two, :all_ones)
-  modulus = sample_modulus(edit rng, shape, each(1, 2, 26, 27, 28, 55, 56, 446, 447, 448, 1727))
-  expect_reduces(edit rng, modulus, max_width, each(Pattern.all))
-}

@@ -1,0 +1,108 @@
+// Multiplies and reduces limbs under one modulus. Its callers have to see that the bounds allow it.
+
+import big { Nat }
+import /limbs/layout { Bound, Layout, Weight }
+import /limbs/rows { Rows, put_row }
+import /products/multiplier { Multiplier }
+import /products/schoolbook
+import /reduction/barrett { Barrett }
+import /reduction/folding { Folding }
+import /reduction/long_barrett { LongBarrett }
+import /reduction/trim { Trimmer }
+import ./plan { Plan }
+
+type Reducer = folding(Folding) | barrett(Barrett) | long_barrett(LongBarrett)
+
+pub type Engine {
+  pub readonly layout: Layout,
+  pub readonly trimmer: Trimmer,
+  pub multiplier: Multiplier,
+  reducer: Reducer,
+  columns: List<F64>,  // Scratch space.
+}
+
+pub fn Engine.new(modulus: Nat, plan: Plan) -> Engine {
+  require not modulus.is_zero()
+
+  layout = match plan {
+    :folding => folding.layout_for(modulus)
+    :barrett => barrett.layout_for(modulus)
+  }
+
+  multiplier = Multiplier.new(layout)
+  reducer: Reducer = match (plan, multiplier) {
+    (:folding, _) => :folding(Folding.new(modulus, layout))
+    (:barrett, :schoolbook(_)) => :barrett(Barrett.new(modulus, layout))
+    (:barrett, :fourier(transformer)) =>
+      :long_barrett(LongBarrett.new(modulus, layout, transformer.fourier))
+  }
+
+  trimmer = Trimmer.new(modulus, layout)
+  Engine { layout, trimmer, multiplier, reducer, columns: List.filled(layout.work_size(), 0.0) }
+}
+
+// Sets a to a * b, reduced and carried.
+pub inline fn Engine.multiply(edit self, edit a: [F64], b: [F64], weight: Weight) {
+  bound = @layout.column_bound(weight)
+  match @layout.size {
+    3 => @multiply_row<3>(edit a, b, bound)
+    7 => @multiply_row<7>(edit a, b, bound)
+    else => {
+      @multiplier.multiply(@layout.base, edit @columns, a, b)
+      @reducer.reduce(edit a, edit @columns, bound, edit @multiplier)
+    }
+  }
+}
+
+// Sets a to a * a, reduced and carried.
+pub inline fn Engine.square(edit self, edit a: [F64], weight: Weight) {
+  bound = @layout.column_bound(weight)
+  match @layout.size {
+    3 => @square_row<3>(edit a, bound)
+    7 => @square_row<7>(edit a, bound)
+    else => {
+      @multiplier.square(@layout.base, edit @columns, a)
+      @reducer.reduce(edit a, edit @columns, bound, edit @multiplier)
+    }
+  }
+}
+
+// A number that fits one row is multiplied and reduced without leaving the registers.
+simd fn Engine.multiply_row<n>(self, edit a: [F64], b: [F64], bound: Bound) {
+  @reducer.reduce_row<n>(edit a, schoolbook.product<n>(@layout.base, a, b), bound)
+}
+
+simd fn Engine.square_row<n>(self, edit a: [F64], bound: Bound) {
+  @reducer.reduce_row<n>(edit a, schoolbook.product<n>(@layout.base, a, a), bound)
+}
+
+// Sets `result` to carried limbs that leave the same remainder as the columns. Those are within
+// `bound`, and the highest is within max_highest_column. The columns are used up.
+pub fn Engine.reduce(edit self, edit result: [F64], edit columns: [F64], bound: Bound) {
+  @reducer.reduce(edit result, edit columns, bound, edit @multiplier)
+}
+
+inline fn Reducer.reduce(
+  edit self,
+  edit result: [F64],
+  edit columns: [F64],
+  bound: Bound,
+  edit multiplier: Multiplier,
+) {
+  match edit self {
+    :folding(folding) => folding.reduce(edit result, edit columns)
+    :barrett(barrett) => barrett.reduce(edit result, columns, bound)
+    :long_barrett(barrett) => {
+      :fourier(transformer) = edit multiplier else panic("a long number has a transform")
+      barrett.reduce(edit result, edit columns, edit transformer)
+    }
+  }
+}
+
+inline fn Reducer.reduce_row<n>(self, edit result: [F64], columns: Rows<2 * n>, bound: Bound) {
+  match self {
+    :folding(folding) => put_row(edit result, 0, folding.reduced<n>(columns, bound))
+    :barrett(barrett) => put_row(edit result, 0, barrett.reduced<n>(columns, bound)[0])
+    :long_barrett(_) => panic("a row isn't long")
+  }
+}
