@@ -48,7 +48,7 @@ pub inline fn Engine.multiply(edit self, edit a: [F64], b: [F64], weight: Weight
     3 => @multiply_row<3>(edit a, b, bound)
     7 => @multiply_row<7>(edit a, b, bound)
     else => {
-      @multiplier.multiply(@layout.base, edit @columns, a, b)
+      @multiplier.multiply(edit @columns, a, b)
       @reducer.reduce(edit a, edit @columns, bound, edit @multiplier)
     }
   }
@@ -61,7 +61,7 @@ pub inline fn Engine.square(edit self, edit a: [F64], weight: Weight) {
     3 => @square_row<3>(edit a, bound)
     7 => @square_row<7>(edit a, bound)
     else => {
-      @multiplier.square(@layout.base, edit @columns, a)
+      @multiplier.square(edit @columns, a)
       @reducer.reduce(edit a, edit @columns, bound, edit @multiplier)
     }
   }
@@ -91,7 +91,7 @@ inline fn Reducer.reduce(
 ) {
   match edit self {
     :folding(folding) => folding.reduce(edit result, edit columns)
-    :barrett(barrett) => barrett.reduce(edit result, columns, bound)
+    :barrett(barrett) => barrett.reduce(edit result, edit columns, bound)
     :long_barrett(barrett) => {
       :fourier(transformer) = edit multiplier else panic("a long number has a transform")
       barrett.reduce(edit result, edit columns, edit transformer)

@@ -42,7 +42,7 @@ test "sums and multiples that reach the limit are exact" {
 
 test "the largest product that's allowed is exact" (seed: u64, pattern: Pattern, extra: u8) {
   var rng = random.new(seed)
-  modulus = from_powers([each(1, 3, 12) * Int(extra) + 1], [0])
+  modulus = from_powers([each(1, 3, 12, 24) * Int(extra) + 1], [0])
   var engine = Engine.new(modulus, each(Plan.all))
   (width, size) = (engine.layout.width, engine.layout.size)
   bound = Int(u64(engine.layout.max_weight - 1).isqrt() << 24)

@@ -2,7 +2,6 @@
 
 import /limbs/layout { Bound, Weight, max_highest_column }
 import /limbs/rows { carry, in_rows }
-import /products/multiplier { put_product }
 import /products/transform { Complex, zero }
 import ./engine { Engine }
 import ./tracked { Sign, Tracked, product_weight, sum_bound }
@@ -34,8 +33,8 @@ pub inline fn TrackedSum.has_room(self, weight: Weight, engine: Engine) -> Bool 
 pub inline fn TrackedSum.add(edit self, sign: Sign, a: Tracked, b: Tracked, edit engine: Engine) {
   weight = product_weight(a.bound, b.bound, engine.layout) else panic("a carry pass was due")
   @bound = sum_bound(@bound, engine.layout.column_bound(weight)) else panic("a carry pass was due")
-  if engine.multiplier is :schoolbook(span) {
-    put_product(span, engine.layout.base, edit @columns, :add(sign.factor), a.limbs(), b.limbs())
+  if edit engine.multiplier is :schoolbook(method) {
+    method.put_product(edit @columns, :add(sign.factor), a.limbs(), b.limbs())
   } else {
     @add_to_spectrum(sign, a, b, weight, edit engine)
   }

@@ -24,7 +24,9 @@ pub table Span | size: Size | widest: Width {
   of_23        | 23         | 46
   of_31        | 31         | 46
   of_44        | 44         | 47
-  of_50        | 50         | 47
+  of_49        | 49         | 47
+  of_68        | 68         | 46
+  of_92        | 92         | 46
 }
 
 // Each limb is cut into `planes` digits, and each plane has a transform of `points` complex

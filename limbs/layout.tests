@@ -7,9 +7,10 @@ test shape {
   1      => (30, 3, :schoolbook(:of_3))
   138    => (46, 3, :schoolbook(:of_3))
   139    => (30, 7, :schoolbook(:of_7))
-  2350   => (47, 50, :schoolbook(:of_50))
-  2351   => (38, 62, :fourier(Grid { planes: 2, points: 64 }))
-  4200   => (34, 124, :fourier(Grid { planes: 2, points: 128 }))
+  2303   => (47, 49, :schoolbook(:of_49))
+  4232   => (46, 92, :schoolbook(:of_92))
+  4233   => (34, 125, :fourier(Grid { planes: 2, points: 128 }))
+  5000   => (42, 120, :fourier(Grid { planes: 3, points: 128 }))
   44_550 => (45, 990, :fourier(Grid { planes: 3, points: 1024 }))
 }
 

@@ -116,6 +116,10 @@ pub inline fn masked(row: Row, start: Int, end: Int) -> Row {
 // A row of numbers in two parts, the first of which is a multiple of the base.
 pub data Parts { high: Row, low: Row }
 
+pub inline fn Parts.plus(self, other: Parts) -> Parts {
+  Parts { high: plus(@high, other.high), low: plus(@low, other.low) }
+}
+
 pub inline fn Base.cut(self, row: Row) -> Parts {
   high = minus(plus(row, splat(@offset)), splat(@offset))
   Parts { high, low: minus(row, high) }
@@ -135,6 +139,14 @@ pub inline fn Parts.add_product(edit self, a: Row, b: Row) {
   @high = high
 }
 
+// Carries the next row of a number. `below` has the high parts of the row before.
+pub inline fn Base.carried_row(self, edit below: Row, row: Row) -> Row {
+  parts = @cut(row)
+  carried = @spill(below, parts)
+  below = parts.high
+  carried
+}
+
 // A carry pass. No limb waits for its neighbor, so each may end up a little over half a base. What
 // the last lane would carry is dropped.
 pub simd fn carry(edit limbs: [F64], base: Base) {
@@ -142,9 +154,7 @@ pub simd fn carry(edit limbs: [F64], base: Base) {
 
   var below = zero_row
   for index in 0..limbs.size / lanes {
-    parts = base.cut(row_at(limbs, index * lanes))
-    put_row(edit limbs, index * lanes, base.spill(below, parts))
-    below = parts.high
+    put_row(edit limbs, index * lanes, base.carried_row(edit below, row_at(limbs, index * lanes)))
   }
 }
 

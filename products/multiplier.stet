@@ -1,12 +1,15 @@
 // Multiplies limbs into columns, by the method that their layout calls for.
 
 import /limbs/layout { Layout, Span }
-import /limbs/rows { Base, Row, fused, in_rows, lanes, put_row, put_rows, row_at, splat }
+import /limbs/rows { Base, Row, fused, in_rows, lanes, plus, put_row, put_rows, row_at, splat }
 import ./fourier { Fourier }
 import ./schoolbook
+import ./tiled { Factors, max_unrolled, set_padded }
 import ./transform { Complex }
 
-pub type Multiplier = schoolbook(Span) | fourier(Transformer)
+pub type Multiplier = schoolbook(Schoolbook) | fourier(Transformer)
+
+pub type Schoolbook { span: Span, base: Base, padded: List<F64> }
 
 // A transform and its scratch space.
 pub type Transformer {
@@ -19,7 +22,15 @@ pub type Transformer {
 
 pub fn Multiplier.new(layout: Layout) -> Multiplier {
   match layout.method {
-    :schoolbook(span) => :schoolbook(span)
+    :schoolbook(span) => {
+      padded = if span.size > max_unrolled {
+        tiled.padded(List.filled(layout.word_count(), 0.0))
+      } else {
+        []
+      }
+
+      :schoolbook(Schoolbook { span, base: layout.base, padded })
+    }
     :fourier(grid) => {
       fourier = Fourier.new(grid, layout.width)
       factor = List.filled(layout.word_count(), 0.0)
@@ -35,23 +46,17 @@ pub fn Multiplier.new(layout: Layout) -> Multiplier {
 }
 
 // Sets the columns to those of a * b.
-pub inline fn Multiplier.multiply(edit self, base: Base, edit columns: [F64], a: [F64], b: [F64]) {
+pub inline fn Multiplier.multiply(edit self, edit columns: [F64], a: [F64], b: [F64]) {
   match edit self {
-    :schoolbook(span) => put_product(span, base, edit columns, :set, a, b)
+    :schoolbook(method) => method.put_product(edit columns, :set, a, b)
     :fourier(transformer) => transformer.multiply(edit columns, a, b)
   }
 }
 
 // Sets the columns to those of a * a.
-pub inline fn Multiplier.square(edit self, base: Base, edit columns: [F64], a: [F64]) {
+pub inline fn Multiplier.square(edit self, edit columns: [F64], a: [F64]) {
   match edit self {
-    :schoolbook(:of_3) => set_square<3>(base, edit columns, a)
-    :schoolbook(:of_7) => set_square<7>(base, edit columns, a)
-    :schoolbook(:of_13) => set_square<13>(base, edit columns, a)
-    :schoolbook(:of_23) => set_square<23>(base, edit columns, a)
-    :schoolbook(:of_31) => set_square<31>(base, edit columns, a)
-    :schoolbook(:of_44) => set_square<44>(base, edit columns, a)
-    :schoolbook(:of_50) => set_square<50>(base, edit columns, a)
+    :schoolbook(method) => method.square(edit columns, a)
     :fourier(transformer) => transformer.square(edit columns, a)
   }
 }
@@ -59,29 +64,44 @@ pub inline fn Multiplier.square(edit self, base: Base, edit columns: [F64], a: [
 // What's done with a product's columns. They're added times a sign.
 pub type Update = set | add(F64)
 
-pub inline fn put_product(
-  span: Span,
-  base: Base,
+pub inline fn Schoolbook.put_product(
+  edit self,
   edit columns: [F64],
   update: Update,
   a: [F64],
   b: [F64],
 ) {
-  match span {
-    :of_3 => put_sized<3>(base, edit columns, update, a, b)
-    :of_7 => put_sized<7>(base, edit columns, update, a, b)
-    :of_13 => put_sized<13>(base, edit columns, update, a, b)
-    :of_23 => put_sized<23>(base, edit columns, update, a, b)
-    :of_31 => put_sized<31>(base, edit columns, update, a, b)
-    :of_44 => put_sized<44>(base, edit columns, update, a, b)
-    :of_50 => put_sized<50>(base, edit columns, update, a, b)
+  match @span {
+    :of_3 => @put_sized<3>(edit columns, update, a, b)
+    :of_7 => @put_sized<7>(edit columns, update, a, b)
+    :of_13 => @put_sized<13>(edit columns, update, a, b)
+    :of_23 => @put_sized<23>(edit columns, update, a, b)
+    :of_31 => @put_sized<31>(edit columns, update, a, b)
+    :of_44 => @put_by_tiles<44>(edit columns, update, a, b)
+    :of_49 => @put_by_tiles<49>(edit columns, update, a, b)
+    :of_68 => @put_by_tiles<68>(edit columns, update, a, b)
+    :of_92 => @put_by_tiles<92>(edit columns, update, a, b)
   }
 }
 
-simd fn put_sized<n>(base: Base, edit columns: [F64], update: Update, a: [F64], b: [F64]) {
+inline fn Schoolbook.square(edit self, edit columns: [F64], a: [F64]) {
+  match @span {
+    :of_3 => @square_sized<3>(edit columns, a)
+    :of_7 => @square_sized<7>(edit columns, a)
+    :of_13 => @square_sized<13>(edit columns, a)
+    :of_23 => @square_sized<23>(edit columns, a)
+    :of_31 => @square_sized<31>(edit columns, a)
+    :of_44 => @square_by_tiles<44>(edit columns, a)
+    :of_49 => @square_by_tiles<49>(edit columns, a)
+    :of_68 => @square_by_tiles<68>(edit columns, a)
+    :of_92 => @square_by_tiles<92>(edit columns, a)
+  }
+}
+
+simd fn Schoolbook.put_sized<n>(self, edit columns: [F64], update: Update, a: [F64], b: [F64]) {
   count = (2 * n + lanes - 1) / lanes
   edit words = columns[..count * lanes]
-  product = schoolbook.product<n>(base, a, b)
+  product = schoolbook.product<n>(@base, a, b)
   match update {
     :set => put_rows(edit words, product)
     :add(sign) => for row in 0..count {
@@ -90,8 +110,31 @@ simd fn put_sized<n>(base: Base, edit columns: [F64], update: Update, a: [F64], 
   }
 }
 
-simd fn set_square<n>(base: Base, edit columns: [F64], a: [F64]) {
-  put_rows(edit columns, schoolbook.square<n>(base, a))
+simd fn Schoolbook.square_sized<n>(self, edit columns: [F64], a: [F64]) {
+  put_rows(edit columns, schoolbook.square<n>(@base, a))
+}
+
+simd fn Schoolbook.put_by_tiles<n>(
+  edit self,
+  edit columns: [F64],
+  update: Update,
+  a: [F64],
+  b: [F64],
+) {
+  edit words = columns[..(2 * n + lanes - 1) / lanes * lanes]
+  set_padded<n>(edit @padded, b, if update is :add(sign) { sign } else { 1.0 })
+  factors = Factors<n> { a, b: @padded, size: @span.size }
+  factors.each_row(@base, 0, 2 * n, (row, product) => {
+    at = row * lanes
+    put_row(edit words, at, if update is :set { product } else { plus(product, row_at(words, at)) })
+  })
+}
+
+simd fn Schoolbook.square_by_tiles<n>(edit self, edit columns: [F64], a: [F64]) {
+  edit words = columns[..(2 * n + lanes - 1) / lanes * lanes]
+  set_padded<n>(edit @padded, a, 2.0)
+  factors = Factors<n> { a, b: @padded, size: @span.size, is_square: true }
+  factors.each_row(@base, 0, 2 * n, (row, square) => put_row(edit words, row * lanes, square))
 }
 
 fn Transformer.multiply(edit self, edit columns: [F64], a: [F64], b: [F64]) {

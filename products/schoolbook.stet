@@ -35,8 +35,8 @@ pub inline fn Sums.total(self, row: Size) -> Parts {
   ways = @parts[row]
   match ways_for(count) {
     1 => Parts { high: minus(ways[0].high, splat(@base.offset)), low: ways[0].low }
-    2 => merged(ways[0], ways[1])
-    else => merged(merged(ways[0], ways[1]), merged(ways[2], ways[3]))
+    2 => ways[0].plus(ways[1])
+    else => ways[0].plus(ways[1]).plus(ways[2].plus(ways[3]))
   }
 }
 
@@ -50,10 +50,6 @@ pub inline fn Sums.columns(self) -> [Row; count] {
   }
 
   columns
-}
-
-inline fn merged(a: Parts, b: Parts) -> Parts {
-  Parts { high: plus(a.high, b.high), low: plus(a.low, b.low) }
 }
 
 // Returns the limbs from `start` on, with zeros for any that are outside the rows.

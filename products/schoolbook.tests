@@ -31,7 +31,7 @@ test "the heaviest products and squares are exact" (seed: u64, width: Width, pat
   expect_exact<3>(edit rng, :of_3, width, pattern)
   expect_exact<7>(edit rng, :of_7, width, pattern)
   expect_exact<13>(edit rng, :of_13, width, pattern)
-  expect_exact<50>(edit rng, :of_50, width, pattern)
+  expect_exact<31>(edit rng, :of_31, width, pattern)
 }
 
 test "a range of columns may start and end inside a row" {

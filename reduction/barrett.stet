@@ -10,8 +10,12 @@
 import big { Nat }
 import /limbs/convert { limbs_of }
 import /limbs/layout { Bound, Layout, max_total }
-import /limbs/rows { Row, Rows, carried, lanes, masked, plus, put_rows, rows_of, zero_row }
+import /limbs/rows {
+  Row, Rows, carried, carry_into_last, lanes, masked, plus, put_row, put_rows, row_at, rows_of,
+  zero_row,
+}
 import /products/schoolbook { some_columns }
+import /products/tiled { Factors, max_unrolled, padded }
 
 // With one more limb, a layout has this many bits more than the modulus.
 const spare_bits = 55
@@ -39,8 +43,9 @@ pub fn Divisor.new(modulus: Nat, layout: Layout, slack: Size) -> Divisor {
 
 pub type Barrett {
   layout: Layout,
-  divisor: Divisor,
-  max_uncarried: Int,  // Up to this bound, neither the columns nor the quotient need a carry pass.
+  divisor: Divisor,     // This is padded if it's multiplied by tiles.
+  estimate: List<F64>,  // Scratch space for those.
+  max_uncarried: Int,   // Up to this bound, neither the columns nor the quotient need a carry pass.
 }
 
 pub fn Barrett.new(modulus: Nat, layout: Layout) -> Barrett {
@@ -49,16 +54,26 @@ pub fn Barrett.new(modulus: Nat, layout: Layout) -> Barrett {
   // A limb of the quotient is at most n + 1 times a carried limb and half a column.
   terms = layout.size + 1
   max_quotient = max_total / layout.size
+  var divisor = Divisor.new(modulus, layout, spare_bits - layout.width), estimate = List<F64>()
+  if layout.size > max_unrolled {
+    estimate = List.filled(divisor.reciprocal.size + lanes, 0.0)
+    divisor = Divisor {
+      negated_multiple: padded(divisor.negated_multiple),
+      reciprocal: padded(divisor.reciprocal),
+    }
+  }
+
   Barrett {
     layout,
-    divisor: Divisor.new(modulus, layout, spare_bits - layout.width),
+    divisor,
+    estimate,
     max_uncarried: min(max_total / terms, 2 * (max_quotient / terms - layout.carried)),
   }
 }
 
 // Sets `result` to carried limbs that leave the same remainder as the columns. Those are within
 // `bound`, and the highest is within max_highest_column.
-pub inline fn Barrett.reduce(self, edit result: [F64], columns: [F64], bound: Bound) {
+pub inline fn Barrett.reduce(edit self, edit result: [F64], edit columns: [F64], bound: Bound) {
   :schoolbook(span) = @layout.method else panic("a long number has a LongBarrett")
   match span {
     :of_3 => @reduce_sized<3>(edit result, columns, bound)
@@ -66,9 +81,36 @@ pub inline fn Barrett.reduce(self, edit result: [F64], columns: [F64], bound: Bo
     :of_13 => @reduce_sized<13>(edit result, columns, bound)
     :of_23 => @reduce_sized<23>(edit result, columns, bound)
     :of_31 => @reduce_sized<31>(edit result, columns, bound)
-    :of_44 => @reduce_sized<44>(edit result, columns, bound)
-    :of_50 => @reduce_sized<50>(edit result, columns, bound)
+    :of_44 => @reduce_by_tiles<44>(edit result, edit columns)
+    :of_49 => @reduce_by_tiles<49>(edit result, edit columns)
+    :of_68 => @reduce_by_tiles<68>(edit result, edit columns)
+    :of_92 => @reduce_by_tiles<92>(edit result, edit columns)
   }
+}
+
+simd fn Barrett.reduce_by_tiles<n>(edit self, edit result: [F64], edit columns: [F64]) {
+  (size, base) = (@layout.size, @layout.base)
+  carry_into_last(edit columns, 2 * n, base)
+
+  var below = zero_row
+  edit estimate = @estimate[..(n + lanes) / lanes * lanes + lanes]
+  high = Factors<n + 1> { a: columns[n - 1..], b: @divisor.reciprocal, size: size + 1 }
+  high.each_row(base, n, n + 1, (row, limbs) => {
+    put_row(edit estimate, row * lanes, base.carried_row(edit below, limbs))
+  })
+
+  below = zero_row
+  edit rest = result[..(n + lanes - 1) / lanes * lanes]
+  low = columns[..rest.size]
+  quotient = Factors<n> { a: estimate[1..], b: @divisor.negated_multiple, size }
+  quotient.each_row(base, 0, n, (row, limbs) => {
+    at = row * lanes
+    put_row(
+      edit rest,
+      at,
+      masked(base.carried_row(edit below, plus(limbs, row_at(low, at))), 0, n - at),
+    )
+  })
 }
 
 simd fn Barrett.reduce_sized<n>(self, edit result: [F64], columns: [F64], bound: Bound) {

@@ -4,15 +4,15 @@ import /limbs/layout { Span }
 import /limbs/rows { max_bound }
 import ./checks { expect_reduces }
 
-type ShortBits = Int where 1 <= it <= 2300
+type ShortBits = Int where 1 <= it <= 3000
 
 // Reduces full columns, and the largest that go without a carry pass.
 fn expect_reduces_any(edit rng: Rng, modulus: Nat, pattern: Pattern) {
   layout = layout_for(modulus)
-  barrett = Barrett.new(modulus, layout)
+  var barrett = Barrett.new(modulus, layout)
   for bound in [max_bound, max(barrett.max_uncarried, 1)] {
     expect_reduces(edit rng, modulus, layout, pattern, bound, (edit result, edit columns) => {
-      barrett.reduce(edit result, columns, bound)
+      barrett.reduce(edit result, edit columns, bound)
     })
   }
 }

@@ -158,10 +158,9 @@ inline fn Folding.folded_row(self, columns: [F64], strip: Strip, edit below: Pas
 
   var total = sums.total(0)
   total.low = plus(total.low, row_at(columns, strip.at))
-  parts = base.cut(base.spill(below.folded, total))
-  row = base.spill(below.carried, parts)
-  below = Passed { folded: total.high, carried: parts.high }
-  row
+  row = base.spill(below.folded, total)
+  below.folded = total.high
+  base.carried_row(edit below.carried, row)
 }
 
 // Reduces a product of one row's limbs in registers. Its columns are within `bound`.

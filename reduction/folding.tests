@@ -46,13 +46,13 @@ test "a long product is folded a stride at a time" (
   pattern: Pattern,
 ) {
   var rng = random.new(seed)
-  modulus = sample_modulus(edit rng, shape, 2300 + 8 * bits)
+  modulus = sample_modulus(edit rng, shape, 4200 + 8 * bits)
   expect_reduces_any(edit rng, modulus, pattern)
 }
 
 test "a modulus may be tiny, or fill a layout that has no headroom to spare" {
   var rng = random.new(1)
-  fullest = Span.all.map(span => span.size * span.widest) + [63 * 38, 63 * 48]
+  fullest = Span.all.map(span => span.size * span.widest) + [127 * 36, 127 * 48]
   bits = each([1] + fullest.map(bits => bits - spare_bits))
   modulus = sample_modulus(edit rng, each(Shape.power_of_two, :all_ones, :dense), bits)
   expect_reduces_any(edit rng, modulus, each(Pattern.all))

@@ -23,12 +23,12 @@ test "full columns keep their remainder" (
   pattern: Pattern,
 ) {
   var rng = random.new(seed)
-  expect_reduces_any(edit rng, sample_modulus(edit rng, shape, 2343 + 4 * bits), pattern)
+  expect_reduces_any(edit rng, sample_modulus(edit rng, shape, 4230 + 4 * bits), pattern)
 }
 
 test "a modulus may fill a layout" {
   var rng = random.new(1)
-  bits = each(64 * 38, 64 * 48, 128 * 36) - 55
+  bits = each(128 * 36, 128 * 48, 256 * 36) - 55
   modulus = sample_modulus(edit rng, each(Shape.power_of_two, :all_ones, :dense), bits)
   expect_reduces_any(edit rng, modulus, each(Pattern.all))
 }
