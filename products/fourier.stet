@@ -10,7 +10,7 @@ import /limbs/layout { Grid }
 import /limbs/rows {
   Base, Parts, Row, Width, fused, lanes, minus, plus, put_row, row_at, splat, zero_row,
 }
-import ./transform { Complex, Pair, Transform, fine_forward, fine_inverse, pair_at, put_pair, zero }
+import ./transform { Block, Complex, Transform, block_at, block_rows, put_block, zero }
 
 const max_planes = 6
 
@@ -52,9 +52,9 @@ pub fn Fourier.spectrum_of(self, limbs: [F64]) -> List<Complex> {
 pub fn Fourier.set_spectrum(self, edit spectrum: [Complex], limbs: [F64]) {
   @start(edit spectrum, limbs)
   match @planes {
-    2 => @finish_pairs<2>(edit spectrum)
-    3 => @finish_pairs<3>(edit spectrum)
-    else => @finish_pairs<6>(edit spectrum)
+    2 => @finish_blocks<2>(edit spectrum)
+    3 => @finish_blocks<3>(edit spectrum)
+    else => @finish_blocks<6>(edit spectrum)
   }
 }
 
@@ -62,9 +62,9 @@ pub fn Fourier.set_spectrum(self, edit spectrum: [Complex], limbs: [F64]) {
 pub fn Fourier.multiply(self, edit work: [Complex], limbs: [F64], factor: [Complex]) {
   @start(edit work, limbs)
   match @planes {
-    2 => @multiply_pairs<2>(edit work, factor)
-    3 => @multiply_pairs<3>(edit work, factor)
-    else => @multiply_pairs<6>(edit work, factor)
+    2 => @multiply_blocks<2>(edit work, factor)
+    3 => @multiply_blocks<3>(edit work, factor)
+    else => @multiply_blocks<6>(edit work, factor)
   }
 
   @transform.coarse_inverse(edit work)
@@ -74,9 +74,9 @@ pub fn Fourier.multiply(self, edit work: [Complex], limbs: [F64], factor: [Compl
 pub fn Fourier.square(self, edit work: [Complex], limbs: [F64]) {
   @start(edit work, limbs)
   match @planes {
-    2 => @square_pairs<2>(edit work)
-    3 => @square_pairs<3>(edit work)
-    else => @square_pairs<6>(edit work)
+    2 => @square_blocks<2>(edit work)
+    3 => @square_blocks<3>(edit work)
+    else => @square_blocks<6>(edit work)
   }
 
   @transform.coarse_inverse(edit work)
@@ -93,18 +93,18 @@ pub fn Fourier.add_product(
 ) {
   @start(edit work, limbs)
   match @planes {
-    2 => @add_pairs<2>(edit sum, sign, work, factor)
-    3 => @add_pairs<3>(edit sum, sign, work, factor)
-    else => @add_pairs<6>(edit sum, sign, work, factor)
+    2 => @add_blocks<2>(edit sum, sign, work, factor)
+    3 => @add_blocks<3>(edit sum, sign, work, factor)
+    else => @add_blocks<6>(edit sum, sign, work, factor)
   }
 }
 
 // Turns a sum of products' spectra into coefficients.
 pub fn Fourier.invert(self, edit sum: [Complex]) {
   match @planes {
-    2 => @invert_pairs<2>(edit sum)
-    3 => @invert_pairs<3>(edit sum)
-    else => @invert_pairs<6>(edit sum)
+    2 => @invert_blocks<2>(edit sum)
+    3 => @invert_blocks<3>(edit sum)
+    else => @invert_blocks<6>(edit sum)
   }
 
   @transform.coarse_inverse(edit sum)
@@ -206,67 +206,94 @@ simd fn Fourier.join<planes>(
   below[lanes - 1] * @base.inverse
 }
 
-simd fn Fourier.finish_pairs<planes>(self, edit items: [Complex]) {
-  for index, roots in @transform.fine {
-    put_pair(edit items, index, fine_forward(pair_at<planes>(items, index), roots))
+simd fn Fourier.finish_blocks<planes>(self, edit items: [Complex]) {
+  for index in 0..@transform.block_count() {
+    put_block(edit items, index, @values<planes>(items, index))
   }
 }
 
-simd fn Fourier.invert_pairs<planes>(self, edit items: [Complex]) {
-  for index, roots in @transform.fine {
-    put_pair(edit items, index, fine_inverse(pair_at<planes>(items, index), roots))
+simd fn Fourier.invert_blocks<planes>(self, edit items: [Complex]) {
+  for index in 0..@transform.block_count() {
+    put_block(edit items, index, @transform.fine_inverse(block_at<planes>(items, index), index))
   }
 }
 
-simd fn Fourier.multiply_pairs<planes>(self, edit items: [Complex], factor: [Complex]) {
-  for index, roots in @transform.fine {
-    values = fine_forward(pair_at<planes>(items, index), roots)
-    product = pair_product(values, pair_at<planes>(factor, index), roots[2])
-    put_pair(edit items, index, fine_inverse(product, roots))
+simd fn Fourier.multiply_blocks<planes>(self, edit items: [Complex], factor: [Complex]) {
+  for index in 0..@transform.block_count() {
+    other = factor[index * block_rows * planes..][..block_rows * planes]
+    var block = @values<planes>(items, index)
+    for row in 0..block_rows {
+      block[row] = @row_product(block[row], planes_at<planes>(other, row), index, row)
+    }
+
+    put_block(edit items, index, @transform.fine_inverse(block, index))
   }
 }
 
-simd fn Fourier.square_pairs<planes>(self, edit items: [Complex]) {
-  for index, roots in @transform.fine {
-    values = fine_forward(pair_at<planes>(items, index), roots)
-    put_pair(edit items, index, fine_inverse(pair_product(values, values, roots[2]), roots))
+simd fn Fourier.square_blocks<planes>(self, edit items: [Complex]) {
+  for index in 0..@transform.block_count() {
+    var block = @values<planes>(items, index)
+    for row in 0..block_rows {
+      block[row] = @row_product(block[row], block[row], index, row)
+    }
+
+    put_block(edit items, index, @transform.fine_inverse(block, index))
   }
 }
 
-simd fn Fourier.add_pairs<planes>(
+simd fn Fourier.add_blocks<planes>(
   self,
   edit sum: [Complex],
   sign: F64,
   items: [Complex],
   factor: [Complex],
 ) {
-  for index, roots in @transform.fine {
-    values = fine_forward(pair_at<planes>(items, index), roots)
-    product = pair_product(values, pair_at<planes>(factor, index), roots[2])
-    var total = pair_at<planes>(sum, index)
-    for side in 0..2 {
+  for index in 0..@transform.block_count() {
+    other = factor[index * block_rows * planes..][..block_rows * planes]
+    edit totals = sum[index * block_rows * planes..][..block_rows * planes]
+    block = @values<planes>(items, index)
+    for row in 0..block_rows {
+      product = @row_product(block[row], planes_at<planes>(other, row), index, row)
       for plane in 0..planes {
-        Complex { re, im } = product[side][plane]
-        total[side][plane].re = fused(re, splat(sign), total[side][plane].re)
-        total[side][plane].im = fused(im, splat(sign), total[side][plane].im)
+        total = totals[row * planes + plane]
+        totals[row * planes + plane] = Complex {
+          re: fused(product[plane].re, splat(sign), total.re),
+          im: fused(product[plane].im, splat(sign), total.im),
+        }
       }
     }
-
-    put_pair(edit sum, index, total)
   }
 }
 
-// Multiplies the planes as polynomials in D. D^planes is the root on one side of the pair, and its
-// negation on the other.
-inline fn pair_product<planes>(a: Pair<planes>, b: Pair<planes>, root: Complex) -> Pair<planes> {
-  var product = [[zero; planes]; 2]
-  for side in 0..2 {
-    for plane in 0..planes {
-      product[side][plane] = term(a[side], b[side], plane)
-      if plane + 1 < planes {
-        wrapped = term(a[side], b[side], plane + planes).times(root)
-        own = product[side][plane]
-        product[side][plane] = if side == 0 { own.plus(wrapped) } else { own.minus(wrapped) }
+// Finishes the transform of one block.
+inline fn Fourier.values<planes>(self, items: [Complex], index: Size) -> Block<planes> {
+  @transform.fine_forward(block_at<planes>(items, index), index)
+}
+
+inline fn planes_at<planes>(items: [Complex], row: Size) -> [Complex; planes] {
+  var values = [zero; planes]
+  for plane in 0..planes { values[plane] = items[row * planes + plane] }
+  values
+}
+
+// Multiplies the planes of one row of a block, as polynomials in D.
+inline fn Fourier.row_product<planes>(
+  self,
+  a: [Complex; planes],
+  b: [Complex; planes],
+  index: Size,
+  row: Size,
+) -> [Complex; planes] {
+  root = @transform.last_roots(index, row)
+  var product = [zero; planes]
+  for plane in 0..planes {
+    product[plane] = term(a, b, plane)
+    if plane + 1 < planes {
+      wrapped = term(a, b, plane + planes).times(root)
+      product[plane] = if row % 2 == 0 {
+        product[plane].plus(wrapped)
+      } else {
+        product[plane].minus(wrapped)
       }
     }
   }

@@ -5,8 +5,8 @@
 // is the top, and node v's children are 2v and 2v + 1. The values come out in an order of their
 // own, which only the inverse has to know.
 //
-// Row j of plane p is item j * planes + p. The *coarse* levels combine whole rows. The last three,
-// which are the *fine* ones, work within a pair of rows.
+// Row j of plane p is item j * planes + p. The *coarse* levels are passes over all of those. The
+// last five, which are the *fine* ones, work on a *block* of four rows in registers.
 
 import math { pi }
 import /limbs/rows { Row, fused, lanes, minus, negated, plus, splat, times, zero_row }
@@ -14,31 +14,33 @@ import /limbs/rows { Row, fused, lanes, minus, negated, plus, splat, times, zero
 pub data Complex { re: Row, im: Row }
 pub const zero = Complex { re: zero_row, im: zero_row }
 
-// Two neighboring rows of every plane.
-pub type Pair<planes> = [[Complex; planes]; 2]
+pub const block_rows = 4
 
-// The roots of a pair's lanes, at each fine level. The pair ends up as the values at the last of
-// these and at its negation.
-pub type FineRoots = [Complex; 3]
+// Neighboring rows of every plane.
+pub type Block<planes> = [[Complex; planes]; block_rows]
 
 data Root { re: F64, im: F64 }
 
+inline fn Root.splat(self) -> Complex { Complex { re: splat(@re), im: splat(@im) } }
+
 pub type Transform {
   pub readonly points: Size,
-  coarse: List<Root>,
-  pub readonly fine: List<FineRoots>,
+  row_roots: List<Root>,           // These are for the nodes that split whole rows, from node 1 on.
+  lane_roots: List<[Complex; 3]>,  // For each pair of rows, these are for the last three levels.
 }
 
 pub fn Transform.new(points: Size) -> Transform {
-  require points >= 4 * lanes, points.is_power_of_two()
+  require points >= block_rows * lanes, points.is_power_of_two()
 
   rows = points / lanes
   Transform {
     points,
-    coarse: List.filled_by(rows - 1, i => root_of(i + 1)),
-    fine: List.filled_by(rows / 2, pair => fine_roots(rows + 2 * pair)),
+    row_roots: List.filled_by(rows - 1, i => root_of(i + 1)),
+    lane_roots: List.filled_by(rows / 2, pair => lane_roots_of(rows + 2 * pair)),
   }
 }
+
+pub inline fn Transform.block_count(self) -> Size { @points / (block_rows * lanes) }
 
 // The root is within 3 * 2^-53 of the true one, as layout.stet assumes. For that, the angle is
 // brought under pi / 4 before anything is rounded.
@@ -61,7 +63,7 @@ fn root_of(node: Size) -> Root {
 }
 
 // The pair's rows are the remainders at `node` and the one after it.
-fn fine_roots(node: Size) -> FineRoots {
+fn lane_roots_of(node: Size) -> [Complex; 3] {
   var roots = [zero; 3]
   for level in 0..3 {
     for lane in 0..lanes {
@@ -112,27 +114,29 @@ inline fn inverse_step(a: Complex, b: Complex, root: Complex) -> (Complex, Compl
   (a.plus(b), a.minus(b).times_conjugate(root))
 }
 
-// Runs the coarse levels. Each pass over memory does two of them, or three if their count is odd.
-pub fn Transform.coarse_forward(self, edit items: [Complex]) {
-  rows = @points / lanes
-  var nodes = 1
-  while nodes < rows {
-    if 8 * nodes == rows { return @pass<3, 0>(edit items, nodes) }
-    @pass<2, 0>(edit items, nodes)
-    nodes *= 4
+// Runs the coarse levels that are left once there are `nodes` nodes. Each pass over memory does two
+// of them, or the last three.
+pub fn Transform.coarse_forward(self, edit items: [Complex], nodes: Size = 1) {
+  match @block_count() / nodes {
+    1 => {}
+    2 => @pass<1, 0>(edit items, nodes)
+    8 => @pass<3, 0>(edit items, nodes)
+    else => {
+      @pass<2, 0>(edit items, nodes)
+      @coarse_forward(edit items, 4 * nodes)
+    }
   }
 }
 
-pub fn Transform.coarse_inverse(self, edit items: [Complex]) {
-  var nodes = @points / lanes
-  if nodes.trailing_zeros() % 2 == 1 {
-    nodes /= 8
-    @pass<3, 1>(edit items, nodes)
-  }
-
-  while nodes > 1 {
-    nodes /= 4
-    @pass<2, 1>(edit items, nodes)
+pub fn Transform.coarse_inverse(self, edit items: [Complex], nodes: Size = 1) {
+  match @block_count() / nodes {
+    1 => {}
+    2 => @pass<1, 1>(edit items, nodes)
+    8 => @pass<3, 1>(edit items, nodes)
+    else => {
+      @coarse_inverse(edit items, 4 * nodes)
+      @pass<2, 1>(edit items, nodes)
+    }
   }
 }
 
@@ -141,74 +145,124 @@ simd fn Transform.pass<levels, inverse>(self, edit items: [Complex], nodes: Size
   ways = 1 << levels
   stride = items.size >> (nodes.trailing_zeros() + levels)
   for index in 0..nodes {
-    var roots = [zero; 8]
-    for level in 0..levels {
-      for k in 0..1 << level {
-        root = @coarse[((nodes + index) << level) + k - 1]
-        roots[(1 << level) + k] = Complex { re: splat(root.re), im: splat(root.im) }
-      }
-    }
-
+    roots = @roots_below<levels>(nodes + index)
     edit group = items[index * ways * stride..][..ways * stride]
     for at in 0..stride {
       var values = [zero; 8]
       for way in 0..ways { values[way] = group[way * stride + at] }
-      for step in 0..levels {
-        level = if inverse == 1 { levels - 1 - step } else { step }
-        gap = ways >> (level + 1)
-        for low in 0..ways {
-          if low & gap != 0 { continue }
-          (a, b, root) = (values[low], values[low + gap], roots[(ways + low) >> (levels - level)])
-          (values[low], values[low + gap]) = if inverse == 1 {
-            inverse_step(a, b, root)
-          } else {
-            forward_step(a, b, root)
-          }
-        }
-      }
-
+      values = stepped<levels, inverse>(values, roots)
       for way in 0..ways { group[way * stride + at] = values[way] }
     }
   }
 }
 
-pub inline fn pair_at<planes>(items: [Complex], index: Size) -> Pair<planes> {
-  own = items[2 * planes * index..][..2 * planes]
-  var pair = [[zero; planes]; 2]
-  for side in 0..2 {
-    for plane in 0..planes { pair[side][plane] = own[side * planes + plane] }
+// Returns the roots of a node and of some levels below it, numbered as if it were node 1.
+inline fn Transform.roots_below<levels>(self, node: Size) -> [Complex; 8] {
+  var roots = [zero; 8]
+  for level in 0..levels {
+    own = @row_roots[(node << level) - 1..][..1 << level]
+    for k in 0..1 << level { roots[(1 << level) + k] = own[k].splat() }
   }
 
-  pair
+  roots
 }
 
-pub inline fn put_pair<planes>(edit items: [Complex], index: Size, pair: Pair<planes>) {
-  edit own = items[2 * planes * index..][..2 * planes]
-  for side in 0..2 {
-    for plane in 0..planes { own[side * planes + plane] = pair[side][plane] }
+// Runs some levels on the first 2^levels rows.
+inline fn stepped<levels, inverse>(take values: [Complex; 8], roots: [Complex; 8]) -> [Complex; 8] {
+  ways = 1 << levels
+  for step in 0..levels {
+    level = if inverse == 1 { levels - 1 - step } else { step }
+    gap = ways >> (level + 1)
+    for low in 0..ways {
+      if low & gap != 0 { continue }
+      (a, b, root) = (values[low], values[low + gap], roots[(ways + low) >> (levels - level)])
+      (values[low], values[low + gap]) = if inverse == 1 {
+        inverse_step(a, b, root)
+      } else {
+        forward_step(a, b, root)
+      }
+    }
+  }
+
+  values
+}
+
+pub inline fn block_at<planes>(items: [Complex], index: Size) -> Block<planes> {
+  own = items[block_rows * planes * index..][..block_rows * planes]
+  var block = [[zero; planes]; block_rows]
+  for row in 0..block_rows {
+    for plane in 0..planes { block[row][plane] = own[row * planes + plane] }
+  }
+
+  block
+}
+
+pub inline fn put_block<planes>(edit items: [Complex], index: Size, block: Block<planes>) {
+  edit own = items[block_rows * planes * index..][..block_rows * planes]
+  for row in 0..block_rows {
+    for plane in 0..planes { own[row * planes + plane] = block[row][plane] }
   }
 }
 
-pub inline fn fine_forward<planes>(take pair: Pair<planes>, roots: FineRoots) -> Pair<planes> {
+// Once it's transformed, a block's even rows are the values at these roots, and the row after each
+// has those at their negations.
+pub inline fn Transform.last_roots(self, index: Size, row: Size) -> Complex {
+  @lane_roots[2 * index..][..2][row / 2][2]
+}
+
+pub inline fn Transform.fine_forward<planes>(
+  self,
+  take block: Block<planes>,
+  index: Size,
+) -> Block<planes> {
+  roots = @lane_roots[2 * index..][..2]
+  block = @row_levels<planes, 0>(block, index)
   for level in 0..3 {
-    for plane in 0..planes {
-      (a, b) = exchanged(pair[0][plane], pair[1][plane], 4 >> level)
-      (pair[0][plane], pair[1][plane]) = forward_step(a, b, roots[level])
+    for pair in 0..2 {
+      for plane in 0..planes {
+        (a, b) = exchanged(block[2 * pair][plane], block[2 * pair + 1][plane], 4 >> level)
+        (block[2 * pair][plane], block[2 * pair + 1][plane]) =
+          forward_step(a, b, roots[pair][level])
+      }
     }
   }
 
-  pair
+  block
 }
 
-pub inline fn fine_inverse<planes>(take pair: Pair<planes>, roots: FineRoots) -> Pair<planes> {
+pub inline fn Transform.fine_inverse<planes>(
+  self,
+  take block: Block<planes>,
+  index: Size,
+) -> Block<planes> {
+  roots = @lane_roots[2 * index..][..2]
   for step in 0..3 {
-    for plane in 0..planes {
-      (a, b) = inverse_step(pair[0][plane], pair[1][plane], roots[2 - step])
-      (pair[0][plane], pair[1][plane]) = exchanged(a, b, 1 << step)
+    for pair in 0..2 {
+      for plane in 0..planes {
+        (a, b) =
+          inverse_step(block[2 * pair][plane], block[2 * pair + 1][plane], roots[pair][2 - step])
+        (block[2 * pair][plane], block[2 * pair + 1][plane]) = exchanged(a, b, 1 << step)
+      }
     }
   }
 
-  pair
+  @row_levels<planes, 1>(block, index)
+}
+
+inline fn Transform.row_levels<planes, inverse>(
+  self,
+  take block: Block<planes>,
+  index: Size,
+) -> Block<planes> {
+  roots = @roots_below<2>(@block_count() + index)
+  for plane in 0..planes {
+    var values = [zero; 8]
+    for row in 0..block_rows { values[row] = block[row][plane] }
+    values = stepped<2, inverse>(values, roots)
+    for row in 0..block_rows { block[row][plane] = values[row] }
+  }
+
+  block
 }
 
 // Swaps every second run of `gap` lanes in a with the run before that in b. Lanes that were `gap`

@@ -27,24 +27,27 @@ test "the roots are as accurate as the bound on errors assumes" {
 
 fn forward(transform: Transform, edit items: [Complex]) {
   transform.coarse_forward(edit items)
-  for index, roots in transform.fine {
-    put_pair(edit items, index, fine_forward(pair_at<2>(items, index), roots))
+  for index in 0..transform.block_count() {
+    put_block(edit items, index, transform.fine_forward(block_at<2>(items, index), index))
   }
 }
 
 test "the polynomial x takes the value of each point's root" {
-  transform = Transform.new(each(32, 64, 128, 256))
+  transform = Transform.new(each(32, 64, 128, 256, 1024))
   var items = List.filled(2 * transform.points / lanes, zero)
   items[1].re[1] = 1.0
   forward(transform, edit items)
-  for index, roots in transform.fine {
-    expect pair_at<2>(items, index) == [[zero, roots[2]], [zero, zero.minus(roots[2])]]
+  for index in 0..transform.block_count() {
+    for row, values in block_at<2>(items, index) {
+      root = transform.last_roots(index, row)
+      expect values == [zero, if row % 2 == 0 { root } else { zero.minus(root) }]
+    }
   }
 }
 
 test "the inverse gives back each coefficient times the number of points" (seed: u64) {
   var rng = random.new(seed)
-  transform = Transform.new(each(32, 64, 128, 256))
+  transform = Transform.new(each(32, 64, 128, 256, 1024))
   var items = List.filled(2 * transform.points / lanes, zero)
   for edit item in items {
     for lane in 0..lanes { (item.re[lane], item.im[lane]) = (rng.float(), rng.float()) }
@@ -52,8 +55,8 @@ test "the inverse gives back each coefficient times the number of points" (seed:
 
   before = copy items
   forward(transform, edit items)
-  for index, roots in transform.fine {
-    put_pair(edit items, index, fine_inverse(pair_at<2>(items, index), roots))
+  for index in 0..transform.block_count() {
+    put_block(edit items, index, transform.fine_inverse(block_at<2>(items, index), index))
   }
 
   transform.coarse_inverse(edit items)
