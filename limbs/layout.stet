@@ -26,7 +26,7 @@ pub table Span | size: Size | widest: Width {
   of_44        | 44         | 47
   of_49        | 49         | 47
   of_68        | 68         | 46
-  of_92        | 92         | 46
+  of_95        | 95         | 46
 }
 
 // Each limb is cut into `planes` digits, and each plane has a transform of `points` complex
@@ -132,7 +132,7 @@ pub fn Layout.word_count(self) -> Size { in_rows(@size) }
 // reduction read whole rows.
 pub fn Layout.work_size(self) -> Size {
   match @method {
-    :schoolbook(_) => in_rows(2 * @size + 3)
+    :schoolbook(_) => in_rows(2 * @size + 3 + lanes)
     :fourier(grid) => max(2 * @word_count() + max_fold_stride + lanes, grid.points)
   }
 }

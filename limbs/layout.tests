@@ -8,8 +8,8 @@ test shape {
   138    => (46, 3, :schoolbook(:of_3))
   139    => (30, 7, :schoolbook(:of_7))
   2303   => (47, 49, :schoolbook(:of_49))
-  4232   => (46, 92, :schoolbook(:of_92))
-  4233   => (34, 125, :fourier(Grid { planes: 2, points: 128 }))
+  4370   => (46, 95, :schoolbook(:of_95))
+  4371   => (36, 122, :fourier(Grid { planes: 2, points: 128 }))
   5000   => (42, 120, :fourier(Grid { planes: 3, points: 128 }))
   44_550 => (45, 990, :fourier(Grid { planes: 3, points: 1024 }))
 }

@@ -80,7 +80,7 @@ pub inline fn Schoolbook.put_product(
     :of_44 => @put_by_tiles<44>(edit columns, update, a, b)
     :of_49 => @put_by_tiles<49>(edit columns, update, a, b)
     :of_68 => @put_by_tiles<68>(edit columns, update, a, b)
-    :of_92 => @put_by_tiles<92>(edit columns, update, a, b)
+    :of_95 => @put_by_tiles<95>(edit columns, update, a, b)
   }
 }
 
@@ -94,7 +94,7 @@ inline fn Schoolbook.square(edit self, edit columns: [F64], a: [F64]) {
     :of_44 => @square_by_tiles<44>(edit columns, a)
     :of_49 => @square_by_tiles<49>(edit columns, a)
     :of_68 => @square_by_tiles<68>(edit columns, a)
-    :of_92 => @square_by_tiles<92>(edit columns, a)
+    :of_95 => @square_by_tiles<95>(edit columns, a)
   }
 }
 

@@ -75,9 +75,10 @@ inline fn Factors.tile<n, height>(
     spares: [Parts { high: splat(-base.offset), low: zero_row }; height],
   }
 
-  // The last row of a only has the lower lanes.
-  for lane in 0..@size % lanes { @add_lane(edit tile, lane, 0, n % lanes) }
-  for lane in @size % lanes..lanes { @add_lane(edit tile, lane, n % lanes, lanes) }
+  for lane in 0..full_lanes(@size) { @add_lane(edit tile, lane, 0, full_lanes(n)) }
+  if full_lanes(n) < lanes {
+    for lane in full_lanes(@size)..lanes { @add_lane(edit tile, lane, full_lanes(n), lanes) }
+  }
 
   for row in 0..height {
     if row >= rows { continue }
@@ -92,9 +93,14 @@ inline fn Factors.tile<n, height>(
   }
 }
 
+// Returns how many lanes have a limb in every row. One lane isn't worth a loop of its own.
+inline fn full_lanes(size: Size) -> Size {
+  if size % lanes is 0 | 7 { lanes } else { size % lanes }
+}
+
 // How much of each doubled product counts in a square, for a row that's read so that the diagonal
 // crosses it at the 0.5.
-const shares: List<F64> = List.filled(2 * lanes, 0.0) + [0.5] + List.filled(3 * lanes, 1.0)
+const shares: List<F64> = List.filled(2 * lanes, 0.0) + [0.5] + List.filled(2 * lanes, 1.0)
 
 // Adds the products of the limbs in one lane of a. The code is the same for each lane in
 // `low..high`, so it has every product that any of those needs.
@@ -105,11 +111,14 @@ inline fn Factors.add_lane<n, height>(
   low: Size,
   high: Size,
 ) {
-  a = @a[..(n + lanes - 1) / lanes * lanes]
-  b = @b[..n + 2 * padding]
-  unrolled((n - low + lanes - 1) / lanes, a_row => {
+  // With these cut out first, every index below is a constant and needs no guard.
+  a_rows = (n - low + lanes - 1) / lanes
+  a = @a[lane..][..(a_rows - 1) * lanes + 1]
+  b = @b[padding - lane..][..((n + lanes - 1) / lanes + 1) * lanes]
+  diagonal = shares[2 * (lanes - lane)..][..2 * lanes]
+  unrolled(a_rows, a_row => {
     i = a_row * lanes
-    factor = splat(a[i + lane])
+    factor = splat(a[i])
     for row in 0..height {
       // Limb i + lane meets the `width` limbs of b from start - lane on.
       start = tile.first + row * lanes - i
@@ -117,9 +126,9 @@ inline fn Factors.add_lane<n, height>(
       lowest_needed = if @is_square { i + low } else { 0 }
       if width <= 0 or start - low + width <= lowest_needed or start - (high - 1) >= n { continue }
 
-      var window = row_at(b, padding + start - lane)
+      var window = row_at(b, start)
       if @is_square and start - i <= 2 * (high - 1) {
-        window = times(window, row_at(shares, 2 * lanes + start - i - 2 * lane))
+        window = times(window, row_at(diagonal, start - i))
       }
 
       if 0 <= row - tile.longest < 2 and a_row % 2 == 1 {

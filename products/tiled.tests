@@ -26,7 +26,7 @@ test "one, two or three tiles give a product's columns" (
   var rng = random.new(seed)
   expect_same_columns<44, 0, 88>(edit rng, pattern, is_square)
   expect_same_columns<49, 0, 98>(edit rng, pattern, is_square)
-  expect_same_columns<68, 0, 136>(edit rng, pattern, is_square)
+  expect_same_columns<95, 0, 190>(edit rng, pattern, is_square)
 }
 
 test "either half of a product can be worked out alone" (seed: u64, pattern: Pattern) {

@@ -84,7 +84,7 @@ pub inline fn Barrett.reduce(edit self, edit result: [F64], edit columns: [F64],
     :of_44 => @reduce_by_tiles<44>(edit result, edit columns)
     :of_49 => @reduce_by_tiles<49>(edit result, edit columns)
     :of_68 => @reduce_by_tiles<68>(edit result, edit columns)
-    :of_92 => @reduce_by_tiles<92>(edit result, edit columns)
+    :of_95 => @reduce_by_tiles<95>(edit result, edit columns)
   }
 }
 

@@ -46,7 +46,7 @@ test "a long product is folded a stride at a time" (
   pattern: Pattern,
 ) {
   var rng = random.new(seed)
-  modulus = sample_modulus(edit rng, shape, 4200 + 8 * bits)
+  modulus = sample_modulus(edit rng, shape, 4320 + 8 * bits)
   expect_reduces_any(edit rng, modulus, pattern)
 }
 

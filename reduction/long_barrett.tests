@@ -23,7 +23,7 @@ test "full columns keep their remainder" (
   pattern: Pattern,
 ) {
   var rng = random.new(seed)
-  expect_reduces_any(edit rng, sample_modulus(edit rng, shape, 4230 + 4 * bits), pattern)
+  expect_reduces_any(edit rng, sample_modulus(edit rng, shape, 4370 + 4 * bits), pattern)
 }
 
 test "a modulus may fill a layout" {
