@@ -64,13 +64,12 @@ pub fn Modulus.load_integer(self, number: Integer) -> Residue {
 
 fn Modulus.load_signed(self, is_negative: Bool, magnitude: Nat) -> Residue {
   layout = @carrier.engine.layout
-  var number = if magnitude.bit_length() < layout.size * layout.width {
-    Tracked.of(magnitude, layout)
+  number = if magnitude.bit_length() < layout.size * layout.width {
+    Tracked.of(is_negative, magnitude, layout)
   } else {
-    Tracked.of(@remainder(magnitude.to_integer()), layout)
+    Tracked.of(is_negative, @remainder(magnitude.to_integer()), layout)
   }
 
-  if is_negative { number.scale(-1) }
   Residue { fingerprint: @fingerprint, number }
 }
 
@@ -84,7 +83,7 @@ pub fn Modulus.finish(self, a: Residue) -> Nat {
 
 // Says whether a residue can be used with this modulus.
 pub inline fn Modulus.owns(self, a: Residue) -> Bool {
-  a.fingerprint == @fingerprint and a.number.limbs().size == @carrier.engine.layout.word_count()
+  a.fingerprint == @fingerprint and a.number.limbs().size == @carrier.engine.layout.word_count
 }
 
 pub inline fn Modulus.add(edit self, take a: Residue, b: Residue) -> Residue {
@@ -132,8 +131,7 @@ pub fn Modulus.new_sum(self) -> ProductSum {
 
 // Says whether a sum can be used with this modulus.
 pub inline fn Modulus.owns_sum(self, sum: ProductSum) -> Bool {
-  sum.fingerprint == @fingerprint
-    and sum.products.columns.size == @carrier.engine.layout.work_size()
+  sum.fingerprint == @fingerprint and sum.products.columns.size == @carrier.engine.layout.work_size
 }
 
 pub inline fn Modulus.add_product(edit self, edit sum: ProductSum, a: Residue, b: Residue) {

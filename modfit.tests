@@ -86,7 +86,7 @@ test "doubling runs a carry pass only when the spare bits are used up" {
   for _ in 0..400 { x = modulus.add(x, x) }
   expect modulus.finish(x) == remainder(from_powers([400]).to_integer(), value)
 
-  // Thirteen limbs of 30 bits have 23 to spare, and both operands are carried each time.
+  // Fourteen limbs of 30 bits have 23 to spare, and both operands are carried each time.
   expect 30 <= modulus.carry_passes() <= 36
 }
 

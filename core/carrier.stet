@@ -1,8 +1,9 @@
 // Does arithmetic on tracked limbs, and runs a carry pass first only if the bounds call for one.
 
+import hint
 import /limbs/rows { max_bound }
 import ./engine { Engine }
-import ./tracked { Sign, Tracked, multiple_bound, product_weight, sum_bound }
+import ./tracked { Sign, Tracked, product_bound }
 import ./tracked_sum { TrackedSum }
 
 pub type Carrier {
@@ -18,70 +19,93 @@ pub fn Carrier.carry(edit self, edit number: Tracked) {
 }
 
 pub inline fn Carrier.add(edit self, edit a: Tracked, sign: Sign, b: Tracked) {
-  if sum_bound(a.bound, b.bound) is none { return @add_grown(edit a, sign, b) }
-  a.add(sign, b)
+  if not a.try_add(sign, b) { @add_grown(edit a, sign, b) }
 }
 
 // An operand that had used up most of its spare bits would force another pass at once.
 fn Carrier.add_grown(edit self, edit a: Tracked, sign: Sign, b: Tracked) {
+  hint.no_inline()
   if a.bound > max_bound / 4 { @carry(edit a) }
-  if b.bound <= max_bound / 4 { return a.add(sign, b) }
+  if b.bound <= max_bound / 4 { return must_fit(a.try_add(sign, b)) }
 
   var other = copy b
   @carry(edit other)
-  a.add(sign, other)
+  must_fit(a.try_add(sign, other))
 }
 
 pub inline fn Carrier.scale(edit self, edit number: Tracked, factor: i32) {
-  if multiple_bound(number.bound, factor) is none { return @scale_grown(edit number, factor) }
-  number.scale(factor)
+  if not number.try_scale(factor) { @scale_grown(edit number, factor) }
 }
 
 // A large factor takes more than all the spare bits, so its product is carried as it's made.
 fn Carrier.scale_grown(edit self, edit number: Tracked, factor: i32) {
+  hint.no_inline()
   if number.bound > @engine.layout.carried { @carry(edit number) }
-  if multiple_bound(number.bound, factor) is not none { return number.scale(factor) }
+  if number.try_scale(factor) { return }
   number.scale_and_carry(factor, @engine)
   @passes += 1
 }
 
-pub fn Carrier.multiply(edit self, edit a: Tracked, b: Tracked) {
-  if a.bound >= b.bound and not @can_multiply(a, b) { @carry(edit a) }
-  if @can_multiply(a, b) { return a.multiply(b, edit @engine) }
+pub inline fn Carrier.multiply(edit self, edit a: Tracked, b: Tracked) {
+  if not a.try_multiply(b, edit @engine) { @multiply_grown(edit a, b) }
+}
+
+// b is only copied if it has to be carried.
+fn Carrier.multiply_grown(edit self, edit a: Tracked, b: Tracked) {
+  hint.no_inline()
+  if a.bound >= b.bound {
+    @carry(edit a)
+    if a.try_multiply(b, edit @engine) { return }
+  }
 
   var other = copy b
   @carry_factors(edit a, edit other)
-  a.multiply(other, edit @engine)
+  must_fit(a.try_multiply(other, edit @engine))
 }
 
-pub fn Carrier.square(edit self, edit a: Tracked) {
-  if not @can_multiply(a, a) { @carry(edit a) }
-  a.square(edit @engine)
+pub inline fn Carrier.square(edit self, edit a: Tracked) {
+  if not a.try_square(edit @engine) { @square_grown(edit a) }
+}
+
+fn Carrier.square_grown(edit self, edit a: Tracked) {
+  hint.no_inline()
+  @carry(edit a)
+  must_fit(a.try_square(edit @engine))
 }
 
 // Adds or subtracts a * b.
-pub fn Carrier.add_product(edit self, edit sum: TrackedSum, sign: Sign, a: Tracked, b: Tracked) {
-  weight = product_weight(a.bound, b.bound, @engine.layout)
-    else return @add_grown_product(edit sum, sign, a, b)
-
-  if not sum.has_room(weight, @engine) {
-    sum.carry(@engine)
-    @passes += 1
-  }
-
-  sum.add(sign, a, b, edit @engine)
+pub inline fn Carrier.add_product(
+  edit self,
+  edit sum: TrackedSum,
+  sign: Sign,
+  a: Tracked,
+  b: Tracked,
+) {
+  if not sum.try_add(sign, a, b, edit @engine) { @add_grown_product(edit sum, sign, a, b) }
 }
 
 fn Carrier.add_grown_product(edit self, edit sum: TrackedSum, sign: Sign, a: Tracked, b: Tracked) {
+  hint.no_inline()
+  if @can_multiply(a, b) {
+    sum.carry(@engine)
+    @passes += 1
+    return must_fit(sum.try_add(sign, a, b, edit @engine))
+  }
+
   var left = copy a, right = copy b
   @carry_factors(edit left, edit right)
+  must_fit(@can_multiply(left, right))
   @add_product(edit sum, sign, left, right)
+}
+
+inline fn must_fit(fits: Bool) {
+  if not fits { panic("any operation is safe on carried numbers") }
 }
 
 pub fn Carrier.drain(edit self, edit sum: TrackedSum) -> Tracked { sum.drain(edit @engine) }
 
 inline fn Carrier.can_multiply(self, a: Tracked, b: Tracked) -> Bool {
-  product_weight(a.bound, b.bound, @engine.layout) is not none
+  product_bound(a.bound, b.bound, @engine.layout) is not none
 }
 
 // Carries the factor that has grown more, and then the other if that wasn't enough. Two carried

@@ -1,8 +1,9 @@
 // Multiplies and reduces limbs under one modulus. Its callers have to see that the bounds allow it.
 
 import big { Nat }
-import /limbs/layout { Bound, Layout, Weight }
-import /limbs/rows { Rows, put_row }
+import hint
+import /limbs/layout { Bound, Layout }
+import /limbs/rows { Rows, lanes, put_rows }
 import /products/multiplier { Multiplier }
 import /products/schoolbook
 import /reduction/barrett { Barrett }
@@ -38,42 +39,56 @@ pub fn Engine.new(modulus: Nat, plan: Plan) -> Engine {
   }
 
   trimmer = Trimmer.new(modulus, layout)
-  Engine { layout, trimmer, multiplier, reducer, columns: List.filled(layout.work_size(), 0.0) }
+  Engine { layout, trimmer, multiplier, reducer, columns: List.filled(layout.work_size, 0.0) }
 }
 
-// Sets a to a * b, reduced and carried.
-pub inline fn Engine.multiply(edit self, edit a: [F64], b: [F64], weight: Weight) {
-  bound = @layout.column_bound(weight)
+// Sets a to a * b, reduced and carried. `bound` is that of the product's columns.
+pub inline fn Engine.multiply(edit self, edit a: [F64], b: [F64], bound: Bound) {
   match @layout.size {
-    3 => @multiply_row<3>(edit a, b, bound)
-    7 => @multiply_row<7>(edit a, b, bound)
-    else => {
-      @multiplier.multiply(edit @columns, a, b)
-      @reducer.reduce(edit a, edit @columns, bound, edit @multiplier)
-    }
+    3 => @multiply_short<3>(edit a, b, bound)
+    7 => @multiply_short<7>(edit a, b, bound)
+    14 => @multiply_short<14>(edit a, b, bound)
+    else => @multiply_long(edit a, b, bound)
   }
 }
 
-// Sets a to a * a, reduced and carried.
-pub inline fn Engine.square(edit self, edit a: [F64], weight: Weight) {
-  bound = @layout.column_bound(weight)
+// Sets a to a * a, in the same way.
+pub inline fn Engine.square(edit self, edit a: [F64], bound: Bound) {
   match @layout.size {
-    3 => @square_row<3>(edit a, bound)
-    7 => @square_row<7>(edit a, bound)
-    else => {
-      @multiplier.square(edit @columns, a)
-      @reducer.reduce(edit a, edit @columns, bound, edit @multiplier)
-    }
+    3 => @square_short<3>(edit a, bound)
+    7 => @square_short<7>(edit a, bound)
+    14 => @square_short<14>(edit a, bound)
+    else => @square_long(edit a, bound)
   }
 }
 
-// A number that fits one row is multiplied and reduced without leaving the registers.
-simd fn Engine.multiply_row<n>(self, edit a: [F64], b: [F64], bound: Bound) {
-  @reducer.reduce_row<n>(edit a, schoolbook.product<n>(@layout.base, a, b), bound)
+// A short number is multiplied and reduced without leaving the registers.
+simd fn Engine.multiply_short<n>(self, edit a: [F64], b: [F64], bound: Bound) {
+  @reducer.reduce_short<n>(edit a, schoolbook.product<n>(@layout.base, a, b), bound)
 }
 
-simd fn Engine.square_row<n>(self, edit a: [F64], bound: Bound) {
-  @reducer.reduce_row<n>(edit a, schoolbook.product<n>(@layout.base, a, a), bound)
+// Within one row, half the products are no fewer rows of them.
+simd fn Engine.square_short<n>(self, edit a: [F64], bound: Bound) {
+  base = @layout.base
+  columns = if n <= lanes {
+    schoolbook.product<n>(base, a, a)
+  } else {
+    schoolbook.square<n>(base, a)
+  }
+
+  @reducer.reduce_short<n>(edit a, columns, bound)
+}
+
+fn Engine.multiply_long(edit self, edit a: [F64], b: [F64], bound: Bound) {
+  hint.no_inline()
+  @multiplier.multiply(edit @columns, a, b)
+  @reducer.reduce(edit a, edit @columns, bound, edit @multiplier)
+}
+
+fn Engine.square_long(edit self, edit a: [F64], bound: Bound) {
+  hint.no_inline()
+  @multiplier.square(edit @columns, a)
+  @reducer.reduce(edit a, edit @columns, bound, edit @multiplier)
 }
 
 // Sets `result` to carried limbs that leave the same remainder as the columns. Those are within
@@ -99,10 +114,10 @@ inline fn Reducer.reduce(
   }
 }
 
-inline fn Reducer.reduce_row<n>(self, edit result: [F64], columns: Rows<2 * n>, bound: Bound) {
+inline fn Reducer.reduce_short<n>(self, edit result: [F64], columns: Rows<2 * n>, bound: Bound) {
   match self {
-    :folding(folding) => put_row(edit result, 0, folding.reduced<n>(columns, bound))
-    :barrett(barrett) => put_row(edit result, 0, barrett.reduced<n>(columns, bound)[0])
-    :long_barrett(_) => panic("a row isn't long")
+    :folding(folding) => put_rows(edit result, folding.reduced<n>(columns, bound))
+    :barrett(barrett) => put_rows(edit result, barrett.reduced<n>(columns, bound))
+    :long_barrett(_) => panic("the number is short")
   }
 }

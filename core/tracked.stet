@@ -3,7 +3,7 @@
 
 import big { Nat }
 import /limbs/convert { split }
-import /limbs/layout { Bound, Layout, Weight }
+import /limbs/layout { Bound, Layout }
 import /limbs/rows {
   Row, Width, carried_bound, fused, lanes, max_bound, put_row, row_at, splat, times, zero_row,
 }
@@ -42,14 +42,14 @@ pub proof fn carried_numbers_can_be_added(width: Width) {
   claim sum_bound(carried_bound(width), carried_bound(width)) is not none
 }
 
-// Returns the weight of a product, or none if it might not be exact.
-pub inline fn product_weight(a: Bound, b: Bound, layout: Layout) -> Weight? {
+// Returns the bound on a product's columns, or none if they might not be exact.
+pub inline fn product_bound(a: Bound, b: Bound, layout: Layout) -> Bound? {
   weight = layout.weight(a, b)
-  if weight <= layout.max_weight { weight } else { none }
+  if weight <= layout.max_weight { layout.column_bound(weight) } else { none }
 }
 
 fn Words.zero(layout: Layout) -> Words {
-  if layout.size <= lanes { :row(zero_row) } else { :list(List.filled(layout.word_count(), 0.0)) }
+  if layout.size <= lanes { :row(zero_row) } else { :list(List.filled(layout.word_count, 0.0)) }
 }
 
 inline fn Words.limbs(self) -> edit [F64] {
@@ -61,11 +61,17 @@ inline fn Words.limbs(self) -> edit [F64] {
 
 pub inline fn Tracked.limbs(self) -> [F64] { @words.limbs() }
 
-pub fn Tracked.of(number: Nat, layout: Layout) -> Tracked {
+inline fn Tracked.row(self) -> read Row {
+  :row(row) = @words else panic("the numbers have different sizes")
+  row
+}
+
+pub fn Tracked.of(is_negative: Bool, number: Nat, layout: Layout) -> Tracked {
   require number.bit_length() < layout.size * layout.width
 
   var words = Words.zero(layout)
   split(number, layout.width, edit words.limbs()[..layout.size])
+  if is_negative { scale_limbs(edit words.limbs(), -1.0) }
   Tracked { words, bound: 1 << min(number.bit_length(), layout.width - 1) }
 }
 
@@ -76,17 +82,26 @@ pub fn Tracked.reduced(edit columns: [F64], bound: Bound, edit engine: Engine) -
   Tracked { words, bound: engine.layout.carried }
 }
 
-pub inline fn Tracked.add(edit self, sign: Sign, other: Tracked) {
-  tested claim if (old self).is_sound() and other.is_sound() {
+// This and the other methods that start with `try` return false, and do nothing, if the bounds
+// don't allow it.
+pub inline fn Tracked.try_add(edit self, sign: Sign, other: Tracked) -> Bool {
+  tested claim if result and (old self).is_sound() and other.is_sound() {
     @is_sound() and every i in 0..@limbs().size {
       @whole(i)
         == (old self).whole(i) + if sign is :plus { other.whole(i) } else { -other.whole(i) }
     }
   }
 
-  @bound = sum_bound(@bound, other.bound) else panic("a carry pass was due")
-  add_limbs(edit @words.limbs(), sign.factor, other.limbs())
+  @bound = sum_bound(@bound, other.bound) else return false
+  match edit @words {
+    :row(row) => add_row(edit row, sign.factor, other.row())
+    :list(list) => add_limbs(edit list, sign.factor, other.limbs())
+  }
+
+  true
 }
+
+simd fn add_row(edit row: Row, sign: F64, other: Row) { row = fused(other, splat(sign), row) }
 
 simd fn add_limbs(edit limbs: [F64], sign: F64, other: [F64]) {
   require other.size == limbs.size, limbs.size % lanes == 0
@@ -97,14 +112,21 @@ simd fn add_limbs(edit limbs: [F64], sign: F64, other: [F64]) {
   }
 }
 
-pub inline fn Tracked.scale(edit self, factor: i32) {
-  tested claim if (old self).is_sound() {
+pub inline fn Tracked.try_scale(edit self, factor: i32) -> Bool {
+  tested claim if result and (old self).is_sound() {
     @is_sound() and every i in 0..@limbs().size { @whole(i) == (old self).whole(i) * factor }
   }
 
-  @bound = multiple_bound(@bound, factor) else panic("a carry pass was due")
-  scale_limbs(edit @words.limbs(), F64(factor))
+  @bound = multiple_bound(@bound, factor) else return false
+  match edit @words {
+    :row(row) => scale_row(edit row, F64(factor))
+    :list(list) => scale_limbs(edit list, F64(factor))
+  }
+
+  true
 }
+
+simd fn scale_row(edit row: Row, factor: F64) { row = times(row, splat(factor)) }
 
 simd fn scale_limbs(edit limbs: [F64], factor: F64) {
   require limbs.size % lanes == 0
@@ -127,14 +149,16 @@ pub fn Tracked.scale_and_carry(edit self, factor: i32, engine: Engine) {
   @bound = engine.layout.carried
 }
 
-pub inline fn Tracked.multiply(edit self, other: Tracked, edit engine: Engine) {
-  weight = product_weight(@bound, other.bound, engine.layout) else panic("a carry pass was due")
-  engine.multiply(edit @words.limbs(), other.limbs(), weight)
+pub inline fn Tracked.try_multiply(edit self, other: Tracked, edit engine: Engine) -> Bool {
+  bound = product_bound(@bound, other.bound, engine.layout) else return false
+  engine.multiply(edit @words.limbs(), other.limbs(), bound)
   @bound = engine.layout.carried
+  true
 }
 
-pub inline fn Tracked.square(edit self, edit engine: Engine) {
-  weight = product_weight(@bound, @bound, engine.layout) else panic("a carry pass was due")
-  engine.square(edit @words.limbs(), weight)
+pub inline fn Tracked.try_square(edit self, edit engine: Engine) -> Bool {
+  bound = product_bound(@bound, @bound, engine.layout) else return false
+  engine.square(edit @words.limbs(), bound)
   @bound = engine.layout.carried
+  true
 }

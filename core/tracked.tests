@@ -20,9 +20,9 @@ test multiple_bound {
 test "a column's products may add up to 2^51 bases" {
   layout = Layout.new(46, 31, :schoolbook(:of_31))
   limit = (1 << 51) / 31
-  expect product_weight(1 << 46, limit - 8, layout) is not none
-  expect product_weight(1 << 46, limit + 1, layout) is none
-  expect product_weight(max_bound, max_bound, layout) is none
+  expect product_bound(1 << 46, limit - 8, layout) is not none
+  expect product_bound(1 << 46, limit + 1, layout) is none
+  expect product_bound(max_bound, max_bound, layout) is none
 }
 
 fn tracked(limbs: [Int], bound: Bound) -> Tracked {
@@ -33,11 +33,12 @@ fn tracked(limbs: [Int], bound: Bound) -> Tracked {
 
 test "sums and multiples that reach the limit are exact" {
   var number = tracked([(1 << 51) - 1, -(1 << 51), 5], 1 << 51)
-  number.add(:plus, tracked([1 << 50, -(1 << 50), 1], 1 << 50))
-  number.add(:minus, tracked([-(1 << 50), 1 << 50, 0], 1 << 50))
-  number.scale(-2)
+  expect number.try_add(:plus, tracked([1 << 50, -(1 << 50), 1], 1 << 50))
+  expect number.try_add(:minus, tracked([-(1 << 50), 1 << 50, 0], 1 << 50))
+  expect number.try_scale(-2)
   expect number.limbs() == tracked([2 - max_bound, max_bound, -12], max_bound).limbs()
   expect number.bound == max_bound
+  expect not number.try_add(:plus, tracked([1], 1)) and not number.try_scale(2)
 }
 
 test "the largest product that's allowed is exact" (seed: u64, pattern: Pattern, extra: u8) {
@@ -49,8 +50,7 @@ test "the largest product that's allowed is exact" (seed: u64, pattern: Pattern,
   var a = Tracked { words: :list(sample_words(edit rng, pattern, size, bound)), bound }
   var b = Tracked { words: :list(sample_words(edit rng, pattern, size, bound)), bound }
   (x, y) = (value_of(a.limbs(), width), value_of(b.limbs(), width))
-  a.multiply(b, edit engine)
-  b.square(edit engine)
+  expect a.try_multiply(b, edit engine) and b.try_square(edit engine)
   expect remainder(value_of(a.limbs(), width), modulus) == remainder(x.mul(y), modulus)
   expect remainder(value_of(b.limbs(), width), modulus) == remainder(y.mul(y), modulus)
 }

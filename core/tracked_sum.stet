@@ -1,10 +1,11 @@
 // A sum of products that hasn't been reduced, with a bound on how far its columns have grown.
 
+import hint
 import /limbs/layout { Bound, Weight, max_highest_column }
 import /limbs/rows { carry, in_rows }
 import /products/transform { Complex, zero }
 import ./engine { Engine }
-import ./tracked { Sign, Tracked, product_weight, sum_bound }
+import ./tracked { Sign, Tracked, product_bound, sum_bound }
 
 // Long products wait in a spectrum, so that they share one inverse transform, until their rounding
 // errors could add up to too much. The bound already counts the columns that they'll become.
@@ -17,37 +18,35 @@ pub type TrackedSum {
 
 pub fn TrackedSum.zero(engine: Engine) -> TrackedSum {
   TrackedSum {
-    columns: List.filled(engine.layout.work_size(), 0.0),
+    columns: List.filled(engine.layout.work_size, 0.0),
     bound: 0,
     spectrum: if engine.multiplier is :fourier(long) { long.fourier.zeros() } else { [] },
     spectrum_weight: 0,
   }
 }
 
-// Says whether a product can be added without a carry pass.
-pub inline fn TrackedSum.has_room(self, weight: Weight, engine: Engine) -> Bool {
-  sum_bound(@bound, engine.layout.column_bound(weight)) is not none
-}
-
-// Adds or subtracts a * b.
-pub inline fn TrackedSum.add(edit self, sign: Sign, a: Tracked, b: Tracked, edit engine: Engine) {
-  weight = product_weight(a.bound, b.bound, engine.layout) else panic("a carry pass was due")
-  @bound = sum_bound(@bound, engine.layout.column_bound(weight)) else panic("a carry pass was due")
-  if edit engine.multiplier is :schoolbook(method) {
-    method.put_product(edit @columns, :add(sign.factor), a.limbs(), b.limbs())
-  } else {
-    @add_to_spectrum(sign, a, b, weight, edit engine)
-  }
-}
-
-fn TrackedSum.add_to_spectrum(
+// Adds or subtracts a * b. Returns false, and does nothing, if the bounds don't allow it.
+pub inline fn TrackedSum.try_add(
   edit self,
   sign: Sign,
   a: Tracked,
   b: Tracked,
-  weight: Weight,
   edit engine: Engine,
-) {
+) -> Bool {
+  growth = product_bound(a.bound, b.bound, engine.layout) else return false
+  @bound = sum_bound(@bound, growth) else return false
+  if edit engine.multiplier is :schoolbook(method) {
+    method.put_product(edit @columns, :add(sign.factor), a.limbs(), b.limbs())
+  } else {
+    @add_to_spectrum(sign, a, b, edit engine)
+  }
+
+  true
+}
+
+fn TrackedSum.add_to_spectrum(edit self, sign: Sign, a: Tracked, b: Tracked, edit engine: Engine) {
+  hint.no_inline()
+  weight = engine.layout.weight(a.bound, b.bound)
   if @spectrum_weight + weight > engine.layout.max_weight { @empty_spectrum(engine) }
   :fourier(long) = edit engine.multiplier else panic("only long numbers have a spectrum")
   long.add_product(edit @spectrum, sign.factor, a.limbs(), b.limbs())
@@ -75,7 +74,7 @@ pub fn TrackedSum.carry(edit self, engine: Engine) {
 fn TrackedSum.trim(edit self, engine: Engine) {
   size = engine.layout.size
   var high = copy @columns[size..2 * size]
-  high.grow_to(engine.layout.word_count(), 0.0)
+  high.grow_to(engine.layout.word_count, 0.0)
   engine.trimmer.carry(edit high)
   @columns[size..2 * size].copy_from(high[..size])
 }

@@ -20,7 +20,7 @@ pub const max_highest_column = 1 << 49
 pub table Span | size: Size | widest: Width {
   of_3         | 3          | 46
   of_7         | 7          | 46
-  of_13        | 13         | 46
+  of_14        | 14         | 46
   of_23        | 23         | 46
   of_31        | 31         | 46
   of_44        | 44         | 47
@@ -48,6 +48,15 @@ pub type Layout {
   pub readonly base: Base,
   pub readonly carried: Bound,
   pub readonly max_weight: Weight,  // No heavier product is exact.
+  pub readonly word_count: Size,    // How many words a number is kept in.
+
+  // How many words a product's columns are kept in. Those above the columns are zero, and let a
+  // reduction read whole rows.
+  pub readonly work_size: Size,
+
+  // A product's columns are within the first of these, and the second for each unit of its weight.
+  column_floor: Bound,
+  column_slope: u32,
 }
 
 // Returns the quickest layout that would hold `bits` bits if it had `extra_limbs` more limbs. Of
@@ -80,9 +89,20 @@ fn fitted(grid: Grid, bits: Size, extra_limbs: Size) -> Layout? {
 }
 
 pub fn Layout.new(width: Width, size: Size, method: Method) -> Layout {
-  limit = match method {
-    :schoolbook(_) => (8 << width) / size  // A column's products may add up to 2^51 bases.
-    :fourier(grid) => max_transformed_weight(grid, width, size)
+  carried = carried_bound(width)
+  unit = 1 << (48 - width)  // This is a weight of 1, in bases.
+  (limit, column_floor, terms, work_size) = match method {
+    // A column's products may add up to 2^51 bases, and each leaves up to half a base behind.
+    :schoolbook(_) => ((8 << width) / size, size * carried, size, in_rows(2 * size + 3) + lanes)
+
+    // A coefficient is under 2^46 or it wouldn't be exact, and each plane leaves half a base
+    // behind.
+    :fourier(grid) => (
+      max_transformed_weight(grid, width, size),
+      (1 << 46) + grid.planes * carried,
+      1,
+      max(2 * in_rows(size) + max_fold_stride + lanes, grid.points),
+    )
   }
 
   Layout {
@@ -90,8 +110,12 @@ pub fn Layout.new(width: Width, size: Size, method: Method) -> Layout {
     size,
     method,
     base: Base.new(width),
-    carried: carried_bound(width),
-    max_weight: max(0, min(limit, (max_highest_column >> 48) << width) - 1),
+    carried,
+    max_weight: max(0, min(limit, max_highest_column / unit) - 1),
+    word_count: in_rows(size),
+    work_size,
+    column_floor,
+    column_slope: u32(terms * unit),
   }
 }
 
@@ -117,22 +141,5 @@ pub inline fn Layout.weight(self, a: Bound, b: Bound) -> Weight {
 
 // Returns the bound on the columns of a product that's no heavier than max_weight.
 pub inline fn Layout.column_bound(self, weight: Weight) -> Bound {
-  require weight <= @max_weight
-
-  match @method {
-    :schoolbook(_) => @size * (@carried + (weight << (48 - @width)))
-    :fourier(grid) => (1 << 46) + grid.planes * @carried + (weight << (48 - @width))
-  }
-}
-
-// How many words a number is kept in.
-pub fn Layout.word_count(self) -> Size { in_rows(@size) }
-
-// How many words a product's columns are kept in. Those above the columns are zero, and let a
-// reduction read whole rows.
-pub fn Layout.work_size(self) -> Size {
-  match @method {
-    :schoolbook(_) => in_rows(2 * @size + 3 + lanes)
-    :fourier(grid) => max(2 * @word_count() + max_fold_stride + lanes, grid.points)
-  }
+  @column_floor + weight * @column_slope
 }

@@ -16,7 +16,7 @@ pub const zero_row: Row = [0.0; lanes]
 pub type Rows<n> = [Row; (n + lanes - 1) / lanes]
 
 // Rounds a count of limbs up to whole rows.
-pub fn in_rows(count: Size) -> Size { count.round_up(lanes) }
+pub fn in_rows(count: Size) -> Size { (count + lanes - 1) & -lanes }
 
 pub const min_width = 30
 pub type Width = Int where min_width <= it <= 48
@@ -113,6 +113,12 @@ pub inline fn masked(row: Row, start: Int, end: Int) -> Row {
   kept
 }
 
+// Sets the lanes above the first n to zero.
+pub inline fn first_limbs<n>(take rows: Rows<n>) -> Rows<n> {
+  rows[(n - 1) / lanes] = masked(rows[(n - 1) / lanes], 0, (n - 1) % lanes + 1)
+  rows
+}
+
 // A row of numbers in two parts, the first of which is a multiple of the base.
 pub data Parts { high: Row, low: Row }
 
@@ -136,6 +142,13 @@ pub inline fn Base.spill(self, below: Row, parts: Parts) -> Row {
 pub inline fn Parts.add_product(edit self, a: Row, b: Row) {
   high = fused(a, b, @high)
   @low = plus(@low, fused(a, b, minus(@high, high)))
+  @high = high
+}
+
+// The same if the low part is zero.
+pub inline fn Parts.start_product(edit self, a: Row, b: Row) {
+  high = fused(a, b, @high)
+  @low = fused(a, b, minus(@high, high))
   @high = high
 }
 

@@ -24,7 +24,7 @@ pub fn Multiplier.new(layout: Layout) -> Multiplier {
   match layout.method {
     :schoolbook(span) => {
       padded = if span.size > max_unrolled {
-        tiled.padded(List.filled(layout.word_count(), 0.0))
+        tiled.padded(List.filled(layout.word_count, 0.0))
       } else {
         []
       }
@@ -33,7 +33,7 @@ pub fn Multiplier.new(layout: Layout) -> Multiplier {
     }
     :fourier(grid) => {
       fourier = Fourier.new(grid, layout.width)
-      factor = List.filled(layout.word_count(), 0.0)
+      factor = List.filled(layout.word_count, 0.0)
       :fourier(Transformer {
         layout,
         work: fourier.zeros(),
@@ -74,7 +74,7 @@ pub inline fn Schoolbook.put_product(
   match @span {
     :of_3 => @put_sized<3>(edit columns, update, a, b)
     :of_7 => @put_sized<7>(edit columns, update, a, b)
-    :of_13 => @put_sized<13>(edit columns, update, a, b)
+    :of_14 => @put_sized<14>(edit columns, update, a, b)
     :of_23 => @put_sized<23>(edit columns, update, a, b)
     :of_31 => @put_sized<31>(edit columns, update, a, b)
     :of_44 => @put_by_tiles<44>(edit columns, update, a, b)
@@ -88,7 +88,7 @@ inline fn Schoolbook.square(edit self, edit columns: [F64], a: [F64]) {
   match @span {
     :of_3 => @square_sized<3>(edit columns, a)
     :of_7 => @square_sized<7>(edit columns, a)
-    :of_13 => @square_sized<13>(edit columns, a)
+    :of_14 => @square_sized<14>(edit columns, a)
     :of_23 => @square_sized<23>(edit columns, a)
     :of_31 => @square_sized<31>(edit columns, a)
     :of_44 => @square_by_tiles<44>(edit columns, a)

@@ -8,7 +8,7 @@ test "every method gives a product's columns, whatever was multiplied before" (
 ) {
   var rng = random.new(seed)
   layout = Layout.holding(each(100, 300, 500, 1000, 1400, 2000, 2300, 3000, 4000, 4400))
-  var multiplier = Multiplier.new(layout), columns = List.filled(layout.work_size(), 0.0)
+  var multiplier = Multiplier.new(layout), columns = List.filled(layout.work_size, 0.0)
   a = sample_words(edit rng, pattern, layout.size, layout.carried)
   b = sample_words(edit rng, :scattered, layout.size, layout.carried)
   var almost_b = copy b
@@ -25,8 +25,8 @@ test "every method gives a product's columns, whatever was multiplied before" (
 
 test "the highest column of a long product keeps what it has grown to" {
   layout = Layout.holding(each(5500, 5760))
-  var multiplier = Multiplier.new(layout), columns = List.filled(layout.work_size(), 0.0)
-  var a = List.filled(layout.word_count(), 0.0)
+  var multiplier = Multiplier.new(layout), columns = List.filled(layout.work_size, 0.0)
+  var a = List.filled(layout.word_count, 0.0)
   a[layout.size - 1] = F64(2 << layout.width)
   multiplier.square(edit columns, a)
   expect columns[2 * layout.size - 1..][..2] == [F64(4 << layout.width), 0.0]

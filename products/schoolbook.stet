@@ -3,7 +3,8 @@
 // a low part, plus the high part of the column below.
 
 import /limbs/rows {
-  Base, Parts, Row, Rows, lanes, masked, minus, plus, rows_of, shifted, splat, times, zero_row,
+  Base, Parts, Row, Rows, lanes, masked, minus, plus, row_at, rows_of, shifted, splat, times,
+  zero_row,
 }
 
 // A sum can only take a product every fourth cycle, so each row of columns has up to this many.
@@ -13,13 +14,23 @@ const max_ways = 4
 const max_sums = 12
 
 // Sums for `count` rows of columns.
-pub type Sums<count> { base: Base, parts: [[Parts; max_ways]; count] }
+pub type Sums<count> {
+  base: Base,
+  parts: [[Parts; max_ways]; count],
+  has_low: [[Bool; max_ways]; count],  // The compiler works these out, and saves adding to a zero.
+}
 
 // The offsets have alternate signs, so that they cancel when the ways are added up.
 pub inline fn Sums.new(base: Base) -> Sums<count> {
   up = Parts { high: splat(base.offset), low: zero_row }
   down = Parts { high: splat(-base.offset), low: zero_row }
-  Sums { base, parts: [[up, down, up, down]; count] }
+  Sums { base, parts: [[up, down, up, down]; count], has_low: [[false; max_ways]; count] }
+}
+
+// Starts a row's sum from some limbs.
+pub inline fn Sums.add_limbs(edit self, row: Size, limbs: Row) {
+  @parts[row][0].low = limbs
+  @has_low[row][0] = true
 }
 
 inline fn ways_for(count: Size) -> Size {
@@ -28,7 +39,14 @@ inline fn ways_for(count: Size) -> Size {
 
 // Adds a * b to a row. Products with neighboring turns don't wait for each other.
 pub inline fn Sums.add(edit self, row: Size, turn: Size, a: Row, b: Row) {
-  @parts[row][turn % ways_for(count)].add_product(a, b)
+  way = turn % ways_for(count)
+  if @has_low[row][way] {
+    @parts[row][way].add_product(a, b)
+  } else {
+    @parts[row][way].start_product(a, b)
+  }
+
+  @has_low[row][way] = true
 }
 
 pub inline fn Sums.total(self, row: Size) -> Parts {
@@ -67,10 +85,19 @@ pub inline fn some_columns<a_size, b_size, first, count>(
   a: [F64],
   b: Rows<b_size>,
 ) -> Rows<count> {
+  var sums = Sums<(count + lanes - 1) / lanes>.new(base)
+  add_columns<a_size, b_size, first, count>(edit sums, a, b)
+  sums.columns()
+}
+
+pub inline fn add_columns<a_size, b_size, first, count>(
+  edit sums: Sums<(count + lanes - 1) / lanes>,
+  a: [F64],
+  b: Rows<b_size>,
+) {
   factors = a[..a_size]
   a_rows = (a_size + lanes - 1) / lanes
   rows = (count + lanes - 1) / lanes
-  var sums = Sums<(count + lanes - 1) / lanes>.new(base)
 
   // Factors that are a row apart meet the same windows, so they go together.
   for lane in 0..lanes {
@@ -85,8 +112,6 @@ pub inline fn some_columns<a_size, b_size, first, count>(
       }
     }
   }
-
-  sums.columns()
 }
 
 // Returns the columns of a * b, for numbers of n limbs.
@@ -110,7 +135,12 @@ pub inline fn square<n>(base: Base, a: [F64]) -> Rows<2 * n> {
         i = row * lanes + lane
         if i < n and i - lanes < start < n {
           factor = splat(factors[i])
-          share = if start > i { factor } else { times(factor, diagonal(i - start)) }
+          share = if start > i {
+            factor
+          } else {
+            times(factor, row_at(shares, 2 * lanes + start - i))
+          }
+
           sums.add(row + distance, lane, share, limbs)
         }
       }
@@ -120,12 +150,6 @@ pub inline fn square<n>(base: Base, a: [F64]) -> Rows<2 * n> {
   sums.columns()
 }
 
-// How much of each doubled product counts, where the diagonal crosses a row at `lane`.
-inline fn diagonal(lane: Size) -> Row {
-  var shares = zero_row
-  for k in 0..lanes {
-    shares[k] = if k < lane { 0.0 } else if k == lane { 0.5 } else { 1.0 }
-  }
-
-  shares
-}
+// How much of each doubled product counts in a square, for a row that's read so that the diagonal
+// crosses it at the 0.5.
+pub const shares: List<F64> = List.filled(2 * lanes, 0.0) + [0.5] + List.filled(2 * lanes, 1.0)

@@ -3,6 +3,7 @@
 // columns are worked out a *tile* at a time, which is as many rows as the registers hold.
 
 import /limbs/rows { Base, Parts, Row, lanes, minus, put_row, row_at, splat, times, zero_row }
+import ./schoolbook { shares }
 
 // Up to this many limbs, it's quicker to unroll everything.
 pub const max_unrolled = 31
@@ -97,10 +98,6 @@ inline fn Factors.tile<n, height>(
 inline fn full_lanes(size: Size) -> Size {
   if size % lanes is 0 | 7 { lanes } else { size % lanes }
 }
-
-// How much of each doubled product counts in a square, for a row that's read so that the diagonal
-// crosses it at the 0.5.
-const shares: List<F64> = List.filled(2 * lanes, 0.0) + [0.5] + List.filled(2 * lanes, 1.0)
 
 // Adds the products of the limbs in one lane of a. The code is the same for each lane in
 // `low..high`, so it has every product that any of those needs.

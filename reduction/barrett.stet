@@ -11,10 +11,10 @@ import big { Nat }
 import /limbs/convert { limbs_of }
 import /limbs/layout { Bound, Layout, max_total }
 import /limbs/rows {
-  Row, Rows, carried, carry_into_last, lanes, masked, plus, put_row, put_rows, row_at, rows_of,
-  zero_row,
+  Row, Rows, carried, carry_into_last, first_limbs, lanes, masked, plus, put_row, put_rows, row_at,
+  rows_of, zero_row,
 }
-import /products/schoolbook { some_columns }
+import /products/schoolbook { Sums, add_columns, some_columns }
 import /products/tiled { Factors, max_unrolled, padded }
 
 // With one more limb, a layout has this many bits more than the modulus.
@@ -78,7 +78,7 @@ pub inline fn Barrett.reduce(edit self, edit result: [F64], edit columns: [F64],
   match span {
     :of_3 => @reduce_sized<3>(edit result, columns, bound)
     :of_7 => @reduce_sized<7>(edit result, columns, bound)
-    :of_13 => @reduce_sized<13>(edit result, columns, bound)
+    :of_14 => @reduce_sized<14>(edit result, columns, bound)
     :of_23 => @reduce_sized<23>(edit result, columns, bound)
     :of_31 => @reduce_sized<31>(edit result, columns, bound)
     :of_44 => @reduce_by_tiles<44>(edit result, edit columns)
@@ -132,9 +132,8 @@ pub inline fn Barrett.reduced<n>(self, take columns: Rows<2 * n>, bound: Bound) 
   estimate[0] = masked(estimate[0], 1, lanes)
 
   count = (n + lanes - 1) / lanes
-  var rest = some_columns<n, n + 1, 1, n>(base, @divisor.negated_multiple, estimate)
-  for row in 0..count { rest[row] = plus(rest[row], columns[row]) }
-  rest = carried(rest, count * lanes, base)
-  rest[count - 1] = masked(rest[count - 1], 0, n - (count - 1) * lanes)
-  rest
+  var rest = Sums<(n + lanes - 1) / lanes>.new(base)
+  for row in 0..count { rest.add_limbs(row, columns[row]) }
+  add_columns<n, n + 1, 1, n>(edit rest, @divisor.negated_multiple, estimate)
+  first_limbs<n>(carried(rest.columns(), count * lanes, base))
 }

@@ -17,11 +17,11 @@ pub fn expect_reduces(
 ) {
   (width, size) = (layout.width, layout.size)
   var columns = sample_words(edit rng, pattern, 2 * size, bound)
-  columns.grow_to(layout.work_size(), 0.0)
+  columns.grow_to(layout.work_size, 0.0)
   highest = min(bound, min(max_highest_column, layout.max_weight << (48 - width)))
   columns[2 * size - 1] = F64(highest).copysign(columns[2 * size - 1])
   expected = remainder(value_of(columns, width), modulus)
-  var result = List.filled(layout.word_count(), 1.0)
+  var result = List.filled(layout.word_count, 1.0)
   reduce(edit result, edit columns)
   expect remainder(value_of(result, width), modulus) == expected
   expect largest(result) <= layout.carried and largest(result[size..]) == 0

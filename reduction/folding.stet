@@ -12,8 +12,8 @@ import big { Integer, Nat }
 import /limbs/convert { limbs_of }
 import /limbs/layout { Bound, Layout, max_fold_stride, max_highest_column, max_total }
 import /limbs/rows {
-  Parts, Row, Rows, carried, carry_into_last, lanes, masked, plus, put_row, row_at, shifted, splat,
-  zero_row,
+  Parts, Row, Rows, carried, carry_into_last, first_limbs, lanes, masked, plus, put_row, row_at,
+  shifted, splat, zero_row,
 }
 import /products/schoolbook { Sums }
 
@@ -87,12 +87,12 @@ fn short_numbers_for(modulus: Nat, layout: Layout, count: Size) -> List<List<F64
 }
 
 fn Folding.add_strip(edit self, numbers: [List<F64>], at: Size) {
-  // A single row is folded in registers, by every group.
-  is_alone = @layout.size <= lanes
+  // A short product is folded in registers, by every group.
+  is_short = @layout.size <= 2 * lanes
   start = @sources.size
   var next = 0
   for index, number in numbers {
-    if index < next or not is_alone and row_at(number, at) == zero_row { continue }
+    if index < next or not is_short and row_at(number, at) == zero_row { continue }
     var group = [zero_row; group_size]
     for k in 0..min(group_size, numbers.size - index) { group[k] = row_at(numbers[index + k], at) }
     @sources.push(@layout.size - 1 + index)
@@ -163,17 +163,22 @@ inline fn Folding.folded_row(self, columns: [F64], strip: Strip, edit below: Pas
   base.carried_row(edit below.carried, row)
 }
 
-// Reduces a product of one row's limbs in registers. Its columns are within `bound`.
-pub inline fn Folding.reduced<n>(self, take columns: Rows<2 * n>, bound: Bound) -> Row {
+// Reduces a short product in registers. Its columns are within `bound`.
+pub inline fn Folding.reduced<n>(self, take columns: Rows<2 * n>, bound: Bound) -> Rows<n> {
   base = @layout.base
   if bound > @max_uncarried { columns = carried(columns, 2 * n - 1, base) }
 
-  digits = @digits[..(n + group_size) / group_size]
-  var sums = Sums<1>.new(base)
+  rows = (n + lanes - 1) / lanes
+  groups = (n + group_size) / group_size
+  digits = @digits[..rows * groups]
+  var sums = Sums<(n + lanes - 1) / lanes>.new(base)
+  for row in 0..rows { sums.add_limbs(row, columns[row]) }
   for k in 0..n + 1 {
-    limb = columns[(n - 1 + k) / lanes][(n - 1 + k) % lanes]
-    sums.add(0, k, splat(limb), digits[k / group_size][k % group_size])
+    limb = splat(columns[(n - 1 + k) / lanes][(n - 1 + k) % lanes])
+    for row in 0..rows {
+      sums.add(row, k, limb, digits[row * groups + k / group_size][k % group_size])
+    }
   }
 
-  masked(carried([plus(sums.columns()[0], columns[0])], lanes, base)[0], 0, n)
+  first_limbs<n>(carried(sums.columns(), rows * lanes, base))
 }

@@ -1,13 +1,13 @@
 import random { Rng }
 import /core/helpers { ModulusBits, Pattern, Shape, from_powers, sample_modulus }
 import /limbs/layout { Span }
-import /limbs/rows { max_bound, rows_of }
+import /limbs/rows { max_bound, put_rows, rows_of }
 import ./checks { expect_reduces }
 
 fn folding_for(modulus: Nat) -> Folding { Folding.new(modulus, layout_for(modulus)) }
 
-// Reduces full columns. For a single row it does so in registers too, along with the largest that
-// go without a carry pass.
+// Reduces full columns. For a short product it does so in registers too, along with the largest
+// that go without a carry pass.
 fn expect_reduces_any(edit rng: Rng, modulus: Nat, pattern: Pattern) {
   folding = folding_for(modulus)
   layout = folding.layout
@@ -15,16 +15,14 @@ fn expect_reduces_any(edit rng: Rng, modulus: Nat, pattern: Pattern) {
     folding.reduce(edit result, edit columns)
   })
 
-  if layout.size > lanes { return }
+  if layout.size > 2 * lanes { return }
   for bound in [max_bound, folding.max_uncarried] {
     expect_reduces(edit rng, modulus, layout, pattern, bound, (edit result, edit columns) => {
-      row = if layout.size == 3 {
-        folding.reduced<3>(rows_of<1>(columns), bound)
-      } else {
-        folding.reduced<7>(rows_of<2>(columns), bound)
+      match layout.size {
+        3 => put_rows(edit result, folding.reduced<3>(rows_of<1>(columns), bound))
+        7 => put_rows(edit result, folding.reduced<7>(rows_of<2>(columns), bound))
+        else => put_rows(edit result, folding.reduced<14>(rows_of<4>(columns), bound))
       }
-
-      put_row(edit result, 0, row)
     })
   }
 }
