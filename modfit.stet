@@ -13,7 +13,7 @@ import ./core/engine { Engine }
 import ./core/plan as planning
 import ./core/tracked { Tracked }
 import ./core/tracked_sum { TrackedSum }
-import ./limbs/convert { join }
+import ./reduction/finisher { Finisher }
 
 // How products are reduced, which is `:folding` or `:barrett`. Both give the same answers.
 pub type Plan = planning.Plan
@@ -24,6 +24,7 @@ pub type Modulus {
   pub readonly plan: Plan,
   fingerprint: u64,
   carrier: Carrier,
+  finisher: Finisher,
 }
 
 // A number under a modulus. One value has many forms, so finish two residues to compare them.
@@ -45,11 +46,13 @@ pub fn Modulus.new(value: Nat, plan: Plan? = none) -> Modulus fails ZeroModulus 
   if value.is_zero() { fail ZeroModulus {} }
 
   chosen = plan else planning.plan_for(value)
+  engine = Engine.new(value, chosen)
   Modulus {
     value,
     plan: chosen,
     fingerprint: xxh.xxh64(concat([value.bytes(), chosen.name])),
-    carrier: Carrier.new(Engine.new(value, chosen)),
+    finisher: Finisher.new(value, engine.layout),
+    carrier: Carrier.new(engine),
   }
 }
 
@@ -67,7 +70,7 @@ fn Modulus.load_signed(self, is_negative: Bool, magnitude: Nat) -> Residue {
   number = if magnitude.bit_length() < layout.size * layout.width {
     Tracked.of(is_negative, magnitude, layout)
   } else {
-    Tracked.of(is_negative, @remainder(magnitude.to_integer()), layout)
+    Tracked.of(is_negative, @remainder(magnitude), layout)
   }
 
   Residue { fingerprint: @fingerprint, number }
@@ -78,7 +81,7 @@ pub fn Modulus.finish(self, a: Residue) -> Nat {
   require @owns(a)
   claim result.value() < @value.value()
 
-  @remainder(join(a.number.limbs(), @carrier.engine.layout.width))
+  @remainder(a.number.finish(@finisher))
 }
 
 // Says whether a residue can be used with this modulus.
@@ -166,7 +169,10 @@ pub fn Modulus.carry(edit self, take a: Residue) -> Residue {
 // sum of them.
 pub fn Modulus.carry_passes(self) -> Int { @carrier.passes }
 
-fn Modulus.remainder(self, number: Integer) -> Nat {
-  division = number.div_rem_floor(@value.to_integer()) else panic("the modulus isn't 0")
-  division.remainder.magnitude
+// The finisher's answers are already small enough, but only this is proved to make them so.
+fn Modulus.remainder(self, take number: Nat) -> Nat {
+  claim result.value() < @value.value()
+
+  if number.compare(@value) < 0 { return number }
+  (number.div_rem(@value) else panic("the modulus isn't 0")).remainder
 }

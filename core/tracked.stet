@@ -7,6 +7,7 @@ import /limbs/layout { Bound, Layout }
 import /limbs/rows {
   Row, Width, carried_bound, fused, lanes, max_bound, put_row, row_at, splat, times, zero_row,
 }
+import /reduction/finisher { Finisher }
 import ./engine { Engine }
 
 pub table Sign | factor: F64 {
@@ -66,13 +67,19 @@ inline fn Tracked.row(self) -> read Row {
   row
 }
 
-pub fn Tracked.of(is_negative: Bool, number: Nat, layout: Layout) -> Tracked {
+pub simd fn Tracked.of(is_negative: Bool, number: Nat, layout: Layout) -> Tracked {
   require number.bit_length() < layout.size * layout.width
 
+  sign = if is_negative { -1.0 } else { 1.0 }
   var words = Words.zero(layout)
-  split(number, layout.width, edit words.limbs()[..layout.size])
-  if is_negative { scale_limbs(edit words.limbs(), -1.0) }
+  edit limbs = words.limbs()[..layout.size]
+  split(number, layout.width, limbs.size, (i, limb) => { limbs[i] = sign * F64(limb) })
   Tracked { words, bound: 1 << min(number.bit_length(), layout.width - 1) }
+}
+
+pub simd fn Tracked.finish(self, finisher: Finisher) -> Nat {
+  limbs = @limbs()
+  finisher.finish(i => limbs[i].to_int(-max_bound, max_bound) else panic("a limb has overflowed"))
 }
 
 // Reduces columns, as Engine.reduce does.

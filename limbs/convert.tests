@@ -1,6 +1,6 @@
 import random
-import /core/helpers { Pattern, random_number }
-import ./samples { largest, sample_words, value_of }
+import /core/helpers { random_number }
+import ./samples { largest, value_of }
 
 test "a number is the value of its limbs" (seed: u64, bits: u8, width: Width, negative: Bool) {
   var rng = random.new(seed)
@@ -13,15 +13,4 @@ test "a number is the value of its limbs" (seed: u64, bits: u8, width: Width, ne
 test "a run of ones becomes two signed limbs" {
   ones = Integer.from_int(1).shl(120).sub_int(1)
   expect limbs_of(ones, 30, 5) == [-1.0, 0.0, 0.0, 0.0, 1.0, 0.0, 0.0, 0.0]
-}
-
-test "limbs are joined however far they've grown" (
-  seed: u64,
-  pattern: Pattern,
-  size: u8,
-  width: Width,
-) {
-  var rng = random.new(seed)
-  limbs = sample_words(edit rng, pattern, size, max_bound)
-  expect join(limbs, width) == value_of(limbs, width)
 }
