@@ -92,9 +92,11 @@ test "doubling runs a carry pass only when the spare bits are used up" {
 
 test "only the factor that has grown is carried, and only until it's carried for good" {
   var modulus = Modulus.new(from_powers([300, 7, 1]))
-  small = modulus.load_int(3)
+  (tiny, small) = (modulus.load_int(3), modulus.load(from_powers([100])))
   grown = modulus.scale(modulus.load_int(4_000_000), 2_000_000_000)
-  expect modulus.finish(modulus.mul(small, grown)) == nat(24_000_000_000_000_000)
+  expect modulus.finish(modulus.mul(tiny, grown)) == nat(24_000_000_000_000_000)
+  expect modulus.carry_passes() == 0
+  expect modulus.finish(modulus.mul(small, grown)) == nat(8_000_000_000_000_000).shl(100)
   expect modulus.carry_passes() == 1
   carried = modulus.carry(grown)
   expect modulus.finish(modulus.mul(carried, carried)) == nat(8_000_000_000_000_000).pow(2)
@@ -159,7 +161,7 @@ fn expect_chain(edit modulus: Modulus, seed: u64, steps: [(Register, Step)]) {
     }
 
     expect modulus.finish(residue) == remainder(exact, value)
-    expect residue.number.limbs().all(limb => limb.abs() <= F64(residue.number.bound))
+    expect residue.number.is_sound()
     residues[target] = residue
     plain[target] = remainder(exact, value).to_integer()
   }

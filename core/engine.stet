@@ -1,26 +1,17 @@
-// Multiplies and reduces limbs under one modulus. Its callers have to see that the bounds allow it.
+// What multiplies and reduces limbs under one modulus. Its callers have to see that the bounds
+// allow what they ask of it.
 
 import big { Nat }
-import hint
-import /limbs/layout { Bound, Layout }
-import /limbs/rows { Rows, lanes, put_rows }
-import /products/multiplier { Multiplier }
-import /products/schoolbook
-import /reduction/barrett { Barrett }
-import /reduction/folding { Folding }
-import /reduction/long_barrett { LongBarrett }
-import /reduction/trim { Trimmer }
+import /limbs/layout { Layout }
+import /reduction/barrett
+import /reduction/folding
+import /reduction/triple_reducer { TripleReducer }
 import ./plan { Plan }
+import ./vector_engine { VectorEngine }
 
-type Reducer = folding(Folding) | barrett(Barrett) | long_barrett(LongBarrett)
+type Unit = scalar(TripleReducer) | vector(VectorEngine)
 
-pub type Engine {
-  pub readonly layout: Layout,
-  pub readonly trimmer: Trimmer,
-  pub multiplier: Multiplier,
-  reducer: Reducer,
-  columns: List<F64>,  // Scratch space.
-}
+pub type Engine { pub readonly layout: Layout, unit: Unit }
 
 pub fn Engine.new(modulus: Nat, plan: Plan) -> Engine {
   require not modulus.is_zero()
@@ -30,94 +21,21 @@ pub fn Engine.new(modulus: Nat, plan: Plan) -> Engine {
     :barrett => barrett.layout_for(modulus)
   }
 
-  multiplier = Multiplier.new(layout)
-  reducer: Reducer = match (plan, multiplier) {
-    (:folding, _) => :folding(Folding.new(modulus, layout))
-    (:barrett, :schoolbook(_)) => :barrett(Barrett.new(modulus, layout))
-    (:barrett, :fourier(transformer)) =>
-      :long_barrett(LongBarrett.new(modulus, layout, transformer.fourier))
+  unit: Unit = match (layout.method, plan) {
+    (:scalar, :folding) => :scalar(TripleReducer.by_folding(modulus, layout))
+    (:scalar, :barrett) => :scalar(TripleReducer.by_barrett(modulus, layout))
+    else => :vector(VectorEngine.new(modulus, layout, plan))
   }
 
-  trimmer = Trimmer.new(modulus, layout)
-  Engine { layout, trimmer, multiplier, reducer, columns: List.filled(layout.work_size, 0.0) }
+  Engine { layout, unit }
 }
 
-// Sets a to a * b, reduced and carried. `bound` is that of the product's columns.
-pub inline fn Engine.multiply(edit self, edit a: [F64], b: [F64], bound: Bound) {
-  match @layout.size {
-    3 => @multiply_short<3>(edit a, b, bound)
-    7 => @multiply_short<7>(edit a, b, bound)
-    14 => @multiply_short<14>(edit a, b, bound)
-    else => @multiply_long(edit a, b, bound)
-  }
+pub inline fn Engine.scalar(self) -> read TripleReducer {
+  :scalar(reducer) = @unit else panic("the limbs are in floats")
+  reducer
 }
 
-// Sets a to a * a, in the same way.
-pub inline fn Engine.square(edit self, edit a: [F64], bound: Bound) {
-  match @layout.size {
-    3 => @square_short<3>(edit a, bound)
-    7 => @square_short<7>(edit a, bound)
-    14 => @square_short<14>(edit a, bound)
-    else => @square_long(edit a, bound)
-  }
-}
-
-// A short number is multiplied and reduced without leaving the registers.
-simd fn Engine.multiply_short<n>(self, edit a: [F64], b: [F64], bound: Bound) {
-  @reducer.reduce_short<n>(edit a, schoolbook.product<n>(@layout.base, a, b), bound)
-}
-
-// Within one row, half the products are no fewer rows of them.
-simd fn Engine.square_short<n>(self, edit a: [F64], bound: Bound) {
-  base = @layout.base
-  columns = if n <= lanes {
-    schoolbook.product<n>(base, a, a)
-  } else {
-    schoolbook.square<n>(base, a)
-  }
-
-  @reducer.reduce_short<n>(edit a, columns, bound)
-}
-
-fn Engine.multiply_long(edit self, edit a: [F64], b: [F64], bound: Bound) {
-  hint.no_inline()
-  @multiplier.multiply(edit @columns, a, b)
-  @reducer.reduce(edit a, edit @columns, bound, edit @multiplier)
-}
-
-fn Engine.square_long(edit self, edit a: [F64], bound: Bound) {
-  hint.no_inline()
-  @multiplier.square(edit @columns, a)
-  @reducer.reduce(edit a, edit @columns, bound, edit @multiplier)
-}
-
-// Sets `result` to carried limbs that leave the same remainder as the columns. Those are within
-// `bound`, and the highest is within max_highest_column. The columns are used up.
-pub fn Engine.reduce(edit self, edit result: [F64], edit columns: [F64], bound: Bound) {
-  @reducer.reduce(edit result, edit columns, bound, edit @multiplier)
-}
-
-inline fn Reducer.reduce(
-  edit self,
-  edit result: [F64],
-  edit columns: [F64],
-  bound: Bound,
-  edit multiplier: Multiplier,
-) {
-  match edit self {
-    :folding(folding) => folding.reduce(edit result, edit columns)
-    :barrett(barrett) => barrett.reduce(edit result, edit columns, bound)
-    :long_barrett(barrett) => {
-      :fourier(transformer) = edit multiplier else panic("a long number has a transform")
-      barrett.reduce(edit result, edit columns, edit transformer)
-    }
-  }
-}
-
-inline fn Reducer.reduce_short<n>(self, edit result: [F64], columns: Rows<2 * n>, bound: Bound) {
-  match self {
-    :folding(folding) => put_rows(edit result, folding.reduced<n>(columns, bound))
-    :barrett(barrett) => put_rows(edit result, barrett.reduced<n>(columns, bound))
-    :long_barrett(_) => panic("the number is short")
-  }
+pub inline fn Engine.vector(self) -> edit VectorEngine {
+  :vector(engine) = edit @unit else panic("the limbs are in Ints")
+  engine
 }

@@ -3,29 +3,39 @@
 
 import big { Nat }
 import /limbs/convert { split }
-import /limbs/layout { Bound, Layout }
+import /limbs/layout { Bound, Layout, weight_of }
 import /limbs/rows {
-  Row, Width, carried_bound, fused, lanes, max_bound, put_row, row_at, splat, times, zero_row,
+  Row, Width, carried_bound, fused, lanes, max_bound, minus, plus, put_row, row_at, splat, times,
+  zero_row,
 }
+import /limbs/triple { Triple, Wide, high_part, passed_up, triple_width }
 import /reduction/finisher { Finisher }
+import ./column_sum { ColumnSum }
 import ./engine { Engine }
 
-pub table Sign | factor: F64 {
-  plus         | 1.0
-  minus        | -1.0
+pub table Sign | unit: Int {
+  plus         | 1
+  minus        | -1
 }
 
-// A short number needs no heap.
-type Words = row(Row) | list(List<F64>)
+// A number of up to one row needs no heap.
+type Words = triple(Triple) | row(Row) | list(List<F64>)
 
 pub type Tracked { words: Words, pub readonly bound: Bound }
 
-// Says whether every limb is a whole number within the bound.
-spec fn Tracked.is_sound(self) -> Bool {
-  every limb in @limbs() { limb.abs() <= F64(@bound) and limb.floor() == limb }
+spec fn Tracked.limb_count(self) -> Size {
+  if @words is :triple(_) { 3 } else { @floats().size }
 }
 
-spec fn Tracked.whole(self, i: Size) -> Int { @limbs()[i].to_int() else 0 }
+spec fn Tracked.limb(self, i: Size) -> Int {
+  if @words is :triple(limbs) { limbs[i] } else { @floats()[i].to_int() else 0 }
+}
+
+// Says whether every limb is a whole number within the bound. Only claims and tests ask.
+pub fn Tracked.is_sound(self) -> Bool {
+  if @words is :triple(limbs) { return limbs.all(limb => limb.abs() <= @bound) }
+  @floats().all(limb => limb.abs() <= F64(@bound) and limb.floor() == limb)
+}
 
 // Returns the bound on a sum or a difference, or none if it might overflow.
 pub fn sum_bound(a: Bound, b: Bound) -> Bound? {
@@ -45,70 +55,99 @@ pub proof fn carried_numbers_can_be_added(width: Width) {
 
 // Returns the bound on a product's columns, or none if they might not be exact.
 pub inline fn product_bound(a: Bound, b: Bound, layout: Layout) -> Bound? {
-  weight = layout.weight(a, b)
+  weight = weight_of(a, b)
   if weight <= layout.max_weight { layout.column_bound(weight) } else { none }
 }
 
+// Returns room for limbs in floats.
 fn Words.zero(layout: Layout) -> Words {
   if layout.size <= lanes { :row(zero_row) } else { :list(List.filled(layout.word_count, 0.0)) }
 }
 
-inline fn Words.limbs(self) -> edit [F64] {
+inline fn Words.floats(self) -> edit [F64] {
   match edit self {
+    :triple(_) => panic("the limbs are in Ints")
     :row(row) => row[..]
     :list(list) => list[..]
   }
 }
 
-pub inline fn Tracked.limbs(self) -> [F64] { @words.limbs() }
+pub inline fn Tracked.floats(self) -> [F64] { @words.floats() }
+
+pub inline fn Tracked.triple(self) -> read Triple {
+  :triple(limbs) = @words else panic("the limbs are in floats")
+  limbs
+}
 
 inline fn Tracked.row(self) -> read Row {
-  :row(row) = @words else panic("the numbers have different sizes")
+  :row(row) = @words else panic("the limbs aren't one row")
   row
 }
 
 pub simd fn Tracked.of(is_negative: Bool, number: Nat, layout: Layout) -> Tracked {
   require number.bit_length() < layout.size * layout.width
 
-  sign = if is_negative { -1.0 } else { 1.0 }
+  sign = if is_negative { -1 } else { 1 }
+  bound = layout.bound_for(number.bit_length())
+  if layout.method is :scalar {
+    var limbs: Triple = [0; 3]
+    split(number, triple_width, 3, (i, limb) => { limbs[i] = sign * limb })
+    return Tracked { words: :triple(limbs), bound }
+  }
+
   var words = Words.zero(layout)
-  edit limbs = words.limbs()[..layout.size]
-  split(number, layout.width, limbs.size, (i, limb) => { limbs[i] = sign * F64(limb) })
-  Tracked { words, bound: 1 << min(number.bit_length(), layout.width - 1) }
+  edit limbs = words.floats()[..layout.size]
+  split(number, layout.width, limbs.size, (i, limb) => { limbs[i] = F64(sign * limb) })
+  Tracked { words, bound }
+}
+
+// Reduces columns that are within max_bound once they've spilled.
+pub fn Tracked.of_wide(wide: Wide, engine: Engine) -> Tracked {
+  Tracked {
+    words: :triple(engine.scalar().reduce(triple.carried(wide))),
+    bound: engine.layout.carried,
+  }
+}
+
+// Drains a sum whose columns are within `bound`.
+pub fn Tracked.of_columns(edit sum: ColumnSum, bound: Bound, edit engine: Engine) -> Tracked {
+  var words = Words.zero(engine.layout)
+  sum.drain(edit words.floats(), bound, edit engine.vector())
+  Tracked { words, bound: engine.layout.carried }
 }
 
 pub simd fn Tracked.finish(self, finisher: Finisher) -> Nat {
-  limbs = @limbs()
+  if @words is :triple(limbs) { return finisher.finish(i => limbs[i]) }
+  limbs = @floats()
   finisher.finish(i => limbs[i].to_int(-max_bound, max_bound) else panic("a limb has overflowed"))
-}
-
-// Reduces columns, as Engine.reduce does.
-pub fn Tracked.reduced(edit columns: [F64], bound: Bound, edit engine: Engine) -> Tracked {
-  var words = Words.zero(engine.layout)
-  engine.reduce(edit words.limbs(), edit columns, bound)
-  Tracked { words, bound: engine.layout.carried }
 }
 
 // This and the other methods that start with `try` return false, and do nothing, if the bounds
 // don't allow it.
 pub inline fn Tracked.try_add(edit self, sign: Sign, other: Tracked) -> Bool {
   tested claim if result and (old self).is_sound() and other.is_sound() {
-    @is_sound() and every i in 0..@limbs().size {
-      @whole(i)
-        == (old self).whole(i) + if sign is :plus { other.whole(i) } else { -other.whole(i) }
-    }
+    @is_sound()
+      and every i in 0..@limb_count() { @limb(i) == (old self).limb(i) + sign.unit * other.limb(i) }
   }
 
   @bound = sum_bound(@bound, other.bound) else return false
   match edit @words {
-    :row(row) => add_row(edit row, sign.factor, other.row())
-    :list(list) => add_limbs(edit list, sign.factor, other.limbs())
+    :triple(limbs) => for i in 0..3 { limbs[i] += sign.unit * other.triple()[i] }
+    :row(row) => if sign is :plus {
+      add_row(edit row, other.row())
+    } else {
+      sub_row(edit row, other.row())
+    }
+    :list(list) => add_limbs(edit list, F64(sign.unit), other.floats())
   }
 
   true
 }
 
-simd fn add_row(edit row: Row, sign: F64, other: Row) { row = fused(other, splat(sign), row) }
+// These are calls so that a row is stored whole, which is the only way that it's quick to load.
+simd fn add_row(edit row: Row, other: Row) { row = plus(row, other) }
+simd fn sub_row(edit row: Row, other: Row) { row = minus(row, other) }
+simd fn scale_row(edit row: Row, factor: F64) { row = times(row, splat(factor)) }
 
 simd fn add_limbs(edit limbs: [F64], sign: F64, other: [F64]) {
   require other.size == limbs.size, limbs.size % lanes == 0
@@ -121,19 +160,18 @@ simd fn add_limbs(edit limbs: [F64], sign: F64, other: [F64]) {
 
 pub inline fn Tracked.try_scale(edit self, factor: i32) -> Bool {
   tested claim if result and (old self).is_sound() {
-    @is_sound() and every i in 0..@limbs().size { @whole(i) == (old self).whole(i) * factor }
+    @is_sound() and every i in 0..@limb_count() { @limb(i) == (old self).limb(i) * factor }
   }
 
   @bound = multiple_bound(@bound, factor) else return false
   match edit @words {
+    :triple(limbs) => for i in 0..3 { limbs[i] *= factor }
     :row(row) => scale_row(edit row, F64(factor))
     :list(list) => scale_limbs(edit list, F64(factor))
   }
 
   true
 }
-
-simd fn scale_row(edit row: Row, factor: F64) { row = times(row, splat(factor)) }
 
 simd fn scale_limbs(edit limbs: [F64], factor: F64) {
   require limbs.size % lanes == 0
@@ -144,28 +182,48 @@ simd fn scale_limbs(edit limbs: [F64], factor: F64) {
 }
 
 pub fn Tracked.carry(edit self, engine: Engine) {
-  engine.trimmer.carry(edit @words.limbs())
+  if edit @words is :triple(limbs) {
+    if high_part(limbs[2]) != 0 { return @scale_and_carry(1, engine) }
+    limbs = passed_up(limbs[0], limbs[1], limbs[2])
+  } else {
+    engine.vector().trimmer.carry(edit @words.floats())
+  }
+
   @bound = engine.layout.carried
 }
 
-// Multiplies a carried number by any factor, and carries it again.
+// Multiplies by any factor, and carries. Unless that's 1, the number has to be carried already.
 pub fn Tracked.scale_and_carry(edit self, factor: i32, engine: Engine) {
-  require @bound <= engine.layout.carried
+  require factor == 1 or @bound <= engine.layout.carried
 
-  engine.trimmer.scale(edit @words.limbs(), factor)
-  @bound = engine.layout.carried
+  if @words is :triple(limbs) {
+    self = Tracked.of_wide(triple.multiple(limbs, factor), engine)
+  } else {
+    engine.vector().trimmer.scale(edit @words.floats(), factor)
+    @bound = engine.layout.carried
+  }
 }
 
 pub inline fn Tracked.try_multiply(edit self, other: Tracked, edit engine: Engine) -> Bool {
   bound = product_bound(@bound, other.bound, engine.layout) else return false
-  engine.multiply(edit @words.limbs(), other.limbs(), bound)
+  match edit @words {
+    :triple(limbs) => engine.scalar().multiply(edit limbs, other.triple())
+    :row(row) => engine.vector().multiply_short<7>(edit row, other.row(), bound)
+    :list(list) => engine.vector().multiply(edit list, other.floats(), bound)
+  }
+
   @bound = engine.layout.carried
   true
 }
 
 pub inline fn Tracked.try_square(edit self, edit engine: Engine) -> Bool {
   bound = product_bound(@bound, @bound, engine.layout) else return false
-  engine.square(edit @words.limbs(), bound)
+  match edit @words {
+    :triple(limbs) => engine.scalar().square(edit limbs)
+    :row(row) => engine.vector().square_short<7>(edit row, bound)
+    :list(list) => engine.vector().square(edit list, bound)
+  }
+
   @bound = engine.layout.carried
   true
 }

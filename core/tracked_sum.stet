@@ -1,27 +1,25 @@
 // A sum of products that hasn't been reduced, with a bound on how far its columns have grown.
 
-import hint
-import /limbs/layout { Bound, Weight, max_highest_column }
-import /limbs/rows { carry, in_rows }
-import /products/transform { Complex, zero }
+import /limbs/layout { Bound, weight_of }
+import /limbs/triple { TripleSum }
+import ./column_sum { ColumnSum }
 import ./engine { Engine }
 import ./tracked { Sign, Tracked, product_bound, sum_bound }
 
-// Long products wait in a spectrum, so that they share one inverse transform, until their rounding
-// errors could add up to too much. The bound already counts the columns that they'll become.
-pub type TrackedSum {
-  pub readonly columns: List<F64>,
-  bound: Bound,
-  spectrum: List<Complex>,
-  spectrum_weight: Weight,
-}
+type Terms = triples(TripleSum) | columns(ColumnSum)
+
+// The bound is on the columns as they'll be once each has passed its high part to the next.
+pub type TrackedSum { terms: Terms, bound: Bound }
 
 pub fn TrackedSum.zero(engine: Engine) -> TrackedSum {
+  is_scalar = engine.layout.method is :scalar
   TrackedSum {
-    columns: List.filled(engine.layout.work_size, 0.0),
+    terms: if is_scalar {
+      :triples(TripleSum.of([0; 3]))
+    } else {
+      :columns(ColumnSum.zero(engine.vector()))
+    },
     bound: 0,
-    spectrum: if engine.multiplier is :fourier(long) { long.fourier.zeros() } else { [] },
-    spectrum_weight: 0,
   }
 }
 
@@ -35,56 +33,31 @@ pub inline fn TrackedSum.try_add(
 ) -> Bool {
   growth = product_bound(a.bound, b.bound, engine.layout) else return false
   @bound = sum_bound(@bound, growth) else return false
-  if edit engine.multiplier is :schoolbook(method) {
-    method.put_product(edit @columns, :add(sign.factor), a.limbs(), b.limbs())
-  } else {
-    @add_to_spectrum(sign, a, b, edit engine)
+  match edit @terms {
+    :triples(sum) => sum.add(sign.unit, a.triple(), b.triple())
+    :columns(sum) => {
+      weight = weight_of(a.bound, b.bound)
+      sum.add(F64(sign.unit), a.floats(), b.floats(), weight, edit engine.vector())
+    }
   }
 
   true
 }
 
-fn TrackedSum.add_to_spectrum(edit self, sign: Sign, a: Tracked, b: Tracked, edit engine: Engine) {
-  hint.no_inline()
-  weight = engine.layout.weight(a.bound, b.bound)
-  if @spectrum_weight + weight > engine.layout.max_weight { @empty_spectrum(engine) }
-  :fourier(long) = edit engine.multiplier else panic("only long numbers have a spectrum")
-  long.add_product(edit @spectrum, sign.factor, a.limbs(), b.limbs())
-  @spectrum_weight += weight
-}
-
-fn TrackedSum.empty_spectrum(edit self, engine: Engine) {
-  if @spectrum_weight == 0 { return }
-  :fourier(long) = engine.multiplier else panic("only long numbers have a spectrum")
-  long.fourier.invert(edit @spectrum)
-  long.add_columns(edit @columns, @spectrum)
-  @spectrum.fill(zero)
-  @spectrum_weight = 0
-}
-
 pub fn TrackedSum.carry(edit self, engine: Engine) {
-  @empty_spectrum(engine)
-  size = engine.layout.size
-  if engine.layout.base.carry_of(@columns[2 * size - 1]) != 0.0 { @trim(engine) }
-  carry(edit @columns[..in_rows(2 * size)], engine.layout.base)
-  @bound = engine.layout.carried
-}
+  match edit @terms {
+    :triples(sum) => sum = TripleSum.of(Tracked.of_wide(sum.columns(), engine).triple())
+    :columns(sum) => sum.carry(engine.vector())
+  }
 
-// The high half of the columns is a number of the usual size, so it can be trimmed like one.
-fn TrackedSum.trim(edit self, engine: Engine) {
-  size = engine.layout.size
-  var high = copy @columns[size..2 * size]
-  high.grow_to(engine.layout.word_count, 0.0)
-  engine.trimmer.carry(edit high)
-  @columns[size..2 * size].copy_from(high[..size])
+  @bound = engine.layout.carried
 }
 
 // Returns the sum's value, and leaves zero behind.
 pub fn TrackedSum.drain(edit self, edit engine: Engine) -> Tracked {
-  @empty_spectrum(engine)
-  if @columns[2 * engine.layout.size - 1].abs() > F64(max_highest_column) { @trim(engine) }
-  number = Tracked.reduced(edit @columns, max(@bound, engine.layout.carried), edit engine)
-  @columns.fill(0.0)
-  @bound = 0
-  number
+  bound = max(replace(edit @bound, 0), engine.layout.carried)
+  match edit @terms {
+    :triples(sum) => Tracked.of_wide(replace(edit sum, TripleSum.of([0; 3])).columns(), engine)
+    :columns(sum) => Tracked.of_columns(edit sum, bound, edit engine)
+  }
 }

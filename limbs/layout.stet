@@ -2,6 +2,7 @@
 // factors of a product may be.
 
 import ./rows { Base, Width, carried_bound, in_rows, lanes, max_bound, min_width }
+import ./triple { triple_width }
 
 pub type Bound = Int where 0 <= it <= max_bound
 
@@ -18,7 +19,6 @@ pub const max_highest_column = 1 << 49
 // The schoolbook method is compiled for these counts of limbs. Up to 31, the limbs are narrow
 // enough to multiply two sums without a carry pass.
 pub table Span | size: Size | widest: Width {
-  of_3         | 3          | 46
   of_7         | 7          | 46
   of_14        | 14         | 46
   of_23        | 23         | 46
@@ -39,7 +39,7 @@ pub const max_fold_stride = 64
 // A spectrum holds no more than this many products.
 const max_spectrum_products = 32
 
-pub type Method = schoolbook(Span) | fourier(Grid)
+pub type Method = scalar | schoolbook(Span) | fourier(Grid)
 
 pub type Layout {
   pub readonly width: Width,
@@ -62,6 +62,7 @@ pub type Layout {
 // Returns the quickest layout that would hold `bits` bits if it had `extra_limbs` more limbs. Of
 // those, it's the one that leaves the most spare bits in each word.
 pub fn Layout.holding(bits: Size, extra_limbs: Size = 0) -> Layout {
+  if bits <= (3 + extra_limbs) * triple_width { return Layout.new(triple_width, 3, :scalar) }
   for span in Span.all {
     width = max(bits.ceil_div(span.size + extra_limbs), min_width)
     if width <= span.widest { return Layout.new(width, span.size, :schoolbook(span)) }
@@ -85,7 +86,7 @@ fn fitted(grid: Grid, bits: Size, extra_limbs: Size) -> Layout? {
   narrowest = max(min_width, max_size.bit_width() + 6)
   width = try Width.of(max(bits.ceil_div(max_size + extra_limbs), narrowest).round_up(grid.planes))
   layout = Layout.new(width, bits.ceil_div(width) - extra_limbs, :fourier(grid))
-  if layout.max_weight >= 2 * layout.weight(0, 0) { layout } else { none }
+  if layout.max_weight >= 2 * weight_of(layout.carried, layout.carried) { layout } else { none }
 }
 
 pub fn Layout.new(width: Width, size: Size, method: Method) -> Layout {
@@ -93,7 +94,8 @@ pub fn Layout.new(width: Width, size: Size, method: Method) -> Layout {
   unit = 1 << (48 - width)  // This is a weight of 1, in bases.
   (limit, column_floor, terms, work_size) = match method {
     // A column's products may add up to 2^51 bases, and each leaves up to half a base behind.
-    :schoolbook(_) => ((8 << width) / size, size * carried, size, in_rows(2 * size + 3) + lanes)
+    :scalar | :schoolbook(_) =>
+      ((8 << width) / size, size * carried, size, in_rows(2 * size + 3) + lanes)
 
     // A coefficient is under 2^46 or it wouldn't be exact, and each plane leaves half a base
     // behind.
@@ -134,10 +136,13 @@ fn max_transformed_weight(grid: Grid, width: Width, size: Size) -> Int {
   min(limit, F64(max_spectrum_products << (2 * width - 50))).to_int() else panic("that's an Int")
 }
 
-// Even a small limb may have large digits, so it counts as a carried one.
-pub inline fn Layout.weight(self, a: Bound, b: Bound) -> Weight {
-  Int((i128(max(a, @carried)) * max(b, @carried)) >> 48) + 1
+// Returns the bound on the limbs of a number that's just been split. A transform cuts limbs into
+// digits, and even a small limb may have large ones, so there it counts as a carried one.
+pub inline fn Layout.bound_for(self, bits: Size) -> Bound {
+  if @method is :fourier(_) { @carried } else { 1 << min(bits, @width - 1) }
 }
+
+pub inline fn weight_of(a: Bound, b: Bound) -> Weight { Int((i128(a) * b) >> 48) + 1 }
 
 // Returns the bound on the columns of a product that's no heavier than max_weight.
 pub inline fn Layout.column_bound(self, weight: Weight) -> Bound {

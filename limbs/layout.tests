@@ -4,8 +4,8 @@ fn shape(bits: Size) -> (Int, Int, Method) {
 }
 
 test shape {
-  1      => (30, 3, :schoolbook(:of_3))
-  138    => (46, 3, :schoolbook(:of_3))
+  1      => (46, 3, :scalar)
+  138    => (46, 3, :scalar)
   139    => (30, 7, :schoolbook(:of_7))
   2303   => (47, 49, :schoolbook(:of_49))
   4370   => (46, 95, :schoolbook(:of_95))
@@ -21,7 +21,7 @@ test "a layout of any length holds its bits, and has room for carried numbers" (
   bits = (Int(seed) << 1 >> each(0..32)) + 1
   layout = Layout.holding(bits, Int(extra))
   expect (layout.size + Int(extra)) * layout.width >= bits
-  expect layout.weight(layout.carried, layout.carried) <= layout.max_weight
+  expect weight_of(layout.carried, layout.carried) <= layout.max_weight
   expect layout.carried + layout.column_bound(layout.max_weight) <= max_bound
 }
 

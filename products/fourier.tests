@@ -1,7 +1,7 @@
 import big { Integer }
 import random
 import /core/helpers { Pattern, remainder }
-import /limbs/layout { Layout }
+import /limbs/layout { Layout, weight_of }
 import /limbs/samples { largest, sample_words, value_of }
 
 // The widest digits that each grid is used with.
@@ -40,7 +40,7 @@ test "a spectrum that's full of the largest digits is exact" {
   var limb = 0
   for _ in 0..grid.planes { limb = (limb << digit_bits) + (1 << (digit_bits - 1)) - 1 }
   a = List.filled(layout.size, F64(limb)) + [0.0]
-  count = layout.max_weight / layout.weight(limb, limb)
+  count = layout.max_weight / weight_of(limb, limb)
   var sum = fourier.zeros(), work = fourier.zeros()
   for _ in 0..count {
     fourier.add_product(edit sum, -1.0, a, fourier.spectrum_of(a), edit work)

@@ -22,6 +22,7 @@ pub type Transformer {
 
 pub fn Multiplier.new(layout: Layout) -> Multiplier {
   match layout.method {
+    :scalar => panic("those limbs aren't in floats")
     :schoolbook(span) => {
       padded = if span.size > max_unrolled {
         tiled.padded(List.filled(layout.word_count, 0.0))
@@ -72,7 +73,6 @@ pub inline fn Schoolbook.put_product(
   b: [F64],
 ) {
   match @span {
-    :of_3 => @put_sized<3>(edit columns, update, a, b)
     :of_7 => @put_sized<7>(edit columns, update, a, b)
     :of_14 => @put_sized<14>(edit columns, update, a, b)
     :of_23 => @put_sized<23>(edit columns, update, a, b)
@@ -86,7 +86,6 @@ pub inline fn Schoolbook.put_product(
 
 inline fn Schoolbook.square(edit self, edit columns: [F64], a: [F64]) {
   match @span {
-    :of_3 => @square_sized<3>(edit columns, a)
     :of_7 => @square_sized<7>(edit columns, a)
     :of_14 => @square_sized<14>(edit columns, a)
     :of_23 => @square_sized<23>(edit columns, a)

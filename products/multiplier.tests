@@ -7,7 +7,7 @@ test "every method gives a product's columns, whatever was multiplied before" (
   pattern: Pattern,
 ) {
   var rng = random.new(seed)
-  layout = Layout.holding(each(100, 300, 500, 1000, 1400, 2000, 2300, 3000, 4000, 4400))
+  layout = Layout.holding(each(140, 300, 500, 1000, 1400, 2000, 2300, 3000, 4000, 4400))
   var multiplier = Multiplier.new(layout), columns = List.filled(layout.work_size, 0.0)
   a = sample_words(edit rng, pattern, layout.size, layout.carried)
   b = sample_words(edit rng, :scattered, layout.size, layout.carried)

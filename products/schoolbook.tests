@@ -28,7 +28,6 @@ fn expect_exact<n>(edit rng: Rng, span: Span, width: Width, pattern: Pattern) {
 
 test "the heaviest products and squares are exact" (seed: u64, width: Width, pattern: Pattern) {
   var rng = random.new(seed)
-  expect_exact<3>(edit rng, :of_3, width, pattern)
   expect_exact<7>(edit rng, :of_7, width, pattern)
   expect_exact<14>(edit rng, :of_14, width, pattern)
   expect_exact<31>(edit rng, :of_31, width, pattern)

@@ -24,6 +24,9 @@ pub fn layout_for(modulus: Nat) -> Layout {
   Layout.holding(modulus.bit_length() + spare_bits, extra_limbs: 1)
 }
 
+// Returns s.
+pub fn slack_for(layout: Layout) -> Size { spare_bits - layout.width }
+
 // The reciprocal is B^2n over the multiple, and has n + 1 limbs.
 pub data Divisor { negated_multiple: List<F64>, reciprocal: List<F64> }
 
@@ -54,7 +57,7 @@ pub fn Barrett.new(modulus: Nat, layout: Layout) -> Barrett {
   // A limb of the quotient is at most n + 1 times a carried limb and half a column.
   terms = layout.size + 1
   max_quotient = max_total / layout.size
-  var divisor = Divisor.new(modulus, layout, spare_bits - layout.width), estimate = List<F64>()
+  var divisor = Divisor.new(modulus, layout, slack_for(layout)), estimate = List<F64>()
   if layout.size > max_unrolled {
     estimate = List.filled(divisor.reciprocal.size + lanes, 0.0)
     divisor = Divisor {
@@ -76,7 +79,6 @@ pub fn Barrett.new(modulus: Nat, layout: Layout) -> Barrett {
 pub inline fn Barrett.reduce(edit self, edit result: [F64], edit columns: [F64], bound: Bound) {
   :schoolbook(span) = @layout.method else panic("a long number has a LongBarrett")
   match span {
-    :of_3 => @reduce_sized<3>(edit result, columns, bound)
     :of_7 => @reduce_sized<7>(edit result, columns, bound)
     :of_14 => @reduce_sized<14>(edit result, columns, bound)
     :of_23 => @reduce_sized<23>(edit result, columns, bound)

@@ -4,7 +4,9 @@ import /limbs/layout { Span }
 import /limbs/rows { max_bound }
 import ./checks { expect_reduces }
 
-type ShortBits = Int where 1 <= it <= 3000
+// Shorter moduli have three limbs, and triple_reducer.tests has those.
+const shortest = 130
+type ShortBits = Int where shortest <= it <= 3000
 
 // Reduces full columns, and the largest that go without a carry pass.
 fn expect_reduces_any(edit rng: Rng, modulus: Nat, pattern: Pattern) {
@@ -27,10 +29,10 @@ test "full columns keep their remainder" (
   expect_reduces_any(edit rng, sample_modulus(edit rng, shape, bits), pattern)
 }
 
-test "a modulus may be tiny, or fill a layout that has no headroom to spare" {
+test "a modulus may be short, or fill a layout that has no headroom to spare" {
   var rng = random.new(1)
   span = each(Span.all)
-  bits = each(1, (span.size + 1) * span.widest - spare_bits)
+  bits = each(shortest, (span.size + 1) * span.widest - spare_bits)
   modulus = sample_modulus(edit rng, each(Shape.power_of_two, :all_ones, :dense), bits)
   expect_reduces_any(edit rng, modulus, each(Pattern.all))
 }

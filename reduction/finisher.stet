@@ -5,9 +5,8 @@
 import big { Nat }
 import /limbs/convert { bits_at }
 import /limbs/layout { Layout }
-import /limbs/rows { Width, max_bound }
-
-pub type Limb = Int where -max_bound <= it <= max_bound
+import /limbs/rows { Width }
+import /limbs/triple { Limb }
 
 // Limbs within max_bound come to less than this many bits above the highest one's place.
 const overhang = 54

@@ -69,7 +69,7 @@ fn stride_for(layout: Layout) -> Size {
 
 // Returns the limbs of the numbers nearest to zero that leave the same remainders as `count` places
 // from B^(n - 1) up. Limb n - 1 is among those that stay, so its number also takes it away.
-fn short_numbers_for(modulus: Nat, layout: Layout, count: Size) -> List<List<F64>> {
+pub fn short_numbers_for(modulus: Nat, layout: Layout, count: Size) -> List<List<F64>> {
   require not modulus.is_zero()
 
   (width, size) = (layout.width, layout.size)

@@ -4,6 +4,9 @@ import /limbs/layout { Span }
 import /limbs/rows { max_bound, put_rows, rows_of }
 import ./checks { expect_reduces }
 
+// Shorter moduli have three limbs, and triple_reducer.tests has those.
+const shortest = 86
+
 fn folding_for(modulus: Nat) -> Folding { Folding.new(modulus, layout_for(modulus)) }
 
 // Reduces full columns. For a short product it does so in registers too, along with the largest
@@ -18,10 +21,10 @@ fn expect_reduces_any(edit rng: Rng, modulus: Nat, pattern: Pattern) {
   if layout.size > 2 * lanes { return }
   for bound in [max_bound, folding.max_uncarried] {
     expect_reduces(edit rng, modulus, layout, pattern, bound, (edit result, edit columns) => {
-      match layout.size {
-        3 => put_rows(edit result, folding.reduced<3>(rows_of<1>(columns), bound))
-        7 => put_rows(edit result, folding.reduced<7>(rows_of<2>(columns), bound))
-        else => put_rows(edit result, folding.reduced<14>(rows_of<4>(columns), bound))
+      if layout.size == 7 {
+        put_rows(edit result, folding.reduced<7>(rows_of<2>(columns), bound))
+      } else {
+        put_rows(edit result, folding.reduced<14>(rows_of<4>(columns), bound))
       }
     })
   }
@@ -34,7 +37,11 @@ test "full columns keep their remainder" (
   pattern: Pattern,
 ) {
   var rng = random.new(seed)
-  expect_reduces_any(edit rng, sample_modulus(edit rng, shape, each(1, 3) * bits), pattern)
+  expect_reduces_any(
+    edit rng,
+    sample_modulus(edit rng, shape, shortest + each(1, 3) * bits),
+    pattern,
+  )
 }
 
 test "a long product is folded a stride at a time" (
@@ -48,10 +55,10 @@ test "a long product is folded a stride at a time" (
   expect_reduces_any(edit rng, modulus, pattern)
 }
 
-test "a modulus may be tiny, or fill a layout that has no headroom to spare" {
+test "a modulus may be short, or fill a layout that has no headroom to spare" {
   var rng = random.new(1)
   fullest = Span.all.map(span => span.size * span.widest) + [127 * 36, 127 * 48]
-  bits = each([1] + fullest.map(bits => bits - spare_bits))
+  bits = each([shortest] + fullest.map(bits => bits - spare_bits))
   modulus = sample_modulus(edit rng, each(Shape.power_of_two, :all_ones, :dense), bits)
   expect_reduces_any(edit rng, modulus, each(Pattern.all))
 }

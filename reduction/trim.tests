@@ -12,7 +12,7 @@ test "full words are carried, and carried ones scaled, with their remainders kep
   drawn: i32,
 ) {
   var rng = random.new(seed)
-  modulus = sample_modulus(edit rng, shape, each(1, 8) * bits)
+  modulus = sample_modulus(edit rng, shape, 130 + each(1, 8) * bits)  // It has to be in floats.
   layout = barrett.layout_for(modulus)
   trimmer = Trimmer.new(modulus, layout)
   (bound, factor) = each((max_bound, 1), (layout.carried, drawn), (layout.carried, i32.min_value()))

@@ -1,0 +1,58 @@
+import arrays
+import big { Integer }
+import random { Rng }
+import /core/helpers { Pattern, Shape, remainder, sample_limbs, sample_modulus }
+import /limbs/rows { max_bound }
+import ./barrett
+import ./folding
+
+type TinyBits = Int where 1 <= it <= 127
+
+fn value(limbs: [Int]) -> Integer {
+  var total = Integer.from_int(0)
+  for limb in reverse limbs { total = total.shl(triple_width).add_int(limb) }
+  total
+}
+
+// Reduces the heaviest columns of a product, and those of a full sum once they're carried.
+fn expect_reduces_any(edit rng: Rng, modulus: Nat, pattern: Pattern) {
+  (long, short) = (barrett.layout_for(modulus), folding.layout_for(modulus))
+  var reducers: List<TripleReducer> = [TripleReducer.by_barrett(modulus, long)]
+  if short.method is :scalar { reducers.push(TripleReducer.by_folding(modulus, short)) }
+
+  bound = Int(u64(long.max_weight - 1).isqrt() << 24)
+  a = sample_limbs(edit rng, pattern, 3, bound)
+  b = sample_limbs(edit rng, pattern, 3, bound)
+  full = sample_limbs(edit rng, pattern, 5, max_bound)
+  for reducer in reducers {
+    for columns in [
+      triple.spilled(triple.product([a[0], a[1], a[2]], [b[0], b[1], b[2]])),
+      triple.carried(arrays.map([0, 1, 2, 3, 4], k => i128(full[k]) << triple_width)),
+    ] {
+      limbs = reducer.reduce(columns)
+      expect remainder(value(limbs), modulus) == remainder(value(columns), modulus)
+      expect limbs.all(limb => limb.abs() <= long.carried)
+    }
+  }
+}
+
+test "the fullest columns keep their remainder" (
+  seed: u64,
+  shape: Shape,
+  bits: TinyBits,
+  pattern: Pattern,
+) {
+  var rng = random.new(seed)
+  expect_reduces_any(edit rng, sample_modulus(edit rng, shape, bits), pattern)
+}
+
+test "a modulus may be tiny, or fill three limbs under either plan" {
+  var rng = random.new(1)
+  modulus = sample_modulus(edit rng, each(Shape.power_of_two, :all_ones, :dense), each(1, 85, 129))
+  expect_reduces_any(edit rng, modulus, each(Pattern.all))
+}
+
+test "a digit of just half a base is carried" {
+  half = 1 << (triple_width - 1)
+  expect lifted<2>([F64(half), 3.0]) == [-half << lift, 4 << lift]
+}
