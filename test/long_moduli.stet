@@ -20,13 +20,13 @@ fn moduli(edit rng: Rng, bits: Size) -> List<Integer> {
   ]
 }
 
-// Works out ((a + b) * (a - 1000 b))^2 + 40 (a * b - b * b).
+// Works out ((a + b) * (a - 1000 b))^2 + 40 (a * b - b * b) + 2^62 a.
 fn check(edit rng: Rng, value: Integer) {
   bits = value.magnitude.bit_length()
   a = random_bits(edit rng, bits)
   b = random_bits(edit rng, bits).neg()
   product = remainder(a.add(b).mul(a.sub(b.mul_int(1000))), value).to_integer()
-  expected = remainder(product.mul(product).add(a.sub(b).mul(b).mul_int(40)), value)
+  expected = remainder(product.mul(product).add(a.sub(b).mul(b).mul_int(40)).add(a.shl(62)), value)
   for plan in Plan.all {
     var modulus = Modulus.new(value.magnitude, plan)
     x = modulus.load_integer(a)
@@ -38,7 +38,9 @@ fn check(edit rng: Rng, value: Integer) {
     }
 
     square = modulus.square(modulus.mul(modulus.add(x, y), modulus.sub(x, modulus.scale(y, 1000))))
-    if modulus.finish(modulus.add(square, modulus.drain(edit sum))) != expected {
+    multiple = modulus.scale(modulus.scale(x, i32.min_value()), i32.min_value())
+    total = modulus.add(modulus.add(square, modulus.drain(edit sum)), multiple)
+    if modulus.finish(total) != expected {
       panic("the {plan} plan is wrong for a modulus of {bits} bits")
     }
   }
@@ -49,14 +51,27 @@ fn remainder(number: Integer, modulus: Integer) -> Nat {
   division.remainder.magnitude
 }
 
+// Returns the longest modulus that each transform takes under each plan, which leaves it the least
+// headroom, up to about 200,000 bits.
+fn fullest_lengths() -> List<Size> {
+  var lengths = List<Size>()
+  for level in 7..=12 {
+    points = 1 << level
+    for width in [30, 32, 33, 34, 36, 39, 42, 45, 48] {
+      lengths.extend([(points - 1) * width - 53, points * width - 55])
+    }
+  }
+
+  lengths
+}
+
 fn main() {
   var rng = random.new(1)
-  for bits in 3..=2000 {
+  for bits in 3..=4700 {
     for value in moduli(edit rng, bits) { check(edit rng, value) }
   }
 
-  // Some of these fill the longest layout of a width, which has the least headroom.
-  for bits in [4096, 6619, 6655, 6656, 25_599, 98_303] {
+  for bits in [6619, 6655, 6656, 25_599, 98_303] + fullest_lengths() {
     for value in moduli(edit rng, bits) { check(edit rng, value) }
   }
 }
