@@ -86,16 +86,19 @@ pub inline fn Carrier.add_product(
 
 fn Carrier.add_grown_product(edit self, edit sum: TrackedSum, sign: Sign, a: Tracked, b: Tracked) {
   hint.no_inline()
-  if @can_multiply(a, b) {
-    sum.carry(@engine)
-    @passes += 1
-    return must_fit(sum.try_add(sign, a, b, edit @engine))
-  }
+  if @can_multiply(a, b) { return @add_to_full_sum(edit sum, sign, a, b) }
 
   var left = copy a, right = copy b
   @carry_factors(edit left, edit right)
-  must_fit(@can_multiply(left, right))
-  @add_product(edit sum, sign, left, right)
+  if not sum.try_add(sign, left, right, edit @engine) {
+    @add_to_full_sum(edit sum, sign, left, right)
+  }
+}
+
+fn Carrier.add_to_full_sum(edit self, edit sum: TrackedSum, sign: Sign, a: Tracked, b: Tracked) {
+  sum.carry(@engine)
+  @passes += 1
+  must_fit(sum.try_add(sign, a, b, edit @engine))
 }
 
 inline fn must_fit(fits: Bool) {

@@ -123,6 +123,8 @@ pub fn Transform.coarse_forward(self, edit items: [Complex], nodes: Size = 1) {
     8 => @pass<3, 0>(edit items, nodes)
     else => {
       @pass<2, 0>(edit items, nodes)
+
+      // allow(may-not-terminate): there are four times the nodes, and never more than the blocks.
       @coarse_forward(edit items, 4 * nodes)
     }
   }
@@ -134,6 +136,7 @@ pub fn Transform.coarse_inverse(self, edit items: [Complex], nodes: Size = 1) {
     2 => @pass<1, 1>(edit items, nodes)
     8 => @pass<3, 1>(edit items, nodes)
     else => {
+      // allow(may-not-terminate): as in coarse_forward.
       @coarse_inverse(edit items, 4 * nodes)
       @pass<2, 1>(edit items, nodes)
     }

@@ -74,9 +74,10 @@ pub fn short_numbers_for(modulus: Nat, layout: Layout, count: Size) -> List<List
 
   (width, size) = (layout.width, layout.size)
   var numbers = List<List<F64>>(), place = Nat.from_u64(1).shl((size - 1) * width)
+  signed_modulus = modulus.to_integer()
   for _ in 0..count {
     below = (place.div_rem(modulus) else panic("the modulus isn't 0")).remainder
-    above = below.to_integer().sub(modulus.to_integer())
+    above = below.to_integer().sub(signed_modulus)
     nearest = if below.compare(above.magnitude) <= 0 { below.to_integer() } else { above }
     numbers.push(limbs_of(nearest, width, size))
     place = below.shl(width)
