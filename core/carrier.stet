@@ -1,6 +1,6 @@
 // Does arithmetic on tracked limbs, and runs a carry pass first only if the bounds call for one.
+// The functions that do so are `simd`, which also keeps them out of a caller's loop.
 
-import hint
 import /limbs/rows { max_bound }
 import ./engine { Engine }
 import ./tracked { Sign, Tracked, product_bound }
@@ -23,8 +23,7 @@ pub inline fn Carrier.add(edit self, edit a: Tracked, sign: Sign, b: Tracked) {
 }
 
 // An operand that had used up most of its spare bits would force another pass at once.
-fn Carrier.add_grown(edit self, edit a: Tracked, sign: Sign, b: Tracked) {
-  hint.no_inline()
+simd fn Carrier.add_grown(edit self, edit a: Tracked, sign: Sign, b: Tracked) {
   if a.bound > max_bound / 4 { @carry(edit a) }
   if b.bound <= max_bound / 4 { return must_fit(a.try_add(sign, b)) }
 
@@ -38,8 +37,7 @@ pub inline fn Carrier.scale(edit self, edit number: Tracked, factor: i32) {
 }
 
 // A large factor takes more than all the spare bits, so its product is carried as it's made.
-fn Carrier.scale_grown(edit self, edit number: Tracked, factor: i32) {
-  hint.no_inline()
+simd fn Carrier.scale_grown(edit self, edit number: Tracked, factor: i32) {
   if number.bound > @engine.layout.carried { @carry(edit number) }
   if number.try_scale(factor) { return }
   number.scale_and_carry(factor, @engine)
@@ -51,8 +49,7 @@ pub inline fn Carrier.multiply(edit self, edit a: Tracked, b: Tracked) {
 }
 
 // b is only copied if it has to be carried.
-fn Carrier.multiply_grown(edit self, edit a: Tracked, b: Tracked) {
-  hint.no_inline()
+simd fn Carrier.multiply_grown(edit self, edit a: Tracked, b: Tracked) {
   if a.bound >= b.bound {
     @carry(edit a)
     if a.try_multiply(b, edit @engine) { return }
@@ -67,8 +64,7 @@ pub inline fn Carrier.square(edit self, edit a: Tracked) {
   if not a.try_square(edit @engine) { @square_grown(edit a) }
 }
 
-fn Carrier.square_grown(edit self, edit a: Tracked) {
-  hint.no_inline()
+simd fn Carrier.square_grown(edit self, edit a: Tracked) {
   @carry(edit a)
   must_fit(a.try_square(edit @engine))
 }
@@ -84,8 +80,13 @@ pub inline fn Carrier.add_product(
   if not sum.try_add(sign, a, b, edit @engine) { @add_grown_product(edit sum, sign, a, b) }
 }
 
-fn Carrier.add_grown_product(edit self, edit sum: TrackedSum, sign: Sign, a: Tracked, b: Tracked) {
-  hint.no_inline()
+simd fn Carrier.add_grown_product(
+  edit self,
+  edit sum: TrackedSum,
+  sign: Sign,
+  a: Tracked,
+  b: Tracked,
+) {
   if @can_multiply(a, b) { return @add_to_full_sum(edit sum, sign, a, b) }
 
   var left = copy a, right = copy b

@@ -1,6 +1,5 @@
 // A sum of products of limbs in floats, which hasn't been reduced.
 
-import hint
 import /limbs/layout { Bound, Weight, max_highest_column }
 import /limbs/rows { carry, in_rows }
 import /products/transform { Complex, zero }
@@ -43,7 +42,6 @@ fn ColumnSum.add_to_spectrum(
   weight: Weight,
   edit engine: VectorEngine,
 ) {
-  hint.no_inline()
   if @spectrum_weight + weight > engine.layout.max_weight { @empty_spectrum(engine) }
   :fourier(long) = edit engine.multiplier else panic("only long numbers have a spectrum")
   long.add_product(edit @spectrum, sign, a, b)
@@ -68,7 +66,6 @@ pub fn ColumnSum.carry(edit self, engine: VectorEngine) {
 
 // The high half of the columns is a number of the usual size, so it can be trimmed like one.
 fn ColumnSum.trim(edit self, engine: VectorEngine) {
-  hint.no_inline()
   size = engine.layout.size
   var high = copy @columns[size..2 * size]
   high.grow_to(engine.layout.word_count, 0.0)

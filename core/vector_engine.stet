@@ -1,7 +1,6 @@
 // Multiplies and reduces limbs that are kept in floats.
 
 import big { Nat }
-import hint
 import /limbs/layout { Bound, Layout }
 import /limbs/rows { Rows, lanes, put_rows }
 import /products/multiplier { Multiplier }
@@ -69,13 +68,11 @@ pub simd fn VectorEngine.square_short<n>(self, edit a: [F64], bound: Bound) {
 }
 
 fn VectorEngine.multiply_long(edit self, edit a: [F64], b: [F64], bound: Bound) {
-  hint.no_inline()
   @multiplier.multiply(edit @columns, a, b)
   @reducer.reduce(edit a, edit @columns, bound, edit @multiplier)
 }
 
 fn VectorEngine.square_long(edit self, edit a: [F64], bound: Bound) {
-  hint.no_inline()
   @multiplier.square(edit @columns, a)
   @reducer.reduce(edit a, edit @columns, bound, edit @multiplier)
 }

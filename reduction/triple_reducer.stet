@@ -1,7 +1,6 @@
 // Both reductions, for three limbs in Ints. barrett.stet and folding.stet say why they work.
 
 import big { Nat }
-import hint
 import /limbs/layout { Layout }
 import /limbs/triple { Triple, high_part, low_part, passed_up, triple_width }
 import ./barrett { Divisor, slack_for }
@@ -53,14 +52,10 @@ fn lifted<n>(limbs: [F64]) -> [Int; n] {
 
 // Sets a to a * b, reduced and carried.
 pub fn TripleReducer.multiply(self, edit a: Triple, b: Triple) {
-  hint.no_inline()
   a = @reduce(triple.spilled(triple.product(a, b)))
 }
 
-pub fn TripleReducer.square(self, edit a: Triple) {
-  hint.no_inline()
-  a = @reduce(triple.spilled(triple.square(a)))
-}
+pub fn TripleReducer.square(self, edit a: Triple) { a = @reduce(triple.spilled(triple.square(a))) }
 
 // Returns carried limbs that leave the same remainder as the columns, whose high four have to add
 // up to about max_total at most.

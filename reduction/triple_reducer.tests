@@ -1,4 +1,3 @@
-import arrays
 import big { Integer }
 import random { Rng }
 import /core/helpers { Pattern, Shape, remainder, sample_limbs, sample_modulus }
@@ -23,11 +22,15 @@ fn expect_reduces_any(edit rng: Rng, modulus: Nat, pattern: Pattern) {
   bound = Int(u64(long.max_weight - 1).isqrt() << 24)
   a = sample_limbs(edit rng, pattern, 3, bound)
   b = sample_limbs(edit rng, pattern, 3, bound)
-  full = sample_limbs(edit rng, pattern, 5, max_bound)
+  var full_sum: triple.Wide = [0; 5]
+  for k, bases in sample_limbs(edit rng, pattern, 5, max_bound) {
+    full_sum[k] = i128(bases) << triple_width
+  }
+
   for reducer in reducers {
     for columns in [
       triple.spilled(triple.product([a[0], a[1], a[2]], [b[0], b[1], b[2]])),
-      triple.carried(arrays.map([0, 1, 2, 3, 4], k => i128(full[k]) << triple_width)),
+      triple.carried(full_sum),
     ] {
       limbs = reducer.reduce(columns)
       expect remainder(value(limbs), modulus) == remainder(value(columns), modulus)
