@@ -104,9 +104,9 @@ pub inline fn add_columns<a_size, b_size, first, count>(
     for distance in 1 - a_rows..rows {
       start = first + distance * lanes - lane
       limbs = window(b, start)
-      for row in 0..rows {
-        i = (row - distance) * lanes + lane
-        if 0 <= i < a_size and -min(lanes, count - row * lanes) < start < b_size {
+      for a_row in 0..a_rows {
+        (i, row) = (a_row * lanes + lane, a_row + distance)
+        if i < a_size and 0 <= row < rows and -min(lanes, count - row * lanes) < start < b_size {
           sums.add(row, lane, splat(factors[i]), limbs)
         }
       }
