@@ -17,7 +17,7 @@ pub type TripleReducer =
 data Lifted { reciprocal: [Int; 4], negated_multiple: [Int; 3] }
 
 pub fn TripleReducer.by_folding(modulus: Nat, layout: Layout) -> TripleReducer {
-  require not modulus.is_zero()
+  require not modulus.is_zero(), layout.method is :scalar
 
   numbers = short_numbers_for(modulus, layout, 4)
   :folding([
@@ -29,7 +29,7 @@ pub fn TripleReducer.by_folding(modulus: Nat, layout: Layout) -> TripleReducer {
 }
 
 pub fn TripleReducer.by_barrett(modulus: Nat, layout: Layout) -> TripleReducer {
-  require not modulus.is_zero()
+  require not modulus.is_zero(), layout.method is :scalar
 
   divisor = Divisor.new(modulus, layout, slack_for(layout))
   :barrett(Lifted {

@@ -5,7 +5,7 @@ import /limbs/rows { max_bound }
 import ./barrett
 import ./folding
 
-type TinyBits = Int where 1 <= it <= 127
+type TinyBits = Int where 1 <= it <= 129
 
 fn value(limbs: [Int]) -> Integer {
   var total = Integer.from_int(0)
@@ -46,7 +46,11 @@ test "the fullest columns keep their remainder" (
   pattern: Pattern,
 ) {
   var rng = random.new(seed)
-  expect_reduces_any(edit rng, sample_modulus(edit rng, shape, bits), pattern)
+  modulus = sample_modulus(edit rng, shape, bits)
+
+  // Some shapes come out a little longer, and barrett.tests has those.
+  expect (barrett.layout_for(modulus).method is :scalar) == (modulus.bit_length() <= 129)
+  if modulus.bit_length() <= 129 { expect_reduces_any(edit rng, modulus, pattern) }
 }
 
 test "a modulus may be tiny, or fill three limbs under either plan" {
