@@ -1,7 +1,7 @@
 // Does arithmetic on tracked limbs, and runs a carry pass first only if the bounds call for one.
 // The functions that do so are `simd`, which also keeps them out of a caller's loop.
 
-import /limbs/rows { max_bound }
+import ../limbs/rows { max_bound }
 import ./engine { Engine }
 import ./tracked { Sign, Tracked, product_bound }
 import ./tracked_sum { TrackedSum }

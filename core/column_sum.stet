@@ -1,8 +1,8 @@
 // A sum of products of limbs in floats, which hasn't been reduced.
 
-import /limbs/layout { Bound, Weight, max_highest_column }
-import /limbs/rows { carry, in_rows }
-import /products/transform { Complex, zero }
+import ../limbs/layout { Bound, Weight, max_highest_column }
+import ../limbs/rows { carry, in_rows }
+import ../products/transform { Complex, zero }
 import ./vector_engine { VectorEngine }
 
 // Long products wait in a spectrum, so that they share one inverse transform, until their rounding

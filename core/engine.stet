@@ -2,10 +2,10 @@
 // allow what they ask of it.
 
 import big { Nat }
-import /limbs/layout { Layout }
-import /reduction/barrett
-import /reduction/folding
-import /reduction/triple_reducer { TripleReducer }
+import ../limbs/layout { Layout }
+import ../reduction/barrett
+import ../reduction/folding
+import ../reduction/triple_reducer { TripleReducer }
 import ./plan { Plan }
 import ./vector_engine { VectorEngine }
 

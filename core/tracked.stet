@@ -2,14 +2,14 @@
 // alone, whether it's safe to go ahead without a carry pass.
 
 import big { Nat }
-import /limbs/convert { split }
-import /limbs/layout { Bound, Layout, weight_of }
-import /limbs/rows {
+import ../limbs/convert { split }
+import ../limbs/layout { Bound, Layout, weight_of }
+import ../limbs/rows {
   Row, Width, carried_bound, fused, lanes, max_bound, minus, plus, put_row, row_at, splat, times,
   zero_row,
 }
-import /limbs/triple { Triple, Wide, high_part, passed_up, triple_width }
-import /reduction/finisher { Finisher }
+import ../limbs/triple { Triple, Wide, high_part, passed_up, triple_width }
+import ../reduction/finisher { Finisher }
 import ./column_sum { ColumnSum }
 import ./engine { Engine }
 

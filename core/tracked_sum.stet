@@ -1,7 +1,7 @@
 // A sum of products that hasn't been reduced, with a bound on how far its columns have grown.
 
-import /limbs/layout { Bound, weight_of }
-import /limbs/triple { TripleSum }
+import ../limbs/layout { Bound, weight_of }
+import ../limbs/triple { TripleSum }
 import ./column_sum { ColumnSum }
 import ./engine { Engine }
 import ./tracked { Sign, Tracked, product_bound, sum_bound }

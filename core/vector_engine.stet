@@ -1,14 +1,14 @@
 // Multiplies and reduces limbs that are kept in floats.
 
 import big { Nat }
-import /limbs/layout { Bound, Layout }
-import /limbs/rows { Rows, lanes, put_rows }
-import /products/multiplier { Multiplier }
-import /products/schoolbook
-import /reduction/barrett { Barrett }
-import /reduction/folding { Folding }
-import /reduction/long_barrett { LongBarrett }
-import /reduction/trim { Trimmer }
+import ../limbs/layout { Bound, Layout }
+import ../limbs/rows { Rows, lanes, put_rows }
+import ../products/multiplier { Multiplier }
+import ../products/schoolbook
+import ../reduction/barrett { Barrett }
+import ../reduction/folding { Folding }
+import ../reduction/long_barrett { LongBarrett }
+import ../reduction/trim { Trimmer }
 import ./plan { Plan }
 
 type Reducer = folding(Folding) | barrett(Barrett) | long_barrett(LongBarrett)

@@ -1,5 +1,5 @@
 import random
-import /core/helpers { random_number }
+import ../core/helpers { random_number }
 import ./samples { largest, value_of }
 
 test "a number is the value of its limbs" (seed: u64, bits: u8, width: Width, negative: Bool) {

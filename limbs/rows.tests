@@ -1,5 +1,5 @@
 import random
-import /core/helpers { Pattern }
+import ../core/helpers { Pattern }
 import ./samples { largest, sample_words, value_of, whole }
 
 test "carrying keeps the value, and leaves each limb about half a base from zero" (

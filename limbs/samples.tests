@@ -2,7 +2,7 @@
 
 import big { Integer }
 import random { Rng }
-import /core/helpers { Pattern, sample_limbs }
+import ../core/helpers { Pattern, sample_limbs }
 
 pub fn whole(limb: F64) -> Int {
   number = limb.to_int() else panic("a limb is too large")

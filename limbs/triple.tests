@@ -1,6 +1,6 @@
 import big { Integer }
 import random { Rng }
-import /core/helpers { Pattern, sample_limbs }
+import ../core/helpers { Pattern, sample_limbs }
 
 fn sample(edit rng: Rng, pattern: Pattern, bound: Int) -> Triple {
   limbs = sample_limbs(edit rng, pattern, 3, bound)

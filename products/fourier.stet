@@ -6,8 +6,8 @@
 // goes in the real part of coefficient j, and limb points + j in its imaginary part. At a point
 // whose root is r, the planes are then a short polynomial in D, where D^planes = r.
 
-import /limbs/layout { Grid }
-import /limbs/rows {
+import ../limbs/layout { Grid }
+import ../limbs/rows {
   Base, Parts, Row, Width, fused, lanes, minus, plus, put_row, row_at, splat, zero_row,
 }
 import ./transform { Block, Complex, Transform, block_at, block_rows, put_block, zero }

@@ -1,8 +1,8 @@
 import big { Integer }
 import random
-import /core/helpers { Pattern, remainder }
-import /limbs/layout { Layout, weight_of }
-import /limbs/samples { largest, sample_words, value_of }
+import ../core/helpers { Pattern, remainder }
+import ../limbs/layout { Layout, weight_of }
+import ../limbs/samples { largest, sample_words, value_of }
 
 // The widest digits that each grid is used with.
 fn widest_layout() -> (Grid, Layout) {

@@ -1,7 +1,7 @@
 // Multiplies limbs into columns, by the method that their layout calls for.
 
-import /limbs/layout { Layout, Span }
-import /limbs/rows { Base, Row, fused, in_rows, lanes, plus, put_row, put_rows, row_at, splat }
+import ../limbs/layout { Layout, Span }
+import ../limbs/rows { Base, Row, fused, in_rows, lanes, plus, put_row, put_rows, row_at, splat }
 import ./fourier { Fourier }
 import ./schoolbook
 import ./tiled { Factors, max_unrolled, set_padded }

@@ -1,6 +1,6 @@
 import random
-import /core/helpers { Pattern }
-import /limbs/samples { sample_words, value_of }
+import ../core/helpers { Pattern }
+import ../limbs/samples { sample_words, value_of }
 
 test "every method gives a product's columns, whatever was multiplied before" (
   seed: u64,

@@ -2,7 +2,7 @@
 // register. Column k of a product is the sum of a[i] * b[j] for every i + j == k. It's returned as
 // a low part, plus the high part of the column below.
 
-import /limbs/rows {
+import ../limbs/rows {
   Base, Parts, Row, Rows, lanes, masked, minus, plus, row_at, rows_of, shifted, splat, times,
   zero_row,
 }

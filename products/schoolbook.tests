@@ -1,8 +1,8 @@
 import random { Rng }
-import /core/helpers { Pattern }
-import /limbs/layout { Layout, Span }
-import /limbs/rows { Width, in_rows, put_rows }
-import /limbs/samples { largest, sample_words, value_of }
+import ../core/helpers { Pattern }
+import ../limbs/layout { Layout, Span }
+import ../limbs/rows { Width, in_rows, put_rows }
+import ../limbs/samples { largest, sample_words, value_of }
 
 fn words<count>(rows: [Row; count]) -> List<F64> {
   var all = List.filled(count * lanes, 0.0)

@@ -2,7 +2,7 @@
 // longer decoding that much code than running it, so here a factor's lane is chosen by a loop. The
 // columns are worked out a *tile* at a time, which is as many rows as the registers hold.
 
-import /limbs/rows { Base, Parts, Row, lanes, minus, put_row, row_at, splat, times, zero_row }
+import ../limbs/rows { Base, Parts, Row, lanes, minus, put_row, row_at, splat, times, zero_row }
 import ./schoolbook { shares }
 
 // Up to this many limbs, it's quicker to unroll everything.

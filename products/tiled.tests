@@ -1,6 +1,6 @@
 import random { Rng }
-import /core/helpers { Pattern }
-import /limbs/samples { sample_words }
+import ../core/helpers { Pattern }
+import ../limbs/samples { sample_words }
 
 // The limbs are small enough that no column has a high part.
 fn expect_same_columns<n, first, count>(edit rng: Rng, pattern: Pattern, is_square: Bool) {

@@ -9,7 +9,7 @@
 // last five, which are the *fine* ones, work on a *block* of four rows in registers.
 
 import math { pi }
-import /limbs/rows { Row, fused, lanes, minus, negated, plus, splat, times, zero_row }
+import ../limbs/rows { Row, fused, lanes, minus, negated, plus, splat, times, zero_row }
 
 pub data Complex { re: Row, im: Row }
 pub const zero = Complex { re: zero_row, im: zero_row }

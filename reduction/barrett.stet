@@ -8,14 +8,14 @@
 // are all of it. The usual correcting subtractions aren't needed.
 
 import big { Nat }
-import /limbs/convert { limbs_of }
-import /limbs/layout { Bound, Layout, max_total }
-import /limbs/rows {
+import ../limbs/convert { limbs_of }
+import ../limbs/layout { Bound, Layout, max_total }
+import ../limbs/rows {
   Row, Rows, carried, carry_into_last, first_limbs, lanes, masked, plus, put_row, put_rows, row_at,
   rows_of, zero_row,
 }
-import /products/schoolbook { Sums, add_columns, some_columns }
-import /products/tiled { Factors, max_unrolled, padded }
+import ../products/schoolbook { Sums, add_columns, some_columns }
+import ../products/tiled { Factors, max_unrolled, padded }
 
 // With one more limb, a layout has this many bits more than the modulus.
 const spare_bits = 55

@@ -1,7 +1,7 @@
 import random { Rng }
-import /core/helpers { Pattern, Shape, sample_modulus }
-import /limbs/layout { Span }
-import /limbs/rows { max_bound }
+import ../core/helpers { Pattern, Shape, sample_modulus }
+import ../limbs/layout { Span }
+import ../limbs/rows { max_bound }
 import ./checks { expect_reduces }
 
 // Shorter moduli have three limbs, and triple_reducer.tests has those.

@@ -2,9 +2,9 @@
 
 import big { Nat }
 import random { Rng }
-import /core/helpers { Pattern, remainder }
-import /limbs/layout { Layout, max_highest_column }
-import /limbs/samples { largest, sample_words, value_of }
+import ../core/helpers { Pattern, remainder }
+import ../limbs/layout { Layout, max_highest_column }
+import ../limbs/samples { largest, sample_words, value_of }
 
 // Gives `reduce` a result to set, and columns that reach the bound.
 pub fn expect_reduces(

@@ -3,10 +3,10 @@
 // passes.
 
 import big { Nat }
-import /limbs/convert { bits_at }
-import /limbs/layout { Layout }
-import /limbs/rows { Width }
-import /limbs/triple { Limb }
+import ../limbs/convert { bits_at }
+import ../limbs/layout { Layout }
+import ../limbs/rows { Width }
+import ../limbs/triple { Limb }
 
 // Limbs within max_bound come to less than this many bits above the highest one's place.
 const overhang = 54

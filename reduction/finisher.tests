@@ -1,8 +1,8 @@
 import random
-import /core/helpers { ModulusBits, Pattern, Shape, remainder, sample_modulus }
-import /limbs/convert { limbs_of }
-import /limbs/rows { max_bound }
-import /limbs/samples { sample_words, value_of, whole }
+import ../core/helpers { ModulusBits, Pattern, Shape, remainder, sample_modulus }
+import ../limbs/convert { limbs_of }
+import ../limbs/rows { max_bound }
+import ../limbs/samples { sample_words, value_of, whole }
 import ./barrett
 import ./folding
 

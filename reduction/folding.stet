@@ -9,13 +9,13 @@
 // A long product is folded from the top, `stride` limbs at a time, by moving the same fold down.
 
 import big { Integer, Nat }
-import /limbs/convert { limbs_of }
-import /limbs/layout { Bound, Layout, max_fold_stride, max_highest_column, max_total }
-import /limbs/rows {
+import ../limbs/convert { limbs_of }
+import ../limbs/layout { Bound, Layout, max_fold_stride, max_highest_column, max_total }
+import ../limbs/rows {
   Parts, Row, Rows, carried, carry_into_last, first_limbs, lanes, masked, plus, put_row, row_at,
   shifted, splat, zero_row,
 }
-import /products/schoolbook { Sums }
+import ../products/schoolbook { Sums }
 
 // A layout has this many bits more than the modulus.
 const spare_bits = 53

@@ -1,7 +1,7 @@
 import random { Rng }
-import /core/helpers { ModulusBits, Pattern, Shape, from_powers, sample_modulus }
-import /limbs/layout { Span }
-import /limbs/rows { max_bound, put_rows, rows_of }
+import ../core/helpers { ModulusBits, Pattern, Shape, from_powers, sample_modulus }
+import ../limbs/layout { Span }
+import ../limbs/rows { max_bound, put_rows, rows_of }
 import ./checks { expect_reduces }
 
 // Shorter moduli have three limbs, and triple_reducer.tests has those.

@@ -5,11 +5,11 @@
 // enough to know it modulo B^points + 1, which takes a transform of half the size.
 
 import big { Nat }
-import /limbs/layout { Grid, Layout }
-import /limbs/rows { carry, carry_into_last, in_rows, lanes, minus, put_row, row_at }
-import /products/fourier { Fourier }
-import /products/multiplier { Transformer }
-import /products/transform { Complex }
+import ../limbs/layout { Grid, Layout }
+import ../limbs/rows { carry, carry_into_last, in_rows, lanes, minus, put_row, row_at }
+import ../products/fourier { Fourier }
+import ../products/multiplier { Transformer }
+import ../products/transform { Complex }
 import ./barrett { Divisor }
 
 // The multiple of the modulus is just under R / 2^slack.

@@ -1,7 +1,7 @@
 import random { Rng }
-import /core/helpers { ModulusBits, Pattern, Shape, sample_modulus }
-import /limbs/rows { max_bound }
-import /products/multiplier { Multiplier }
+import ../core/helpers { ModulusBits, Pattern, Shape, sample_modulus }
+import ../limbs/rows { max_bound }
+import ../products/multiplier { Multiplier }
 import ./barrett { layout_for }
 import ./checks { expect_reduces }
 

@@ -2,9 +2,9 @@
 // modulus. That's a single pass, whichever way products are reduced.
 
 import big { Nat }
-import /limbs/convert { limbs_of }
-import /limbs/layout { Layout }
-import /limbs/rows { Parts, carry, lanes, masked, minus, put_row, row_at, splat, zero_row }
+import ../limbs/convert { limbs_of }
+import ../limbs/layout { Layout }
+import ../limbs/rows { Parts, carry, lanes, masked, minus, put_row, row_at, splat, zero_row }
 
 pub type Trimmer {
   layout: Layout,

@@ -1,7 +1,7 @@
 import random
-import /core/helpers { ModulusBits, Pattern, Shape, remainder, sample_modulus }
-import /limbs/rows { max_bound }
-import /limbs/samples { largest, sample_words, value_of }
+import ../core/helpers { ModulusBits, Pattern, Shape, remainder, sample_modulus }
+import ../limbs/rows { max_bound }
+import ../limbs/samples { largest, sample_words, value_of }
 import ./barrett
 
 test "full words are carried, and carried ones scaled, with their remainders kept" (

@@ -1,8 +1,8 @@
 // Both reductions, for three limbs in Ints. barrett.stet and folding.stet say why they work.
 
 import big { Nat }
-import /limbs/layout { Layout }
-import /limbs/triple { Triple, high_part, low_part, passed_up, triple_width }
+import ../limbs/layout { Layout }
+import ../limbs/triple { Triple, high_part, low_part, passed_up, triple_width }
 import ./barrett { Divisor, slack_for }
 import ./folding { short_numbers_for }
 

@@ -1,7 +1,7 @@
 import big { Integer }
 import random { Rng }
-import /core/helpers { Pattern, Shape, remainder, sample_limbs, sample_modulus }
-import /limbs/rows { max_bound }
+import ../core/helpers { Pattern, Shape, remainder, sample_limbs, sample_modulus }
+import ../limbs/rows { max_bound }
 import ./barrett
 import ./folding
 
