@@ -2,7 +2,7 @@
 # Installs the package in a new project, and runs README.md's example there. Imports can work in this
 # folder and still fail in a caller's.
 set -eu
-package=$(cd "$(dirname "$0")/.." && pwd)
+package=$PWD
 work=$(mktemp -d)
 trap 'rm -rf "$work"' EXIT
 
@@ -11,6 +11,5 @@ stet new caller tool empty
 cd caller
 stet add "$package" local/modfit
 awk '/^```/ { inside = /stet/; next } inside' "$package/README.md" > src/main.stet
-stet build src/main.stet -o example
-test "$(./example)" = "folding: 19
+test "$(stet run src/main.stet)" = "folding: 19
 24"
