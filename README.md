@@ -29,7 +29,7 @@ fn main() {
 |-|-|
 | `Modulus.new(value)` | Plans the reduction, and fails if the value is zero. Add `:folding` or `:barrett` to choose the plan yourself. |
 | `load`, `load_integer`, `load_int` | Turn a `big.Nat`, a `big.Integer` or an Int of any size into a `Residue`. |
-| `add`, `sub`, `neg`, `scale` | Work word by word, with no carries until the spare bits run out. `scale` multiplies by an i32. |
+| `add`, `sub`, `neg`, `scale` | Work word by word, with no carries until the spare bits run out. `scale` multiplies by an i32, and a factor of more than about 7 bits may need a carry pass each time. |
 | `mul`, `square` | Multiply and reduce. |
 | `new_sum`, `add_product`, `sub_product`, `drain` | Add up products, and reduce them together. |
 | `finish` | Returns the true remainder as a `big.Nat`. Finish residues to compare them. |
@@ -40,30 +40,35 @@ An operation reuses its first operand's memory, so `x = field.mul(x, y)` doesn't
 demo/main.stet finds Mersenne primes and the last digits of a huge Fibonacci number. Build it with `stet build demo/main.stet -o tmp/demo`, and run `tmp/demo`.
 
 ## Speed
-These are nanoseconds for one operation on a shared Xeon with AVX-512, from bench/main.stet, which builds as the demo does.
+These are nanoseconds for one operation on a shared AMD EPYC with AVX-512, from bench/main.stet, which builds as the demo does. They vary by about 30% with what else the machine is doing.
 
-| Modulus | Plan | `mul` | `add_product` | `add` | `big.mul_mod` |
-|-|-|-:|-:|-:|-:|
-| 2^255 - 19 | folding | 76 | 37 | 4 | 74 |
-| P-256 | folding | 72 | 34 | 4 | 71 |
-| 2^521 - 1 | folding | 133 | 65 | 4 | 215 |
-| 2^2203 - 1 | folding | 767 | 546 | 10 | 1,996 |
-| 3 * 2^2208 + 1 | folding | 1,138 | 579 | 10 | 1,859 |
-| 2^44497 - 1 | folding | 117,750 | 110,750 | 138 | 499,000 |
-| 256 random bits | Barrett | 105 | 30 | 3 | 73 |
-| 1,024 random bits | Barrett | 383 | 146 | 5 | 541 |
-| 4,096 random bits | Barrett | 4,046 | 1,828 | 17 | 7,390 |
-| 65,536 random bits | Barrett | 789,000 | 268,500 | 243 | 1,035,000 |
+| Modulus | Plan | `mul` | `square` | `add_product` | `add` | `big.mul_mod` |
+|-|-|-:|-:|-:|-:|-:|
+| 2^255 - 19 | folding | 37 | 39 | 10 | 6 | 105 |
+| P-256 | folding | 38 | 39 | 11 | 5 | 104 |
+| 2^521 - 1 | folding | 61 | 58 | 24 | 5 | 263 |
+| 2^2203 - 1 | folding | 256 | 238 | 182 | 8 | 2,472 |
+| 3 * 2^2208 + 1 | folding | 394 | 335 | 182 | 8 | 2,414 |
+| 2^44497 - 1 | folding | 9,156 | 9,031 | 4,351 | 70 | 797,000 |
+| 64 random bits | Barrett | 18 | 16 | 7 | 1 | 36 |
+| 256 random bits | Barrett | 53 | 55 | 10 | 6 | 110 |
+| 1,024 random bits | Barrett | 144 | 130 | 50 | 5 | 606 |
+| 4,096 random bits | Barrett | 1,193 | 984 | 576 | 21 | 7,250 |
+| 65,536 random bits | Barrett | 37,562 | 40,750 | 9,500 | 133 | 1,744,000 |
 
-Up to 256 bits or so, a lone product is no quicker than big's, and the gain is in sums and sums of products. Products use Karatsuba's method from about 6,600 bits, but Barrett's own two half products stay quadratic.
+Up to 129 bits, or 85 under folding, a number is three Ints. Longer ones are kept in floats, with up to 48 bits in each, and multiplied eight at a time. With AVX2 alone, that takes up to four times as long.
+
+From about 4,300 bits, products use Fourier transforms, and the transform of the last right-hand factor is kept. So put a factor that repeats on the right, as `mul` and `add_product` do in the table. `Modulus.new` costs as much as tens of products, so keep the Modulus.
+
+bench/load.stet times whole jobs, from loading to finishing: a chain of squares, Horner's rule, a matrix product and an elliptic-curve formula.
 
 ## What's proved
 - A finished value is never negative, and is less than the modulus.
-- Every word of a residue or a sum of products is within its tracked bound. One fact behind that is checked on every call instead: the size of the highest word after a reduction.
-- A sum, a difference, a small multiple or a product that goes ahead without a carry pass is exact in every word, so nothing overflows. That the bounds allow it is checked on every call. The steps that put Karatsuba's three products together are checked for overflow as they run, and their answer is only tested.
-- Two freshly carried numbers always pass that check.
+- The bound that a carry pass records leaves room to add two such numbers.
 
 ## What's only tested
-That a finished value is the *right* remainder, and so that both plans agree, is tested against big's plain arithmetic. That covers loading, carrying, both reductions and finishing. The tests use generated chains of operations, words filled to their limits, every length of modulus from 3 to 2,000 bits, and some up to 98,303.
+That a finished value is the *right* remainder, and so that both plans agree, is tested against big's plain arithmetic. That covers loading, sums, products, carrying, both reductions and finishing. The tests use generated chains of operations, words filled to their limits, every length of modulus from 3 to 4,700 bits, and some up to 196,553.
 
-The sums inside a reduction have no overflow checks. Room is proved to be left for one product for each high word. That a reduction adds no more than that, and that its factors are small enough, is argued in core/barrett.stet and core/folding.stet, and tested on full words.
+That no word overflows is only tested too. Every call checks that the tracked bounds allow it, or else carries first. But that the words are within those bounds, and that the bounds keep floats exact, is argued in the comments in limbs/ and reduction/, and tested on full words. A float that outgrew its bound would be rounded, with no panic. For sums and small multiples, those two facts are `tested` claims in core/tracked.stet.
+
+A transform's rounding errors are kept under a half by a published worst-case bound, which limbs/layout.stet cites. The accuracy of its roots, and its products of the heaviest factors that are allowed, are tested.
