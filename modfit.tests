@@ -122,6 +122,27 @@ test "a sum of products is carried only when its columns are full" {
   expect modulus.finish(modulus.drain(edit sum)) == nat(0)
 }
 
+// Returns the remainder of `count` times the square of x, which is added up as a sum of products.
+fn sum_of_squares(edit modulus: Modulus, x: Residue, count: Size) -> Nat {
+  var sum = modulus.new_sum()
+  for _ in 0..count { modulus.add_product(edit sum, x, x) }
+  modulus.finish(modulus.drain(edit sum))
+}
+
+test "a sum's highest column may outgrow that of any one product" {
+  value = nat(10).pow(3220)
+  var modulus = Modulus.new(value, each(Plan.all))
+  x = modulus.scale(modulus.scale(modulus.load(try value.checked_sub(nat(1))), 3000), 3)
+  expect sum_of_squares(edit modulus, x, 100) == nat(8_100_000_000)
+}
+
+test "a sum's factors may be longer than the modulus" {
+  value = nat(10).pow(1500)
+  var modulus = Modulus.new(value, each(Plan.all))
+  x = modulus.scale(modulus.load(value.mul(nat(10_000)).add(nat(1))), 3)
+  expect sum_of_squares(edit modulus, x, 100) == nat(900)
+}
+
 // With only three registers, results often feed each other.
 type Register = Int where 0 <= it <= 2
 

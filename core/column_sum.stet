@@ -1,6 +1,6 @@
 // A sum of products of limbs in floats, which hasn't been reduced.
 
-import ../limbs/layout { Bound, Weight, max_highest_column }
+import ../limbs/layout { Bound, Weight }
 import ../limbs/rows { carry, in_rows }
 import ../products/transform { Complex, zero }
 import ./vector_engine { VectorEngine }
@@ -76,7 +76,7 @@ fn ColumnSum.trim(edit self, engine: VectorEngine) {
 // Sets `result` to the sum's value, and leaves zero behind. The columns are within `bound`.
 pub fn ColumnSum.drain(edit self, edit result: [F64], bound: Bound, edit engine: VectorEngine) {
   @empty_spectrum(engine)
-  if @columns[2 * engine.layout.size - 1].abs() > F64(max_highest_column) { @trim(engine) }
+  if not engine.layout.can_reduce(@columns) { @trim(engine) }
   engine.reduce(edit result, edit @columns, bound)
   @columns.fill(0.0)
 }

@@ -78,7 +78,7 @@ fn VectorEngine.square_long(edit self, edit a: [F64], bound: Bound) {
 }
 
 // Sets `result` to carried limbs that leave the same remainder as the columns. Those are within
-// `bound`, and the highest is within max_highest_column. The columns are used up.
+// `bound`, and are used up.
 pub fn VectorEngine.reduce(edit self, edit result: [F64], edit columns: [F64], bound: Bound) {
   @reducer.reduce(edit result, edit columns, bound, edit @multiplier)
 }

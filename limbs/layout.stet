@@ -13,7 +13,8 @@ pub type Weight = Int where 0 <= it <= (1 << 58) + 1
 // in a column add up to no more than this.
 pub const max_total = 15 << 48
 
-// The highest column of a product isn't carried out of. It's at most this, before what it's passed.
+// The highest column of a product isn't carried out of. In no layout is it more than this, before
+// what it's passed.
 pub const max_highest_column = 1 << 49
 
 // The schoolbook method is compiled for these counts of limbs. Up to 31, the limbs are narrow
@@ -49,6 +50,9 @@ pub type Layout {
   pub readonly carried: Bound,
   pub readonly max_weight: Weight,  // No heavier product is exact.
   pub readonly word_count: Size,    // How many words a number is kept in.
+
+  // One product's highest column is within this, and a reduction can't take one that's larger.
+  pub readonly max_highest: Bound,
 
   // How many words a product's columns are kept in. Those above the columns are zero, and let a
   // reduction read whole rows.
@@ -107,14 +111,16 @@ pub fn Layout.new(width: Width, size: Size, method: Method) -> Layout {
     )
   }
 
+  max_weight = max(0, min(limit, max_highest_column / unit) - 1)
   Layout {
     width,
     size,
     method,
     base: Base.new(width),
     carried,
-    max_weight: max(0, min(limit, max_highest_column / unit) - 1),
+    max_weight,
     word_count: in_rows(size),
+    max_highest: max_weight * unit + carried,
     work_size,
     column_floor,
     column_slope: u32(terms * unit),
@@ -147,4 +153,9 @@ pub inline fn weight_of(a: Bound, b: Bound) -> Weight { Int((i128(a) * b) >> 48)
 // Returns the bound on the columns of a product that's no heavier than max_weight.
 pub inline fn Layout.column_bound(self, weight: Weight) -> Bound {
   @column_floor + weight * @column_slope
+}
+
+// Says whether the highest of the columns is small enough for a reduction.
+pub inline fn Layout.can_reduce(self, columns: [F64]) -> Bool {
+  columns[2 * @size - 1].abs() <= F64(@max_highest)
 }

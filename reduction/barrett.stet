@@ -75,8 +75,10 @@ pub fn Barrett.new(modulus: Nat, layout: Layout) -> Barrett {
 }
 
 // Sets `result` to carried limbs that leave the same remainder as the columns. Those are within
-// `bound`, and the highest is within max_highest_column.
+// `bound`.
 pub inline fn Barrett.reduce(edit self, edit result: [F64], edit columns: [F64], bound: Bound) {
+  require @layout.can_reduce(columns)
+
   :schoolbook(span) = @layout.method else panic("a long number has a LongBarrett")
   match span {
     :of_7 => @reduce_sized<7>(edit result, columns, bound)

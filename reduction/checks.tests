@@ -3,10 +3,11 @@
 import big { Nat }
 import random { Rng }
 import ../core/helpers { Pattern, remainder }
-import ../limbs/layout { Layout, max_highest_column }
+import ../limbs/layout { Layout }
 import ../limbs/samples { largest, sample_words, value_of }
 
-// Gives `reduce` a result to set, and columns that reach the bound.
+// Gives `reduce` a result to set, and columns that reach the bound. The highest is as large as a
+// drained sum may leave it.
 pub fn expect_reduces(
   edit rng: Rng,
   modulus: Nat,
@@ -18,7 +19,7 @@ pub fn expect_reduces(
   (width, size) = (layout.width, layout.size)
   var columns = sample_words(edit rng, pattern, 2 * size, bound)
   columns.grow_to(layout.work_size, 0.0)
-  highest = min(bound, min(max_highest_column, layout.max_weight << (48 - width)))
+  highest = min(bound, layout.max_highest)
   columns[2 * size - 1] = F64(highest).copysign(columns[2 * size - 1])
   expected = remainder(value_of(columns, width), modulus)
   var result = List.filled(layout.word_count, 1.0)

@@ -107,9 +107,10 @@ fn Folding.add_strip(edit self, numbers: [List<F64>], at: Size) {
   if strip.end > start or is_spilled_into { @busy_strips.push(strip) }
 }
 
-// Sets `result` to carried limbs that leave the same remainder as the columns, whose highest is
-// within max_highest_column. The columns are used up.
+// Sets `result` to carried limbs that leave the same remainder as the columns, which are used up.
 pub simd fn Folding.reduce(self, edit result: [F64], edit columns: [F64]) {
+  require @layout.can_reduce(columns)
+
   size = @layout.size
   carry_into_last(edit columns, 2 * size, @layout.base)
   var start = @highest_start

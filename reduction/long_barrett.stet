@@ -1,7 +1,7 @@
 // Barrett reduction for numbers that are multiplied by transforms. barrett.stet has the terms.
 //
-// The high n + 1 limbs are multiplied by the whole reciprocal. A column is at most 8 bases at the
-// top, so the quotient is out by less than 10, and what remains is within R/4 of zero. It's then
+// The high n + 1 limbs are multiplied by the whole reciprocal. The highest column is under 9
+// bases, so the quotient is out by less than 10, and what remains is within R/4 of zero. It's then
 // enough to know it modulo B^points + 1, which takes a transform of half the size.
 
 import big { Nat }
@@ -40,14 +40,15 @@ pub fn LongBarrett.new(modulus: Nat, layout: Layout, whole: Fourier) -> LongBarr
   }
 }
 
-// Sets `result` to carried limbs that leave the same remainder as the columns, whose highest is
-// within max_highest_column. The columns are used up.
+// Sets `result` to carried limbs that leave the same remainder as the columns, which are used up.
 pub fn LongBarrett.reduce(
   edit self,
   edit result: [F64],
   edit columns: [F64],
   edit transformer: Transformer,
 ) {
+  require @layout.can_reduce(columns)
+
   (size, base) = (@layout.size, @layout.base)
   carry_into_last(edit columns, 2 * size, base)
 
