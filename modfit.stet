@@ -85,7 +85,9 @@ pub fn Modulus.finish(self, a: Residue) -> Nat {
 }
 
 // Says whether a residue can be used with this modulus.
-pub inline fn Modulus.owns(self, a: Residue) -> Bool { a.fingerprint == @fingerprint }
+pub inline fn Modulus.owns(self, a: Residue) -> Bool {
+  a.fingerprint == @fingerprint and a.number.word_count() == @carrier.engine.layout.word_count
+}
 
 pub inline fn Modulus.add(edit self, take a: Residue, b: Residue) -> Residue {
   require @owns(a), @owns(b)
@@ -131,7 +133,9 @@ pub fn Modulus.new_sum(self) -> ProductSum {
 }
 
 // Says whether a sum can be used with this modulus.
-pub inline fn Modulus.owns_sum(self, sum: ProductSum) -> Bool { sum.fingerprint == @fingerprint }
+pub inline fn Modulus.owns_sum(self, sum: ProductSum) -> Bool {
+  sum.fingerprint == @fingerprint and sum.products.fits(@carrier.engine.layout)
+}
 
 pub inline fn Modulus.add_product(edit self, edit sum: ProductSum, a: Residue, b: Residue) {
   require @owns_sum(sum), @owns(a), @owns(b)

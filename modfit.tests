@@ -53,10 +53,66 @@ test "a residue belongs to the modulus that it came from" {
   expect not Modulus.new(value, :barrett).owns(residue)
 }
 
+test "a sum belongs to the modulus that it came from" {
+  value = from_powers([200, 3])
+  sum = Modulus.new(value).new_sum()
+  expect Modulus.new(value).owns_sum(sum)
+  expect not Modulus.new(from_powers([200, 4])).owns_sum(sum)
+  expect not Modulus.new(value, :barrett).owns_sum(sum)
+}
+
+test "a residue or a sum of another size is refused, even if the hashes agree" {
+  lengths = [10, 200, 500, 1000, 5000]
+  (own_bits, other_bits) = (each(lengths), each(lengths))
+  modulus = Modulus.new(from_powers([own_bits]))
+  other = Modulus { ..Modulus.new(from_powers([other_bits])), fingerprint: modulus.fingerprint }
+  expect modulus.owns(other.load_int(5)) == (own_bits == other_bits)
+  expect modulus.owns_sum(other.new_sum()) == (own_bits == other_bits)
+}
+
+table Call    | operands: Size {
+  finish      | 1
+  neg         | 1
+  scale       | 1
+  square      | 1
+  carry       | 1
+  drain       | 1
+  add         | 2
+  sub         | 2
+  mul         | 2
+  add_product | 3
+  sub_product | 3
+}
+
+// Makes a call whose operand at `position` comes from `other`.
+fn call_with(take modulus: Modulus, call: Call, position: Size, other: Modulus) {
+  var sources = List.filled(3, modulus)
+  sources[position] = other
+  (a, b, c) = (sources[0].load_int(5), sources[1].load_int(6), sources[2].load_int(7))
+  var sum = sources[0].new_sum()
+  match call {
+    :finish => _ = modulus.finish(a)
+    :neg => _ = modulus.neg(a)
+    :scale => _ = modulus.scale(a, 3)
+    :square => _ = modulus.square(a)
+    :carry => _ = modulus.carry(a)
+    :drain => _ = modulus.drain(edit sum)
+    :add => _ = modulus.add(a, b)
+    :sub => _ = modulus.sub(a, b)
+    :mul => _ = modulus.mul(a, b)
+    :add_product => modulus.add_product(edit sum, b, c)
+    :sub_product => modulus.sub_product(edit sum, b, c)
+  }
+}
+
 test "mixing moduli panics, and doesn't give a wrong answer" {
   sim.allow_panics(1)
-  stranger = Modulus.new(nat(13)).load_int(5)
-  expect tasks.isolated(() => Modulus.new(nat(11)).finish(stranger)) fails tasks.StopReport {
+  bits = each(3, 200, 1000)
+  (own, stranger) = (Modulus.new(from_powers([bits, 0])), Modulus.new(from_powers([bits, 1])))
+  call = each(Call.all)
+  position = each(0..call.operands)
+  call_with(own, call, position, own)
+  expect tasks.isolated(() => call_with(own, call, position, stranger)) fails tasks.StopReport {
     reason: :panic,
     ..,
   }

@@ -17,6 +17,8 @@ pub fn ColumnSum.zero(engine: VectorEngine) -> ColumnSum {
   }
 }
 
+pub inline fn ColumnSum.word_count(self) -> Size { @columns.size }
+
 // Adds a * b times a sign. The columns have to have room for it, and for all that's in the
 // spectrum.
 pub inline fn ColumnSum.add(

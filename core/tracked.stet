@@ -23,10 +23,6 @@ type Words = triple(Triple) | row(Row) | list(List<F64>)
 
 pub type Tracked { words: Words, pub readonly bound: Bound }
 
-spec fn Tracked.limb_count(self) -> Size {
-  if @words is :triple(_) { 3 } else { @floats().size }
-}
-
 spec fn Tracked.limb(self, i: Size) -> Int {
   if @words is :triple(limbs) { limbs[i] } else { @floats()[i].to_int() else 0 }
 }
@@ -69,6 +65,14 @@ inline fn Words.floats(self) -> edit [F64] {
     :triple(_) => panic("the limbs are in Ints")
     :row(row) => row[..]
     :list(list) => list[..]
+  }
+}
+
+pub inline fn Tracked.word_count(self) -> Size {
+  match @words {
+    :triple(_) => 3
+    :row(_) => lanes
+    :list(list) => list.size
   }
 }
 
@@ -127,7 +131,7 @@ pub simd fn Tracked.finish(self, finisher: Finisher) -> Nat {
 pub inline fn Tracked.try_add(edit self, sign: Sign, other: Tracked) -> Bool {
   tested claim if result and (old self).is_sound() and other.is_sound() {
     @is_sound()
-      and every i in 0..@limb_count() { @limb(i) == (old self).limb(i) + sign.unit * other.limb(i) }
+      and every i in 0..@word_count() { @limb(i) == (old self).limb(i) + sign.unit * other.limb(i) }
   }
 
   @bound = sum_bound(@bound, other.bound) else return false
@@ -160,7 +164,7 @@ simd fn add_limbs(edit limbs: [F64], sign: F64, other: [F64]) {
 
 pub inline fn Tracked.try_scale(edit self, factor: i32) -> Bool {
   tested claim if result and (old self).is_sound() {
-    @is_sound() and every i in 0..@limb_count() { @limb(i) == (old self).limb(i) * factor }
+    @is_sound() and every i in 0..@word_count() { @limb(i) == (old self).limb(i) * factor }
   }
 
   @bound = multiple_bound(@bound, factor) else return false

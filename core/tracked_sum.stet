@@ -1,6 +1,6 @@
 // A sum of products that hasn't been reduced, with a bound on how far its columns have grown.
 
-import ../limbs/layout { Bound, weight_of }
+import ../limbs/layout { Bound, Layout, weight_of }
 import ../limbs/triple { TripleSum }
 import ./column_sum { ColumnSum }
 import ./engine { Engine }
@@ -20,6 +20,13 @@ pub fn TrackedSum.zero(engine: Engine) -> TrackedSum {
       :columns(ColumnSum.zero(engine.vector()))
     },
     bound: 0,
+  }
+}
+
+pub inline fn TrackedSum.fits(self, layout: Layout) -> Bool {
+  match @terms {
+    :triples(_) => layout.method is :scalar
+    :columns(sum) => sum.word_count() == layout.work_size
   }
 }
 

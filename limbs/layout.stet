@@ -119,7 +119,7 @@ pub fn Layout.new(width: Width, size: Size, method: Method) -> Layout {
     base: Base.new(width),
     carried,
     max_weight,
-    word_count: in_rows(size),
+    word_count: if method is :scalar { size } else { in_rows(size) },
     max_highest: max_weight * unit + carried,
     work_size,
     column_floor,
