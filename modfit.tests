@@ -1,4 +1,4 @@
-import random
+import random { Rng }
 import sim
 import tasks
 import ./core/helpers { ModulusBits, Shape, from_powers, random_number, remainder, sample_modulus }
@@ -213,11 +213,32 @@ type Step =
   | carry
   | cross(Register, Register, u8)
 
+// Returns a number whose limbs are all as large as those of a loaded one can be.
+fn fullest_number(modulus: Modulus) -> Nat {
+  layout = modulus.carrier.engine.layout
+  places: List<Size> = List.filled_by(layout.size, i => i * layout.width)
+  from_powers(places.map(place => place + layout.width - 1), places)
+}
+
+// Returns a number to load, with either sign. It may be far longer than the modulus.
+fn first_number(edit rng: Rng, modulus: Modulus) -> Integer {
+  layout = modulus.carrier.engine.layout
+  capacity = layout.size * layout.width
+  magnitude = match rng.below(4) {
+    0 => random_number(edit rng, modulus.value.bit_length())
+    1 => random_number(edit rng, rng.between(capacity - 2, capacity + 1))
+    2 => random_number(edit rng, rng.below(3 * capacity))
+    else => fullest_number(modulus)
+  }
+
+  Integer.from_sign_and_magnitude(rng.chance(0.5), magnitude)
+}
+
 // Takes each step on a register, both here and with big's plain arithmetic.
 fn expect_chain(edit modulus: Modulus, seed: u64, steps: [(Register, Step)]) {
-  var rng = random.new(seed)
+  var rng = random.new(seed), sum = modulus.new_sum()
   value = copy modulus.value
-  var plain = List.filled_by(3, _ => random_number(edit rng, value.bit_length()).to_integer())
+  var plain = List.filled_by(3, _ => first_number(edit rng, modulus))
   var residues = plain.map(number => modulus.load_integer(number))
   for (target, step) in steps {
     a = copy residues[target]
@@ -232,8 +253,8 @@ fn expect_chain(edit modulus: Modulus, seed: u64, steps: [(Register, Step)]) {
       :double(times) => (doubled(edit modulus, a, times % 48), x.shl(times % 48))
       :carry => (modulus.carry(a), x)
       :cross(b, c, times) => (
-        cross(edit modulus, a, residues[b], residues[c], times % 24),
-        x.mul(plain[b]).mul_int(times % 24).sub(plain[b].mul(plain[c])),
+        cross(edit modulus, edit sum, a, residues[b], residues[c], times),
+        x.mul(plain[b]).mul_int(times).sub(plain[b].mul(plain[c])),
       )
     }
 
@@ -250,10 +271,17 @@ fn doubled(edit modulus: Modulus, take a: Residue, times: Size) -> Residue {
 }
 
 // Returns times * a * b - b * c.
-fn cross(edit modulus: Modulus, a: Residue, b: Residue, c: Residue, times: Size) -> Residue {
-  var sum = modulus.new_sum()
+fn cross(
+  edit modulus: Modulus,
+  edit sum: ProductSum,
+  a: Residue,
+  b: Residue,
+  c: Residue,
+  times: Size,
+) -> Residue {
   modulus.sub_product(edit sum, b, c)
   for _ in 0..times { modulus.add_product(edit sum, a, b) }
+  expect sum.products.is_within_bound(modulus.carrier.engine)
   modulus.drain(edit sum)
 }
 
@@ -276,4 +304,48 @@ test "a modulus that's long enough for transforms gives true remainders" {
   (plan, shape) = each((Plan.folding, Shape.sparse), (Plan.barrett, Shape.dense))
   var modulus = Modulus.new(sample_modulus(edit rng, shape, 8200), plan)
   expect_chain(edit modulus, 1, [(0, :mul(1)), (1, :double(9)), (2, :cross(0, 1, 2)), (1, :square)])
+}
+
+type LongBits = Int where 700 <= it <= 13_000
+type FewSteps = List<(Register, Step)> where it.size <= 12
+
+test "any chain of steps under a long modulus gives true remainders" (
+  seed: u64,
+  shape: Shape,
+  bits: LongBits,
+  steps: FewSteps,
+) {
+  var rng = random.new(seed)
+
+  // Drawn numbers lean toward the ends of their range, so some lengths are spread evenly.
+  value = sample_modulus(edit rng, shape, each(bits, rng.between(700, 13_000)))
+  var modulus = Modulus.new(value, each(Plan.all))
+  expect_chain(edit modulus, seed, steps)
+}
+
+test "like-signed products that fill their highest limbs stay within a sum's bound" (
+  seed: u64,
+  shape: Shape,
+  is_subtracted: Bool,
+) {
+  set_time_limit(120s)
+  var rng = random.new(seed)
+  (shortest, longest) = each((1, 129), (130, 4300), (4400, 13_000))
+  value = sample_modulus(edit rng, shape, rng.between(shortest, longest))
+  var modulus = Modulus.new(value, each(Plan.all)), sum = modulus.new_sum()
+  (number, factor, count) = (fullest_number(modulus), rng.between(1, 16), rng.between(1, 300))
+  a = modulus.load(number)
+  b = modulus.scale(a, i32(factor))
+  for _ in 0..count {
+    if is_subtracted {
+      modulus.sub_product(edit sum, a, b)
+    } else {
+      modulus.add_product(edit sum, a, b)
+    }
+
+    expect sum.products.is_within_bound(modulus.carrier.engine)
+  }
+
+  total = number.pow(2).to_integer().mul_int(factor * if is_subtracted { -count } else { count })
+  expect modulus.finish(modulus.drain(edit sum)) == remainder(total, value)
 }

@@ -1,7 +1,7 @@
 // A sum of products of limbs in floats, which hasn't been reduced.
 
 import ../limbs/layout { Bound, Weight }
-import ../limbs/rows { carry, in_rows }
+import ../limbs/rows { are_within, carry, in_rows }
 import ../products/transform { Complex, zero }
 import ./vector_engine { VectorEngine }
 
@@ -18,6 +18,12 @@ pub fn ColumnSum.zero(engine: VectorEngine) -> ColumnSum {
 }
 
 pub inline fn ColumnSum.word_count(self) -> Size { @columns.size }
+
+// Says whether the columns are within a bound, with all that's in the spectrum. Only tests ask.
+pub fn ColumnSum.is_within(take self, bound: Bound, engine: VectorEngine) -> Bool {
+  @empty_spectrum(engine)
+  are_within(@columns, bound)
+}
 
 // Adds a * b times a sign. The columns have to have room for it, and for all that's in the
 // spectrum.

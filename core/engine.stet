@@ -13,14 +13,17 @@ type Unit = scalar(TripleReducer) | vector(VectorEngine)
 
 pub type Engine { pub readonly layout: Layout, unit: Unit }
 
-pub fn Engine.new(modulus: Nat, plan: Plan) -> Engine {
-  require not modulus.is_zero()
-
-  layout = match plan {
+pub fn layout_for(modulus: Nat, plan: Plan) -> Layout {
+  match plan {
     :folding => folding.layout_for(modulus)
     :barrett => barrett.layout_for(modulus)
   }
+}
 
+pub fn Engine.new(modulus: Nat, plan: Plan) -> Engine {
+  require not modulus.is_zero()
+
+  layout = layout_for(modulus, plan)
   unit: Unit = match (layout.method, plan) {
     (:scalar, :folding) => :scalar(TripleReducer.by_folding(modulus, layout))
     (:scalar, :barrett) => :scalar(TripleReducer.by_barrett(modulus, layout))

@@ -5,8 +5,8 @@ import big { Nat }
 import ../limbs/convert { split }
 import ../limbs/layout { Bound, Layout, weight_of }
 import ../limbs/rows {
-  Row, Width, carried_bound, fused, lanes, max_bound, minus, plus, put_row, row_at, splat, times,
-  zero_row,
+  Row, Width, are_within, carried_bound, fused, lanes, max_bound, minus, plus, put_row, row_at,
+  splat, times, zero_row,
 }
 import ../limbs/triple { Triple, Wide, high_part, passed_up, triple_width }
 import ../reduction/finisher { Finisher }
@@ -30,7 +30,7 @@ spec fn Tracked.limb(self, i: Size) -> Int {
 // Says whether every limb is a whole number within the bound. Only claims and tests ask.
 pub fn Tracked.is_sound(self) -> Bool {
   if @words is :triple(limbs) { return limbs.all(limb => limb.abs() <= @bound) }
-  @floats().all(limb => limb.abs() <= F64(@bound) and limb.floor() == limb)
+  are_within(@floats(), @bound)
 }
 
 // Returns the bound on a sum or a difference, or none if it might overflow.

@@ -1,7 +1,7 @@
 // A sum of products that hasn't been reduced, with a bound on how far its columns have grown.
 
 import ../limbs/layout { Bound, Layout, weight_of }
-import ../limbs/triple { TripleSum }
+import ../limbs/triple { TripleSum, triple_width }
 import ./column_sum { ColumnSum }
 import ./engine { Engine }
 import ./tracked { Sign, Tracked, product_bound, sum_bound }
@@ -27,6 +27,14 @@ pub inline fn TrackedSum.fits(self, layout: Layout) -> Bool {
   match @terms {
     :triples(_) => layout.method is :scalar
     :columns(sum) => sum.word_count() == layout.work_size
+  }
+}
+
+// Says whether every column is a whole number within the bound. Only tests ask.
+pub fn TrackedSum.is_within_bound(self, engine: Engine) -> Bool {
+  match @terms {
+    :triples(sum) => sum.columns().all(column => column.abs() >> triple_width <= @bound)
+    :columns(sum) => (copy sum).is_within(@bound, engine.vector())
   }
 }
 

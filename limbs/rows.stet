@@ -18,6 +18,11 @@ pub type Rows<n> = [Row; (n + lanes - 1) / lanes]
 // Rounds a count of limbs up to whole rows.
 pub fn in_rows(count: Size) -> Size { (count + lanes - 1) & -lanes }
 
+// Says whether every word is a whole number within the bound. Only claims and tests ask.
+pub fn are_within(words: [F64], bound: Int) -> Bool {
+  words.all(word => word.abs() <= F64(bound) and word.floor() == word)
+}
+
 pub const min_width = 30
 pub type Width = Int where min_width <= it <= 48
 

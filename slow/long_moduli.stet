@@ -2,8 +2,9 @@
 // tests. It also runs the real vector instructions, which those don't.
 
 import big { Integer, Nat }
-import modfit { Modulus, Plan }
+import modfit { Modulus, Plan, ProductSum }
 import random { Rng }
+import ../core/engine { layout_for }
 
 fn power(exponent: Size) -> Integer { Integer.from_int(1).shl(exponent) }
 
@@ -46,6 +47,42 @@ fn check(edit rng: Rng, value: Integer) {
   }
 }
 
+// Adds up like-signed products of numbers whose limbs are all full. The sum is drained at drawn
+// lengths on the way, and nothing in it cancels.
+fn check_long_sum(edit rng: Rng, value: Integer, plan: Plan, max_count: Size) {
+  layout = layout_for(value.magnitude, plan)
+  var fullest = Integer.from_int(0)
+  for _ in 0..layout.size {
+    fullest = fullest.shl(layout.width).add_int((1 << (layout.width - 1)) - 1)
+  }
+
+  var modulus = Modulus.new(value.magnitude, plan), sum = modulus.new_sum(), next_check = 1
+  factor = rng.between(1, 32) * if rng.chance(0.5) { 1 } else { -1 }
+  product = remainder(fullest.mul(fullest).mul_int(factor), value).to_integer()
+  x = modulus.load_integer(fullest)
+  y = modulus.scale(x, i32(factor))
+  for count in 1..=max_count {
+    modulus.add_product(edit sum, y, x)
+    if count < next_check { continue }
+
+    next_check += rng.between(1, count)
+    if drained(edit modulus, sum) != remainder(product.mul_int(count), value) {
+      panic("the {plan} plan is wrong for {count} products of {value.magnitude.bit_length()} bits")
+    }
+  }
+}
+
+fn drained(edit modulus: Modulus, take sum: ProductSum) -> Nat {
+  modulus.finish(modulus.drain(edit sum))
+}
+
+fn check_length(edit rng: Rng, bits: Size, max_products: Size) {
+  for value in moduli(edit rng, bits) {
+    check(edit rng, value)
+    for plan in Plan.all { check_long_sum(edit rng, value, plan, max_products) }
+  }
+}
+
 fn remainder(number: Integer, modulus: Integer) -> Nat {
   division = number.div_rem_floor(modulus) else panic("no modulus here is 0")
   division.remainder.magnitude
@@ -67,11 +104,9 @@ fn fullest_lengths() -> List<Size> {
 
 fn main() {
   var rng = random.new(1)
-  for bits in 3..=4700 {
-    for value in moduli(edit rng, bits) { check(edit rng, value) }
-  }
-
+  for bits in 3..=4700 { check_length(edit rng, bits, 300) }
+  for _ in 0..100 { check_length(edit rng, rng.between(4700, 30_000), 3000) }
   for bits in [6619, 6655, 6656, 25_599, 98_303] + fullest_lengths() {
-    for value in moduli(edit rng, bits) { check(edit rng, value) }
+    check_length(edit rng, bits, 300)
   }
 }
