@@ -97,12 +97,17 @@ simd fn Carrier.add_grown_product(
 }
 
 fn Carrier.add_to_full_sum(edit self, edit sum: TrackedSum, sign: Sign, a: Tracked, b: Tracked) {
+  proved require @can_multiply(a, b)
+
   sum.carry(@engine)
   @passes += 1
   must_fit(sum.try_add(sign, a, b, edit @engine))
 }
 
+// Once its operands have been carried, no operation is refused.
 inline fn must_fit(fits: Bool) {
+  proved require fits
+
   if not fits { panic("any operation is safe on carried numbers") }
 }
 
@@ -115,6 +120,8 @@ inline fn Carrier.can_multiply(self, a: Tracked, b: Tracked) -> Bool {
 // Carries the factor that has grown more, and then the other if that wasn't enough. Two carried
 // numbers can always be multiplied.
 fn Carrier.carry_factors(edit self, edit a: Tracked, edit b: Tracked) {
+  claim @can_multiply(a, b)
+
   if a.bound >= b.bound {
     @carry(edit a)
     if not @can_multiply(a, b) { @carry(edit b) }

@@ -3,7 +3,7 @@
 
 import big { Nat }
 import ../limbs/convert { split }
-import ../limbs/layout { Bound, Layout, weight_of }
+import ../limbs/layout { Bound, Layout, in_bases, weight_of }
 import ../limbs/rows {
   Row, Width, are_within, carried_bound, fused, lanes, max_bound, minus, plus, put_row, row_at,
   splat, times, zero_row,
@@ -51,7 +51,30 @@ pub proof fn carried_numbers_can_be_added(width: Width) {
 
 // Returns the bound on a product's columns, or none if they might not be exact.
 pub inline fn product_bound(a: Bound, b: Bound, layout: Layout) -> Bound? {
+  spec base = 1 << layout.width
+
+  // Two carried numbers can be multiplied, and any product can be added to a carried sum.
+  claim if max(a, b) <= layout.carried { result is not none }
+  claim if result is some(bound) { sum_bound(layout.carried, bound) is not none }
+
+  // The product of the highest limbs leaves room for what the column below passes up.
+  claim if result is not none { a * b <= (layout.max_highest - layout.carried) * base }
+
+  // In the schoolbook method, a column's products add up to no more than 2^51 bases. The bound
+  // covers their high parts, and half a base that each leaves behind.
+  claim if result is some(bound) and layout.method is not :fourier(_) {
+    layout.size * (a * b) <= base << 51
+      and layout.size * (a * b) <= (bound - layout.size * layout.carried) * base
+  }
+
   weight = weight_of(a, b)
+  spec bases = in_bases(weight, layout.width)
+  prove a * b <= bases * base
+  proof mul_monotonic(a * b, bases * base, layout.size)
+  prove if layout.method is not :fourier(_) and weight <= layout.max_weight {
+    layout.column_bound(weight) - layout.size * layout.carried == layout.size * bases
+  }
+
   if weight <= layout.max_weight { layout.column_bound(weight) } else { none }
 }
 

@@ -62,12 +62,67 @@ pub type Layout {
   column_floor: Bound,
   column_slope: u32,
 }
+  claim is_shape(@width, @size, @method)
+  claim @carried == carried_bound(@width)
+  claim @word_count == if @method is :scalar { @size } else { @size.round_up(lanes) }
+
+  // Two carried numbers can be multiplied, and any product can be added to a carried sum.
+  claim weight_of(@carried, @carried) <= @max_weight
+  claim @carried + @column_floor + @max_weight * @column_slope <= max_bound
+
+  claim allows(@width, @size, @method, @max_weight)
+  claim @max_highest == in_bases(@max_weight, @width) + @carried
+  claim if @method is :fourier(_) {
+    2 * weight_of(@carried, @carried) <= @max_weight
+  } else {
+    @column_floor == @size * @carried and @column_slope == in_bases(@size, @width)
+  }
+
+// Says whether a method is ever used on limbs of this width and number.
+pub spec fn is_shape(width: Width, size: Size, method: Method) -> Bool {
+  match method {
+    :scalar => width == triple_width and size == 3
+    :schoolbook(span) => width <= span.widest and size == span.size
+    :fourier(grid) => grid.planes is 2 | 3 | 6
+      and width % grid.planes == 0
+      and 90 <= size < grid.points
+      and 64 * size <= 1 << width
+  }
+}
+
+pub spec fn in_bases(weight: Int, width: Width) -> Int { weight * (1 << (48 - width)) }
+
+// What a method needs of a product's weight, if the product is to be exact and then be reduced.
+pub spec fn allows(width: Width, size: Size, method: Method, weight: Int) -> Bool {
+  bases = in_bases(weight, width)
+  bases <= max_highest_column
+    and if method is :fourier(grid) {
+      bases <= 8 << width and is_rounded_right(grid, width, size, weight)
+    } else {
+      size * bases <= 1 << 51
+    }
+}
+
+// Percival's bound, which max_transformed_weight explains. With D for a digit's base, no digit is
+// more than (D + 2) / B times its limb's bound.
+spec fn is_rounded_right(grid: Grid, width: Width, size: Size, weight: Int) -> Bool {
+  opaque
+
+  if grid.planes == 0 { return false }
+  digit = (1 << (width / grid.planes)) + 2
+  weight * (digit * digit * (size * grid.planes) * error_factor(grid)) < 1 << (2 * width + 52 - 48)
+}
 
 // Returns the quickest layout that would hold `bits` bits if it had `extra_limbs` more limbs. Of
 // those, it's the one that leaves the most spare bits in each word.
 pub fn Layout.holding(bits: Size, extra_limbs: Size = 0) -> Layout {
+  require extra_limbs <= 1
+  claim (result.size + extra_limbs) * result.width >= bits
+
   if bits <= (3 + extra_limbs) * triple_width { return Layout.new(triple_width, 3, :scalar) }
-  for span in Span.all {
+  for at, span in Span.all {
+    invariant at == 0 or bits > (Span.all[at - 1].size + extra_limbs) * Span.all[at - 1].widest
+
     width = max(bits.ceil_div(span.size + extra_limbs), min_width)
     if width <= span.widest { return Layout.new(width, span.size, :schoolbook(span)) }
   }
@@ -84,34 +139,45 @@ pub fn Layout.holding(bits: Size, extra_limbs: Size = 0) -> Layout {
 }
 
 fn fitted(grid: Grid, bits: Size, extra_limbs: Size) -> Layout? {
+  require grid.planes is 2 | 3 | 6
+  proved require bits > (89 + extra_limbs) * 48
+  claim if result is some(layout) { (layout.size + extra_limbs) * layout.width >= bits }
+
   // Barrett reduction multiplies by one more limb than a number has. A fold may add 1 to a limb
   // for each of the others, which has to be small beside the base.
   max_size = grid.points - 1
   narrowest = max(min_width, max_size.bit_width() + 6)
   width = try Width.of(max(bits.ceil_div(max_size + extra_limbs), narrowest).round_up(grid.planes))
-  layout = Layout.new(width, bits.ceil_div(width) - extra_limbs, :fourier(grid))
-  if layout.max_weight >= 2 * weight_of(layout.carried, layout.carried) { layout } else { none }
+  size = bits.ceil_div(width) - extra_limbs
+  carried = carried_bound(width)
+  if max_weight_for(width, size, :fourier(grid)) < 2 * weight_of(carried, carried) { return none }
+  Layout.new(width, size, :fourier(grid))
 }
 
 pub fn Layout.new(width: Width, size: Size, method: Method) -> Layout {
+  proved require is_shape(width, size, method)
+  proved require if method is :fourier(_) {
+    max_weight_for(width, size, method) >= 2 * weight_of(carried_bound(width), carried_bound(width))
+  }
+
+  claim result.width == width and result.size == size and result.method == method
+
   carried = carried_bound(width)
   unit = 1 << (48 - width)  // This is a weight of 1, in bases.
-  (limit, column_floor, terms, work_size) = match method {
-    // A column's products may add up to 2^51 bases, and each leaves up to half a base behind.
-    :scalar | :schoolbook(_) =>
-      ((8 << width) / size, size * carried, size, in_rows(2 * size + 3) + lanes)
+  (column_floor, terms, work_size) = match method {
+    // Each of a column's products leaves up to half a base behind.
+    :scalar | :schoolbook(_) => (size * carried, size, in_rows(2 * size + 3) + lanes)
 
     // A coefficient is under 2^46 or it wouldn't be exact, and each plane leaves half a base
     // behind.
     :fourier(grid) => (
-      max_transformed_weight(grid, width, size),
       (1 << 46) + grid.planes * carried,
       1,
       max(2 * in_rows(size) + max_fold_stride + lanes, grid.points),
     )
   }
 
-  max_weight = max(0, min(limit, max_highest_column / unit) - 1)
+  max_weight = max_weight_for(width, size, method)
   Layout {
     width,
     size,
@@ -127,19 +193,38 @@ pub fn Layout.new(width: Width, size: Size, method: Method) -> Layout {
   }
 }
 
+fn max_weight_for(width: Width, size: Size, method: Method) -> Weight {
+  claim if is_shape(width, size, method) { allows(width, size, method, result) }
+  claim if is_shape(width, size, method) and method is not :fourier(_) {
+    result >= weight_of(carried_bound(width), carried_bound(width))
+  }
+
+  // In the schoolbook method, a column's products may add up to 2^51 bases.
+  limit = if method is :fourier(grid) {
+    max_transformed_weight(grid, width, size)
+  } else {
+    (8 << width) / size
+  }
+
+  max(0, min(limit, max_highest_column >> (48 - width)) - 1)
+}
+
 // Percival showed that a product by transforms in floats is out by at most the factors' Euclidean
 // lengths times 2^-53 times a factor that grows with the levels (Math. Comp. 72, 2003, theorem
-// 5.1). Rounding gives the exact product while that's under 1/2. Each level of each of the three
-// transforms adds 1 + sqrt(5) to the factor, and 3 for its roots. The step between them adds less
-// than 16, and each further product in a spectrum 1.
+// 5.1). Rounding gives the exact product while that's under 1/2.
 fn max_transformed_weight(grid: Grid, width: Width, size: Size) -> Int {
-  digit_bits = width / grid.planes
-  error_factor = 19 * grid.points.trailing_zeros() + 16 + max_spectrum_products
+  claim every weight in 0..max(result, 1) { is_rounded_right(grid, width, size, weight) }
+  claim in_bases(result, width) <= 8 << width
 
-  // A digit is at most its limb's bound over this place, and a little more for rounding.
-  place = F64(1 << (width - digit_bits)) / (1.0 + 2.0 / F64(1 << digit_bits))
-  limit = place * place * F64(1 << (52 - 48)) / F64(error_factor * size * grid.planes)
-  min(limit, F64(max_spectrum_products << (2 * width - 50))).to_int() else panic("that's an Int")
+  digit = i128(1 << (width / grid.planes)) + 2
+  error = digit * digit * (size * grid.planes) * error_factor(grid)
+  Int(min((i128(1) << (2 * width + 52 - 48)) / error, max_spectrum_products << (2 * width - 50)))
+}
+
+// Each level of each of the three transforms adds 1 + sqrt(5) to the factor, and 3 for its roots.
+// The step between them adds less than 16, and each further product in a spectrum 1.
+fn error_factor(grid: Grid) -> Size {
+  19 * grid.points.trailing_zeros() + 16 + max_spectrum_products
 }
 
 // Returns the bound on the limbs of a number that's just been split. A transform cuts limbs into
