@@ -13,6 +13,7 @@ import ./core/engine { Engine }
 import ./core/plan as planning
 import ./core/tracked { Tracked }
 import ./core/tracked_sum { TrackedSum }
+import ./limbs/meaning { modulo, modulo_of_natural, remainder_will_do }
 import ./reduction/finisher { Finisher }
 
 // How products are reduced, which is `:folding` or `:barrett`. Both give the same answers.
@@ -56,16 +57,40 @@ pub fn Modulus.new(value: Nat, plan: Plan? = none) -> Modulus fails ZeroModulus 
   }
 }
 
-// The number may be larger than the modulus.
-pub fn Modulus.load(self, number: Nat) -> Residue { @load_signed(false, number) }
+// A number's true remainder, from zero up to one less than the modulus.
+pub spec fn Modulus.reduced(self, number: Int) -> Int { modulo(number, @value.value()) }
 
-pub fn Modulus.load_int(self, number: Int) -> Residue { @load_integer(Integer.from_int(number)) }
+// The remainder that a residue stands for.
+pub spec fn Modulus.value_of(self, a: Residue) -> Int {
+  @reduced(a.number.value(@carrier.engine.layout))
+}
+
+// The number may be larger than the modulus.
+pub fn Modulus.load(self, number: Nat) -> Residue {
+  claim @owns(result) and @value_of(result) == @reduced(number.value())
+
+  @load_signed(false, number)
+}
+
+pub fn Modulus.load_int(self, number: Int) -> Residue {
+  claim @owns(result) and @value_of(result) == @reduced(number)
+
+  @load_integer(Integer.from_int(number))
+}
 
 pub fn Modulus.load_integer(self, number: Integer) -> Residue {
+  claim @owns(result) and @value_of(result) == @reduced(number.value())
+
   @load_signed(number.negative, number.magnitude)
 }
 
 fn Modulus.load_signed(self, is_negative: Bool, magnitude: Nat) -> Residue {
+  spec sign = if is_negative { -1 } else { 1 }
+  claim @owns(result) and @value_of(result) == @reduced(sign * magnitude.value()) by {
+    modulo_of_natural(magnitude.value(), @value.value())
+    remainder_will_do(0, sign, magnitude.value(), @value.value())
+  }
+
   layout = @carrier.engine.layout
   number = if magnitude.bit_length() < layout.size * layout.width {
     Tracked.of(is_negative, magnitude, layout)
@@ -171,7 +196,7 @@ pub fn Modulus.carry_passes(self) -> Int { @carrier.passes }
 
 // The finisher's answers are already small enough, but only this is proved to make them so.
 fn Modulus.remainder(self, take number: Nat) -> Nat {
-  claim result.value() < @value.value()
+  claim @value.value() > 0 and result.value() == number.value() % @value.value()
 
   if number.compare(@value) < 0 { return number }
   (number.div_rem(@value) else panic("the modulus isn't 0")).remainder

@@ -2,8 +2,9 @@
 // alone, whether it's safe to go ahead without a carry pass.
 
 import big { Nat }
-import ../limbs/convert { split }
+import ../limbs/convert { limb_is_small, limb_of, limbs_add_up, split, split_into }
 import ../limbs/layout { Bound, Layout, in_bases, weight_of }
+import ../limbs/meaning { number_in, wholes }
 import ../limbs/rows {
   Row, Width, are_within, carried_bound, fused, lanes, max_bound, minus, plus, put_row, row_at,
   splat, times, zero_row,
@@ -25,6 +26,19 @@ pub type Tracked { words: Words, pub readonly bound: Bound }
 
 spec fn Tracked.limb(self, i: Size) -> Int {
   if @words is :triple(limbs) { limbs[i] } else { @floats()[i].to_int() else 0 }
+}
+
+pub spec fn Tracked.limbs(self) -> [Int] {
+  match @words {
+    :triple(limbs) => limbs
+    :row(row) => wholes(row)
+    :list(list) => wholes(list)
+  }
+}
+
+// The number that the limbs stand for, which may be negative or larger than the modulus.
+pub spec fn Tracked.value(self, layout: Layout) -> Int {
+  number_in(@limbs(), layout.size, layout.width)
 }
 
 // Says whether every limb is a whole number within the bound. Only claims and tests ask.
@@ -113,18 +127,26 @@ inline fn Tracked.row(self) -> read Row {
 
 pub simd fn Tracked.of(is_negative: Bool, number: Nat, layout: Layout) -> Tracked {
   require number.bit_length() < layout.size * layout.width
+  claim result.value(layout) == if is_negative { -number.value() } else { number.value() }
+  claim result.is_sound() and result.word_count() == layout.word_count
 
   sign = if is_negative { -1 } else { 1 }
   bound = layout.bound_for(number.bit_length())
   if layout.method is :scalar {
     var limbs: Triple = [0; 3]
-    split(number, triple_width, 3, (i, limb) => { limbs[i] = sign * limb })
+    split(number, triple_width, 3, (i, limb) => {
+      invariant every k in 0..i { limbs[k] == sign * limb_of(number, k, triple_width) }
+
+      limbs[i] = sign * limb
+    })
+
+    prove every i in 0..3 { limbs[i].abs() <= bound } by { limb_is_small(number, i, triple_width) }
+    proof limbs_add_up(limbs, sign, number, triple_width, 3)
     return Tracked { words: :triple(limbs), bound }
   }
 
   var words = Words.zero(layout)
-  edit limbs = words.floats()[..layout.size]
-  split(number, layout.width, limbs.size, (i, limb) => { limbs[i] = F64(sign * limb) })
+  split_into(edit words.floats(), sign, number, layout.width, layout.size)
   Tracked { words, bound }
 }
 

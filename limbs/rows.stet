@@ -19,8 +19,10 @@ pub type Rows<n> = [Row; (n + lanes - 1) / lanes]
 pub fn in_rows(count: Size) -> Size { (count + lanes - 1) & -lanes }
 
 // Says whether every word is a whole number within the bound. Only claims and tests ask.
-pub fn are_within(words: [F64], bound: Int) -> Bool {
-  words.all(word => word.abs() <= F64(bound) and word.floor() == word)
+pub fn are_within(words: [F64], bound: Size) -> Bool {
+  words.all(
+    word => word.to_int() is some(number) and word == F64(number) and -bound <= number <= bound
+  )
 }
 
 pub const min_width = 30

@@ -1,0 +1,97 @@
+// What limbs stand for. These are the terms that claims use, and the lemmas about them.
+
+import big { exponents_add, limbs_value, power, power_of_two_is_shift }
+
+pub spec fn two_to(exponent: Int) -> Int {
+  claim result > 0
+
+  power(2, exponent)
+}
+
+pub proof fn two_to_sum(a: Int, b: Int) {
+  require a >= 0, b >= 0
+  claim two_to(a + b) == two_to(a) * two_to(b)
+  claim if b <= 64 { two_to(b) == 1 << b }
+
+  exponents_add(2, a, b)
+  if b <= 64 { power_of_two_is_shift(b) }
+}
+
+pub proof fn two_to_grows(low: Int, high: Int) {
+  require 0 <= low <= high
+  claim two_to(low) <= two_to(high)
+
+  two_to_sum(low, high - low)
+}
+
+// The true remainder, which is never negative.
+pub spec fn modulo(number: Int, modulus: Int) -> Int {
+  opaque
+
+  claim if modulus > 0 { 0 <= result < modulus }
+
+  if modulus > 0 { number.floor_mod(modulus) } else { 0 }
+}
+
+pub proof fn modulo_of_natural(number: Int, modulus: Int) {
+  claim if number >= 0 and modulus > 0 { modulo(number, modulus) == number % modulus }
+}
+
+pub proof fn multiples_vanish(number: Int, times: Int, modulus: Int) {
+  claim modulo(number + times * modulus, modulus) == modulo(number, modulus)
+}
+
+// A term or a factor can be replaced by its remainder.
+pub proof fn remainder_will_do(start: Int, factor: Int, number: Int, modulus: Int) {
+  claim modulo(start + factor * number, modulus)
+    == modulo(start + factor * modulo(number, modulus), modulus)
+
+  if modulus > 0 {
+    prove number == number.floor_div(modulus) * modulus + modulo(number, modulus)
+    multiples_vanish(
+      start + factor * modulo(number, modulus),
+      factor * number.floor_div(modulus),
+      modulus,
+    )
+  }
+}
+
+// The number that the first `count` limbs stand for.
+pub spec fn number_in(limbs: [Int], count: Int, width: Int) -> Int {
+  if count <= 0 { return 0 }
+  number_in(limbs, count - 1, width) + (limbs.get(count - 1) else 0) * two_to((count - 1) * width)
+}
+
+// The whole numbers that some floats hold.
+pub spec fn wholes(words: [F64]) -> [Int] {
+  claim result.size == words.size
+  claim every i in 0..words.size { result[i] == whole(words[i]) }
+
+  words.map(word => whole(word))
+}
+
+pub spec fn whole(word: F64) -> Int { word.to_int() else 0 }
+
+// Says whether a float is just this number.
+pub spec fn holds(word: F64, number: Int) -> Bool {
+  word.to_int() is some(held) and held == number and word == F64(held)
+}
+
+pub proof fn float_holds(number: Int) {
+  require number.abs() < 1 << 53
+  claim holds(F64(number), number)
+}
+
+// Cuts a number that's kept in 64-bit words.
+pub proof fn words_split(words: [u64], at: Int) {
+  require 0 <= at <= words.size
+  claim limbs_value(words) == limbs_value(words[..at]) + two_to(64 * at) * limbs_value(words[at..])
+  claim limbs_value(words[..at]) < two_to(64 * at)
+
+  if at > 0 {
+    words_split(words[1..], at - 1)
+    two_to_sum(64 * (at - 1), 64)
+    prove words[..at][1..] == words[1..][..at - 1]
+    prove words[1..][at - 1..] == words[at..]
+  }
+}
