@@ -27,6 +27,9 @@ pub type Modulus {
   carrier: Carrier,
   finisher: Finisher,
 }
+  claim @finisher.modulus == @value
+  claim @finisher.width == @carrier.engine.layout.width
+    and @finisher.size() == @carrier.engine.layout.size
 
 // A number under a modulus. One value has many forms, so finish two residues to compare them.
 // Passing one to a different modulus, or to one with a different plan, panics.
@@ -105,8 +108,9 @@ fn Modulus.load_signed(self, is_negative: Bool, magnitude: Nat) -> Residue {
 pub fn Modulus.finish(self, a: Residue) -> Nat {
   require @owns(a)
   claim result.value() < @value.value()
+  claim result.value() == @value_of(a)
 
-  @remainder(a.number.finish(@finisher))
+  a.number.finish(@finisher)
 }
 
 // Says whether a residue can be used with this modulus.
@@ -194,7 +198,6 @@ pub fn Modulus.carry(edit self, take a: Residue) -> Residue {
 // sum of them.
 pub fn Modulus.carry_passes(self) -> Int { @carrier.passes }
 
-// The finisher's answers are already small enough, but only this is proved to make them so.
 fn Modulus.remainder(self, take number: Nat) -> Nat {
   claim @value.value() > 0 and result.value() == number.value() % @value.value()
 

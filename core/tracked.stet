@@ -4,7 +4,7 @@
 import big { Nat }
 import ../limbs/convert { limb_is_small, limb_of, limbs_add_up, split, split_into }
 import ../limbs/layout { Bound, Layout, in_bases, weight_of }
-import ../limbs/meaning { number_in, wholes }
+import ../limbs/meaning { modulo, number_in, wholes }
 import ../limbs/rows {
   Row, Width, are_within, carried_bound, fused, lanes, max_bound, minus, plus, put_row, row_at,
   splat, times, zero_row,
@@ -166,6 +166,10 @@ pub fn Tracked.of_columns(edit sum: ColumnSum, bound: Bound, edit engine: Engine
 }
 
 pub simd fn Tracked.finish(self, finisher: Finisher) -> Nat {
+  proved require finisher.size() <= @word_count()
+  claim result.value()
+    == modulo(number_in(@limbs(), finisher.size(), finisher.width), finisher.modulus.value())
+
   if @words is :triple(limbs) { return finisher.finish(i => limbs[i]) }
   limbs = @floats()
   finisher.finish(i => limbs[i].to_int(-max_bound, max_bound) else panic("a limb has overflowed"))

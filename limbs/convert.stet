@@ -82,9 +82,18 @@ pub inline fn bits_at(words: [u64], start: Size, width: Width) -> Int {
 
   // A number goes on with zeros above its highest word.
   word_at = start / 64
-  offset = start % 64
-  low = (words.get(word_at) else 0) >> offset
-  high = ((words.get(word_at + 1) else 0) <<% 1) <<% (63 - offset)
-  proof window_of_words(words, start, width, low | high)
-  Int((low | high) & ((u64(1) << width) - 1))
+  bits = window(words.get(word_at) else 0, words.get(word_at + 1) else 0, start % 64)
+  proof window_of_words(words, start, width, bits)
+  Int(bits & ((u64(1) << width) - 1))
+}
+
+// Returns 64 bits of a pair of words, from `offset` up.
+pub inline fn window(low: u64, high: u64, offset: Size) -> u64 {
+  require offset < 64
+  claim Int(low) + (Int(high) << 64)
+      == (Int(result) + (Int(high >> offset) << 64)) * (1 << offset) + low % (1 << offset) by {
+    cases offset
+  }
+
+  (low >> offset) | ((high <<% 1) <<% (63 - offset))
 }

@@ -29,6 +29,7 @@ pub spec fn modulo(number: Int, modulus: Int) -> Int {
   opaque
 
   claim if modulus > 0 { 0 <= result < modulus }
+  claim if 0 <= number < modulus { result == number }
 
   if modulus > 0 { number.floor_mod(modulus) } else { 0 }
 }
@@ -60,6 +61,13 @@ pub proof fn remainder_will_do(start: Int, factor: Int, number: Int, modulus: In
 pub spec fn number_in(limbs: [Int], count: Int, width: Int) -> Int {
   if count <= 0 { return 0 }
   number_in(limbs, count - 1, width) + (limbs.get(count - 1) else 0) * two_to((count - 1) * width)
+}
+
+pub proof fn same_limbs(a: [Int], b: [Int], count: Int, width: Int) {
+  require count <= a.size, count <= b.size, every i in 0..count { a[i] == b[i] }
+  claim number_in(a, count, width) == number_in(b, count, width)
+
+  if count > 0 { same_limbs(a, b, count - 1, width) }
 }
 
 // The whole numbers that some floats hold.

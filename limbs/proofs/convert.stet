@@ -10,21 +10,6 @@ proof fn low_bits_of_word(word: u64, above: Int, width: Width) {
   }
 }
 
-spec fn window(low: u64, high: u64, offset: Int) -> u64 {
-  require 0 <= offset < 64
-
-  (low >> offset) | ((high <<% 1) <<% (63 - offset))
-}
-
-proof fn window_of_pair(low: u64, high: u64, offset: Int) {
-  require 0 <= offset < 64
-  claim Int(low) + (Int(high) << 64)
-      == (Int(window(low, high, offset)) + (Int(high >> offset) << 64)) * (1 << offset)
-        + low % (1 << offset) by {
-    cases offset
-  }
-}
-
 proof fn words_from(words: [u64], at: Int) {
   require at >= 0
   claim limbs_value(words) / two_to(64 * at) == limbs_value(words[min(at, words.size)..])
@@ -53,7 +38,6 @@ proof fn window_of_words(words: [u64], start: Size, width: Width, bits: u64) {
     == low + (Int(high) << 64) + above * (1 << 64) * (1 << 64)
   two_to_sum(64 * at, offset)
   big.division_by_product(limbs_value(words), two_to(64 * at), two_to(offset))
-  window_of_pair(low, high, offset)
   two_to_sum(64 - offset, offset)
   two_to_sum(0, 64)
   rest = Int(high >> offset) + above * two_to(64 - offset)
