@@ -24,6 +24,12 @@ pub proof fn two_to_grows(low: Int, high: Int) {
   two_to_sum(low, high - low)
 }
 
+pub proof fn product_is_within(a: Int, b: Int, a_bound: Int, b_bound: Int) {
+  claim if a.abs() <= a_bound and b.abs() <= b_bound { (a * b).abs() <= a_bound * b_bound }
+
+  product_grows(a.abs(), b.abs(), a_bound, b_bound)
+}
+
 // The true remainder, which is never negative.
 pub spec fn modulo(number: Int, modulus: Int) -> Int {
   opaque
