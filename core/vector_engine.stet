@@ -6,7 +6,7 @@ import ../limbs/rows { Rows, lanes, put_rows }
 import ../products/multiplier { Multiplier }
 import ../products/schoolbook
 import ../reduction/barrett { Barrett }
-import ../reduction/folding { Folding }
+import ../reduction/folding { Folding, has_spare_bits }
 import ../reduction/long_barrett { LongBarrett }
 import ../reduction/trim { Trimmer }
 import ./plan { Plan }
@@ -23,6 +23,7 @@ pub type VectorEngine {
 
 pub fn VectorEngine.new(modulus: Nat, layout: Layout, plan: Plan) -> VectorEngine {
   require not modulus.is_zero()
+  proved require if plan is :folding { has_spare_bits(layout, modulus) }
 
   multiplier = Multiplier.new(layout)
   reducer: Reducer = match (plan, multiplier) {

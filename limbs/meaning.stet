@@ -1,6 +1,7 @@
 // What limbs stand for. These are the terms that claims use, and the lemmas about them.
 
 import big { exponents_add, limbs_value, power, power_of_two_is_shift }
+import ./rows { Width, carried_bound }
 
 pub spec fn two_to(exponent: Int) -> Int {
   claim result > 0
@@ -74,6 +75,37 @@ pub proof fn same_limbs(a: [Int], b: [Int], count: Int, width: Int) {
   claim number_in(a, count, width) == number_in(b, count, width)
 
   if count > 0 { same_limbs(a, b, count - 1, width) }
+}
+
+// Limbs that are within a bound come to a little more than that bound in the highest one's place.
+pub proof fn number_is_within(limbs: [Int], count: Int, width: Width, bound: Int) {
+  require 0 <= count <= limbs.size, bound >= 0, every i in 0..count { limbs[i].abs() <= bound }
+  claim number_in(limbs, count, width).abs() * ((1 << width) - 1) <= bound * two_to(count * width)
+
+  if count > 0 {
+    place = two_to((count - 1) * width)
+    number_is_within(limbs, count - 1, width, bound)
+    two_to_sum((count - 1) * width, width)
+    product_is_within(limbs[count - 1], place, bound, place)
+    mul_monotonic(
+      number_in(limbs, count, width).abs(),
+      number_in(limbs, count - 1, width).abs() + bound * place,
+      (1 << width) - 1,
+    )
+  }
+}
+
+// Carried limbs come to little more than half of the place above them.
+pub proof fn carried_number_is_small(limbs: [Int], count: Int, width: Width) {
+  require 0 <= count <= limbs.size, every i in 0..count { limbs[i].abs() <= carried_bound(width) }
+  claim 16 * number_in(limbs, count, width).abs() <= 9 * two_to(count * width) by { cases width }
+
+  number_is_within(limbs, count, width, carried_bound(width))
+}
+
+// A multiple that's smaller than what it's a multiple of is zero.
+pub proof fn small_multiple_is_zero(times: Int, place: Int) {
+  claim if (times * place).abs() < place { times == 0 }
 }
 
 // The whole numbers that some floats hold.

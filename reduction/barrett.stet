@@ -10,6 +10,9 @@
 import big { Nat }
 import ../limbs/convert { limbs_of }
 import ../limbs/layout { Bound, Layout, max_total }
+import ../limbs/meaning {
+  modulo, multiples_vanish, number_in, product_is_within, two_to, two_to_sum, wholes,
+}
 import ../limbs/rows {
   Row, Rows, carried, carry_into_last, first_limbs, lanes, masked, plus, put_row, put_rows, row_at,
   rows_of, zero_row,
@@ -30,12 +33,63 @@ pub fn slack_for(layout: Layout) -> Size { spare_bits - layout.width }
 // The reciprocal is B^2n over the multiple, and has n + 1 limbs.
 pub data Divisor { negated_multiple: List<F64>, reciprocal: List<F64> }
 
+pub spec fn Divisor.multiple(self, layout: Layout) -> Int {
+  -number_in(wholes(@negated_multiple), layout.size, layout.width)
+}
+
+// Says whether `reciprocal` is `square` over `multiple`, rounded down.
+pub spec fn is_reciprocal(reciprocal: Int, multiple: Int, square: Int) -> Bool {
+  0 <= square - reciprocal * multiple < multiple
+}
+
+// An estimate of a number times the reciprocal is cut at `square`, which is R^2, to give a
+// quotient. That's out by no more than the squares that the estimate has lost, and those in the
+// number.
+pub proof fn quotient_is_close(
+  number: Int,
+  quotient: Int,
+  reciprocal: Int,
+  multiple: Int,
+  square: Int,
+  lost: Int,
+  height: Int,
+) {
+  require square > 0, is_reciprocal(reciprocal, multiple, square)
+  require (number * reciprocal - quotient * square).abs() <= lost * square
+  require number.abs() <= height * square
+  claim (number - quotient * multiple).abs() <= (lost + height) * multiple
+
+  (error, rest) = (number * reciprocal - quotient * square, square - reciprocal * multiple)
+  product_is_within(error, multiple, lost * square, multiple)
+  product_is_within(number, rest, height * square, multiple)
+  prove (number - quotient * multiple) * square == error * multiple + number * rest
+}
+
 // Divides by the multiple of the modulus that's just under R / 2^slack.
 pub fn Divisor.new(modulus: Nat, layout: Layout, slack: Size) -> Divisor {
+  spec bits = layout.size * layout.width
   require not modulus.is_zero()
+  claim modulo(result.multiple(layout), modulus.value()) == 0
+  claim result.multiple(layout) * two_to(slack) < two_to(bits)
+  claim is_reciprocal(
+    number_in(wholes(result.reciprocal), layout.size + 1, layout.width),
+    result.multiple(layout),
+    two_to(bits) * two_to(bits),
+  )
+  claim result.multiple(layout) * two_to(slack + 1) >= two_to(bits)
 
   (width, size) = (layout.width, layout.size)
-  multiple = modulus.shl(size * width - slack - modulus.bit_length())
+  shift = size * width - slack - modulus.bit_length()
+  multiple = modulus.shl(shift)
+  proof {
+    multiples_vanish(0, two_to(shift), modulus.value())
+    two_to_sum(bits, bits)
+    two_to_sum(shift, slack)
+    two_to_sum(shift + slack, modulus.bit_length())
+    mul_monotonic(modulus.value() + 1, two_to(modulus.bit_length()), two_to(shift + slack))
+    mul_monotonic(two_to(modulus.bit_length()), 2 * modulus.value(), two_to(shift + slack))
+  }
+
   division =
     Nat.from_u64(1).shl(2 * size * width).div_rem(multiple) else panic("the multiple isn't 0")
   Divisor {

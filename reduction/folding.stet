@@ -11,6 +11,10 @@
 import big { Integer, Nat }
 import ../limbs/convert { limbs_of }
 import ../limbs/layout { Bound, Layout, max_fold_stride, max_highest_column, max_total }
+import ../limbs/meaning {
+  carried_number_is_small, modulo, modulo_of_natural, multiples_vanish, number_in,
+  remainder_will_do, same_limbs, small_multiple_is_zero, two_to, two_to_grows, two_to_sum, wholes,
+}
 import ../limbs/rows {
   Parts, Row, Rows, carried, carry_into_last, first_limbs, lanes, masked, plus, put_row, row_at,
   shifted, splat, zero_row,
@@ -23,7 +27,16 @@ const spare_bits = 53
 // Neighboring limbs are folded this many at a time.
 const group_size = 4
 
-pub fn layout_for(modulus: Nat) -> Layout { Layout.holding(modulus.bit_length() + spare_bits) }
+pub fn layout_for(modulus: Nat) -> Layout {
+  claim has_spare_bits(result, modulus)
+
+  Layout.holding(modulus.bit_length() + spare_bits)
+}
+
+// Limbs that add up to 2^52, times half the modulus, have to be within R/4.
+pub spec fn has_spare_bits(layout: Layout, modulus: Nat) -> Bool {
+  52 + (big.bit_size(modulus.value()) - 1) <= layout.size * layout.width - 2
+}
 
 // The groups from `start` up to `end` land on the row of columns that begins at `at`.
 data Strip { at: Size, start: Size, end: Size }
@@ -42,6 +55,7 @@ pub type Folding {
 // Works for any modulus, but is quickest for one whose short numbers have few digits.
 pub fn Folding.new(modulus: Nat, layout: Layout) -> Folding {
   require not modulus.is_zero()
+  proved require has_spare_bits(layout, modulus)
 
   stride = stride_for(layout)
   short_numbers = short_numbers_for(modulus, layout, stride + 1)
@@ -67,24 +81,77 @@ fn stride_for(layout: Layout) -> Size {
   min(most_limbs - 1, max_fold_stride).round_down(lanes)
 }
 
+// Says whether a number can stand in for the place of limb `index`.
+pub spec fn is_short_number(number: Int, index: Int, modulus: Int, width: Int) -> Bool {
+  2 * number.abs() <= modulus and modulo(number, modulus) == modulo(two_to(index * width), modulus)
+}
+
 // Returns the limbs of the numbers nearest to zero that leave the same remainders as `count` places
 // from B^(n - 1) up. Limb n - 1 is among those that stay, so its number also takes it away.
 pub fn short_numbers_for(modulus: Nat, layout: Layout, count: Size) -> List<List<F64>> {
   require not modulus.is_zero()
+  proved require has_spare_bits(layout, modulus)
+  claim result.size == count
+  claim every k, limbs in result {
+    is_short_number(
+      number_in(wholes(limbs), layout.size - 1, layout.width),
+      layout.size - 1 + k,
+      modulus.value(),
+      layout.width,
+    )
+  }
 
   (width, size) = (layout.width, layout.size)
   var numbers = List<List<F64>>(), place = Nat.from_u64(1).shl((size - 1) * width)
   signed_modulus = modulus.to_integer()
-  for _ in 0..count {
+  for index in 0..count {
+    invariant modulo(place.value(), modulus.value())
+      == modulo(two_to((size - 1 + index) * width), modulus.value())
+    invariant numbers.size == index
+    invariant every k, limbs in numbers {
+      limbs.size >= size
+        and is_short_number(
+          number_in(wholes(limbs), size - 1, width),
+          size - 1 + k,
+          modulus.value(),
+          width,
+        )
+    }
+
     below = (place.div_rem(modulus) else panic("the modulus isn't 0")).remainder
     above = below.to_integer().sub(signed_modulus)
     nearest = if below.compare(above.magnitude) <= 0 { below.to_integer() } else { above }
     numbers.push(limbs_of(nearest, width, size))
+    proof {
+      modulo_of_natural(place.value(), modulus.value())
+      multiples_vanish(below.value(), -1, modulus.value())
+      highest_limb_is_zero(wholes(numbers[index]), modulus, layout)
+      remainder_will_do(0, two_to(width), two_to((size - 1 + index) * width), modulus.value())
+      two_to_sum((size - 1 + index) * width, width)
+    }
+
     place = below.shl(width)
   }
 
+  spec before = numbers
   numbers[0][size - 1] = -1.0
+  proof same_limbs(wholes(before[0]), wholes(numbers[0]), size - 1, width)
   numbers
+}
+
+proof fn highest_limb_is_zero(limbs: [Int], modulus: Nat, layout: Layout) {
+  spec last = layout.size - 1
+
+  require has_spare_bits(layout, modulus), limbs.size >= layout.size
+  require every i in 0..last { limbs[i].abs() <= layout.carried }
+  require number_in(limbs, layout.size, layout.width).abs() <= modulus.value()
+
+  claim limbs[last] == 0
+
+  carried_number_is_small(limbs, last, layout.width)
+  two_to_sum(modulus.bit_length(), 2)
+  two_to_grows(modulus.bit_length() + 2, last * layout.width)
+  small_multiple_is_zero(limbs[last], two_to(last * layout.width))
 }
 
 fn Folding.add_strip(edit self, numbers: [List<F64>], at: Size) {
