@@ -27,9 +27,16 @@ pub type Modulus {
   carrier: Carrier,
   finisher: Finisher,
 }
-  claim @finisher.modulus == @value
+  claim @finisher.modulus == @value and @carrier.engine.modulus == @value
   claim @finisher.width == @carrier.engine.layout.width
     and @finisher.size() == @carrier.engine.layout.size
+
+  // No call changes what the residues and sums that it wasn't given stand for.
+  claim every method {
+    @value == old @value
+      and @fingerprint == old @fingerprint
+      and identical(@carrier.engine.layout, old @carrier.engine.layout)
+  }
 
 // A number under a modulus. One value has many forms, so finish two residues to compare them.
 // Passing one to a different modulus, or to one with a different plan, panics.
@@ -47,6 +54,15 @@ ZeroModulus is Shown {
 // Plans folding if the value is close to a power of two or has few signed bits, and otherwise
 // Barrett reduction. You may ask for either plan instead, whatever the value.
 pub fn Modulus.new(value: Nat, plan: Plan? = none) -> Modulus fails ZeroModulus {
+  claim fails == value.is_zero()
+  claim if succeeds {
+    result.value == value and (plan is none or plan == result.plan)
+  }
+
+  claim if succeeds and value.bit_length() <= if result.plan is :folding { 85 } else { 129 } {
+    result.has_proved_sums() and result.has_proved_products()
+  }
+
   if value.is_zero() { fail ZeroModulus {} }
 
   chosen = plan else planning.plan_for(value)
@@ -68,28 +84,55 @@ pub spec fn Modulus.value_of(self, a: Residue) -> Int {
   @reduced(a.number.value(@carrier.engine.layout))
 }
 
+// Says whether a residue is this modulus's, and all its words are within their tracked bound.
+pub spec fn Modulus.is_sound(self, a: Residue) -> Bool {
+  @owns(a) and a.number.is_valid(@carrier.engine.layout)
+}
+
+// Says whether a residue is sound, and stands for a number's remainder.
+pub spec fn Modulus.holds(self, a: Residue, number: Int) -> Bool {
+  @is_sound(a) and @value_of(a) == @reduced(number)
+}
+
+// These are the same for a sum.
+pub spec fn Modulus.total_of(self, sum: ProductSum) -> Int {
+  sum.products.remainder(@carrier.engine)
+}
+
+pub spec fn Modulus.is_sound_sum(self, sum: ProductSum) -> Bool {
+  @owns_sum(sum) and sum.products.is_valid(@carrier.engine.layout)
+}
+
+pub spec fn Modulus.holds_total(self, sum: ProductSum, number: Int) -> Bool {
+  @is_sound_sum(sum) and @total_of(sum) == @reduced(number)
+}
+
+// These say which moduli the claims below cover. The others are only tested (README.md).
+pub spec fn Modulus.has_proved_sums(self) -> Bool { @carrier.engine.has_proved_sums() }
+pub spec fn Modulus.has_proved_products(self) -> Bool { @carrier.engine.has_proved_products() }
+
 // The number may be larger than the modulus.
 pub fn Modulus.load(self, number: Nat) -> Residue {
-  claim @owns(result) and @value_of(result) == @reduced(number.value())
+  claim @holds(result, number.value())
 
   @load_signed(false, number)
 }
 
 pub fn Modulus.load_int(self, number: Int) -> Residue {
-  claim @owns(result) and @value_of(result) == @reduced(number)
+  claim @holds(result, number)
 
   @load_integer(Integer.from_int(number))
 }
 
 pub fn Modulus.load_integer(self, number: Integer) -> Residue {
-  claim @owns(result) and @value_of(result) == @reduced(number.value())
+  claim @holds(result, number.value())
 
   @load_signed(number.negative, number.magnitude)
 }
 
 fn Modulus.load_signed(self, is_negative: Bool, magnitude: Nat) -> Residue {
   spec sign = if is_negative { -1 } else { 1 }
-  claim @owns(result) and @value_of(result) == @reduced(sign * magnitude.value()) by {
+  claim @holds(result, sign * magnitude.value()) by {
     modulo_of_natural(magnitude.value(), @value.value())
     remainder_will_do(0, sign, magnitude.value(), @value.value())
   }
@@ -120,6 +163,9 @@ pub inline fn Modulus.owns(self, a: Residue) -> Bool {
 
 pub inline fn Modulus.add(edit self, take a: Residue, b: Residue) -> Residue {
   require @owns(a), @owns(b)
+  claim if @has_proved_sums() and @is_sound(a) and @is_sound(b) {
+    @holds(result, @value_of(a) + @value_of(b))
+  }
 
   @carrier.add(edit a.number, :plus, b.number)
   a
@@ -127,16 +173,24 @@ pub inline fn Modulus.add(edit self, take a: Residue, b: Residue) -> Residue {
 
 pub inline fn Modulus.sub(edit self, take a: Residue, b: Residue) -> Residue {
   require @owns(a), @owns(b)
+  claim if @has_proved_sums() and @is_sound(a) and @is_sound(b) {
+    @holds(result, @value_of(a) - @value_of(b))
+  }
 
   @carrier.add(edit a.number, :minus, b.number)
   a
 }
 
-pub inline fn Modulus.neg(edit self, take a: Residue) -> Residue { @scale(a, -1) }
+pub inline fn Modulus.neg(edit self, take a: Residue) -> Residue {
+  claim if @has_proved_sums() and @is_sound(a) { @holds(result, -@value_of(a)) }
+
+  @scale(a, -1)
+}
 
 // Multiplies by a small number, for about the cost of a sum.
 pub inline fn Modulus.scale(edit self, take a: Residue, factor: i32) -> Residue {
   require @owns(a)
+  claim if @has_proved_sums() and @is_sound(a) { @holds(result, @value_of(a) * factor) }
 
   @carrier.scale(edit a.number, factor)
   a
@@ -144,6 +198,9 @@ pub inline fn Modulus.scale(edit self, take a: Residue, factor: i32) -> Residue 
 
 pub inline fn Modulus.mul(edit self, take a: Residue, b: Residue) -> Residue {
   require @owns(a), @owns(b)
+  claim if @has_proved_products() and @is_sound(a) and @is_sound(b) {
+    @holds(result, @value_of(a) * @value_of(b))
+  }
 
   @carrier.multiply(edit a.number, b.number)
   a
@@ -151,6 +208,7 @@ pub inline fn Modulus.mul(edit self, take a: Residue, b: Residue) -> Residue {
 
 pub inline fn Modulus.square(edit self, take a: Residue) -> Residue {
   require @owns(a)
+  claim if @has_proved_products() and @is_sound(a) { @holds(result, @value_of(a) * @value_of(a)) }
 
   @carrier.square(edit a.number)
   a
@@ -158,6 +216,8 @@ pub inline fn Modulus.square(edit self, take a: Residue) -> Residue {
 
 // Returns a sum of no products, which is zero.
 pub fn Modulus.new_sum(self) -> ProductSum {
+  claim if @has_proved_products() { @holds_total(result, 0) }
+
   ProductSum { fingerprint: @fingerprint, products: TrackedSum.zero(@carrier.engine) }
 }
 
@@ -168,12 +228,18 @@ pub inline fn Modulus.owns_sum(self, sum: ProductSum) -> Bool {
 
 pub inline fn Modulus.add_product(edit self, edit sum: ProductSum, a: Residue, b: Residue) {
   require @owns_sum(sum), @owns(a), @owns(b)
+  claim if @has_proved_products() and @is_sound_sum(old sum) and @is_sound(a) and @is_sound(b) {
+    @holds_total(sum, @total_of(old sum) + @value_of(a) * @value_of(b))
+  }
 
   @carrier.add_product(edit sum.products, :plus, a.number, b.number)
 }
 
 pub inline fn Modulus.sub_product(edit self, edit sum: ProductSum, a: Residue, b: Residue) {
   require @owns_sum(sum), @owns(a), @owns(b)
+  claim if @has_proved_products() and @is_sound_sum(old sum) and @is_sound(a) and @is_sound(b) {
+    @holds_total(sum, @total_of(old sum) - @value_of(a) * @value_of(b))
+  }
 
   @carrier.add_product(edit sum.products, :minus, a.number, b.number)
 }
@@ -181,6 +247,9 @@ pub inline fn Modulus.sub_product(edit self, edit sum: ProductSum, a: Residue, b
 // Returns the sum's value and sets the sum to zero, so that it can be used again.
 pub fn Modulus.drain(edit self, edit sum: ProductSum) -> Residue {
   require @owns_sum(sum)
+  claim if @has_proved_products() and @is_sound_sum(old sum) {
+    @holds(result, @total_of(old sum)) and @holds_total(sum, 0)
+  }
 
   Residue { fingerprint: @fingerprint, number: @carrier.drain(edit sum.products) }
 }
@@ -189,6 +258,7 @@ pub fn Modulus.drain(edit self, edit sum: ProductSum) -> Residue {
 // about to be a factor of many products, since each would carry a copy of it.
 pub fn Modulus.carry(edit self, take a: Residue) -> Residue {
   require @owns(a)
+  claim if @has_proved_sums() and @is_sound(a) { @holds(result, @value_of(a)) }
 
   @carrier.carry(edit a.number)
   a

@@ -3,6 +3,7 @@
 
 import big { Nat }
 import ../limbs/layout { Layout }
+import ../limbs/meaning { modulo }
 import ../reduction/barrett
 import ../reduction/folding
 import ../reduction/triple_reducer { TripleReducer }
@@ -11,7 +12,20 @@ import ./vector_engine { VectorEngine }
 
 type Unit = scalar(TripleReducer) | vector(VectorEngine)
 
-pub type Engine { pub readonly layout: Layout, unit: Unit }
+pub type Engine { pub readonly modulus: ProofOnly<Nat>, pub readonly layout: Layout, unit: Unit }
+  claim match @unit {
+    :scalar(reducer) => @layout.method is :scalar and reducer.modulus == @modulus
+    :vector(_) => @layout.method is not :scalar
+  }
+
+// A number's true remainder.
+pub spec fn Engine.reduced(self, number: Int) -> Int { modulo(number, @modulus.value()) }
+
+// The claims on sums, multiples and carry passes cover these engines.
+pub spec fn Engine.has_proved_sums(self) -> Bool { @layout.method is :scalar }
+
+// The claims on products, and on sums of them, cover these.
+pub spec fn Engine.has_proved_products(self) -> Bool { @layout.method is :scalar }
 
 pub fn layout_for(modulus: Nat, plan: Plan) -> Layout {
   match plan {
@@ -22,6 +36,7 @@ pub fn layout_for(modulus: Nat, plan: Plan) -> Layout {
 
 pub fn Engine.new(modulus: Nat, plan: Plan) -> Engine {
   require not modulus.is_zero()
+  claim result.modulus == modulus
 
   layout = layout_for(modulus, plan)
   unit: Unit = match (layout.method, plan) {
@@ -30,7 +45,7 @@ pub fn Engine.new(modulus: Nat, plan: Plan) -> Engine {
     else => :vector(VectorEngine.new(modulus, layout, plan))
   }
 
-  Engine { layout, unit }
+  Engine { modulus: proof_only(modulus), layout, unit }
 }
 
 pub inline fn Engine.scalar(self) -> read TripleReducer {

@@ -4,12 +4,17 @@
 import big { Nat }
 import ../limbs/convert { limb_is_small, limb_of, limbs_add_up, split, split_into }
 import ../limbs/layout { Bound, Layout, in_bases, weight_of }
-import ../limbs/meaning { modulo, number_in, wholes }
+import ../limbs/meaning {
+  modulo, number_in, numbers_add, remainder_will_do, remainders_add, remainders_multiply, wholes,
+}
 import ../limbs/rows {
   Row, Width, are_within, carried_bound, fused, lanes, max_bound, minus, plus, put_row, row_at,
   splat, times, zero_row,
 }
-import ../limbs/triple { Triple, Wide, high_part, passed_up, triple_width }
+import ../limbs/triple {
+  Triple, Wide, high_part, limbs_join, passed_up, products_are_within, triple_base, triple_width,
+  wide_value,
+}
 import ../reduction/finisher { Finisher }
 import ./column_sum { ColumnSum }
 import ./engine { Engine }
@@ -45,6 +50,22 @@ pub spec fn Tracked.value(self, layout: Layout) -> Int {
 pub fn Tracked.is_sound(self) -> Bool {
   if @words is :triple(limbs) { return limbs.all(limb => limb.abs() <= @bound) }
   are_within(@floats(), @bound)
+}
+
+// Says whether the words are the kind that a layout uses, and are sound, with zeros above the
+// limbs.
+pub spec fn Tracked.is_valid(self, layout: Layout) -> Bool {
+  (@words is :triple(_)) == (layout.method is :scalar)
+    and (@words is :list(_)) == (layout.size > lanes)
+    and @word_count() == layout.word_count
+    and @is_sound()
+    and every i in layout.size..layout.word_count { @limbs()[i] == 0 }
+}
+
+pub spec fn Tracked.remainder(self, engine: Engine) -> Int { engine.reduced(@value(engine.layout)) }
+
+pub spec fn Tracked.stands_for(self, number: Int, engine: Engine) -> Bool {
+  @is_valid(engine.layout) and @remainder(engine) == engine.reduced(number)
 }
 
 // Returns the bound on a sum or a difference, or none if it might overflow.
@@ -128,7 +149,7 @@ inline fn Tracked.row(self) -> read Row {
 pub simd fn Tracked.of(is_negative: Bool, number: Nat, layout: Layout) -> Tracked {
   require number.bit_length() < layout.size * layout.width
   claim result.value(layout) == if is_negative { -number.value() } else { number.value() }
-  claim result.is_sound() and result.word_count() == layout.word_count
+  claim result.is_valid(layout)
 
   sign = if is_negative { -1 } else { 1 }
   bound = layout.bound_for(number.bit_length())
@@ -150,8 +171,15 @@ pub simd fn Tracked.of(is_negative: Bool, number: Nat, layout: Layout) -> Tracke
   Tracked { words, bound }
 }
 
-// Reduces columns that are within max_bound once they've spilled.
+// Reduces the columns of a sum or a multiple.
 pub fn Tracked.of_wide(wide: Wide, engine: Engine) -> Tracked {
+  claim result.bound == engine.layout.carried
+  claim if triple.is_within(wide, triple_base * max_bound / 3) {
+    result.stands_for(wide_value(wide), engine)
+  } by {
+    limbs_join(result.limbs())
+  }
+
   Tracked {
     words: :triple(engine.scalar().reduce(triple.carried(wide))),
     bound: engine.layout.carried,
@@ -181,6 +209,32 @@ pub inline fn Tracked.try_add(edit self, sign: Sign, other: Tracked) -> Bool {
   tested claim if result and (old self).is_sound() and other.is_sound() {
     @is_sound()
       and every i in 0..@word_count() { @limb(i) == (old self).limb(i) + sign.unit * other.limb(i) }
+  }
+
+  claim result == (sum_bound(old @bound, other.bound) is not none)
+  claim result or identical(self, old self)
+  claim every engine: Engine {
+    if result
+        and engine.has_proved_sums()
+        and (old self).is_valid(engine.layout)
+        and other.is_valid(engine.layout) {
+      @stands_for((old self).remainder(engine) + sign.unit * other.remainder(engine), engine)
+    }
+  } by {
+    numbers_add(
+      @limbs(),
+      (old self).limbs(),
+      sign.unit,
+      other.limbs(),
+      engine.layout.size,
+      engine.layout.width,
+    )
+    remainders_add(
+      (old self).value(engine.layout),
+      sign.unit,
+      other.value(engine.layout),
+      engine.modulus.value(),
+    )
   }
 
   @bound = sum_bound(@bound, other.bound) else return false
@@ -216,6 +270,24 @@ pub inline fn Tracked.try_scale(edit self, factor: i32) -> Bool {
     @is_sound() and every i in 0..@word_count() { @limb(i) == (old self).limb(i) * factor }
   }
 
+  claim result == (multiple_bound(old @bound, factor) is not none)
+  claim result or identical(self, old self)
+  claim every engine: Engine {
+    if result and engine.has_proved_sums() and (old self).is_valid(engine.layout) {
+      @stands_for((old self).remainder(engine) * factor, engine)
+    }
+  } by {
+    numbers_add(
+      @limbs(),
+      (old self).limbs(),
+      factor - 1,
+      (old self).limbs(),
+      engine.layout.size,
+      engine.layout.width,
+    )
+    remainder_will_do(0, factor, (old self).value(engine.layout), engine.modulus.value())
+  }
+
   @bound = multiple_bound(@bound, factor) else return false
   match edit @words {
     :triple(limbs) => for i in 0..3 { limbs[i] *= factor }
@@ -235,6 +307,14 @@ simd fn scale_limbs(edit limbs: [F64], factor: F64) {
 }
 
 pub fn Tracked.carry(edit self, engine: Engine) {
+  claim @bound == engine.layout.carried
+  claim if engine.has_proved_sums() and (old self).is_valid(engine.layout) {
+    @stands_for((old self).remainder(engine), engine)
+  } by {
+    limbs_join(@limbs())
+    limbs_join((old self).limbs())
+  }
+
   if edit @words is :triple(limbs) {
     if high_part(limbs[2]) != 0 { return @scale_and_carry(1, engine) }
     limbs = passed_up(limbs[0], limbs[1], limbs[2])
@@ -248,6 +328,13 @@ pub fn Tracked.carry(edit self, engine: Engine) {
 // Multiplies by any factor, and carries. Unless that's 1, the number has to be carried already.
 pub fn Tracked.scale_and_carry(edit self, factor: i32, engine: Engine) {
   require factor == 1 or @bound <= engine.layout.carried
+  claim @bound == engine.layout.carried
+  claim if engine.has_proved_sums() and (old self).is_valid(engine.layout) {
+    @stands_for((old self).remainder(engine) * factor, engine)
+  } by {
+    limbs_join((old self).limbs())
+    remainder_will_do(0, factor, (old self).value(engine.layout), engine.modulus.value())
+  }
 
   if @words is :triple(limbs) {
     self = Tracked.of_wide(triple.multiple(limbs, factor), engine)
@@ -257,7 +344,46 @@ pub fn Tracked.scale_and_carry(edit self, factor: i32, engine: Engine) {
   }
 }
 
+// What a product can rely on, from its factors' bounds.
+pub proof fn factors_fit(a: Tracked, b: Tracked, engine: Engine) {
+  spec product = a.value(engine.layout) * b.value(engine.layout)
+
+  require a.is_valid(engine.layout), b.is_valid(engine.layout)
+
+  claim engine.reduced(product) == engine.reduced(a.remainder(engine) * b.remainder(engine))
+  claim if a.words is :triple(x) and b.words is :triple(y) {
+    triple.have_products_within(x, y, a.bound * b.bound)
+      and product == triple.triple_value(x) * triple.triple_value(y)
+  }
+
+  claim if a.words is :triple(x)
+      and b.words is :triple(y)
+      and product_bound(a.bound, b.bound, engine.layout) is not none {
+    triple.have_products_within(x, y, Int(triple.max_limb_product))
+  }
+
+  remainders_multiply(a.value(engine.layout), b.value(engine.layout), engine.modulus.value())
+  if a.words is :triple(x) and b.words is :triple(y) {
+    products_are_within(x, y, a.bound, b.bound)
+    limbs_join(x)
+    limbs_join(y)
+  }
+}
+
 pub inline fn Tracked.try_multiply(edit self, other: Tracked, edit engine: Engine) -> Bool {
+  spec layout = old engine.layout
+  claim result == (product_bound(old @bound, other.bound, layout) is not none)
+  claim result or identical(self, old self)
+  claim if result
+      and engine.has_proved_products()
+      and (old self).is_valid(layout)
+      and other.is_valid(layout) {
+    @stands_for((old self).remainder(engine) * other.remainder(engine), engine)
+  } by {
+    factors_fit(old self, other, engine)
+    limbs_join(@limbs())
+  }
+
   bound = product_bound(@bound, other.bound, engine.layout) else return false
   match edit @words {
     :triple(limbs) => engine.scalar().multiply(edit limbs, other.triple())
@@ -270,6 +396,15 @@ pub inline fn Tracked.try_multiply(edit self, other: Tracked, edit engine: Engin
 }
 
 pub inline fn Tracked.try_square(edit self, edit engine: Engine) -> Bool {
+  claim result == (product_bound(old @bound, old @bound, engine.layout) is not none)
+  claim result or identical(self, old self)
+  claim if result and engine.has_proved_products() and (old self).is_valid(engine.layout) {
+    @stands_for((old self).remainder(engine) * (old self).remainder(engine), engine)
+  } by {
+    factors_fit(old self, old self, engine)
+    limbs_join(@limbs())
+  }
+
   bound = product_bound(@bound, @bound, engine.layout) else return false
   match edit @words {
     :triple(limbs) => engine.scalar().square(edit limbs)

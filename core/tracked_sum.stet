@@ -1,17 +1,35 @@
 // A sum of products that hasn't been reduced, with a bound on how far its columns have grown.
 
 import ../limbs/layout { Bound, Layout, weight_of }
-import ../limbs/triple { TripleSum, triple_width }
+import ../limbs/meaning { remainder_will_do, remainders_add }
+import ../limbs/triple { TripleSum, limbs_join, triple_base, triple_width }
 import ./column_sum { ColumnSum }
 import ./engine { Engine }
-import ./tracked { Sign, Tracked, product_bound, sum_bound }
+import ./tracked { Sign, Tracked, factors_fit, product_bound, sum_bound }
 
 type Terms = triples(TripleSum) | columns(ColumnSum)
 
 // The bound is on the columns as they'll be once each has passed its high part to the next.
 pub type TrackedSum { terms: Terms, bound: Bound }
 
+// Says whether the columns are the kind that a layout uses, and are within the bound.
+pub spec fn TrackedSum.is_valid(self, layout: Layout) -> Bool {
+  @terms is :triples(sum) and layout.method is :scalar and sum.is_within(triple_base * @bound / 3)
+}
+
+spec fn TrackedSum.value(self) -> Int {
+  if @terms is :triples(sum) { sum.value() } else { 0 }
+}
+
+pub spec fn TrackedSum.remainder(self, engine: Engine) -> Int { engine.reduced(@value()) }
+
+pub spec fn TrackedSum.stands_for(self, number: Int, engine: Engine) -> Bool {
+  @is_valid(engine.layout) and @remainder(engine) == engine.reduced(number)
+}
+
 pub fn TrackedSum.zero(engine: Engine) -> TrackedSum {
+  claim if engine.has_proved_products() { result.stands_for(0, engine) }
+
   is_scalar = engine.layout.method is :scalar
   TrackedSum {
     terms: if is_scalar {
@@ -46,6 +64,36 @@ pub inline fn TrackedSum.try_add(
   b: Tracked,
   edit engine: Engine,
 ) -> Bool {
+  spec layout = old engine.layout
+  claim result
+    == (product_bound(a.bound, b.bound, layout) is some(added)
+      and sum_bound(old @bound, added) is not none)
+  claim result or identical(self, old self)
+  claim if result
+      and engine.has_proved_products()
+      and (old self).is_valid(layout)
+      and a.is_valid(layout)
+      and b.is_valid(layout) {
+    @stands_for(
+      (old self).remainder(engine) + sign.unit * (a.remainder(engine) * b.remainder(engine)),
+      engine,
+    )
+  } by {
+    factors_fit(a, b, engine)
+    remainders_add(
+      (old self).value(),
+      sign.unit,
+      a.value(layout) * b.value(layout),
+      engine.modulus.value(),
+    )
+    remainder_will_do(
+      (old self).remainder(engine),
+      sign.unit,
+      a.remainder(engine) * b.remainder(engine),
+      engine.modulus.value(),
+    )
+  }
+
   growth = product_bound(a.bound, b.bound, engine.layout) else return false
   @bound = sum_bound(@bound, growth) else return false
   match edit @terms {
@@ -60,8 +108,17 @@ pub inline fn TrackedSum.try_add(
 }
 
 pub fn TrackedSum.carry(edit self, engine: Engine) {
+  claim @bound == engine.layout.carried
+  claim if engine.has_proved_products() and (old self).is_valid(engine.layout) {
+    @stands_for((old self).remainder(engine), engine)
+  }
+
   match edit @terms {
-    :triples(sum) => sum = TripleSum.of(Tracked.of_wide(sum.columns(), engine).triple())
+    :triples(sum) => {
+      number = Tracked.of_wide(sum.columns(), engine)
+      proof limbs_join(number.limbs())
+      sum = TripleSum.of(number.triple())
+    }
     :columns(sum) => sum.carry(engine.vector())
   }
 
@@ -70,6 +127,10 @@ pub fn TrackedSum.carry(edit self, engine: Engine) {
 
 // Returns the sum's value, and leaves zero behind.
 pub fn TrackedSum.drain(edit self, edit engine: Engine) -> Tracked {
+  claim if engine.has_proved_products() and (old self).is_valid(engine.layout) {
+    result.stands_for((old self).remainder(engine), engine) and @stands_for(0, engine)
+  }
+
   bound = max(replace(edit @bound, 0), engine.layout.carried)
   match edit @terms {
     :triples(sum) => Tracked.of_wide(replace(edit sum, TripleSum.of([0; 3])).columns(), engine)

@@ -118,6 +118,7 @@ spec fn is_rounded_right(grid: Grid, width: Width, size: Size, weight: Int) -> B
 pub fn Layout.holding(bits: Size, extra_limbs: Size = 0) -> Layout {
   require extra_limbs <= 1
   claim (result.size + extra_limbs) * result.width >= bits
+  claim (result.method is :scalar) == (bits <= (3 + extra_limbs) * triple_width)
 
   if bits <= (3 + extra_limbs) * triple_width { return Layout.new(triple_width, 3, :scalar) }
   for at, span in Span.all {
@@ -141,7 +142,9 @@ pub fn Layout.holding(bits: Size, extra_limbs: Size = 0) -> Layout {
 fn fitted(grid: Grid, bits: Size, extra_limbs: Size) -> Layout? {
   require grid.planes is 2 | 3 | 6
   proved require bits > (89 + extra_limbs) * 48
-  claim if result is some(layout) { (layout.size + extra_limbs) * layout.width >= bits }
+  claim if result is some(layout) {
+    layout.method is :fourier(_) and (layout.size + extra_limbs) * layout.width >= bits
+  }
 
   // Barrett reduction multiplies by one more limb than a number has. A fold may add 1 to a limb
   // for each of the others, which has to be small beside the base.

@@ -64,6 +64,21 @@ pub proof fn remainder_will_do(start: Int, factor: Int, number: Int, modulus: In
   }
 }
 
+pub proof fn remainders_add(a: Int, sign: Int, b: Int, modulus: Int) {
+  claim modulo(a + sign * b, modulus)
+    == modulo(modulo(a, modulus) + sign * modulo(b, modulus), modulus)
+
+  remainder_will_do(a, sign, b, modulus)
+  remainder_will_do(sign * modulo(b, modulus), 1, a, modulus)
+}
+
+pub proof fn remainders_multiply(a: Int, b: Int, modulus: Int) {
+  claim modulo(a * b, modulus) == modulo(modulo(a, modulus) * modulo(b, modulus), modulus)
+
+  remainder_will_do(0, a, b, modulus)
+  remainder_will_do(0, modulo(b, modulus), a, modulus)
+}
+
 // The number that the first `count` limbs stand for.
 pub spec fn number_in(limbs: [Int], count: Int, width: Int) -> Int {
   if count <= 0 { return 0 }
@@ -75,6 +90,22 @@ pub proof fn same_limbs(a: [Int], b: [Int], count: Int, width: Int) {
   claim number_in(a, count, width) == number_in(b, count, width)
 
   if count > 0 { same_limbs(a, b, count - 1, width) }
+}
+
+pub proof fn numbers_add(total: [Int], a: [Int], factor: Int, b: [Int], count: Int, width: Int) {
+  require count <= min(total.size, min(a.size, b.size))
+  require every i in 0..count { total[i] == a[i] + factor * b[i] }
+  claim number_in(total, count, width)
+    == number_in(a, count, width) + factor * number_in(b, count, width)
+
+  if count > 0 {
+    numbers_add(total, a, factor, b, count - 1, width)
+    big.multiply_both_sides(
+      two_to((count - 1) * width),
+      total[count - 1],
+      a[count - 1] + factor * b[count - 1],
+    )
+  }
 }
 
 // Limbs that are within a bound come to a little more than that bound in the highest one's place.

@@ -8,6 +8,9 @@ pub const triple_width = 46
 pub const triple_base = 1 << triple_width
 const half_base = triple_base / 2
 
+// Neither reduction can take a product of numbers whose limbs multiply to more than this.
+pub const max_limb_product = i128(triple_base) << 49
+
 pub type Limb = Int where -max_bound <= it <= max_bound
 pub type Triple = [Limb; 3]
 
@@ -126,7 +129,7 @@ pub inline fn multiple(a: Triple, factor: i32) -> Wide {
 // Returns each column's low part, plus the high part of the one below. None waits for another.
 pub inline fn spilled(wide: Wide) -> [Int; 6] {
   claim columns_value(result) == wide_value(wide)
-  claim if is_within(wide, triple_base << 49) { are_reducible(result) }
+  claim if is_within(wide, Int(max_limb_product)) { are_reducible(result) }
 
   var columns = [0; 6], high = 0
   for k in 0..5 {

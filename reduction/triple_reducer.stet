@@ -10,8 +10,8 @@ import ../limbs/meaning {
 }
 import ../limbs/rows { carried_bound }
 import ../limbs/triple {
-  Triple, are_reducible, columns_value, high_part, is_bounded, joined, limbs_join, low_part,
-  passed_up, triple_base, triple_value, triple_width,
+  Triple, are_reducible, columns_value, have_products_within, high_part, is_bounded, joined,
+  limbs_join, low_part, max_limb_product, passed_up, triple_base, triple_value, triple_width,
 }
 import ./barrett { Divisor, is_reciprocal, quotient_is_close, slack_for }
 import ./folding { has_spare_bits, is_short_number, short_numbers_for }
@@ -121,10 +121,20 @@ fn lifted<n>(limbs: [F64]) -> [Int; n] {
 
 // Sets a to a * b, reduced and carried.
 pub fn TripleReducer.multiply(self, edit a: Triple, b: Triple) {
+  claim if have_products_within(old a, b, Int(max_limb_product)) {
+    @has_reduced(a, triple_value(old a) * triple_value(b))
+  }
+
   a = @reduce(triple.spilled(triple.product(a, b)))
 }
 
-pub fn TripleReducer.square(self, edit a: Triple) { a = @reduce(triple.spilled(triple.square(a))) }
+pub fn TripleReducer.square(self, edit a: Triple) {
+  claim if have_products_within(old a, old a, Int(max_limb_product)) {
+    @has_reduced(a, triple_value(old a) * triple_value(old a))
+  }
+
+  a = @reduce(triple.spilled(triple.square(a)))
+}
 
 // Says whether the limbs are carried, and leave the same remainder as a number.
 pub spec fn TripleReducer.has_reduced(self, limbs: Triple, number: Int) -> Bool {
