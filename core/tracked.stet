@@ -3,14 +3,14 @@
 
 import big { Nat }
 import ../limbs/convert { limb_is_small, limb_of, limbs_add_up, split, split_into }
+import ../limbs/floats { floats_round_right }
 import ../limbs/layout { Bound, Layout, in_bases, weight_of }
 import ../limbs/meaning {
-  modulo, number_in, numbers_add, remainder_will_do, remainders_add, remainders_multiply, wholes,
+  modulo, number_in, numbers_add, product_is_within, remainder_will_do, remainders_add,
+  remainders_multiply, wholes,
 }
-import ../limbs/rows {
-  Row, Width, are_within, carried_bound, fused, lanes, max_bound, minus, plus, put_row, row_at,
-  splat, times, zero_row,
-}
+import ../limbs/rows { Row, Width, are_within, carried_bound, lanes, max_bound, zero_row }
+import ../limbs/sums { add_limbs, add_row, scale_limbs, scale_row, sub_row }
 import ../limbs/triple {
   Triple, Wide, high_part, limbs_join, passed_up, products_are_within, triple_base, triple_width,
   wide_value,
@@ -19,7 +19,7 @@ import ../reduction/finisher { Finisher }
 import ./column_sum { ColumnSum }
 import ./engine { Engine }
 
-pub table Sign | unit: Int {
+pub table Sign | unit: i32 {
   plus         | 1
   minus        | -1
 }
@@ -28,10 +28,6 @@ pub table Sign | unit: Int {
 type Words = triple(Triple) | row(Row) | list(List<F64>)
 
 pub type Tracked { words: Words, pub readonly bound: Bound }
-
-spec fn Tracked.limb(self, i: Size) -> Int {
-  if @words is :triple(limbs) { limbs[i] } else { @floats()[i].to_int() else 0 }
-}
 
 pub spec fn Tracked.limbs(self) -> [Int] {
   match @words {
@@ -203,16 +199,43 @@ pub simd fn Tracked.finish(self, finisher: Finisher) -> Nat {
   finisher.finish(i => limbs[i].to_int(-max_bound, max_bound) else panic("a limb has overflowed"))
 }
 
+// Says whether each word is exactly a's plus a factor times b's, and is within the bound, as long
+// as theirs are within their own.
+spec fn Tracked.is_sum(self, a: Tracked, factor: Int, b: Tracked) -> Bool {
+  if not (a.is_sound() and b.is_sound() and (a.words is :triple(_) or floats_round_right())) {
+    return true
+  }
+
+  (@words is :triple(_)) == (a.words is :triple(_))
+    and (@words is :list(_)) == (a.words is :list(_))
+    and @word_count() == a.word_count()
+    and @word_count() == b.word_count()
+    and @is_sound()
+    and every i in 0..@word_count() { @limbs()[i] == a.limbs()[i] + factor * b.limbs()[i] }
+}
+
+// Working word by word gives a sum's remainder, or a multiple's.
+proof fn words_add_up(total: Tracked, a: Tracked, factor: Int, b: Tracked, engine: Engine) {
+  spec layout = engine.layout
+  spec is_covered = engine.has_proved_sums()
+    and a.is_valid(layout)
+    and b.is_valid(layout)
+    and total.is_sum(a, factor, b)
+  claim if is_covered {
+    total.stands_for(a.remainder(engine) + factor * b.remainder(engine), engine)
+  }
+
+  if is_covered {
+    numbers_add(total.limbs(), a.limbs(), factor, b.limbs(), layout.size, layout.width)
+    remainders_add(a.value(layout), factor, b.value(layout), engine.modulus.value())
+  }
+}
+
 // This and the other methods that start with `try` return false, and do nothing, if the bounds
 // don't allow it.
 pub inline fn Tracked.try_add(edit self, sign: Sign, other: Tracked) -> Bool {
-  tested claim if result and (old self).is_sound() and other.is_sound() {
-    @is_sound()
-      and every i in 0..@word_count() { @limb(i) == (old self).limb(i) + sign.unit * other.limb(i) }
-  }
-
   claim result == (sum_bound(old @bound, other.bound) is not none)
-  claim result or identical(self, old self)
+  claim if result { @is_sum(old self, sign.unit, other) } else { identical(self, old self) }
   claim every engine: Engine {
     if result
         and engine.has_proved_sums()
@@ -221,20 +244,7 @@ pub inline fn Tracked.try_add(edit self, sign: Sign, other: Tracked) -> Bool {
       @stands_for((old self).remainder(engine) + sign.unit * other.remainder(engine), engine)
     }
   } by {
-    numbers_add(
-      @limbs(),
-      (old self).limbs(),
-      sign.unit,
-      other.limbs(),
-      engine.layout.size,
-      engine.layout.width,
-    )
-    remainders_add(
-      (old self).value(engine.layout),
-      sign.unit,
-      other.value(engine.layout),
-      engine.modulus.value(),
-    )
+    words_add_up(self, old self, sign.unit, other, engine)
   }
 
   @bound = sum_bound(@bound, other.bound) else return false
@@ -245,65 +255,42 @@ pub inline fn Tracked.try_add(edit self, sign: Sign, other: Tracked) -> Bool {
     } else {
       sub_row(edit row, other.row())
     }
-    :list(list) => add_limbs(edit list, F64(sign.unit), other.floats())
+    :list(list) => add_limbs(edit list, sign.unit, other.floats())
   }
 
   true
 }
 
-// These are calls so that a row is stored whole, which is the only way that it's quick to load.
-simd fn add_row(edit row: Row, other: Row) { row = plus(row, other) }
-simd fn sub_row(edit row: Row, other: Row) { row = minus(row, other) }
-simd fn scale_row(edit row: Row, factor: F64) { row = times(row, splat(factor)) }
-
-simd fn add_limbs(edit limbs: [F64], sign: F64, other: [F64]) {
-  require other.size == limbs.size, limbs.size % lanes == 0
-
-  for index in 0..limbs.size / lanes {
-    at = index * lanes
-    put_row(edit limbs, at, fused(row_at(other, at), splat(sign), row_at(limbs, at)))
-  }
-}
-
 pub inline fn Tracked.try_scale(edit self, factor: i32) -> Bool {
-  tested claim if result and (old self).is_sound() {
-    @is_sound() and every i in 0..@word_count() { @limb(i) == (old self).limb(i) * factor }
+  claim result == (multiple_bound(old @bound, factor) is not none)
+  claim if result {
+    @is_sum(old self, Int(factor) - 1, old self)
+  } else {
+    identical(self, old self)
   }
 
-  claim result == (multiple_bound(old @bound, factor) is not none)
-  claim result or identical(self, old self)
   claim every engine: Engine {
     if result and engine.has_proved_sums() and (old self).is_valid(engine.layout) {
       @stands_for((old self).remainder(engine) * factor, engine)
     }
   } by {
-    numbers_add(
-      @limbs(),
-      (old self).limbs(),
-      factor - 1,
-      (old self).limbs(),
-      engine.layout.size,
-      engine.layout.width,
-    )
-    remainder_will_do(0, factor, (old self).value(engine.layout), engine.modulus.value())
+    words_add_up(self, old self, Int(factor) - 1, old self, engine)
+  }
+
+  prove every limb in @limbs() {
+    if limb.abs() <= @bound { (limb * factor).abs() <= @bound * Int(factor).abs() }
+  } by {
+    product_is_within(limb, factor, @bound, Int(factor).abs())
   }
 
   @bound = multiple_bound(@bound, factor) else return false
   match edit @words {
     :triple(limbs) => for i in 0..3 { limbs[i] *= factor }
-    :row(row) => scale_row(edit row, F64(factor))
-    :list(list) => scale_limbs(edit list, F64(factor))
+    :row(row) => scale_row(edit row, factor)
+    :list(list) => scale_limbs(edit list, factor)
   }
 
   true
-}
-
-simd fn scale_limbs(edit limbs: [F64], factor: F64) {
-  require limbs.size % lanes == 0
-
-  for index in 0..limbs.size / lanes {
-    put_row(edit limbs, index * lanes, times(row_at(limbs, index * lanes), splat(factor)))
-  }
 }
 
 pub fn Tracked.carry(edit self, engine: Engine) {

@@ -1,6 +1,6 @@
 import big { Integer }
 import random { Rng }
-import ../limbs/rows { in_rows }
+import ../limbs/rows { in_rows, row_at }
 import ../limbs/samples { value_of }
 import ./helpers { Pattern, from_powers, random_number, remainder, sample_limbs }
 import ./plan { Plan }

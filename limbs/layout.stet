@@ -63,7 +63,7 @@ pub type Layout {
   column_slope: u32,
 }
   claim is_shape(@width, @size, @method)
-  claim @carried == carried_bound(@width)
+  claim @carried == carried_bound(@width) and @base.width == @width
   claim @word_count == if @method is :scalar { @size } else { @size.round_up(lanes) }
 
   // Two carried numbers can be multiplied, and any product can be added to a carried sum.

@@ -147,12 +147,24 @@ pub spec fn wholes(words: [F64]) -> [Int] {
   words.map(word => whole(word))
 }
 
-pub spec fn whole(word: F64) -> Int { word.to_int() else 0 }
+// A float that's too large for an Int is read from its bits.
+pub spec fn whole(word: F64) -> Int {
+  opaque
+
+  claim if word.to_int() is some(number) { result == number } else { result.abs() > 1 << 62 }
+
+  if word.to_int() is some(number) { return number }
+  exponent = Int(word.bits() >> 52) % 2048 - 1075
+  size = ((1 << 52) + Int(word.bits()) % (1 << 52)) * 2048 * two_to(exponent - 11)
+  if word < 0.0 { -size } else { size }
+}
+
+pub spec fn is_whole(word: F64) -> Bool {
+  if word.to_int() is some(number) { word == F64(number) } else { word.is_finite() }
+}
 
 // Says whether a float is just this number.
-pub spec fn holds(word: F64, number: Int) -> Bool {
-  word.to_int() is some(held) and held == number and word == F64(held)
-}
+pub spec fn holds(word: F64, number: Int) -> Bool { is_whole(word) and whole(word) == number }
 
 pub proof fn float_holds(number: Int) {
   require number.abs() < 1 << 53

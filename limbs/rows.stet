@@ -4,6 +4,12 @@
 // in floats because a vector unit's widest multiplier is the one for those. A float holds every
 // whole number up to 2^53, so here a word *overflows* if it would have to be rounded.
 
+import big
+import ./floats {
+  bases_in, cut_is_exact, floats_round_right, is_high, is_within, offset_is_exact, spill_is_exact,
+}
+import ./meaning { holds, number_in, two_to, two_to_sum, whole, wholes }
+
 pub const lanes = 8
 
 // A word holds every whole number that's this close to zero.
@@ -20,6 +26,8 @@ pub fn in_rows(count: Size) -> Size { (count + lanes - 1) & -lanes }
 
 // Says whether every word is a whole number within the bound. Only claims and tests ask.
 pub fn are_within(words: [F64], bound: Size) -> Bool {
+  claim result == every i in 0..words.size { is_within(words[i], bound) }
+
   words.all(
     word => word.to_int() is some(number) and word == F64(number) and -bound <= number <= bound
   )
@@ -34,14 +42,23 @@ pub fn carried_bound(width: Width) -> Int { (1 << (width - 1)) + (max_bound >> w
 
 // A power of two that numbers are cut at. Floats near `offset` are that far apart, so adding it to
 // a number of up to 2^51 times the power rounds that number to a multiple of the power.
-pub data Base { inverse: F64, offset: F64 }
+pub type Base {
+  pub readonly width: ProofOnly<Width>,
+  pub readonly inverse: F64,
+  pub readonly offset: F64,
+}
+  claim identical(@inverse, 1.0 / F64(1 << @width))
+  claim identical(@offset, F64(1 << @width) * F64(3 << 51))
 
-pub fn Base.new(bits: Size) -> Base {
-  power = F64(1 << bits)
-  Base { inverse: 1.0 / power, offset: power * F64(3 << 51) }
+pub fn Base.new(width: Width) -> Base {
+  power = F64(1 << width)
+  Base { width: proof_only(width), inverse: 1.0 / power, offset: power * F64(3 << 51) }
 }
 
 pub inline fn row_at(limbs: [F64], at: Size) -> Row {
+  claim at + lanes <= limbs.size
+    and every lane in 0..lanes { identical(result[lane], limbs[at + lane]) }
+
   words = limbs[at..][..lanes]
   var row = zero_row
   for lane in 0..lanes { row[lane] = words[lane] }
@@ -49,6 +66,11 @@ pub inline fn row_at(limbs: [F64], at: Size) -> Row {
 }
 
 pub inline fn put_row(edit limbs: [F64], at: Size, row: Row) {
+  claim at + lanes <= limbs.size
+  claim every i in 0..limbs.size {
+    identical(limbs[i], if at <= i < at + lanes { row[i - at] } else { (old limbs)[i] })
+  }
+
   edit words = limbs[at..][..lanes]
   for lane in 0..lanes { words[lane] = row[lane] }
 }
@@ -66,12 +88,16 @@ pub inline fn put_rows<count>(edit limbs: [F64], rows: [Row; count]) {
 }
 
 pub inline fn plus(a: Row, b: Row) -> Row {
+  claim every lane in 0..lanes { identical(result[lane], a[lane] + b[lane]) }
+
   var row = zero_row
   for lane in 0..lanes { row[lane] = a[lane] + b[lane] }
   row
 }
 
 pub inline fn minus(a: Row, b: Row) -> Row {
+  claim every lane in 0..lanes { identical(result[lane], a[lane] - b[lane]) }
+
   var row = zero_row
   for lane in 0..lanes { row[lane] = a[lane] - b[lane] }
   row
@@ -84,6 +110,8 @@ pub inline fn negated(a: Row) -> Row {
 }
 
 pub inline fn times(a: Row, b: Row) -> Row {
+  claim every lane in 0..lanes { identical(result[lane], a[lane] * b[lane]) }
+
   var row = zero_row
   for lane in 0..lanes { row[lane] = a[lane] * b[lane] }
   row
@@ -91,6 +119,8 @@ pub inline fn times(a: Row, b: Row) -> Row {
 
 // Returns a * b + c, which is rounded only once.
 pub inline fn fused(a: Row, b: Row, c: Row) -> Row {
+  claim every lane in 0..lanes { identical(result[lane], a[lane].mul_add(b[lane], c[lane])) }
+
   var row = zero_row
   for lane in 0..lanes { row[lane] = a[lane].mul_add(b[lane], c[lane]) }
   row
@@ -101,6 +131,9 @@ pub inline fn splat(value: F64) -> Row { [value; lanes] }
 // Moves a row's lanes up, and fills the gap from the top of the row below.
 pub inline fn shifted(below: Row, above: Row, places: Size) -> Row {
   require places <= lanes
+  claim every lane in 0..lanes {
+    identical(result[lane], (below + above)[lanes + lane - places])
+  }
 
   var row = zero_row
   for lane in 0..lanes {
@@ -159,8 +192,79 @@ pub inline fn Parts.start_product(edit self, a: Row, b: Row) {
   @high = high
 }
 
+pub spec fn Base.high_of(self, limb: F64) -> F64 { limb + @offset - @offset }
+
+// What a carry pass makes of a limb, given the high part of the one below.
+pub spec fn Base.carried_limb(self, below: F64, limb: F64) -> F64 {
+  below.mul_add(@inverse, limb - @high_of(limb))
+}
+
+// Says whether a carry pass turns `before` into `after`.
+pub spec fn Base.is_carry(self, before: [F64], after: [F64]) -> Bool {
+  after.size == before.size and every i in 0..after.size {
+    identical(
+      after[i],
+      @carried_limb(if i == 0 { 0.0 } else { @high_of(before[i - 1]) }, before[i]),
+    )
+  }
+}
+
+// What a carry pass moves out of the first `count` limbs.
+pub spec fn Base.passed(self, limbs: [F64], count: Int) -> Int {
+  if 0 < count <= limbs.size { bases_in(@high_of(limbs[count - 1]), @width) } else { 0 }
+}
+
+// A carry pass leaves small limbs. The first `count` lose just what they pass up.
+pub proof fn carry_is_exact(base: Base, before: [F64], after: [F64], count: Int) {
+  spec width = base.width
+
+  require floats_round_right(), base.is_carry(before, after), 0 <= count <= before.size
+  require every i in 0..count { is_within(before[i], max_bound) }
+
+  claim every i in 0..count { is_within(after[i], carried_bound(width)) }
+  claim every i in 0..count {
+    if whole(before[i]) == 0 {
+      whole(after[i]) == base.passed(before, i) and base.passed(before, i + 1) == 0
+    }
+  }
+
+  claim number_in(wholes(after), count, width)
+    == number_in(wholes(before), count, width) - base.passed(before, count) * two_to(count * width)
+
+  if count > 0 {
+    (last, limb) = (count - 1, before[count - 1])
+    carry_is_exact(base, before, after, last)
+    offset_is_exact(base.offset, width)
+    cut_is_exact(limb, base.offset, width)
+    floats.few_bases(base.passed(before, count), whole(limb), width)
+    if last > 0 { cut_is_exact(before[last - 1], base.offset, width) }
+    spill_is_exact(
+      if last == 0 { 0.0 } else { base.high_of(before[last - 1]) },
+      limb - base.high_of(limb),
+      width,
+    )
+    two_to_sum(last * width, width)
+    big.multiply_both_sides(
+      two_to(last * width),
+      whole(after[last]),
+      whole(limb) + base.passed(before, last) - base.passed(before, count) * two_to(width),
+    )
+  }
+}
+
 // Carries the next row of a number. `below` has the high parts of the row before.
 pub inline fn Base.carried_row(self, edit below: Row, row: Row) -> Row {
+  claim identical(below[lanes - 1], @high_of(row[lanes - 1]))
+  claim every lane in 0..lanes {
+    identical(
+      result[lane],
+      @carried_limb(
+        if lane == 0 { (old below)[lanes - 1] } else { @high_of(row[lane - 1]) },
+        row[lane],
+      ),
+    )
+  }
+
   parts = @cut(row)
   carried = @spill(below, parts)
   below = parts.high
@@ -171,9 +275,19 @@ pub inline fn Base.carried_row(self, edit below: Row, row: Row) -> Row {
 // the last lane would carry is dropped.
 pub simd fn carry(edit limbs: [F64], base: Base) {
   require limbs.size % lanes == 0
+  claim base.is_carry(old limbs, limbs)
 
   var below = zero_row
   for index in 0..limbs.size / lanes {
+    spec at = index * lanes
+
+    invariant base.is_carry((old limbs)[..at], limbs[..at])
+      and identical(limbs[at..], (old limbs)[at..])
+    invariant identical(
+      below[lanes - 1],
+      if at == 0 { 0.0 } else { base.high_of((old limbs)[at - 1]) },
+    )
+
     put_row(edit limbs, index * lanes, base.carried_row(edit below, row_at(limbs, index * lanes)))
   }
 }

@@ -1,6 +1,6 @@
 import random
 import ../core/helpers { Pattern }
-import ./samples { largest, sample_words, value_of, whole }
+import ./samples { int_of, largest, sample_words, value_of }
 
 test "carrying keeps the value, and leaves each limb about half a base from zero" (
   seed: u64,
@@ -36,12 +36,12 @@ test "the two parts hold a sum of products exactly, up to 2^51 bases" (
     a = row_at(sample_words(edit rng, pattern, lanes, (1 << 47) - 1), 0)
     b = row_at(sample_words(edit rng, pattern, lanes, (1 << width) - 1), 0)
     parts.add_product(a, b)
-    for lane in 0..lanes { exact[lane] += i128(whole(a[lane])) * whole(b[lane]) }
+    for lane in 0..lanes { exact[lane] += i128(int_of(a[lane])) * int_of(b[lane]) }
   }
 
   for lane in 0..lanes {
-    high = whole((parts.high[lane] - offset) / F64(1 << width))
-    expect (i128(high) << width) + whole(parts.low[lane]) == exact[lane]
-    expect whole(parts.low[lane]).abs() <= 8 << width
+    high = int_of((parts.high[lane] - offset) / F64(1 << width))
+    expect (i128(high) << width) + int_of(parts.low[lane]) == exact[lane]
+    expect int_of(parts.low[lane]).abs() <= 8 << width
   }
 }

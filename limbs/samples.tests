@@ -4,7 +4,7 @@ import big { Integer }
 import random { Rng }
 import ../core/helpers { Pattern, sample_limbs }
 
-pub fn whole(limb: F64) -> Int {
+pub fn int_of(limb: F64) -> Int {
   number = limb.to_int() else panic("a limb is too large")
   if F64(number) != limb { panic("a limb has a fraction") }
   number
@@ -12,11 +12,11 @@ pub fn whole(limb: F64) -> Int {
 
 pub fn value_of(limbs: [F64], width: Size) -> Integer {
   var value = Integer.from_int(0)
-  for limb in reverse limbs { value = value.shl(width).add_int(whole(limb)) }
+  for limb in reverse limbs { value = value.shl(width).add_int(int_of(limb)) }
   value
 }
 
-pub fn largest(limbs: [F64]) -> Int { limbs.map(limb => whole(limb).abs()).max() else 0 }
+pub fn largest(limbs: [F64]) -> Int { limbs.map(limb => int_of(limb).abs()).max() else 0 }
 
 // Returns `size` limbs, and zeros to fill their last row.
 pub fn sample_words(edit rng: Rng, pattern: Pattern, size: Size, bound: Int) -> List<F64> {

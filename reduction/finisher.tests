@@ -2,7 +2,7 @@ import random
 import ../core/helpers { ModulusBits, Pattern, Shape, remainder, sample_modulus }
 import ../limbs/convert { limbs_of }
 import ../limbs/rows { max_bound }
-import ../limbs/samples { sample_words, value_of, whole }
+import ../limbs/samples { int_of, sample_words, value_of }
 import ./barrett
 import ./folding
 
@@ -21,7 +21,7 @@ test "limbs give their remainder however far they've grown" (
   for layout in layouts(modulus) {
     limbs = sample_words(edit rng, pattern, layout.size, each(1, layout.carried, max_bound))
     expected = remainder(value_of(limbs, layout.width), modulus)
-    expect Finisher.new(modulus, layout).finish(i => whole(limbs[i])) == expected
+    expect Finisher.new(modulus, layout).finish(i => int_of(limbs[i])) == expected
   }
 }
 
@@ -35,7 +35,7 @@ test "a number that's next to a multiple gives its remainder" (
   number = modulus.to_integer().mul_int(each(-3, 0, 1)).add_int(each(-1, 0, 1))
   for layout in layouts(modulus) {
     limbs = limbs_of(number, layout.width, layout.size)
-    expect Finisher.new(modulus, layout).finish(i => whole(limbs[i])) == remainder(number, modulus)
+    expect Finisher.new(modulus, layout).finish(i => int_of(limbs[i])) == remainder(number, modulus)
   }
 }
 
