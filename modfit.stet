@@ -13,6 +13,7 @@ import ./core/engine { Engine }
 import ./core/plan as planning
 import ./core/tracked { Tracked }
 import ./core/tracked_sum { TrackedSum }
+import ./limbs/floats { floats_round_right }
 import ./limbs/meaning { modulo, modulo_of_natural, remainder_will_do }
 import ./reduction/finisher { Finisher }
 
@@ -30,6 +31,7 @@ pub type Modulus {
   claim @finisher.modulus == @value and @carrier.engine.modulus == @value
   claim @finisher.width == @carrier.engine.layout.width
     and @finisher.size() == @carrier.engine.layout.size
+  claim if floats_round_right() { @has_proved_sums() }
 
   // No call changes what the residues and sums that it wasn't given stand for.
   claim every method {

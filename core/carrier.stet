@@ -10,8 +10,13 @@ pub type Carrier {
   pub readonly engine: Engine,
   pub readonly passes: Int,  // This leaves out the reduction that finishes a product.
 }
+  claim @engine.is_consistent()
 
-pub fn Carrier.new(take engine: Engine) -> Carrier { Carrier { engine, passes: 0 } }
+pub fn Carrier.new(take engine: Engine) -> Carrier {
+  proved require engine.is_consistent()
+
+  Carrier { engine, passes: 0 }
+}
 
 // Each of these says that an answer is right, where that's proved and the operands are valid.
 spec fn Carrier.is_multiple(self, answer: Tracked, a: Tracked, factor: Int) -> Bool {

@@ -2,6 +2,7 @@
 // allow what they ask of it.
 
 import big { Nat }
+import ../limbs/floats { floats_round_right }
 import ../limbs/layout { Layout }
 import ../limbs/meaning { modulo }
 import ../reduction/barrett
@@ -18,11 +19,19 @@ pub type Engine { pub readonly modulus: ProofOnly<Nat>, pub readonly layout: Lay
     :vector(_) => @layout.method is not :scalar
   }
 
+// This can't be a claim on the type, since `vector` lends that engine out.
+pub spec fn Engine.is_consistent(self) -> Bool {
+  :vector(engine) = @unit else return true
+  engine.modulus == @modulus and identical(engine.layout, @layout)
+}
+
 // A number's true remainder.
 pub spec fn Engine.reduced(self, number: Int) -> Int { modulo(number, @modulus.value()) }
 
 // The claims on sums, multiples and carry passes cover these engines.
-pub spec fn Engine.has_proved_sums(self) -> Bool { @layout.method is :scalar }
+pub spec fn Engine.has_proved_sums(self) -> Bool {
+  @is_consistent() and (@layout.method is :scalar or floats_round_right())
+}
 
 // The claims on products, and on sums of them, cover these.
 pub spec fn Engine.has_proved_products(self) -> Bool { @layout.method is :scalar }
@@ -36,7 +45,7 @@ pub fn layout_for(modulus: Nat, plan: Plan) -> Layout {
 
 pub fn Engine.new(modulus: Nat, plan: Plan) -> Engine {
   require not modulus.is_zero()
-  claim result.modulus == modulus
+  claim result.modulus == modulus and result.is_consistent()
 
   layout = layout_for(modulus, plan)
   unit: Unit = match (layout.method, plan) {

@@ -2,7 +2,7 @@
 // alone, whether it's safe to go ahead without a carry pass.
 
 import big { Nat }
-import ../limbs/convert { limb_is_small, limb_of, limbs_add_up, split, split_into }
+import ../limbs/convert { limb_in, limb_is_small, limb_of, limbs_add_up, split, split_into }
 import ../limbs/floats { floats_round_right }
 import ../limbs/layout { Bound, Layout, in_bases, weight_of }
 import ../limbs/meaning {
@@ -196,7 +196,8 @@ pub simd fn Tracked.finish(self, finisher: Finisher) -> Nat {
 
   if @words is :triple(limbs) { return finisher.finish(i => limbs[i]) }
   limbs = @floats()
-  finisher.finish(i => limbs[i].to_int(-max_bound, max_bound) else panic("a limb has overflowed"))
+  prove @limbs() == wholes(limbs)
+  finisher.finish(i => limb_in(limbs[i]))
 }
 
 // Says whether each word is exactly a's plus a factor times b's, and is within the bound, as long

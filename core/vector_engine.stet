@@ -14,16 +14,19 @@ import ./plan { Plan }
 type Reducer = folding(Folding) | barrett(Barrett) | long_barrett(LongBarrett)
 
 pub type VectorEngine {
+  pub readonly modulus: ProofOnly<Nat>,
   pub readonly layout: Layout,
   pub readonly trimmer: Trimmer,
   pub multiplier: Multiplier,
   reducer: Reducer,
   columns: List<F64>,  // Scratch space.
 }
+  claim @trimmer.modulus == @modulus and identical(@trimmer.layout, @layout)
 
 pub fn VectorEngine.new(modulus: Nat, layout: Layout, plan: Plan) -> VectorEngine {
   require not modulus.is_zero()
   proved require if plan is :folding { has_spare_bits(layout, modulus) }
+  claim result.modulus == modulus and identical(result.layout, layout)
 
   multiplier = Multiplier.new(layout)
   reducer: Reducer = match (plan, multiplier) {
@@ -34,7 +37,14 @@ pub fn VectorEngine.new(modulus: Nat, layout: Layout, plan: Plan) -> VectorEngin
   }
 
   trimmer = Trimmer.new(modulus, layout)
-  VectorEngine { layout, trimmer, multiplier, reducer, columns: List.filled(layout.work_size, 0.0) }
+  VectorEngine {
+    modulus: proof_only(modulus),
+    layout,
+    trimmer,
+    multiplier,
+    reducer,
+    columns: List.filled(layout.work_size, 0.0),
+  }
 }
 
 // Sets a to a * b, reduced and carried. `bound` is that of the product's columns.

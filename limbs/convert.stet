@@ -3,10 +3,12 @@
 part proofs/convert
 
 import big { Integer, Nat, limbs_value }
+import ./floats { is_within }
 import ./meaning {
   float_holds, holds, number_in, two_to, two_to_grows, two_to_sum, whole, wholes, words_split,
 }
-import ./rows { Width, in_rows }
+import ./rows { Width, in_rows, lanes, max_bound }
+import ./triple { Limb }
 
 // A number over 2^bits, rounded to the nearest.
 spec fn rounded(number: Int, bits: Int) -> Int {
@@ -40,8 +42,11 @@ pub inline fn split(number: Nat, width: Width, size: Size, put: fn(Int, Int)) {
 
 // Returns `size` limbs, and zeros to fill their last row.
 pub fn limbs_of(number: Integer, width: Width, size: Size) -> List<F64> {
-  claim result.size >= size and number_in(wholes(result), size, width) == number.value()
-  claim every i in 0..size { wholes(result)[i].abs() <= 1 << (width - 1) }
+  claim result.size == (size + lanes - 1) / lanes * lanes
+    and number_in(wholes(result), size, width) == number.value()
+  claim every i in 0..result.size {
+    is_within(result[i], if i < size { 1 << (width - 1) } else { 0 })
+  }
 
   var limbs = List.filled(in_rows(size), 0.0)
   split_into(edit limbs, if number.negative { -1 } else { 1 }, number.magnitude, width, size)
@@ -96,4 +101,10 @@ pub inline fn window(low: u64, high: u64, offset: Size) -> u64 {
   }
 
   (low >> offset) | ((high <<% 1) <<% (63 - offset))
+}
+
+pub inline fn limb_in(word: F64) -> Limb {
+  claim result == whole(word)
+
+  word.to_int(-max_bound, max_bound) else panic("a limb has overflowed")
 }

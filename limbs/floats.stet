@@ -88,7 +88,7 @@ proof fn bases_are_exact(word: F64, bases: Int, width: Width) {
 
 proof fn rounds_to_bases(word: F64, exact: Int, width: Width) {
   require is_rounding(word, exact, width)
-  claim if (1 << 52) * (1 << width) <= exact.abs() <= max_bound * (1 << width) {
+  claim if is_near_offset(exact, width) {
     is_high(word, width) and 2 * (whole(word) - exact).abs() <= 1 << width
   } by {
     cases width
@@ -159,6 +159,30 @@ pub proof fn cut_is_exact(limb: F64, offset: F64, width: Width) {
   few_bases(bases_in(limb + offset, width) - (3 << 51), whole(limb), width)
   high_results(limb + offset, offset, width)
   small_results(limb, high, high)
+}
+
+// Says whether floats near a number are just a base apart.
+pub spec fn is_near_offset(number: Int, width: Width) -> Bool {
+  (1 << 52) * (1 << width) <= number.abs() <= max_bound * (1 << width)
+}
+
+// Adding a product to a high part rounds it, and a second fused product finds what that lost.
+pub proof fn product_is_exact(high: F64, a: F64, b: F64, width: Width) {
+  spec product = whole(a) * whole(b)
+  spec sum = a.mul_add(b, high)
+  spec lost = whole(high) + product - whole(sum)
+
+  require floats_round_right(), is_high(high, width), is_whole(a), is_whole(b)
+  require is_near_offset(whole(high) + product, width), product.abs() <= (1 << 52) * (1 << width)
+
+  claim is_high(sum, width) and holds(a.mul_add(b, high - sum), lost)
+  claim 2 * lost.abs() <= 1 << width and (product != 0 or lost == 0)
+
+  rounding_of(a, b, high, width)
+  rounds_to_bases(sum, whole(high) + product, width)
+  few_bases(bases_in(sum, width) - bases_in(high, width), product, width)
+  high_results(high, sum, width)
+  small_results(a, b, high - sum)
 }
 
 // What the nearest multiple of the base can be.

@@ -1,6 +1,8 @@
 // Chooses how a number is cut into limbs and how those are multiplied, and says how large the
 // factors of a product may be.
 
+import ./floats { is_within }
+import ./meaning { wholes }
 import ./rows { Base, Width, carried_bound, in_rows, lanes, max_bound, min_width }
 import ./triple { triple_width }
 
@@ -64,7 +66,7 @@ pub type Layout {
 }
   claim is_shape(@width, @size, @method)
   claim @carried == carried_bound(@width) and @base.width == @width
-  claim @word_count == if @method is :scalar { @size } else { @size.round_up(lanes) }
+  claim @word_count == if @method is :scalar { @size } else { (@size + lanes - 1) / lanes * lanes }
 
   // Two carried numbers can be multiplied, and any product can be added to a carried sum.
   claim weight_of(@carried, @carried) <= @max_weight
@@ -241,6 +243,17 @@ pub inline fn weight_of(a: Bound, b: Bound) -> Weight { Int((i128(a) * b) >> 48)
 // Returns the bound on the columns of a product that's no heavier than max_weight.
 pub inline fn Layout.column_bound(self, weight: Weight) -> Bound {
   @column_floor + weight * @column_slope
+}
+
+// Says whether the words are a number's limbs, each within the bound, and then zeros.
+pub spec fn Layout.is_number(self, words: [F64], bound: Int) -> Bool {
+  @size <= words.size and words.size == @word_count and every i in 0..words.size {
+    is_within(words[i], if i < @size { bound } else { 0 })
+  }
+}
+
+pub spec fn Layout.number_in(self, words: [F64]) -> Int {
+  meaning.number_in(wholes(words), @size, @width)
 }
 
 // Says whether the highest of the columns is small enough for a reduction.

@@ -8,7 +8,7 @@ import big
 import ./floats {
   bases_in, cut_is_exact, floats_round_right, is_high, is_within, offset_is_exact, spill_is_exact,
 }
-import ./meaning { holds, number_in, two_to, two_to_sum, whole, wholes }
+import ./meaning { is_whole, number_in, two_to, two_to_sum, whole, wholes }
 
 pub const lanes = 8
 
@@ -145,6 +145,10 @@ pub inline fn shifted(below: Row, above: Row, places: Size) -> Row {
 
 // Sets every lane outside `start..end` to zero.
 pub inline fn masked(row: Row, start: Int, end: Int) -> Row {
+  claim every lane in 0..lanes {
+    identical(result[lane], if start <= lane < end { row[lane] } else { 0.0 })
+  }
+
   var kept = zero_row
   for lane in 0..lanes {
     kept[lane] = if start <= lane < end { row[lane] } else { 0.0 }
@@ -161,6 +165,40 @@ pub inline fn first_limbs<n>(take rows: Rows<n>) -> Rows<n> {
 
 // A row of numbers in two parts, the first of which is a multiple of the base.
 pub data Parts { high: Row, low: Row }
+
+// One lane of those.
+pub spec data Lane { high: F64, low: F64 }
+
+pub spec fn Parts.lane(self, lane: Int) -> Lane {
+  require 0 <= lane < lanes
+
+  Lane { high: @high[lane], low: @low[lane] }
+}
+
+// Says whether the parts add up to `total` exactly, with the low one within `slack`.
+pub spec fn Lane.is_sum(self, total: Int, slack: Int, width: Width) -> Bool {
+  is_high(@high, width) and is_within(@low, slack) and whole(@high) + whole(@low) == total
+}
+
+pub spec fn Lane.plus_product(self, a: F64, b: F64) -> Lane {
+  high = a.mul_add(b, @high)
+  Lane { high, low: @low + a.mul_add(b, @high - high) }
+}
+
+pub proof fn lane_adds_product(lane: Lane, a: F64, b: F64, total: Int, slack: Int, width: Width) {
+  spec base = 1 << width
+  spec product = whole(a) * whole(b)
+
+  require floats_round_right(), lane.is_sum(total, slack, width), is_whole(a), is_whole(b)
+  require ((total + product).abs() - (3 << 51) * base).abs() + slack <= (1 << 51) * base
+  require product.abs() <= (1 << 52) * base, slack + base <= max_bound
+
+  claim lane.plus_product(a, b).is_sum(total + product, slack + (1 << (width - 1)), width)
+  claim if product == 0 { lane.plus_product(a, b).is_sum(total, slack, width) }
+
+  floats.product_is_exact(lane.high, a, b, width)
+  floats.small_results(lane.low, a.mul_add(b, lane.high - a.mul_add(b, lane.high)), a)
+}
 
 pub inline fn Parts.plus(self, other: Parts) -> Parts {
   Parts { high: plus(@high, other.high), low: plus(@low, other.low) }
@@ -180,6 +218,10 @@ pub inline fn Base.spill(self, below: Row, parts: Parts) -> Row {
 // rounds the high part, and what it loses is at most half a base, which goes to the low one. The
 // products' sizes have to add up to no more than 2^51 bases.
 pub inline fn Parts.add_product(edit self, a: Row, b: Row) {
+  claim every i in 0..lanes {
+    identical(@lane(i), (old self).lane(i).plus_product(a[i], b[i]))
+  }
+
   high = fused(a, b, @high)
   @low = plus(@low, fused(a, b, minus(@high, high)))
   @high = high
@@ -249,6 +291,31 @@ pub proof fn carry_is_exact(base: Base, before: [F64], after: [F64], count: Int)
       whole(after[last]),
       whole(limb) + base.passed(before, last) - base.passed(before, count) * two_to(width),
     )
+  }
+}
+
+// If the highest of `count` limbs has nothing to carry, a pass keeps their value and the zeros
+// above.
+pub proof fn nothing_is_dropped(base: Base, before: [F64], after: [F64], count: Int) {
+  require floats_round_right(), base.is_carry(before, after), 0 < count <= before.size
+  require every i in 0..before.size {
+    is_within(before[i], if i < count { max_bound } else { 0 })
+  }
+
+  require base.carry_of(before[count - 1]) == 0.0
+  claim every i in 0..after.size {
+    is_within(after[i], if i < count { carried_bound(base.width) } else { 0 })
+  }
+
+  claim number_in(wholes(after), count, base.width) == number_in(wholes(before), count, base.width)
+
+  cut_is_exact(before[count - 1], base.offset, base.width)
+  spill_is_exact(base.high_of(before[count - 1]), 0.0, base.width)
+  prove base.passed(before, count) == 0
+  carry_is_exact(base, before, after, count)
+  carry_is_exact(base, before, after, before.size)
+  prove every i in count..before.size { base.passed(before, i) == 0 } by {
+    prove i == count or whole(before[i - 1]) == 0
   }
 }
 

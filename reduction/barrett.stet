@@ -65,6 +65,25 @@ pub proof fn quotient_is_close(
   prove (number - quotient * multiple) * square == error * multiple + number * rest
 }
 
+// Returns a multiple of the modulus that's just under 2^(bits - slack).
+pub fn multiple_under(modulus: Nat, bits: Size, slack: Size) -> Nat {
+  require not modulus.is_zero()
+  claim modulo(result.value(), modulus.value()) == 0
+  claim result.value() * two_to(slack) < two_to(bits) <= result.value() * two_to(slack + 1)
+
+  shift = bits - slack - modulus.bit_length()
+  multiple = modulus.shl(shift)
+  proof {
+    multiples_vanish(0, two_to(shift), modulus.value())
+    two_to_sum(shift, slack)
+    two_to_sum(shift + slack, modulus.bit_length())
+    mul_monotonic(modulus.value() + 1, two_to(modulus.bit_length()), two_to(shift + slack))
+    mul_monotonic(two_to(modulus.bit_length()), 2 * modulus.value(), two_to(shift + slack))
+  }
+
+  multiple
+}
+
 // Divides by the multiple of the modulus that's just under R / 2^slack.
 pub fn Divisor.new(modulus: Nat, layout: Layout, slack: Size) -> Divisor {
   spec bits = layout.size * layout.width
@@ -79,17 +98,8 @@ pub fn Divisor.new(modulus: Nat, layout: Layout, slack: Size) -> Divisor {
   claim result.multiple(layout) * two_to(slack + 1) >= two_to(bits)
 
   (width, size) = (layout.width, layout.size)
-  shift = size * width - slack - modulus.bit_length()
-  multiple = modulus.shl(shift)
-  proof {
-    multiples_vanish(0, two_to(shift), modulus.value())
-    two_to_sum(bits, bits)
-    two_to_sum(shift, slack)
-    two_to_sum(shift + slack, modulus.bit_length())
-    mul_monotonic(modulus.value() + 1, two_to(modulus.bit_length()), two_to(shift + slack))
-    mul_monotonic(two_to(modulus.bit_length()), 2 * modulus.value(), two_to(shift + slack))
-  }
-
+  multiple = multiple_under(modulus, size * width, slack)
+  proof two_to_sum(bits, bits)
   division =
     Nat.from_u64(1).shl(2 * size * width).div_rem(multiple) else panic("the multiple isn't 0")
   Divisor {
