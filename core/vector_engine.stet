@@ -24,7 +24,7 @@ pub type VectorEngine {
   claim @trimmer.modulus == @modulus and identical(@trimmer.layout, @layout)
 
 pub fn VectorEngine.new(modulus: Nat, layout: Layout, plan: Plan) -> VectorEngine {
-  require not modulus.is_zero()
+  require not modulus.is_zero(), layout.method is not :scalar
   proved require if plan is :folding { has_spare_bits(layout, modulus) }
   claim result.modulus == modulus and identical(result.layout, layout)
 

@@ -260,3 +260,26 @@ pub spec fn Layout.number_in(self, words: [F64]) -> Int {
 pub inline fn Layout.can_reduce(self, columns: [F64]) -> Bool {
   columns[2 * @size - 1].abs() <= F64(@max_highest)
 }
+
+// How large the columns that a reduction works on may be. The highest may pass the bound by
+// `extra`.
+pub spec data Sizes { bound: Int, extra: Int }
+
+// What `count` of them may add up to.
+pub spec fn Sizes.total(self, count: Int) -> Int { count * @bound + @extra }
+
+// Their sizes once all but the highest have been carried.
+pub spec fn Layout.carried_sizes(self) -> Sizes {
+  Sizes { bound: @carried, extra: @max_highest + (max_bound >> @width) - @carried }
+}
+
+// A reduction's column starts within `start`, and gets `terms` products. Those are of digits, and
+// of limbs that add up to `total`. This is its bound once it has spilled.
+pub spec fn Layout.spilled_bound(self, start: Int, terms: Int, total: Int) -> Int {
+  start + terms * @carried + total / 2 + 2 * (max_bound >> @width)
+}
+
+// Says whether such a column is exact.
+pub spec fn Layout.has_room(self, start: Int, terms: Int, total: Int) -> Bool {
+  0 <= total <= max_total and @spilled_bound(start, terms + 2, total) <= max_bound
+}

@@ -2,20 +2,24 @@
 // for the schoolbook method, which only works out the halves of its two products that it needs.
 //
 // Below, n is the number of limbs and R is B^n. It divides by the multiple of the modulus that's
-// just under R / 2^s, where s is 55 - width. The estimate keeps one column below its point. That
-// column's low part is at most 2^(s - 3) quotients, the columns that are left out 2^(s - 4), and
-// the reciprocal's rounding 2^(s - 7). So what remains is within R/4 of zero, and its low n limbs
-// are all of it. The usual correcting subtractions aren't needed.
+// just under R / 2^s, where s is 55 - width. The estimate keeps one column below its point, so its
+// quotient is out by no more than 2^(s - 2), as `is_close` says. What remains is then within R/4 of
+// zero, and its low n limbs are all of it. The usual correcting subtractions aren't needed.
+
+part proofs/barrett
 
 import big { Nat }
 import ../limbs/convert { limbs_of }
-import ../limbs/layout { Bound, Layout, max_total }
+import ../limbs/layout { Bound, Layout, Sizes, max_total }
 import ../limbs/meaning {
   modulo, multiples_vanish, number_in, product_is_within, two_to, two_to_sum, wholes,
 }
 import ../limbs/rows {
   Row, Rows, carried, carry_into_last, first_limbs, lanes, masked, plus, put_row, put_rows, row_at,
   rows_of, zero_row,
+}
+import ../products/columns {
+  are_bounded, columns_below, low_columns_are_within, mass, mass_is_within,
 }
 import ../products/schoolbook { Sums, add_columns, some_columns }
 import ../products/tiled { Factors, max_unrolled, padded }
@@ -40,29 +44,6 @@ pub spec fn Divisor.multiple(self, layout: Layout) -> Int {
 // Says whether `reciprocal` is `square` over `multiple`, rounded down.
 pub spec fn is_reciprocal(reciprocal: Int, multiple: Int, square: Int) -> Bool {
   0 <= square - reciprocal * multiple < multiple
-}
-
-// An estimate of a number times the reciprocal is cut at `square`, which is R^2, to give a
-// quotient. That's out by no more than the squares that the estimate has lost, and those in the
-// number.
-pub proof fn quotient_is_close(
-  number: Int,
-  quotient: Int,
-  reciprocal: Int,
-  multiple: Int,
-  square: Int,
-  lost: Int,
-  height: Int,
-) {
-  require square > 0, is_reciprocal(reciprocal, multiple, square)
-  require (number * reciprocal - quotient * square).abs() <= lost * square
-  require number.abs() <= height * square
-  claim (number - quotient * multiple).abs() <= (lost + height) * multiple
-
-  (error, rest) = (number * reciprocal - quotient * square, square - reciprocal * multiple)
-  product_is_within(error, multiple, lost * square, multiple)
-  product_is_within(number, rest, height * square, multiple)
-  prove (number - quotient * multiple) * square == error * multiple + number * rest
 }
 
 // Returns a multiple of the modulus that's just under 2^(bits - slack).
@@ -114,13 +95,35 @@ pub type Barrett {
   estimate: List<F64>,  // Scratch space for those.
   max_uncarried: Int,   // Up to this bound, neither the columns nor the quotient need a carry pass.
 }
+  claim @layout.method is :schoolbook(_) and can_take(@layout, @layout.carried_sizes(), true)
+  claim every bound in 0..@max_uncarried + 1 { can_take(@layout, Sizes { bound, extra: 0 }, false) }
+
+// Says whether the quotient is close enough. It's out by the low part of the column below the
+// estimate's point, by the columns that are left out, and by the reciprocal's rounding.
+spec fn is_close(layout: Layout, sizes: Sizes) -> Bool {
+  total = sizes.total(layout.size + 1)
+  low_part = layout.size / 2 + 1
+  left_out = (total >> (layout.width + 1)) + 2
+  rounding = ((sizes.bound + sizes.extra) >> layout.width) + 2
+  0 <= sizes.bound <= total <= max_total
+    and 4 * (low_part + left_out + rounding) <= 1 << slack_for(layout)
+}
+
+// All that the reduction needs of its columns: both products are exact, and the quotient is close.
+spec fn can_take(layout: Layout, sizes: Sizes, is_carried: Bool) -> Bool {
+  (n, total) = (layout.size, sizes.total(layout.size + 1))
+  quotient = if is_carried { layout.carried } else { layout.spilled_bound(0, n + 1, total) }
+  layout.has_room(0, n + 1, total)
+    and layout.has_room(sizes.bound, n, n * quotient)
+    and is_close(layout, sizes)
+}
 
 pub fn Barrett.new(modulus: Nat, layout: Layout) -> Barrett {
-  require not modulus.is_zero()
+  require not modulus.is_zero(), layout.method is :schoolbook(_)
 
   // A limb of the quotient is at most n + 1 times a carried limb and half a column.
   terms = layout.size + 1
-  max_quotient = max_total / layout.size
+  max_quotient = max_total / layout.size - 2 * (rows.max_bound >> layout.width)
   var divisor = Divisor.new(modulus, layout, slack_for(layout)), estimate = List<F64>()
   if layout.size > max_unrolled {
     estimate = List.filled(divisor.reciprocal.size + lanes, 0.0)
@@ -130,12 +133,15 @@ pub fn Barrett.new(modulus: Nat, layout: Layout) -> Barrett {
     }
   }
 
-  Barrett {
-    layout,
-    divisor,
-    estimate,
-    max_uncarried: min(max_total / terms, 2 * (max_quotient / terms - layout.carried)),
+  max_uncarried = min(max_total / terms, 2 * (max_quotient / terms - layout.carried))
+  proof layout_has_room(layout, 0)
+  prove every bound in 0..max_uncarried + 1 {
+    can_take(layout, Sizes { bound, extra: 0 }, false)
+  } by {
+    layout_has_room(layout, bound)
   }
+
+  Barrett { layout, divisor, estimate, max_uncarried }
 }
 
 // Sets `result` to carried limbs that leave the same remainder as the columns. Those are within
@@ -185,10 +191,16 @@ simd fn Barrett.reduce_sized<n>(self, edit result: [F64], columns: [F64], bound:
   put_rows(edit result, @reduced<n>(rows_of<(2 * n + lanes - 1) / lanes>(columns), bound))
 }
 
+inline fn Barrett.must_carry(self, bound: Bound) -> Bool {
+  claim result or can_take(@layout, Sizes { bound, extra: 0 }, false)
+
+  bound > @max_uncarried
+}
+
 // The same for rows that are in registers.
 pub inline fn Barrett.reduced<n>(self, take columns: Rows<2 * n>, bound: Bound) -> Rows<n> {
   base = @layout.base
-  must_carry = bound > @max_uncarried
+  must_carry = @must_carry(bound)
   if must_carry { columns = carried(columns, 2 * n - 1, base) }
 
   // A limb of the quotient from n up can't change the low limbs of the result, so it's dropped.

@@ -10,7 +10,7 @@
 
 import big { Integer, Nat }
 import ../limbs/convert { limbs_of }
-import ../limbs/layout { Bound, Layout, max_fold_stride, max_highest_column, max_total }
+import ../limbs/layout { Bound, Layout, Sizes, max_fold_stride, max_highest_column, max_total }
 import ../limbs/meaning {
   carried_number_is_small, modulo, modulo_of_natural, multiples_vanish, number_in,
   remainder_will_do, same_limbs, small_multiple_is_zero, two_to, two_to_grows, two_to_sum, wholes,
@@ -51,10 +51,28 @@ pub type Folding {
   digits: List<[Row; group_size]>,  // What each group's limbs are multiplied by.
   max_uncarried: Bound,  // Up to this bound, a whole product's columns need no carry pass.
 }
+  claim can_fold(@layout, @stride)
+  claim if @layout.method is :schoolbook(_) {
+    @stride == @layout.size
+      and @layout.has_room(@max_uncarried, @stride + 1, (@stride + 1) * @max_uncarried)
+  }
+
+// Says whether carried columns can be folded `stride` limbs at a time. Each earlier fold of a long
+// product may add to a limb that's yet to be folded, but no more than twice its stride.
+spec fn can_fold(layout: Layout, stride: Int) -> Bool {
+  carried = layout.carried_sizes()
+  is_long = layout.method is :fourier(_)
+  sizes = Sizes { ..carried, bound: carried.bound + if is_long { 2 * layout.size } else { 0 } }
+  total = sizes.total(stride + 1)
+  gain = (layout.spilled_bound(sizes.bound, stride + 1, total) >> layout.width) + 1
+  stride > 0
+    and layout.has_room(sizes.bound, stride + 1, total)
+    and (not is_long or gain <= 2 * stride)
+}
 
 // Works for any modulus, but is quickest for one whose short numbers have few digits.
 pub fn Folding.new(modulus: Nat, layout: Layout) -> Folding {
-  require not modulus.is_zero()
+  require not modulus.is_zero(), layout.method is not :scalar
   proved require has_spare_bits(layout, modulus)
 
   stride = stride_for(layout)
@@ -76,6 +94,10 @@ pub fn Folding.new(modulus: Nat, layout: Layout) -> Folding {
 
 // A long product's limbs may gain a little from each earlier fold, and still have to fit max_total.
 fn stride_for(layout: Layout) -> Size {
+  require layout.method is not :scalar
+  claim can_fold(layout, result) by { cases layout.width }
+  claim if layout.method is :schoolbook(_) { result == layout.size }
+
   if layout.method is :schoolbook(_) { return layout.size }
   most_limbs = (max_total - max_highest_column) / (layout.carried + 2 * layout.size)
   min(most_limbs - 1, max_fold_stride).round_down(lanes)

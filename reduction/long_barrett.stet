@@ -1,16 +1,18 @@
 // Barrett reduction for numbers that are multiplied by transforms. barrett.stet has the terms.
 //
 // The high n + 1 limbs are multiplied by the whole reciprocal. The highest column is under 9
-// bases, so the quotient is out by less than 10, and what remains is within R/4 of zero. It's then
+// bases, so the quotient is out by at most 12, and what remains is within R/4 of zero. It's then
 // enough to know it modulo B^points + 1, which takes a transform of half the size.
 
 import big { Nat }
-import ../limbs/layout { Grid, Layout }
+import ../limbs/layout { Grid, Layout, weight_of }
+import ../limbs/meaning { number_in, two_to, two_to_sum }
 import ../limbs/rows { carry, carry_into_last, in_rows, lanes, minus, put_row, row_at }
+import ../products/columns { are_bounded }
 import ../products/fourier { Fourier }
 import ../products/multiplier { Transformer }
 import ../products/transform { Complex }
-import ./barrett { Divisor }
+import ./barrett { Divisor, columns_are_low, is_reciprocal, quotient_is_close }
 
 // The multiple of the modulus is just under R / 2^slack.
 const slack = 6
@@ -23,11 +25,55 @@ pub type LongBarrett {
   negated_multiple: List<Complex>,
   estimate: List<F64>,  // Scratch space.
 }
+  claim can_transform(@layout)
+
+// A transform's errors grow with its factors' Euclidean lengths, whose product is at most the mean
+// of their squares. Here each has one limb more than a number, and one has the highest column. So
+// this says whether they're no heavier than the heaviest product.
+spec fn can_transform(layout: Layout) -> Bool {
+  :fourier(grid) = layout.method else return false
+  highest = layout.carried_sizes().extra / layout.carried + 2
+  squares = 2 * (layout.size + 1) * grid.planes + highest * highest
+  layout.size + 1 <= grid.points
+    and squares <= 4 * layout.size * grid.planes
+    and 2 * weight_of(layout.carried, layout.carried) <= layout.max_weight
+}
+
+// An estimate loses less than one quotient by leaving out the low columns, and less than another by
+// rounding. Whatever columns `reduce` accepts, what remains is then within R/4 of zero.
+pub proof fn quotient_leaves_little(
+  layout: Layout,
+  columns: [Int],
+  reciprocal: Int,
+  multiple: Int,
+  quotient: Int,
+) {
+  spec sizes = layout.carried_sizes()
+  spec number = number_in(columns, columns.size, layout.width)
+  spec radix = two_to(layout.size * layout.width)
+
+  require layout.method is :fourier(_),
+    columns.size == 2 * layout.size,
+    are_bounded(columns, sizes.bound, sizes.extra)
+  require is_reciprocal(reciprocal, multiple, radix * radix), multiple * two_to(slack) < radix
+  require (number * reciprocal - quotient * (radix * radix)).abs() <= 2 * (radix * radix)
+
+  claim 4 * (number - quotient * multiple).abs() <= radix
+
+  height = ((sizes.bound + sizes.extra) >> layout.width) + 2
+  prove height <= 10 by { cases layout.width }
+  columns_are_low(columns, layout.width, sizes.bound, sizes.extra)
+  two_to_sum(layout.size * layout.width, layout.size * layout.width)
+  mul_monotonic(height, 10, radix * radix)
+  quotient_is_close(number, quotient, reciprocal, multiple, radix * radix, 2, 10)
+  two_to_sum(0, slack)
+}
 
 pub fn LongBarrett.new(modulus: Nat, layout: Layout, whole: Fourier) -> LongBarrett {
   require not modulus.is_zero()
 
   :fourier(grid) = layout.method else panic("a short number has a Barrett")
+  prove 0 <= layout.carried_sizes().extra / layout.carried <= 16 by { cases layout.width }
   divisor = Divisor.new(modulus, layout, slack)
   half = Fourier.new(Grid { ..grid, points: grid.points / 2 }, layout.width)
   LongBarrett {
