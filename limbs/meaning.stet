@@ -150,35 +150,6 @@ pub proof fn low_limbs_are_all(limbs: [Int], count: Int, width: Width, number: I
   small_multiple_is_zero(above, two_to(count * width))
 }
 
-// Moving whole bases from each limb into the next only loses those that leave the highest.
-// `passed[i]` is what reaches limb i.
-pub proof fn spills_keep_value(
-  spilled: [Int],
-  exact: [Int],
-  passed: [Int],
-  count: Int,
-  width: Width,
-) {
-  require 0 <= count <= min(spilled.size, exact.size), count < passed.size
-  require every i in 0..count {
-    spilled[i] == exact[i] + passed[i] - passed[i + 1] * (1 << width)
-  }
-
-  claim number_in(spilled, count, width)
-    == number_in(exact, count, width) + passed[0] - passed[count] * two_to(count * width)
-
-  if count > 0 {
-    last = count - 1
-    spills_keep_value(spilled, exact, passed, last, width)
-    two_to_sum(last * width, width)
-    big.multiply_both_sides(
-      two_to(last * width),
-      spilled[last],
-      exact[last] + passed[last] - passed[count] * two_to(width),
-    )
-  }
-}
-
 // The whole numbers that some floats hold.
 pub spec fn wholes(words: [F64]) -> [Int] {
   claim result.size == words.size

@@ -75,16 +75,41 @@ pub inline fn put_row(edit limbs: [F64], at: Size, row: Row) {
   for lane in 0..lanes { words[lane] = row[lane] }
 }
 
+pub spec fn words_in(rows: [Row]) -> [F64] {
+  opaque
+
+  claim result.size == rows.size * lanes
+  claim every i in 0..result.size { identical(result[i], rows[i / lanes][i % lanes]) }
+
+  range_list(0, rows.size * lanes).map(i => (rows.get(i / lanes) else zero_row)[i.floor_mod(lanes)])
+}
+
 pub inline fn rows_of<count>(limbs: [F64]) -> [Row; count] {
+  claim count * lanes <= limbs.size and identical(words_in(result), limbs[..count * lanes])
+
   words = limbs[..count * lanes]
   var rows = [zero_row; count]
-  for index in 0..count { rows[index] = row_at(words, index * lanes) }
+  for index in 0..count {
+    invariant every i in 0..index * lanes { identical(rows[i / lanes][i % lanes], words[i]) }
+
+    rows[index] = row_at(words, index * lanes)
+  }
+
   rows
 }
 
 pub inline fn put_rows<count>(edit limbs: [F64], rows: [Row; count]) {
+  claim count * lanes <= limbs.size
+  claim every i in 0..limbs.size {
+    identical(limbs[i], if i < count * lanes { words_in(rows)[i] } else { (old limbs)[i] })
+  }
+
   edit words = limbs[..count * lanes]
-  for index in 0..count { put_row(edit words, index * lanes, rows[index]) }
+  for index in 0..count {
+    invariant every i in 0..index * lanes { identical(words[i], rows[i / lanes][i % lanes]) }
+
+    put_row(edit words, index * lanes, rows[index])
+  }
 }
 
 pub inline fn plus(a: Row, b: Row) -> Row {
@@ -185,7 +210,27 @@ pub spec fn Lane.plus_product(self, a: F64, b: F64) -> Lane {
   Lane { high, low: @low + a.mul_add(b, @high - high) }
 }
 
-pub proof fn lane_adds_product(lane: Lane, a: F64, b: F64, total: Int, slack: Int, width: Width) {
+// A low part of zero may be replaced, instead of being added to.
+pub spec fn Lane.adds_product(self, before: Lane, a: F64, b: F64) -> Bool {
+  high = a.mul_add(b, before.high)
+  identical(self, before.plus_product(a, b))
+    or (identical(before.low, 0.0)
+      and identical(self, Lane { high, low: a.mul_add(b, before.high - high) }))
+}
+
+pub spec fn Lane.plus(self, other: Lane) -> Lane {
+  Lane { high: @high + other.high, low: @low + other.low }
+}
+
+pub proof fn lane_adds_product(
+  lane: Lane,
+  after: Lane,
+  a: F64,
+  b: F64,
+  total: Int,
+  slack: Int,
+  width: Width,
+) {
   spec base = 1 << width
   spec product = whole(a) * whole(b)
 
@@ -193,14 +238,18 @@ pub proof fn lane_adds_product(lane: Lane, a: F64, b: F64, total: Int, slack: In
   require ((total + product).abs() - (3 << 51) * base).abs() + slack <= (1 << 51) * base
   require product.abs() <= (1 << 52) * base, slack + base <= max_bound
 
-  claim lane.plus_product(a, b).is_sum(total + product, slack + (1 << (width - 1)), width)
-  claim if product == 0 { lane.plus_product(a, b).is_sum(total, slack, width) }
+  require after.adds_product(lane, a, b)
+
+  claim after.is_sum(total + product, slack + (1 << (width - 1)), width)
+  claim if product == 0 { after.is_sum(total, slack, width) }
 
   floats.product_is_exact(lane.high, a, b, width)
   floats.small_results(lane.low, a.mul_add(b, lane.high - a.mul_add(b, lane.high)), a)
 }
 
 pub inline fn Parts.plus(self, other: Parts) -> Parts {
+  claim every i in 0..lanes { identical(result.lane(i), @lane(i).plus(other.lane(i))) }
+
   Parts { high: plus(@high, other.high), low: plus(@low, other.low) }
 }
 
@@ -229,6 +278,9 @@ pub inline fn Parts.add_product(edit self, a: Row, b: Row) {
 
 // The same if the low part is zero.
 pub inline fn Parts.start_product(edit self, a: Row, b: Row) {
+  proved require identical(@low, zero_row)
+  claim every i in 0..lanes { @lane(i).adds_product((old self).lane(i), a[i], b[i]) }
+
   high = fused(a, b, @high)
   @low = fused(a, b, minus(@high, high))
   @high = high

@@ -212,8 +212,7 @@ pub inline fn Barrett.reduced<n>(self, take columns: Rows<2 * n>, bound: Bound) 
   estimate[0] = masked(estimate[0], 1, lanes)
 
   count = (n + lanes - 1) / lanes
-  var rest = Sums<(n + lanes - 1) / lanes>.new(base)
-  for row in 0..count { rest.add_limbs(row, columns[row]) }
+  var rest = Sums<(n + lanes - 1) / lanes>.starting_at(base, columns)
   add_columns<n, n + 1, 1, n>(edit rest, @divisor.negated_multiple, estimate)
   first_limbs<n>(carried(rest.columns(), count * lanes, base))
 }

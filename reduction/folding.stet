@@ -262,8 +262,7 @@ pub inline fn Folding.reduced<n>(self, take columns: Rows<2 * n>, bound: Bound) 
   rows = (n + lanes - 1) / lanes
   groups = (n + group_size) / group_size
   digits = @digits[..rows * groups]
-  var sums = Sums<(n + lanes - 1) / lanes>.new(base)
-  for row in 0..rows { sums.add_limbs(row, columns[row]) }
+  var sums = Sums<(n + lanes - 1) / lanes>.starting_at(base, columns)
   for k in 0..n + 1 {
     limb = splat(columns[(n - 1 + k) / lanes][(n - 1 + k) % lanes])
     for row in 0..rows {

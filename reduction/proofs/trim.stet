@@ -168,14 +168,16 @@ proof fn parts_are_exact(a: [F64], factor: F64, b: [F64], times: F64, base: Base
   floats.offset_is_exact(base.offset, base.width)
   if i >= 0 {
     (start, offset) = (Lane { high: base.offset, low: 0.0 }, whole(base.offset))
-    rows.lane_adds_product(start, a[i], factor, offset, 0, base.width)
     first = start.plus_product(a[i], factor)
+    rows.lane_adds_product(start, first, a[i], factor, offset, 0, base.width)
+    (total, half) = (offset + whole(a[i]) * whole(factor), 1 << (base.width - 1))
     rows.lane_adds_product(
       first,
+      first.plus_product(b[i], times),
       b[i],
       times,
-      offset + whole(a[i]) * whole(factor),
-      1 << (base.width - 1),
+      total,
+      half,
       base.width,
     )
     floats.high_results(first.plus_product(b[i], times).high, base.offset, base.width)
