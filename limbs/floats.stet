@@ -79,6 +79,22 @@ pub proof fn small_results(a: F64, b: F64, c: F64) {
   rounding_of(a, b, c, 0)
 }
 
+// A full word can be doubled, and then be halved again, kept or dropped.
+pub proof fn doubling_is_exact(word: F64) {
+  spec number = whole(word)
+
+  require floats_round_right()
+
+  claim if is_within(word, max_bound) { holds(word + word, 2 * number) }
+  claim if is_within(word, 2 * max_bound) and number % 2 == 0 {
+    holds(word * 0.5, number / 2) and holds(word * 1.0, number) and holds(word * 0.0, 0)
+  }
+
+  rounding_of(word, word, word, 1)
+  rounding_of(word, 1.0, word, 1)
+  rounding_of(word, 0.0, word, 1)
+}
+
 proof fn bases_are_exact(word: F64, bases: Int, width: Width) {
   require is_rounding(word, bases * (1 << width), width)
   claim if bases.abs() <= max_bound { is_high(word, width) and bases_in(word, width) == bases } by {

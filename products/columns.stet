@@ -147,6 +147,7 @@ pub proof fn mass_is_within(
   claim mass(a, b, k, count)
     <= count * (a_bound * b_bound) + if k - count < b.size - 1 { a_bound * extra } else { 0 }
   claim if k >= count + b.size - 1 { mass(a, b, k, count) == 0 }
+  claim if k == count + b.size - 2 { mass(a, b, k, count) <= a_bound * (b_bound + extra) }
   claim a_bound * extra >= 0
 
   last = count - 1
@@ -173,4 +174,65 @@ pub proof fn low_columns_are_within(a: [Int], b: [Int], end: Int, width: Width, 
       (1 << width) - 1,
     )
   }
+}
+
+// In a square, a product counts twice if it's past the diagonal, and not at all if it's before it.
+pub spec fn counted(number: Int, past_diagonal: Int) -> Int {
+  if past_diagonal > 0 { 2 * number } else if past_diagonal == 0 { number } else { 0 }
+}
+
+pub spec fn square_term(a: [Int], k: Int, i: Int) -> Int { counted(term(a, a, k, i), k - 2 * i) }
+
+pub proof fn later_limbs_add_nothing(a: [Int], b: [Int], k: Int, count: Int) {
+  spec end = min(a.size, k + 1)
+
+  require count >= end, k >= 0
+
+  claim column(a, b, k, count) == column(a, b, k, end)
+    and mass(a, b, k, count) == mass(a, b, k, end)
+
+  if count > end { later_limbs_add_nothing(a, b, k, count - 1) }
+}
+
+proof fn square_is_symmetric(a: [Int], k: Int, count: Int) {
+  require 0 <= count <= k + 1
+  claim column(a, a, k, k + 1) == column(a, a, k, count) + column(a, a, k, k + 1 - count)
+  claim mass(a, a, k, k + 1) == mass(a, a, k, count) + mass(a, a, k, k + 1 - count)
+
+  if count > 0 {
+    square_is_symmetric(a, k, count - 1)
+    prove term(a, a, k, count - 1) == term(a, a, k, k + 1 - count)
+  }
+}
+
+pub proof fn terms_add_up(terms: [Int], a: [Int], b: [Int], k: Int) {
+  require every i in 0..terms.size { terms[i] == term(a, b, k, i) }
+  claim terms.sum() == column(a, b, k, terms.size)
+    and terms.sum(each => each.abs()) == mass(a, b, k, terms.size)
+  claim terms.count(each => each != 0) <= a.size
+
+  if terms.size > 0 { terms_add_up(terms[..terms.size - 1], a, b, k) }
+}
+
+proof fn half_adds_up(terms: [Int], a: [Int], k: Int) {
+  spec before = min(terms.size, (k + 1) / 2)
+  spec up_to = min(terms.size, k / 2 + 1)
+
+  require k >= 0, every i in 0..terms.size { terms[i] == square_term(a, k, i) }
+
+  claim terms.sum() == column(a, a, k, before) + column(a, a, k, up_to)
+  claim terms.sum(each => each.abs()) == mass(a, a, k, before) + mass(a, a, k, up_to)
+  claim terms.count(each => each != 0) <= a.size
+
+  if terms.size > 0 { half_adds_up(terms[..terms.size - 1], a, k) }
+}
+
+pub proof fn square_terms_add_up(terms: [Int], a: [Int], k: Int) {
+  require 0 <= k < terms.size, every i in 0..terms.size { terms[i] == square_term(a, k, i) }
+  claim terms.sum() == column(a, a, k, k + 1)
+    and terms.sum(each => each.abs()) == mass(a, a, k, k + 1)
+  claim terms.count(each => each != 0) <= a.size
+
+  half_adds_up(terms, a, k)
+  square_is_symmetric(a, k, (k + 1) / 2)
 }

@@ -4,13 +4,15 @@
 
 part proofs/schoolbook
 
-import ../limbs/floats { bases_in }
-import ../limbs/meaning { is_whole, whole }
+import big
+import ../limbs/floats { bases_in, floats_round_right, is_within }
+import ../limbs/meaning { holds, is_whole, number_in, whole, wholes }
 import ../limbs/rows {
-  Base, Lane, Parts, Row, Rows, lanes, masked, minus, plus, row_at, rows_of, shifted, splat, times,
-  words_in, zero_row,
+  Base, Lane, Parts, Row, Rows, Width, lanes, max_bound, minus, plus, row_at, rows_of, shifted,
+  splat, times, words_in, zero_row,
 }
-import ./tally { Spill, Tally }
+import ./columns { are_bounded, column, counted, mass, square_term, term }
+import ./tally { Spill, Tally, max_turns }
 
 // A sum can only take a product every fourth cycle, so each row of columns has up to this many.
 const max_ways = 4
@@ -98,7 +100,8 @@ inline fn ways_for(count: Size) -> Size {
   if 4 * count <= max_sums { 4 } else if 2 * count <= max_sums { 2 } else { 1 }
 }
 
-// Adds a * b to a row. Products with neighboring turns don't wait for each other.
+// Adds a * b to a row, which has one product for each turn. Those with neighboring turns don't wait
+// for each other.
 pub inline fn Sums.add(edit self, row: Size, turn: Size, a: Row, b: Row) {
   claim every k in 0..count * lanes {
     @tallies[k]
@@ -174,82 +177,252 @@ pub inline fn Sums.columns(self) -> [Row; count] {
 
 // Returns the limbs from `start` on, with zeros for any that are outside the rows.
 inline fn window<count>(rows: [Row; count], start: Int) -> Row {
+  claim every lane in 0..lanes {
+    identical(result[lane], words_in(rows).get(start + lane) else 0.0)
+  }
+
   index = start >> 3
   below = if 0 <= index < count { rows[index] } else { zero_row }
   above = if 0 <= index + 1 < count { rows[index + 1] } else { zero_row }
   shifted(below, above, lanes - (start & 7))
 }
 
-// Returns `count` columns of a * b, starting from column `first`, which gets no high part from
-// below. The lanes above those mean nothing, unless the product ends there.
-pub inline fn some_columns<a_size, b_size, first, count>(
-  base: Base,
-  a: [F64],
-  b: Rows<b_size>,
-) -> Rows<count> {
-  var sums = Sums<(count + lanes - 1) / lanes>.new(base)
-  add_columns<a_size, b_size, first, count>(edit sums, a, b)
-  sums.columns()
-}
-
+// Adds `count` columns of a * b, starting from column `first`, to sums that have no products yet.
+// The lanes above those mean nothing, unless the product ends there.
 pub inline fn add_columns<a_size, b_size, first, count>(
   edit sums: Sums<(count + lanes - 1) / lanes>,
   a: [F64],
   b: Rows<b_size>,
 ) {
+  spec end = if first + count >= a_size + b_size {
+    (count + lanes - 1) / lanes * lanes
+  } else {
+    count
+  }
+
+  spec job = Job {
+    before: old sums.tallies,
+    a: first_wholes(a, a_size),
+    b: first_wholes(words_in(b), b_size),
+    first,
+    end,
+  }
+
+  spec is_covered =
+    job.is_fresh() and are_limbs(a, a_size, a_size) and are_limbs(words_in(b), b_size, first + end)
+  claim identical(sums.base, old sums.base) and a.size >= a_size
+  claim if is_covered { job.is_done(sums.tallies) } by { job_is_done(job, sums.tallies) }
+
   factors = a[..a_size]
   a_rows = (a_size + lanes - 1) / lanes
   rows = (count + lanes - 1) / lanes
 
   // Factors that are a row apart meet the same windows, so they go together.
   for lane in 0..lanes {
+    invariant if is_covered { job.has_reached(sums.tallies, lane, 1 - a_rows, 0) }
+
     for distance in 1 - a_rows..rows {
+      invariant if is_covered { job.has_reached(sums.tallies, lane, distance, 0) }
+
       start = first + distance * lanes - lane
       limbs = window(b, start)
       for a_row in 0..a_rows {
+        invariant if is_covered { job.has_reached(sums.tallies, lane, distance, a_row) }
+
+        spec before = sums.tallies
         (i, row) = (a_row * lanes + lane, a_row + distance)
         if i < a_size and 0 <= row < rows and -min(lanes, count - row * lanes) < start < b_size {
-          sums.add(row, lane, splat(factors[i]), limbs)
+          sums.add(row, i, splat(factors[i]), limbs)
+          proof if is_covered {
+            turn_is_taken(job, before, sums.tallies, lane, distance, a_row, factors[i], limbs)
+          }
+        } else {
+          proof if is_covered { turn_is_skipped(job, before, lane, distance, a_row) }
         }
       }
+
+      proof if is_covered { next_distance(job, sums.tallies, lane, distance, a_rows) }
     }
+
+    proof if is_covered { next_lane(job, sums.tallies, lane, rows, 1 - a_rows) }
   }
+}
+
+// The bounds on a product's factors.
+pub data FactorBounds { a: Size, b: Size, bases: Size }
+
+// Says whether the factors are within their bounds, no product of limbs is over `bases` bases, and
+// a column has room for n of those.
+pub spec fn FactorBounds.allow(self, a: [F64], b: [F64], n: Size, width: Width) -> Bool {
+  floats_round_right()
+    and @a * @b <= @bases * (1 << width)
+    and n * (@bases + 1) <= 1 << 51
+    and n * (1 << (width - 1)) <= 3 << 51
+    and (every i in 0..a.size {
+      is_within(a[i], if i < n { min(@a, max_bound) } else { 0 })
+    })
+    and every i in 0..b.size {
+      is_within(b[i], if i < n { min(@b, max_bound) } else { 0 })
+    }
+}
+
+// Says whether the words are a product's columns exactly, and are as small as those bounds make
+// them.
+pub spec fn FactorBounds.is_product(
+  self,
+  words: [F64],
+  a: [F64],
+  b: [F64],
+  n: Size,
+  width: Width,
+) -> Bool {
+  bound = n * (1 << (width - 1)) + n * (@bases + 1)
+  0 < 2 * n <= words.size
+    and number_in(wholes(words), 2 * n, width)
+      == number_in(wholes(a), n, width) * number_in(wholes(b), n, width)
+    and (every k in 0..words.size {
+      is_within(words[k], if k < 2 * n { bound } else { 0 })
+    })
+    and whole(words[2 * n - 1]).abs() <= @bases + n
 }
 
 // Returns the columns of a * b, for numbers of n limbs.
 pub inline fn product<n>(base: Base, a: [F64], b: [F64]) -> Rows<2 * n> {
-  some_columns<n, n, 0, 2 * n>(base, a, rows_of<(n + lanes - 1) / lanes>(b))
+  claim every bounds: FactorBounds {
+    if bounds.allow(a, b, n, base.width) {
+      bounds.is_product(words_in(result), a, b, n, base.width)
+    }
+  }
+
+  var sums = Sums<(2 * n + lanes - 1) / lanes>.new(base)
+  rows = rows_of<(n + lanes - 1) / lanes>(b)
+  prove first_wholes(words_in(rows), n) == first_wholes(b, n)
+  prove if are_limbs(b, n, b.size) { are_limbs(words_in(rows), n, sums.tallies.size) }
+  add_columns<n, n, 0, 2 * n>(edit sums, a, rows)
+  prove if are_limbs(a, n, a.size) and are_limbs(b, n, b.size) {
+    have_product(sums.tallies, first_wholes(a, n), first_wholes(b, n))
+  }
+
+  columns = sums.columns()
+  prove every bounds: FactorBounds {
+    if bounds.allow(a, b, n, base.width) {
+      bounds.is_product(words_in(columns), a, b, n, base.width)
+    }
+  } by {
+    product_is_exact(sums.spill(columns), bounds, a, b, n, base.width)
+  }
+
+  columns
 }
 
 // Returns the columns of a * a, by doubling the products on one side of the diagonal.
 pub inline fn square<n>(base: Base, a: [F64]) -> Rows<2 * n> {
-  factors = a[..n]
-  a_rows = (n + lanes - 1) / lanes
-  var doubled = rows_of<(n + lanes - 1) / lanes>(a)
-  for row in 0..a_rows { doubled[row] = plus(doubled[row], doubled[row]) }
-
-  var sums = Sums<(2 * n + lanes - 1) / lanes>.new(base)
-  for lane in 0..lanes {
-    for distance in 0..a_rows + 1 {
-      start = distance * lanes - lane
-      limbs = window(doubled, start)
-      for row in 0..a_rows {
-        i = row * lanes + lane
-        if i < n and i - lanes < start < n {
-          factor = splat(factors[i])
-          share = if start > i {
-            factor
-          } else {
-            times(factor, row_at(shares, 2 * lanes + start - i))
-          }
-
-          sums.add(row + distance, lane, share, limbs)
-        }
-      }
+  claim every bounds: FactorBounds {
+    if bounds.allow(a, a, n, base.width) {
+      bounds.is_product(words_in(result), a, a, n, base.width)
     }
   }
 
-  sums.columns()
+  var sums = Sums<(2 * n + lanes - 1) / lanes>.new(base)
+  add_square<n>(edit sums, a)
+  prove if floats_round_right() and are_limbs(a, n, a.size) {
+    have_product(sums.tallies, first_wholes(a, n), first_wholes(a, n))
+  }
+
+  columns = sums.columns()
+  prove every bounds: FactorBounds {
+    if bounds.allow(a, a, n, base.width) {
+      bounds.is_product(words_in(columns), a, a, n, base.width)
+    }
+  } by {
+    product_is_exact(sums.spill(columns), bounds, a, a, n, base.width)
+  }
+
+  columns
+}
+
+inline fn add_square<n>(edit sums: Sums<(2 * n + lanes - 1) / lanes>, a: [F64]) {
+  spec limbs_of_a = first_wholes(a, n)
+  spec job = Job {
+    before: old sums.tallies,
+    a: limbs_of_a,
+    b: limbs_of_a,
+    first: 0,
+    end: (old sums.tallies).size,
+    is_square: true,
+  }
+
+  spec is_covered = floats_round_right() and job.is_fresh() and are_limbs(a, n, a.size)
+  claim identical(sums.base, old sums.base) and a.size >= n
+  claim if is_covered { job.is_done(sums.tallies) } by { job_is_done(job, sums.tallies) }
+
+  factors = a[..n]
+  a_rows = (n + lanes - 1) / lanes
+  twice = doubled(rows_of<(n + lanes - 1) / lanes>(a))
+  for lane in 0..lanes {
+    invariant if is_covered { job.has_reached(sums.tallies, lane, 0, 0) }
+
+    for distance in 0..a_rows + 1 {
+      invariant if is_covered { job.has_reached(sums.tallies, lane, distance, 0) }
+
+      start = distance * lanes - lane
+      limbs = window(twice, start)
+      prove every k in 0..lanes {
+        if is_covered { is_twice(limbs[k], limbs_of_a.get(start + k) else 0) }
+      } by {
+        floats.doubling_is_exact(a.get(start + k) else 0.0)
+      }
+
+      for row in 0..a_rows {
+        invariant if is_covered { job.has_reached(sums.tallies, lane, distance, row) }
+
+        spec before = sums.tallies
+        i = row * lanes + lane
+        if i < n and i - lanes < start < n {
+          share = share_of(limbs, start - i)
+          sums.add(row + distance, i, splat(factors[i]), share)
+          proof if is_covered {
+            turn_is_taken(job, before, sums.tallies, lane, distance, row, factors[i], share)
+          }
+        } else {
+          proof if is_covered { turn_is_skipped(job, before, lane, distance, row) }
+        }
+      }
+
+      proof if is_covered { next_distance(job, sums.tallies, lane, distance, a_rows) }
+    }
+
+    proof if is_covered { next_lane(job, sums.tallies, lane, a_rows + 1, 0) }
+  }
+}
+
+inline fn doubled<count>(rows: [Row; count]) -> [Row; count] {
+  claim every i, word in words_in(rows) { identical(words_in(result)[i], word + word) }
+
+  var twice = [zero_row; count]
+  for row in 0..count {
+    invariant every i in 0..row * lanes {
+      identical(twice[i / lanes][i % lanes], words_in(rows)[i] + words_in(rows)[i])
+    }
+
+    twice[row] = plus(rows[row], rows[row])
+  }
+
+  twice
+}
+
+// Returns what counts of a row of doubled limbs, which starts `offset` places past the diagonal.
+inline fn share_of(limbs: Row, offset: Int) -> Row {
+  require offset > -lanes
+  claim every k in 0..lanes {
+    if floats_round_right() and is_twice(limbs[k], whole(limbs[k]) / 2) {
+      holds(result[k], counted(whole(limbs[k]) / 2, offset + k))
+    }
+  } by {
+    share_is_exact(limbs[k])
+  }
+
+  if offset > 0 { limbs } else { times(limbs, row_at(shares, 2 * lanes + offset)) }
 }
 
 // How much of each doubled product counts in a square, for a row that's read so that the diagonal

@@ -1,7 +1,7 @@
 import random { Rng }
 import ../core/helpers { Pattern }
 import ../limbs/layout { Layout, Span }
-import ../limbs/rows { Width, in_rows, put_rows }
+import ../limbs/rows { in_rows, put_rows }
 import ../limbs/samples { largest, sample_words, value_of }
 
 fn words<count>(rows: [Row; count]) -> List<F64> {
@@ -36,6 +36,8 @@ test "the heaviest products and squares are exact" (seed: u64, width: Width, pat
 test "a range of columns may start and end inside a row" {
   a = List.filled(10, 1.0)
   b = rows_of<2>(List.filled(13, 1.0) + [0.0, 0.0, 0.0])
-  columns = words(some_columns<10, 13, 7, 9>(Base.new(30), a, b))
+  var sums = Sums<2>.new(Base.new(30))
+  add_columns<10, 13, 7, 9>(edit sums, a, b)
+  columns = words(sums.columns())
   expect columns[..9] == [8.0, 9.0, 10.0, 10.0, 10.0, 10.0, 9.0, 8.0, 7.0]
 }

@@ -34,7 +34,8 @@ pub data Factors<n> {
   is_square: Bool = false,  // Then b is twice a, and only one side of the diagonal is needed.
 }
 
-// Gives `put` each row of `count` columns, as schoolbook.some_columns would return them.
+// Gives `put` each row of `count` columns, from column `first` on, as schoolbook.add_columns
+// would work them out.
 pub inline fn Factors.each_row(self, base: Base, first: Size, count: Size, put: fn(Size, Row)) {
   require count <= 3 * 8 * lanes
 

@@ -21,7 +21,7 @@ import ../limbs/rows {
 import ../products/columns {
   are_bounded, columns_below, low_columns_are_within, mass, mass_is_within,
 }
-import ../products/schoolbook { Sums, add_columns, some_columns }
+import ../products/schoolbook { Sums, add_columns }
 import ../products/tiled { Factors, max_unrolled, padded }
 
 // With one more limb, a layout has this many bits more than the modulus.
@@ -204,7 +204,9 @@ pub inline fn Barrett.reduced<n>(self, take columns: Rows<2 * n>, bound: Bound) 
   if must_carry { columns = carried(columns, 2 * n - 1, base) }
 
   // A limb of the quotient from n up can't change the low limbs of the result, so it's dropped.
-  var estimate = some_columns<n + 1, 2 * n, 2 * n - 1, n + 1>(base, @divisor.reciprocal, columns)
+  var high = Sums<(n + lanes) / lanes>.new(base)
+  add_columns<n + 1, 2 * n, 2 * n - 1, n + 1>(edit high, @divisor.reciprocal, columns)
+  var estimate = high.columns()
   if must_carry {
     estimate = carried(estimate, (n + lanes) / lanes * lanes, base)
   }

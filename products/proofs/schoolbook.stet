@@ -108,3 +108,326 @@ proof fn columns_spill<count>(sums: Sums<count>, columns: [Row; count]) {
     column_spills(sums, k)
   }
 }
+
+pub spec fn first_wholes(words: [F64], count: Size) -> [Int] {
+  wholes(words)[..min(count, words.size)]
+}
+
+// Says whether the words below `end` are `size` limbs, and then zeros.
+pub spec fn are_limbs(words: [F64], size: Int, end: Int) -> Bool {
+  every i in 0..min(end, words.size) {
+    is_within(words[i], if i < size { max_bound } else { 0 })
+  }
+}
+
+spec fn is_twice(word: F64, limb: Int) -> Bool { holds(word, 2 * limb) and limb.abs() <= max_bound }
+
+proof fn share_is_exact(word: F64) {
+  claim if floats_round_right() and is_twice(word, whole(word) / 2) {
+    holds(word * 0.5, whole(word) / 2) and holds(word * 1.0, whole(word)) and holds(word * 0.0, 0)
+  }
+
+  if floats_round_right() { floats.doubling_is_exact(word) }
+}
+
+// The job of adding `end` columns of a * b, from column `first` on, to the tallies in `before`.
+pub spec data Job {
+  before: List<Tally>,
+  a: List<Int>,
+  b: List<Int>,
+  first: Int,
+  end: Int,
+  is_square: Bool = false,
+}
+
+pub spec fn Job.is_fresh(self) -> Bool {
+  @first >= 0
+    and @end <= min(@before.size, max_turns)
+    and @a.size <= max_turns
+    and (not @is_square or (@a == @b and @first == 0))
+    and every k in 0..@end {
+      @before[k].terms.size == max_turns and every term in @before[k].terms { term == 0 }
+    }
+}
+
+// Says whether a tally has all of column k.
+pub spec fn has_column(tally: Tally, a: [Int], b: [Int], k: Int) -> Bool {
+  tally.value() == tally.start + column(a, b, k, a.size)
+    and tally.mass() == mass(a, b, k, a.size)
+    and 0 <= tally.count() <= min(a.size, tally.mass())
+}
+
+spec fn Job.keeps_start(self, tallies: [Tally]) -> Bool {
+  @end <= min(tallies.size, @before.size) and every k in 0..@end {
+    tallies[k].start == @before[k].start and tallies[k].is_spoiled == @before[k].is_spoiled
+  }
+}
+
+pub spec fn Job.is_done(self, tallies: [Tally]) -> Bool {
+  @keeps_start(tallies) and every k in 0..@end { has_column(tallies[k], @a, @b, @first + k) }
+}
+
+// What limb i of a is multiplied by for tally k.
+spec fn Job.partner(self, k: Int, i: Int) -> Int {
+  limb = @b.get(@first + k - i) else 0
+  if @is_square { counted(limb, k - 2 * i) } else { limb }
+}
+
+spec fn Job.wanted(self, k: Int, i: Int) -> Int {
+  opaque
+
+  claim result == 0 or (i < @a.size and @partner(k, i) != 0)
+
+  (@a.get(i) else 0) * @partner(k, i)
+}
+
+// The loops go by a limb's lane, then by how many rows up its products land, and then by its row.
+spec fn comes_before(k: Int, i: Int, lane: Int, distance: Int, a_row: Int) -> Bool {
+  rows_up = k / lanes - i / lanes
+  i % lanes < lane
+    or (i % lanes == lane and (rows_up < distance or (rows_up == distance and i / lanes < a_row)))
+}
+
+spec fn Job.has_reached(self, tallies: [Tally], lane: Int, distance: Int, a_row: Int) -> Bool {
+  @keeps_start(tallies) and every k in 0..@end {
+    tallies[k].terms.size == max_turns and every i in 0..max_turns {
+      tallies[k].terms[i]
+        == if comes_before(k, i, lane, distance, a_row) { @wanted(k, i) } else { 0 }
+    }
+  }
+}
+
+proof fn turn_is_taken(
+  job: Job,
+  before: [Tally],
+  after: [Tally],
+  lane: Int,
+  distance: Int,
+  a_row: Size,
+  factor: F64,
+  limbs: Row,
+) {
+  spec turn = a_row * lanes + lane
+  spec row = a_row + distance
+
+  require job.has_reached(before, lane, distance, a_row),
+    0 <= lane < lanes,
+    after.size == before.size
+  require turn < min(job.a.size, max_turns) and holds(factor, job.a[turn])
+  require every k in 0..job.end {
+    if k / lanes == row {
+      holds(limbs[k % lanes], job.partner(k, turn))
+        and after[k] == before[k].plus(turn, factor, limbs[k % lanes])
+    } else {
+      after[k] == before[k]
+    }
+  }
+
+  claim job.has_reached(after, lane, distance, a_row + 1)
+
+  prove every k in 0..job.end {
+    if k / lanes == row {
+      after[k]
+        == Tally { ..before[k], terms: before[k].terms.with_item_at(turn, job.wanted(k, turn)) }
+    }
+  } by {
+    unfold job.wanted(k, turn)
+  }
+}
+
+proof fn turn_is_skipped(job: Job, tallies: [Tally], lane: Int, distance: Int, a_row: Size) {
+  require job.has_reached(tallies, lane, distance, a_row), 0 <= lane < lanes
+  require every k in 0..job.end {
+    k / lanes != a_row + distance or job.wanted(k, a_row * lanes + lane) == 0
+  }
+
+  claim job.has_reached(tallies, lane, distance, a_row + 1)
+}
+
+proof fn next_distance(job: Job, tallies: [Tally], lane: Int, distance: Int, a_rows: Int) {
+  require job.has_reached(tallies, lane, distance, a_rows), a_rows * lanes >= job.a.size
+  claim job.has_reached(tallies, lane, distance + 1, 0)
+}
+
+proof fn next_lane(job: Job, tallies: [Tally], lane: Int, last: Int, first: Int) {
+  require job.has_reached(tallies, lane, last, 0)
+  require every k in 0..job.end {
+    every i in 0..max_turns {
+      job.wanted(k, i) == 0 or first <= k / lanes - i / lanes < last
+    }
+  }
+
+  claim job.has_reached(tallies, lane + 1, first, 0)
+}
+
+proof fn terms_are_few(terms: [Int]) {
+  claim terms.count(term => term != 0) <= terms.sum(term => term.abs())
+}
+
+proof fn column_is_done(job: Job, tally: Tally, k: Size) {
+  spec at = job.first + k
+
+  require job.is_fresh(),
+    k < job.end,
+    tally.terms.size == max_turns,
+    every i in 0..max_turns { tally.terms[i] == job.wanted(k, i) }
+
+  claim has_column(tally, job.a, job.b, at)
+
+  terms_are_few(tally.terms)
+  columns.later_limbs_add_nothing(job.a, job.b, at, job.a.size)
+  if job.is_square {
+    prove every i in 0..max_turns { tally.terms[i] == square_term(job.a, k, i) } by {
+      unfold job.wanted(k, i)
+    }
+
+    columns.square_terms_add_up(tally.terms, job.a, k)
+    columns.later_limbs_add_nothing(job.a, job.b, at, at + 1)
+  } else {
+    prove every i in 0..max_turns { tally.terms[i] == term(job.a, job.b, at, i) } by {
+      unfold job.wanted(k, i)
+    }
+
+    columns.terms_add_up(tally.terms, job.a, job.b, at)
+    columns.later_limbs_add_nothing(job.a, job.b, at, max_turns)
+  }
+}
+
+proof fn job_is_done(job: Job, tallies: [Tally]) {
+  require job.is_fresh(), job.has_reached(tallies, lanes, 0, 0)
+  claim job.is_done(tallies)
+
+  prove every k in 0..job.end { has_column(tallies[k], job.a, job.b, job.first + k) } by {
+    column_is_done(job, tallies[k], k)
+  }
+}
+
+// Tallies that have a run of columns stand for those columns, and for what they started from.
+pub proof fn tallies_add_up(
+  tallies: [Tally],
+  starts: [Int],
+  a: [Int],
+  b: [Int],
+  first: Size,
+  count: Int,
+  width: Width,
+) {
+  require 0 <= count <= tallies.size
+  require every k in 0..count {
+    has_column(tallies[k], a, b, first + k) and tallies[k].start == (starts.get(k) else 0)
+  }
+
+  claim (number_in(tally.values_of(tallies), count, width) - number_in(starts, count, width))
+      * meaning.two_to(first * width)
+    == columns.columns_below(a, b, first + count, width) - columns.columns_below(a, b, first, width)
+  claim starts.size > 0 or number_in(starts, count, width) == 0
+
+  last = count - 1
+  if count > 0 {
+    (shift, place) = (meaning.two_to(first * width), meaning.two_to(last * width))
+    (values, added) = (tally.values_of(tallies), column(a, b, first + last, a.size))
+    tallies_add_up(tallies, starts, a, b, first, last, width)
+    meaning.two_to_sum(first * width, last * width)
+    big.multiply_both_sides(place, values[last], (starts.get(last) else 0) + added)
+    big.multiply_both_sides(
+      shift,
+      number_in(values, count, width) - number_in(starts, count, width),
+      number_in(values, last, width) - number_in(starts, last, width) + added * place,
+    )
+    big.multiply_both_sides(added, meaning.two_to((first + last) * width), shift * place)
+  }
+}
+
+pub proof fn column_fits(
+  tally: Tally,
+  a: [Int],
+  b: [Int],
+  k: Int,
+  low: Int,
+  high: Int,
+  width: Width,
+) {
+  spec slack = tally.start.abs() + a.size * (1 << (width - 1))
+
+  require has_column(tally, a, b, k), not tally.is_spoiled, slack <= low
+  require tally.start.abs() + mass(a, b, k, a.size) + slack <= high * (1 << width)
+
+  claim tally.fits(low, high, width)
+
+  mul_monotonic(tally.count(), a.size, 1 << (width - 1))
+}
+
+spec fn have_product(tallies: [Tally], a: [Int], b: [Int]) -> Bool {
+  every k in 0..tallies.size {
+    has_column(tallies[k], a, b, k) and tallies[k].start == 0 and not tallies[k].is_spoiled
+  }
+}
+
+proof fn product_is_exact(
+  spill: Spill,
+  bounds: FactorBounds,
+  a: [F64],
+  b: [F64],
+  n: Size,
+  width: Width,
+) {
+  spec x = first_wholes(a, n)
+  spec y = first_wholes(b, n)
+  spec count = spill.words.size
+
+  require bounds.allow(a, b, n, width),
+    spill.is_exact(width),
+    0 < 2 * n <= count,
+    n <= min(a.size, b.size)
+  require if are_limbs(a, n, a.size) and are_limbs(b, n, b.size) {
+    have_product(spill.tallies, x, y)
+  }
+
+  claim bounds.is_product(spill.words, a, b, n, width)
+
+  (low, high, base) = (n * (1 << (width - 1)), n * (bounds.bases + 1), 1 << width)
+  (tallies, words, passed) = (spill.tallies, spill.words, spill.passed)
+  prove have_product(tallies, x, y)
+  prove are_bounded(x, bounds.a, 0) and are_bounded(y, bounds.b, 0)
+  mul_monotonic(bounds.a * bounds.b, bounds.bases * base, n)
+  mul_monotonic(1 << (width - 1), base, n)
+  prove every k in 0..count { tallies[k].fits(low, high, width) } by {
+    columns.mass_is_within(x, y, k, n, bounds.a, bounds.b, 0)
+    column_fits(tallies[k], x, y, k, low, high, width)
+  }
+
+  tally.spill_keeps_value(spill, count, low, high, width)
+  prove every k in 2 * n - 1..count { tallies[k].value() == 0 and passed[k + 1] == 0 } by {
+    columns.mass_is_within(x, y, k, n, bounds.a, bounds.b, 0)
+    tally.passes_up_little(tallies[k], words[k], passed[k], passed[k + 1], 0, 0, width)
+  }
+
+  last = 2 * n - 2
+  prove passed[last + 1].abs() <= bounds.bases + n by {
+    columns.mass_is_within(x, y, last, n, bounds.a, bounds.b, 0)
+    column_fits(tallies[last], x, y, last, low, bounds.bases + n, width)
+    tally.passes_up_little(
+      tallies[last],
+      words[last],
+      passed[last],
+      passed[last + 1],
+      low,
+      bounds.bases + n,
+      width,
+    )
+  }
+
+  prove every k in 2 * n..count { holds(words[k], 0) } by {
+    prove tallies[k - 1].value() == 0 and passed[k - 1 + 1] == 0
+  }
+
+  prove tallies[last + 1].value() == 0 and passed[last + 1 + 1] == 0
+  prove number_in(wholes(words), 2 * n, width)
+      == number_in(wholes(a), n, width) * number_in(wholes(b), n, width) by {
+    tally.spill_keeps_value(spill, 2 * n, low, high, width)
+    tallies_add_up(tallies, [], x, y, 0, 2 * n, width)
+    columns.columns_are_product(x, y, 2 * n, width)
+    meaning.same_limbs(x, wholes(a), n, width)
+    meaning.same_limbs(y, wholes(b), n, width)
+  }
+}
