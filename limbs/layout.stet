@@ -101,7 +101,7 @@ pub spec fn allows(width: Width, size: Size, method: Method, weight: Int) -> Boo
     and if method is :fourier(grid) {
       bases <= 8 << width and is_rounded_right(grid, width, size, weight)
     } else {
-      size * bases <= 1 << 51
+      size * (bases + 1) <= 1 << 51
     }
 }
 
@@ -256,8 +256,37 @@ pub spec fn Layout.number_in(self, words: [F64]) -> Int {
   meaning.number_in(wholes(words), @size, @width)
 }
 
+// Says whether the words are columns within the bound, and then zeros.
+pub spec fn Layout.are_columns(self, words: [F64], bound: Int) -> Bool {
+  2 * @size <= words.size and every k in 0..words.size {
+    is_within(words[k], if k < 2 * @size { bound } else { 0 })
+  }
+}
+
+pub spec fn Layout.columns_value(self, words: [F64]) -> Int {
+  meaning.number_in(wholes(words), 2 * @size, @width)
+}
+
+// All that a reduction needs of its columns.
+pub spec fn Layout.are_reducible(self, words: [F64], bound: Int) -> Bool {
+  floats.floats_round_right()
+    and @are_columns(words, bound)
+    and is_within(words[2 * @size - 1], @max_highest)
+}
+
+// Says whether the words are carried limbs that leave the same remainder as a number.
+pub spec fn Layout.is_reduced(self, words: [F64], number: Int, modulus: Int) -> Bool {
+  @is_number(words, @carried)
+    and meaning.modulo(@number_in(words), modulus) == meaning.modulo(number, modulus)
+}
+
 // Says whether the highest of the columns is small enough for a reduction.
 pub inline fn Layout.can_reduce(self, columns: [F64]) -> Bool {
+  claim columns.size >= 2 * @size
+  claim if result and is_within(columns[2 * @size - 1], max_bound) {
+    is_within(columns[2 * @size - 1], @max_highest)
+  }
+
   columns[2 * @size - 1].abs() <= F64(@max_highest)
 }
 
@@ -267,6 +296,12 @@ pub spec data Sizes { bound: Int, extra: Int }
 
 // What `count` of them may add up to.
 pub spec fn Sizes.total(self, count: Int) -> Int { count * @bound + @extra }
+
+pub spec fn Layout.have_sizes(self, words: [F64], sizes: Sizes) -> Bool {
+  sizes.extra >= 0
+    and @are_columns(words, sizes.bound + sizes.extra)
+    and every k in 0..2 * @size - 1 { is_within(words[k], sizes.bound) }
+}
 
 // Their sizes once all but the highest have been carried.
 pub spec fn Layout.carried_sizes(self) -> Sizes {
@@ -281,5 +316,8 @@ pub spec fn Layout.spilled_bound(self, start: Int, terms: Int, total: Int) -> In
 
 // Says whether such a column is exact.
 pub spec fn Layout.has_room(self, start: Int, terms: Int, total: Int) -> Bool {
-  0 <= total <= max_total and @spilled_bound(start, terms + 2, total) <= max_bound
+  0 <= total <= max_total
+    and start >= 0
+    and 0 < terms <= 128
+    and start + terms * @carried <= 3 << 51
 }

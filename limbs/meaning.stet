@@ -108,6 +108,24 @@ pub proof fn numbers_add(total: [Int], a: [Int], factor: Int, b: [Int], count: I
   }
 }
 
+pub proof fn limbs_split(limbs: [Int], at: Int, count: Int, width: Width) {
+  require 0 <= at <= count <= limbs.size
+  claim number_in(limbs, count, width)
+    == number_in(limbs, at, width) + number_in(limbs[at..], count - at, width) * two_to(at * width)
+
+  if count > at {
+    (last, shift, place) = (count - 1, two_to(at * width), two_to((count - 1 - at) * width))
+    limbs_split(limbs, at, last, width)
+    two_to_sum(at * width, (last - at) * width)
+    big.multiply_both_sides(limbs[last], two_to(last * width), shift * place)
+    big.multiply_both_sides(
+      shift,
+      number_in(limbs[at..], count - at, width),
+      number_in(limbs[at..], last - at, width) + limbs[last] * place,
+    )
+  }
+}
+
 // Limbs that are within a bound come to a little more than that bound in the highest one's place.
 pub proof fn number_is_within(limbs: [Int], count: Int, width: Width, bound: Int) {
   require 0 <= count <= limbs.size, bound >= 0, every i in 0..count { limbs[i].abs() <= bound }

@@ -104,6 +104,8 @@ pub inline fn put_rows<count>(edit limbs: [F64], rows: [Row; count]) {
     identical(limbs[i], if i < count * lanes { words_in(rows)[i] } else { (old limbs)[i] })
   }
 
+  claim if limbs.size == count * lanes { identical(limbs, words_in(rows)) }
+
   edit words = limbs[..count * lanes]
   for index in 0..count {
     invariant every i in 0..index * lanes { identical(words[i], rows[i / lanes][i % lanes]) }
@@ -184,6 +186,10 @@ pub inline fn masked(row: Row, start: Int, end: Int) -> Row {
 
 // Sets the lanes above the first n to zero.
 pub inline fn first_limbs<n>(take rows: Rows<n>) -> Rows<n> {
+  claim every i in 0..result.size * lanes {
+    identical(words_in(result)[i], if i < n { words_in(rows)[i] } else { 0.0 })
+  }
+
   rows[(n - 1) / lanes] = masked(rows[(n - 1) / lanes], 0, (n - 1) % lanes + 1)
   rows
 }
@@ -411,16 +417,94 @@ pub simd fn carry(edit limbs: [F64], base: Base) {
   }
 }
 
+// What's taken from limb i, and what that limb becomes, if only the first `size` are carried out
+// of.
+spec fn Base.taken(self, limbs: [F64], size: Int, i: Int) -> F64 {
+  if 0 <= i < min(size, limbs.size) { @high_of(limbs[i]) } else { 0.0 }
+}
+
+spec fn Base.carried_at(self, limbs: [F64], size: Int, i: Int) -> F64 {
+  @taken(limbs, size, i - 1).mul_add(@inverse, (limbs.get(i) else 0.0) - @taken(limbs, size, i))
+}
+
+spec fn can_carry_into_last(limbs: [F64], count: Int) -> Bool {
+  floats_round_right()
+    and 0 < count <= limbs.size
+    and is_within(limbs[count - 1], max_bound / 2)
+    and every i in 0..limbs.size {
+      is_within(limbs[i], if i < count { max_bound } else { 0 })
+    }
+}
+
+// Says whether `count` limbs have kept their value, and all but the last are carried.
+pub spec fn Base.is_carry_into_last(self, before: [F64], after: [F64], count: Int) -> Bool {
+  if not can_carry_into_last(before, count) { return true }
+  highest = whole(before[count - 1]).abs() + (max_bound >> @width)
+  after.size == before.size
+    and number_in(wholes(after), count, @width) == number_in(wholes(before), count, @width)
+    and every i in 0..after.size {
+      is_within(
+        after[i],
+        if i < count - 1 { carried_bound(@width) } else if i < count { highest } else { 0 },
+      )
+    }
+}
+
+proof fn last_limb_is_kept(base: Base, before: [F64], after: [F64], last: Size) {
+  require after.size == before.size,
+    every i in 0..after.size { identical(after[i], base.carried_at(before, last, i)) }
+  claim base.is_carry_into_last(before, after, last + 1)
+
+  width = base.width
+  if can_carry_into_last(before, last + 1) {
+    carry_is_exact(base, before[..last], after[..last], last)
+    meaning.same_limbs(wholes(before[..last]), wholes(before), last, width)
+    meaning.same_limbs(wholes(after[..last]), wholes(after), last, width)
+    offset_is_exact(base.offset, width)
+    if last > 0 { cut_is_exact(before[last - 1], base.offset, width) }
+    prove every i in last..after.size {
+      meaning.holds(
+        after[i],
+        whole(before[i]) + if i == last { base.passed(before, last) } else { 0 },
+      )
+    } by {
+      floats.small_results(before[i], 0.0, 0.0)
+      spill_is_exact(base.taken(before, last, i - 1), before[i] - 0.0, width)
+    }
+
+    big.multiply_both_sides(
+      two_to(last * width),
+      whole(after[last]),
+      whole(before[last]) + base.passed(before[..last], last),
+    )
+  }
+}
+
 // The same for rows that are in registers. Only the first `size` limbs are carried out of.
 pub inline fn carried<count>(rows: [Row; count], size: Size, base: Base) -> [Row; count] {
-  var result = [zero_row; count], below = zero_row
+  spec before = words_in(rows)
+  claim if size == count * lanes { base.is_carry(before, words_in(result)) }
+  claim if size < count * lanes { base.is_carry_into_last(before, words_in(result), size + 1) } by {
+    last_limb_is_kept(base, before, words_in(result), size)
+  }
+
+  var limbs = [zero_row; count], below = zero_row
   for index in 0..count {
+    invariant identical(below[lanes - 1], base.taken(before, size, index * lanes - 1))
+    invariant every i in 0..index * lanes {
+      identical(limbs[i / lanes][i % lanes], base.carried_at(before, size, i))
+    }
+
     high = masked(base.cut(rows[index]).high, 0, size - index * lanes)
-    result[index] = base.spill(below, Parts { high, low: minus(rows[index], high) })
+    prove every lane in 0..lanes {
+      identical(high[lane], base.taken(before, size, index * lanes + lane))
+    }
+
+    limbs[index] = base.spill(below, Parts { high, low: minus(rows[index], high) })
     below = high
   }
 
-  result
+  limbs
 }
 
 // Carries the first `count` limbs into the last of them, which keeps whatever reaches it, so that

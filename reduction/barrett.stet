@@ -10,19 +10,25 @@ part proofs/barrett
 
 import big { Nat }
 import ../limbs/convert { limbs_of }
+import ../limbs/floats { floats_round_right, is_within }
 import ../limbs/layout { Bound, Layout, Sizes, max_total }
 import ../limbs/meaning {
   modulo, multiples_vanish, number_in, product_is_within, two_to, two_to_sum, wholes,
 }
 import ../limbs/rows {
-  Row, Rows, carried, carry_into_last, first_limbs, lanes, masked, plus, put_row, put_rows, row_at,
-  rows_of, zero_row,
+  Row, Rows, carried, carry_into_last, lanes, masked, plus, put_row, put_rows, row_at, rows_of,
+  words_in, zero_row,
 }
 import ../products/columns {
-  are_bounded, columns_below, low_columns_are_within, mass, mass_is_within,
+  are_bounded, columns_are_product, columns_below, columns_from, columns_split,
+  later_limbs_add_nothing, low_columns_are_within, mass, mass_is_within,
 }
-import ../products/schoolbook { Sums, add_columns }
+import ../products/schoolbook {
+  Sums, add_columns, are_limbs, first_wholes, has_column, tallies_add_up,
+}
+import ../products/tally { Spill, Tally, values_of }
 import ../products/tiled { Factors, max_unrolled, padded }
+import ./rest { Load, are_low_limbs, load_spills, low_limbs, small_number_is_whole }
 
 // With one more limb, a layout has this many bits more than the modulus.
 const spare_bits = 55
@@ -39,6 +45,18 @@ pub data Divisor { negated_multiple: List<F64>, reciprocal: List<F64> }
 
 pub spec fn Divisor.multiple(self, layout: Layout) -> Int {
   -number_in(wholes(@negated_multiple), layout.size, layout.width)
+}
+
+pub spec fn Divisor.is_for(self, modulus: Int, layout: Layout, slack: Int) -> Bool {
+  (n, radix, half) = (layout.size, two_to(layout.size * layout.width), 1 << (layout.width - 1))
+  multiple = @multiple(layout)
+  modulo(multiple, modulus) == 0
+    and multiple * two_to(slack) < radix <= multiple * two_to(slack + 1)
+    and is_reciprocal(number_in(wholes(@reciprocal), n + 1, layout.width), multiple, radix * radix)
+    and @negated_multiple.size >= n
+    and @reciprocal.size > n
+    and (every i in 0..n { is_within(@negated_multiple[i], half) })
+    and every i in 0..n + 1 { is_within(@reciprocal[i], half) }
 }
 
 // Says whether `reciprocal` is `square` over `multiple`, rounded down.
@@ -69,14 +87,7 @@ pub fn multiple_under(modulus: Nat, bits: Size, slack: Size) -> Nat {
 pub fn Divisor.new(modulus: Nat, layout: Layout, slack: Size) -> Divisor {
   spec bits = layout.size * layout.width
   require not modulus.is_zero()
-  claim modulo(result.multiple(layout), modulus.value()) == 0
-  claim result.multiple(layout) * two_to(slack) < two_to(bits)
-  claim is_reciprocal(
-    number_in(wholes(result.reciprocal), layout.size + 1, layout.width),
-    result.multiple(layout),
-    two_to(bits) * two_to(bits),
-  )
-  claim result.multiple(layout) * two_to(slack + 1) >= two_to(bits)
+  claim result.is_for(modulus.value(), layout, slack)
 
   (width, size) = (layout.width, layout.size)
   multiple = multiple_under(modulus, size * width, slack)
@@ -90,12 +101,15 @@ pub fn Divisor.new(modulus: Nat, layout: Layout, slack: Size) -> Divisor {
 }
 
 pub type Barrett {
-  layout: Layout,
+  pub readonly modulus: ProofOnly<Nat>,
+  pub readonly layout: Layout,
   divisor: Divisor,     // This is padded if it's multiplied by tiles.
   estimate: List<F64>,  // Scratch space for those.
   max_uncarried: Int,   // Up to this bound, neither the columns nor the quotient need a carry pass.
 }
   claim @layout.method is :schoolbook(_) and can_take(@layout, @layout.carried_sizes(), true)
+  claim @layout.size > max_unrolled
+    or @divisor.is_for(@modulus.value(), @layout, slack_for(@layout))
   claim every bound in 0..@max_uncarried + 1 { can_take(@layout, Sizes { bound, extra: 0 }, false) }
 
 // Says whether the quotient is close enough. It's out by the low part of the column below the
@@ -109,10 +123,15 @@ spec fn is_close(layout: Layout, sizes: Sizes) -> Bool {
     and 4 * (low_part + left_out + rounding) <= 1 << slack_for(layout)
 }
 
+spec fn quotient_bound(layout: Layout, sizes: Sizes, is_carried: Bool) -> Int {
+  terms = layout.size + 1
+  if is_carried { layout.carried } else { layout.spilled_bound(0, terms, sizes.total(terms)) }
+}
+
 // All that the reduction needs of its columns: both products are exact, and the quotient is close.
 spec fn can_take(layout: Layout, sizes: Sizes, is_carried: Bool) -> Bool {
   (n, total) = (layout.size, sizes.total(layout.size + 1))
-  quotient = if is_carried { layout.carried } else { layout.spilled_bound(0, n + 1, total) }
+  quotient = quotient_bound(layout, sizes, is_carried)
   layout.has_room(0, n + 1, total)
     and layout.has_room(sizes.bound, n, n * quotient)
     and is_close(layout, sizes)
@@ -120,6 +139,7 @@ spec fn can_take(layout: Layout, sizes: Sizes, is_carried: Bool) -> Bool {
 
 pub fn Barrett.new(modulus: Nat, layout: Layout) -> Barrett {
   require not modulus.is_zero(), layout.method is :schoolbook(_)
+  claim result.modulus == modulus and identical(result.layout, layout)
 
   // A limb of the quotient is at most n + 1 times a carried limb and half a column.
   terms = layout.size + 1
@@ -141,54 +161,67 @@ pub fn Barrett.new(modulus: Nat, layout: Layout) -> Barrett {
     layout_has_room(layout, bound)
   }
 
-  Barrett { layout, divisor, estimate, max_uncarried }
+  Barrett { modulus: proof_only(modulus), layout, divisor, estimate, max_uncarried }
 }
 
-// Sets `result` to carried limbs that leave the same remainder as the columns. Those are within
+// Sets `limbs` to carried ones that leave the same remainder as the columns. Those are within
 // `bound`.
-pub inline fn Barrett.reduce(edit self, edit result: [F64], edit columns: [F64], bound: Bound) {
+pub inline fn Barrett.reduce(edit self, edit limbs: [F64], edit columns: [F64], bound: Bound) {
   require @layout.can_reduce(columns)
+  claim if @layout.size <= max_unrolled {
+    identical(columns, old columns)
+      and (not (@layout.are_reducible(columns, bound) and limbs.size == @layout.word_count)
+        or @layout.is_reduced(limbs, @layout.columns_value(columns), @modulus.value()))
+  }
 
   :schoolbook(span) = @layout.method else panic("a long number has a LongBarrett")
   match span {
-    :of_7 => @reduce_sized<7>(edit result, columns, bound)
-    :of_14 => @reduce_sized<14>(edit result, columns, bound)
-    :of_23 => @reduce_sized<23>(edit result, columns, bound)
-    :of_31 => @reduce_sized<31>(edit result, columns, bound)
-    :of_44 => @reduce_by_tiles<44>(edit result, edit columns)
-    :of_49 => @reduce_by_tiles<49>(edit result, edit columns)
-    :of_68 => @reduce_by_tiles<68>(edit result, edit columns)
-    :of_95 => @reduce_by_tiles<95>(edit result, edit columns)
+    :of_7 => @reduce_sized<7>(edit limbs, columns, bound)
+    :of_14 => @reduce_sized<14>(edit limbs, columns, bound)
+    :of_23 => @reduce_sized<23>(edit limbs, columns, bound)
+    :of_31 => @reduce_sized<31>(edit limbs, columns, bound)
+    :of_44 => @reduce_by_tiles<44>(edit limbs, edit columns)
+    :of_49 => @reduce_by_tiles<49>(edit limbs, edit columns)
+    :of_68 => @reduce_by_tiles<68>(edit limbs, edit columns)
+    :of_95 => @reduce_by_tiles<95>(edit limbs, edit columns)
   }
 }
 
-simd fn Barrett.reduce_by_tiles<n>(edit self, edit result: [F64], edit columns: [F64]) {
+simd fn Barrett.reduce_by_tiles<n>(edit self, edit limbs: [F64], edit columns: [F64]) {
   (size, base) = (@layout.size, @layout.base)
   carry_into_last(edit columns, 2 * n, base)
 
   var below = zero_row
   edit estimate = @estimate[..(n + lanes) / lanes * lanes + lanes]
   high = Factors<n + 1> { a: columns[n - 1..], b: @divisor.reciprocal, size: size + 1 }
-  high.each_row(base, n, n + 1, (row, limbs) => {
-    put_row(edit estimate, row * lanes, base.carried_row(edit below, limbs))
+  high.each_row(base, n, n + 1, (row, sums) => {
+    put_row(edit estimate, row * lanes, base.carried_row(edit below, sums))
   })
 
   below = zero_row
-  edit rest = result[..(n + lanes - 1) / lanes * lanes]
+  edit rest = limbs[..(n + lanes - 1) / lanes * lanes]
   low = columns[..rest.size]
   quotient = Factors<n> { a: estimate[1..], b: @divisor.negated_multiple, size }
-  quotient.each_row(base, 0, n, (row, limbs) => {
+  quotient.each_row(base, 0, n, (row, sums) => {
     at = row * lanes
     put_row(
       edit rest,
       at,
-      masked(base.carried_row(edit below, plus(limbs, row_at(low, at))), 0, n - at),
+      masked(base.carried_row(edit below, plus(sums, row_at(low, at))), 0, n - at),
     )
   })
 }
 
-simd fn Barrett.reduce_sized<n>(self, edit result: [F64], columns: [F64], bound: Bound) {
-  put_rows(edit result, @reduced<n>(rows_of<(2 * n + lanes - 1) / lanes>(columns), bound))
+simd fn Barrett.reduce_sized<n>(self, edit limbs: [F64], columns: [F64], bound: Bound) {
+  claim if @layout.size == n
+      and @layout.are_reducible(columns, bound)
+      and limbs.size == @layout.word_count {
+    @layout.is_reduced(limbs, @layout.columns_value(columns), @modulus.value())
+  }
+
+  loaded = rows_of<(2 * n + lanes - 1) / lanes>(columns)
+  proof meaning.same_limbs(wholes(words_in(loaded)), wholes(columns), 2 * n, @layout.width)
+  put_rows(edit limbs, @reduced<n>(loaded, bound))
 }
 
 inline fn Barrett.must_carry(self, bound: Bound) -> Bool {
@@ -199,22 +232,91 @@ inline fn Barrett.must_carry(self, bound: Bound) -> Bool {
 
 // The same for rows that are in registers.
 pub inline fn Barrett.reduced<n>(self, take columns: Rows<2 * n>, bound: Bound) -> Rows<n> {
-  base = @layout.base
-  must_carry = @must_carry(bound)
-  if must_carry { columns = carried(columns, 2 * n - 1, base) }
+  spec is_covered = @layout.size == n and @layout.are_reducible(words_in(old columns), bound)
+  spec number = @layout.columns_value(words_in(old columns))
+  claim if is_covered {
+    @layout.is_reduced(words_in(result), number, @modulus.value())
+  }
 
-  // A limb of the quotient from n up can't change the low limbs of the result, so it's dropped.
-  var high = Sums<(n + lanes) / lanes>.new(base)
-  add_columns<n + 1, 2 * n, 2 * n - 1, n + 1>(edit high, @divisor.reciprocal, columns)
-  var estimate = high.columns()
+  must_carry = @must_carry(bound)
+  if must_carry { columns = carried(columns, 2 * n - 1, @layout.base) }
+  spec sizes = if must_carry { @layout.carried_sizes() } else { Sizes { bound, extra: 0 } }
+  prove if is_covered {
+    @can_take(words_in(columns), sizes, must_carry)
+      and @layout.columns_value(words_in(columns)) == number
+  }
+
+  quotient = @quotient<n>(columns, must_carry, proof_only(sizes))
+  var rest = Sums<(n + lanes - 1) / lanes>.starting_at(@layout.base, columns)
+  add_columns<n, n + 1, 1, n>(edit rest, @divisor.negated_multiple, quotient)
+  spec load = Load {
+    start: sizes.bound,
+    terms: n,
+    total: n * quotient_bound(@layout, sizes, must_carry),
+  }
+
+  limbs = low_limbs<n>(rest, @layout, proof_only(load))
+  proof if is_covered {
+    prove are_limbs(words_in(quotient), n + 1, n + 1) and are_limbs(@divisor.negated_multiple, n, n)
+    prove @has_rest(rest.tallies, words_in(columns), words_in(quotient))
+    rest_fits(self, rest.tallies, words_in(columns), words_in(quotient), sizes, must_carry)
+    rest_is_remainder(self, rest.tallies, words_in(columns), words_in(quotient), words_in(limbs))
+  }
+
+  limbs
+}
+
+// Returns a zero, and then n limbs of the quotient. Any above those couldn't change the low limbs
+// of what remains.
+inline fn Barrett.quotient<n>(
+  self,
+  columns: Rows<2 * n>,
+  must_carry: Bool,
+  sizes: ProofOnly<Sizes>,
+) -> Rows<n + 1> {
+  spec is_covered = @layout.size == n and @can_take(words_in(columns), sizes, must_carry)
+  spec bound = quotient_bound(@layout, sizes, must_carry)
+  claim if is_covered {
+    @is_quotient(words_in(result), @layout.columns_value(words_in(columns)))
+  }
+
+  claim if is_covered {
+    bound <= rows.max_bound and every k in 0..n + 1 { is_within(words_in(result)[k], bound) }
+  }
+
+  base = @layout.base
+  var sums = Sums<(n + lanes) / lanes>.new(base)
+  add_columns<n + 1, 2 * n, 2 * n - 1, n + 1>(edit sums, @divisor.reciprocal, columns)
+  var estimate = sums.columns()
+  spec spill = sums.spill(estimate)
+  proof if is_covered {
+    prove are_limbs(words_in(columns), 2 * n, 3 * n)
+      and are_limbs(@divisor.reciprocal, n + 1, n + 1)
+    estimate_is_exact(self, spill, words_in(columns), sizes, must_carry)
+  }
+
   if must_carry {
     estimate = carried(estimate, (n + lanes) / lanes * lanes, base)
   }
 
-  estimate[0] = masked(estimate[0], 1, lanes)
+  proof if is_covered and must_carry {
+    rows.carry_is_exact(base, spill.words, words_in(estimate), n + 1)
+  }
 
-  count = (n + lanes - 1) / lanes
-  var rest = Sums<(n + lanes - 1) / lanes>.starting_at(base, columns)
-  add_columns<n, n + 1, 1, n>(edit rest, @divisor.negated_multiple, estimate)
-  first_limbs<n>(carried(rest.columns(), count * lanes, base))
+  spec whole_estimate = words_in(estimate)
+  estimate[0] = masked(estimate[0], 1, lanes)
+  proof if is_covered {
+    above = spill.passed[n + 1] + if must_carry { base.passed(spill.words, n + 1) } else { 0 }
+    estimate_gives_quotient(
+      self,
+      words_in(columns),
+      sizes,
+      must_carry,
+      whole_estimate,
+      above,
+      words_in(estimate),
+    )
+  }
+
+  estimate
 }

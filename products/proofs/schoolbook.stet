@@ -109,8 +109,8 @@ proof fn columns_spill<count>(sums: Sums<count>, columns: [Row; count]) {
   }
 }
 
-pub spec fn first_wholes(words: [F64], count: Size) -> [Int] {
-  wholes(words)[..min(count, words.size)]
+pub spec fn first_wholes(words: [F64], count: Int) -> [Int] {
+  wholes(words)[..max(0, min(count, words.size))]
 }
 
 // Says whether the words below `end` are `size` limbs, and then zeros.

@@ -130,3 +130,263 @@ proof fn layout_has_room(layout: Layout, bound: Int) {
 
   prove 7 <= layout.size <= 95
 }
+
+spec fn Barrett.can_take(self, columns: [F64], sizes: Sizes, is_carried: Bool) -> Bool {
+  floats_round_right()
+    and @layout.size <= max_unrolled
+    and @layout.have_sizes(columns, sizes)
+    and can_take(@layout, sizes, is_carried)
+}
+
+// Whatever the quotient has above its n limbs.
+spec data Above { value: Int }
+
+// Says whether the words are a zero, and then the low limbs of a quotient that leaves little.
+spec fn Barrett.is_quotient(self, words: [F64], number: Int) -> Bool {
+  words.size > @layout.size
+    and meaning.holds(words[0], 0)
+    and any above: Above { @leaves_little(words, above, number) }
+}
+
+spec fn Barrett.remains(self, words: [F64], above: Above, number: Int) -> Int {
+  (n, width) = (@layout.size, @layout.width)
+  low = number_in(wholes(words)[min(1, words.size)..], n, width)
+  number - (low + above.value * two_to(n * width)) * @divisor.multiple(@layout)
+}
+
+spec fn Barrett.leaves_little(self, words: [F64], above: Above, number: Int) -> Bool {
+  opaque
+
+  4 * @remains(words, above, number).abs() <= two_to(@layout.size * @layout.width)
+}
+
+// What the columns times the reciprocal come to, from column 2n - 1 up.
+spec fn Barrett.is_estimate(self, estimate: Int, columns: [F64]) -> Bool {
+  (n, width) = (@layout.size, @layout.width)
+  (reciprocal, limbs) = (first_wholes(@divisor.reciprocal, n + 1), first_wholes(columns, 2 * n))
+  number_in(limbs, 2 * n, width) * number_in(reciprocal, n + 1, width)
+    == estimate * two_to((2 * n - 1) * width) + columns_below(reciprocal, limbs, 2 * n - 1, width)
+}
+
+proof fn estimate_is_exact(
+  reducer: Barrett,
+  spill: Spill,
+  words: [F64],
+  sizes: Sizes,
+  is_carried: Bool,
+) {
+  spec layout = reducer.layout
+  spec n = layout.size
+  spec reciprocal = first_wholes(reducer.divisor.reciprocal, n + 1)
+  spec limbs = first_wholes(words, 2 * n)
+  spec half = 1 << (layout.width - 1)
+
+  require reducer.can_take(words, sizes, is_carried),
+    spill.is_exact(layout.width),
+    spill.tallies.size > n
+  require every k in 0..n + 1 {
+    has_column(spill.tallies[k], reciprocal, limbs, 2 * n - 1 + k)
+      and spill.tallies[k].start == 0
+      and not spill.tallies[k].is_spoiled
+  }
+
+  claim quotient_bound(layout, sizes, false) <= rows.max_bound
+    and is_within(spill.words[0], (n + 1) * half)
+  claim every k in 0..n + 1 {
+    is_within(spill.words[k], quotient_bound(layout, sizes, false))
+  }
+
+  claim reducer.is_estimate(
+    number_in(wholes(spill.words), n + 1, layout.width)
+      + spill.passed[n + 1] * two_to((n + 1) * layout.width),
+    words,
+  )
+
+  load = Load { start: 0, terms: n + 1, total: sizes.total(n + 1) }
+  prove are_bounded(reciprocal, half, 0) and are_bounded(limbs, sizes.bound, sizes.extra)
+  prove every k in 0..n + 1 { load.covers(spill.tallies[k], layout) } by {
+    mass_is_within(reciprocal, limbs, 2 * n - 1 + k, n + 1, half, sizes.bound, sizes.extra)
+  }
+
+  load_spills(load, spill, n + 1, layout)
+  tallies_add_up(spill.tallies, [], reciprocal, limbs, 2 * n - 1, n + 1, layout.width)
+  columns_are_product(reciprocal, limbs, 3 * n, layout.width)
+}
+
+proof fn estimate_gives_quotient(
+  reducer: Barrett,
+  words: [F64],
+  sizes: Sizes,
+  is_carried: Bool,
+  estimate: [F64],
+  above: Int,
+  quotient: [F64],
+) {
+  spec layout = reducer.layout
+  spec n = layout.size
+  spec width = layout.width
+
+  require reducer.can_take(words, sizes, is_carried), n < min(estimate.size, quotient.size)
+  require reducer.is_estimate(
+    number_in(wholes(estimate), n + 1, width) + above * two_to((n + 1) * width),
+    words,
+  )
+  require is_within(estimate[0], max((n + 1) * (1 << (width - 1)), layout.carried))
+  require every k in 0..n + 1 {
+    identical(quotient[k], if k == 0 { 0.0 } else { estimate[k] })
+  }
+
+  claim reducer.is_quotient(quotient, layout.columns_value(words))
+
+  (reciprocal, limbs) =
+    (first_wholes(reducer.divisor.reciprocal, n + 1), first_wholes(words, 2 * n))
+  (radix, place, low) = (two_to(n * width), two_to((2 * n - 1) * width), meaning.whole(estimate[0]))
+  all = number_in(wholes(quotient)[1..], n, width) + above * radix
+  prove (number_in(wholes(estimate), n + 1, width) + above * two_to((n + 1) * width)) * place
+      == all * (radix * radix) + low * place by {
+    meaning.limbs_split(wholes(estimate), 1, n + 1, width)
+    meaning.same_limbs(wholes(estimate)[1..], wholes(quotient)[1..], n, width)
+    unfold number_in(wholes(estimate), 1, width) 2
+    two_to_sum(n * width, width)
+    two_to_sum(n * width, n * width)
+    two_to_sum((2 * n - 1) * width, width)
+    big.multiply_both_sides(above, two_to((n + 1) * width), radix * two_to(width))
+    big.multiply_both_sides(
+      place,
+      number_in(wholes(estimate), n + 1, width) + above * two_to((n + 1) * width),
+      low + all * two_to(width),
+    )
+    big.multiply_both_sides(all, radix * radix, place * two_to(width))
+  }
+
+  meaning.same_limbs(limbs, wholes(words), 2 * n, width)
+  meaning.same_limbs(reciprocal, wholes(reducer.divisor.reciprocal), n + 1, width)
+  prove low.abs() <= (n + 1) * (1 << (width - 1)) by { cases width }
+  estimate_leaves_little(
+    layout,
+    sizes,
+    limbs,
+    reciprocal,
+    reducer.divisor.multiple(layout),
+    all,
+    low,
+  )
+  prove reducer.leaves_little(quotient, Above { value: above }, layout.columns_value(words)) by {
+    unfold reducer.leaves_little(quotient, Above { value: above }, layout.columns_value(words))
+  }
+}
+
+// Says whether the tallies are the low columns, less those of the quotient times the multiple.
+spec fn Barrett.has_rest(self, tallies: [Tally], words: [F64], quotient: [F64]) -> Bool {
+  n = @layout.size
+  n <= min(tallies.size, words.size) and every k in 0..n {
+    has_column(
+      tallies[k],
+      first_wholes(@divisor.negated_multiple, n),
+      first_wholes(quotient, n + 1),
+      1 + k,
+    )
+      and tallies[k].start == meaning.whole(words[k])
+      and not tallies[k].is_spoiled
+  }
+}
+
+proof fn rest_fits(
+  reducer: Barrett,
+  tallies: [Tally],
+  words: [F64],
+  quotient: [F64],
+  sizes: Sizes,
+  is_carried: Bool,
+) {
+  spec layout = reducer.layout
+  spec n = layout.size
+  spec bound = quotient_bound(layout, sizes, is_carried)
+  spec load = Load { start: sizes.bound, terms: n, total: n * bound }
+
+  require reducer.can_take(words, sizes, is_carried), reducer.has_rest(tallies, words, quotient)
+  require quotient.size > n, every k in 0..n + 1 { is_within(quotient[k], bound) }
+
+  claim load.fits(tallies, n, layout)
+
+  (digits, limbs, half) = (
+    first_wholes(reducer.divisor.negated_multiple, n),
+    first_wholes(quotient, n + 1),
+    1 << (layout.width - 1),
+  )
+  prove is_within(quotient[0], bound)
+  prove are_bounded(digits, half, 0) and are_bounded(limbs, bound, 0)
+  prove every k in 0..n { load.covers(tallies[k], layout) } by {
+    mass_is_within(digits, limbs, 1 + k, n, half, bound, 0)
+  }
+}
+
+proof fn rest_is_remainder(
+  reducer: Barrett,
+  tallies: [Tally],
+  words: [F64],
+  quotient: [F64],
+  limbs: [F64],
+) {
+  spec layout = reducer.layout
+  spec number = layout.columns_value(words)
+  spec low = number_in(values_of(tallies), layout.size, layout.width)
+
+  require layout.size <= max_unrolled, words.size >= 2 * layout.size
+  require reducer.has_rest(tallies, words, quotient),
+    reducer.is_quotient(quotient, number),
+    are_low_limbs(limbs, low, layout)
+
+  claim layout.is_reduced(limbs, number, reducer.modulus.value())
+
+  (n, width, multiple) = (layout.size, layout.width, reducer.divisor.multiple(layout))
+  (digits, shifted) =
+    (first_wholes(reducer.divisor.negated_multiple, n), first_wholes(quotient, n + 1))
+  (radix, base, times) =
+    (two_to(n * width), two_to(width), number_in(wholes(quotient)[1..], n, width))
+  higher = columns_from(digits, shifted, n + 1, width)
+  prove number_in(shifted, n + 1, width) == times * base by {
+    meaning.same_limbs(shifted, wholes(quotient), n + 1, width)
+    meaning.limbs_split(wholes(quotient), 1, n + 1, width)
+    unfold number_in(wholes(quotient), 1, width) 2
+  }
+
+  prove columns_below(digits, shifted, 1, width) == 0 by {
+    later_limbs_add_nothing(digits, shifted, 0, n)
+    unfold columns_below(digits, shifted, 1, width) 2
+  }
+
+  prove low - number_in(wholes(words), n, width) == -multiple * times - higher * radix by {
+    tallies_add_up(tallies, wholes(words), digits, shifted, 1, n, width)
+    columns_split(digits, shifted, n + 1, width)
+    meaning.same_limbs(digits, wholes(reducer.divisor.negated_multiple), n, width)
+    two_to_sum(n * width, width)
+    big.multiply_both_sides(higher, two_to((n + 1) * width), radix * base)
+    big.multiply_both_sides(multiple, number_in(shifted, n + 1, width), times * base)
+    meaning.small_multiple_is_zero(
+      low - number_in(wholes(words), n, width) + multiple * times + higher * radix,
+      base,
+    )
+  }
+
+  meaning.limbs_split(wholes(words), n, 2 * n, width)
+  prove every above: Above {
+    if reducer.leaves_little(quotient, above, number) {
+      layout.is_reduced(limbs, number, reducer.modulus.value())
+    }
+  } by {
+    unfold reducer.leaves_little(quotient, above, number)
+    multiples_vanish(
+      low,
+      higher + number_in(wholes(words)[n..], n, width) - above.value * multiple,
+      radix,
+    )
+    small_number_is_whole(limbs, reducer.remains(quotient, above, number), layout)
+    meaning.remainder_will_do(
+      number,
+      -(times + above.value * radix),
+      multiple,
+      reducer.modulus.value(),
+    )
+  }
+}
