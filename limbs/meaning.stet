@@ -189,6 +189,10 @@ pub spec fn whole(word: F64) -> Int {
 }
 
 pub spec fn is_whole(word: F64) -> Bool {
+  opaque
+
+  claim if identical(word, 0.0) { result }
+
   if word.to_int() is some(number) { word == F64(number) } else { word.is_finite() }
 }
 

@@ -328,6 +328,11 @@ pub proof fn carry_is_exact(base: Base, before: [F64], after: [F64], count: Int)
     }
   }
 
+  claim base.passed(before, count).abs() <= max_bound >> width
+  claim if count > 0 and base.passed(before, count) == 0 {
+    (whole(after[count - 1]) - whole(before[count - 1])).abs() <= max_bound >> width
+  }
+
   claim number_in(wholes(after), count, width)
     == number_in(wholes(before), count, width) - base.passed(before, count) * two_to(count * width)
 
@@ -360,7 +365,8 @@ pub proof fn nothing_is_dropped(base: Base, before: [F64], after: [F64], count: 
     is_within(before[i], if i < count { max_bound } else { 0 })
   }
 
-  require base.carry_of(before[count - 1]) == 0.0
+  require whole(before[count - 1]) == 0 or base.carry_of(before[count - 1]) == 0.0
+  claim (whole(after[count - 1]) - whole(before[count - 1])).abs() <= max_bound >> base.width
   claim every i in 0..after.size {
     is_within(after[i], if i < count { carried_bound(base.width) } else { 0 })
   }
@@ -369,8 +375,8 @@ pub proof fn nothing_is_dropped(base: Base, before: [F64], after: [F64], count: 
 
   cut_is_exact(before[count - 1], base.offset, base.width)
   spill_is_exact(base.high_of(before[count - 1]), 0.0, base.width)
-  prove base.passed(before, count) == 0
   carry_is_exact(base, before, after, count)
+  prove base.passed(before, count) == 0
   carry_is_exact(base, before, after, before.size)
   prove every i in count..before.size { base.passed(before, i) == 0 } by {
     prove i == count or whole(before[i - 1]) == 0
@@ -510,12 +516,57 @@ pub inline fn carried<count>(rows: [Row; count], size: Size, base: Base) -> [Row
 // Carries the first `count` limbs into the last of them, which keeps whatever reaches it, so that
 // the value doesn't change.
 pub inline fn carry_into_last(edit limbs: [F64], count: Size, base: Base) {
-  last = limbs[count - 1]
-  if base.carry_of(last) == 0.0 { return carry(edit limbs[..in_rows(count)], base) }
+  claim base.is_carry_into_last(old limbs, limbs, count)
+  claim every i in in_rows(count)..limbs.size { identical(limbs[i], (old limbs)[i]) }
 
-  limbs[count - 1] = 0.0
+  last = limbs[count - 1]
+  is_large = base.carry_of(last) != 0.0
+  if is_large { limbs[count - 1] = 0.0 }
+  spec before = limbs[..min(in_rows(count), limbs.size)]
   carry(edit limbs[..in_rows(count)], base)
-  limbs[count - 1] += last
+  spec after = limbs[..in_rows(count)]
+  if is_large { limbs[count - 1] += last }
+  proof last_limb_is_put_back(base, old limbs, before, after, limbs, count - 1, is_large)
+}
+
+proof fn last_limb_is_put_back(
+  base: Base,
+  first: [F64],
+  before: [F64],
+  after: [F64],
+  limbs: [F64],
+  last: Size,
+  is_large: Bool,
+) {
+  require base.is_carry(before, after), last < before.size <= first.size, limbs.size == first.size
+  require is_large or base.carry_of(first[last]) == 0.0
+  require every i in 0..before.size {
+    identical(before[i], if is_large and i == last { 0.0 } else { first[i] })
+  }
+
+  require every i in 0..after.size {
+    identical(limbs[i], if is_large and i == last { after[i] + first[i] } else { after[i] })
+  }
+
+  require every i in after.size..limbs.size { identical(limbs[i], first[i]) }
+  claim base.is_carry_into_last(first, limbs, last + 1)
+
+  if can_carry_into_last(first, last + 1) {
+    meaning.float_holds(0)
+    nothing_is_dropped(base, before, after, last + 1)
+    gain = whole(after[last]) - whole(before[last])
+    prove meaning.holds(limbs[last], whole(first[last]) + gain) by {
+      floats.small_results(after[last], first[last], 0.0)
+    }
+
+    meaning.same_limbs(wholes(before), wholes(first), last, base.width)
+    meaning.same_limbs(wholes(after), wholes(limbs), last, base.width)
+    big.multiply_both_sides(
+      two_to(last * base.width),
+      whole(limbs[last]) - whole(first[last]),
+      gain,
+    )
+  }
 }
 
 // Returns what a carry pass takes from a limb to the next.

@@ -91,7 +91,7 @@ pub proof fn start_is_held(ways: [Lane], base: Base) {
   unfold Tally.of(whole(ways[0].low)).is_held(ways, base.width)
 }
 
-proof fn one_more_term(tally: Tally, turn: Int, a: F64, b: F64, width: Width) {
+pub proof fn one_more_term(tally: Tally, turn: Int, a: F64, b: F64, width: Width) {
   spec next = tally.plus(turn, a, b)
   spec product = whole(a) * whole(b)
 

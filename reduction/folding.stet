@@ -8,18 +8,24 @@
 //
 // A long product is folded from the top, `stride` limbs at a time, by moving the same fold down.
 
+part proofs/folding
+
 import big { Integer, Nat }
 import ../limbs/convert { limbs_of }
+import ../limbs/floats { bases_in, floats_round_right, is_within }
 import ../limbs/layout { Bound, Layout, Sizes, max_fold_stride, max_highest_column, max_total }
 import ../limbs/meaning {
   carried_number_is_small, modulo, modulo_of_natural, multiples_vanish, number_in,
-  remainder_will_do, same_limbs, small_multiple_is_zero, two_to, two_to_grows, two_to_sum, wholes,
+  remainder_will_do, same_limbs, small_multiple_is_zero, two_to, two_to_grows, two_to_sum, whole,
+  wholes,
 }
 import ../limbs/rows {
-  Parts, Row, Rows, carried, carry_into_last, first_limbs, lanes, masked, plus, put_row, row_at,
-  shifted, splat, zero_row,
+  Base, Lane, Parts, Row, Rows, carried, carry_into_last, lanes, masked, put_row, row_at, splat,
+  words_in, zero_row,
 }
 import ../products/schoolbook { Sums }
+import ../products/tally { Tally, max_turns, values_of }
+import ./rest { Load, are_low_limbs, load_fits, low_limbs, small_number_is_whole }
 
 // A layout has this many bits more than the modulus.
 const spare_bits = 53
@@ -41,19 +47,30 @@ pub spec fn has_spare_bits(layout: Layout, modulus: Nat) -> Bool {
 // The groups from `start` up to `end` land on the row of columns that begins at `at`.
 data Strip { at: Size, start: Size, end: Size }
 
+data Groups {
+  strips: List<Strip> = [],
+  busy_strips: List<Strip> = [],         // Those that anything lands on or spills into.
+  sources: List<Size> = [],              // Each group's first limb.
+  digits: List<[Row; group_size]> = [],  // What each group's limbs are multiplied by.
+}
+
 pub type Folding {
-  layout: Layout,
+  pub readonly modulus: ProofOnly<Nat>,
+  pub readonly layout: Layout,
   stride: Size,
   highest_start: Size,  // How far up the first fold is moved.
-  strips: List<Strip>,
-  busy_strips: List<Strip>,  // Those that anything lands on or spills into.
-  sources: List<Size>,  // Each group's first limb.
-  digits: List<[Row; group_size]>,  // What each group's limbs are multiplied by.
+  short_numbers: ProofOnly<List<List<F64>>>,
+  groups: Groups,
   max_uncarried: Bound,  // Up to this bound, a whole product's columns need no carry pass.
 }
+  claim @short_numbers.size == @stride + 1
+    and are_short_numbers(@short_numbers, @modulus.value(), @layout)
+  claim has_spare_bits(@layout, @modulus)
+  claim @groups.has_strips(@short_numbers, @layout.size, @layout.word_count)
   claim can_fold(@layout, @stride)
   claim if @layout.method is :schoolbook(_) {
-    @stride == @layout.size
+    @highest_start == 0
+      and @stride == @layout.size
       and @layout.has_room(@max_uncarried, @stride + 1, (@stride + 1) * @max_uncarried)
   }
 
@@ -74,22 +91,26 @@ spec fn can_fold(layout: Layout, stride: Int) -> Bool {
 pub fn Folding.new(modulus: Nat, layout: Layout) -> Folding {
   require not modulus.is_zero(), layout.method is not :scalar
   proved require has_spare_bits(layout, modulus)
+  claim result.modulus == modulus and identical(result.layout, layout)
 
   stride = stride_for(layout)
   short_numbers = short_numbers_for(modulus, layout, stride + 1)
-  var folding = Folding {
+  var groups = Groups {}
+  for row in 0..layout.word_count / lanes {
+    invariant groups.has_strips(short_numbers, layout.size, row * lanes)
+
+    groups.add_strip(short_numbers, layout.size, row * lanes)
+  }
+
+  Folding {
+    modulus: proof_only(modulus),
     layout,
     stride,
     highest_start: (layout.size - 1).round_down(stride),
-    strips: [],
-    busy_strips: [],
-    sources: [],
-    digits: [],
+    short_numbers: proof_only(short_numbers),
+    groups,
     max_uncarried: max_total / (layout.size + 1),
   }
-
-  for at in 0..layout.size by lanes { folding.add_strip(short_numbers, at) }
-  folding
 }
 
 // A long product's limbs may gain a little from each earlier fold, and still have to fit max_total.
@@ -108,20 +129,27 @@ pub spec fn is_short_number(number: Int, index: Int, modulus: Int, width: Int) -
   2 * number.abs() <= modulus and modulo(number, modulus) == modulo(two_to(index * width), modulus)
 }
 
+// The same for the limbs of the one for limb n - 1 + k, which have `highest` above them.
+spec fn are_short_limbs(limbs: [F64], k: Int, highest: Int, modulus: Int, layout: Layout) -> Bool {
+  (last, width) = (layout.size - 1, layout.width)
+  limbs.size > last
+    and whole(limbs[last]) == highest
+    and is_short_number(number_in(wholes(limbs), last, width), last + k, modulus, width)
+    and every i in 0..limbs.size { is_within(limbs[i], 1 << (width - 1)) }
+}
+
+pub spec fn are_short_numbers(numbers: [List<F64>], modulus: Int, layout: Layout) -> Bool {
+  every k in 0..numbers.size {
+    are_short_limbs(numbers[k], k, if k == 0 { -1 } else { 0 }, modulus, layout)
+  }
+}
+
 // Returns the limbs of the numbers nearest to zero that leave the same remainders as `count` places
 // from B^(n - 1) up. Limb n - 1 is among those that stay, so its number also takes it away.
 pub fn short_numbers_for(modulus: Nat, layout: Layout, count: Size) -> List<List<F64>> {
   require not modulus.is_zero()
   proved require has_spare_bits(layout, modulus)
-  claim result.size == count
-  claim every k, limbs in result {
-    is_short_number(
-      number_in(wholes(limbs), layout.size - 1, layout.width),
-      layout.size - 1 + k,
-      modulus.value(),
-      layout.width,
-    )
-  }
+  claim result.size == count and are_short_numbers(result, modulus.value(), layout)
 
   (width, size) = (layout.width, layout.size)
   var numbers = List<List<F64>>(), place = Nat.from_u64(1).shl((size - 1) * width)
@@ -130,15 +158,7 @@ pub fn short_numbers_for(modulus: Nat, layout: Layout, count: Size) -> List<List
     invariant modulo(place.value(), modulus.value())
       == modulo(two_to((size - 1 + index) * width), modulus.value())
     invariant numbers.size == index
-    invariant every k, limbs in numbers {
-      limbs.size >= size
-        and is_short_number(
-          number_in(wholes(limbs), size - 1, width),
-          size - 1 + k,
-          modulus.value(),
-          width,
-        )
-    }
+    invariant every k in 0..index { are_short_limbs(numbers[k], k, 0, modulus.value(), layout) }
 
     below = (place.div_rem(modulus) else panic("the modulus isn't 0")).remainder
     above = below.to_integer().sub(signed_modulus)
@@ -161,71 +181,135 @@ pub fn short_numbers_for(modulus: Nat, layout: Layout, count: Size) -> List<List
   numbers
 }
 
-proof fn highest_limb_is_zero(limbs: [Int], modulus: Nat, layout: Layout) {
-  spec last = layout.size - 1
+fn Groups.add_strip(edit self, numbers: [List<F64>], size: Size, at: Size) {
+  proved require @has_strips(numbers, size, at)
+  claim @has_strips(numbers, size, at + lanes)
 
-  require has_spare_bits(layout, modulus), limbs.size >= layout.size
-  require every i in 0..last { limbs[i].abs() <= layout.carried }
-  require number_in(limbs, layout.size, layout.width).abs() <= modulus.value()
-
-  claim limbs[last] == 0
-
-  carried_number_is_small(limbs, last, layout.width)
-  two_to_sum(modulus.bit_length(), 2)
-  two_to_grows(modulus.bit_length() + 2, last * layout.width)
-  small_multiple_is_zero(limbs[last], two_to(last * layout.width))
-}
-
-fn Folding.add_strip(edit self, numbers: [List<F64>], at: Size) {
   // A short product is folded in registers, by every group.
-  is_short = @layout.size <= 2 * lanes
+  is_short = size <= 2 * lanes
   start = @sources.size
   var next = 0
   for index, number in numbers {
+    invariant @extends(old self) and next == @reach(start, @sources.size, size)
+    invariant @has_groups(Strip { at, start, end: @sources.size }, numbers, size, index)
+    invariant if is_short {
+      next == (@sources.size - start) * group_size and index <= next < index + group_size
+    }
+
     if index < next or not is_short and row_at(number, at) == zero_row { continue }
-    var group = [zero_row; group_size]
-    for k in 0..min(group_size, numbers.size - index) { group[k] = row_at(numbers[index + k], at) }
-    @sources.push(@layout.size - 1 + index)
-    @digits.push(group)
+    @sources.push(size - 1 + index)
+    @digits.push(group_at(numbers, index, at))
     next = index + group_size
   }
 
   strip = Strip { at, start, end: @sources.size }
+  prove every earlier in @strips { @has_groups(earlier, numbers, size, numbers.size) } by {
+    groups_are_kept(old self, self, earlier, numbers, size)
+  }
+
   @strips.push(strip)
   is_spilled_into = at > 0 and numbers.any(number => number[at - 1] != 0.0)
   if strip.end > start or is_spilled_into { @busy_strips.push(strip) }
 }
 
-// Sets `result` to carried limbs that leave the same remainder as the columns, which are used up.
-pub simd fn Folding.reduce(self, edit result: [F64], edit columns: [F64]) {
-  require @layout.can_reduce(columns)
+fn group_at(numbers: [List<F64>], index: Size, at: Size) -> [Row; group_size] {
+  claim is_group(result, numbers, index, at)
 
-  size = @layout.size
-  carry_into_last(edit columns, 2 * size, @layout.base)
+  var group = [zero_row; group_size]
+  for k in 0..min(group_size, numbers.size - index) {
+    invariant every j in 0..group_size {
+      every lane in 0..lanes {
+        identical(group[j][lane], if j < k { digit(numbers, index + j, at + lane) } else { 0.0 })
+      }
+    }
+
+    group[k] = row_at(numbers[index + k], at)
+  }
+
+  group
+}
+
+// Sets `limbs` to carried ones that leave the same remainder as the columns, which are used up.
+pub simd fn Folding.reduce(self, edit limbs: [F64], edit columns: [F64]) {
+  spec is_one_fold = @layout.method is :schoolbook(_)
+  require @layout.can_reduce(columns)
+  claim if is_one_fold
+      and @layout.are_reducible(old columns, rows.max_bound)
+      and limbs.size == @layout.word_count {
+    @layout.is_reduced(limbs, @layout.columns_value(old columns), @modulus.value())
+  }
+
+  claim if is_one_fold {
+    every i in rows.in_rows(2 * @layout.size)..columns.size {
+      identical(columns[i], (old columns)[i])
+    }
+  }
+
+  carry_into_last(edit columns, 2 * @layout.size, @layout.base)
+  spec carried_columns = columns
   var start = @highest_start
   while start > 0 {
+    invariant if is_one_fold { start == 0 and identical(columns, carried_columns) }
+
     @fold_in_place(edit columns[start..])
     start -= @stride
   }
 
+  @fold_into(edit limbs, columns)
+}
+
+inline fn Folding.fold_into(self, edit limbs: [F64], columns: [F64]) {
+  spec is_covered =
+    @can_take(columns, @layout.carried_sizes()) and old limbs.size == @layout.word_count
+  claim if is_covered {
+    @layout.is_reduced(limbs, @layout.columns_value(columns), @modulus.value())
+  }
+
+  (size, base) = (@layout.size, @layout.base)
   var below = Passed { folded: zero_row, carried: zero_row }
-  for strip in @strips {
-    row = @folded_row(columns, strip, edit below)
+  spec var totals: [Lane] = []
+  for index, strip in @groups.strips {
+    invariant totals.size == index * lanes and below.follows(totals, base)
+    invariant every i in 0..totals.size {
+      identical(limbs.get(i) else 0.0, if i < size { carried_at(totals, i, base) } else { 0.0 })
+    }
+
+    invariant if is_covered {
+      every i in 0..min(totals.size, size) { @has_landed(totals[i], columns, i) }
+    }
+
+    total = @landed(columns, strip)
+    spec more = with_row(totals, total)
+    spec before = below
+    row = below.carry(total, base)
+    proof row_follows(totals, before, total, below, row, base)
     put_row(
-      edit result,
+      edit limbs,
       strip.at,
       if strip.at + lanes > size { masked(row, 0, size - strip.at) } else { row },
     )
+    spec totals = more
   }
+
+  proof if is_covered { totals_give_remainder(self, columns, totals, limbs) }
 }
 
 // The high parts of a row, before and after they've spilled into its own lanes.
 data Passed { folded: Row, carried: Row }
 
+// Returns the next row, carried.
+inline fn Passed.carry(edit self, total: Parts, base: Base) -> Row {
+  claim @is_next(old self, total, result, base)
+
+  row = base.spill(@folded, total)
+  @folded = total.high
+  base.carried_row(edit @carried, row)
+}
+
 // Leaves nothing useful above limb n - 1.
 inline fn Folding.fold_in_place(self, edit columns: [F64]) {
   var below = Passed { folded: zero_row, carried: zero_row }, at: Size = 0
-  for strip in @busy_strips {
+  for strip in @groups.busy_strips {
     if strip.at != at {
       // The row that the last carry goes to isn't carried itself, until it's folded or landed on.
       gains = @layout.base.spill(below.carried, Parts { high: zero_row, low: row_at(columns, at) })
@@ -233,42 +317,170 @@ inline fn Folding.fold_in_place(self, edit columns: [F64]) {
       below = Passed { folded: zero_row, carried: zero_row }
     }
 
-    put_row(edit columns, strip.at, @folded_row(columns, strip, edit below))
+    put_row(edit columns, strip.at, below.carry(@landed(columns, strip), @layout.base))
     at = strip.at + lanes
   }
 }
 
-// Returns a row of the columns with all that lands on it, carried.
-inline fn Folding.folded_row(self, columns: [F64], strip: Strip, edit below: Passed) -> Row {
-  base = @layout.base
-  var sums = Sums<1>.new(base)
-  for group in strip.start..strip.end {
-    limbs = columns[@sources[group]..][..group_size]
-    for k in 0..group_size { sums.add(0, k, splat(limbs[k]), @digits[group][k]) }
+// Returns a row of the columns with all that lands on it.
+inline fn Folding.landed(self, columns: [F64], strip: Strip) -> Parts {
+  spec is_covered = @can_take(columns, @layout.carried_sizes())
+    and @groups.has_groups(strip, @short_numbers, @layout.size, @short_numbers.size)
+  spec fold = @fold_of(columns)
+  claim if is_covered {
+    every lane in 0..min(lanes, @layout.size - strip.at) {
+      @has_landed(result.lane(lane), columns, strip.at + lane)
+    }
   }
 
-  var total = sums.total(0)
-  total.low = plus(total.low, row_at(columns, strip.at))
-  row = base.spill(below.folded, total)
-  below.folded = total.high
-  base.carried_row(edit below.carried, row)
+  var sums = Sums<1>.starting_at(@layout.base, [row_at(columns, strip.at)])
+  proof if is_covered { nothing_is_folded(self, columns, sums.tallies, strip.at) }
+  for group in strip.start..strip.end {
+    spec reach = @groups.reach(strip.start, group, @layout.size)
+    spec turns = (group - strip.start) * group_size
+
+    invariant if is_covered {
+      turns <= reach and fold.has_reached(sums.tallies, strip.at, reach, turns)
+    }
+
+    limbs = columns[@groups.sources[group]..][..group_size]
+    spec index = @groups.sources[group] - (@layout.size - 1)
+    proof if is_covered {
+      gap_is_skipped(fold, sums.tallies, strip.at, reach, index, turns)
+    }
+
+    for k in 0..group_size {
+      invariant if is_covered {
+        fold.has_reached(sums.tallies, strip.at, index + k, turns + k)
+      }
+
+      spec before = sums.tallies
+      digits = @groups.digits[group][k]
+      sums.add(0, (group - strip.start) * group_size + k, splat(limbs[k]), digits)
+      proof if is_covered {
+        limb_is_folded(fold, before, sums.tallies, strip.at, index + k, turns + k, limbs[k], digits)
+      }
+    }
+  }
+
+  proof if is_covered {
+    (reach, turns) =
+      (@groups.reach(strip.start, strip.end, @layout.size), (strip.end - strip.start) * group_size)
+    all_are_folded(fold, sums.tallies, strip.at, reach, turns)
+  }
+
+  total = sums.total(0)
+  prove every lane in 0..min(lanes, @layout.size - strip.at) {
+    if is_covered { @has_landed(total.lane(lane), columns, strip.at + lane) }
+  } by {
+    fold_fits(self, columns, @layout.carried_sizes(), sums.tallies[lane], strip.at + lane)
+    sums.total_is_exact(lane)
+  }
+
+  total
 }
 
 // Reduces a short product in registers. Its columns are within `bound`.
 pub inline fn Folding.reduced<n>(self, take columns: Rows<2 * n>, bound: Bound) -> Rows<n> {
-  base = @layout.base
-  if bound > @max_uncarried { columns = carried(columns, 2 * n - 1, base) }
+  spec is_covered = @layout.size == n and @layout.are_reducible(words_in(old columns), bound)
+  spec number = @layout.columns_value(words_in(old columns))
+  claim if is_covered {
+    @layout.is_reduced(words_in(result), number, @modulus.value())
+  }
 
-  rows = (n + lanes - 1) / lanes
+  must_carry = bound > @max_uncarried
+  if must_carry { columns = carried(columns, 2 * n - 1, @layout.base) }
+  spec words = words_in(columns)
+  spec sizes = if must_carry {
+    @layout.carried_sizes()
+  } else {
+    Sizes { bound: @max_uncarried, extra: 0 }
+  }
+
+  prove if is_covered {
+    @can_take(words, sizes) and @layout.columns_value(words) == number
+  }
+
+  sums = @folded<n>(columns)
+  prove every i in 0..n {
+    if is_covered { @load(sizes).covers(sums.tallies[i], @layout) }
+  } by {
+    fold_fits(self, words, sizes, sums.tallies[i], i)
+  }
+
+  limbs = low_limbs<n>(sums, @layout, proof_only(@load(sizes)))
+  proof if is_covered {
+    fold_gives_remainder(self, words, sizes, values_of(sums.tallies), words_in(limbs))
+  }
+
+  limbs
+}
+
+inline fn Folding.folded<n>(self, columns: Rows<2 * n>) -> Sums<(n + lanes - 1) / lanes> {
+  spec is_covered = @layout.size == n and @layout.are_columns(words_in(columns), rows.max_bound)
+  spec fold = @fold_of(words_in(columns))
+  claim identical(result.base, @layout.base)
+  claim if is_covered {
+    every i in 0..n { fold.is_in(result.tallies[i], i) }
+  }
+
+  count = (n + lanes - 1) / lanes
   groups = (n + group_size) / group_size
-  digits = @digits[..rows * groups]
-  var sums = Sums<(n + lanes - 1) / lanes>.starting_at(base, columns)
+  all_digits = @groups.digits[..count * groups]
+  var sums = Sums<(n + lanes - 1) / lanes>.starting_at(@layout.base, columns)
+  prove every row in 0..count {
+    if is_covered {
+      fold.has_reached(row_of(sums.tallies, row), row * lanes, 0, 0)
+    }
+  } by {
+    nothing_is_folded(self, words_in(columns), row_of(sums.tallies, row), row * lanes)
+  }
+
   for k in 0..n + 1 {
-    limb = splat(columns[(n - 1 + k) / lanes][(n - 1 + k) % lanes])
-    for row in 0..rows {
-      sums.add(row, k, limb, digits[row * groups + k / group_size][k % group_size])
+    invariant every row in 0..count {
+      if is_covered {
+        fold.has_reached(row_of(sums.tallies, row), row * lanes, k, k)
+      }
+    }
+
+    limb = columns[(n - 1 + k) / lanes][(n - 1 + k) % lanes]
+    for row in 0..count {
+      invariant every other in 0..count {
+        done = if other < row { k + 1 } else { k }
+        if is_covered {
+          fold.has_reached(row_of(sums.tallies, other), other * lanes, done, done)
+        }
+      }
+
+      spec before = sums.tallies
+      digits = all_digits[row * groups + k / group_size][k % group_size]
+      sums.add(row, k, splat(limb), digits)
+      prove every other in 0..count {
+        other == row or row_of(sums.tallies, other) == row_of(before, other)
+      }
+
+      proof if is_covered {
+        digits_are_in_order(self, row, k)
+        limb_is_folded(
+          fold,
+          row_of(before, row),
+          row_of(sums.tallies, row),
+          row * lanes,
+          k,
+          k,
+          limb,
+          digits,
+        )
+      }
     }
   }
 
-  first_limbs<n>(carried(sums.columns(), rows * lanes, base))
+  prove every i in 0..n {
+    if is_covered { fold.is_in(sums.tallies[i], i) }
+  } by {
+    all_are_folded(fold, row_of(sums.tallies, i / lanes), i / lanes * lanes, n + 1, n + 1)
+    prove fold.is_in(row_of(sums.tallies, i / lanes)[i % lanes], i)
+  }
+
+  sums
 }

@@ -66,16 +66,16 @@ test "a modulus may be short, or fill a layout that has no headroom to spare" {
 test "2^308 folds to 19 * 2^53 under 2^255 - 19" {
   folding = folding_for(from_powers([255], [4, 1, 0]))
   expect folding.layout.width * folding.layout.size == 308
-  expect folding.digits[0][1] == [0.0, 19.0 * 512.0, 0.0, 0.0, 0.0, 0.0, 0.0, 0.0]
+  expect folding.groups.digits[0][1] == [0.0, 19.0 * 512.0, 0.0, 0.0, 0.0, 0.0, 0.0, 0.0]
 }
 
 test "rows of zero digits are skipped" {
   mersenne = folding_for(from_powers([9689], [0]))
-  expect mersenne.digits.size <= mersenne.stride / group_size + 2
-  expect mersenne.busy_strips.size <= mersenne.stride / lanes + 2
+  expect mersenne.groups.digits.size <= mersenne.stride / group_size + 2
+  expect mersenne.groups.busy_strips.size <= mersenne.stride / lanes + 2
 }
 
 test "a power of two drops its high limbs" {
   folding = folding_for(from_powers([1000]))
-  expect folding.sources == [folding.layout.size - 1]
+  expect folding.groups.sources == [folding.layout.size - 1]
 }

@@ -58,6 +58,17 @@ spec fn Sums.passed(self) -> [Int] {
   range_list(0, count * lanes + 1).map(k => bases_in(@total_at(k - 1).high, @base.width))
 }
 
+pub proof fn Sums.total_is_exact(self, k: Int) {
+  spec width = @base.width
+
+  require 0 <= k < count * lanes, @tallies[k].has_room(width)
+
+  claim @total_at(k).is_sum(@tallies[k].value(), 3 << 51, width)
+    and bases_in(@total_at(k).high, width).abs() <= 1 << 51
+
+  tally.total_is_exact(@tallies[k], ways_of(@parts[k / lanes], k % lanes, count), @base)
+}
+
 proof fn column_spills<count>(sums: Sums<count>, k: Int) {
   spec width = sums.base.width
 
