@@ -29,14 +29,14 @@ pub fn ColumnSum.is_within(take self, bound: Bound, engine: VectorEngine) -> Boo
 // spectrum.
 pub inline fn ColumnSum.add(
   edit self,
-  sign: F64,
+  sign: i32,
   a: [F64],
   b: [F64],
   weight: Weight,
   edit engine: VectorEngine,
 ) {
-  if edit engine.multiplier is :schoolbook(method) {
-    method.put_product(edit @columns, :add(sign), a, b)
+  if engine.multiplier is :schoolbook(_) {
+    engine.add_to_columns(edit @columns, sign, a, b)
   } else {
     @add_to_spectrum(sign, a, b, weight, edit engine)
   }
@@ -44,15 +44,14 @@ pub inline fn ColumnSum.add(
 
 fn ColumnSum.add_to_spectrum(
   edit self,
-  sign: F64,
+  sign: i32,
   a: [F64],
   b: [F64],
   weight: Weight,
   edit engine: VectorEngine,
 ) {
   if @spectrum_weight + weight > engine.layout.max_weight { @empty_spectrum(engine) }
-  :fourier(long) = edit engine.multiplier else panic("only long numbers have a spectrum")
-  long.add_product(edit @spectrum, sign, a, b)
+  engine.add_to_spectrum(edit @spectrum, sign, a, b)
   @spectrum_weight += weight
 }
 

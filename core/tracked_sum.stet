@@ -100,7 +100,7 @@ pub inline fn TrackedSum.try_add(
     :triples(sum) => sum.add(sign.unit, a.triple(), b.triple())
     :columns(sum) => {
       weight = weight_of(a.bound, b.bound)
-      sum.add(F64(sign.unit), a.floats(), b.floats(), weight, edit engine.vector())
+      sum.add(sign.unit, a.floats(), b.floats(), weight, edit engine.vector())
     }
   }
 

@@ -2,9 +2,12 @@
 
 import big { Nat }
 import ../limbs/layout { Bound, Layout }
-import ../limbs/rows { Rows, lanes, put_rows }
-import ../products/multiplier { Multiplier }
-import ../products/schoolbook
+import ../limbs/rows { Rows, put_rows, words_in }
+import ../products/multiplier {
+  Multiplier, can_multiply, is_clear, is_product, is_unrolled, is_updated, product_rows,
+  square_rows,
+}
+import ../products/transform { Complex }
 import ../reduction/barrett { Barrett }
 import ../reduction/folding { Folding, has_spare_bits }
 import ../reduction/long_barrett { LongBarrett }
@@ -17,11 +20,36 @@ pub type VectorEngine {
   pub readonly modulus: ProofOnly<Nat>,
   pub readonly layout: Layout,
   pub readonly trimmer: Trimmer,
-  pub multiplier: Multiplier,
+  pub readonly multiplier: Multiplier,
   reducer: Reducer,
   columns: List<F64>,  // Scratch space.
 }
   claim @trimmer.modulus == @modulus and identical(@trimmer.layout, @layout)
+  claim identical(@multiplier.layout(), @layout)
+  claim if is_unrolled(@layout) {
+    @reducer.is_for(@modulus, @layout) and is_clear(@layout, @columns)
+  }
+
+spec fn Reducer.is_for(self, modulus: Nat, layout: Layout) -> Bool {
+  match self {
+    :folding(folding) => folding.modulus == modulus and identical(folding.layout, layout)
+    :barrett(barrett) => barrett.modulus == modulus and identical(barrett.layout, layout)
+    :long_barrett(_) => false
+  }
+}
+
+// Says whether the limbs are a * b, reduced and carried, where that's proved and the bound is
+// right.
+pub spec fn VectorEngine.has_multiplied(
+  self,
+  limbs: [F64],
+  a: [F64],
+  b: [F64],
+  bound: Bound,
+) -> Bool {
+  not (is_unrolled(@layout) and a.size == @layout.word_count and can_multiply(@layout, a, b, bound))
+    or @layout.is_reduced(limbs, @layout.number_in(a) * @layout.number_in(b), @modulus.value())
+}
 
 pub fn VectorEngine.new(modulus: Nat, layout: Layout, plan: Plan) -> VectorEngine {
   require not modulus.is_zero(), layout.method is not :scalar
@@ -63,58 +91,107 @@ pub inline fn VectorEngine.square(edit self, edit a: [F64], bound: Bound) {
 
 // A short number is multiplied and reduced without leaving the registers.
 pub simd fn VectorEngine.multiply_short<n>(self, edit a: [F64], b: [F64], bound: Bound) {
-  @reducer.reduce_short<n>(edit a, schoolbook.product<n>(@layout.base, a, b), bound)
+  claim if @layout.size == n { @has_multiplied(a, old a, b, bound) }
+
+  columns = product_rows<n>(@layout.base, a, b, proof_only(@layout))
+  prove if @layout.size == n { is_product(@layout, words_in(columns), a, b, bound) }
+  @reducer.reduce_short<n>(edit a, columns, bound)
 }
 
-// Within one row, half the products are no fewer rows of them.
 pub simd fn VectorEngine.square_short<n>(self, edit a: [F64], bound: Bound) {
-  base = @layout.base
-  columns = if n <= lanes {
-    schoolbook.product<n>(base, a, a)
-  } else {
-    schoolbook.square<n>(base, a)
-  }
+  claim if @layout.size == n { @has_multiplied(a, old a, old a, bound) }
 
+  columns = square_rows<n>(@layout.base, a, proof_only(@layout))
+  prove if @layout.size == n { is_product(@layout, words_in(columns), a, a, bound) }
   @reducer.reduce_short<n>(edit a, columns, bound)
 }
 
 fn VectorEngine.multiply_long(edit self, edit a: [F64], b: [F64], bound: Bound) {
+  claim @has_multiplied(a, old a, b, bound)
+
   @multiplier.multiply(edit @columns, a, b)
+  prove if is_unrolled(@layout) { is_product(@layout, @columns, a, b, bound) }
   @reducer.reduce(edit a, edit @columns, bound, edit @multiplier)
 }
 
 fn VectorEngine.square_long(edit self, edit a: [F64], bound: Bound) {
+  claim @has_multiplied(a, old a, old a, bound)
+
   @multiplier.square(edit @columns, a)
+  prove if is_unrolled(@layout) { is_product(@layout, @columns, a, a, bound) }
   @reducer.reduce(edit a, edit @columns, bound, edit @multiplier)
 }
 
-// Sets `result` to carried limbs that leave the same remainder as the columns. Those are within
+// Adds a * b times a sign to the columns, by the schoolbook method.
+pub inline fn VectorEngine.add_to_columns(
+  edit self,
+  edit columns: [F64],
+  sign: i32,
+  a: [F64],
+  b: [F64],
+) {
+  claim if is_unrolled(@layout) { is_updated(@layout, columns, old columns, :add(sign), a, b) }
+
+  :schoolbook(method) = edit @multiplier else panic("a long product goes in a spectrum")
+  method.put_product(edit columns, :add(sign), a, b)
+}
+
+pub fn VectorEngine.add_to_spectrum(
+  edit self,
+  edit spectrum: [Complex],
+  sign: i32,
+  a: [F64],
+  b: [F64],
+) {
+  :fourier(long) = edit @multiplier else panic("only long numbers have a spectrum")
+  long.add_product(edit spectrum, F64(sign), a, b)
+}
+
+// Sets `limbs` to carried ones that leave the same remainder as the columns. Those are within
 // `bound`, and are used up.
-pub fn VectorEngine.reduce(edit self, edit result: [F64], edit columns: [F64], bound: Bound) {
-  @reducer.reduce(edit result, edit columns, bound, edit @multiplier)
+pub fn VectorEngine.reduce(edit self, edit limbs: [F64], edit columns: [F64], bound: Bound) {
+  claim if is_unrolled(@layout)
+      and limbs.size == @layout.word_count
+      and @layout.are_reducible(old columns, bound) {
+    @layout.is_reduced(limbs, @layout.columns_value(old columns), @modulus.value())
+  }
+
+  @reducer.reduce(edit limbs, edit columns, bound, edit @multiplier)
 }
 
 inline fn Reducer.reduce(
   edit self,
-  edit result: [F64],
+  edit limbs: [F64],
   edit columns: [F64],
   bound: Bound,
   edit multiplier: Multiplier,
 ) {
+  spec layout = (old multiplier).layout()
+  claim identical(multiplier.layout(), layout)
+  claim every modulus: Nat {
+    if is_unrolled(layout) and (old self).is_for(modulus, layout) {
+      is_covered = limbs.size == layout.word_count and layout.are_reducible(old columns, bound)
+      @is_for(modulus, layout)
+        and (is_clear(layout, columns) or not is_clear(layout, old columns))
+        and (not is_covered
+          or layout.is_reduced(limbs, layout.columns_value(old columns), modulus.value()))
+    }
+  }
+
   match edit self {
-    :folding(folding) => folding.reduce(edit result, edit columns)
-    :barrett(barrett) => barrett.reduce(edit result, edit columns, bound)
+    :folding(folding) => folding.reduce(edit limbs, edit columns)
+    :barrett(barrett) => barrett.reduce(edit limbs, edit columns, bound)
     :long_barrett(barrett) => {
       :fourier(transformer) = edit multiplier else panic("a long number has a transform")
-      barrett.reduce(edit result, edit columns, edit transformer)
+      barrett.reduce(edit limbs, edit columns, edit transformer)
     }
   }
 }
 
-inline fn Reducer.reduce_short<n>(self, edit result: [F64], columns: Rows<2 * n>, bound: Bound) {
+inline fn Reducer.reduce_short<n>(self, edit limbs: [F64], columns: Rows<2 * n>, bound: Bound) {
   match self {
-    :folding(folding) => put_rows(edit result, folding.reduced<n>(columns, bound))
-    :barrett(barrett) => put_rows(edit result, barrett.reduced<n>(columns, bound))
+    :folding(folding) => put_rows(edit limbs, folding.reduced<n>(columns, bound))
+    :barrett(barrett) => put_rows(edit limbs, barrett.reduced<n>(columns, bound))
     :long_barrett(_) => panic("the number is short")
   }
 }

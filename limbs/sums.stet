@@ -2,7 +2,7 @@
 
 import ./floats { floats_round_right, small_results }
 import ./meaning { float_holds, holds, is_whole, whole }
-import ./rows { Row, fused, lanes, max_bound, minus, plus, put_row, row_at, splat, times }
+import ./rows { Row, fused, lanes, max_bound, minus, plus, put_row, row_at, splat, times, words_in }
 
 // Says whether a word that's made from a and b is exact, as long as they're whole and it has room.
 pub spec fn is_exact(word: F64, exact: Int, a: F64, b: F64) -> Bool {
@@ -69,6 +69,20 @@ pub simd fn add_limbs(edit limbs: [F64], sign: i32, other: [F64]) {
 
     at = index * lanes
     put_row(edit limbs, at, signed_sum(row_at(limbs, at), sign, row_at(other, at)))
+  }
+}
+
+// The same for rows that are in registers.
+pub inline fn add_rows<count>(edit limbs: [F64], sign: i32, rows: [Row; count]) {
+  require limbs.size == count * lanes
+  claim are_sums(limbs, old limbs, sign, words_in(rows))
+
+  for index in 0..count {
+    invariant are_sums(limbs[..index * lanes], old limbs, sign, words_in(rows))
+    invariant identical(limbs[index * lanes..], (old limbs)[index * lanes..])
+
+    at = index * lanes
+    put_row(edit limbs, at, signed_sum(row_at(limbs, at), sign, rows[index]))
   }
 }
 

@@ -1,15 +1,27 @@
 // Multiplies limbs into columns, by the method that their layout calls for.
 
-import ../limbs/layout { Layout, Span }
-import ../limbs/rows { Base, Row, fused, in_rows, lanes, plus, put_row, put_rows, row_at, splat }
+part proofs/multiplier
+
+import ../limbs/layout { Bound, Layout, Span }
+import ../limbs/meaning { numbers_add, same_limbs, wholes }
+import ../limbs/rows {
+  Base, Rows, in_rows, lanes, max_bound, plus, put_row, put_rows, row_at, words_in,
+}
+import ../limbs/sums { add_rows, are_sums }
 import ./fourier { Fourier }
-import ./schoolbook
+import ./schoolbook { FactorBounds }
 import ./tiled { Factors, max_unrolled, set_padded }
 import ./transform { Complex }
 
 pub type Multiplier = schoolbook(Schoolbook) | fourier(Transformer)
 
-pub type Schoolbook { span: Span, base: Base, padded: List<F64> }
+pub type Schoolbook {
+  pub readonly layout: ProofOnly<Layout>,
+  span: Span,
+  base: Base,
+  padded: List<F64>,
+}
+  claim @layout.method == :schoolbook(@span) and identical(@base, @layout.base)
 
 // A transform and its scratch space.
 pub type Transformer {
@@ -19,8 +31,75 @@ pub type Transformer {
   factor: List<F64>,        // The last right-hand factor, since the next is often the same.
   spectrum: List<Complex>,  // That factor's spectrum.
 }
+  claim @layout.method is :fourier(_)
+
+pub spec fn Multiplier.layout(self) -> Layout {
+  match self {
+    :schoolbook(method) => method.layout
+    :fourier(transformer) => transformer.layout
+  }
+}
+
+// Only these layouts' products are proved.
+pub spec fn is_unrolled(layout: Layout) -> Bool {
+  layout.method is :schoolbook(_) and layout.size <= max_unrolled
+}
+
+// Says whether the factors are small enough for exact columns within `bound`.
+pub spec fn can_multiply(layout: Layout, a: [F64], b: [F64], bound: Int) -> Bool {
+  opaque
+
+  any bounds: FactorBounds { leave_room(bounds, layout, a, b, bound) }
+}
+
+pub spec fn leave_room(
+  bounds: FactorBounds,
+  layout: Layout,
+  a: [F64],
+  b: [F64],
+  bound: Int,
+) -> Bool {
+  n = layout.size
+  bounds.allow(a, b, n, layout.width)
+    and n * (1 << (layout.width - 1)) + n * (bounds.bases + 1) <= bound
+    and bounds.bases + n <= layout.max_highest
+}
+
+// Says whether the words are the product's columns, and a reduction can take them.
+pub spec fn is_product(layout: Layout, words: [F64], a: [F64], b: [F64], bound: Int) -> Bool {
+  not can_multiply(layout, a, b, bound)
+    or (layout.are_reducible(words, bound)
+      and layout.columns_value(words) == layout.number_in(a) * layout.number_in(b))
+}
+
+// Says whether columns within `bound` have had a product added exactly, if there was room for it.
+pub spec fn has_grown(
+  layout: Layout,
+  after: [F64],
+  before: [F64],
+  sign: Int,
+  a: [F64],
+  b: [F64],
+  bound: Int,
+  growth: Int,
+) -> Bool {
+  not (sign is 1 | -1
+      and can_multiply(layout, a, b, growth)
+      and layout.are_columns(before, bound)
+      and bound + growth <= max_bound)
+    or (layout.are_columns(after, bound + growth)
+      and layout.columns_value(after)
+        == layout.columns_value(before) + sign * (layout.number_in(a) * layout.number_in(b)))
+}
+
+// Says whether the words above a product's rows are zero.
+pub spec fn is_clear(layout: Layout, words: [F64]) -> Bool {
+  every k in (2 * layout.size + lanes - 1) / lanes * lanes..words.size { identical(words[k], 0.0) }
+}
 
 pub fn Multiplier.new(layout: Layout) -> Multiplier {
+  claim identical(result.layout(), layout)
+
   match layout.method {
     :scalar => panic("those limbs aren't in floats")
     :schoolbook(span) => {
@@ -30,7 +109,7 @@ pub fn Multiplier.new(layout: Layout) -> Multiplier {
         []
       }
 
-      :schoolbook(Schoolbook { span, base: layout.base, padded })
+      :schoolbook(Schoolbook { layout: proof_only(layout), span, base: layout.base, padded })
     }
     :fourier(grid) => {
       fourier = Fourier.new(grid, layout.width)
@@ -48,6 +127,9 @@ pub fn Multiplier.new(layout: Layout) -> Multiplier {
 
 // Sets the columns to those of a * b.
 pub inline fn Multiplier.multiply(edit self, edit columns: [F64], a: [F64], b: [F64]) {
+  claim identical(@layout(), (old self).layout())
+  claim if is_unrolled(@layout()) { is_updated(@layout(), columns, old columns, :set, a, b) }
+
   match edit self {
     :schoolbook(method) => method.put_product(edit columns, :set, a, b)
     :fourier(transformer) => transformer.multiply(edit columns, a, b)
@@ -56,6 +138,9 @@ pub inline fn Multiplier.multiply(edit self, edit columns: [F64], a: [F64], b: [
 
 // Sets the columns to those of a * a.
 pub inline fn Multiplier.square(edit self, edit columns: [F64], a: [F64]) {
+  claim identical(@layout(), (old self).layout())
+  claim if is_unrolled(@layout()) { is_updated(@layout(), columns, old columns, :set, a, a) }
+
   match edit self {
     :schoolbook(method) => method.square(edit columns, a)
     :fourier(transformer) => transformer.square(edit columns, a)
@@ -63,7 +148,24 @@ pub inline fn Multiplier.square(edit self, edit columns: [F64], a: [F64]) {
 }
 
 // What's done with a product's columns. They're added times a sign.
-pub type Update = set | add(F64)
+pub type Update = set | add(i32)
+
+pub spec fn is_updated(
+  layout: Layout,
+  after: [F64],
+  before: [F64],
+  update: Update,
+  a: [F64],
+  b: [F64],
+) -> Bool {
+  match update {
+    :set => not is_clear(layout, before)
+      or (is_clear(layout, after) and every bound: Bound { is_product(layout, after, a, b, bound) })
+    :add(sign) => every bound: Bound {
+      every growth: Bound { has_grown(layout, after, before, sign, a, b, bound, growth) }
+    }
+  }
+}
 
 pub inline fn Schoolbook.put_product(
   edit self,
@@ -72,6 +174,8 @@ pub inline fn Schoolbook.put_product(
   a: [F64],
   b: [F64],
 ) {
+  claim if is_unrolled(@layout) { is_updated(@layout, columns, old columns, update, a, b) }
+
   match @span {
     :of_7 => @put_sized<7>(edit columns, update, a, b)
     :of_14 => @put_sized<14>(edit columns, update, a, b)
@@ -98,19 +202,57 @@ inline fn Schoolbook.square(edit self, edit columns: [F64], a: [F64]) {
 }
 
 simd fn Schoolbook.put_sized<n>(self, edit columns: [F64], update: Update, a: [F64], b: [F64]) {
-  count = (2 * n + lanes - 1) / lanes
-  edit words = columns[..count * lanes]
-  product = schoolbook.product<n>(@base, a, b)
+  proved require @layout.size == n
+  claim is_updated(@layout, columns, old columns, update, a, b)
+
+  edit words = columns[..(2 * n + lanes - 1) / lanes * lanes]
+  product = product_rows<n>(@base, a, b, @layout)
   match update {
     :set => put_rows(edit words, product)
-    :add(sign) => for row in 0..count {
-      put_row(edit words, row * lanes, fused(product[row], splat(sign), row_at(words, row * lanes)))
-    }
+    :add(sign) => add_rows(edit words, sign, product)
   }
+
+  proof rows_are_put(@layout, columns, old columns, update, words_in(product), a, b)
 }
 
 simd fn Schoolbook.square_sized<n>(self, edit columns: [F64], a: [F64]) {
-  put_rows(edit columns, schoolbook.square<n>(@base, a))
+  proved require @layout.size == n
+  claim is_updated(@layout, columns, old columns, :set, a, a)
+
+  square = square_rows<n>(@base, a, @layout)
+  put_rows(edit columns, square)
+  proof rows_are_put(@layout, columns, old columns, :set, words_in(square), a, a)
+}
+
+// Returns the columns of a * b in registers.
+pub inline fn product_rows<n>(
+  base: Base,
+  a: [F64],
+  b: [F64],
+  layout: ProofOnly<Layout>,
+) -> Rows<2 * n> {
+  claim every bound: Bound {
+    if layout.size == n and base.width == layout.width {
+      is_product(layout, words_in(result), a, b, bound)
+    }
+  } by {
+    unfold can_multiply(layout, a, b, bound)
+  }
+
+  schoolbook.product<n>(base, a, b)
+}
+
+// Within one row, half the products are no fewer rows of them.
+pub inline fn square_rows<n>(base: Base, a: [F64], layout: ProofOnly<Layout>) -> Rows<2 * n> {
+  claim every bound: Bound {
+    if layout.size == n and base.width == layout.width {
+      is_product(layout, words_in(result), a, a, bound)
+    }
+  } by {
+    unfold can_multiply(layout, a, a, bound)
+  }
+
+  if n <= lanes { schoolbook.product<n>(base, a, a) } else { schoolbook.square<n>(base, a) }
 }
 
 simd fn Schoolbook.put_by_tiles<n>(
@@ -121,7 +263,7 @@ simd fn Schoolbook.put_by_tiles<n>(
   b: [F64],
 ) {
   edit words = columns[..(2 * n + lanes - 1) / lanes * lanes]
-  set_padded<n>(edit @padded, b, if update is :add(sign) { sign } else { 1.0 })
+  set_padded<n>(edit @padded, b, if update is :add(sign) { F64(sign) } else { 1.0 })
   factors = Factors<n> { a, b: @padded, size: @span.size }
   factors.each_row(@base, 0, 2 * n, (row, product) => {
     at = row * lanes
