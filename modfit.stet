@@ -9,7 +9,7 @@ pub module
 import big { Integer, Nat }
 import xxh
 import ./core/carrier { Carrier }
-import ./core/engine { Engine }
+import ./core/engine { Engine, is_proved_length }
 import ./core/plan as planning
 import ./core/tracked { Tracked }
 import ./core/tracked_sum { TrackedSum }
@@ -61,8 +61,8 @@ pub fn Modulus.new(value: Nat, plan: Plan? = none) -> Modulus fails ZeroModulus 
     result.value == value and (plan is none or plan == result.plan)
   }
 
-  claim if succeeds and value.bit_length() <= if result.plan is :folding { 85 } else { 129 } {
-    result.has_proved_sums() and result.has_proved_products()
+  claim if succeeds and is_proved_length(value.bit_length(), result.plan) {
+    result.has_proved_products()
   }
 
   if value.is_zero() { fail ZeroModulus {} }

@@ -1,6 +1,7 @@
 // The rules that are about many calls. They show that modfit.stet's claims fit together.
 
 import big { Integer, Nat }
+import ./core/engine { is_proved_length }
 import ./limbs/meaning { modulo }
 import ./modfit { Modulus, Plan, ProductSum, Residue, ZeroModulus }
 
@@ -77,7 +78,7 @@ fn Registers.take_step(edit self, step: Step, edit modulus: Modulus, plain: Proo
 // Any chain of steps finishes with the true remainder.
 pub fn finish_chain(value: Nat, plan: Plan, steps: [Step]) -> Nat fails ZeroModulus {
   claim fails == value.is_zero()
-  claim if succeeds and value.bit_length() <= if plan is :folding { 85 } else { 129 } {
+  claim if succeeds and is_proved_length(value.bit_length(), plan) {
     result.value() == plain_chain(steps, value.value()).x
   }
 
@@ -104,7 +105,7 @@ pub fn finish_chain(value: Nat, plan: Plan, steps: [Step]) -> Nat fails ZeroModu
 
 // Folding and Barrett reduction give the same answers.
 pub proof fn plans_agree(value: Nat, steps: [Step]) {
-  require 1 <= value.bit_length() <= 85
+  require is_proved_length(value.bit_length(), :folding)
   claim if finish_chain(value, :folding, steps) returns folded
       and finish_chain(value, :barrett, steps) returns divided {
     folded.value() == divided.value()

@@ -1,15 +1,49 @@
 // A sum of products of limbs in floats, which hasn't been reduced.
 
-import ../limbs/layout { Bound, Weight }
-import ../limbs/rows { are_within, carry, in_rows }
+import ../limbs/floats { floats_round_right }
+import ../limbs/layout { Bound, Layout, Weight }
+import ../limbs/meaning {
+  limbs_split, modulo, numbers_add, remainder_will_do, same_limbs, two_to, whole, wholes,
+}
+import ../limbs/rows { are_within, carry, in_rows, max_bound, nothing_is_dropped }
+import ../products/multiplier { is_unrolled, is_updated }
 import ../products/transform { Complex, zero }
 import ./vector_engine { VectorEngine }
 
 // Long products wait in a spectrum, so that they share one inverse transform, until their rounding
 // errors could add up to too much.
-pub type ColumnSum { columns: List<F64>, spectrum: List<Complex>, spectrum_weight: Weight }
+pub type ColumnSum {
+  pub readonly columns: List<F64>,
+  spectrum: List<Complex>,
+  spectrum_weight: Weight,
+}
+
+// Says whether the columns are within the bound, and are all of the sum.
+pub spec fn ColumnSum.is_valid(self, bound: Int, layout: Layout) -> Bool {
+  @spectrum_weight == 0
+    and @columns.size == layout.work_size
+    and layout.are_columns(@columns, bound)
+}
+
+pub spec fn ColumnSum.remainder(self, engine: VectorEngine) -> Int {
+  modulo(engine.layout.columns_value(@columns), engine.modulus.value())
+}
+
+pub spec fn ColumnSum.is_zero(self, layout: Layout) -> Bool {
+  @is_valid(0, layout) and layout.columns_value(@columns) == 0
+}
+
+proof fn zeros_are_zero(sum: ColumnSum, layout: Layout) {
+  require sum.is_valid(0, layout)
+  claim sum.is_zero(layout)
+
+  zeros = wholes(sum.columns)
+  numbers_add(zeros, zeros, -1, zeros, 2 * layout.size, layout.width)
+}
 
 pub fn ColumnSum.zero(engine: VectorEngine) -> ColumnSum {
+  claim result.is_zero(engine.layout) by { zeros_are_zero(result, engine.layout) }
+
   ColumnSum {
     columns: List.filled(engine.layout.work_size, 0.0),
     spectrum: if engine.multiplier is :fourier(long) { long.fourier.zeros() } else { [] },
@@ -35,6 +69,12 @@ pub inline fn ColumnSum.add(
   weight: Weight,
   edit engine: VectorEngine,
 ) {
+  claim if is_unrolled(engine.layout) {
+    @spectrum_weight == old @spectrum_weight
+      and @columns.size == old @columns.size
+      and is_updated(engine.layout, @columns, old @columns, :add(sign), a, b)
+  }
+
   if engine.multiplier is :schoolbook(_) {
     engine.add_to_columns(edit @columns, sign, a, b)
   } else {
@@ -56,6 +96,8 @@ fn ColumnSum.add_to_spectrum(
 }
 
 fn ColumnSum.empty_spectrum(edit self, engine: VectorEngine) {
+  claim if old @spectrum_weight == 0 { identical(self, old self) }
+
   if @spectrum_weight == 0 { return }
   :fourier(long) = engine.multiplier else panic("only long numbers have a spectrum")
   long.fourier.invert(edit @spectrum)
@@ -65,25 +107,91 @@ fn ColumnSum.empty_spectrum(edit self, engine: VectorEngine) {
 }
 
 pub fn ColumnSum.carry(edit self, engine: VectorEngine) {
+  spec is_covered = floats_round_right() and (old self).is_valid(max_bound, engine.layout)
+  claim if is_covered {
+    @is_valid(engine.layout.carried, engine.layout)
+      and @remainder(engine) == (old self).remainder(engine)
+  }
+
   @empty_spectrum(engine)
-  size = engine.layout.size
-  if engine.layout.base.carry_of(@columns[2 * size - 1]) != 0.0 { @trim(engine) }
-  carry(edit @columns[..in_rows(2 * size)], engine.layout.base)
+  (count, base) = (2 * engine.layout.size, engine.layout.base)
+  if base.carry_of(@columns[count - 1]) != 0.0 { @trim(engine) }
+  spec trimmed = @columns
+  carry(edit @columns[..in_rows(count)], base)
+  proof if is_covered {
+    (before, after) = (trimmed[..in_rows(count)], @columns[..in_rows(count)])
+    nothing_is_dropped(base, before, after, count)
+    same_limbs(wholes(before), wholes(trimmed), count, base.width)
+    same_limbs(wholes(after), wholes(@columns), count, base.width)
+  }
 }
 
 // The high half of the columns is a number of the usual size, so it can be trimmed like one.
 fn ColumnSum.trim(edit self, engine: VectorEngine) {
+  spec layout = engine.layout
+  spec last = 2 * layout.size - 1
+  spec is_covered = floats_round_right() and (old self).is_valid(max_bound, layout)
+  claim if is_covered {
+    @is_valid(max_bound, layout) and @remainder(engine) == (old self).remainder(engine)
+  }
+
+  claim if is_covered {
+    every k, column in @columns {
+      (k != last and identical(column, (old @columns)[k]))
+        or floats.is_within(column, layout.carried)
+    }
+  }
+
+  claim if is_covered and layout.base.carry_of((old @columns)[last]) != 0.0 {
+    2 * whole(@columns[last]).abs() < 1 << layout.width
+  }
+
   size = engine.layout.size
   var high = copy @columns[size..2 * size]
   high.grow_to(engine.layout.word_count, 0.0)
+  proof if is_covered { halves_join(@columns, @columns, high, engine) }
+  prove if is_covered { engine.trimmer.can_scale(high, 1) }
   engine.trimmer.carry(edit high)
   @columns[size..2 * size].copy_from(high[..size])
+  proof if is_covered { halves_join(@columns, old @columns, high, engine) }
 }
 
-// Sets `result` to the sum's value, and leaves zero behind. The columns are within `bound`.
-pub fn ColumnSum.drain(edit self, edit result: [F64], bound: Bound, edit engine: VectorEngine) {
+// The columns' remainder depends only on their low half, and on the remainder of their high half.
+proof fn halves_join(columns: [F64], low: [F64], high: [F64], engine: VectorEngine) {
+  spec layout = engine.layout
+  spec n = layout.size
+  spec modulus = engine.modulus.value()
+  spec radix = two_to(n * layout.width)
+
+  require columns.size >= 2 * n, min(low.size, high.size) >= n
+  require every i in 0..n {
+    identical(columns[i], low[i]) and identical(columns[n + i], high[i])
+  }
+
+  claim modulo(layout.columns_value(columns), modulus)
+    == modulo(layout.number_in(low) + radix * modulo(layout.number_in(high), modulus), modulus)
+
+  limbs_split(wholes(columns), n, 2 * n, layout.width)
+  same_limbs(wholes(columns), wholes(low), n, layout.width)
+  same_limbs(wholes(columns)[n..], wholes(high), n, layout.width)
+  remainder_will_do(layout.number_in(low), radix, layout.number_in(high), modulus)
+}
+
+// Sets `limbs` to the sum's value, and leaves zero behind. The columns are within `bound`.
+pub fn ColumnSum.drain(edit self, edit limbs: [F64], bound: Bound, edit engine: VectorEngine) {
+  spec layout = old engine.layout
+  spec is_covered =
+    floats_round_right() and is_unrolled(layout) and (old self).is_valid(bound, layout)
+  proved require bound >= layout.carried and limbs.size == layout.word_count
+  claim if is_covered {
+    layout.is_reduced(limbs, layout.columns_value(old @columns), engine.modulus.value())
+  }
+
+  claim if is_covered { @is_zero(layout) } by { zeros_are_zero(self, layout) }
+
   @empty_spectrum(engine)
   if not engine.layout.can_reduce(@columns) { @trim(engine) }
-  engine.reduce(edit result, edit @columns, bound)
+  prove if is_covered { layout.are_reducible(@columns, bound) }
+  engine.reduce(edit limbs, edit @columns, bound)
   @columns.fill(0.0)
 }

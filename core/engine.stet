@@ -5,6 +5,7 @@ import big { Nat }
 import ../limbs/floats { floats_round_right }
 import ../limbs/layout { Layout }
 import ../limbs/meaning { modulo }
+import ../products/multiplier { is_unrolled }
 import ../reduction/barrett
 import ../reduction/folding
 import ../reduction/triple_reducer { TripleReducer }
@@ -34,7 +35,15 @@ pub spec fn Engine.has_proved_sums(self) -> Bool {
 }
 
 // The claims on products, and on sums of them, cover these.
-pub spec fn Engine.has_proved_products(self) -> Bool { @layout.method is :scalar }
+pub spec fn Engine.has_proved_products(self) -> Bool {
+  @has_proved_sums() and (@layout.method is :scalar or is_unrolled(@layout))
+}
+
+// Says whether every call is proved for a modulus of this length.
+pub spec fn is_proved_length(bits: Int, plan: Plan) -> Bool {
+  (in_ints, in_floats) = if plan is :folding { (85, 1373) } else { (129, 1417) }
+  bits <= in_ints or (bits <= in_floats and floats_round_right())
+}
 
 pub fn layout_for(modulus: Nat, plan: Plan) -> Layout {
   match plan {
@@ -46,6 +55,7 @@ pub fn layout_for(modulus: Nat, plan: Plan) -> Layout {
 pub fn Engine.new(modulus: Nat, plan: Plan) -> Engine {
   require not modulus.is_zero()
   claim result.modulus == modulus and result.is_consistent()
+  claim if is_proved_length(modulus.bit_length(), plan) { result.has_proved_products() }
 
   layout = layout_for(modulus, plan)
   unit: Unit = match (layout.method, plan) {

@@ -15,6 +15,8 @@ import ../limbs/triple {
   Triple, Wide, high_part, limbs_join, passed_up, products_are_within, triple_base, triple_width,
   wide_value,
 }
+import ../products/multiplier { can_multiply, leave_room }
+import ../products/schoolbook { FactorBounds }
 import ../reduction/finisher { Finisher }
 import ./column_sum { ColumnSum }
 import ./engine { Engine }
@@ -29,12 +31,16 @@ type Words = triple(Triple) | row(Row) | list(List<F64>)
 
 pub type Tracked { words: Words, pub readonly bound: Bound }
 
-pub spec fn Tracked.limbs(self) -> [Int] {
+pub spec fn Tracked.float_words(self) -> [F64] {
   match @words {
-    :triple(limbs) => limbs
-    :row(row) => wholes(row)
-    :list(list) => wholes(list)
+    :triple(_) => []
+    :row(row) => row
+    :list(list) => list
   }
+}
+
+pub spec fn Tracked.limbs(self) -> [Int] {
+  if @words is :triple(limbs) { limbs } else { wholes(@float_words()) }
 }
 
 // The number that the limbs stand for, which may be negative or larger than the modulus.
@@ -184,6 +190,12 @@ pub fn Tracked.of_wide(wide: Wide, engine: Engine) -> Tracked {
 
 // Drains a sum whose columns are within `bound`.
 pub fn Tracked.of_columns(edit sum: ColumnSum, bound: Bound, edit engine: Engine) -> Tracked {
+  spec layout = old engine.layout
+  proved require engine.is_consistent() and bound >= layout.carried
+  claim if engine.has_proved_products() and (old sum).is_valid(bound, layout) {
+    result.stands_for(layout.columns_value(old sum.columns), engine) and sum.is_zero(layout)
+  }
+
   var words = Words.zero(engine.layout)
   sum.drain(edit words.floats(), bound, edit engine.vector())
   Tracked { words, bound: engine.layout.carried }
@@ -332,6 +344,32 @@ pub fn Tracked.scale_and_carry(edit self, factor: i32, engine: Engine) {
   }
 }
 
+proof fn bounds_leave_room(a: [F64], b: [F64], a_bound: Bound, b_bound: Bound, layout: Layout) {
+  spec weight = weight_of(a_bound, b_bound)
+
+  require floats_round_right(), layout.method is :schoolbook(_), weight <= layout.max_weight
+  require layout.is_number(a, a_bound), layout.is_number(b, b_bound)
+
+  claim can_multiply(layout, a, b, layout.column_bound(weight))
+
+  (n, bases) = (layout.size, in_bases(weight, layout.width))
+  mul_monotonic(weight, layout.max_weight, 1 << (48 - layout.width))
+  mul_monotonic(bases + 1, in_bases(layout.max_weight, layout.width) + 1, n)
+  prove a_bound * b_bound <= bases * (1 << layout.width)
+  prove layout.column_bound(weight) == n * layout.carried + n * bases
+  prove leave_room(
+    FactorBounds { a: a_bound, b: b_bound, bases },
+    layout,
+    a,
+    b,
+    layout.column_bound(weight),
+  ) by {
+    cases n
+  }
+
+  unfold can_multiply(layout, a, b, layout.column_bound(weight))
+}
+
 // What a product can rely on, from its factors' bounds.
 pub proof fn factors_fit(a: Tracked, b: Tracked, engine: Engine) {
   spec product = a.value(engine.layout) * b.value(engine.layout)
@@ -348,6 +386,14 @@ pub proof fn factors_fit(a: Tracked, b: Tracked, engine: Engine) {
       and b.words is :triple(y)
       and product_bound(a.bound, b.bound, engine.layout) is not none {
     triple.have_products_within(x, y, Int(triple.max_limb_product))
+  }
+
+  claim if floats_round_right()
+      and engine.layout.method is :schoolbook(_)
+      and product_bound(a.bound, b.bound, engine.layout) is some(bound) {
+    can_multiply(engine.layout, a.float_words(), b.float_words(), bound)
+  } by {
+    bounds_leave_room(a.float_words(), b.float_words(), a.bound, b.bound, engine.layout)
   }
 
   remainders_multiply(a.value(engine.layout), b.value(engine.layout), engine.modulus.value())

@@ -3,6 +3,7 @@
 import ../limbs/layout { Bound, Layout, weight_of }
 import ../limbs/meaning { remainder_will_do, remainders_add }
 import ../limbs/triple { TripleSum, limbs_join, triple_base, triple_width }
+import ../products/multiplier { has_grown }
 import ./column_sum { ColumnSum }
 import ./engine { Engine }
 import ./tracked { Sign, Tracked, factors_fit, product_bound, sum_bound }
@@ -14,14 +15,22 @@ pub type TrackedSum { terms: Terms, bound: Bound }
 
 // Says whether the columns are the kind that a layout uses, and are within the bound.
 pub spec fn TrackedSum.is_valid(self, layout: Layout) -> Bool {
-  @terms is :triples(sum) and layout.method is :scalar and sum.is_within(triple_base * @bound / 3)
+  match @terms {
+    :triples(sum) => layout.method is :scalar and sum.is_within(triple_base * @bound / 3)
+    :columns(sum) => layout.method is not :scalar and sum.is_valid(@bound, layout)
+  }
 }
 
-spec fn TrackedSum.value(self) -> Int {
-  if @terms is :triples(sum) { sum.value() } else { 0 }
+spec fn TrackedSum.value(self, layout: Layout) -> Int {
+  match @terms {
+    :triples(sum) => sum.value()
+    :columns(sum) => layout.columns_value(sum.columns)
+  }
 }
 
-pub spec fn TrackedSum.remainder(self, engine: Engine) -> Int { engine.reduced(@value()) }
+pub spec fn TrackedSum.remainder(self, engine: Engine) -> Int {
+  engine.reduced(@value(engine.layout))
+}
 
 pub spec fn TrackedSum.stands_for(self, number: Int, engine: Engine) -> Bool {
   @is_valid(engine.layout) and @remainder(engine) == engine.reduced(number)
@@ -81,7 +90,7 @@ pub inline fn TrackedSum.try_add(
   } by {
     factors_fit(a, b, engine)
     remainders_add(
-      (old self).value(),
+      (old self).value(layout),
       sign.unit,
       a.value(layout) * b.value(layout),
       engine.modulus.value(),
@@ -100,7 +109,20 @@ pub inline fn TrackedSum.try_add(
     :triples(sum) => sum.add(sign.unit, a.triple(), b.triple())
     :columns(sum) => {
       weight = weight_of(a.bound, b.bound)
+      spec before = sum.columns
       sum.add(sign.unit, a.floats(), b.floats(), weight, edit engine.vector())
+      prove if engine.has_proved_products() {
+        has_grown(
+          layout,
+          sum.columns,
+          before,
+          sign.unit,
+          a.float_words(),
+          b.float_words(),
+          old @bound,
+          growth,
+        )
+      }
     }
   }
 
@@ -127,6 +149,7 @@ pub fn TrackedSum.carry(edit self, engine: Engine) {
 
 // Returns the sum's value, and leaves zero behind.
 pub fn TrackedSum.drain(edit self, edit engine: Engine) -> Tracked {
+  proved require engine.is_consistent()
   claim if engine.has_proved_products() and (old self).is_valid(engine.layout) {
     result.stands_for((old self).remainder(engine), engine) and @stands_for(0, engine)
   }

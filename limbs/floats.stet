@@ -206,5 +206,5 @@ pub proof fn few_bases(bases: Int, number: Int, width: Width) {
   require 2 * (number - bases * (1 << width)).abs() <= 1 << width
   claim if number.abs() <= max_bound { bases.abs() <= max_bound >> width } by { cases width }
   claim if number.abs() <= (1 << 52) * (1 << width) { bases.abs() <= 1 << 52 } by { cases width }
-  claim if number == 0 { bases == 0 } by { cases width }
+  claim if 2 * number.abs() < 1 << width { bases == 0 } by { cases width }
 }

@@ -67,6 +67,7 @@ pub type Layout {
   claim is_shape(@width, @size, @method)
   claim @carried == carried_bound(@width) and @base.width == @width
   claim @word_count == if @method is :scalar { @size } else { (@size + lanes - 1) / lanes * lanes }
+  claim @work_size >= 2 * @size + lanes
 
   // Two carried numbers can be multiplied, and any product can be added to a carried sum.
   claim weight_of(@carried, @carried) <= @max_weight
@@ -121,6 +122,7 @@ pub fn Layout.holding(bits: Size, extra_limbs: Size = 0) -> Layout {
   require extra_limbs <= 1
   claim (result.size + extra_limbs) * result.width >= bits
   claim (result.method is :scalar) == (bits <= (3 + extra_limbs) * triple_width)
+  claim if bits <= (31 + extra_limbs) * 46 { result.size <= 31 }
 
   if bits <= (3 + extra_limbs) * triple_width { return Layout.new(triple_width, 3, :scalar) }
   for at, span in Span.all {

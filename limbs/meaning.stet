@@ -163,6 +163,13 @@ pub proof fn low_limbs_are_all(limbs: [Int], count: Int, width: Width, number: I
   require number == number_in(limbs, count, width) + above * two_to(count * width)
   require 8 * number.abs() <= 3 * two_to(count * width)
   claim number_in(limbs, count, width) == number
+  claim count == 0 or 2 * limbs[count - 1].abs() < 1 << width
+
+  if count > 0 and 2 * limbs[count - 1].abs() >= 1 << width {
+    carried_number_is_small(limbs, count - 1, width)
+    two_to_sum((count - 1) * width, width)
+    mul_monotonic(1 << width, 2 * limbs[count - 1].abs(), two_to((count - 1) * width))
+  }
 
   carried_number_is_small(limbs, count, width)
   small_multiple_is_zero(above, two_to(count * width))

@@ -365,7 +365,8 @@ pub proof fn nothing_is_dropped(base: Base, before: [F64], after: [F64], count: 
     is_within(before[i], if i < count { max_bound } else { 0 })
   }
 
-  require whole(before[count - 1]) == 0 or base.carry_of(before[count - 1]) == 0.0
+  require 2 * whole(before[count - 1]).abs() < 1 << base.width
+    or base.carry_of(before[count - 1]) == 0.0
   claim (whole(after[count - 1]) - whole(before[count - 1])).abs() <= max_bound >> base.width
   claim every i in 0..after.size {
     is_within(after[i], if i < count { carried_bound(base.width) } else { 0 })
@@ -376,6 +377,7 @@ pub proof fn nothing_is_dropped(base: Base, before: [F64], after: [F64], count: 
   cut_is_exact(before[count - 1], base.offset, base.width)
   spill_is_exact(base.high_of(before[count - 1]), 0.0, base.width)
   carry_is_exact(base, before, after, count)
+  floats.few_bases(base.passed(before, count), whole(before[count - 1]), base.width)
   prove base.passed(before, count) == 0
   carry_is_exact(base, before, after, before.size)
   prove every i in count..before.size { base.passed(before, i) == 0 } by {

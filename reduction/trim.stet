@@ -70,9 +70,18 @@ pub spec fn Trimmer.is_multiple(self, after: [F64], before: [F64], factor: Int) 
       == modulo(@layout.number_in(before) * factor, @modulus.value())
 }
 
+// Says whether the highest limb has nothing to carry.
+pub spec fn Trimmer.is_trimmed(self, limbs: [F64]) -> Bool {
+  limbs.get(@layout.size - 1) is some(highest) and 2 * whole(highest).abs() < 1 << @layout.width
+}
+
 // A carry pass that keeps the number's size and its remainder.
 pub inline fn Trimmer.carry(self, edit limbs: [F64]) {
   claim if @can_scale(old limbs, 1) { @is_multiple(limbs, old limbs, 1) }
+  claim if @can_scale(old limbs, 1)
+      and @layout.base.carry_of((old limbs)[@layout.size - 1]) != 0.0 {
+    @is_trimmed(limbs)
+  }
 
   if @layout.base.carry_of(limbs[@layout.size - 1]) == 0.0 {
     carry(edit limbs, @layout.base)
@@ -93,7 +102,9 @@ pub spec fn Trimmer.can_scale(self, limbs: [F64], factor: Int) -> Bool {
 // Multiplies by a factor and carries. The quotient is rounded to the nearest, so what remains is
 // well within what the limbs hold, and anything that's passed above them would cancel.
 pub simd fn Trimmer.scale(self, edit limbs: [F64], factor: i32) {
-  claim if @can_scale(old limbs, factor) { @is_multiple(limbs, old limbs, factor) }
+  claim if @can_scale(old limbs, factor) {
+    @is_multiple(limbs, old limbs, factor) and @is_trimmed(limbs)
+  }
 
   quotient = @quotient(limbs, factor)
   combine(edit limbs, F64(factor), @negated_multiple, F64(quotient), @layout.base)

@@ -239,6 +239,7 @@ proof fn rest_is_exact(
     identical(spilled[i], combined(limbs, F64(factor), other, F64(quotient), layout.base, i))
   }
 
+  claim trimmer.is_trimmed(carried)
   claim every i in 0..layout.size { is_within(carried[i], layout.carried) }
   claim modulo(layout.number_in(carried), trimmer.modulus.value())
     == modulo(layout.number_in(limbs) * factor, trimmer.modulus.value())
