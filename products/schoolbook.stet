@@ -12,7 +12,7 @@ import ../limbs/rows {
   splat, times, words_in, zero_row,
 }
 import ./columns { are_bounded, column, counted, mass, square_term, term }
-import ./tally { Spill, Tally, max_turns }
+import ./tally { Spill, Tally, max_slots }
 
 // A sum can only take a product every fourth cycle, so each row of columns has up to this many.
 const max_ways = 4
@@ -100,13 +100,13 @@ inline fn ways_for(count: Size) -> Size {
   if 4 * count <= max_sums { 4 } else if 2 * count <= max_sums { 2 } else { 1 }
 }
 
-// Adds a * b to a row, which has one product for each turn. Those with neighboring turns don't wait
-// for each other.
-pub inline fn Sums.add(edit self, row: Size, turn: Size, a: Row, b: Row) {
+// Adds a * b to a row. Products with neighboring turns don't wait for each other. For proofs, each
+// of a row's products has its own slot.
+pub inline fn Sums.add(edit self, row: Size, turn: Size, a: Row, b: Row, slot: ProofOnly<Int>) {
   claim every k in 0..count * lanes {
     @tallies[k]
       == if k / lanes == row {
-        (old @tallies)[k].plus(turn, a[k % lanes], b[k % lanes])
+        (old @tallies)[k].plus(slot, a[k % lanes], b[k % lanes])
       } else {
         (old @tallies)[k]
       }
@@ -120,7 +120,7 @@ pub inline fn Sums.add(edit self, row: Size, turn: Size, a: Row, b: Row) {
   }
 
   @has_low[row][way] = true
-  @tallies = proof_only(with_row(@tallies, row, turn, a, b))
+  @tallies = proof_only(with_row(@tallies, row, slot, a, b))
   prove every k in row * lanes..row * lanes + lanes {
     @tallies[k].is_held(ways_of(@parts[row], k % lanes, count), @base.width)
   } by {
@@ -131,7 +131,7 @@ pub inline fn Sums.add(edit self, row: Size, turn: Size, a: Row, b: Row) {
       before,
       after,
       way,
-      turn,
+      slot,
       a[k % lanes],
       b[k % lanes],
       @base.width,
@@ -232,7 +232,7 @@ pub inline fn add_columns<a_size, b_size, first, count>(
         spec before = sums.tallies
         (i, row) = (a_row * lanes + lane, a_row + distance)
         if i < a_size and 0 <= row < rows and -min(lanes, count - row * lanes) < start < b_size {
-          sums.add(row, i, splat(factors[i]), limbs)
+          sums.add(row, lane, splat(factors[i]), limbs, proof_only(i))
           proof if is_covered {
             turn_is_taken(job, before, sums.tallies, lane, distance, a_row, factors[i], limbs)
           }
@@ -380,7 +380,7 @@ inline fn add_square<n>(edit sums: Sums<(2 * n + lanes - 1) / lanes>, a: [F64]) 
         i = row * lanes + lane
         if i < n and i - lanes < start < n {
           share = share_of(limbs, start - i)
-          sums.add(row + distance, i, splat(factors[i]), share)
+          sums.add(row + distance, lane, splat(factors[i]), share, proof_only(i))
           proof if is_covered {
             turn_is_taken(job, before, sums.tallies, lane, distance, row, factors[i], share)
           }

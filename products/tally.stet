@@ -8,19 +8,19 @@ import ../limbs/floats {
 import ../limbs/meaning { holds, is_whole, number_in, two_to, whole, wholes }
 import ../limbs/rows { Base, Lane, Width, lane_adds_product, max_bound }
 
-pub const max_turns = 128
+pub const max_slots = 128
 
-// It has one product for each turn. It's spoiled by a fraction, or by a turn that's taken twice.
+// It has one product for each slot. It's spoiled by a fraction, or by a slot that's taken twice.
 pub spec data Tally { start: Int, terms: List<Int>, is_spoiled: Bool }
 
 pub spec fn Tally.of(start: Int) -> Tally {
   opaque
 
-  claim result.start == start and result.terms.size == max_turns and not result.is_spoiled
-  claim every i in 0..max_turns { result.terms[i] == 0 }
+  claim result.start == start and result.terms.size == max_slots and not result.is_spoiled
+  claim every i in 0..max_slots { result.terms[i] == 0 }
   claim result.value() == start and result.mass() == 0 and result.count() == 0
 
-  Tally { start, terms: range_list(0, max_turns).map(_ => 0), is_spoiled: false }
+  Tally { start, terms: range_list(0, max_slots).map(_ => 0), is_spoiled: false }
 }
 
 pub spec fn Tally.value(self) -> Int { @start + @terms.sum() }
@@ -30,12 +30,12 @@ pub spec fn Tally.count(self) -> Int { @terms.count(term => term != 0) }
 // Each product leaves up to half a base in the low part.
 pub spec fn Tally.slack(self, width: Width) -> Int { @start.abs() + @count() * (1 << (width - 1)) }
 
-pub spec fn Tally.plus(self, turn: Int, a: F64, b: F64) -> Tally {
-  if not (is_whole(a) and is_whole(b) and @terms.get(turn) == 0) {
+pub spec fn Tally.plus(self, slot: Int, a: F64, b: F64) -> Tally {
+  if not (is_whole(a) and is_whole(b) and @terms.get(slot) == 0) {
     return Tally { ..self, is_spoiled: true }
   }
 
-  Tally { ..self, terms: @terms.with_item_at(turn, whole(a) * whole(b)) }
+  Tally { ..self, terms: @terms.with_item_at(slot, whole(a) * whole(b)) }
 }
 
 // Says whether the low part is within `low`, and the high part within `high` bases, all along.
@@ -91,8 +91,8 @@ pub proof fn start_is_held(ways: [Lane], base: Base) {
   unfold Tally.of(whole(ways[0].low)).is_held(ways, base.width)
 }
 
-pub proof fn one_more_term(tally: Tally, turn: Int, a: F64, b: F64, width: Width) {
-  spec next = tally.plus(turn, a, b)
+pub proof fn one_more_term(tally: Tally, slot: Int, a: F64, b: F64, width: Width) {
+  spec next = tally.plus(slot, a, b)
   spec product = whole(a) * whole(b)
 
   require not next.is_spoiled
@@ -108,7 +108,7 @@ pub proof fn product_is_held(
   before: [Lane],
   after: [Lane],
   way: Int,
-  turn: Int,
+  slot: Int,
   a: F64,
   b: F64,
   width: Width,
@@ -119,10 +119,10 @@ pub proof fn product_is_held(
     after.size == before.size
   require every other in 0..before.size { other == way or identical(after[other], before[other]) }
   require after[way].adds_product(before[way], a, b)
-  claim tally.plus(turn, a, b).is_held(after, width)
+  claim tally.plus(slot, a, b).is_held(after, width)
 
-  if tally.plus(turn, a, b).has_room(width) {
-    one_more_term(tally, turn, a, b, width)
+  if tally.plus(slot, a, b).has_room(width) {
+    one_more_term(tally, slot, a, b, width)
     prove tally.has_room(width)
     unfold tally.is_held(before, width)
     prove share(before, way, width).abs() <= tally.start.abs() + tally.mass()
@@ -144,7 +144,7 @@ pub proof fn product_is_held(
     }
   }
 
-  unfold tally.plus(turn, a, b).is_held(after, width)
+  unfold tally.plus(slot, a, b).is_held(after, width)
   cases way
 }
 

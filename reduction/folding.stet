@@ -24,7 +24,7 @@ import ../limbs/rows {
   words_in, zero_row,
 }
 import ../products/schoolbook { Sums }
-import ../products/tally { Tally, max_turns, values_of }
+import ../products/tally { Tally, max_slots, values_of }
 import ./rest { Load, are_low_limbs, load_fits, low_limbs, small_number_is_whole }
 
 // A layout has this many bits more than the modulus.
@@ -337,36 +337,37 @@ inline fn Folding.landed(self, columns: [F64], strip: Strip) -> Parts {
   proof if is_covered { nothing_is_folded(self, columns, sums.tallies, strip.at) }
   for group in strip.start..strip.end {
     spec reach = @groups.reach(strip.start, group, @layout.size)
-    spec turns = (group - strip.start) * group_size
+    spec slots = (group - strip.start) * group_size
 
     invariant if is_covered {
-      turns <= reach and fold.has_reached(sums.tallies, strip.at, reach, turns)
+      slots <= reach and fold.has_reached(sums.tallies, strip.at, reach, slots)
     }
 
     limbs = columns[@groups.sources[group]..][..group_size]
+    own = @groups.digits[group]
     spec index = @groups.sources[group] - (@layout.size - 1)
     proof if is_covered {
-      gap_is_skipped(fold, sums.tallies, strip.at, reach, index, turns)
+      gap_is_skipped(fold, sums.tallies, strip.at, reach, index, slots)
     }
 
     for k in 0..group_size {
       invariant if is_covered {
-        fold.has_reached(sums.tallies, strip.at, index + k, turns + k)
+        fold.has_reached(sums.tallies, strip.at, index + k, slots + k)
       }
 
       spec before = sums.tallies
-      digits = @groups.digits[group][k]
-      sums.add(0, (group - strip.start) * group_size + k, splat(limbs[k]), digits)
+      digits = own[k]
+      sums.add(0, k, splat(limbs[k]), digits, proof_only(slots + k))
       proof if is_covered {
-        limb_is_folded(fold, before, sums.tallies, strip.at, index + k, turns + k, limbs[k], digits)
+        limb_is_folded(fold, before, sums.tallies, strip.at, index + k, slots + k, limbs[k], digits)
       }
     }
   }
 
   proof if is_covered {
-    (reach, turns) =
+    (reach, slots) =
       (@groups.reach(strip.start, strip.end, @layout.size), (strip.end - strip.start) * group_size)
-    all_are_folded(fold, sums.tallies, strip.at, reach, turns)
+    all_are_folded(fold, sums.tallies, strip.at, reach, slots)
   }
 
   total = sums.total(0)
@@ -454,7 +455,7 @@ inline fn Folding.folded<n>(self, columns: Rows<2 * n>) -> Sums<(n + lanes - 1) 
 
       spec before = sums.tallies
       digits = all_digits[row * groups + k / group_size][k % group_size]
-      sums.add(row, k, splat(limb), digits)
+      sums.add(row, k, splat(limb), digits, proof_only(k))
       prove every other in 0..count {
         other == row or row_of(sums.tallies, other) == row_of(before, other)
       }

@@ -17,14 +17,14 @@ pub spec fn first_tally(limb: F64) -> Tally {
   Tally { ..Tally.of(whole(limb)), is_spoiled: not is_whole(limb) }
 }
 
-spec fn with_row(tallies: [Tally], row: Int, turn: Int, a: Row, b: Row) -> [Tally] {
+spec fn with_row(tallies: [Tally], row: Int, slot: Int, a: Row, b: Row) -> [Tally] {
   opaque
 
   claim result.size == tallies.size
   claim every k in 0..tallies.size {
     result[k]
       == if k / lanes == row {
-        tallies[k].plus(turn, a[k % lanes], b[k % lanes])
+        tallies[k].plus(slot, a[k % lanes], b[k % lanes])
       } else {
         tallies[k]
       }
@@ -32,8 +32,8 @@ spec fn with_row(tallies: [Tally], row: Int, turn: Int, a: Row, b: Row) -> [Tall
 
   last = tallies.last() else return []
   k = tallies.size - 1
-  with_row(tallies[..k], row, turn, a, b)
-    + [if k / lanes == row { last.plus(turn, a[k % lanes], b[k % lanes]) } else { last }]
+  with_row(tallies[..k], row, slot, a, b)
+    + [if k / lanes == row { last.plus(slot, a[k % lanes], b[k % lanes]) } else { last }]
 }
 
 pub spec fn Sums.total_at(self, k: Int) -> Lane {
@@ -153,11 +153,11 @@ pub spec data Job {
 
 pub spec fn Job.is_fresh(self) -> Bool {
   @first >= 0
-    and @end <= min(@before.size, max_turns)
-    and @a.size <= max_turns
+    and @end <= min(@before.size, max_slots)
+    and @a.size <= max_slots
     and (not @is_square or (@a == @b and @first == 0))
     and every k in 0..@end {
-      @before[k].terms.size == max_turns and every term in @before[k].terms { term == 0 }
+      @before[k].terms.size == max_slots and every term in @before[k].terms { term == 0 }
     }
 }
 
@@ -201,7 +201,7 @@ spec fn comes_before(k: Int, i: Int, lane: Int, distance: Int, a_row: Int) -> Bo
 
 spec fn Job.has_reached(self, tallies: [Tally], lane: Int, distance: Int, a_row: Int) -> Bool {
   @keeps_start(tallies) and every k in 0..@end {
-    tallies[k].terms.size == max_turns and every i in 0..max_turns {
+    tallies[k].terms.size == max_slots and every i in 0..max_slots {
       tallies[k].terms[i]
         == if comes_before(k, i, lane, distance, a_row) { @wanted(k, i) } else { 0 }
     }
@@ -218,17 +218,17 @@ proof fn turn_is_taken(
   factor: F64,
   limbs: Row,
 ) {
-  spec turn = a_row * lanes + lane
+  spec slot = a_row * lanes + lane
   spec row = a_row + distance
 
   require job.has_reached(before, lane, distance, a_row),
     0 <= lane < lanes,
     after.size == before.size
-  require turn < min(job.a.size, max_turns) and holds(factor, job.a[turn])
+  require slot < min(job.a.size, max_slots) and holds(factor, job.a[slot])
   require every k in 0..job.end {
     if k / lanes == row {
-      holds(limbs[k % lanes], job.partner(k, turn))
-        and after[k] == before[k].plus(turn, factor, limbs[k % lanes])
+      holds(limbs[k % lanes], job.partner(k, slot))
+        and after[k] == before[k].plus(slot, factor, limbs[k % lanes])
     } else {
       after[k] == before[k]
     }
@@ -239,10 +239,10 @@ proof fn turn_is_taken(
   prove every k in 0..job.end {
     if k / lanes == row {
       after[k]
-        == Tally { ..before[k], terms: before[k].terms.with_item_at(turn, job.wanted(k, turn)) }
+        == Tally { ..before[k], terms: before[k].terms.with_item_at(slot, job.wanted(k, slot)) }
     }
   } by {
-    unfold job.wanted(k, turn)
+    unfold job.wanted(k, slot)
   }
 }
 
@@ -263,7 +263,7 @@ proof fn next_distance(job: Job, tallies: [Tally], lane: Int, distance: Int, a_r
 proof fn next_lane(job: Job, tallies: [Tally], lane: Int, last: Int, first: Int) {
   require job.has_reached(tallies, lane, last, 0)
   require every k in 0..job.end {
-    every i in 0..max_turns {
+    every i in 0..max_slots {
       job.wanted(k, i) == 0 or first <= k / lanes - i / lanes < last
     }
   }
@@ -280,27 +280,27 @@ proof fn column_is_done(job: Job, tally: Tally, k: Size) {
 
   require job.is_fresh(),
     k < job.end,
-    tally.terms.size == max_turns,
-    every i in 0..max_turns { tally.terms[i] == job.wanted(k, i) }
+    tally.terms.size == max_slots,
+    every i in 0..max_slots { tally.terms[i] == job.wanted(k, i) }
 
   claim has_column(tally, job.a, job.b, at)
 
   terms_are_few(tally.terms)
   columns.later_limbs_add_nothing(job.a, job.b, at, job.a.size)
   if job.is_square {
-    prove every i in 0..max_turns { tally.terms[i] == square_term(job.a, k, i) } by {
+    prove every i in 0..max_slots { tally.terms[i] == square_term(job.a, k, i) } by {
       unfold job.wanted(k, i)
     }
 
     columns.square_terms_add_up(tally.terms, job.a, k)
     columns.later_limbs_add_nothing(job.a, job.b, at, at + 1)
   } else {
-    prove every i in 0..max_turns { tally.terms[i] == term(job.a, job.b, at, i) } by {
+    prove every i in 0..max_slots { tally.terms[i] == term(job.a, job.b, at, i) } by {
       unfold job.wanted(k, i)
     }
 
     columns.terms_add_up(tally.terms, job.a, job.b, at)
-    columns.later_limbs_add_nothing(job.a, job.b, at, max_turns)
+    columns.later_limbs_add_nothing(job.a, job.b, at, max_slots)
   }
 }
 

@@ -140,8 +140,8 @@ spec fn Fold.is_partly_in(self, tally: Tally, i: Int, count: Int) -> Bool {
 // Says whether a tally has all of column i.
 spec fn Fold.is_in(self, tally: Tally, i: Int) -> Bool { @is_partly_in(tally, i, @numbers.size) }
 
-// Says whether a row of tallies has had `count` limbs folded onto it, in that many turns.
-spec fn Fold.has_reached(self, row: [Tally], at: Int, count: Int, turns: Int) -> Bool {
+// Says whether a row of tallies has had `count` limbs folded onto it, in that many slots.
+spec fn Fold.has_reached(self, row: [Tally], at: Int, count: Int, slots: Int) -> Bool {
   opaque
 
   row.size == lanes
@@ -151,8 +151,8 @@ spec fn Fold.has_reached(self, row: [Tally], at: Int, count: Int, turns: Int) ->
     })
     and every lane in 0..lanes {
       @is_partly_in(row[lane], at + lane, count)
-        and row[lane].terms.size == max_turns
-        and every turn in max(turns, 0)..max_turns { row[lane].terms[turn] == 0 }
+        and row[lane].terms.size == max_slots
+        and every slot in max(slots, 0)..max_slots { row[lane].terms[slot] == 0 }
     }
 }
 
@@ -180,25 +180,25 @@ proof fn limb_is_folded(
   after: [Tally],
   at: Int,
   k: Int,
-  turn: Int,
+  slot: Int,
   limb: F64,
   digits: Row,
 ) {
-  require fold.has_reached(before, at, k, turn),
-    0 <= turn < max_turns,
+  require fold.has_reached(before, at, k, slot),
+    0 <= slot < max_slots,
     meaning.holds(limb, fold.limb(k))
   require before.size == lanes, after.size == lanes
   require every lane in 0..lanes { identical(digits[lane], digit(fold.numbers, k, at + lane)) }
-  require every lane in 0..lanes { after[lane] == before[lane].plus(turn, limb, digits[lane]) }
-  claim fold.has_reached(after, at, k + 1, turn + 1)
+  require every lane in 0..lanes { after[lane] == before[lane].plus(slot, limb, digits[lane]) }
+  claim fold.has_reached(after, at, k + 1, slot + 1)
 
-  unfold fold.has_reached(before, at, k, turn)
+  unfold fold.has_reached(before, at, k, slot)
   prove every lane in 0..lanes { fold.is_partly_in(after[lane], at + lane, k + 1) } by {
-    prove meaning.is_whole(digits[lane]) and before[lane].terms[turn] == 0
-    tally.one_more_term(before[lane], turn, limb, digits[lane], rows.min_width)
+    prove meaning.is_whole(digits[lane]) and before[lane].terms[slot] == 0
+    tally.one_more_term(before[lane], slot, limb, digits[lane], rows.min_width)
   }
 
-  unfold fold.has_reached(after, at, k + 1, turn + 1)
+  unfold fold.has_reached(after, at, k + 1, slot + 1)
 }
 
 proof fn zeros_add_nothing(fold: Fold, i: Int, start: Int, end: Int) {
@@ -208,28 +208,28 @@ proof fn zeros_add_nothing(fold: Fold, i: Int, start: Int, end: Int) {
   if end > start { zeros_add_nothing(fold, i, start, end - 1) }
 }
 
-proof fn gap_is_skipped(fold: Fold, row: [Tally], at: Int, start: Int, end: Int, turns: Int) {
-  require fold.has_reached(row, at, start, turns),
+proof fn gap_is_skipped(fold: Fold, row: [Tally], at: Int, start: Int, end: Int, slots: Int) {
+  require fold.has_reached(row, at, start, slots),
     start <= end,
     is_gap(fold.numbers, start, end, at)
-  claim fold.has_reached(row, at, end, turns)
+  claim fold.has_reached(row, at, end, slots)
 
-  unfold fold.has_reached(row, at, start, turns)
+  unfold fold.has_reached(row, at, start, slots)
   prove every lane in 0..lanes { fold.is_partly_in(row[lane], at + lane, end) } by {
     zeros_add_nothing(fold, at + lane, start, end)
   }
 
-  unfold fold.has_reached(row, at, end, turns)
+  unfold fold.has_reached(row, at, end, slots)
 }
 
-proof fn all_are_folded(fold: Fold, row: [Tally], at: Int, count: Int, turns: Int) {
+proof fn all_are_folded(fold: Fold, row: [Tally], at: Int, count: Int, slots: Int) {
   spec size = fold.numbers.size
 
-  require fold.has_reached(row, at, count, turns), is_gap(fold.numbers, count, size, at)
+  require fold.has_reached(row, at, count, slots), is_gap(fold.numbers, count, size, at)
 
   claim row.size == lanes and every lane in 0..lanes { fold.is_in(row[lane], at + lane) }
 
-  unfold fold.has_reached(row, at, count, turns)
+  unfold fold.has_reached(row, at, count, slots)
   prove every lane in 0..lanes { fold.is_in(row[lane], at + lane) } by {
     zeros_add_nothing(fold, at + lane, min(count, size), max(count, size))
   }
