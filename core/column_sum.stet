@@ -1,5 +1,7 @@
 // A sum of products of limbs in floats, which hasn't been reduced.
 
+part proofs/column_sum
+
 import ../limbs/floats { floats_round_right }
 import ../limbs/layout { Bound, Layout, Weight }
 import ../limbs/meaning {
@@ -31,14 +33,6 @@ pub spec fn ColumnSum.remainder(self, engine: VectorEngine) -> Int {
 
 pub spec fn ColumnSum.is_zero(self, layout: Layout) -> Bool {
   @is_valid(0, layout) and layout.columns_value(@columns) == 0
-}
-
-proof fn zeros_are_zero(sum: ColumnSum, layout: Layout) {
-  require sum.is_valid(0, layout)
-  claim sum.is_zero(layout)
-
-  zeros = wholes(sum.columns)
-  numbers_add(zeros, zeros, -1, zeros, 2 * layout.size, layout.width)
 }
 
 pub fn ColumnSum.zero(engine: VectorEngine) -> ColumnSum {
@@ -154,27 +148,6 @@ fn ColumnSum.trim(edit self, engine: VectorEngine) {
   engine.trimmer.carry(edit high)
   @columns[size..2 * size].copy_from(high[..size])
   proof if is_covered { halves_join(@columns, old @columns, high, engine) }
-}
-
-// The columns' remainder depends only on their low half, and on the remainder of their high half.
-proof fn halves_join(columns: [F64], low: [F64], high: [F64], engine: VectorEngine) {
-  spec layout = engine.layout
-  spec n = layout.size
-  spec modulus = engine.modulus.value()
-  spec radix = two_to(n * layout.width)
-
-  require columns.size >= 2 * n, min(low.size, high.size) >= n
-  require every i in 0..n {
-    identical(columns[i], low[i]) and identical(columns[n + i], high[i])
-  }
-
-  claim modulo(layout.columns_value(columns), modulus)
-    == modulo(layout.number_in(low) + radix * modulo(layout.number_in(high), modulus), modulus)
-
-  limbs_split(wholes(columns), n, 2 * n, layout.width)
-  same_limbs(wholes(columns), wholes(low), n, layout.width)
-  same_limbs(wholes(columns)[n..], wholes(high), n, layout.width)
-  remainder_will_do(layout.number_in(low), radix, layout.number_in(high), modulus)
 }
 
 // Sets `limbs` to the sum's value, and leaves zero behind. The columns are within `bound`.

@@ -1,6 +1,8 @@
 // Limbs with a bound on how far they've grown. Each operation has a rule that says, from the bounds
 // alone, whether it's safe to go ahead without a carry pass.
 
+part proofs/tracked
+
 import big { Nat }
 import ../limbs/convert { limb_in, limb_is_small, limb_of, limbs_add_up, split, split_into }
 import ../limbs/floats { floats_round_right }
@@ -227,23 +229,6 @@ spec fn Tracked.is_sum(self, a: Tracked, factor: Int, b: Tracked) -> Bool {
     and every i in 0..@word_count() { @limbs()[i] == a.limbs()[i] + factor * b.limbs()[i] }
 }
 
-// Working word by word gives a sum's remainder, or a multiple's.
-proof fn words_add_up(total: Tracked, a: Tracked, factor: Int, b: Tracked, engine: Engine) {
-  spec layout = engine.layout
-  spec is_covered = engine.has_proved_sums()
-    and a.is_valid(layout)
-    and b.is_valid(layout)
-    and total.is_sum(a, factor, b)
-  claim if is_covered {
-    total.stands_for(a.remainder(engine) + factor * b.remainder(engine), engine)
-  }
-
-  if is_covered {
-    numbers_add(total.limbs(), a.limbs(), factor, b.limbs(), layout.size, layout.width)
-    remainders_add(a.value(layout), factor, b.value(layout), engine.modulus.value())
-  }
-}
-
 // This and the other methods that start with `try` return false, and do nothing, if the bounds
 // don't allow it.
 pub inline fn Tracked.try_add(edit self, sign: Sign, other: Tracked) -> Bool {
@@ -341,66 +326,6 @@ pub fn Tracked.scale_and_carry(edit self, factor: i32, engine: Engine) {
   } else {
     engine.vector().trimmer.scale(edit @words.floats(), factor)
     @bound = engine.layout.carried
-  }
-}
-
-proof fn bounds_leave_room(a: [F64], b: [F64], a_bound: Bound, b_bound: Bound, layout: Layout) {
-  spec weight = weight_of(a_bound, b_bound)
-
-  require floats_round_right(), layout.method is :schoolbook(_), weight <= layout.max_weight
-  require layout.is_number(a, a_bound), layout.is_number(b, b_bound)
-
-  claim can_multiply(layout, a, b, layout.column_bound(weight))
-
-  (n, bases) = (layout.size, in_bases(weight, layout.width))
-  mul_monotonic(weight, layout.max_weight, 1 << (48 - layout.width))
-  mul_monotonic(bases + 1, in_bases(layout.max_weight, layout.width) + 1, n)
-  prove a_bound * b_bound <= bases * (1 << layout.width)
-  prove layout.column_bound(weight) == n * layout.carried + n * bases
-  prove leave_room(
-    FactorBounds { a: a_bound, b: b_bound, bases },
-    layout,
-    a,
-    b,
-    layout.column_bound(weight),
-  ) by {
-    cases n
-  }
-
-  unfold can_multiply(layout, a, b, layout.column_bound(weight))
-}
-
-// What a product can rely on, from its factors' bounds.
-pub proof fn factors_fit(a: Tracked, b: Tracked, engine: Engine) {
-  spec product = a.value(engine.layout) * b.value(engine.layout)
-
-  require a.is_valid(engine.layout), b.is_valid(engine.layout)
-
-  claim engine.reduced(product) == engine.reduced(a.remainder(engine) * b.remainder(engine))
-  claim if a.words is :triple(x) and b.words is :triple(y) {
-    triple.have_products_within(x, y, a.bound * b.bound)
-      and product == triple.triple_value(x) * triple.triple_value(y)
-  }
-
-  claim if a.words is :triple(x)
-      and b.words is :triple(y)
-      and product_bound(a.bound, b.bound, engine.layout) is not none {
-    triple.have_products_within(x, y, Int(triple.max_limb_product))
-  }
-
-  claim if floats_round_right()
-      and engine.layout.method is :schoolbook(_)
-      and product_bound(a.bound, b.bound, engine.layout) is some(bound) {
-    can_multiply(engine.layout, a.float_words(), b.float_words(), bound)
-  } by {
-    bounds_leave_room(a.float_words(), b.float_words(), a.bound, b.bound, engine.layout)
-  }
-
-  remainders_multiply(a.value(engine.layout), b.value(engine.layout), engine.modulus.value())
-  if a.words is :triple(x) and b.words is :triple(y) {
-    products_are_within(x, y, a.bound, b.bound)
-    limbs_join(x)
-    limbs_join(y)
   }
 }
 

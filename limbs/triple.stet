@@ -1,6 +1,8 @@
 // Numbers of three limbs, which are kept in Ints. They're too short to make up for the time that a
 // vector unit takes to answer. They have the same bounds as limbs in floats.
 
+part proofs/triple
+
 import ./meaning { number_in, product_is_within, two_to_sum }
 import ./rows { carried_bound, max_bound }
 
@@ -36,24 +38,6 @@ pub spec fn columns_value(columns: [Int; 6]) -> Int {
   )
 }
 
-pub proof fn limbs_join(limbs: [Int]) {
-  claim if limbs.size >= 2 {
-    number_in(limbs, 2, triple_width) == joined(limbs[0], limbs[1], 0)
-  }
-
-  claim if limbs.size >= 3 {
-    number_in(limbs, 3, triple_width) == joined(limbs[0], limbs[1], limbs[2])
-  }
-
-  claim if limbs.size >= 4 {
-    number_in(limbs, 4, triple_width) == joined(limbs[0], limbs[1], joined(limbs[2], limbs[3], 0))
-  }
-
-  two_to_sum(triple_width, triple_width)
-  two_to_sum(2 * triple_width, triple_width)
-  unfold number_in(limbs, 4, triple_width) 5
-}
-
 // Says whether the columns are as small as if no product of two limbs were more than `limit`.
 pub spec fn is_within(wide: Wide, limit: Int) -> Bool {
   Int(wide[4]).abs() <= limit and every k in 0..4 { Int(wide[k]).abs() <= 3 * limit }
@@ -67,23 +51,6 @@ pub spec fn are_reducible(columns: [Int; 6]) -> Bool {
 
 pub spec fn is_bounded(a: Triple, bound: Int) -> Bool {
   every i in 0..3 { a[i].abs() <= bound }
-}
-
-pub proof fn products_are_within(a: Triple, b: Triple, a_bound: Int, b_bound: Int) {
-  require is_bounded(a, a_bound), is_bounded(b, b_bound)
-  claim have_products_within(a, b, a_bound * b_bound)
-
-  prove every i in 0..3 { (a[i] * b[0]).abs() <= a_bound * b_bound } by {
-    product_is_within(a[i], b[0], a_bound, b_bound)
-  }
-
-  prove every i in 0..3 { (a[i] * b[1]).abs() <= a_bound * b_bound } by {
-    product_is_within(a[i], b[1], a_bound, b_bound)
-  }
-
-  prove every i in 0..3 { (a[i] * b[2]).abs() <= a_bound * b_bound } by {
-    product_is_within(a[i], b[2], a_bound, b_bound)
-  }
 }
 
 pub spec fn have_products_within(a: Triple, b: Triple, limit: Int) -> Bool {

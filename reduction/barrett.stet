@@ -16,8 +16,8 @@ import ../limbs/meaning {
   modulo, multiples_vanish, number_in, product_is_within, two_to, two_to_sum, wholes,
 }
 import ../limbs/rows {
-  Row, Rows, carried, carry_into_last, lanes, masked, plus, put_row, put_rows, row_at, rows_of,
-  words_in, zero_row,
+  Rows, carried, carry_into_last, lanes, masked, plus, put_row, put_rows, row_at, rows_of, words_in,
+  zero_row,
 }
 import ../products/columns {
   are_bounded, columns_are_product, columns_below, columns_from, columns_split,

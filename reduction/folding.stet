@@ -10,7 +10,7 @@
 
 part proofs/folding
 
-import big { Integer, Nat }
+import big { Nat }
 import ../limbs/convert { limbs_of }
 import ../limbs/floats { bases_in, floats_round_right, is_within }
 import ../limbs/layout { Bound, Layout, Sizes, max_fold_stride, max_highest_column, max_total }

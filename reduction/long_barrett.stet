@@ -4,6 +4,8 @@
 // bases, so the quotient is out by at most 12, and what remains is within R/4 of zero. It's then
 // enough to know it modulo B^points + 1, which takes a transform of half the size.
 
+part proofs/long_barrett
+
 import big { Nat }
 import ../limbs/layout { Grid, Layout, weight_of }
 import ../limbs/meaning { number_in, two_to, two_to_sum }
@@ -37,36 +39,6 @@ spec fn can_transform(layout: Layout) -> Bool {
   layout.size + 1 <= grid.points
     and squares <= 4 * layout.size * grid.planes
     and 2 * weight_of(layout.carried, layout.carried) <= layout.max_weight
-}
-
-// An estimate loses less than one quotient by leaving out the low columns, and less than another by
-// rounding. Whatever columns `reduce` accepts, what remains is then within R/4 of zero.
-pub proof fn quotient_leaves_little(
-  layout: Layout,
-  columns: [Int],
-  reciprocal: Int,
-  multiple: Int,
-  quotient: Int,
-) {
-  spec sizes = layout.carried_sizes()
-  spec number = number_in(columns, columns.size, layout.width)
-  spec radix = two_to(layout.size * layout.width)
-
-  require layout.method is :fourier(_),
-    columns.size == 2 * layout.size,
-    are_bounded(columns, sizes.bound, sizes.extra)
-  require is_reciprocal(reciprocal, multiple, radix * radix), multiple * two_to(slack) < radix
-  require (number * reciprocal - quotient * (radix * radix)).abs() <= 2 * (radix * radix)
-
-  claim 4 * (number - quotient * multiple).abs() <= radix
-
-  height = ((sizes.bound + sizes.extra) >> layout.width) + 2
-  prove height <= 10 by { cases layout.width }
-  columns_are_low(columns, layout.width, sizes.bound, sizes.extra)
-  two_to_sum(layout.size * layout.width, layout.size * layout.width)
-  mul_monotonic(height, 10, radix * radix)
-  quotient_is_close(number, quotient, reciprocal, multiple, radix * radix, 2, 10)
-  two_to_sum(0, slack)
 }
 
 pub fn LongBarrett.new(modulus: Nat, layout: Layout, whole: Fourier) -> LongBarrett {

@@ -5,9 +5,9 @@ part proofs/trim
 
 import big { Nat }
 import ../limbs/convert { limb_in, limbs_of }
-import ../limbs/floats { bases_in, floats_round_right, is_high, is_within }
+import ../limbs/floats { bases_in, floats_round_right, is_within }
 import ../limbs/layout { Layout }
-import ../limbs/meaning { holds, modulo, two_to, whole, wholes }
+import ../limbs/meaning { modulo, two_to, whole, wholes }
 import ../limbs/rows {
   Base, Lane, Parts, carry, carry_is_exact, lanes, masked, max_bound, minus, put_row, row_at, splat,
   zero_row,
