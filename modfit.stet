@@ -14,7 +14,7 @@ import ./core/plan as planning
 import ./core/tracked { Tracked }
 import ./core/tracked_sum { TrackedSum }
 import ./limbs/floats { floats_round_right }
-import ./limbs/meaning { modulo, modulo_of_natural, remainder_will_do }
+import ./limbs/meaning { modulo, remainder_will_do }
 import ./reduction/finisher { Finisher }
 
 // How products are reduced, which is `:folding` or `:barrett`. Both give the same answers.
@@ -135,7 +135,6 @@ pub fn Modulus.load_integer(self, number: Integer) -> Residue {
 fn Modulus.load_signed(self, is_negative: Bool, magnitude: Nat) -> Residue {
   spec sign = if is_negative { -1 } else { 1 }
   claim @holds(result, sign * magnitude.value()) by {
-    modulo_of_natural(magnitude.value(), @value.value())
     remainder_will_do(0, sign, magnitude.value(), @value.value())
   }
 

@@ -93,11 +93,9 @@ pub fn finish_chain(value: Nat, plan: Plan, steps: [Step]) -> Nat fails ZeroModu
   for at, step in steps {
     spec plain = plain_chain(steps[..at], value.value())
 
-    invariant modulus.value == value and modulus.has_proved_products() == is_covered
     invariant if is_covered { registers.hold(plain, modulus) }
 
     registers.take_step(step, edit modulus, proof_only(plain))
-    prove steps[..at + 1][..at] == steps[..at]
   }
 
   modulus.finish(registers.x)

@@ -5,7 +5,7 @@ part proofs/column_sum
 import ../limbs/floats { floats_round_right }
 import ../limbs/layout { Bound, Layout, Weight }
 import ../limbs/meaning {
-  limbs_split, modulo, numbers_add, remainder_will_do, same_limbs, two_to, whole, wholes,
+  limbs_split, modulo, remainder_will_do, same_limbs, two_to, whole, wholes,
 }
 import ../limbs/rows { are_within, carry, in_rows, max_bound, nothing_is_dropped }
 import ../products/multiplier { is_unrolled, is_updated }

@@ -108,7 +108,6 @@ pub inline fn product_bound(a: Bound, b: Bound, layout: Layout) -> Bound? {
 
   weight = weight_of(a, b)
   spec bases = in_bases(weight, layout.width)
-  prove a * b <= bases * base
   proof mul_monotonic(a * b, bases * base, layout.size)
   prove if layout.method is not :fourier(_) and weight <= layout.max_weight {
     layout.column_bound(weight) - layout.size * layout.carried == layout.size * bases

@@ -2,10 +2,9 @@
 
 import big { Nat }
 import ../limbs/layout { Bound, Layout }
-import ../limbs/rows { Rows, put_rows, words_in }
+import ../limbs/rows { Rows, put_rows }
 import ../products/multiplier {
-  Multiplier, can_multiply, is_clear, is_product, is_unrolled, is_updated, product_rows,
-  square_rows,
+  Multiplier, can_multiply, is_clear, is_unrolled, is_updated, product_rows, square_rows,
 }
 import ../products/transform { Complex }
 import ../reduction/barrett { Barrett }
@@ -94,7 +93,6 @@ pub simd fn VectorEngine.multiply_short<n>(self, edit a: [F64], b: [F64], bound:
   claim if @layout.size == n { @has_multiplied(a, old a, b, bound) }
 
   columns = product_rows<n>(@layout.base, a, b, proof_only(@layout))
-  prove if @layout.size == n { is_product(@layout, words_in(columns), a, b, bound) }
   @reducer.reduce_short<n>(edit a, columns, bound)
 }
 
@@ -102,7 +100,6 @@ pub simd fn VectorEngine.square_short<n>(self, edit a: [F64], bound: Bound) {
   claim if @layout.size == n { @has_multiplied(a, old a, old a, bound) }
 
   columns = square_rows<n>(@layout.base, a, proof_only(@layout))
-  prove if @layout.size == n { is_product(@layout, words_in(columns), a, a, bound) }
   @reducer.reduce_short<n>(edit a, columns, bound)
 }
 
@@ -110,7 +107,6 @@ fn VectorEngine.multiply_long(edit self, edit a: [F64], b: [F64], bound: Bound) 
   claim @has_multiplied(a, old a, b, bound)
 
   @multiplier.multiply(edit @columns, a, b)
-  prove if is_unrolled(@layout) { is_product(@layout, @columns, a, b, bound) }
   @reducer.reduce(edit a, edit @columns, bound, edit @multiplier)
 }
 
@@ -118,7 +114,6 @@ fn VectorEngine.square_long(edit self, edit a: [F64], bound: Bound) {
   claim @has_multiplied(a, old a, old a, bound)
 
   @multiplier.square(edit @columns, a)
-  prove if is_unrolled(@layout) { is_product(@layout, @columns, a, a, bound) }
   @reducer.reduce(edit a, edit @columns, bound, edit @multiplier)
 }
 

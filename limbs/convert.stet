@@ -4,9 +4,7 @@ part proofs/convert
 
 import big { Integer, Nat, limbs_value }
 import ./floats { is_within }
-import ./meaning {
-  float_holds, holds, number_in, two_to, two_to_grows, two_to_sum, whole, wholes, words_split,
-}
+import ./meaning { holds, number_in, two_to, two_to_grows, two_to_sum, whole, wholes, words_split }
 import ./rows { Width, in_rows, lanes, max_bound }
 import ./triple { Limb }
 
@@ -74,8 +72,6 @@ pub inline fn split_into(edit words: [F64], sign: Int, number: Nat, width: Width
   split(number, width, limbs.size, (i, limb) => {
     invariant every k in 0..i { holds(limbs[k], sign * limb_of(number, k, width)) }
 
-    prove limb == limb_of(number, i, width)
-    proof float_holds(sign * limb)
     limbs[i] = F64(sign * limb)
   })
 
@@ -96,9 +92,7 @@ pub inline fn bits_at(words: [u64], start: Size, width: Width) -> Int {
 pub inline fn window(low: u64, high: u64, offset: Size) -> u64 {
   require offset < 64
   claim Int(low) + (Int(high) << 64)
-      == (Int(result) + (Int(high >> offset) << 64)) * (1 << offset) + low % (1 << offset) by {
-    cases offset
-  }
+    == (Int(result) + (Int(high >> offset) << 64)) * (1 << offset) + low % (1 << offset)
 
   (low >> offset) | ((high <<% 1) <<% (63 - offset))
 }

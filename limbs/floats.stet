@@ -60,8 +60,6 @@ pub spec fn is_high(word: F64, width: Width) -> Bool {
 proof fn rounding_of(a: F64, b: F64, c: F64, shift: Shift) {
   require floats_round_right()
   claim round_right(a, b, c, shift)
-
-  unfold floats_round_right()
 }
 
 // Whatever is within max_bound is exact.
@@ -97,17 +95,13 @@ pub proof fn doubling_is_exact(word: F64) {
 
 proof fn bases_are_exact(word: F64, bases: Int, width: Width) {
   require is_rounding(word, bases * (1 << width), width)
-  claim if bases.abs() <= max_bound { is_high(word, width) and bases_in(word, width) == bases } by {
-    cases width
-  }
+  claim if bases.abs() <= max_bound { is_high(word, width) and bases_in(word, width) == bases }
 }
 
 proof fn rounds_to_bases(word: F64, exact: Int, width: Width) {
   require is_rounding(word, exact, width)
   claim if is_near_offset(exact, width) {
     is_high(word, width) and 2 * (whole(word) - exact).abs() <= 1 << width
-  } by {
-    cases width
   }
 }
 
@@ -132,8 +126,6 @@ pub proof fn offset_is_exact(offset: F64, width: Width) {
   claim is_high(-offset, width) and bases_in(-offset, width) == -(3 << 51)
   claim is_high(0.0, width) and bases_in(0.0, width) == 0
 
-  meaning.float_holds(1 << width)
-  meaning.float_holds(3 << 51)
   rounding_of(F64(1 << width), F64(3 << 51), 0.0, width)
   bases_are_exact(offset, 3 << 51, width)
   rounding_of(offset, 0.0, 0.0, width)
@@ -153,7 +145,6 @@ pub proof fn spill_is_exact(high: F64, low: F64, width: Width) {
   }
 
   rounding_of(high, low, low, width)
-  prove whole(high) % (1 << width) == 0 and whole(high) / (1 << width) == bases by { cases width }
 }
 
 // Adding the offset and taking it away again leaves the nearest multiple of the base.
@@ -195,7 +186,6 @@ pub proof fn product_is_exact(high: F64, a: F64, b: F64, width: Width) {
   claim 2 * lost.abs() <= 1 << width and (product != 0 or lost == 0)
 
   rounding_of(a, b, high, width)
-  rounds_to_bases(sum, whole(high) + product, width)
   few_bases(bases_in(sum, width) - bases_in(high, width), product, width)
   high_results(high, sum, width)
   small_results(a, b, high - sum)
@@ -204,7 +194,7 @@ pub proof fn product_is_exact(high: F64, a: F64, b: F64, width: Width) {
 // What the nearest multiple of the base can be.
 pub proof fn few_bases(bases: Int, number: Int, width: Width) {
   require 2 * (number - bases * (1 << width)).abs() <= 1 << width
-  claim if number.abs() <= max_bound { bases.abs() <= max_bound >> width } by { cases width }
-  claim if number.abs() <= (1 << 52) * (1 << width) { bases.abs() <= 1 << 52 } by { cases width }
-  claim if 2 * number.abs() < 1 << width { bases == 0 } by { cases width }
+  claim if number.abs() <= max_bound { bases.abs() <= max_bound >> width }
+  claim if number.abs() <= (1 << 52) * (1 << width) { bases.abs() <= 1 << 52 }
+  claim if 2 * number.abs() < 1 << width { bases == 0 }
 }

@@ -1,6 +1,6 @@
 // What limbs stand for. These are the terms that claims use, and the lemmas about them.
 
-import big { exponents_add, limbs_value, power, power_of_two_is_shift }
+import big { limbs_value, power }
 import ./rows { Width, carried_bound }
 
 pub spec fn two_to(exponent: Int) -> Int {
@@ -13,22 +13,15 @@ pub proof fn two_to_sum(a: Int, b: Int) {
   require a >= 0, b >= 0
   claim two_to(a + b) == two_to(a) * two_to(b)
   claim if b <= 64 { two_to(b) == 1 << b }
-
-  exponents_add(2, a, b)
-  if b <= 64 { power_of_two_is_shift(b) }
 }
 
 pub proof fn two_to_grows(low: Int, high: Int) {
   require 0 <= low <= high
   claim two_to(low) <= two_to(high)
-
-  two_to_sum(low, high - low)
 }
 
 pub proof fn product_is_within(a: Int, b: Int, a_bound: Int, b_bound: Int) {
   claim if a.abs() <= a_bound and b.abs() <= b_bound { (a * b).abs() <= a_bound * b_bound }
-
-  product_grows(a.abs(), b.abs(), a_bound, b_bound)
 }
 
 // The true remainder, which is never negative.
@@ -55,7 +48,6 @@ pub proof fn remainder_will_do(start: Int, factor: Int, number: Int, modulus: In
     == modulo(start + factor * modulo(number, modulus), modulus)
 
   if modulus > 0 {
-    prove number == number.floor_div(modulus) * modulus + modulo(number, modulus)
     multiples_vanish(
       start + factor * modulo(number, modulus),
       factor * number.floor_div(modulus),
@@ -98,14 +90,7 @@ pub proof fn numbers_add(total: [Int], a: [Int], factor: Int, b: [Int], count: I
   claim number_in(total, count, width)
     == number_in(a, count, width) + factor * number_in(b, count, width)
 
-  if count > 0 {
-    numbers_add(total, a, factor, b, count - 1, width)
-    big.multiply_both_sides(
-      two_to((count - 1) * width),
-      total[count - 1],
-      a[count - 1] + factor * b[count - 1],
-    )
-  }
+  if count > 0 { numbers_add(total, a, factor, b, count - 1, width) }
 }
 
 pub proof fn limbs_split(limbs: [Int], at: Int, count: Int, width: Width) {
@@ -114,15 +99,9 @@ pub proof fn limbs_split(limbs: [Int], at: Int, count: Int, width: Width) {
     == number_in(limbs, at, width) + number_in(limbs[at..], count - at, width) * two_to(at * width)
 
   if count > at {
-    (last, shift, place) = (count - 1, two_to(at * width), two_to((count - 1 - at) * width))
+    last = count - 1
     limbs_split(limbs, at, last, width)
     two_to_sum(at * width, (last - at) * width)
-    big.multiply_both_sides(limbs[last], two_to(last * width), shift * place)
-    big.multiply_both_sides(
-      shift,
-      number_in(limbs[at..], count - at, width),
-      number_in(limbs[at..], last - at, width) + limbs[last] * place,
-    )
   }
 }
 
@@ -136,18 +115,13 @@ pub proof fn number_is_within(limbs: [Int], count: Int, width: Width, bound: Int
     number_is_within(limbs, count - 1, width, bound)
     two_to_sum((count - 1) * width, width)
     product_is_within(limbs[count - 1], place, bound, place)
-    mul_monotonic(
-      number_in(limbs, count, width).abs(),
-      number_in(limbs, count - 1, width).abs() + bound * place,
-      (1 << width) - 1,
-    )
   }
 }
 
 // Carried limbs come to little more than half of the place above them.
 pub proof fn carried_number_is_small(limbs: [Int], count: Int, width: Width) {
   require 0 <= count <= limbs.size, every i in 0..count { limbs[i].abs() <= carried_bound(width) }
-  claim 16 * number_in(limbs, count, width).abs() <= 9 * two_to(count * width) by { cases width }
+  claim 16 * number_in(limbs, count, width).abs() <= 9 * two_to(count * width)
 
   number_is_within(limbs, count, width, carried_bound(width))
 }
@@ -168,9 +142,9 @@ pub proof fn low_limbs_are_all(limbs: [Int], count: Int, width: Width, number: I
   if count > 0 and 2 * limbs[count - 1].abs() >= 1 << width {
     carried_number_is_small(limbs, count - 1, width)
     two_to_sum((count - 1) * width, width)
-    mul_monotonic(1 << width, 2 * limbs[count - 1].abs(), two_to((count - 1) * width))
   }
 
+  // The limbs and the number are both small, so they can't differ by a whole place.
   carried_number_is_small(limbs, count, width)
   small_multiple_is_zero(above, two_to(count * width))
 }
@@ -220,7 +194,5 @@ pub proof fn words_split(words: [u64], at: Int) {
   if at > 0 {
     words_split(words[1..], at - 1)
     two_to_sum(64 * (at - 1), 64)
-    prove words[..at][1..] == words[1..][..at - 1]
-    prove words[1..][at - 1..] == words[at..]
   }
 }

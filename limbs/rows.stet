@@ -91,11 +91,7 @@ pub inline fn rows_of<count>(limbs: [F64]) -> [Row; count] {
 
   words = limbs[..count * lanes]
   var rows = [zero_row; count]
-  for index in 0..count {
-    invariant every i in 0..index * lanes { identical(rows[i / lanes][i % lanes], words[i]) }
-
-    rows[index] = row_at(words, index * lanes)
-  }
+  for index in 0..count { rows[index] = row_at(words, index * lanes) }
 
   rows
 }
@@ -109,11 +105,7 @@ pub inline fn put_rows<count>(edit limbs: [F64], rows: [Row; count]) {
   claim if limbs.size == count * lanes { identical(limbs, words_in(rows)) }
 
   edit words = limbs[..count * lanes]
-  for index in 0..count {
-    invariant every i in 0..index * lanes { identical(words[i], rows[i / lanes][i % lanes]) }
-
-    put_row(edit words, index * lanes, rows[index])
-  }
+  for index in 0..count { put_row(edit words, index * lanes, rows[index]) }
 }
 
 pub inline fn plus(a: Row, b: Row) -> Row {

@@ -1,7 +1,7 @@
 // Sums and small multiples of limbs in floats, which go word by word.
 
 import ./floats { floats_round_right, small_results }
-import ./meaning { float_holds, holds, is_whole, whole }
+import ./meaning { holds, is_whole, whole }
 import ./rows { Row, fused, lanes, max_bound, minus, plus, put_row, row_at, splat, times, words_in }
 
 // Says whether a word that's made from a and b is exact, as long as they're whole and it has room.
@@ -26,7 +26,6 @@ proof fn word_is_exact(a: F64, factor: i32, b: F64) {
   claim is_exact(a * F64(factor), whole(a) * factor, a, b)
   claim is_exact(b.mul_add(F64(factor), a), whole(a) + factor * whole(b), a, b)
 
-  float_holds(factor)
   if floats_round_right() and is_whole(a) and is_whole(b) {
     small_results(a, b, b)
     small_results(a, F64(factor), a)

@@ -3,7 +3,7 @@
 
 part proofs/triple
 
-import ./meaning { number_in, product_is_within, two_to_sum }
+import ./meaning { number_in }
 import ./rows { carried_bound, max_bound }
 
 pub const triple_width = 46
@@ -178,9 +178,7 @@ pub fn TripleSum.of(a: Triple) -> TripleSum {
 // Adds a * b, times a sign of 1 or -1.
 pub inline fn TripleSum.add(edit self, sign: Int, a: Triple, b: Triple) {
   proved require sign is 1 | -1
-  claim @value() == (old self).value() + sign * (triple_value(a) * triple_value(b)) by {
-    cases sign == 1
-  }
+  claim @value() == (old self).value() + sign * (triple_value(a) * triple_value(b))
 
   claim every limit: i128 {
     every more: i128 {
@@ -188,8 +186,6 @@ pub inline fn TripleSum.add(edit self, sign: Int, a: Triple, b: Triple) {
         @is_within(Int(limit + more))
       }
     }
-  } by {
-    cases sign == 1
   }
 
   @alike[0] += wide_product(sign * a[0], b[0])

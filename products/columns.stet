@@ -1,6 +1,5 @@
 // What a product's columns are, in exact arithmetic. Only proofs use this.
 
-import big { multiply_both_sides }
 import ../limbs/meaning { number_in, product_is_within, two_to, two_to_sum }
 import ../limbs/rows { Width }
 
@@ -37,19 +36,7 @@ proof fn rows_gain_a_column(a: [Int], b: [Int], k: Int, count: Int, width: Width
   last = count - 1
   if count > 0 {
     rows_gain_a_column(a, b, k, last, width)
-    if last <= k {
-      two_to_sum(last * width, (k - last) * width)
-      multiply_both_sides(
-        term(a, b, k, last),
-        two_to(k * width),
-        two_to(last * width) * two_to((k - last) * width),
-      )
-      multiply_both_sides(
-        (a.get(last) else 0) * two_to(last * width),
-        number_in(b, k + 1 - last, width),
-        number_in(b, k - last, width) + (b.get(k - last) else 0) * two_to((k - last) * width),
-      )
-    }
+    if last <= k { two_to_sum(last * width, (k - last) * width) }
   }
 }
 
@@ -76,11 +63,6 @@ proof fn rows_are_whole(a: [Int], b: [Int], end: Int, count: Int, width: Width) 
   if count > 0 {
     rows_are_whole(a, b, end, count - 1, width)
     no_more_limbs(b, end - (count - 1), width)
-    multiply_both_sides(
-      number_in(b, b.size, width),
-      number_in(a, count, width),
-      number_in(a, count - 1, width) + (a.get(count - 1) else 0) * two_to((count - 1) * width),
-    )
   }
 }
 
@@ -112,11 +94,6 @@ pub proof fn columns_split(a: [Int], b: [Int], at: Int, width: Width) {
   } else {
     columns_split(a, b, at + 1, width)
     two_to_sum(at * width, width)
-    multiply_both_sides(
-      two_to(at * width),
-      columns_from(a, b, at, width),
-      column(a, b, at, a.size) + two_to(width) * columns_from(a, b, at + 1, width),
-    )
   }
 }
 
@@ -168,11 +145,6 @@ pub proof fn low_columns_are_within(a: [Int], b: [Int], end: Int, width: Width, 
     two_to_sum((end - 1) * width, width)
     prove mass(a, b, end - 1, a.size) <= bound
     product_is_within(column(a, b, end - 1, a.size), place, bound, place)
-    mul_monotonic(
-      columns_below(a, b, end, width).abs(),
-      columns_below(a, b, end - 1, width).abs() + bound * place,
-      (1 << width) - 1,
-    )
   }
 }
 
@@ -199,10 +171,7 @@ proof fn square_is_symmetric(a: [Int], k: Int, count: Int) {
   claim column(a, a, k, k + 1) == column(a, a, k, count) + column(a, a, k, k + 1 - count)
   claim mass(a, a, k, k + 1) == mass(a, a, k, count) + mass(a, a, k, k + 1 - count)
 
-  if count > 0 {
-    square_is_symmetric(a, k, count - 1)
-    prove term(a, a, k, count - 1) == term(a, a, k, k + 1 - count)
-  }
+  if count > 0 { square_is_symmetric(a, k, count - 1) }
 }
 
 pub proof fn terms_add_up(terms: [Int], a: [Int], b: [Int], k: Int) {

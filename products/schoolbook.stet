@@ -11,7 +11,7 @@ import ../limbs/rows {
   Base, Lane, Parts, Row, Rows, Width, lanes, max_bound, minus, plus, row_at, rows_of, shifted,
   splat, times, words_in, zero_row,
 }
-import ./columns { are_bounded, column, counted, mass, square_term, term }
+import ./columns { column, counted, mass, term }
 import ./tally { Spill, Tally, max_slots }
 
 // A sum can only take a product every fourth cycle, so each row of columns has up to this many.
@@ -162,12 +162,6 @@ pub inline fn Sums.columns(self) -> [Row; count] {
 
     total = @total(row)
     columns[row] = @base.spill(below, total)
-    prove every k in row * lanes..row * lanes + lanes {
-      identical(columns[row][k % lanes], @column_at(k))
-    } by {
-      prove identical(total.lane(k % lanes), @total_at(k))
-      prove k % lanes == 0 or identical(total.lane(k % lanes - 1), @total_at(k - 1))
-    }
 
     below = total.high
   }
@@ -236,15 +230,9 @@ pub inline fn add_columns<a_size, b_size, first, count>(
           proof if is_covered {
             turn_is_taken(job, before, sums.tallies, lane, distance, a_row, factors[i], limbs)
           }
-        } else {
-          proof if is_covered { turn_is_skipped(job, before, lane, distance, a_row) }
         }
       }
-
-      proof if is_covered { next_distance(job, sums.tallies, lane, distance, a_rows) }
     }
-
-    proof if is_covered { next_lane(job, sums.tallies, lane, rows, 1 - a_rows) }
   }
 }
 
@@ -297,11 +285,7 @@ pub inline fn product<n>(base: Base, a: [F64], b: [F64]) -> Rows<2 * n> {
   var sums = Sums<(2 * n + lanes - 1) / lanes>.new(base)
   rows = rows_of<(n + lanes - 1) / lanes>(b)
   prove first_wholes(words_in(rows), n) == first_wholes(b, n)
-  prove if are_limbs(b, n, b.size) { are_limbs(words_in(rows), n, sums.tallies.size) }
   add_columns<n, n, 0, 2 * n>(edit sums, a, rows)
-  prove if are_limbs(a, n, a.size) and are_limbs(b, n, b.size) {
-    have_product(sums.tallies, first_wholes(a, n), first_wholes(b, n))
-  }
 
   columns = sums.columns()
   prove every bounds: FactorBounds {
@@ -325,9 +309,6 @@ pub inline fn square<n>(base: Base, a: [F64]) -> Rows<2 * n> {
 
   var sums = Sums<(2 * n + lanes - 1) / lanes>.new(base)
   add_square<n>(edit sums, a)
-  prove if floats_round_right() and are_limbs(a, n, a.size) {
-    have_product(sums.tallies, first_wholes(a, n), first_wholes(a, n))
-  }
 
   columns = sums.columns()
   prove every bounds: FactorBounds {
@@ -384,15 +365,9 @@ inline fn add_square<n>(edit sums: Sums<(2 * n + lanes - 1) / lanes>, a: [F64]) 
           proof if is_covered {
             turn_is_taken(job, before, sums.tallies, lane, distance, row, factors[i], share)
           }
-        } else {
-          proof if is_covered { turn_is_skipped(job, before, lane, distance, row) }
         }
       }
-
-      proof if is_covered { next_distance(job, sums.tallies, lane, distance, a_rows) }
     }
-
-    proof if is_covered { next_lane(job, sums.tallies, lane, a_rows + 1, 0) }
   }
 }
 
@@ -400,13 +375,7 @@ inline fn doubled<count>(rows: [Row; count]) -> [Row; count] {
   claim every i, word in words_in(rows) { identical(words_in(result)[i], word + word) }
 
   var twice = [zero_row; count]
-  for row in 0..count {
-    invariant every i in 0..row * lanes {
-      identical(twice[i / lanes][i % lanes], words_in(rows)[i] + words_in(rows)[i])
-    }
-
-    twice[row] = plus(rows[row], rows[row])
-  }
+  for row in 0..count { twice[row] = plus(rows[row], rows[row]) }
 
   twice
 }

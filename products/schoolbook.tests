@@ -1,7 +1,7 @@
 import random { Rng }
 import ../core/helpers { Pattern }
 import ../limbs/layout { Layout, Span }
-import ../limbs/rows { in_rows, put_rows }
+import ../limbs/rows { put_rows }
 import ../limbs/samples { largest, sample_words, value_of }
 
 fn words<count>(rows: [Row; count]) -> List<F64> {

@@ -1,7 +1,6 @@
 // What a column has been given, in exact arithmetic, and why its floats hold just that. Only proofs
 // use this.
 
-import big
 import ../limbs/floats {
   bases_in, floats_round_right, high_results, is_high, is_within, small_results,
 }
@@ -88,7 +87,6 @@ pub proof fn start_is_held(ways: [Lane], base: Base) {
   claim Tally.of(whole(ways[0].low)).is_held(ways, base.width)
 
   if floats_round_right() { floats.offset_is_exact(base.offset, base.width) }
-  unfold Tally.of(whole(ways[0].low)).is_held(ways, base.width)
 }
 
 pub proof fn one_more_term(tally: Tally, slot: Int, a: F64, b: F64, width: Width) {
@@ -99,8 +97,6 @@ pub proof fn one_more_term(tally: Tally, slot: Int, a: F64, b: F64, width: Width
 
   claim next.value() == tally.value() + product and next.mass() == tally.mass() + product.abs()
   claim next.slack(width) == tally.slack(width) + if product == 0 { 0 } else { 1 << (width - 1) }
-
-  prove next.count() == tally.count() + if product == 0 { 0 } else { 1 }
 }
 
 pub proof fn product_is_held(
@@ -171,7 +167,7 @@ proof fn lanes_add(a: Lane, b: Lane, width: Width) {
 
   claim a.plus(b).is_sum(total, slack, width)
 
-  prove (bases_in(a.high, width) + bases_in(b.high, width)).abs() <= max_bound by { cases width }
+  prove (bases_in(a.high, width) + bases_in(b.high, width)).abs() <= max_bound
   high_results(a.high, b.high, width)
   small_results(a.low, b.low, a.low)
 }
@@ -248,7 +244,7 @@ pub proof fn passes_up_little(
   width: Width,
 ) {
   require tally.fits(low, high, width), tally.has_spilled(word, from_below, passed_up, width)
-  claim passed_up.abs() <= high by { cases width }
+  claim passed_up.abs() <= high
 }
 
 // The first `count` words are small, and lose only what the last of them passes up.
@@ -270,14 +266,7 @@ pub proof fn spill_keeps_value(spill: Spill, count: Int, low: Int, high: Int, wi
   if count > 0 {
     (tally, word, passed) = (spill.tallies[last], spill.words[last], spill.passed)
     spill_keeps_value(spill, last, low, high, width)
-    mul_monotonic(high, 1 << 51, 1 << width)
-    prove tally.has_room(width) and spill.tallies[max(last - 1, 0)].has_room(width)
     passes_up_little(tally, word, passed[last], passed[count], low, high, width)
     meaning.two_to_sum(last * width, width)
-    big.multiply_both_sides(
-      two_to(last * width),
-      whole(word),
-      tally.value() + passed[last] - passed[count] * two_to(width),
-    )
   }
 }

@@ -1,4 +1,4 @@
-import big { Integer, Nat }
+import big { Integer }
 import random
 
 const precision = 100

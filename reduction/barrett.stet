@@ -73,10 +73,8 @@ pub fn multiple_under(modulus: Nat, bits: Size, slack: Size) -> Nat {
   shift = bits - slack - modulus.bit_length()
   multiple = modulus.shl(shift)
   proof {
-    multiples_vanish(0, two_to(shift), modulus.value())
     two_to_sum(shift, slack)
     two_to_sum(shift + slack, modulus.bit_length())
-    mul_monotonic(modulus.value() + 1, two_to(modulus.bit_length()), two_to(shift + slack))
     mul_monotonic(two_to(modulus.bit_length()), 2 * modulus.value(), two_to(shift + slack))
   }
 

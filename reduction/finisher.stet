@@ -8,8 +8,8 @@ import big { Nat, limbs_value }
 import ../limbs/convert { bits_at, window }
 import ../limbs/layout { Layout }
 import ../limbs/meaning {
-  modulo, modulo_of_natural, multiples_vanish, number_in, remainder_will_do, same_limbs, two_to,
-  two_to_grows, two_to_sum, words_split,
+  modulo, multiples_vanish, number_in, remainder_will_do, same_limbs, two_to, two_to_grows,
+  two_to_sum, words_split,
 }
 import ../limbs/rows { Width }
 import ../limbs/triple { Limb }
@@ -48,9 +48,7 @@ pub fn Finisher.new(modulus: Nat, layout: Layout) -> Finisher {
   for i in 0..size - 1 {
     invariant lift.size == i and number_in(lift, i, width) == multiple.value() % two_to(i * width)
 
-    spec lower = lift
     lift.push(bits_at(multiple.limbs, i * width, width))
-    proof same_limbs(lower, lift, i, width)
     proof one_more_digit(multiple.value(), i * width, width)
   }
 
@@ -154,7 +152,6 @@ simd fn Finisher.remainder(self, take words: List<u64>) -> Nat {
     proof one_more_word(rest, count)
   }
 
-  prove words[..count] == rest[..count]
   words.truncate(count)
   Nat { limbs: words }
 }
@@ -166,15 +163,7 @@ inline fn shift_down(edit words: [u64], shift: Shift) {
     words_move_down(old words, words[..words.size - 1], shift)
   }
 
-  for i in 0..words.size - 1 {
-    invariant every k in 0..i {
-      words[k] == window((old words)[k], (old words)[k + 1], shift)
-    }
-
-    invariant every k in i..words.size { words[k] == (old words)[k] }
-
-    words[i] = window(words[i], words[i + 1], shift)
-  }
+  for i in 0..words.size - 1 { words[i] = window(words[i], words[i + 1], shift) }
 }
 
 // Replaces a number whose highest word is zero by its remainder.
@@ -199,8 +188,6 @@ inline fn divide(edit words: [u64], divisor: [u64]) {
     if part[size] != 0 or part[size - 1] >= divisor[size - 1] { divide_step(edit part, divisor) }
     proof part_is_replaced(before, words, at, divisor)
   }
-
-  proof modulo_of_natural(limbs_value(words), modulus)
 }
 
 // Replaces a number by its remainder, if the quotient fits in a word. The highest words give a
@@ -230,17 +217,13 @@ inline fn divide_step(edit part: [u64], divisor: [u64]) {
       and rest == limbs_value(old part) - quotient * limbs_value(divisor)
 
     proof words_split(part, size)
-    proof mul_monotonic(Int(excess), -1, two_to(64 * size))
     excess += add_words(edit part[..size], divisor)
     spec quotient -= 1
   }
 
-  spec low_words = part[..size]
   part[size] = u64(excess)
-  prove part[..size] == low_words
   proof one_more_word(part, size)
   proof multiples_vanish(limbs_value(part), quotient, limbs_value(divisor))
-  proof modulo_of_natural(limbs_value(part), limbs_value(divisor))
 }
 
 // Returns what's owed to the word above.
@@ -251,7 +234,6 @@ inline fn subtract_multiple(edit words: [u64], other: [u64], factor: u64) -> u64
 
   var owed: u64 = 0
   for i, word in other {
-    invariant words[i..] == (old words)[i..]
     invariant limbs_value(words[..i]) - Int(owed) * two_to(64 * i)
       == limbs_value((old words)[..i]) - Int(factor) * limbs_value(other[..i])
 
@@ -279,16 +261,13 @@ inline fn add_words(edit words: [u64], other: [u64]) -> i128 {
 
   var carried: i128 = 0
   for i, word in other {
-    invariant words[i..] == (old words)[i..] and 0 <= carried <= 1
     invariant limbs_value(words[..i]) + Int(carried) * two_to(64 * i)
       == limbs_value((old words)[..i]) + limbs_value(other[..i])
 
-    spec done = words[..i]
     total = carried + words[i] + word
     words[i] = u64.wrap(total)
     carried = total >> 64
     proof big.multiply_both_sides(two_to(64 * i), Int(words[i]) + (Int(carried) << 64), Int(total))
-    prove words[..i] == done
     proof {
       one_more_word(words, i)
       one_more_word(old words, i)

@@ -16,8 +16,7 @@ import ../limbs/floats { bases_in, floats_round_right, is_within }
 import ../limbs/layout { Bound, Layout, Sizes, max_fold_stride, max_highest_column, max_total }
 import ../limbs/meaning {
   carried_number_is_small, modulo, modulo_of_natural, multiples_vanish, number_in,
-  remainder_will_do, same_limbs, small_multiple_is_zero, two_to, two_to_grows, two_to_sum, whole,
-  wholes,
+  remainder_will_do, same_limbs, two_to, two_to_grows, two_to_sum, whole, wholes,
 }
 import ../limbs/rows {
   Base, Lane, Parts, Row, Rows, carried, carry_into_last, lanes, masked, put_row, row_at, splat,
@@ -97,8 +96,6 @@ pub fn Folding.new(modulus: Nat, layout: Layout) -> Folding {
   short_numbers = short_numbers_for(modulus, layout, stride + 1)
   var groups = Groups {}
   for row in 0..layout.word_count / lanes {
-    invariant groups.has_strips(short_numbers, layout.size, row * lanes)
-
     groups.add_strip(short_numbers, layout.size, row * lanes)
   }
 
@@ -116,7 +113,7 @@ pub fn Folding.new(modulus: Nat, layout: Layout) -> Folding {
 // A long product's limbs may gain a little from each earlier fold, and still have to fit max_total.
 fn stride_for(layout: Layout) -> Size {
   require layout.method is not :scalar
-  claim can_fold(layout, result) by { cases layout.width }
+  claim can_fold(layout, result)
   claim if layout.method is :schoolbook(_) { result == layout.size }
 
   if layout.method is :schoolbook(_) { return layout.size }
@@ -203,9 +200,6 @@ fn Groups.add_strip(edit self, numbers: [List<F64>], size: Size, at: Size) {
   }
 
   strip = Strip { at, start, end: @sources.size }
-  prove every earlier in @strips { @has_groups(earlier, numbers, size, numbers.size) } by {
-    groups_are_kept(old self, self, earlier, numbers, size)
-  }
 
   @strips.push(strip)
   is_spilled_into = at > 0 and numbers.any(number => number[at - 1] != 0.0)
@@ -216,15 +210,7 @@ fn group_at(numbers: [List<F64>], index: Size, at: Size) -> [Row; group_size] {
   claim is_group(result, numbers, index, at)
 
   var group = [zero_row; group_size]
-  for k in 0..min(group_size, numbers.size - index) {
-    invariant every j in 0..group_size {
-      every lane in 0..lanes {
-        identical(group[j][lane], if j < k { digit(numbers, index + j, at + lane) } else { 0.0 })
-      }
-    }
-
-    group[k] = row_at(numbers[index + k], at)
-  }
+  for k in 0..min(group_size, numbers.size - index) { group[k] = row_at(numbers[index + k], at) }
 
   group
 }

@@ -45,7 +45,7 @@ pub fn LongBarrett.new(modulus: Nat, layout: Layout, whole: Fourier) -> LongBarr
   require not modulus.is_zero()
 
   :fourier(grid) = layout.method else panic("a short number has a Barrett")
-  prove 0 <= layout.carried_sizes().extra / layout.carried <= 16 by { cases layout.width }
+  prove 0 <= layout.carried_sizes().extra / layout.carried <= 16
   divisor = Divisor.new(modulus, layout, slack)
   half = Fourier.new(Grid { ..grid, points: grid.points / 2 }, layout.width)
   LongBarrett {

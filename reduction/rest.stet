@@ -36,12 +36,10 @@ pub spec fn Load.high(self, layout: Layout) -> Int {
 
 pub proof fn load_fits(load: Load, tally: Tally, layout: Layout) {
   require layout.has_room(load.start, load.terms, load.total)
-  claim load.low(layout) <= 3 << 51 and 0 <= load.high(layout) <= 1 << 51 by { cases layout.width }
+  claim load.low(layout) <= 3 << 51 and 0 <= load.high(layout) <= 1 << 51
   claim load.low(layout) + load.high(layout) <= rows.max_bound
   claim if load.covers(tally, layout) {
     tally.fits(load.low(layout), load.high(layout), layout.width)
-  } by {
-    cases layout.width
   }
 }
 
@@ -84,8 +82,6 @@ pub proof fn small_number_is_whole(words: [F64], number: Int, layout: Layout) {
   claim layout.number_in(words) == number
 
   low = layout.number_in(words)
-  unfold modulo(low, radix)
-  unfold modulo(number, radix)
   meaning.low_limbs_are_all(
     wholes(words),
     layout.size,

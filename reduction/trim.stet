@@ -45,10 +45,7 @@ pub fn Trimmer.new(modulus: Nat, layout: Layout) -> Trimmer {
 
   multiple = multiple_under(modulus, layout.size * layout.width, 2).to_integer()
   negated_multiple = limbs_of(multiple.neg(), layout.width, layout.size)
-  proof {
-    meaning.two_to_sum(2, 1)
-    multiple_leads(negated_multiple, layout)
-  }
+  proof multiple_leads(negated_multiple, layout)
 
   reciprocal =
     Int((i128(1) << (layout.width + precision)) / -leading_part(negated_multiple, layout))
@@ -126,11 +123,6 @@ inline fn Trimmer.quotient(self, limbs: [F64], factor: i32) -> Int {
 
   halves =
     (i128(leading_part(limbs, @layout)) * factor * @reciprocal) >> (@layout.width + precision - 1)
-  proof halves_are_rounded(
-    leading(limbs, @layout) * factor * @reciprocal,
-    Int(halves),
-    @layout.width,
-  )
   Int((halves + 1) >> 1)
 }
 
@@ -159,9 +151,6 @@ inline fn combine(edit limbs: [F64], factor: F64, other: [F64], times: F64, base
     parts.add_product(row_at(limbs, at), splat(factor))
     parts.add_product(row_at(other, at), splat(times))
     parts.high = minus(parts.high, splat(base.offset))
-    prove every i in at..at + lanes {
-      identical(parts_at(old limbs, factor, other, times, base, i), parts.lane(i - at))
-    }
 
     put_row(edit limbs, at, base.spill(below, parts))
     below = parts.high

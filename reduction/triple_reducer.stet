@@ -50,10 +50,7 @@ pub fn TripleReducer.by_folding(modulus: Nat, layout: Layout) -> TripleReducer {
     lifted<2>(numbers[2]),
     lifted<2>(numbers[3]),
   ]
-  prove every k in 0..4 { is_fold(rows[k], k + 2, modulus.value()) } by {
-    limbs_join(lowered(rows[k]))
-    cases k
-  }
+  prove every k in 0..4 { is_fold(rows[k], k + 2, modulus.value()) }
 
   TripleReducer { modulus: proof_only(modulus), digits: :folding(rows) }
 }
@@ -95,7 +92,6 @@ fn lifted<n>(limbs: [F64]) -> [Int; n] {
 
   var digits = [0; n], carried = 0
   for i in 0..n {
-    invariant are_lifted(digits)
     invariant number_in(lowered(digits), i, triple_width) + carried * two_to(i * triple_width)
       == number_in(wholes(limbs), i, triple_width)
 

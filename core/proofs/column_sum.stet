@@ -5,9 +5,6 @@ part of column_sum
 proof fn zeros_are_zero(sum: ColumnSum, layout: Layout) {
   require sum.is_valid(0, layout)
   claim sum.is_zero(layout)
-
-  zeros = wholes(sum.columns)
-  numbers_add(zeros, zeros, -1, zeros, 2 * layout.size, layout.width)
 }
 
 // The columns' remainder depends only on their low half, and on the remainder of their high half.

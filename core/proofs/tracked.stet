@@ -27,22 +27,14 @@ proof fn bounds_leave_room(a: [F64], b: [F64], a_bound: Bound, b_bound: Bound, l
 
   claim can_multiply(layout, a, b, layout.column_bound(weight))
 
-  (n, bases) = (layout.size, in_bases(weight, layout.width))
-  mul_monotonic(weight, layout.max_weight, 1 << (48 - layout.width))
-  mul_monotonic(bases + 1, in_bases(layout.max_weight, layout.width) + 1, n)
-  prove a_bound * b_bound <= bases * (1 << layout.width)
-  prove layout.column_bound(weight) == n * layout.carried + n * bases
+  bases = in_bases(weight, layout.width)
   prove leave_room(
     FactorBounds { a: a_bound, b: b_bound, bases },
     layout,
     a,
     b,
     layout.column_bound(weight),
-  ) by {
-    cases n
-  }
-
-  unfold can_multiply(layout, a, b, layout.column_bound(weight))
+  )
 }
 
 // What a product can rely on, from its factors' bounds.

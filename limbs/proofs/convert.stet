@@ -17,12 +17,6 @@ proof fn words_from(words: [u64], at: Int) {
   end = min(at, words.size)
   words_split(words, end)
   two_to_grows(64 * end, 64 * at)
-  big.division_is_unique(
-    limbs_value(words),
-    two_to(64 * at),
-    limbs_value(words[end..]),
-    limbs_value(words[..end]),
-  )
 }
 
 proof fn window_of_words(words: [u64], start: Size, width: Width, bits: u64) {
@@ -34,12 +28,9 @@ proof fn window_of_words(words: [u64], start: Size, width: Width, bits: u64) {
   above = limbs_value(words[min(at + 2, words.size)..])
   words_from(words, at)
   prove limbs_value(words[min(at + 1, words.size)..]) == high + above * (1 << 64)
-  prove limbs_value(words[min(at, words.size)..])
-    == low + (Int(high) << 64) + above * (1 << 64) * (1 << 64)
   two_to_sum(64 * at, offset)
   big.division_by_product(limbs_value(words), two_to(64 * at), two_to(offset))
   two_to_sum(64 - offset, offset)
-  two_to_sum(0, 64)
   rest = Int(high >> offset) + above * two_to(64 - offset)
   big.division_is_unique(
     limbs_value(words[min(at, words.size)..]),
@@ -52,7 +43,7 @@ proof fn window_of_words(words: [u64], start: Size, width: Width, bits: u64) {
 
 proof fn highest_bit_of_digit(rest: Int, width: Width) {
   require rest >= 0
-  claim (rest % (1 << width)) >> (width - 1) == rest / (1 << (width - 1)) % 2 by { cases width }
+  claim (rest % (1 << width)) >> (width - 1) == rest / (1 << (width - 1)) % 2
 }
 
 // One step of `split`.
@@ -65,21 +56,9 @@ proof fn limb_from_digit(number: Nat, i: Size, width: Width, digit: Int, carried
   claim 0 <= digit >> (width - 1) <= 1
 
   two_to_sum(i * width, width)
-  two_to_sum(i * width, width - 1)
   big.division_by_product(number.value(), two_to(i * width), two_to(width))
   big.division_by_product(number.value(), two_to(i * width), two_to(width - 1))
   highest_bit_of_digit(number.value() / two_to(i * width), width)
-  unfold limb_of(number, i, width)
-}
-
-proof fn signed_digit_is_small(rest: Int, carried: Int, width: Width) {
-  require rest >= 0, 0 <= carried <= 1
-
-  spec digit = rest % (1 << width)
-  claim (digit + carried - (digit >> (width - 1) << width)).abs()
-      <= min(rest + 1, 1 << (width - 1)) by {
-    cases width
-  }
 }
 
 pub proof fn limb_is_small(number: Nat, i: Size, width: Width) {
@@ -88,8 +67,6 @@ pub proof fn limb_is_small(number: Nat, i: Size, width: Width) {
   rest = number.value() / two_to(i * width)
   carried = rounded(number.value(), i * width) - rest
   limb_from_digit(number, i, width, rest % (1 << width), carried)
-  signed_digit_is_small(rest, carried, width)
-  prove rest <= number.value()
   two_to_sum(0, number.bit_length())
 }
 
@@ -102,7 +79,6 @@ proof fn low_limbs_add_up(limbs: [Int], sign: Int, number: Nat, width: Width, co
   if count > 0 {
     low_limbs_add_up(limbs, sign, number, width, count - 1)
     two_to_sum((count - 1) * width, width)
-    unfold limb_of(number, count - 1, width)
   }
 }
 
@@ -113,6 +89,4 @@ pub proof fn limbs_add_up(limbs: [Int], sign: Int, number: Nat, width: Width, si
 
   low_limbs_add_up(limbs, sign, number, width, size)
   two_to_grows(number.bit_length(), size * width - 1)
-  two_to_grows(number.bit_length(), size * width)
-  prove rounded(number.value(), size * width) == 0
 }

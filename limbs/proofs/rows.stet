@@ -93,9 +93,7 @@ pub proof fn nothing_is_dropped(base: Base, before: [F64], after: [F64], count: 
   floats.few_bases(base.passed(before, count), whole(before[count - 1]), base.width)
   prove base.passed(before, count) == 0
   carry_is_exact(base, before, after, before.size)
-  prove every i in count..before.size { base.passed(before, i) == 0 } by {
-    prove i == count or whole(before[i - 1]) == 0
-  }
+  prove every i in count..before.size { base.passed(before, i) == 0 }
 }
 
 proof fn last_limb_is_kept(base: Base, before: [F64], after: [F64], last: Size) {
@@ -151,7 +149,6 @@ proof fn last_limb_is_put_back(
   claim base.is_carry_into_last(first, limbs, last + 1)
 
   if can_carry_into_last(first, last + 1) {
-    meaning.float_holds(0)
     nothing_is_dropped(base, before, after, last + 1)
     gain = whole(after[last]) - whole(before[last])
     prove meaning.holds(limbs[last], whole(first[last]) + gain) by {

@@ -14,25 +14,9 @@ pub proof fn limbs_join(limbs: [Int]) {
   claim if limbs.size >= 4 {
     number_in(limbs, 4, triple_width) == joined(limbs[0], limbs[1], joined(limbs[2], limbs[3], 0))
   }
-
-  two_to_sum(triple_width, triple_width)
-  two_to_sum(2 * triple_width, triple_width)
-  unfold number_in(limbs, 4, triple_width) 5
 }
 
 pub proof fn products_are_within(a: Triple, b: Triple, a_bound: Int, b_bound: Int) {
   require is_bounded(a, a_bound), is_bounded(b, b_bound)
   claim have_products_within(a, b, a_bound * b_bound)
-
-  prove every i in 0..3 { (a[i] * b[0]).abs() <= a_bound * b_bound } by {
-    product_is_within(a[i], b[0], a_bound, b_bound)
-  }
-
-  prove every i in 0..3 { (a[i] * b[1]).abs() <= a_bound * b_bound } by {
-    product_is_within(a[i], b[1], a_bound, b_bound)
-  }
-
-  prove every i in 0..3 { (a[i] * b[2]).abs() <= a_bound * b_bound } by {
-    product_is_within(a[i], b[2], a_bound, b_bound)
-  }
 }

@@ -20,8 +20,6 @@ proof fn rows_are_added(
     prove is_product(layout, product, a, b, growth)
     prove every k in 0..product.size {
       meaning.holds(after[k], meaning.whole(before[k]) + sign * meaning.whole(product[k]))
-    } by {
-      cases sign == 1
     }
 
     numbers_add(wholes(after), wholes(before), sign, wholes(product), 2 * layout.size, layout.width)

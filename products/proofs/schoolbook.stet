@@ -105,7 +105,6 @@ proof fn columns_spill<count>(sums: Sums<count>, columns: [Row; count]) {
 
   claim sums.spill(columns).is_exact(width)
 
-  prove sums.passed()[0] == 0 by { unfold bases_in(0.0, width) }
   prove every k in 0..count * lanes {
     if sums.tallies[k].has_room(width) and sums.tallies[max(k - 1, 0)].has_room(width) {
       sums.tallies[k].has_spilled(
@@ -235,40 +234,6 @@ proof fn turn_is_taken(
   }
 
   claim job.has_reached(after, lane, distance, a_row + 1)
-
-  prove every k in 0..job.end {
-    if k / lanes == row {
-      after[k]
-        == Tally { ..before[k], terms: before[k].terms.with_item_at(slot, job.wanted(k, slot)) }
-    }
-  } by {
-    unfold job.wanted(k, slot)
-  }
-}
-
-proof fn turn_is_skipped(job: Job, tallies: [Tally], lane: Int, distance: Int, a_row: Size) {
-  require job.has_reached(tallies, lane, distance, a_row), 0 <= lane < lanes
-  require every k in 0..job.end {
-    k / lanes != a_row + distance or job.wanted(k, a_row * lanes + lane) == 0
-  }
-
-  claim job.has_reached(tallies, lane, distance, a_row + 1)
-}
-
-proof fn next_distance(job: Job, tallies: [Tally], lane: Int, distance: Int, a_rows: Int) {
-  require job.has_reached(tallies, lane, distance, a_rows), a_rows * lanes >= job.a.size
-  claim job.has_reached(tallies, lane, distance + 1, 0)
-}
-
-proof fn next_lane(job: Job, tallies: [Tally], lane: Int, last: Int, first: Int) {
-  require job.has_reached(tallies, lane, last, 0)
-  require every k in 0..job.end {
-    every i in 0..max_slots {
-      job.wanted(k, i) == 0 or first <= k / lanes - i / lanes < last
-    }
-  }
-
-  claim job.has_reached(tallies, lane + 1, first, 0)
 }
 
 proof fn terms_are_few(terms: [Int]) {
@@ -288,19 +253,9 @@ proof fn column_is_done(job: Job, tally: Tally, k: Size) {
   terms_are_few(tally.terms)
   columns.later_limbs_add_nothing(job.a, job.b, at, job.a.size)
   if job.is_square {
-    prove every i in 0..max_slots { tally.terms[i] == square_term(job.a, k, i) } by {
-      unfold job.wanted(k, i)
-    }
-
     columns.square_terms_add_up(tally.terms, job.a, k)
-    columns.later_limbs_add_nothing(job.a, job.b, at, at + 1)
   } else {
-    prove every i in 0..max_slots { tally.terms[i] == term(job.a, job.b, at, i) } by {
-      unfold job.wanted(k, i)
-    }
-
     columns.terms_add_up(tally.terms, job.a, job.b, at)
-    columns.later_limbs_add_nothing(job.a, job.b, at, max_slots)
   }
 }
 
@@ -335,17 +290,11 @@ pub proof fn tallies_add_up(
 
   last = count - 1
   if count > 0 {
-    (shift, place) = (meaning.two_to(first * width), meaning.two_to(last * width))
+    place = meaning.two_to(last * width)
     (values, added) = (tally.values_of(tallies), column(a, b, first + last, a.size))
     tallies_add_up(tallies, starts, a, b, first, last, width)
     meaning.two_to_sum(first * width, last * width)
     big.multiply_both_sides(place, values[last], (starts.get(last) else 0) + added)
-    big.multiply_both_sides(
-      shift,
-      number_in(values, count, width) - number_in(starts, count, width),
-      number_in(values, last, width) - number_in(starts, last, width) + added * place,
-    )
-    big.multiply_both_sides(added, meaning.two_to((first + last) * width), shift * place)
   }
 }
 
@@ -364,8 +313,6 @@ pub proof fn column_fits(
   require tally.start.abs() + mass(a, b, k, a.size) + slack <= high * (1 << width)
 
   claim tally.fits(low, high, width)
-
-  mul_monotonic(tally.count(), a.size, 1 << (width - 1))
 }
 
 spec fn have_product(tallies: [Tally], a: [Int], b: [Int]) -> Bool {
@@ -399,9 +346,7 @@ proof fn product_is_exact(
   (low, high, base) = (n * (1 << (width - 1)), n * (bounds.bases + 1), 1 << width)
   (tallies, words, passed) = (spill.tallies, spill.words, spill.passed)
   prove have_product(tallies, x, y)
-  prove are_bounded(x, bounds.a, 0) and are_bounded(y, bounds.b, 0)
   mul_monotonic(bounds.a * bounds.b, bounds.bases * base, n)
-  mul_monotonic(1 << (width - 1), base, n)
   prove every k in 0..count { tallies[k].fits(low, high, width) } by {
     columns.mass_is_within(x, y, k, n, bounds.a, bounds.b, 0)
     column_fits(tallies[k], x, y, k, low, high, width)
@@ -410,13 +355,11 @@ proof fn product_is_exact(
   tally.spill_keeps_value(spill, count, low, high, width)
   prove every k in 2 * n - 1..count { tallies[k].value() == 0 and passed[k + 1] == 0 } by {
     columns.mass_is_within(x, y, k, n, bounds.a, bounds.b, 0)
-    tally.passes_up_little(tallies[k], words[k], passed[k], passed[k + 1], 0, 0, width)
   }
 
   last = 2 * n - 2
   prove passed[last + 1].abs() <= bounds.bases + n by {
     columns.mass_is_within(x, y, last, n, bounds.a, bounds.b, 0)
-    column_fits(tallies[last], x, y, last, low, bounds.bases + n, width)
     tally.passes_up_little(
       tallies[last],
       words[last],
@@ -426,10 +369,6 @@ proof fn product_is_exact(
       bounds.bases + n,
       width,
     )
-  }
-
-  prove every k in 2 * n..count { holds(words[k], 0) } by {
-    prove tallies[k - 1].value() == 0 and passed[k - 1 + 1] == 0
   }
 
   prove tallies[last + 1].value() == 0 and passed[last + 1 + 1] == 0

@@ -22,6 +22,8 @@ pub proof fn quotient_is_close(
   (error, rest) = (number * reciprocal - quotient * square, square - reciprocal * multiple)
   product_is_within(error, multiple, lost * square, multiple)
   product_is_within(number, rest, height * square, multiple)
+
+  // What's left has two sources: the estimate's error, and the reciprocal's.
   prove (number - quotient * multiple) * square == error * multiple + number * rest
 }
 
@@ -34,12 +36,10 @@ pub proof fn columns_are_low(columns: [Int], width: rows.Width, bound: Int, extr
   claim number_in(columns, columns.size, width).abs() <= (((bound + extra) >> width) + 2) * square
 
   last = columns.size - 1
-  (place, base) = (two_to(last * width), 1 << width)
+  base = 1 << width
   meaning.number_is_within(columns, last, width, rows.max_bound)
   two_to_sum(last * width, width)
-  prove number_in(columns, last, width).abs() <= place * base by { cases width }
-  prove columns[last].abs() <= (((bound + extra) >> width) + 1) * base by { cases width }
-  product_is_within(columns[last], place, (((bound + extra) >> width) + 1) * base, place)
+  prove columns[last].abs() <= (((bound + extra) >> width) + 1) * base
 }
 
 proof fn left_out_is_small(left_out: Int, total: Int, place: Int, width: rows.Width) {
@@ -54,7 +54,6 @@ proof fn left_out_is_small(left_out: Int, total: Int, place: Int, width: rows.Wi
   limit = ((total >> (width + 1)) + 2) * base
   prove (1 << (width - 1)) * total <= limit * (base - 1) by { cases width }
   mul_monotonic((1 << (width - 1)) * total, limit * (base - 1), place)
-  if left_out.abs() > limit * place { mul_monotonic(limit * place + 1, left_out.abs(), base - 1) }
 }
 
 // An estimate leaves out the columns below 2n - 1, and that column's `low` part. If there's room,
@@ -121,11 +120,9 @@ proof fn layout_has_room(layout: Layout, bound: Int) {
 
   require layout.method is :schoolbook(_)
 
-  claim can_take(layout, layout.carried_sizes(), true) by { cases layout.size }
+  claim can_take(layout, layout.carried_sizes(), true)
   claim if 0 <= bound <= min(max_total / terms, 2 * (max_quotient / terms - layout.carried)) {
     can_take(layout, Sizes { bound, extra: 0 }, false)
-  } by {
-    cases layout.size
   }
 
   prove 7 <= layout.size <= 95

@@ -8,7 +8,6 @@ proof fn one_more_digit(number: Int, start: Int, width: Width) {
     == number % two_to(start) + number / two_to(start) % (1 << width) * two_to(start)
 
   two_to_sum(start, width)
-  big.division_by_product(number, two_to(start), two_to(width))
 }
 
 proof fn one_more_word(words: [u64], at: Int) {
@@ -18,8 +17,6 @@ proof fn one_more_word(words: [u64], at: Int) {
   claim two_to(64 * (at + 1)) == two_to(64 * at) * (1 << 64)
 
   words_split(words[..at + 1], at)
-  prove words[..at + 1][..at] == words[..at]
-  prove limbs_value(words[..at + 1][at..]) == words[at]
   two_to_sum(64 * at, 64)
 }
 
@@ -28,8 +25,8 @@ proof fn total_splits(total: Int, carried: Int, width: Width) {
 
   require total - carried <= 5 << (overhang - 1), carried < limit
 
-  claim total == (total >> width) * (1 << width) + (total & ((1 << width) - 1)) by { cases width }
-  claim 0 <= total & ((1 << width) - 1) < 1 << width and total >> width < limit by { cases width }
+  claim total == (total >> width) * (1 << width) + (total & ((1 << width) - 1))
+  claim 0 <= total & ((1 << width) - 1) < 1 << width and total >> width < limit
 }
 
 // The words above a number's highest bit are all zero.
@@ -38,15 +35,12 @@ proof fn high_words_vanish(words: [u64], at: Int) {
   claim limbs_value(words[at..]) == 0 and limbs_value(words[..at]) == limbs_value(words)
 
   words_split(words, at)
-  if limbs_value(words[at..]) > 0 { mul_monotonic(1, limbs_value(words[at..]), two_to(64 * at)) }
 }
 
 proof fn bits_join(word: u64, bits: u64, offset: Shift) {
   require word < 1 << offset
   claim Int(word | (bits <<% offset)) + (Int(bits >> 1 >> (63 - offset)) << 64)
-      == Int(word) + Int(bits) * (1 << offset) by {
-    cases offset
-  }
+    == Int(word) + Int(bits) * (1 << offset)
 }
 
 proof fn bits_are_put(before: [u64], after: [u64], position: Size, bits: u64) {
@@ -66,9 +60,6 @@ proof fn bits_are_put(before: [u64], after: [u64], position: Size, bits: u64) {
     mul_monotonic(two_to(offset), limbs_value(before[at..]), two_to(64 * at))
   }
 
-  prove limbs_value(before[at..]) < 1 << offset
-  prove limbs_value(before[at + 1..]) == 0
-  prove limbs_value(before[at + 2..]) == 0
   prove limbs_value(after[at + 1..]) == after[at + 1]
   bits_join(before[at], bits, offset)
   big.multiply_both_sides(
@@ -84,14 +75,6 @@ proof fn shifted_remainder(number: Int, modulus: Int, power: Int) {
   claim modulo(number, modulus * power) / power == modulo(number / power, modulus)
 
   big.division_by_product(number, power, modulus)
-  modulo_of_natural(number, modulus * power)
-  modulo_of_natural(number / power, modulus)
-  big.division_is_unique(
-    number % (modulus * power),
-    power,
-    number / power % modulus,
-    number % power,
-  )
 }
 
 proof fn short_number_fits(words: [u64], divisor: [u64]) {
@@ -100,7 +83,6 @@ proof fn short_number_fits(words: [u64], divisor: [u64]) {
 
   words_split(divisor, divisor.size)
   high_words_vanish(words, divisor.size)
-  one_more_word(words, divisor.size)
 }
 
 proof fn words_move_down(before: [u64], after: [u64], shift: Shift) {
@@ -111,17 +93,10 @@ proof fn words_move_down(before: [u64], after: [u64], shift: Shift) {
 
   if after.size > 0 {
     words_move_down(before[1..], after[1..], shift)
-    prove after[0] == window(before[0], before[1], shift)
     prove before[1] == Int(before[1] >> shift) * (1 << shift) + before[1] % (1 << shift)
   }
 
   two_to_sum(0, shift)
-  big.division_is_unique(
-    limbs_value(before),
-    two_to(shift),
-    limbs_value(after),
-    before[0] % (1 << shift),
-  )
 }
 
 // A divisor is within one of its highest word times that word's place, and likewise for a part.
@@ -137,9 +112,6 @@ proof fn leading_words(part: [u64], divisor: [u64]) {
   one_more_word(part, last)
   one_more_word(part, last + 1)
   one_more_word(divisor, last)
-  if leading < divisor[last] {
-    mul_monotonic(leading + 1, Int(divisor[last]), two_to(64 * last))
-  }
 }
 
 proof fn guess_is_enough(part: [u64], divisor: [u64], guess: u64) {
@@ -155,7 +127,6 @@ proof fn guess_is_enough(part: [u64], divisor: [u64], guess: u64) {
 
   if guess != u64.max_value() {
     leading_words(part, divisor)
-    mul_monotonic(leading + 1, (Int(guess) + 1) * Int(divisor[last]), two_to(64 * last))
     mul_monotonic(Int(divisor[last]) * two_to(64 * last), limbs_value(divisor), Int(guess) + 1)
   }
 }
@@ -166,14 +137,8 @@ proof fn quotient_fits(words: [u64], divisor: [u64]) {
   require limbs_value(words) < two_to(64 * (words.size - 1))
   claim limbs_value(words[words.size - divisor.size..]) < limbs_value(divisor)
 
-  (at, last) = (words.size - divisor.size, divisor.size - 1)
+  at = words.size - divisor.size
   words_split(words, at)
-  one_more_word(divisor, last)
-  two_to_sum(64 * at, 64 * last)
-  mul_monotonic(1, Int(divisor[last]), two_to(64 * last))
-  if limbs_value(words[at..]) >= two_to(64 * last) {
-    mul_monotonic(two_to(64 * last), limbs_value(words[at..]), two_to(64 * at))
-  }
 }
 
 // What's been left so far, with one more word brought down, has a quotient of one word.

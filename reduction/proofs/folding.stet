@@ -12,9 +12,7 @@ proof fn highest_limb_is_zero(limbs: [Int], modulus: Nat, layout: Layout) {
   claim limbs[last] == 0
 
   carried_number_is_small(limbs, last, layout.width)
-  two_to_sum(modulus.bit_length(), 2)
   two_to_grows(modulus.bit_length() + 2, last * layout.width)
-  small_multiple_is_zero(limbs[last], two_to(last * layout.width))
 }
 
 // Digit i of short number k.
@@ -80,17 +78,6 @@ spec fn Groups.extends(self, before: Groups) -> Bool {
     }
 }
 
-proof fn groups_are_kept(
-  before: Groups,
-  after: Groups,
-  strip: Strip,
-  numbers: [List<F64>],
-  size: Size,
-) {
-  require after.extends(before), before.has_groups(strip, numbers, size, numbers.size)
-  claim after.has_groups(strip, numbers, size, numbers.size)
-}
-
 proof fn digits_are_in_order(folder: Folding, row: Size, k: Size) {
   spec n = folder.layout.size
   spec group = row * ((n + group_size) / group_size) + k / group_size
@@ -106,7 +93,6 @@ proof fn digits_are_in_order(folder: Folding, row: Size, k: Size) {
 
   strip = folder.groups.strips[row]
   prove strip.start <= group < strip.end and strip.at == row * lanes
-  prove folder.groups.sources[group] - (n - 1) == k / group_size * group_size
 }
 
 // The columns, and the short numbers that those from n - 1 up are multiplied by.
@@ -170,8 +156,6 @@ proof fn nothing_is_folded(folder: Folding, columns: [F64], row: [Tally], at: Si
     at + lanes <= columns.size
   require every lane in 0..lanes { row[lane] == schoolbook.first_tally(columns[at + lane]) }
   claim folder.fold_of(columns).has_reached(row, at, 0, 0)
-
-  unfold folder.fold_of(columns).has_reached(row, at, 0, 0)
 }
 
 proof fn limb_is_folded(
@@ -192,13 +176,9 @@ proof fn limb_is_folded(
   require every lane in 0..lanes { after[lane] == before[lane].plus(slot, limb, digits[lane]) }
   claim fold.has_reached(after, at, k + 1, slot + 1)
 
-  unfold fold.has_reached(before, at, k, slot)
   prove every lane in 0..lanes { fold.is_partly_in(after[lane], at + lane, k + 1) } by {
-    prove meaning.is_whole(digits[lane]) and before[lane].terms[slot] == 0
     tally.one_more_term(before[lane], slot, limb, digits[lane], rows.min_width)
   }
-
-  unfold fold.has_reached(after, at, k + 1, slot + 1)
 }
 
 proof fn zeros_add_nothing(fold: Fold, i: Int, start: Int, end: Int) {
@@ -214,12 +194,9 @@ proof fn gap_is_skipped(fold: Fold, row: [Tally], at: Int, start: Int, end: Int,
     is_gap(fold.numbers, start, end, at)
   claim fold.has_reached(row, at, end, slots)
 
-  unfold fold.has_reached(row, at, start, slots)
   prove every lane in 0..lanes { fold.is_partly_in(row[lane], at + lane, end) } by {
     zeros_add_nothing(fold, at + lane, start, end)
   }
-
-  unfold fold.has_reached(row, at, end, slots)
 }
 
 proof fn all_are_folded(fold: Fold, row: [Tally], at: Int, count: Int, slots: Int) {
@@ -229,7 +206,6 @@ proof fn all_are_folded(fold: Fold, row: [Tally], at: Int, count: Int, slots: In
 
   claim row.size == lanes and every lane in 0..lanes { fold.is_in(row[lane], at + lane) }
 
-  unfold fold.has_reached(row, at, count, slots)
   prove every lane in 0..lanes { fold.is_in(row[lane], at + lane) } by {
     zeros_add_nothing(fold, at + lane, min(count, size), max(count, size))
   }
@@ -269,16 +245,7 @@ proof fn mass_is_within(fold: Fold, i: Int, count: Int, half: Int) {
   claim fold.mass(i, count) <= half * fold.total(count)
 
   last = count - 1
-  if count > 0 {
-    mass_is_within(fold, i, last, half)
-    meaning.product_is_within(
-      fold.limb(last),
-      whole(digit(fold.numbers, last, i)),
-      fold.limb(last).abs(),
-      half,
-    )
-    big.multiply_both_sides(half, fold.total(count), fold.total(last) + fold.limb(last).abs())
-  }
+  if count > 0 { mass_is_within(fold, i, last, half) }
 }
 
 proof fn fold_fits(folder: Folding, columns: [F64], sizes: Sizes, sum: Tally, i: Size) {
@@ -318,11 +285,6 @@ proof fn one_more_fold(fold: Fold, end: Int, k: Int, width: Int) {
       (wholes(fold.numbers[k]), two_to(last * width), whole(digit(fold.numbers, k, last)))
     one_more_fold(fold, last, k, width)
     big.multiply_both_sides(
-      place,
-      fold.column(last, k + 1),
-      fold.column(last, k) + fold.limb(k) * each,
-    )
-    big.multiply_both_sides(
       fold.limb(k),
       number_in(digits, end, width),
       number_in(digits, last, width) + each * place,
@@ -360,7 +322,6 @@ proof fn folds_keep_remainder(fold: Fold, count: Int, modulus: Int, layout: Layo
   meaning.remainders_add(before, limb, short, modulus)
   meaning.remainders_add(exact, limb, place, modulus)
   meaning.product_is_within(limb, 2 * short, limb.abs(), modulus)
-  big.multiply_both_sides(modulus, fold.total(count), fold.total(k) + limb.abs())
 }
 
 proof fn values_are_fold(fold: Fold, values: [Int], end: Int, width: Int) {
@@ -381,8 +342,7 @@ proof fn fold_is_small(low: Int, total: Int, modulus: Nat, layout: Layout) {
   claim 8 * low.abs() <= radix and 2 * (total * modulus.value()) <= radix
 
   two_to_sum((layout.size - 1) * layout.width, layout.width)
-  prove 8 * low.abs() <= place * (1 << layout.width) by { cases layout.width }
-  mul_monotonic(total, 1 << 52, modulus.value())
+  prove 8 * low.abs() <= place * (1 << layout.width)
   two_to_sum(modulus.bit_length(), 53)
   two_to_grows(modulus.bit_length() + 53, layout.size * layout.width)
 }

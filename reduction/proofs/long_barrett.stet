@@ -25,10 +25,8 @@ pub proof fn quotient_leaves_little(
   claim 4 * (number - quotient * multiple).abs() <= radix
 
   height = ((sizes.bound + sizes.extra) >> layout.width) + 2
-  prove height <= 10 by { cases layout.width }
+  prove height <= 10
   columns_are_low(columns, layout.width, sizes.bound, sizes.extra)
   two_to_sum(layout.size * layout.width, layout.size * layout.width)
-  mul_monotonic(height, 10, radix * radix)
   quotient_is_close(number, quotient, reciprocal, multiple, radix * radix, 2, 10)
-  two_to_sum(0, slack)
 }

@@ -15,13 +15,10 @@ proof fn two_limbs_lead(high: Int, next: Int, lower: Int, place: Int, width: row
   require place > 0, lower.abs() * (base - 1) <= max_bound * place
 
   claim (512 * ((high * base + next) * place + lower) - lead * (place * base)).abs()
-      <= 6 * place * base by {
-    cases width
-  }
+    <= 6 * place * base
 
   lost = 512 * (high * base + next) - lead * base
-  prove 0 <= lost <= base by { cases width }
-  product_grows(lost, place, base, place)
+  prove 0 <= lost <= base
 }
 
 // The leading part is out by no more than 6.
@@ -37,7 +34,6 @@ proof fn leading_is_close(limbs: [F64], layout: Layout) {
   meaning.number_is_within(wholes(limbs), lower, width, max_bound)
   meaning.two_to_sum(lower * width, width)
   meaning.two_to_sum((lower + 1) * width, width)
-  unfold meaning.number_in(wholes(limbs), layout.size, width) 2
   two_limbs_lead(
     whole(limbs[lower + 1]),
     whole(limbs[lower]),
@@ -58,14 +54,6 @@ proof fn multiple_leads(limbs: [F64], layout: Layout) {
   leading_is_close(limbs, layout)
 }
 
-proof fn halves_are_rounded(product: Int, halves: Int, width: rows.Width) {
-  spec unit = 1 << (width + precision)
-
-  require halves == product >> (width + precision - 1)
-
-  claim 2 * (product - ((halves + 1) >> 1) * unit).abs() <= unit by { cases width }
-}
-
 // Says whether what a quotient leaves is within 3/8 of what the limbs hold.
 spec fn Trimmer.leaves_little(self, limbs: [F64], factor: Int, quotient: Int) -> Bool {
   rest = @layout.number_in(limbs) * factor - quotient * @multiple()
@@ -78,6 +66,7 @@ proof fn nearest_quotient(number: Int, quotient: Int, reciprocal: Int, divisor: 
   require 2 * (number * reciprocal - quotient * unit).abs() <= unit
   claim 8 * (number - quotient * divisor).abs() <= 5 * divisor
 
+  // This is Barrett's argument, counted in eighths: four for rounding, and one for the reciprocal.
   barrett.quotient_is_close(8 * number, 8 * quotient, reciprocal, divisor, unit, 4, 1)
 }
 

@@ -10,11 +10,6 @@ proof fn places() {
   claim two_to(4 * triple_width) == joined(0, radix(), 0)
     and two_to(5 * triple_width) == joined(0, 0, radix())
   claim two_to(triple_width) == triple_base
-
-  two_to_sum(triple_width, triple_width)
-  two_to_sum(2 * triple_width, triple_width)
-  two_to_sum(3 * triple_width, triple_width)
-  two_to_sum(4 * triple_width, triple_width)
 }
 
 spec fn are_lifted(words: [Int]) -> Bool {
@@ -92,7 +87,6 @@ proof fn dot_is_within(limbs: [Int], digits: [Int], total: Int, bound: Int) {
   product_is_within(limbs[1], digits[1], limbs[1].abs(), bound)
   product_is_within(limbs[2], digits[2], limbs[2].abs(), bound)
   product_is_within(limbs[3], digits[3], limbs[3].abs(), bound)
-  mul_monotonic(limbs[0].abs() + limbs[1].abs() + limbs[2].abs() + limbs[3].abs(), total, bound)
 }
 
 // One term of a sum can be given another factor that has the same remainder.
@@ -115,7 +109,6 @@ proof fn short_numbers_stand_in(columns: [Int; 6], shorts: [Int], modulus: Int) 
     every k in 0..4 { is_short_number(shorts[k], k + 2, modulus, triple_width) }
   claim modulo(fold_of(columns, shorts), modulus) == modulo(columns_value(columns), modulus)
 
-  places()
   (p2, p3, p4, p5) = (
     two_to(2 * triple_width),
     two_to(3 * triple_width),
@@ -182,10 +175,6 @@ proof fn estimate_loses_little(columns: [Int; 6], reciprocal: [Int; 4]) {
 
   r = lowered(reciprocal)
   digits: [Int] = [r[3], r[2], r[1], r[0]]
-  dot_is_within([0, 0, 0, columns[0]], digits, 7 << 51, triple_base / 2)
-  dot_is_within([0, 0, columns[0], columns[1]], digits, 7 << 51, triple_base / 2)
-  dot_is_within([0, columns[0], columns[1], columns[2]], digits, 7 << 51, triple_base / 2)
-  dot_is_within(columns[..4], digits, 7 << 51, triple_base / 2)
   dot_is_within(columns[1..5], digits, 5 << 51, triple_base / 2)
 }
 
