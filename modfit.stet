@@ -260,6 +260,7 @@ pub fn Modulus.drain(edit self, edit sum: ProductSum) -> Residue {
 pub fn Modulus.carry(edit self, take a: Residue) -> Residue {
   require @owns(a)
   claim if @has_proved_sums() and @is_sound(a) { @holds(result, @value_of(a)) }
+  claim result.number.bound <= @carrier.engine.layout.carried
 
   @carrier.carry(edit a.number)
   a
