@@ -13,6 +13,6 @@
 
 ## Other rules that a user would notice
 - Under a modulus of 1, every finished value is 0.
-- Residues can be shared between two Modulus values that have the same number and plan. A mix-up is detected by a 64-bit hash of those.
+- Residues and sums can be shared between two Modulus values that have the same number and plan. A mix-up is detected by a 64-bit hash of those, and by the size of the residue or sum.
 - `carry_passes` counts the passes that the bounds forced or the caller asked for, so the count depends on how many bits the modulus leaves spare. It leaves out the reduction that ends `mul`, `square` and `drain`.
 - A carry pass that's forced on an operand which the call only reads is run on a copy, so it's repeated in each call until the caller uses `carry`.

@@ -63,12 +63,40 @@ From about 4,300 bits, products use Fourier transforms, and the transform of the
 bench/load.stet times whole jobs, from loading to finishing: a chain of squares, Horner's rule, a matrix product and an elliptic-curve formula.
 
 ## What's proved
+A call is *right* if its answer has the true remainder, and each word that it leaves is a whole number within its tracked bound, as long as its operands' words were within theirs. The claims are on the calls in modfit.stet.
+
+| These calls are right | Under folding | Under Barrett | Assuming |
+|-|-|-|-|
+| Loading and `finish` | any modulus | any modulus | |
+| `add`, `sub`, `neg`, `scale` and `carry` | any modulus | any modulus | IEEE rounding |
+| Every call | up to 85 bits | up to 129 bits | |
+| Every call | up to 1,373 bits | up to 1,417 bits | IEEE rounding |
+
+So at the lengths where every call is right, no word overflows, a chain of any length finishes with the true remainder, and both plans give the same answer. proved.stet shows that for every chain of calls on two residues and a sum.
+
+These hold under any modulus:
 - A finished value is never negative, and is less than the modulus.
-- The bound that a carry pass records leaves room to add two such numbers.
+- The tracked bounds let any two carried numbers be added, multiplied, or multiplied into a carried sum. So no call panics because carrying left too little room.
+- Each layout of limbs leaves its reduction enough room for the largest columns that it accepts, and for the most that its quotient may be out. Beyond the table's last row, that's about the method in exact arithmetic, and not about the code. For Barrett by transforms, it also takes as given that the estimate loses at most 2.
+
+The proofs stop here:
+- The prover can't show that a float operation is exact. So the claims about floats have the condition that whole numbers are added and multiplied as IEEE 754 says. limbs/floats.stet states it, and it's tested on the processor.
+- The claims are about calls that return. That every call does, with no other panic, is only tested. That includes `Modulus.new` finding a layout with enough room.
+- They rely on big's own claims.
+
+## What's checked at run time
+- Each call panics if a residue or a sum has another modulus's hash, or another size.
+- A reduction of columns in memory panics if the highest is more than its layout allows. `drain` trims such a column first.
+- Indexes and Int arithmetic that aren't proved safe are guarded. Floats aren't.
 
 ## What's only tested
-That a finished value is the *right* remainder, and so that both plans agree, is tested against big's plain arithmetic. That covers loading, sums, products, carrying, both reductions and finishing. The tests use generated chains of operations, words filled to their limits, every length of modulus from 3 to 4,700 bits, and some up to 196,553.
+**Products and sums of products above 1,373 bits under folding, or 1,417 under Barrett.** That covers multiplying by tiles or by transforms, and the reductions that follow. It's only tested that their answers have the true remainder and stay within their bounds, and so that the plans agree there. A float that outgrew its bound in that code would be rounded, with no panic.
 
-That no word overflows is only tested too. Every call checks that the tracked bounds allow it, or else carries first. But that the words are within those bounds, and that the bounds keep floats exact, is argued in the comments in limbs/ and reduction/, and tested on full words. A float that outgrew its bound would be rounded, with no panic. For sums and small multiples, those two facts are `tested` claims in core/tracked.stet.
+A transform's rounding errors are kept under a half by a published worst-case bound, which limbs/layout.stet cites. It's proved that the bounds on any one product's factors keep to its formula, but the formula itself is taken on trust. The accuracy of the roots, and products of the heaviest factors that are allowed, are tested.
 
-A transform's rounding errors are kept under a half by a published worst-case bound, which limbs/layout.stet cites. The accuracy of its roots, and its products of the heaviest factors that are allowed, are tested.
+The tests compare with big's plain arithmetic, on:
+- generated chains of calls under moduli of up to 13,000 bits, which start from numbers up to three times as long
+- words and columns that are filled to their limits
+- sums of hundreds of like-signed products whose factors fill their highest limbs, at every length of modulus from 3 to 4,700 bits, and some up to 196,553
+
+Which plan is chosen, and how few carry passes a chain needs, are only tested too.
