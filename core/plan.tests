@@ -24,6 +24,11 @@ test "close means that the distance has at most half as many bits" {
   expect plan_for(try power.shl(1).checked_sub(random_number(edit rng, 201))) == :barrett
 }
 
+test "a long modulus isn't folded if its whole low half is busy" {
+  var rng = random.new(1)
+  expect plan_for(from_powers([262_144]).add(random_number(edit rng, 131_072))) == :barrett
+}
+
 test "few means at most eight signed bits" {
   expect plan_for(from_powers([900, 700, 500, 300], [800, 600, 400, 200])) == :folding
   expect plan_for(from_powers([900, 700, 500, 300, 1], [800, 600, 400, 200])) == :barrett
