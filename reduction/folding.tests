@@ -1,5 +1,6 @@
 import random { Rng }
 import ../core/helpers { ModulusBits, Pattern, Shape, from_powers, sample_modulus }
+import ../core/plan { plan_for }
 import ../limbs/layout { Span }
 import ../limbs/rows { max_bound, put_rows, rows_of }
 import ./checks { expect_reduces }
@@ -73,6 +74,23 @@ test "rows of zero digits are skipped" {
   mersenne = folding_for(from_powers([9689], [0]))
   expect mersenne.groups.digits.size <= mersenne.stride / group_size + 2
   expect mersenne.groups.busy_strips.size <= mersenne.stride / lanes + 2
+}
+
+// A modulus with few signed bits may need a stride of digits for each of them.
+const max_digits_per_limb = 600
+
+test "where folding is chosen, its work on a limb doesn't grow with the modulus" (
+  seed: u64,
+  shape: Shape,
+) {
+  var rng = random.new(seed)
+  bits = rng.between(50_000, 100_000)
+  stray_bits: List<Size> = List.filled_by(each(0, rng.below(300)), _ => rng.below(bits / 2))
+  modulus = sample_modulus(edit rng, shape, bits).add(from_powers(stray_bits))
+  if plan_for(modulus) is :barrett { return }
+
+  folding = folding_for(modulus)
+  expect folding.groups.digits.size * group_size * lanes / folding.stride <= max_digits_per_limb
 }
 
 test "a power of two drops its high limbs" {
