@@ -1,7 +1,7 @@
 # Notes
 
 ## Open questions about the spec
-- **How close is "close to a power of two", and how few are "few signed bits"?** The spec gives no numbers. Here, close means that the distance has at most half as many bits as the modulus, and few means at most 8.
+- **How close is "close to a power of two", and how few are "few signed bits"?** The spec gives no numbers. Here, few means at most 8. Close means that the distance has at most half as many bits as the modulus, and has signed bits in at most 32 of its 64-bit words, since folding a busier one is slower than Barrett reduction.
 - **Which plans are "available"?** Here, both plans work for every modulus, and a caller can ask for the one that wasn't chosen.
 
 ## Rules that must always hold

@@ -60,6 +60,8 @@ Up to 129 bits, or 85 under folding, a number is three Ints. Longer ones are kep
 
 From about 4,300 bits, products use Fourier transforms, and the transform of the last right-hand factor is kept. So put a factor that repeats on the right, as `mul` and `add_product` do in the table. `Modulus.new` costs as much as tens of products, so keep the Modulus.
 
+If you ask for `:folding` where it wouldn't be chosen, a product's time may grow with the square of the length. At a million bits, that can be over 100 times as long as under Barrett.
+
 bench/load.stet times whole jobs, from loading to finishing: a chain of squares, Horner's rule, a matrix product and an elliptic-curve formula.
 
 ## What's proved

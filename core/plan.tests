@@ -29,6 +29,13 @@ test "a long modulus isn't folded if its whole low half is busy" {
   expect plan_for(from_powers([262_144]).add(random_number(edit rng, 131_072))) == :barrett
 }
 
+test "a close modulus's distance has signed bits in at most 32 words, however far apart" {
+  gap = each(64, 640)
+  places: List<Size> = List.filled_by(33, i => i * gap)
+  expect plan_for(from_powers([50_000], places[..32])) == :folding
+  expect plan_for(from_powers([50_000], places)) == :barrett
+}
+
 test "few means at most eight signed bits" {
   expect plan_for(from_powers([900, 700, 500, 300], [800, 600, 400, 200])) == :folding
   expect plan_for(from_powers([900, 700, 500, 300, 1], [800, 600, 400, 200])) == :barrett
@@ -44,5 +51,5 @@ fn fewest_powers(n: Int) -> Int {
 }
 
 test "signed bits are counted as a search would count them" (n: u16) {
-  expect signed_bit_count(Nat.from_u64(n)) == fewest_powers(n)
+  expect signed_bits(Nat.from_u64(n)).count_ones() == fewest_powers(n)
 }
