@@ -113,7 +113,10 @@ spec fn is_rounded_right(grid: Grid, width: Width, size: Size, weight: Int) -> B
 
   if grid.planes == 0 { return false }
   digit = (1 << (width / grid.planes)) + 2
-  weight * (digit * digit * (size * grid.planes) * error_factor(grid)) < 1 << (2 * width + 52 - 48)
+
+  // This doesn't call error_factor, so that a slip there fails a proof.
+  factor = 19 * grid.points.trailing_zeros() + 16 + max_spectrum_products
+  weight * (digit * digit * (size * grid.planes) * factor) < 1 << (2 * width + 52 - 48)
 }
 
 // Returns the quickest layout that would hold `bits` bits if it had `extra_limbs` more limbs. Of
