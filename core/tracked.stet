@@ -56,12 +56,13 @@ pub fn Tracked.is_sound(self) -> Bool {
   are_within(@floats(), @bound)
 }
 
-// Says whether the words are the kind that a layout uses, and are sound, with zeros above the
-// limbs.
+// Says whether the words and their bound are the kind that a layout uses, and are sound, with zeros
+// above the limbs.
 pub spec fn Tracked.is_valid(self, layout: Layout) -> Bool {
   (@words is :triple(_)) == (layout.method is :scalar)
     and (@words is :list(_)) == (layout.size > lanes)
     and @word_count() == layout.word_count
+    and layout.covers_digits(@bound)
     and @is_sound()
     and every i in layout.size..layout.word_count { @limbs()[i] == 0 }
 }

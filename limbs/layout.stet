@@ -237,8 +237,13 @@ fn error_factor(grid: Grid) -> Size {
   19 * grid.points.trailing_zeros() + 16 + max_spectrum_products
 }
 
-// Returns the bound on the limbs of a number that's just been split. A transform cuts limbs into
-// digits, and even a small limb may have large ones, so there it counts as a carried one.
+// Says whether a bound on limbs limits their digits as is_rounded_right takes it to. A transform
+// cuts limbs into digits, and even a small limb may have large ones.
+pub spec fn Layout.covers_digits(self, bound: Int) -> Bool {
+  @method is not :fourier(_) or bound == 0 or 2 * bound >= 1 << @width
+}
+
+// Returns the bound on the limbs of a number that's just been split, which covers their digits.
 pub inline fn Layout.bound_for(self, bits: Size) -> Bound {
   if @method is :fourier(_) { @carried } else { 1 << min(bits, @width - 1) }
 }

@@ -9,6 +9,7 @@ proof fn words_add_up(total: Tracked, a: Tracked, factor: Int, b: Tracked, engin
     and a.is_valid(layout)
     and b.is_valid(layout)
     and total.is_sum(a, factor, b)
+    and layout.covers_digits(total.bound)
   claim if is_covered {
     total.stands_for(a.remainder(engine) + factor * b.remainder(engine), engine)
   }
