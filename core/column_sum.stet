@@ -35,6 +35,14 @@ pub spec fn ColumnSum.is_zero(self, layout: Layout) -> Bool {
   @is_valid(0, layout) and layout.columns_value(@columns) == 0
 }
 
+// Says whether the spectrum has taken a product of this weight, and is no heavier than one product
+// may be. What it held before still counts, unless there was no room for both.
+pub spec fn ColumnSum.has_taken(self, before: ColumnSum, weight: Int, layout: Layout) -> Bool {
+  both = before.spectrum_weight + weight
+  weight <= @spectrum_weight <= layout.max_weight
+    and (@spectrum_weight == both or both > layout.max_weight)
+}
+
 pub fn ColumnSum.zero(engine: VectorEngine) -> ColumnSum {
   claim result.is_zero(engine.layout) by { zeros_are_zero(result, engine.layout) }
 
@@ -67,6 +75,10 @@ pub inline fn ColumnSum.add(
     @spectrum_weight == old @spectrum_weight
       and @columns.size == old @columns.size
       and is_updated(engine.layout, @columns, old @columns, :add(sign), a, b)
+  }
+
+  claim if engine.layout.method is :fourier(_) and weight <= engine.layout.max_weight {
+    @has_taken(old self, weight, engine.layout)
   }
 
   if engine.multiplier is :schoolbook(_) {

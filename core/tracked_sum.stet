@@ -103,6 +103,14 @@ pub inline fn TrackedSum.try_add(
     )
   }
 
+  // Products that share an inverse transform are within its bound on errors, all together.
+  claim if result
+      and engine.is_consistent()
+      and layout.method is :fourier(_)
+      and (old @terms, @terms) is (:columns(earlier), :columns(later)) {
+    later.has_taken(earlier, weight_of(a.bound, b.bound), layout)
+  }
+
   growth = product_bound(a.bound, b.bound, engine.layout) else return false
   @bound = sum_bound(@bound, growth) else return false
   match edit @terms {
