@@ -7,22 +7,36 @@ fn fixed(x: F64) -> Integer {
   Integer.from_float(x * 2.0.powi(precision)) else panic("it's finite")
 }
 
-// Checks a node and those below it against half-angle formulas in long fixed point. `cosine` is
-// that of twice the root's angle, and `is_wide` says that the angle is over a quarter turn.
-fn expect_roots(node: Size, cosine: Integer, is_wide: Bool) {
-  if node >= 2048 { return }
+// Checks a node's root against half-angle formulas in long fixed point, and returns the cosine of
+// its angle. `cosine` is that of twice the angle.
+fn expect_root(node: Size, cosine: Integer) -> Integer {
   one = fixed(1.0)
+  is_wide = node > 1 and node % 2 == 1  // Then the angle is over a quarter turn.
   re = Integer.from_sign_and_magnitude(is_wide, one.add(cosine).magnitude.shl(precision - 1).sqrt())
   im = one.sub(cosine).magnitude.shl(precision - 1).sqrt().to_integer()
   root = root_of(node)
   error = re.sub(fixed(root.re)).pow(2).add(im.sub(fixed(root.im)).pow(2))
   expect error.compare(Integer.from_int(3 << (precision - 53)).pow(2)) < 0
-  expect_roots(2 * node, re, false)
-  expect_roots(2 * node + 1, re.neg(), true)
+  re
 }
 
-test "the roots are as accurate as the bound on errors assumes" {
-  expect_roots(1, fixed(0.0), false)
+// The same for a node and those below it.
+fn expect_roots(node: Size, cosine: Integer) {
+  if node >= 2048 { return }
+  re = expect_root(node, cosine)
+  expect_roots(2 * node, re)
+  expect_roots(2 * node + 1, re.neg())
+}
+
+test "the roots are as accurate as the bound on errors assumes" { expect_roots(1, fixed(0.0)) }
+
+test "the roots of the longest transforms are as accurate" (path: u32) {
+  var node = 1, cosine = expect_root(1, fixed(0.0))
+  for level in 0..32 {
+    side = Int(path >> level) % 2
+    node = 2 * node + side
+    cosine = expect_root(node, if side == 0 { cosine } else { cosine.neg() })
+  }
 }
 
 fn forward(transform: Transform, edit items: [Complex]) {

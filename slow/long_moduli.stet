@@ -5,6 +5,10 @@ import big { Integer, Nat }
 import modfit { Modulus, Plan, ProductSum }
 import random { Rng }
 import ../core/engine { layout_for }
+import ../core/plan { plan_for }
+
+// A dense modulus of more bits than this takes too long to fold.
+const max_dense_fold = 200_000
 
 fn power(exponent: Size) -> Integer { Integer.from_int(1).shl(exponent) }
 
@@ -22,13 +26,13 @@ fn moduli(edit rng: Rng, bits: Size) -> List<Integer> {
 }
 
 // Works out ((a + b) * (a - 1000 b))^2 + 40 (a * b - b * b) + 2^62 a.
-fn check(edit rng: Rng, value: Integer) {
+fn check(edit rng: Rng, value: Integer, plans: [Plan]) {
   bits = value.magnitude.bit_length()
   a = random_bits(edit rng, bits)
   b = random_bits(edit rng, bits).neg()
   product = remainder(a.add(b).mul(a.sub(b.mul_int(1000))), value).to_integer()
   expected = remainder(product.mul(product).add(a.sub(b).mul(b).mul_int(40)).add(a.shl(62)), value)
-  for plan in Plan.all {
+  for plan in plans {
     var modulus = Modulus.new(value.magnitude, plan)
     x = modulus.load_integer(a)
     y = modulus.load_integer(b)
@@ -78,8 +82,10 @@ fn drained(edit modulus: Modulus, take sum: ProductSum) -> Nat {
 
 fn check_length(edit rng: Rng, bits: Size, max_products: Size) {
   for value in moduli(edit rng, bits) {
-    check(edit rng, value)
-    for plan in Plan.all { check_long_sum(edit rng, value, plan, max_products) }
+    can_fold = bits <= max_dense_fold or plan_for(value.magnitude) is :folding
+    plans = Plan.all.filter(plan => can_fold or plan is :barrett)
+    check(edit rng, value, plans)
+    for plan in plans { check_long_sum(edit rng, value, plan, max_products) }
   }
 }
 
@@ -109,4 +115,7 @@ fn main() {
   for bits in [6619, 6655, 6656, 25_599, 98_303] + fullest_lengths() {
     check_length(edit rng, bits, 300)
   }
+
+  // Each of these is close to the longest that its transform's errors allow.
+  for bits in [368_000, 687_000, 2_550_000] { check_length(edit rng, bits, 100) }
 }
