@@ -70,6 +70,28 @@ test "a residue or a sum of another size is refused, even if the hashes agree" {
   expect modulus.owns_sum(other.new_sum()) == (own_bits == other_bits)
 }
 
+test "tasks with copies of a modulus can share its residues and sums" {
+  var rng = random.new(1)
+  value = random_number(edit rng, each(60, 300, 2000, 5000))
+  var modulus = Modulus.new(value, each(Plan.all)), start = modulus.new_sum()
+  number = random_number(edit rng, value.bit_length())
+  x = modulus.load(number)
+  modulus.add_product(edit start, x, x)
+
+  factors: List<i32> = [1, -3, 1000]
+  sums = tasks.map(factors, factor => {
+    var own = copy modulus, sum = copy start
+    own.add_product(edit sum, x, own.scale(x, factor))
+    sum
+  })
+
+  for i, factor in factors {
+    var sum = copy sums[i]
+    expected = number.pow(2).to_integer().mul_int(factor + 1)
+    expect modulus.finish(modulus.drain(edit sum)) == remainder(expected, value)
+  }
+}
+
 table Call    | operands: Size {
   finish      | 1
   neg         | 1
