@@ -35,7 +35,7 @@ fn main() {
 | `finish` | Returns the true remainder as a `big.Nat`. Finish residues to compare them. |
 | `carry`, `carry_passes` | Run a carry pass early, and count those that have run. They only matter for speed. |
 
-An operation reuses its first operand's memory, so `x = field.mul(x, y)` doesn't copy x. A residue belongs to one modulus and plan, and using it with another panics. A Modulus holds scratch space, so give each thread a copy. Timing depends on the values, so don't use this for secrets.
+An operation reuses its first operand's memory, so `x = field.mul(x, y)` doesn't copy x. A residue belongs to one modulus and plan, and using it with another panics, unless their 64-bit hashes are the same. A Modulus holds scratch space, so give each thread a copy. Timing depends on the values, so don't use this for secrets.
 
 demo/main.stet finds Mersenne primes and the last digits of a huge Fibonacci number. Build it with `stet build demo/main.stet -o tmp/demo`, and run `tmp/demo`.
 
@@ -94,11 +94,11 @@ The proofs stop here:
 ## What's only tested
 **Products and sums of products above 1,373 bits under folding, or 1,417 under Barrett.** That covers multiplying by tiles or by transforms, and the reductions that follow. It's only tested that their answers have the true remainder and stay within their bounds, and so that the plans agree there. A float that outgrew its bound in that code would be rounded, with no panic.
 
-A transform's rounding errors are kept under a half by a published worst-case bound, which limbs/layout.stet cites. It's proved that the bounds on any one product's factors keep to its formula, but the formula itself is taken on trust. The accuracy of the roots, and products of the heaviest factors that are allowed, are tested.
+A transform's rounding errors are kept under a half by a published worst-case bound, which limbs/layout.stet cites. It's proved that the tracked bounds keep to its formula, for any one product and for all those of a sum that share an inverse transform. The formula itself is taken on trust, and so is that it holds for this kind of transform. The accuracy of the roots, and products of the heaviest factors that are allowed, are tested.
 
 The tests compare with big's plain arithmetic, on:
 - generated chains of calls under moduli of up to 13,000 bits, which start from numbers up to three times as long
 - words and columns that are filled to their limits
-- sums of hundreds of like-signed products whose factors fill their highest limbs, at every length of modulus from 3 to 4,700 bits, and some up to 196,553
+- sums of hundreds of like-signed products whose factors fill their highest limbs, at every length of modulus from 3 to 4,700 bits, and some up to 2,550,000
 
-Which plan is chosen, and how few carry passes a chain needs, are only tested too.
+Which plan is chosen, that a chosen fold's work grows no faster than the length, and how few carry passes a chain needs, are only tested too.
