@@ -88,11 +88,12 @@ The proofs stop here:
 
 ## What's checked at run time
 - Each call panics if a residue or a sum has another modulus's hash, or another size.
+- Above 1,373 bits under folding, or 1,417 under Barrett, a call panics if a word has outgrown its tracked bound. That covers each column of a product before it's reduced, each column of a sum whenever products are added to it, and each limb that a reduction leaves. It costs a product about 2% to 6%.
 - A reduction of columns in memory panics if the highest is more than its layout allows. `drain` trims such a column first.
-- Indexes and Int arithmetic that aren't proved safe are guarded. Floats aren't.
+- Indexes and Int arithmetic that aren't proved safe are guarded.
 
 ## What's only tested
-**Products and sums of products above 1,373 bits under folding, or 1,417 under Barrett.** That covers multiplying by tiles or by transforms, and the reductions that follow. It's only tested that their answers have the true remainder and stay within their bounds, and so that the plans agree there. A float that outgrew its bound in that code would be rounded, with no panic.
+**Products and sums of products above 1,373 bits under folding, or 1,417 under Barrett.** That covers multiplying by tiles or by transforms, and the reductions that follow. Their words are checked against their tracked bounds. It's only tested that those words are whole numbers with the true remainder, and so that the plans agree there. The working sums inside a product or a reduction have no tracked bounds, and aren't checked themselves. That the checked words leave them room is proved of the method, and only tested of the code.
 
 A transform's rounding errors are kept under a half by a published worst-case bound, which limbs/layout.stet cites. It's proved that the tracked bounds keep to its formula, for any one product and for all those of a sum that share an inverse transform. The formula itself is taken on trust, and so is that it holds for this kind of transform. The accuracy of the roots, and products of the heaviest factors that are allowed, are tested.
 

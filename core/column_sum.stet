@@ -57,18 +57,18 @@ pub inline fn ColumnSum.word_count(self) -> Size { @columns.size }
 
 // Says whether the columns are within a bound, with all that's in the spectrum. Only tests ask.
 pub fn ColumnSum.is_within(take self, bound: Bound, engine: VectorEngine) -> Bool {
-  @empty_spectrum(engine)
+  @empty_spectrum(bound, engine)
   are_within(@columns, bound)
 }
 
-// Adds a * b times a sign. The columns have to have room for it, and for all that's in the
-// spectrum.
+// Adds a * b times a sign. The columns' `bound` has to cover it, and all that's in the spectrum.
 pub inline fn ColumnSum.add(
   edit self,
   sign: i32,
   a: [F64],
   b: [F64],
   weight: Weight,
+  bound: Bound,
   edit engine: VectorEngine,
 ) {
   claim if is_unrolled(engine.layout) {
@@ -83,8 +83,9 @@ pub inline fn ColumnSum.add(
 
   if engine.multiplier is :schoolbook(_) {
     engine.add_to_columns(edit @columns, sign, a, b)
+    engine.check_columns(@columns, bound)
   } else {
-    @add_to_spectrum(sign, a, b, weight, edit engine)
+    @add_to_spectrum(sign, a, b, weight, bound, edit engine)
   }
 }
 
@@ -94,32 +95,34 @@ fn ColumnSum.add_to_spectrum(
   a: [F64],
   b: [F64],
   weight: Weight,
+  bound: Bound,
   edit engine: VectorEngine,
 ) {
-  if @spectrum_weight + weight > engine.layout.max_weight { @empty_spectrum(engine) }
+  if @spectrum_weight + weight > engine.layout.max_weight { @empty_spectrum(bound, engine) }
   engine.add_to_spectrum(edit @spectrum, sign, a, b)
   @spectrum_weight += weight
 }
 
-fn ColumnSum.empty_spectrum(edit self, engine: VectorEngine) {
+fn ColumnSum.empty_spectrum(edit self, bound: Bound, engine: VectorEngine) {
   claim if old @spectrum_weight == 0 { identical(self, old self) }
 
   if @spectrum_weight == 0 { return }
   :fourier(long) = engine.multiplier else panic("only long numbers have a spectrum")
   long.fourier.invert(edit @spectrum)
   long.add_columns(edit @columns, @spectrum)
+  engine.check_columns(@columns, bound)
   @spectrum.fill(zero)
   @spectrum_weight = 0
 }
 
-pub fn ColumnSum.carry(edit self, engine: VectorEngine) {
+pub fn ColumnSum.carry(edit self, bound: Bound, engine: VectorEngine) {
   spec is_covered = floats_round_right() and (old self).is_valid(max_bound, engine.layout)
   claim if is_covered {
     @is_valid(engine.layout.carried, engine.layout)
       and @remainder(engine) == (old self).remainder(engine)
   }
 
-  @empty_spectrum(engine)
+  @empty_spectrum(bound, engine)
   (count, base) = (2 * engine.layout.size, engine.layout.base)
   if base.carry_of(@columns[count - 1]) != 0.0 { @trim(engine) }
   spec trimmed = @columns
@@ -174,7 +177,7 @@ pub fn ColumnSum.drain(edit self, edit limbs: [F64], bound: Bound, edit engine: 
 
   claim if is_covered { @is_zero(layout) } by { zeros_are_zero(self, layout) }
 
-  @empty_spectrum(engine)
+  @empty_spectrum(bound, engine)
   if not engine.layout.can_reduce(@columns) { @trim(engine) }
   prove if is_covered { layout.are_reducible(@columns, bound) }
   engine.reduce(edit limbs, edit @columns, bound)

@@ -2,7 +2,7 @@ import random { Rng }
 import ../limbs/rows { max_bound }
 import ../limbs/samples { largest, sample_words, value_of }
 import ./engine { Engine }
-import ./helpers { Pattern, Shape, remainder, sample_modulus }
+import ./helpers { Pattern, Shape, expect_panic, from_powers, remainder, sample_modulus }
 import ./plan { Plan }
 
 // These are the lengths that are kept in floats, up to the first two sizes of transform.
@@ -37,9 +37,32 @@ test "a sum keeps its remainder as it's drained or carried, whatever its highest
     expect largest(result) <= layout.carried and largest(result[layout.size..]) == 0
     expect largest(sum.columns) == 0
 
-    carried.carry(engine)
+    carried.carry(max_bound, engine)
     expect remainder(value_of(carried.columns[..2 * layout.size], layout.width), modulus)
       == expected
     expect largest(carried.columns) <= layout.carried
   }
+}
+
+type NextStep = add | carry | drain
+
+// Adds 1000 * 1000 to a sum. A product that waits in a spectrum only reaches the columns at the
+// next step.
+fn add_a_million(take engine: VectorEngine, bound: Bound, next: NextStep) {
+  layout = copy engine.layout
+  var sum = ColumnSum.zero(engine), zeros = List.filled(layout.word_count, 0.0), factor = copy zeros
+  factor[layout.size - 1] = 1000.0
+  sum.add(1, factor, factor, layout.max_weight, bound, edit engine)
+  match next {
+    :add => sum.add(1, zeros, zeros, 1, bound, edit engine)
+    :carry => sum.carry(bound, engine)
+    :drain => sum.drain(edit zeros, bound, edit engine)
+  }
+}
+
+test "a long sum panics if a column outgrows its bound" {
+  engine = copy Engine.new(from_powers([each(1418, 4400)], [0]), each(Plan.all)).vector()
+  next = each(NextStep.all)
+  add_a_million(engine, 1_000_000, next)
+  expect_panic(() => add_a_million(engine, 999_999, next))
 }

@@ -2,6 +2,13 @@
 
 import big { Integer, Nat }
 import random { Rng }
+import sim
+import tasks
+
+pub fn expect_panic(run: fn()) {
+  sim.allow_panics(1)
+  expect tasks.isolated(() => run()) fails tasks.StopReport { reason: :panic, .. }
+}
 
 // Returns a number of exactly `bits` bits.
 pub fn random_number(edit rng: Rng, bits: Size) -> Nat {

@@ -2,8 +2,9 @@ import big { Integer }
 import random { Rng }
 import ../limbs/rows { in_rows, row_at }
 import ../limbs/samples { value_of }
-import ./helpers { Pattern, from_powers, random_number, remainder, sample_limbs }
+import ./helpers { Pattern, expect_panic, from_powers, random_number, remainder, sample_limbs }
 import ./plan { Plan }
+import ./tracked_sum { TrackedSum }
 
 test sum_bound {
   3, 4                 => 7
@@ -93,4 +94,24 @@ test "full words are carried, and carried ones scaled" (
   if factor == 1 { number.carry(engine) } else { number.scale_and_carry(factor, engine) }
   expect remainder(value(number, layout), modulus) == expected
   expect number.bound == layout.carried and number.is_sound()
+}
+
+test "just past the proved lengths, factors that have outgrown their bound make a product panic" {
+  var rng = random.new(1)
+  (plan, bits) = each((Plan.folding, 1374), (Plan.barrett, 1418))
+  engine = Engine.new(from_powers([bits], [0]), plan)
+  layout = engine.layout
+
+  // The highest limb is zero, since a reduction has a check of its own on the highest column.
+  limbs = sample_limbs(edit rng, :highest, layout.size - 1, 8 * layout.carried) + [0]
+  overgrown = tracked(limbs, layout.carried, false)
+  expect_panic(() => {
+    var product = copy overgrown, own = copy engine
+    _ = product.try_multiply(overgrown, edit own)
+  })
+
+  expect_panic(() => {
+    var sum = TrackedSum.zero(engine), own = copy engine
+    _ = sum.try_add(:plus, overgrown, overgrown, edit own)
+  })
 }

@@ -118,7 +118,7 @@ pub inline fn TrackedSum.try_add(
     :columns(sum) => {
       weight = weight_of(a.bound, b.bound)
       spec before = sum.columns
-      sum.add(sign.unit, a.floats(), b.floats(), weight, edit engine.vector())
+      sum.add(sign.unit, a.floats(), b.floats(), weight, @bound, edit engine.vector())
       prove if engine.has_proved_products() {
         has_grown(
           layout,
@@ -149,7 +149,7 @@ pub fn TrackedSum.carry(edit self, engine: Engine) {
       proof limbs_join(number.limbs())
       sum = TripleSum.of(number.triple())
     }
-    :columns(sum) => sum.carry(engine.vector())
+    :columns(sum) => sum.carry(@bound, engine.vector())
   }
 
   @bound = engine.layout.carried

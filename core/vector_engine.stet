@@ -1,11 +1,13 @@
 // Multiplies and reduces limbs that are kept in floats.
 
 import big { Nat }
+import ../limbs/check { check_bound }
 import ../limbs/layout { Bound, Layout }
-import ../limbs/rows { Rows, put_rows }
+import ../limbs/rows { Rows, in_rows, put_rows }
 import ../products/multiplier {
   Multiplier, can_multiply, is_clear, is_unrolled, is_updated, product_rows, square_rows,
 }
+import ../products/tiled { max_unrolled }
 import ../products/transform { Complex }
 import ../reduction/barrett { Barrett }
 import ../reduction/folding { Folding, has_spare_bits }
@@ -107,14 +109,18 @@ fn VectorEngine.multiply_long(edit self, edit a: [F64], b: [F64], bound: Bound) 
   claim @has_multiplied(a, old a, b, bound)
 
   @multiplier.multiply(edit @columns, a, b)
+  @check_columns(@columns, bound)
   @reducer.reduce(edit a, edit @columns, bound, edit @multiplier)
+  @check_limbs(a)
 }
 
 fn VectorEngine.square_long(edit self, edit a: [F64], bound: Bound) {
   claim @has_multiplied(a, old a, old a, bound)
 
   @multiplier.square(edit @columns, a)
+  @check_columns(@columns, bound)
   @reducer.reduce(edit a, edit @columns, bound, edit @multiplier)
+  @check_limbs(a)
 }
 
 // Adds a * b times a sign to the columns, by the schoolbook method.
@@ -152,6 +158,16 @@ pub fn VectorEngine.reduce(edit self, edit limbs: [F64], edit columns: [F64], bo
   }
 
   @reducer.reduce(edit limbs, edit columns, bound, edit @multiplier)
+  @check_limbs(limbs)
+}
+
+// Shorter products are proved to stay within their bounds, so only the longer ones are checked.
+pub inline fn VectorEngine.check_columns(self, columns: [F64], bound: Bound) {
+  if @layout.size > max_unrolled { check_bound(columns[..in_rows(2 * @layout.size)], bound) }
+}
+
+inline fn VectorEngine.check_limbs(self, limbs: [F64]) {
+  if @layout.size > max_unrolled { check_bound(limbs, @layout.carried) }
 }
 
 inline fn Reducer.reduce(
