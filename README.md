@@ -32,7 +32,8 @@ fn main() {
 | `add`, `sub`, `neg`, `scale` | Work word by word, with no carries until the spare bits run out. `scale` multiplies by an i32, and a factor of more than about 7 bits may need a carry pass each time. |
 | `mul`, `square` | Multiply and reduce. |
 | `new_sum`, `add_product`, `sub_product`, `drain` | Add up products, and reduce them together. |
-| `finish` | Returns the true remainder as a `big.Nat`. Finish residues to compare them. |
+| `finish` | Returns the true remainder as a `big.Nat`. |
+| `is_zero`, `are_equal` | Compare true remainders, however each was reached. |
 | `carry`, `carry_passes` | Run a carry pass early, and count those that have run. They only matter for speed. |
 
 An operation reuses its first operand's memory, so `x = field.mul(x, y)` doesn't copy x. A residue belongs to one modulus and plan, and using it with another panics, unless their 64-bit hashes are the same. A Modulus holds scratch space, so give each thread a copy. Timing depends on the values, so don't use this for secrets.

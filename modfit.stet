@@ -40,7 +40,7 @@ pub type Modulus {
       and identical(@carrier.engine.layout, old @carrier.engine.layout)
   }
 
-// A number under a modulus. One value has many forms, so finish two residues to compare them.
+// A number under a modulus. One value has many forms, so compare two residues by `are_equal`.
 // Passing one to a different modulus, or to one with a different plan, panics.
 pub type Residue { fingerprint: u64, number: Tracked }
 
@@ -155,6 +155,22 @@ pub fn Modulus.finish(self, a: Residue) -> Nat {
   claim result.value() == @value_of(a)
 
   a.number.finish(@finisher)
+}
+
+// Says whether the true remainder is zero.
+pub fn Modulus.is_zero(self, a: Residue) -> Bool {
+  require @owns(a)
+  claim result == (@value_of(a) == 0)
+
+  @finish(a).is_zero()
+}
+
+// Says whether the true remainders are the same.
+pub fn Modulus.are_equal(self, a: Residue, b: Residue) -> Bool {
+  require @owns(a), @owns(b)
+  claim result == (@value_of(a) == @value_of(b))
+
+  @finish(a).compare(@finish(b)) == 0
 }
 
 // Says whether a residue can be used with this modulus.

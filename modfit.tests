@@ -45,6 +45,25 @@ test "products and squares are true remainders" (seed: u64, shape: Shape, bits: 
   expect modulus.finish(modulus.square(product)) == remainder(a.mul(b).pow(2).to_integer(), value)
 }
 
+test "residues are compared by their true remainders" (seed: u64, shape: Shape, bits: ModulusBits) {
+  var rng = random.new(seed)
+  value = sample_modulus(edit rng, shape, bits + 1)
+  var modulus = Modulus.new(value, each(Plan.all))
+  number = random_number(edit rng, bits)
+  grown = doubled(edit modulus, modulus.load(number), 100)
+  same = modulus.load_integer(number.shl(100).to_integer().sub(value.to_integer()))
+  next = modulus.add(same, modulus.load_int(1))
+  expect modulus.are_equal(grown, same) and modulus.is_zero(modulus.sub(grown, same))
+  expect not modulus.are_equal(grown, next) and not modulus.is_zero(modulus.sub(grown, next))
+  expect modulus.is_zero(modulus.load(value))
+}
+
+test "under a modulus of 1, one is zero" {
+  modulus = Modulus.new(nat(1), each(Plan.all))
+  one = modulus.load_int(1)
+  expect modulus.is_zero(one) and modulus.are_equal(one, modulus.load_int(0))
+}
+
 test "a residue belongs to the modulus that it came from" {
   value = from_powers([200, 3])
   residue = Modulus.new(value).load_int(5)
@@ -99,6 +118,8 @@ table Call    | operands: Size {
   square      | 1
   carry       | 1
   drain       | 1
+  is_zero     | 1
+  are_equal   | 2
   add         | 2
   sub         | 2
   mul         | 2
@@ -119,6 +140,8 @@ fn call_with(take modulus: Modulus, call: Call, position: Size, other: Modulus) 
     :square => _ = modulus.square(a)
     :carry => _ = modulus.carry(a)
     :drain => _ = modulus.drain(edit sum)
+    :is_zero => _ = modulus.is_zero(a)
+    :are_equal => _ = modulus.are_equal(a, b)
     :add => _ = modulus.add(a, b)
     :sub => _ = modulus.sub(a, b)
     :mul => _ = modulus.mul(a, b)
@@ -130,7 +153,8 @@ fn call_with(take modulus: Modulus, call: Call, position: Size, other: Modulus) 
 test "mixing moduli panics, and doesn't give a wrong answer" {
   sim.allow_panics(1)
   bits = each(3, 200, 1000)
-  (own, stranger) = (Modulus.new(from_powers([bits, 0])), Modulus.new(from_powers([bits, 1])))
+  own = Modulus.new(from_powers([bits, 0]), :folding)
+  stranger = each(Modulus.new(from_powers([bits, 1])), Modulus.new(own.value, :barrett))
   call = each(Call.all)
   position = each(0..call.operands)
   call_with(own, call, position, own)
@@ -284,6 +308,8 @@ fn expect_chain(edit modulus: Modulus, seed: u64, steps: [(Register, Step)]) {
     expect residue.number.is_sound()
     residues[target] = residue
     plain[target] = remainder(exact, value).to_integer()
+    expect modulus.is_zero(residue) == plain[target].is_zero()
+    expect modulus.are_equal(residue, modulus.load_integer(plain[target]))
   }
 }
 

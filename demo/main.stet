@@ -11,7 +11,7 @@ fn is_mersenne_prime(exponent: Size) -> Bool {
   two = modulus.load_int(2)
   var s = modulus.load_int(4)
   for _ in 0..exponent - 2 { s = modulus.sub(modulus.square(s), two) }
-  modulus.finish(s).is_zero()
+  modulus.is_zero(s)
 }
 
 fn is_prime(n: Int) -> Bool {
