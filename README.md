@@ -32,6 +32,7 @@ fn main() {
 | `add`, `sub`, `neg`, `scale` | Work word by word, with no carries until the spare bits run out. `scale` multiplies by an i32, and a factor of more than about 7 bits may need a carry pass each time. |
 | `mul`, `square` | Multiply and reduce. |
 | `new_sum`, `add_product`, `sub_product`, `drain` | Add up products, and reduce them together. |
+| `inverse`, `div` | Invert a residue, or multiply by its inverse. If it has none, they fail with `NoInverse`, whose `divisor` is its greatest common divisor with the modulus. |
 | `finish` | Returns the true remainder as a `big.Nat`. |
 | `is_zero`, `are_equal` | Compare true remainders, however each was reached. |
 | `carry`, `carry_passes` | Run a carry pass early, and count those that have run. They only matter for speed. |

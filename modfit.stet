@@ -6,10 +6,13 @@
 
 pub module
 
+part division
+
 import big { Integer, Nat }
 import xxh
 import ./core/carrier { Carrier }
 import ./core/engine { Engine, is_proved_length }
+import ./core/euclid { Bezout, extended_gcd }
 import ./core/plan as planning
 import ./core/tracked { Tracked }
 import ./core/tracked_sum { TrackedSum }

@@ -119,7 +119,9 @@ table Call    | operands: Size {
   carry       | 1
   drain       | 1
   is_zero     | 1
+  inverse     | 1
   are_equal   | 2
+  div         | 2
   add         | 2
   sub         | 2
   mul         | 2
@@ -141,6 +143,8 @@ fn call_with(take modulus: Modulus, call: Call, position: Size, other: Modulus) 
     :carry => _ = modulus.carry(a)
     :drain => _ = modulus.drain(edit sum)
     :is_zero => _ = modulus.is_zero(a)
+    :inverse => _ = modulus.inverse(a) catch _ {}
+    :div => _ = modulus.div(a, sources[1].load_int(0)) catch _ {}
     :are_equal => _ = modulus.are_equal(a, b)
     :add => _ = modulus.add(a, b)
     :sub => _ = modulus.sub(a, b)
