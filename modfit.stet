@@ -6,7 +6,7 @@
 
 pub module
 
-part division
+part division, powers
 
 import big { Integer, Nat }
 import xxh
@@ -16,6 +16,7 @@ import ./core/euclid { Bezout, extended_gcd }
 import ./core/plan as planning
 import ./core/tracked { Tracked }
 import ./core/tracked_sum { TrackedSum }
+import ./limbs/convert { bits_at }
 import ./limbs/floats { floats_round_right }
 import ./limbs/meaning { modulo, remainder_will_do }
 import ./reduction/finisher { Finisher }

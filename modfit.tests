@@ -120,6 +120,8 @@ table Call    | operands: Size {
   drain       | 1
   is_zero     | 1
   inverse     | 1
+  pow         | 1
+  pow_int     | 1
   are_equal   | 2
   div         | 2
   add         | 2
@@ -145,6 +147,8 @@ fn call_with(take modulus: Modulus, call: Call, position: Size, other: Modulus) 
     :is_zero => _ = modulus.is_zero(a)
     :inverse => _ = modulus.inverse(a) catch _ {}
     :div => _ = modulus.div(a, sources[1].load_int(0)) catch _ {}
+    :pow => _ = modulus.pow(a, nat(each(0, 1, 5)))
+    :pow_int => _ = modulus.pow_int(a, each(-1, 0, 1)) catch _ {}
     :are_equal => _ = modulus.are_equal(a, b)
     :add => _ = modulus.add(a, b)
     :sub => _ = modulus.sub(a, b)
