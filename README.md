@@ -33,6 +33,7 @@ fn main() {
 | `mul`, `square` | Multiply and reduce. |
 | `new_sum`, `add_product`, `sub_product`, `drain` | Add up products, and reduce them together. |
 | `inverse`, `div` | Invert a residue, or multiply by its inverse. If it has none, they fail with `NoInverse`, whose `divisor` is its greatest common divisor with the modulus. |
+| `inverses` | Inverts a whole list for the cost of one inverse, and three products for each item. It fails with `NoInverseAt`, which has the `position` and the `divisor` of the first item that has none. |
 | `pow`, `pow_integer`, `pow_int` | Raise a residue to a `big.Nat`, a `big.Integer` or an Int. Anything to the power 0 is 1. A negative power is that power of the inverse, and fails as `inverse` does. |
 | `finish` | Returns the true remainder as a `big.Nat`. |
 | `is_zero`, `are_equal` | Compare true remainders, however each was reached. |

@@ -1,7 +1,9 @@
 import random { Rng }
 import sim
 import tasks
-import ./core/helpers { ModulusBits, Shape, from_powers, random_number, remainder, sample_modulus }
+import ./core/helpers {
+  ModulusBits, Shape, expect_panic, from_powers, random_number, remainder, sample_modulus,
+}
 
 fn nat(n: u64) -> Nat { Nat.from_u64(n) }
 
@@ -170,6 +172,15 @@ test "mixing moduli panics, and doesn't give a wrong answer" {
     reason: :panic,
     ..,
   }
+}
+
+test "under 1000, every call refuses what was loaded under 1001" {
+  plan = each(Plan.all)
+  (own, stranger) = (Modulus.new(nat(1000), plan), Modulus.new(nat(1001), plan))
+  call = each(Call.all)
+  position = each(0..call.operands)
+  call_with(own, call, position, own)
+  expect_panic(() => call_with(own, call, position, stranger))
 }
 
 test "a long chain of sums needs no carry pass" {

@@ -7,8 +7,11 @@ import big { Integer, Nat }
 const leading_bits = 62
 
 // A number times `factor` leaves the same remainder as its greatest common divisor with the
-// modulus. So if that's 1, the factor is its inverse.
+// modulus.
 pub data Bezout { divisor: Nat, factor: Integer }
+
+// Says whether the factor is the number's inverse. If it isn't, there's none.
+pub fn Bezout.is_inverse(self) -> Bool { @divisor.to_u64() == 1 }
 
 // The number times `factor` leaves the same remainder as `value`.
 data Remainder { value: Integer, factor: Integer }

@@ -74,6 +74,14 @@ test "under a modulus of 1, every power is 0" {
   expect modulus.finish(modulus.pow_int(modulus.load_int(5), -3)) == nat(0)
 }
 
+test "an even number's powers reach zero under a power of two" {
+  var modulus = Modulus.new(from_powers([64]), each(Plan.all))
+  six = modulus.load_int(6)
+  last = modulus.pow_int(six, 63)
+  expect modulus.finish(last) == from_powers([63]) and not modulus.is_zero(last)
+  expect modulus.is_zero(modulus.pow_int(six, 64))
+}
+
 test "squaring 5 settles on its own square under a long power of ten" {
   var modulus = Modulus.new(nat(10).pow(3220), each(Plan.all))
   power = modulus.pow(modulus.load_int(5), from_powers([3220]))
