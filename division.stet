@@ -20,37 +20,107 @@ NoInverseAt is Shown {
   }
 }
 
+// The greatest common divisor of a residue's true remainder and the modulus.
+pub spec fn Modulus.divisor_of(self, a: Residue) -> Int { gcd(@value_of(a), @value.value()) }
+
+// Says whether b is sound, and a times b leaves the same remainder as 1.
+pub spec fn Modulus.inverts(self, b: Residue, a: Residue) -> Bool {
+  @is_sound(b) and are_inverses(@value_of(a), @value_of(b), @value.value())
+}
+
 // Returns the residue that gives 1 when it's multiplied by a.
 pub fn Modulus.inverse(self, a: Residue) -> Residue fails NoInverse {
   require @owns(a)
+  claim fails == (@divisor_of(a) != 1)
+  claim if fails NoInverse(failure) { failure.divisor.value() == @divisor_of(a) }
+  claim if succeeds { @inverts(result, a) }
 
   found = @bezout(a)
   if not found.is_inverse() { fail NoInverse { divisor: found.divisor } }
+  proof remainder_will_do(0, @value_of(a), found.factor.value(), @value.value())
   @load_integer(found.factor)
 }
 
 // Multiplies a by the inverse of b. It fails if there's none, even where some quotient would fit.
 pub fn Modulus.div(edit self, take a: Residue, b: Residue) -> Residue fails NoInverse {
   require @owns(a), @owns(b)
+  claim fails == (@divisor_of(b) != 1)
+  claim if fails NoInverse(failure) { failure.divisor.value() == @divisor_of(b) }
+  claim if succeeds and @has_proved_products() and @is_sound(a) {
+    @is_sound(result) and @reduced(@value_of(result) * @value_of(b)) == @value_of(a)
+  }
 
-  @mul(a, @inverse(b))
+  inverse = @inverse(b)
+  proof divisors.quotient_times_divisor(
+    @value_of(a),
+    @value_of(b),
+    @value_of(inverse),
+    @value.value(),
+  )
+  @mul(a, inverse)
+}
+
+pub spec fn Modulus.values_of(self, residues: [Residue]) -> [Int] {
+  claim result.size == residues.size
+  claim every i in 0..residues.size { result[i] == @value_of(residues[i]) }
+
+  residues.map(a => @value_of(a))
+}
+
+// Says whether it names the first of the numbers that has no inverse, and that number's divisor.
+pub spec fn NoInverseAt.is_first_of(self, numbers: [Int], modulus: Int) -> Bool {
+  @position < numbers.size
+    and @divisor.value() == gcd(numbers[@position], modulus)
+    and @divisor.value() != 1
+    and every i in 0..@position { gcd(numbers[i], modulus) == 1 }
 }
 
 // Returns each residue's inverse, or fails for the first that has none. It only inverts their
 // product, and gets the rest by three products each, which is Montgomery's trick.
 pub fn Modulus.inverses(edit self, residues: [Residue]) -> List<Residue> fails NoInverseAt {
+  spec is_covered = (old self).has_proved_products()
+    and every a in residues { (old self).is_sound(a) }
+  spec values = (old self).values_of(residues)
+  spec modulus = (old @value).value()
   require residues.all(a => @owns(a))
+  claim if succeeds { result.size == residues.size }
+  claim if succeeds and is_covered {
+    every i, a in residues { @inverts(result[i], a) }
+  }
+
+  claim if fails NoInverseAt(failure) and is_covered { failure.is_first_of(values, modulus) }
 
   // Each answer starts as the product of the residues before it.
   var answers = List<Residue>(), product = @load_int(1)
   answers.reserve(residues.size)
-  for a in residues {
+  for i, a in residues {
+    invariant answers.size == i
+    invariant if is_covered {
+      @hold_products(answers, values) and @is_product(product, values, i)
+    }
+
     answers.push(product)
     product = @mul(product, a)
   }
 
   var inverse = @inverse(product) catch _ { fail @first_failure(residues, answers) }
   for i in reverse 0..residues.size {
+    invariant answers.size == residues.size
+    invariant if is_covered { @hold_products(answers[..i], values) }
+    invariant if is_covered {
+      @is_sound(inverse)
+        and are_inverses(product_of(values, i, modulus), @value_of(inverse), modulus)
+    }
+
+    invariant if is_covered {
+      every k in i..residues.size { @inverts(answers[k], residues[k]) }
+    }
+
+    proof {
+      inverse_of_factor(values[i], product_of(values, i, modulus), @value_of(inverse), modulus)
+      inverse_of_factor(product_of(values, i, modulus), values[i], @value_of(inverse), modulus)
+    }
+
     // The inverse is on the right of both, so that a long one is only transformed once.
     edit answer = answers[i]
     answer = @mul(answer, inverse)
@@ -60,14 +130,38 @@ pub fn Modulus.inverses(edit self, residues: [Residue]) -> List<Residue> fails N
   answers
 }
 
+// Says whether a residue is sound, and is the product of the first `count` values.
+spec fn Modulus.is_product(self, a: Residue, values: [Int], count: Int) -> Bool {
+  @is_sound(a) and @value_of(a) == product_of(values, count, @value.value())
+}
+
+spec fn Modulus.hold_products(self, products: [Residue], values: [Int]) -> Bool {
+  every i in 0..products.size { @is_product(products[i], values, i) }
+}
+
 // Finds the first residue with no inverse, by bisecting the products of those before each one.
 fn Modulus.first_failure(self, residues: [Residue], products: [Residue]) -> NoInverseAt {
+  spec values = @values_of(residues)
+  spec modulus = @value.value()
+  spec is_covered =
+    @hold_products(products, values) and gcd(product_of(values, values.size, modulus), modulus) != 1
+  claim if is_covered { result.is_first_of(values, modulus) }
+
   var low = 0, high = residues.size
+  proof coprime_factors(values, 0, modulus)
   while high - low > 1 {
+    invariant 0 <= low <= high <= residues.size
+    invariant if is_covered {
+      gcd(product_of(values, low, modulus), modulus) == 1
+        and gcd(product_of(values, high, modulus), modulus) != 1
+    }
+
     middle = (low + high) / 2
     if @bezout(products[middle]).is_inverse() { low = middle } else { high = middle }
   }
 
+  proof coprime_factors(values, low, modulus)
+  proof coprime_factors(values, high, modulus)
   NoInverseAt { position: low, divisor: @bezout(residues[low]).divisor }
 }
 

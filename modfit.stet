@@ -11,6 +11,7 @@ part division, powers
 import big { Integer, Nat }
 import xxh
 import ./core/carrier { Carrier }
+import ./core/divisors { are_inverses, coprime_factors, gcd, inverse_of_factor, product_of }
 import ./core/engine { Engine, is_proved_length }
 import ./core/euclid { Bezout, extended_gcd }
 import ./core/plan as planning
