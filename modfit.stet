@@ -14,12 +14,15 @@ import ./core/carrier { Carrier }
 import ./core/divisors { are_inverses, coprime_factors, gcd, inverse_of_factor, product_of }
 import ./core/engine { Engine, is_proved_length }
 import ./core/euclid { Bezout, extended_gcd }
+import ./core/exponents {
+  bits_from, mask_reads_bits, power_of, powers_multiply, powers_of_inverses, window_is_read,
+}
 import ./core/plan as planning
 import ./core/tracked { Tracked }
 import ./core/tracked_sum { TrackedSum }
 import ./limbs/convert { bits_at }
 import ./limbs/floats { floats_round_right }
-import ./limbs/meaning { modulo, remainder_will_do }
+import ./limbs/meaning { modulo, remainder_will_do, two_to, two_to_sum }
 import ./reduction/finisher { Finisher }
 
 // How products are reduced, which is `:folding` or `:barrett`. Both give the same answers.
