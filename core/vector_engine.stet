@@ -1,7 +1,7 @@
 // Multiplies and reduces limbs that are kept in floats.
 
 import big { Nat }
-import ../limbs/check { check_bound }
+import ../limbs/check { are_inside, check_bound }
 import ../limbs/layout { Bound, Layout }
 import ../limbs/rows { Rows, in_rows, put_rows }
 import ../products/multiplier {
@@ -50,6 +50,13 @@ pub spec fn VectorEngine.has_multiplied(
 ) -> Bool {
   not (is_unrolled(@layout) and a.size == @layout.word_count and can_multiply(@layout, a, b, bound))
     or @layout.is_reduced(limbs, @layout.number_in(a) * @layout.number_in(b), @modulus.value())
+}
+
+// Says whether some words are within a bound, at the lengths where products aren't proved.
+pub spec fn VectorEngine.has_checked(self, words: [F64], count: Int, bound: Bound) -> Bool {
+  @layout.method is :scalar
+    or is_unrolled(@layout)
+    or (0 <= count <= words.size and are_inside(words[..count], bound))
 }
 
 pub fn VectorEngine.new(modulus: Nat, layout: Layout, plan: Plan) -> VectorEngine {
@@ -107,6 +114,7 @@ pub simd fn VectorEngine.square_short<n>(self, edit a: [F64], bound: Bound) {
 
 fn VectorEngine.multiply_long(edit self, edit a: [F64], b: [F64], bound: Bound) {
   claim @has_multiplied(a, old a, b, bound)
+  claim @has_checked(a, a.size, @layout.carried)
 
   @multiplier.multiply(edit @columns, a, b)
   @check_columns(@columns, bound)
@@ -116,6 +124,7 @@ fn VectorEngine.multiply_long(edit self, edit a: [F64], b: [F64], bound: Bound) 
 
 fn VectorEngine.square_long(edit self, edit a: [F64], bound: Bound) {
   claim @has_multiplied(a, old a, old a, bound)
+  claim @has_checked(a, a.size, @layout.carried)
 
   @multiplier.square(edit @columns, a)
   @check_columns(@columns, bound)
@@ -157,12 +166,16 @@ pub fn VectorEngine.reduce(edit self, edit limbs: [F64], edit columns: [F64], bo
     @layout.is_reduced(limbs, @layout.columns_value(old columns), @modulus.value())
   }
 
+  claim @has_checked(limbs, limbs.size, @layout.carried)
+
   @reducer.reduce(edit limbs, edit columns, bound, edit @multiplier)
   @check_limbs(limbs)
 }
 
 // Shorter products are proved to stay within their bounds, so only the longer ones are checked.
 pub inline fn VectorEngine.check_columns(self, columns: [F64], bound: Bound) {
+  claim @has_checked(columns, 2 * @layout.size, bound)
+
   if @layout.size > max_unrolled { check_bound(columns[..in_rows(2 * @layout.size)], bound) }
 }
 

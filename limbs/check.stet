@@ -4,12 +4,19 @@
 import ./layout { Bound }
 import ./rows { Row, lanes, row_at }
 
+pub spec fn are_inside(words: [F64], bound: Bound) -> Bool {
+  every i in 0..words.size { words[i].abs() <= F64(bound) }
+}
+
 // Panics unless every word is within the bound.
 pub simd fn check_bound(words: [F64], bound: Bound) {
   require words.size % lanes == 0
+  claim are_inside(words, bound)
 
   var outside: u8 = 0
   for index in 0..words.size / lanes {
+    invariant outside != 0 or are_inside(words[..index * lanes], bound)
+
     outside |= lanes_outside(row_at(words, index * lanes), F64(bound))
   }
 
@@ -18,6 +25,8 @@ pub simd fn check_bound(words: [F64], bound: Bound) {
 
 // Returns a bit for each lane that's beyond the limit, or isn't a number.
 inline fn lanes_outside(row: Row, limit: F64) -> u8 {
+  claim result != 0 or every lane in 0..lanes { row[lane].abs() <= limit }
+
   var outside: u8 = 0
   for lane in 0..lanes {
     outside |= if row[lane].abs() <= limit { 0 } else { u8(1) << lane }
