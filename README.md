@@ -22,6 +22,14 @@ fn main() {
   field.add_product(edit sum, b, b)
   field.sub_product(edit sum, b, field.load_int(5))
   Console.print("{field.finish(field.drain(edit sum))}")  // 24
+
+  // Under a prime, the power prime - 2 is the inverse.
+  inverse = field.pow(b, prime.to_integer().sub_int(2).magnitude)
+  quotient = field.div(a, b) catch failure {
+    return Console.print("{failure.divisor} divides both b and the modulus")
+  }
+
+  Console.print("{field.are_equal(quotient, field.mul(a, inverse))}")  // true
 }
 ```
 

@@ -2,13 +2,16 @@
 // tests. It also runs the real vector instructions, which those don't.
 
 import big { Integer, Nat }
-import modfit { Modulus, Plan, ProductSum }
+import modfit { Modulus, NoInverseAt, Plan, ProductSum }
 import random { Rng }
 import ../core/engine { layout_for }
 import ../core/plan { plan_for }
 
 // A dense modulus of more bits than this takes too long to fold.
 const max_dense_fold = 200_000
+
+// Above this, an inverse takes too long to try under every modulus.
+const max_inverted = 70_000
 
 fn power(exponent: Size) -> Integer { Integer.from_int(1).shl(exponent) }
 
@@ -76,6 +79,42 @@ fn check_long_sum(edit rng: Rng, value: Integer, plan: Plan, max_count: Size) {
   }
 }
 
+// Works out a power and a quotient, and inverts a list.
+fn check_division(value: Nat, plans: [Plan]) {
+  bits = value.bit_length()
+  var rng = random.new(bits)
+  (a, b) = (random_bits(edit rng, bits).magnitude, random_bits(edit rng, bits).magnitude)
+  exponent = random_bits(edit rng, 14).magnitude
+  expected = big.pow_mod(a, exponent, value)
+  divisor = b.gcd(value)
+  for plan in plans {
+    var modulus = Modulus.new(value, plan)
+    (x, y) = (modulus.pow(modulus.load(a), exponent), modulus.load(b))
+    is_right = {
+      inverses = modulus.inverses([modulus.load_int(-1), y, modulus.square(y)])
+      big.mul_mod(modulus.finish(modulus.div(x, y)), b, value) == expected
+        and modulus.are_equal(modulus.mul(inverses[1], y), modulus.load_int(1))
+        and modulus.are_equal(modulus.square(inverses[1]), inverses[2])
+    } catch failure {
+      failure is NoInverseAt(first) and first.position == 1 and first.divisor == divisor
+    }
+
+    if not is_right or modulus.finish(x) != expected {
+      panic("the {plan} plan has a wrong power or quotient for a modulus of {bits} bits")
+    }
+  }
+}
+
+// Under a Mersenne prime p, the power p - 2 is the inverse. That chains a product for each bit.
+fn check_long_power(bits: Size, plan: Plan) {
+  var modulus = Modulus.new(power(bits).sub_int(1).magnitude, plan), rng = random.new(bits)
+  number = random_bits(edit rng, bits).magnitude
+  inverse = modulus.pow(modulus.load(number), power(bits).sub_int(3).magnitude)
+  if big.mul_mod(modulus.finish(inverse), number, modulus.value) != Nat.from_u64(1) {
+    panic("the {plan} plan is wrong for a power of {bits} bits")
+  }
+}
+
 fn drained(edit modulus: Modulus, take sum: ProductSum) -> Nat {
   modulus.finish(modulus.drain(edit sum))
 }
@@ -86,6 +125,7 @@ fn check_length(edit rng: Rng, bits: Size, max_products: Size) {
     plans = Plan.all.filter(plan => can_fold or plan is :barrett)
     check(edit rng, value, plans)
     for plan in plans { check_long_sum(edit rng, value, plan, max_products) }
+    if bits <= max_inverted { check_division(value.magnitude, plans) }
   }
 }
 
@@ -118,4 +158,7 @@ fn main() {
 
   // Each of these is close to the longest that its transform's errors allow.
   for bits in [368_000, 687_000, 2_550_000] { check_length(edit rng, bits, 100) }
+  for bits in [1279, 2203, 2281, 3217, 4253, 4423, 9689, 19_937, 44_497] {
+    for plan in Plan.all { check_long_power(bits, plan) }
+  }
 }

@@ -12,4 +12,5 @@ cd caller
 stet add "$package" local/modfit
 awk '/^```/ { inside = /stet/; next } inside' "$package/README.md" > src/main.stet
 test "$(stet run src/main.stet)" = "folding: 19
-24"
+24
+true"
