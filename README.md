@@ -1,5 +1,5 @@
 # modfit
-A Stet package for doing a great many sums and products under one long modulus, odd or even. It inspects the modulus once. If that's close to a power of two or has few signed bits, it plans to fold each product's high words into its low ones, and otherwise it prepares a Barrett reciprocal. Words have spare bits whose growth is tracked, so carries wait until they're needed.
+A Stet package for doing a great many sums, products, powers and quotients under one long modulus, odd or even. It inspects the modulus once. If that's close to a power of two or has few signed bits, it plans to fold each product's high words into its low ones, and otherwise it prepares a Barrett reciprocal. Words have spare bits whose growth is tracked, so carries wait until they're needed.
 
 Add it to your project with `stet add PATH/TO/modfit local/modfit`, and then:
 
@@ -52,21 +52,21 @@ An operation reuses its first operand's memory, so `x = field.mul(x, y)` doesn't
 demo/main.stet finds Mersenne primes and the last digits of a huge Fibonacci number. Build it with `stet build demo/main.stet -o tmp/demo`, and run `tmp/demo`.
 
 ## Speed
-These are nanoseconds for one operation on a shared AMD EPYC with AVX-512, from bench/main.stet, which builds as the demo does. They vary by about 30% with what else the machine is doing.
+These are nanoseconds for one operation on a shared Intel Xeon with AVX-512, from bench/main.stet, which builds as the demo does. They vary by about 30% with what else the machine is doing.
 
 | Modulus | Plan | `mul` | `square` | `add_product` | `add` | `big.mul_mod` |
 |-|-|-:|-:|-:|-:|-:|
-| 2^255 - 19 | folding | 37 | 39 | 10 | 6 | 105 |
-| P-256 | folding | 38 | 39 | 11 | 5 | 104 |
-| 2^521 - 1 | folding | 61 | 58 | 24 | 5 | 263 |
-| 2^2203 - 1 | folding | 256 | 238 | 182 | 8 | 2,472 |
-| 3 * 2^2208 + 1 | folding | 394 | 335 | 182 | 8 | 2,414 |
-| 2^44497 - 1 | folding | 9,156 | 9,031 | 4,351 | 70 | 797,000 |
-| 64 random bits | Barrett | 18 | 16 | 7 | 1 | 36 |
-| 256 random bits | Barrett | 53 | 55 | 10 | 6 | 110 |
-| 1,024 random bits | Barrett | 144 | 130 | 50 | 5 | 606 |
-| 4,096 random bits | Barrett | 1,193 | 984 | 576 | 21 | 7,250 |
-| 65,536 random bits | Barrett | 37,562 | 40,750 | 9,500 | 133 | 1,744,000 |
+| 2^255 - 19 | folding | 31 | 33 | 13 | 2 | 65 |
+| P-256 | folding | 35 | 35 | 13 | 2 | 65 |
+| 2^521 - 1 | folding | 54 | 51 | 26 | 3 | 182 |
+| 2^2203 - 1 | folding | 275 | 229 | 215 | 5 | 1,667 |
+| 3 * 2^2208 + 1 | folding | 417 | 369 | 215 | 5 | 1,585 |
+| 2^44497 - 1 | folding | 9,687 | 9,593 | 4,710 | 54 | 471,000 |
+| 64 random bits | Barrett | 15 | 12 | 5 | 2 | 24 |
+| 256 random bits | Barrett | 42 | 44 | 13 | 2 | 67 |
+| 1,024 random bits | Barrett | 139 | 122 | 55 | 3 | 416 |
+| 4,096 random bits | Barrett | 1,414 | 1,183 | 702 | 8 | 4,578 |
+| 65,536 random bits | Barrett | 49,000 | 47,625 | 11,546 | 104 | 996,000 |
 
 Up to 129 bits, or 85 under folding, a number is three Ints. Longer ones are kept in floats, with up to 48 bits in each, and multiplied eight at a time. With AVX2 alone, that takes up to four times as long.
 
@@ -74,21 +74,42 @@ From about 4,300 bits, products use Fourier transforms, and the transform of the
 
 If you ask for `:folding` where it wouldn't be chosen, a product's time may grow with the square of the length. At a million bits, that can be over 100 times as long as under Barrett.
 
+These are from bench/powers.stet, on the same machine. The power has a random exponent of 1,024 bits, and a *full* power has one as long as the modulus. The list has 2,000 items, and its one inverse is left out.
+
+| Modulus | `pow`, in µs | Products for each bit | `inverse`, in µs | Share of a full power | `inverses`: products for each item |
+|-|-:|-:|-:|-:|-:|
+| 2^61 - 1 | 14 | 1.23 | 0.4 | 48% | 3.8 |
+| 2^255 - 19 | 40 | 1.07 | 2.5 | 26% | 2.6 |
+| 2^521 - 1 | 63 | 1.13 | 6.0 | 19% | 3.1 |
+| 2^2203 - 1 | 292 | 1.02 | 33 | 5.3% | 3.2 |
+| 2^44497 - 1 | 12,111 | 1.20 | 3,731 | 0.7% | 4.0 |
+| 64 random bits | 18 | 1.20 | 0.6 | 51% | 3.6 |
+| 256 random bits | 53 | 1.24 | 2.5 | 19% | 2.9 |
+| 1,024 random bits | 150 | 1.07 | 13 | 8.4% | 3.1 |
+| 4,096 random bits | 1,446 | 0.99 | 80 | 1.4% | 3.1 |
+| 65,536 random bits | 58,982 | 1.19 | 7,879 | 0.2% | 3.5 |
+
+A list always does three products for each item. They're compared here with a `mul` whose factor repeats, which saves a transform that two of those three can't. A list that fails takes one product for each item, and an inverse for each halving of its length. A negative power takes an inverse as well as the power. An inverse's time grows with the square of the length, to about 2 seconds at a million bits.
+
 bench/load.stet times whole jobs, from loading to finishing: a chain of squares, Horner's rule, a matrix product and an elliptic-curve formula.
 
 ## What's proved
-A call is *right* if its answer has the true remainder, and each word that it leaves is a whole number within its tracked bound, as long as its operands' words were within theirs. The claims are on the calls in modfit.stet.
+A call is *right* if its answer has the true remainder, and each word that it leaves is a whole number within its tracked bound, as long as its operands' words were within theirs. The claims are on the calls in modfit.stet, powers.stet and division.stet.
 
 | These calls are right | Under folding | Under Barrett | Assuming |
 |-|-|-|-|
-| Loading and `finish` | any modulus | any modulus | |
+| Loading, `finish`, `is_zero`, `are_equal` and `inverse` | any modulus | any modulus | |
 | `add`, `sub`, `neg`, `scale` and `carry` | any modulus | any modulus | IEEE rounding |
 | Every call | up to 85 bits | up to 129 bits | |
 | Every call | up to 1,373 bits | up to 1,417 bits | IEEE rounding |
 
-So at the lengths where every call is right, no word overflows, a chain of any length finishes with the true remainder, and both plans give the same answer. proved.stet shows that for every chain of calls on two residues and a sum.
+So at the lengths where every call is right, no word overflows, a chain of any length finishes with the true remainder, and both plans give the same answer. proved.stet shows that for every chain of sums, products and `pow` on two residues and a sum.
+
+At those lengths, a quotient times its divisor is what was divided, a negative power times the positive one is 1, and each item of a list times its inverse is 1. A list that fails names its first item with no inverse, and that item's own divisor.
 
 These hold under any modulus:
+- A residue's true remainder times its inverse's leaves the remainder of 1.
+- `inverse`, `div` and a negative power fail exactly when there's no inverse, and give the greatest common divisor of the true remainder and the modulus.
 - A finished value is never negative, and is less than the modulus.
 - The tracked bounds let any two carried numbers be added, multiplied, or multiplied into a carried sum. So no call panics because carrying left too little room.
 - Each layout of limbs leaves its reduction enough room for the largest columns that it accepts, and for the most that its quotient may be out. Beyond the table's last row, that's about the method in exact arithmetic, and not about the code. For Barrett by transforms, it also takes as given that the estimate loses at most 2.
@@ -100,18 +121,19 @@ The proofs stop here:
 
 ## What's checked at run time
 - Each call panics if a residue or a sum has another modulus's hash, or another size.
-- Above 1,373 bits under folding, or 1,417 under Barrett, a call panics if a word has outgrown its tracked bound. That covers each column of a product before it's reduced, each column of a sum whenever products are added to it, and each limb that a reduction leaves. It costs a product about 2% to 6%.
+- Above 1,373 bits under folding, or 1,417 under Barrett, a call panics if a word has outgrown its tracked bound. That covers each column of a product before it's reduced, each column of a sum whenever products are added to it, and each limb that a reduction leaves. It costs a product about 4%, and from 1% to 8% in single measurements.
 - A reduction of columns in memory panics if the highest is more than its layout allows. `drain` trims such a column first.
 - Indexes and Int arithmetic that aren't proved safe are guarded.
 
 ## What's only tested
-**Products and sums of products above 1,373 bits under folding, or 1,417 under Barrett.** That covers multiplying by tiles or by transforms, and the reductions that follow. Their words are checked against their tracked bounds. It's only tested that those words are whole numbers with the true remainder, and so that the plans agree there. The working sums inside a product or a reduction have no tracked bounds, and aren't checked themselves. That the checked words leave them room is proved of the method, and only tested of the code.
+**Products and sums of products above 1,373 bits under folding, or 1,417 under Barrett.** That covers multiplying by tiles or by transforms, and the reductions that follow. It also covers what's built on them: the value of a power or a quotient, and both the answers and the failure of `inverses`. Their words are checked against their tracked bounds. It's only tested that those words are whole numbers with the true remainder, and so that the plans agree there. The working sums inside a product or a reduction have no tracked bounds, and aren't checked themselves. That the checked words leave them room is proved of the method, and only tested of the code.
 
 A transform's rounding errors are kept under a half by a published worst-case bound, which limbs/layout.stet cites. It's proved that the tracked bounds keep to its formula, for any one product and for all those of a sum that share an inverse transform. The formula itself is taken on trust, and so is that it holds for this kind of transform. The accuracy of the roots, and products of the heaviest factors that are allowed, are tested.
 
 The tests compare with big's plain arithmetic, on:
 - generated chains of calls under moduli of up to 13,000 bits, which start from numbers up to three times as long
+- powers, quotients and lists at every length of modulus from 3 to 4,700 bits and some up to 70,000, and full powers under Mersenne primes of up to 44,497 bits
 - words and columns that are filled to their limits
 - sums of hundreds of like-signed products whose factors fill their highest limbs, at every length of modulus from 3 to 4,700 bits, and some up to 2,550,000
 
-Which plan is chosen, that a chosen fold's work grows no faster than the length, and how few carry passes a chain needs, are only tested too.
+Which plan is chosen, that a chosen fold's work grows no faster than the length, and how few carry passes a chain needs, are only tested too. The speeds are only measured.

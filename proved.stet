@@ -15,6 +15,7 @@ pub type Step =
   | scale(i32)
   | mul
   | square
+  | pow(Nat)
   | carry
   | add_product
   | sub_product
@@ -32,6 +33,7 @@ spec fn Plain.after(self, step: Step, modulus: Int) -> Plain {
     :scale(factor) => Plain { ..self, x: modulo(@x * factor, modulus) }
     :mul => Plain { ..self, x: modulo(@x * @y, modulus) }
     :square => Plain { ..self, x: modulo(@x * @x, modulus) }
+    :pow(exponent) => Plain { ..self, x: modulo(@x.power(exponent.value()), modulus) }
     :carry => self
     :add_product => Plain { ..self, sum: modulo(@sum + @x * @y, modulus) }
     :sub_product => Plain { ..self, sum: modulo(@sum - @x * @y, modulus) }
@@ -68,6 +70,7 @@ fn Registers.take_step(edit self, step: Step, edit modulus: Modulus, plain: Proo
     :scale(factor) => @x = modulus.scale(@x, factor)
     :mul => @x = modulus.mul(@x, @y)
     :square => @x = modulus.square(@x)
+    :pow(exponent) => @x = modulus.pow(@x, exponent)
     :carry => @x = modulus.carry(@x)
     :add_product => modulus.add_product(edit @sum, @x, @y)
     :sub_product => modulus.sub_product(edit @sum, @x, @y)
