@@ -94,7 +94,6 @@ pub fn Modulus.inverses(edit self, residues: [Residue]) -> List<Residue> fails N
   var answers = List<Residue>(), product = @load_int(1)
   answers.reserve(residues.size)
   for i, a in residues {
-    invariant answers.size == i
     invariant if is_covered {
       @hold_products(answers, values) and @is_product(product, values, i)
     }
@@ -105,7 +104,6 @@ pub fn Modulus.inverses(edit self, residues: [Residue]) -> List<Residue> fails N
 
   var inverse = @inverse(product) catch _ { fail @first_failure(residues, answers) }
   for i in reverse 0..residues.size {
-    invariant answers.size == residues.size
     invariant if is_covered { @hold_products(answers[..i], values) }
     invariant if is_covered {
       @is_sound(inverse)
@@ -148,7 +146,6 @@ fn Modulus.first_failure(self, residues: [Residue], products: [Residue]) -> NoIn
   claim if is_covered { result.is_first_of(values, modulus) }
 
   var low = 0, high = residues.size
-  proof coprime_factors(values, 0, modulus)
   while high - low > 1 {
     invariant 0 <= low <= high <= residues.size
     invariant if is_covered {

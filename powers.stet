@@ -78,7 +78,7 @@ pub fn Modulus.pow_int(edit self, take a: Residue, exponent: Int) -> Residue fai
   @pow_integer(a, Integer.from_int(exponent))
 }
 
-// A wider window would save under 4% of the products, and the table would double with each bit.
+// One more bit would double the table, and save under 2% of the products.
 type WindowWidth = Int where 1 <= it <= 6
 
 // Each width takes the fewest products for a random exponent of these lengths, with its table's.

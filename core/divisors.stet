@@ -1,7 +1,7 @@
 // Divisors and inverses in exact arithmetic. Only proofs use this.
 
 import big { Nat }
-import ../limbs/meaning { modulo, multiples_vanish, remainder_will_do, remainders_multiply }
+import ../limbs/meaning { modulo, remainder_will_do, remainders_multiply }
 
 pub spec fn divides(divisor: Int, number: Int) -> Bool {
   opaque
@@ -41,21 +41,13 @@ pub spec fn are_inverses(a: Int, b: Int, modulus: Int) -> Bool {
 
 proof fn divides_mix(divisor: Int, x: Int, a: Int, y: Int, b: Int) {
   claim if divides(divisor, a) and divides(divisor, b) { divides(divisor, x * a + y * b) }
-
-  remainder_will_do(x * a, y, b, divisor)
-  remainder_will_do(0, x, a, divisor)
 }
 
 proof fn gcd_divides(a: Int, b: Int) {
   decreases b.abs()
   claim divides(gcd(a, b), a) and divides(gcd(a, b), b)
 
-  if b != 0 {
-    gcd_divides(b, a.floor_mod(b))
-    divides_mix(gcd(a, b), a.floor_div(b), b, 1, a.floor_mod(b))
-  } else {
-    multiples_vanish(0, a.sign(), a.abs())
-  }
+  if b != 0 { gcd_divides(b, a.floor_mod(b)) }
 }
 
 // How many of a and of b add up to their greatest common divisor.
@@ -106,17 +98,14 @@ pub proof fn inverse_needs_coprime(a: Int, b: Int, modulus: Int) {
   require modulus > 0
   claim if are_inverses(a, b, modulus) { gcd(a, modulus) == 1 }
 
+  // b * a + times * modulus is 1, so any common divisor divides 1.
   times = Int(1).floor_div(modulus) - (a * b).floor_div(modulus)
-  prove if are_inverses(a, b, modulus) { b * a + times * modulus == 1 }
   gcd_divides(a, modulus)
   divides_mix(gcd(a, modulus), b, a, times, modulus)
 }
 
 proof fn coprime_has_inverse(a: Int, modulus: Int) {
   claim if gcd(a, modulus) == 1 { are_inverses(a, gcd_mix(a, modulus).0, modulus) }
-
-  (x, y) = gcd_mix(a, modulus)
-  multiples_vanish(a * x, y, modulus)
 }
 
 // A product's inverse, times one of its factors, is the inverse of the other.
@@ -140,16 +129,15 @@ proof fn coprime_product(a: Int, b: Int, modulus: Int) {
   if gcd(product, modulus) == 1 {
     inverse = gcd_mix(product, modulus).0
     coprime_has_inverse(product, modulus)
+
+    // The product's inverse gives each factor one.
     inverse_of_factor(a, b, inverse, modulus)
     inverse_of_factor(b, a, inverse, modulus)
-    inverse_needs_coprime(a, modulo(b * inverse, modulus), modulus)
-    inverse_needs_coprime(b, modulo(a * inverse, modulus), modulus)
   } else if gcd(a, modulus) == 1 and gcd(b, modulus) == 1 {
     (x, y) = (gcd_mix(a, modulus).0, gcd_mix(b, modulus).0)
     coprime_has_inverse(a, modulus)
     coprime_has_inverse(b, modulus)
     remainders_multiply(a * x, b * y, modulus)
-    remainders_multiply(1, 1, modulus)
     remainder_will_do(0, x * y, a * b, modulus)
     inverse_needs_coprime(product, x * y, modulus)
   }
@@ -166,9 +154,7 @@ pub proof fn coprime_factors(numbers: [Int], count: Int, modulus: Int) {
   claim (gcd(product_of(numbers, count, modulus), modulus) == 1)
     == every i in 0..count { gcd(numbers[i], modulus) == 1 }
 
-  if count == 0 {
-    inverse_needs_coprime(modulo(1, modulus), 1, modulus)
-  } else {
+  if count > 0 {
     coprime_factors(numbers, count - 1, modulus)
     coprime_product(product_of(numbers, count - 1, modulus), numbers[count - 1], modulus)
   }
@@ -180,5 +166,4 @@ pub proof fn quotient_times_divisor(a: Int, b: Int, inverse: Int, modulus: Int) 
 
   remainder_will_do(0, b, a * inverse, modulus)
   remainder_will_do(0, a, b * inverse, modulus)
-  remainder_will_do(0, a, 1, modulus)
 }

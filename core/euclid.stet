@@ -4,7 +4,7 @@
 part proofs/euclid
 
 import big { Integer, Nat }
-import ../limbs/meaning { modulo, multiples_vanish, remainder_will_do }
+import ../limbs/meaning { modulo, remainder_will_do }
 import ./divisors { gcd, mixes_keep_gcd }
 
 // With this many, no remainder or coefficient of a step overflows an Int, nor does a sum of two.
@@ -51,8 +51,6 @@ pub fn extended_gcd(number: Nat, modulus: Nat) -> Bezout {
 
   var large = Remainder { value: modulus.to_integer(), factor: Integer.from_int(0) }
   var small = Remainder { value: number.to_integer(), factor: Integer.from_int(1) }
-  proof multiples_vanish(0, 1, modulus.value())
-  proof mixes_keep_gcd(number.value(), modulus.value(), 0, 1, 1, 0)
   while not small.value.is_zero() {
     invariant large.is_from(number, modulus) and small.is_from(number, modulus)
     invariant gcd(large.value.value(), small.value.value()) == gcd(number.value(), modulus.value())
@@ -65,7 +63,6 @@ pub fn extended_gcd(number: Nat, modulus: Nat) -> Bezout {
       proof {
         quotient = a.value.value().floor_div(b.value.value())
         mix_is_from(small, 1, a, -quotient, b, number, modulus)
-        mixes_keep_gcd(a.value.value(), b.value.value(), 0, 1, 1, -quotient)
       }
     } else {
       (large, small) = (steps.large.of(large, small), steps.small.of(large, small))
@@ -110,6 +107,7 @@ fn certain_steps(large: Nat, small: Nat) -> Steps {
   shift = max(large.bit_length() - leading_bits, 0)
   var a = leading_part(large, shift), b = leading_part(small, shift), steps = no_steps
   while b != 0 {
+    // Each step only changes the sign of the determinant.
     invariant steps.can_be_undone()
 
     (next, rest) = (steps.followed_by(a / b), a % b)

@@ -34,10 +34,7 @@ pub proof fn powers_of_inverses(a: Int, b: Int, exponent: Int, modulus: Int) {
   if exponent > 0 {
     powers_of_inverses(a, b, exponent - 1, modulus)
     remainders_multiply(a * b, a.power(exponent - 1) * b.power(exponent - 1), modulus)
-    remainders_multiply(1, 1, modulus)
   }
-
-  remainder_will_do(0, a.power(exponent), b.power(exponent), modulus)
 }
 
 // The number that an exponent's bits make, from `start` up.
@@ -70,7 +67,6 @@ pub proof fn mask_reads_bits(exponent: Nat, start: Size, end: Size, bits: Int) {
   claim bits_from(number, start) == bits_from(number, end) * two_to(end - start) + bits
   claim if start < end and end == exponent.bit_length() { bits != 0 }
 
-  unfold bits_from(number, start)
   mask_is_remainder(bits_from(number, start), end - start)
   bits_split(number, start, end - start)
   if start < end { two_to_grows(start, end - 1) }
@@ -78,7 +74,7 @@ pub proof fn mask_reads_bits(exponent: Nat, start: Size, end: Size, bits: Int) {
 
 proof fn mask_is_remainder(number: Int, count: Int) {
   require number >= 0, 0 <= count <= 48
-  claim (number % (1 << 48)) & ((1 << count) - 1) == number % (1 << count) by { cases count }
+  claim (number % (1 << 48)) & ((1 << count) - 1) == number % (1 << count)
 }
 
 // `bits` are the exponent's from `start` up to `end`, and a window leaves the lowest few unread.
@@ -92,7 +88,6 @@ pub proof fn window_is_read(exponent: Int, start: Int, end: Int, bits: Int, unre
   bits_split(exponent, start, unread)
   bits_split(exponent, start, end - start)
   bits_split(exponent, start + unread, end - start - unread)
-  two_to_sum(end - start - unread, unread)
   big.division_is_unique(
     bits_from(exponent, start),
     1 << unread,
