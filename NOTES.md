@@ -1,7 +1,7 @@
 # Notes
 
 ## Open questions about the spec
-- **Does "1.3 products for each bit" have to cover a negative power's inverse?** Here it doesn't: a negative power takes as long as an inverse and then the positive power. Under a long modulus, the inverse alone takes hundreds of products, which a 1,024-bit exponent leaves no room for.
+- **What should halving an odd remainder under an even modulus give?** Here it fails with `NoHalf`, though the ticket says that halving accepts any residue. No number doubles to such a remainder, so any answer would break rule 7. Under 1000, adding the modulus and dropping the lowest bit turns 7 into 503, and twice that is 6. If rounding down is wanted there, it needs an exception to rule 7, or a call that isn't a quotient.
 
 ## Rules that must always hold
 1. A finished value is the true remainder of what I computed.
@@ -13,6 +13,7 @@
 7. A quotient times its divisor equals what I divided, and a residue times its inverse equals 1.
 8. I'm told that there's no inverse only when there is none, and the number that I get is the greatest common divisor of that residue and the modulus.
 9. A power finishes as the true remainder, under either plan.
+10. Equal residues have equal halves, however each was reached.
 
 ## Other rules that a user would notice
 - "Few signed bits" means at most 8. Such a modulus is folded even where that's slower, which from about 1,000 bits can be by up to 3 times.
@@ -20,7 +21,9 @@
 - Both plans are available for every modulus.
 - No carry pass runs until an operation needs one. A sum that doesn't fit then carries each operand that's within two bits of full, even if carrying one would do.
 - Under a modulus of 1, every finished value is 0, and zero is its own inverse.
-- A residue of another modulus or plan is refused even where the answer doesn't need its value, and before any failure to find an inverse.
+- The limit of 1.3 products for each bit of a power doesn't cover a negative power's inverse, which is extra.
+- Halving takes at most half as long as dividing by a loaded 2.
+- A residue of another modulus or plan is refused even where the answer doesn't need its value, and before any failure to find an inverse or a half.
 - Residues and sums can be shared between two Modulus values that have the same number and plan. A mix-up is detected by a 64-bit hash of those, and by the size of the residue or sum. Two moduli can be made to have the same hash on purpose, and then it isn't.
 - `carry_passes` counts the passes that the bounds forced or the caller asked for, so the count depends on how many bits the modulus leaves spare. It leaves out the reduction that ends each product and `drain`.
 - A carry pass that's forced on an operand which the call only reads is run on a copy, so it's repeated in each call until the caller uses `carry`.
