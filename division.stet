@@ -1,4 +1,4 @@
-// Inverses and division.
+// Inverses, division and halving.
 
 part of modfit
 
@@ -17,6 +17,15 @@ pub data NoInverseAt { position: Size, divisor: Nat }
 NoInverseAt is Shown {
   fn text(self) -> Text {
     "residue {@position} has no inverse, since it shares the divisor {@divisor} with the modulus"
+  }
+}
+
+// Under an even modulus, twice any number leaves an even remainder.
+pub data NoHalf {}
+
+NoHalf is Shown {
+  fn text(self) -> Text {
+    "the residue has no half, since it's odd and the modulus is even"
   }
 }
 
@@ -58,6 +67,17 @@ pub fn Modulus.div(edit self, take a: Residue, b: Residue) -> Residue fails NoIn
     @value.value(),
   )
   @mul(a, inverse)
+}
+
+// Halves the true remainder, after adding the modulus if that remainder is odd. So of the two
+// halves that an even remainder has under an even modulus, it returns the smaller.
+pub fn Modulus.halve(self, a: Residue) -> Residue fails NoHalf {
+  require @owns(a)
+
+  remainder = @finish(a)
+  even = if remainder.is_odd() { remainder.add(@value) } else { remainder }
+  if even.is_odd() { fail NoHalf {} }
+  @load(even.shr(1))
 }
 
 pub spec fn Modulus.values_of(self, residues: [Residue]) -> [Int] {

@@ -122,6 +122,7 @@ table Call    | operands: Size {
   drain       | 1
   is_zero     | 1
   inverse     | 1
+  halve       | 1
   pow         | 1
   pow_int     | 1
   are_equal   | 2
@@ -148,6 +149,7 @@ fn call_with(take modulus: Modulus, call: Call, position: Size, other: Modulus) 
     :drain => _ = modulus.drain(edit sum)
     :is_zero => _ = modulus.is_zero(a)
     :inverse => _ = modulus.inverse(a) catch _ {}
+    :halve => _ = modulus.halve(a) catch _ {}
     :div => _ = modulus.div(a, sources[1].load_int(0)) catch _ {}
     :pow => _ = modulus.pow(a, nat(each(0, 1, 5)))
     :pow_int => _ = modulus.pow_int(a, each(-1, 0, 1)) catch _ {}
@@ -275,6 +277,7 @@ type Step =
   | neg
   | scale(i32)
   | double(u8)
+  | halve
   | carry
   | cross(Register, Register, u8)
 
@@ -316,6 +319,7 @@ fn expect_chain(edit modulus: Modulus, seed: u64, steps: [(Register, Step)]) {
       :neg => (modulus.neg(a), x.neg())
       :scale(factor) => (modulus.scale(a, factor), x.mul_int(factor))
       :double(times) => (doubled(edit modulus, a, times % 48), x.shl(times % 48))
+      :halve => (modulus.halve(a) catch _ { a }, plain_half(x, value) else x)
       :carry => (modulus.carry(a), x)
       :cross(b, c, times) => (
         cross(edit modulus, edit sum, a, residues[b], residues[c], times),
@@ -330,6 +334,13 @@ fn expect_chain(edit modulus: Modulus, seed: u64, steps: [(Register, Step)]) {
     expect modulus.is_zero(residue) == plain[target].is_zero()
     expect modulus.are_equal(residue, modulus.load_integer(plain[target]))
   }
+}
+
+// Returns none if what's to be halved is still odd with the modulus added.
+fn plain_half(number: Integer, modulus: Nat) -> Integer? {
+  rest = remainder(number, modulus)
+  even = try [rest, rest.add(modulus)].first_where(candidate => not candidate.is_odd())
+  even.shr(1).to_integer()
 }
 
 fn doubled(edit modulus: Modulus, take a: Residue, times: Size) -> Residue {
