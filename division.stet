@@ -72,7 +72,19 @@ pub fn Modulus.div(edit self, take a: Residue, b: Residue) -> Residue fails NoIn
 // Halves the true remainder, after adding the modulus if that remainder is odd. So of the two
 // halves that an even remainder has under an even modulus, it returns the smaller.
 pub fn Modulus.halve(self, a: Residue) -> Residue fails NoHalf {
+  spec number = @value_of(a)
+  spec modulus = @value.value()
   require @owns(a)
+  claim fails == (number % 2 == 1 and modulus % 2 == 0)
+  claim if succeeds {
+    @is_sound(result) and @value_of(result) == (number + number % 2 * modulus) / 2
+  }
+
+  // Twice a half is what was halved, and the call only fails if no number would do.
+  claim if succeeds { @reduced(2 * @value_of(result)) == number }
+  claim if fails {
+    every half: Int { @reduced(2 * half) != number }
+  }
 
   remainder = @finish(a)
   even = if remainder.is_odd() { remainder.add(@value) } else { remainder }

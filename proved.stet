@@ -5,7 +5,8 @@ import ./core/engine { is_proved_length }
 import ./limbs/meaning { modulo }
 import ./modfit { Modulus, Plan, ProductSum, Residue, ZeroModulus }
 
-// Each step works on two residues, x and y, and on a sum of products.
+// Each step works on two residues, x and y, and on a sum of products. If x has no half, halving
+// leaves it as it is.
 pub type Step =
   | load(Integer)
   | swap
@@ -13,6 +14,7 @@ pub type Step =
   | sub
   | neg
   | scale(i32)
+  | halve
   | mul
   | square
   | pow(Nat)
@@ -31,6 +33,7 @@ spec fn Plain.after(self, step: Step, modulus: Int) -> Plain {
     :sub => Plain { ..self, x: modulo(@x - @y, modulus) }
     :neg => Plain { ..self, x: modulo(-@x, modulus) }
     :scale(factor) => Plain { ..self, x: modulo(@x * factor, modulus) }
+    :halve => Plain { ..self, x: plain_half(@x, modulus) else @x }
     :mul => Plain { ..self, x: modulo(@x * @y, modulus) }
     :square => Plain { ..self, x: modulo(@x * @x, modulus) }
     :pow(exponent) => Plain { ..self, x: modulo(@x.power(exponent.value()), modulus) }
@@ -39,6 +42,11 @@ spec fn Plain.after(self, step: Step, modulus: Int) -> Plain {
     :sub_product => Plain { ..self, sum: modulo(@sum - @x * @y, modulus) }
     :drain => Plain { ..self, x: @sum, sum: 0 }
   }
+}
+
+spec fn plain_half(remainder: Int, modulus: Int) -> Int? {
+  even = if remainder % 2 == 0 { remainder } else { remainder + modulus }
+  if even % 2 == 0 { even / 2 } else { none }
 }
 
 spec fn plain_chain(steps: [Step], modulus: Int) -> Plain {
@@ -68,6 +76,7 @@ fn Registers.take_step(edit self, step: Step, edit modulus: Modulus, plain: Proo
     :sub => @x = modulus.sub(@x, @y)
     :neg => @x = modulus.neg(@x)
     :scale(factor) => @x = modulus.scale(@x, factor)
+    :halve => @x = modulus.halve(@x) catch _ { @x }
     :mul => @x = modulus.mul(@x, @y)
     :square => @x = modulus.square(@x)
     :pow(exponent) => @x = modulus.pow(@x, exponent)
@@ -110,5 +119,14 @@ pub proof fn plans_agree(value: Nat, steps: [Step]) {
   claim if finish_chain(value, :folding, steps) returns folded
       and finish_chain(value, :barrett, steps) returns divided {
     folded.value() == divided.value()
+  }
+}
+
+// Equal residues have equal halves, or else neither has one.
+pub proof fn halves_agree(modulus: Modulus, a: Residue, b: Residue) {
+  require modulus.owns(a), modulus.owns(b), modulus.are_equal(a, b)
+  claim not (modulus.halve(a) returns _ and modulus.halve(b) fails _)
+  claim if modulus.halve(a) returns half and modulus.halve(b) returns other {
+    modulus.value_of(half) == modulus.value_of(other)
   }
 }
