@@ -2,7 +2,7 @@
 // tests. It also runs the real vector instructions, which those don't.
 
 import big { Integer, Nat }
-import modfit { Modulus, NoInverseAt, Plan, ProductSum }
+import modfit { Modulus, NoInverseAt, Plan, ProductSum, Residue }
 import random { Rng }
 import ../core/engine { layout_for }
 import ../core/plan { plan_for }
@@ -51,6 +51,26 @@ fn check(edit rng: Rng, value: Integer, plans: [Plan]) {
     if modulus.finish(total) != expected {
       panic("the {plan} plan is wrong for a modulus of {bits} bits")
     }
+
+    check_half(edit modulus, total, expected)
+  }
+}
+
+// Halves a residue, and doubles the half by a product.
+fn check_half(edit modulus: Modulus, a: Residue, expected: Nat) {
+  even = if expected.is_odd() { expected.add(modulus.value) } else { expected }
+  is_right = {
+    half = modulus.halve(a)
+    modulus.finish(half).shl(1) == even
+      and modulus.are_equal(modulus.mul(half, modulus.load_int(2)), a)
+  } catch _ {
+    even.is_odd()
+  }
+
+  if not is_right {
+    panic(
+      "the {modulus.plan} plan has a wrong half for a modulus of {modulus.value.bit_length()} bits"
+    )
   }
 }
 
