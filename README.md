@@ -41,13 +41,14 @@ fn main() {
 | `mul`, `square` | Multiply and reduce. |
 | `new_sum`, `add_product`, `sub_product`, `drain` | Add up products, and reduce them together. |
 | `inverse`, `div` | Invert a residue, or multiply by its inverse. If it has none, they fail with `NoInverse`, whose `divisor` is its greatest common divisor with the modulus. |
+| `halve` | Divides by 2, faster than `div`. It takes the true remainder, adds the modulus if that's odd, and drops the lowest bit. Under an even modulus, an odd remainder has no half and fails with `NoHalf`, and an even one gets the smaller of its two. Under an odd modulus, it never fails. |
 | `inverses` | Inverts a whole list for the cost of one inverse, and three products for each item. It fails with `NoInverseAt`, which has the `position` and the `divisor` of the first item that has none. |
 | `pow`, `pow_integer`, `pow_int` | Raise a residue to a `big.Nat`, a `big.Integer` or an Int. Anything to the power 0 is 1. A negative power is that power of the inverse, and fails as `inverse` does. |
 | `finish` | Returns the true remainder as a `big.Nat`. |
 | `is_zero`, `are_equal` | Compare true remainders, however each was reached. |
 | `carry`, `carry_passes` | Run a carry pass early, and count those that have run. They only matter for speed. |
 
-An operation reuses its first operand's memory, so `x = field.mul(x, y)` doesn't copy x. A residue belongs to one modulus and plan, and using it with another panics, unless their 64-bit hashes are the same. A Modulus holds scratch space, so give each thread a copy. Timing depends on the values, so don't use this for secrets.
+A sum or a product reuses its first operand's memory, so `x = field.mul(x, y)` doesn't copy x. A residue belongs to one modulus and plan, and using it with another panics, unless their 64-bit hashes are the same. A Modulus holds scratch space, so give each thread a copy. Timing depends on the values, so don't use this for secrets.
 
 demo/main.stet finds Mersenne primes and the last digits of a huge Fibonacci number. Build it with `stet build demo/main.stet -o tmp/demo`, and run `tmp/demo`.
 
@@ -91,6 +92,23 @@ These are from bench/powers.stet, on the same machine. The power has a random ex
 
 A list always does three products for each item. They're compared here with a `mul` whose factor repeats, which saves a transform that two of those three can't. A list that fails takes one product for each item, and an inverse for each halving of its length. A negative power takes an inverse as well as the power. An inverse's time grows with the square of the length, to about 2 seconds at a million bits.
 
+These are nanoseconds from bench/halving.stet, each the median of five runs on a busier day than the tables above. It makes each random modulus odd, so that `div` succeeds.
+
+| Modulus | Plan | `halve` | `div` by a loaded 2 | Share |
+|-|-|-:|-:|-:|
+| 2^61 - 1 | folding | 64 | 268 | 24% |
+| 2^255 - 19 | folding | 102 | 487 | 21% |
+| 2^521 - 1 | folding | 169 | 708 | 24% |
+| 2^2203 - 1 | folding | 440 | 1,615 | 27% |
+| 2^44497 - 1 | folding | 7,800 | 31,200 | 25% |
+| 64 random bits | Barrett | 65 | 373 | 17% |
+| 256 random bits | Barrett | 114 | 486 | 23% |
+| 1,024 random bits | Barrett | 270 | 944 | 29% |
+| 4,096 random bits | Barrett | 776 | 4,122 | 19% |
+| 65,536 random bits | Barrett | 14,500 | 101,250 | 14% |
+
+Halving finishes the residue and loads the half, so its time grows in step with the length, to about a millisecond at 3 million bits. Under a short modulus, that's still more than a product takes. So if that's odd, it's quicker yet to halve 1 once, and `mul` by the result.
+
 bench/load.stet times whole jobs, from loading to finishing: a chain of squares, Horner's rule, a matrix product and an elliptic-curve formula.
 
 ## What's proved
@@ -98,18 +116,19 @@ A call is *right* if its answer has the true remainder, and each word that it le
 
 | These calls are right | Under folding | Under Barrett | Assuming |
 |-|-|-|-|
-| Loading, `finish`, `is_zero`, `are_equal` and `inverse` | any modulus | any modulus | |
+| Loading, `finish`, `is_zero`, `are_equal`, `inverse` and `halve` | any modulus | any modulus | |
 | `add`, `sub`, `neg`, `scale` and `carry` | any modulus | any modulus | IEEE rounding |
 | Every call | up to 85 bits | up to 129 bits | |
 | Every call | up to 1,373 bits | up to 1,417 bits | IEEE rounding |
 
-So at the lengths where every call is right, no word overflows, a chain of any length finishes with the true remainder, and both plans give the same answer. proved.stet shows that for every chain of sums, products and `pow` on two residues and a sum.
+So at the lengths where every call is right, no word overflows, a chain of any length finishes with the true remainder, and both plans give the same answer. proved.stet shows that for every chain of sums, products, `halve` and `pow` on two residues and a sum.
 
 At those lengths, a quotient times its divisor is what was divided, a negative power times the positive one is 1, and each item of a list times its inverse is 1. A list that fails names its first item with no inverse, and that item's own divisor.
 
 These hold under any modulus:
 - A residue's true remainder times its inverse's leaves the remainder of 1.
 - `inverse`, `div` and a negative power fail exactly when there's no inverse, and give the greatest common divisor of the true remainder and the modulus.
+- A half is the number that the table of calls describes, and twice it leaves the true remainder of what was halved. `halve` fails exactly when no number would do that. Equal residues have equal halves, or else neither has one.
 - A finished value is never negative, and is less than the modulus.
 - The tracked bounds let any two carried numbers be added, multiplied, or multiplied into a carried sum. So no call panics because carrying left too little room.
 - Each layout of limbs leaves its reduction enough room for the largest columns that it accepts, and for the most that its quotient may be out. Beyond the table's last row, that's about the method in exact arithmetic, and not about the code. For Barrett by transforms, it also takes as given that the estimate loses at most 2.
@@ -133,6 +152,7 @@ A transform's rounding errors are kept under a half by a published worst-case bo
 The tests compare with big's plain arithmetic, on:
 - generated chains of calls under moduli of up to 13,000 bits, which start from numbers up to three times as long
 - powers, quotients and lists at every length of modulus from 3 to 4,700 bits and some up to 70,000, and full powers under Mersenne primes of up to 44,497 bits
+- halves at every length of modulus from 3 to 4,700 bits, and some up to 2,550,000
 - words and columns that are filled to their limits
 - sums of hundreds of like-signed products whose factors fill their highest limbs, at every length of modulus from 3 to 4,700 bits, and some up to 2,550,000
 
