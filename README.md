@@ -112,7 +112,7 @@ Halving finishes the residue and loads the half, so its time grows in step with 
 bench/load.stet times whole jobs, from loading to finishing: a chain of squares, Horner's rule, a matrix product and an elliptic-curve formula.
 
 ## What's proved
-A call is *right* if its answer has the true remainder, and each word that it leaves is a whole number within its tracked bound, as long as its operands' words were within theirs. The claims are on the calls in modfit.stet, powers.stet and division.stet.
+A residue or a sum is kept in words, with a *tracked bound* on how large those may be. A call is *right* if its answer has the true remainder, and its answer's words are whole numbers within their bound. Each call's proof takes it that the operands' words were too. The claims are on the calls in modfit.stet, powers.stet and division.stet.
 
 | These calls are right | Under folding | Under Barrett | Assuming |
 |-|-|-|-|
@@ -121,21 +121,25 @@ A call is *right* if its answer has the true remainder, and each word that it le
 | Every call | up to 85 bits | up to 129 bits | |
 | Every call | up to 1,373 bits | up to 1,417 bits | IEEE rounding |
 
-So at the lengths where every call is right, no word overflows, a chain of any length finishes with the true remainder, and both plans give the same answer. proved.stet shows that for every chain of sums, products, `halve` and `pow` on two residues and a sum.
+So at the lengths where every call is right, no word overflows, and a chain of any length finishes with the true remainder. Up to 1,373 bits, both plans give the same answer. proved.stet shows that for every chain of sums, products, `halve` and `pow` on two residues and a sum.
 
-At those lengths, a quotient times its divisor is what was divided, a negative power times the positive one is 1, and each item of a list times its inverse is 1. A list that fails names its first item with no inverse, and that item's own divisor.
+These hold at the lengths where every call is right:
+- A quotient times its divisor is what was divided.
+- A negative power times the positive one is 1.
+- `inverses` gives each item's inverse. If it fails, it names the first item that has none, and that item's greatest common divisor with the modulus.
 
 These hold under any modulus:
 - A residue's true remainder times its inverse's leaves the remainder of 1.
 - `inverse`, `div` and a negative power fail exactly when there's no inverse, and give the greatest common divisor of the true remainder and the modulus.
-- A half is the number that the table of calls describes, and twice it leaves the true remainder of what was halved. `halve` fails exactly when no number would do that. Equal residues have equal halves, or else neither has one.
+- Twice a half is what was halved, and where two numbers would do, it's the smaller. `halve` fails exactly when none would.
+- Equal residues have equal halves, or else neither has one.
 - A finished value is never negative, and is less than the modulus.
-- The tracked bounds let any two carried numbers be added, multiplied, or multiplied into a carried sum. So no call panics because carrying left too little room.
-- Each layout of limbs leaves its reduction enough room for the largest columns that it accepts, and for the most that its quotient may be out. Beyond the table's last row, that's about the method in exact arithmetic, and not about the code. For Barrett by transforms, it also takes as given that the estimate loses at most 2.
+- Once a call has carried its operands, their tracked bounds leave room for a sum or a product. So no call panics because carrying left too little room.
 
 The proofs stop here:
+- Beyond the table's last row, a product's value is only tested. What's proved under any modulus is then about the value that a residue holds, and doesn't show that a product put the right value there.
 - The prover can't show that a float operation is exact. So the claims about floats have the condition that whole numbers are added and multiplied as IEEE 754 says. limbs/floats.stet states it, and it's tested on the processor.
-- The claims are about calls that return. That every call does, with no other panic, is only tested. That includes `Modulus.new` finding a layout with enough room.
+- The claims are about calls that return. That every call does, with no other panic, is only tested. That includes `Modulus.new` accepting every modulus from 1 up.
 - They rely on big's own claims.
 
 ## What's checked at run time
@@ -145,9 +149,9 @@ The proofs stop here:
 - Indexes and Int arithmetic that aren't proved safe are guarded.
 
 ## What's only tested
-**Products and sums of products above 1,373 bits under folding, or 1,417 under Barrett.** That covers multiplying by tiles or by transforms, and the reductions that follow. It also covers what's built on them: the value of a power or a quotient, and both the answers and the failure of `inverses`. Their words are checked against their tracked bounds. It's only tested that those words are whole numbers with the true remainder, and so that the plans agree there. The working sums inside a product or a reduction have no tracked bounds, and aren't checked themselves. That the checked words leave them room is proved of the method, and only tested of the code.
+**Products and sums of products above 1,373 bits under folding, or 1,417 under Barrett.** That covers multiplying by tiles or by transforms, and the reductions that follow. It also covers what's built on them: the value of a power or a quotient, and both the answers and the failure of `inverses`. Their words are checked against their tracked bounds. It's only tested that those words are whole numbers with the true remainder, and so that the plans agree there. The working sums inside a product or a reduction have no tracked bounds, and aren't checked themselves. That they have room, and that a reduction's estimated quotient is close enough, is proved of the method in exact arithmetic, and only tested of the code. For Barrett by transforms, that proof takes as given that shortening and rounding the estimate changes it by at most 2.
 
-A transform's rounding errors are kept under a half by a published worst-case bound, which limbs/layout.stet cites. It's proved that the tracked bounds keep to its formula, for any one product and for all those of a sum that share an inverse transform. The formula itself is taken on trust, and so is that it holds for this kind of transform. The accuracy of the roots, and products of the heaviest factors that are allowed, are tested.
+A transform's rounding errors are kept under a half by a published worst-case bound, which limbs/layout.stet cites. It's proved that any one product's tracked bounds keep to its formula. A sum's products share an inverse transform in batches, and it's proved that the tracked total for a batch keeps to it too. That a full batch is transformed before the next one starts is only tested. The formula itself is taken on trust, and so is that it holds for this kind of transform. The accuracy of the roots, and products of the heaviest factors that are allowed, are tested.
 
 The tests compare with big's plain arithmetic, on:
 - generated chains of calls under moduli of up to 13,000 bits, which start from numbers up to three times as long
