@@ -1,5 +1,57 @@
 # Reviews
 
+## 2027-01-08, at 0ebea82
+This looked where the review below didn't. Its bug is still open, and also stops a caller's `stet prove`. No wrong answer or panic was found.
+
+### Bug: a program that uses the package can't pass `stet prove`
+**Input.** Set up the caller as in the review below, with README.md's example, and run `stet prove`. Then try this as src/main.stet, in a new caller:
+
+```stet
+import big { Nat }
+import local/modfit { Modulus }
+
+fn reduce(m: Modulus, n: Nat) -> Nat {
+  claim result.value() < m.value.value()
+
+  m.finish(m.load(n))
+}
+
+fn main() { Console.print("{reduce(Modulus.new(Nat.from_u64(101)), Nat.from_u64(500))}") }
+```
+
+**The right answer** is that both pass. The example has no claim of its own. The other's claim is one that README.md calls proved under any modulus: a finished value is less than the modulus.
+
+**What it did.** The example failed after about 2 minutes, at the same claim as a release does. The other failed after a minute, at that claim and a second one, so mending the first may not be enough:
+
+```
+prove: NOT READY: it compiles, but 2 claims aren't proved (deps/local.modfit/core/tracked.stet:208, deps/local.modfit/limbs/layout.stet:226).
+```
+
+- Both fail with `--fresh` and with `--thorough`. The second fails after `stet prove deps` too, though that passes.
+- `stet release --lib wasm` of a library that wraps the package fails at layout.stet:226. So does `stet release` of the example, if the package is added from the archive that `stet publish` writes.
+- `stet publish` passes, but warns that programs "will have to prove the claims that they rely on". It gives six `malformed-claim` errors as the reason: products/schoolbook.stet:31 and 96, reduction/folding.stet:68 and 182, reduction/trim.stet:34, and reduction/triple_reducer.stet:24.
+
+### For the owner to decide
+The chosen plan can be slower than NOTES.md leads one to expect. You've settled which moduli are folded, so it may be just the note that should change. Asking for `:barrett` avoids each of these.
+
+| Modulus | Why it's folded | Time for `mul`, as a multiple of Barrett's | NOTES.md |
+|-|-|-:|-|
+| 2^6060 - 2^6053 + 2^5050 + 2^4040 + 2^3030 + 2^2020 + 2^1010 + 1 | few signed bits | 3.3 to 3.4 | says up to 3 |
+| 2^127 - 1 | both reasons | 1.8 to 2.8 | only gives a figure from about 1,000 bits |
+| 2^32000 - (1 + 2^500 + 2^1000 + … + 2^15500) | close to a power of two | 2.8 | doesn't say that a close one can be slower |
+| The same shape at 33,835 bits, with 32 dense words in place of the 32 bits | close to a power of two | 4.0 to 4.1 | the same |
+
+### What was tried
+- 6,300 drawn chains of calls against Python's integers, under both plans and moduli of 1 to 60,000 bits. Each ran natively, as Wasm, as JavaScript and under Valgrind. They also copied unfinished sums, and moved residues and sums between copies of a Modulus and one that was planned afresh.
+- 2,300 of those from Python, on four threads at once, each with a stack of 256 KB and a different rounding mode.
+- Six planes, against GMP: products, squares, sums and halves of random numbers and full digits, at 172 and 200 million bits under both plans, and 251 million under Barrett.
+- Chains and sums of 4.5 billion products at 61 and 129 bits, and 2.2 billion at 255 and 256 bits. Memory stayed under 16 MB.
+- Copies of a Modulus in `parallel.map` and `tasks.map`, a Modulus that's a `const`, powers worked out at build time, and a caller's own `stet test`.
+- The demo and the three benchmarks behind README.md's tables, on a quiet machine. They agree with the tables, but for halving, which was quicker. `Modulus.new` took at most 60 products, up to 10 million bits.
+- The limit of 1.3 products for each bit, which the review below couldn't settle. It held under both plans for 46 moduli of 31 to 90,000 bits, with exponents of 1,024 bits. The highest reading was 1.29.
+
+Not tried: running on other processors. The caller builds for aarch64, but there was nothing to run it on.
+
 ## 2027-01-08, at abef909
 One bug was found, and no wrong answer or panic.
 
