@@ -21,7 +21,7 @@ import ./core/plan as planning
 import ./core/tracked { Tracked }
 import ./core/tracked_sum { TrackedSum }
 import ./limbs/convert { bits_at }
-import ./limbs/floats { floats_round_right }
+import ./limbs/floats
 import ./limbs/meaning { modulo, remainder_will_do, two_to, two_to_sum }
 import ./reduction/finisher { Finisher }
 
@@ -85,6 +85,10 @@ pub fn Modulus.new(value: Nat, plan: Plan? = none) -> Modulus fails ZeroModulus 
     carrier: Carrier.new(engine),
   }
 }
+
+// Says that whole numbers in floats are added and multiplied as IEEE 754 says. The prover can't
+// show that, so a claim that relies on it has it as a condition.
+pub spec fn floats_round_right() -> Bool { floats.floats_round_right() }
 
 // A number's true remainder, from zero up to one less than the modulus.
 pub spec fn Modulus.reduced(self, number: Int) -> Int { modulo(number, @value.value()) }
