@@ -228,7 +228,15 @@ fn max_transformed_weight(grid: Grid, width: Width, size: Size) -> Int {
 
   digit = i128(1 << (width / grid.planes)) + 2
   error = digit * digit * (size * grid.planes) * error_factor(grid)
-  Int(min((i128(1) << (2 * width + 52 - 48)) / error, max_spectrum_products << (2 * width - 50)))
+  room = i128(1) << (2 * width + 52 - 48)
+  heaviest = room / error
+
+  // A caller's search doesn't find the proof without this step.
+  prove every weight in 0..max(heaviest, 1) { weight * error < room } by {
+    mul_monotonic(weight + 1, max(heaviest, 1), error)
+  }
+
+  Int(min(heaviest, max_spectrum_products << (2 * width - 50)))
 }
 
 // Each level of each of the three transforms adds 1 + sqrt(5) to the factor, and 3 for its roots.
