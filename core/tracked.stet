@@ -19,7 +19,7 @@ import ../limbs/triple {
 }
 import ../products/multiplier { can_multiply, leave_room }
 import ../products/schoolbook { FactorBounds }
-import ../reduction/finisher { Finisher }
+import ../reduction/finisher { Finisher, Source }
 import ./column_sum { ColumnSum }
 import ./engine { Engine }
 
@@ -208,10 +208,11 @@ pub simd fn Tracked.finish(self, finisher: Finisher) -> Nat {
   claim result.value()
     == modulo(number_in(@limbs(), finisher.size(), finisher.width), finisher.modulus.value())
 
-  if @words is :triple(limbs) { return finisher.finish(i => limbs[i]) }
+  spec source = Source { limbs: @limbs() }
+  if @words is :triple(limbs) { return finisher.finish(i => limbs[i], proof_only(source)) }
   limbs = @floats()
   prove @limbs() == wholes(limbs)
-  finisher.finish(i => limb_in(limbs[i]))
+  finisher.finish(i => limb_in(limbs[i]), proof_only(source))
 }
 
 // Says whether each word is exactly a's plus a factor times b's, and is within the bound, as long

@@ -72,22 +72,30 @@ pub fn Finisher.new(modulus: Nat, layout: Layout) -> Finisher {
   }
 }
 
-// Returns the remainder of the limbs that `limb_at` gives.
-pub inline fn Finisher.finish(self, limb_at: fn(Size) -> Limb) -> Nat {
-  claim every limbs: List<Int> {
-    if limbs.size >= @size() and every i in 0..@size() { limb_at(i) == limbs[i] } {
-      result.value() == modulo(number_in(limbs, @size(), @width), @modulus.value())
-    }
+// Limbs of any size, which a list in ordinary code couldn't hold.
+pub spec data Source { limbs: List<Int> }
+
+// Returns the remainder of the limbs that `limb_at` gives. For proofs, `source` says what those
+// are, unless it panics.
+pub inline fn Finisher.finish(self, limb_at: fn(Size) -> Limb, source: ProofOnly<Source>) -> Nat {
+  spec limbs = source.limbs
+  spec are_given = limbs.size >= @size() and every i in 0..@size() {
+    if limb_at(i) returns limb { limb == limbs[i] }
   }
 
-  spec var given: [Int] = []
+  claim if are_given {
+    result.value() == modulo(number_in(limbs, @size(), @width), @modulus.value())
+  }
+
   var words = List.filled(@word_count, u64(0)), position: Size = @shift, carried = 0
+  spec var number = 0
+  proof big.value_of_zeros(words)
   for i, lift in @lift {
-    invariant given.size == i and every k in 0..i { limb_at(k) == given[k] }
+    invariant if are_given { number == number_in(limbs, i, @width) }
     invariant position == @shift + i * @width and words.size == @word_count
     invariant limbs_value(words) < two_to(position) and carried < 1 << (overhang + 2 - @width)
     invariant limbs_value(words) + carried * two_to(position)
-      == (number_in(given, i, @width) + number_in(@lift, i, @width)) * two_to(@shift)
+      == (number + number_in(@lift, i, @width)) * two_to(@shift)
 
     limb = limb_at(i)
     total = limb + lift + carried
@@ -98,26 +106,16 @@ pub inline fn Finisher.finish(self, limb_at: fn(Size) -> Limb) -> Nat {
     proof mul_monotonic((total & ((1 << @width) - 1)) + 1, two_to(@width), two_to(position))
     put_bits(edit words, position, u64(total & ((1 << @width) - 1)))
     position += @width
-    proof same_limbs(given, given + [limb], i, @width)
-    spec given = given + [limb]
+    spec number += limb * two_to(i * @width)
   }
 
   put_bits(edit words, position, u64(carried))
   proof two_to_sum(position, overhang + 2 - @width)
   proof mul_monotonic(carried + 1, two_to(overhang + 2 - @width), two_to(position))
   proof two_to_grows(position + overhang + 2 - @width, 64 * (words.size - 1))
-  spec number = number_in(given, @size(), @width)
   spec multiple = number_in(@lift, @size(), @width)
   proof big.division_is_unique(limbs_value(words), two_to(@shift), number + multiple, 0)
   proof remainder_will_do(number, 1, multiple, @modulus.value())
-  prove every limbs: List<Int> {
-    if limbs.size >= @size() and every i in 0..@size() { limbs[i] == given[i] } {
-      number_in(limbs, @size(), @width) == number
-    }
-  } by {
-    same_limbs(limbs, given, @size(), @width)
-  }
-
   @remainder(words)
 }
 

@@ -21,7 +21,9 @@ test "limbs give their remainder however far they've grown" (
   for layout in layouts(modulus) {
     limbs = sample_words(edit rng, pattern, layout.size, each(1, layout.carried, max_bound))
     expected = remainder(value_of(limbs, layout.width), modulus)
-    expect Finisher.new(modulus, layout).finish(i => int_of(limbs[i])) == expected
+    expect Finisher.new(modulus, layout)
+        .finish(i => int_of(limbs[i]), proof_only(Source { limbs: [] }))
+      == expected
   }
 }
 
@@ -35,7 +37,9 @@ test "a number that's next to a multiple gives its remainder" (
   number = modulus.to_integer().mul_int(each(-3, 0, 1)).add_int(each(-1, 0, 1))
   for layout in layouts(modulus) {
     limbs = limbs_of(number, layout.width, layout.size)
-    expect Finisher.new(modulus, layout).finish(i => int_of(limbs[i])) == remainder(number, modulus)
+    expect Finisher.new(modulus, layout)
+        .finish(i => int_of(limbs[i]), proof_only(Source { limbs: [] }))
+      == remainder(number, modulus)
   }
 }
 
