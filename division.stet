@@ -30,10 +30,34 @@ NoHalf is Shown {
 }
 
 // The greatest common divisor of a residue's true remainder and the modulus.
-pub spec fn Modulus.divisor_of(self, a: Residue) -> Int { gcd(@value_of(a), @value.value()) }
+pub spec fn Modulus.divisor_of(self, a: Residue) -> Int {
+  spec number = @value_of(a)
+  spec modulus = @value.value()
+  claim result > 0 and number % result == 0 and modulus % result == 0 by {
+    divisors.gcd_divides(number, modulus)
+  }
+
+  claim every other in 1..=modulus {
+    if number % other == 0 and modulus % other == 0 { other <= result }
+  } by {
+    divisors.divides_gcd(other, number, modulus)
+  }
+
+  // Unless that's 1, no number is an inverse.
+  claim every other in 0..modulus {
+    if @reduced(number * other) == @reduced(1) { result == 1 }
+  } by {
+    divisors.inverse_needs_coprime(number, other, modulus)
+  }
+
+  gcd(@value_of(a), @value.value())
+}
 
 // Says whether b is sound, and a times b leaves the same remainder as 1.
 pub spec fn Modulus.inverts(self, b: Residue, a: Residue) -> Bool {
+  // This is the form that a caller's proof can use.
+  claim result == (@is_sound(b) and @reduced(@value_of(a) * @value_of(b)) == @reduced(1))
+
   @is_sound(b) and are_inverses(@value_of(a), @value_of(b), @value.value())
 }
 

@@ -22,6 +22,7 @@ import ./core/tracked { Tracked }
 import ./core/tracked_sum { TrackedSum }
 import ./limbs/convert { bits_at }
 import ./limbs/floats
+import ./limbs/layout { Layout }
 import ./limbs/meaning { modulo, remainder_will_do, two_to, two_to_sum }
 import ./reduction/finisher { Finisher }
 
@@ -40,10 +41,12 @@ pub type Modulus {
   claim @finisher.width == @carrier.engine.layout.width
     and @finisher.size() == @carrier.engine.layout.size
   claim if floats_round_right() { @has_proved_sums() }
+  claim if is_proved_length(@value.bit_length(), @plan) { @has_proved_products() }
 
   // No call changes what the residues and sums that it wasn't given stand for.
   claim every method {
     @value == old @value
+      and @plan == old @plan
       and @fingerprint == old @fingerprint
       and identical(@carrier.engine.layout, old @carrier.engine.layout)
   }
@@ -91,34 +94,70 @@ pub fn Modulus.new(value: Nat, plan: Plan? = none) -> Modulus fails ZeroModulus 
 pub spec fn floats_round_right() -> Bool { floats.floats_round_right() }
 
 // A number's true remainder, from zero up to one less than the modulus.
-pub spec fn Modulus.reduced(self, number: Int) -> Int { modulo(number, @value.value()) }
+pub inline spec fn Modulus.reduced(self, number: Int) -> Int { number.floor_mod(@value.value()) }
 
 // The remainder that a residue stands for.
-pub spec fn Modulus.value_of(self, a: Residue) -> Int {
-  @reduced(a.number.value(@carrier.engine.layout))
+pub inline spec fn Modulus.value_of(self, a: Residue) -> Int {
+  a.remainder(@carrier.engine.layout, @value.value())
 }
 
 // Says whether a residue is this modulus's, and all its words are within their tracked bound.
-pub spec fn Modulus.is_sound(self, a: Residue) -> Bool {
-  @owns(a) and a.number.is_valid(@carrier.engine.layout)
+pub inline spec fn Modulus.is_sound(self, a: Residue) -> Bool {
+  @owns(a) and a.is_valid(@carrier.engine.layout)
 }
 
 // Says whether a residue is sound, and stands for a number's remainder.
-pub spec fn Modulus.holds(self, a: Residue, number: Int) -> Bool {
+pub inline spec fn Modulus.holds(self, a: Residue, number: Int) -> Bool {
   @is_sound(a) and @value_of(a) == @reduced(number)
 }
 
 // These are the same for a sum.
-pub spec fn Modulus.total_of(self, sum: ProductSum) -> Int {
-  sum.products.remainder(@carrier.engine)
+pub inline spec fn Modulus.total_of(self, sum: ProductSum) -> Int {
+  sum.remainder(@carrier.engine.layout, @value.value())
 }
 
-pub spec fn Modulus.is_sound_sum(self, sum: ProductSum) -> Bool {
-  @owns_sum(sum) and sum.products.is_valid(@carrier.engine.layout)
+pub inline spec fn Modulus.is_sound_sum(self, sum: ProductSum) -> Bool {
+  @owns_sum(sum) and sum.is_valid(@carrier.engine.layout)
 }
 
-pub spec fn Modulus.holds_total(self, sum: ProductSum, number: Int) -> Bool {
+pub inline spec fn Modulus.holds_total(self, sum: ProductSum, number: Int) -> Bool {
   @is_sound_sum(sum) and @total_of(sum) == @reduced(number)
+}
+
+// The terms above are inline and these four are opaque, so that a caller's proof works with plain
+// remainders, and doesn't get lost in the words behind them.
+spec fn Residue.remainder(self, layout: Layout, modulus: Int) -> Int {
+  opaque
+
+  claim if modulus > 0 { 0 <= result < modulus }
+
+  modulo(@number.value(layout), modulus)
+}
+
+spec fn Residue.is_valid(self, layout: Layout) -> Bool {
+  opaque
+
+  @number.is_valid(layout)
+}
+
+spec fn ProductSum.remainder(self, layout: Layout, modulus: Int) -> Int {
+  opaque
+
+  claim if modulus > 0 { 0 <= result < modulus }
+
+  modulo(@products.value(layout), modulus)
+}
+
+spec fn ProductSum.is_valid(self, layout: Layout) -> Bool {
+  opaque
+
+  @products.is_valid(layout)
+}
+
+// The carrier's claims say `modulo` for a remainder, and the prover is slow to see that's the same.
+// Keep the steps that use this, even if the package's own proof passes without them.
+proof fn Modulus.reduced_is_modulo(self, number: Int) {
+  claim @reduced(number) == @carrier.engine.reduced(number)
 }
 
 // These say which moduli the claims below cover. The others are only tested (README.md).
@@ -194,6 +233,8 @@ pub inline fn Modulus.add(edit self, take a: Residue, b: Residue) -> Residue {
   require @owns(a), @owns(b)
   claim if @has_proved_sums() and @is_sound(a) and @is_sound(b) {
     @holds(result, @value_of(a) + @value_of(b))
+  } by {
+    @reduced_is_modulo(@value_of(a) + @value_of(b))
   }
 
   @carrier.add(edit a.number, :plus, b.number)
@@ -204,6 +245,8 @@ pub inline fn Modulus.sub(edit self, take a: Residue, b: Residue) -> Residue {
   require @owns(a), @owns(b)
   claim if @has_proved_sums() and @is_sound(a) and @is_sound(b) {
     @holds(result, @value_of(a) - @value_of(b))
+  } by {
+    @reduced_is_modulo(@value_of(a) - @value_of(b))
   }
 
   @carrier.add(edit a.number, :minus, b.number)
@@ -219,7 +262,9 @@ pub inline fn Modulus.neg(edit self, take a: Residue) -> Residue {
 // Multiplies by a small number, for about the cost of a sum.
 pub inline fn Modulus.scale(edit self, take a: Residue, factor: i32) -> Residue {
   require @owns(a)
-  claim if @has_proved_sums() and @is_sound(a) { @holds(result, @value_of(a) * factor) }
+  claim if @has_proved_sums() and @is_sound(a) { @holds(result, @value_of(a) * factor) } by {
+    @reduced_is_modulo(@value_of(a) * factor)
+  }
 
   @carrier.scale(edit a.number, factor)
   a
@@ -229,6 +274,8 @@ pub inline fn Modulus.mul(edit self, take a: Residue, b: Residue) -> Residue {
   require @owns(a), @owns(b)
   claim if @has_proved_products() and @is_sound(a) and @is_sound(b) {
     @holds(result, @value_of(a) * @value_of(b))
+  } by {
+    @reduced_is_modulo(@value_of(a) * @value_of(b))
   }
 
   @carrier.multiply(edit a.number, b.number)
@@ -237,7 +284,11 @@ pub inline fn Modulus.mul(edit self, take a: Residue, b: Residue) -> Residue {
 
 pub inline fn Modulus.square(edit self, take a: Residue) -> Residue {
   require @owns(a)
-  claim if @has_proved_products() and @is_sound(a) { @holds(result, @value_of(a) * @value_of(a)) }
+  claim if @has_proved_products() and @is_sound(a) {
+    @holds(result, @value_of(a) * @value_of(a))
+  } by {
+    @reduced_is_modulo(@value_of(a) * @value_of(a))
+  }
 
   @carrier.square(edit a.number)
   a
@@ -259,6 +310,8 @@ pub inline fn Modulus.add_product(edit self, edit sum: ProductSum, a: Residue, b
   require @owns_sum(sum), @owns(a), @owns(b)
   claim if @has_proved_products() and @is_sound_sum(old sum) and @is_sound(a) and @is_sound(b) {
     @holds_total(sum, @total_of(old sum) + @value_of(a) * @value_of(b))
+  } by {
+    @reduced_is_modulo(@total_of(old sum) + @value_of(a) * @value_of(b))
   }
 
   @carrier.add_product(edit sum.products, :plus, a.number, b.number)
@@ -268,6 +321,8 @@ pub inline fn Modulus.sub_product(edit self, edit sum: ProductSum, a: Residue, b
   require @owns_sum(sum), @owns(a), @owns(b)
   claim if @has_proved_products() and @is_sound_sum(old sum) and @is_sound(a) and @is_sound(b) {
     @holds_total(sum, @total_of(old sum) - @value_of(a) * @value_of(b))
+  } by {
+    @reduced_is_modulo(@total_of(old sum) - @value_of(a) * @value_of(b))
   }
 
   @carrier.add_product(edit sum.products, :minus, a.number, b.number)

@@ -43,7 +43,7 @@ proof fn divides_mix(divisor: Int, x: Int, a: Int, y: Int, b: Int) {
   claim if divides(divisor, a) and divides(divisor, b) { divides(divisor, x * a + y * b) }
 }
 
-proof fn gcd_divides(a: Int, b: Int) {
+pub proof fn gcd_divides(a: Int, b: Int) {
   decreases b.abs()
   claim divides(gcd(a, b), a) and divides(gcd(a, b), b)
 
@@ -62,7 +62,7 @@ spec fn gcd_mix(a: Int, b: Int) -> (Int, Int) {
   (y, x - a.floor_div(b) * y)
 }
 
-proof fn divides_gcd(divisor: Int, a: Int, b: Int) {
+pub proof fn divides_gcd(divisor: Int, a: Int, b: Int) {
   claim if divides(divisor, a) and divides(divisor, b) { divides(divisor, gcd(a, b)) }
 
   (x, y) = gcd_mix(a, b)

@@ -25,6 +25,12 @@ pub proof fn powers_multiply(base: Int, a: Int, b: Int, modulus: Int) {
   remainders_multiply(base.power(a), base.power(b), modulus)
 }
 
+pub proof fn power_of_remainder(base: Int, exponent: Int, modulus: Int) {
+  require modulus > 0
+  claim base.floor_mod(modulus).power(exponent).floor_mod(modulus)
+    == base.power(exponent).floor_mod(modulus)
+}
+
 pub proof fn powers_of_inverses(a: Int, b: Int, exponent: Int, modulus: Int) {
   require are_inverses(a, b, modulus)
   decreases exponent

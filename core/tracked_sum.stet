@@ -21,7 +21,7 @@ pub spec fn TrackedSum.is_valid(self, layout: Layout) -> Bool {
   }
 }
 
-spec fn TrackedSum.value(self, layout: Layout) -> Int {
+pub spec fn TrackedSum.value(self, layout: Layout) -> Int {
   match @terms {
     :triples(sum) => sum.value()
     :columns(sum) => layout.columns_value(sum.columns)
