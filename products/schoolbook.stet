@@ -37,6 +37,17 @@ pub type Sums<count> {
     }
   }
 
+// One lane of each way that's in use.
+spec fn ways_of(parts: [Parts; max_ways], lane: Int, count: Size) -> [Lane] {
+  opaque
+
+  require 0 <= lane < lanes
+  claim result.size == ways_for(count)
+  claim every way in 0..result.size { identical(result[way], parts[way].lane(lane)) }
+
+  parts[..ways_for(count)].map(way => way.lane(lane))
+}
+
 // The offsets have alternate signs, so that they cancel when the ways are added up.
 inline fn fresh_parts(base: Base, way: Size) -> Parts {
   Parts { high: splat(if way % 2 == 0 { base.offset } else { -base.offset }), low: zero_row }
@@ -57,6 +68,10 @@ pub inline fn Sums.new(base: Base) -> Sums<count> {
     has_low: [[false; max_ways]; count],
     tallies: proof_only(range_list(0, count * lanes).map(_ => Tally.of(0))),
   }
+}
+
+pub spec fn first_tally(limb: F64) -> Tally {
+  Tally { ..Tally.of(whole(limb)), is_spoiled: not is_whole(limb) }
 }
 
 // Starts the sums from a number's low rows.

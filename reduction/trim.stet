@@ -39,6 +39,12 @@ pub type Trimmer {
 
 spec fn Trimmer.multiple(self) -> Int { -@layout.number_in(@negated_multiple) }
 
+spec fn leading(limbs: [F64], layout: Layout) -> Int {
+  if limbs.size < layout.size { return 0 }
+  whole(limbs[layout.size - 1]) * (1 << extra_bits)
+    + whole(limbs[layout.size - 2]).floor_div(1 << (layout.width - extra_bits))
+}
+
 pub fn Trimmer.new(modulus: Nat, layout: Layout) -> Trimmer {
   require not modulus.is_zero(), layout.method is not :scalar
   claim result.modulus == modulus and identical(result.layout, layout)

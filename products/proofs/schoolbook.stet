@@ -2,21 +2,6 @@
 
 part of schoolbook
 
-// One lane of each way that's in use.
-spec fn ways_of(parts: [Parts; max_ways], lane: Int, count: Size) -> [Lane] {
-  opaque
-
-  require 0 <= lane < lanes
-  claim result.size == ways_for(count)
-  claim every way in 0..result.size { identical(result[way], parts[way].lane(lane)) }
-
-  parts[..ways_for(count)].map(way => way.lane(lane))
-}
-
-pub spec fn first_tally(limb: F64) -> Tally {
-  Tally { ..Tally.of(whole(limb)), is_spoiled: not is_whole(limb) }
-}
-
 spec fn with_row(tallies: [Tally], row: Int, slot: Int, a: Row, b: Row) -> [Tally] {
   opaque
 

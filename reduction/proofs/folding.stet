@@ -15,60 +15,6 @@ proof fn highest_limb_is_zero(limbs: [Int], modulus: Nat, layout: Layout) {
   two_to_grows(modulus.bit_length() + 2, last * layout.width)
 }
 
-// Digit i of short number k.
-spec fn digit(numbers: [List<F64>], k: Int, i: Int) -> F64 {
-  if numbers.get(k) is some(number) { number.get(i) else 0.0 } else { 0.0 }
-}
-
-spec fn is_group(group: [Row; group_size], numbers: [List<F64>], index: Int, at: Int) -> Bool {
-  every k in 0..group_size {
-    every lane in 0..lanes {
-      identical(group[k][lane], digit(numbers, index + k, at + lane))
-    }
-  }
-}
-
-// Says whether some of the short numbers have only zeros in a row.
-spec fn is_gap(numbers: [List<F64>], start: Int, end: Int, at: Int) -> Bool {
-  every k in start..end { is_zero_row(numbers, k, at) }
-}
-
-spec fn is_zero_row(numbers: [List<F64>], k: Int, at: Int) -> Bool {
-  every i in at..at + lanes { whole(digit(numbers, k, i)) == 0 }
-}
-
-// How many short numbers the groups from `start` up to `end` have dealt with.
-spec fn Groups.reach(self, start: Int, end: Int, size: Int) -> Int {
-  if end <= start { 0 } else { (@sources.get(end - 1) else 0) - (size - 1) + group_size }
-}
-
-// Says whether a strip's groups have its row of the first `count` short numbers, apart from zeros.
-spec fn Groups.has_groups(self, strip: Strip, numbers: [List<F64>], size: Int, count: Int) -> Bool {
-  strip.start <= strip.end <= min(@sources.size, @digits.size)
-    and is_gap(numbers, @reach(strip.start, strip.end, size), count, strip.at)
-    and every group in strip.start..strip.end {
-      (reach, index) = (@reach(strip.start, group, size), @sources[group] - (size - 1))
-      0 <= reach <= index < numbers.size
-        and is_gap(numbers, reach, index, strip.at)
-        and is_group(@digits[group], numbers, index, strip.at)
-        and (size > 2 * lanes or index == (group - strip.start) * group_size)
-    }
-}
-
-// Says whether there's a strip for each row below `end`.
-spec fn Groups.has_strips(self, numbers: [List<F64>], size: Int, end: Int) -> Bool {
-  per_strip = (numbers.size + group_size - 1) / group_size
-  @strips.size * lanes == end
-    and @sources.size == @digits.size
-    and (size > 2 * lanes or @sources.size == @strips.size * per_strip)
-    and every row, strip in @strips {
-      strip.at == row * lanes
-        and @has_groups(strip, numbers, size, numbers.size)
-        and (size > 2 * lanes
-          or (strip.start == row * per_strip and strip.end == strip.start + per_strip))
-    }
-}
-
 spec fn Groups.extends(self, before: Groups) -> Bool {
   before.sources.size == before.digits.size
     and before.sources.size <= @sources.size

@@ -2,12 +2,6 @@
 
 part of trim
 
-spec fn leading(limbs: [F64], layout: Layout) -> Int {
-  if limbs.size < layout.size { return 0 }
-  whole(limbs[layout.size - 1]) * (1 << extra_bits)
-    + whole(limbs[layout.size - 2]).floor_div(1 << (layout.width - extra_bits))
-}
-
 proof fn two_limbs_lead(high: Int, next: Int, lower: Int, place: Int, width: rows.Width) {
   spec base = 1 << width
   spec lead = high * 512 + next.floor_div(1 << (width - extra_bits))

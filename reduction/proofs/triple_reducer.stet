@@ -2,55 +2,11 @@
 
 part of triple_reducer
 
-// R, which is the place above the highest limb.
-spec fn radix() -> Int { joined(0, 0, triple_base) }
-
 proof fn places() {
   claim two_to(2 * triple_width) == joined(0, 0, 1) and two_to(3 * triple_width) == radix()
   claim two_to(4 * triple_width) == joined(0, radix(), 0)
     and two_to(5 * triple_width) == joined(0, 0, radix())
   claim two_to(triple_width) == triple_base
-}
-
-spec fn are_lifted(words: [Int]) -> Bool {
-  every i in 0..words.size {
-    words[i] == lowered(words)[i] << lift and 2 * lowered(words)[i].abs() <= triple_base
-  }
-}
-
-spec fn lowered(words: [Int]) -> [Int] {
-  opaque
-
-  claim result.size == words.size and every i in 0..words.size { result[i] == words[i] >> lift }
-
-  words.map(word => word >> lift)
-}
-
-spec fn short_number(row: [Int; 2]) -> Int { joined(lowered(row)[0], lowered(row)[1], 0) }
-
-spec fn is_fold(row: [Int; 2], index: Int, modulus: Int) -> Bool {
-  are_lifted(row)
-    and lowered(row)[1].abs() <= 1 << 38
-    and is_short_number(short_number(row), index, modulus, triple_width)
-}
-
-spec fn multiple_in(divisor: Lifted) -> Int {
-  digits = lowered(divisor.negated_multiple)
-  -joined(digits[0], digits[1], digits[2])
-}
-
-spec fn reciprocal_in(words: [Int; 4]) -> Int {
-  digits = lowered(words)
-  joined(digits[0], digits[1], joined(digits[2], digits[3], 0))
-}
-
-spec fn is_divisor(divisor: Lifted, modulus: Int) -> Bool {
-  multiple = multiple_in(divisor)
-  are_lifted(divisor.reciprocal)
-    and are_lifted(divisor.negated_multiple)
-    and modulo(multiple, modulus) == 0
-    and 512 * multiple < radix()
-    and is_reciprocal(reciprocal_in(divisor.reciprocal), multiple, radix() * radix())
 }
 
 proof fn reciprocal_is_small(reciprocal: Int, multiple: Int) {
