@@ -115,7 +115,7 @@ pub fn finish_chain(value: Nat, plan: Plan, steps: [Step]) -> Nat fails ZeroModu
 
 // Folding and Barrett reduction give the same answers.
 pub proof fn plans_agree(value: Nat, steps: [Step]) {
-  require is_proved_length(value.bit_length(), :folding)
+  require is_proved_length(value.bit_length(), :folding), steps.size <= Size.max_items()
   claim if finish_chain(value, :folding, steps) returns folded
       and finish_chain(value, :barrett, steps) returns divided {
     folded.value() == divided.value()
@@ -125,7 +125,7 @@ pub proof fn plans_agree(value: Nat, steps: [Step]) {
 // Equal residues have equal halves, or else neither has one.
 pub proof fn halves_agree(modulus: Modulus, a: Residue, b: Residue) {
   require modulus.owns(a), modulus.owns(b), modulus.are_equal(a, b)
-  claim not (modulus.halve(a) returns _ and modulus.halve(b) fails _)
+  claim if modulus.halve(b) fails _ { not (modulus.halve(a) returns _) }
   claim if modulus.halve(a) returns half and modulus.halve(b) returns other {
     modulus.value_of(half) == modulus.value_of(other)
   }

@@ -186,17 +186,15 @@ pub inline fn TripleReducer.reduce(self, columns: [Int; 6]) -> Triple {
   claim if are_reducible(columns) { @has_reduced(result, columns_value(columns)) }
 
   rest = match @digits {
-    :folding(rows) => {
-      proof if are_reducible(columns) { fold_keeps_remainder(columns, rows, @modulus.value()) }
-      folded(columns, rows)
-    }
-    :barrett(divisor) => {
-      proof if are_reducible(columns) {
-        division_keeps_remainder(columns, divisor, @modulus.value())
-      }
-
+    :folding(rows) => folded(columns, rows)
+    :barrett(divisor) =>
       less_multiple(columns, quotient_of(columns, divisor.reciprocal), divisor.negated_multiple)
-    }
+  }
+
+  // These come after the calls that they're about, since they need those to have returned.
+  proof if are_reducible(columns) {
+    if @digits is :folding(rows) { fold_keeps_remainder(columns, rows, @modulus.value()) }
+    if @digits is :barrett(divisor) { division_keeps_remainder(columns, divisor, @modulus.value()) }
   }
 
   passed_up(rest[0], rest[1], rest[2])

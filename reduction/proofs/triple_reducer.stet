@@ -80,6 +80,7 @@ proof fn short_numbers_stand_in(columns: [Int; 6], shorts: [Int], modulus: Int) 
 
 proof fn fold_keeps_remainder(columns: [Int; 6], rows: [[Int; 2]; 4], modulus: Int) {
   require are_reducible(columns), every k in 0..4 { is_fold(rows[k], k + 2, modulus) }
+  require folded(columns, rows) returns _
   claim will_do(folded(columns, rows), columns_value(columns), modulus)
 
   (a, b, c, d) = (lowered(rows[0]), lowered(rows[1]), lowered(rows[2]), lowered(rows[3]))
@@ -109,6 +110,7 @@ proof fn quotient_has_low_limbs(columns: [Int; 6], reciprocal: [Int; 4]) {
   spec r = lowered(reciprocal)
 
   require are_reducible(columns), are_lifted(reciprocal)
+  require quotient_of(columns, reciprocal) returns _
 
   claim whole_quotient(columns, reciprocal)
     == joined(limbs[0], limbs[1], limbs[2]) + radix() * ((columns[5] * r[3]) >> triple_width)
@@ -149,6 +151,7 @@ proof fn rest_has_low_limbs(columns: [Int; 6], q: [Int; 3], divisor: Lifted) {
 
   require are_reducible(columns), are_lifted(divisor.negated_multiple)
   require max(q[0].abs(), q[1].abs()) <= (3 << 50) + triple_base
+  require less_multiple(columns, q, divisor.negated_multiple) returns _
 
   claim max(rest[0].abs(), rest[1].abs()) <= 1 << 53
   claim columns_value(columns) - joined(q[0], q[1], q[2]) * multiple_in(divisor)
@@ -198,6 +201,8 @@ proof fn division_keeps_remainder(columns: [Int; 6], divisor: Lifted, modulus: I
   spec rest = less_multiple(columns, q, divisor.negated_multiple)
 
   require are_reducible(columns), is_divisor(divisor, modulus)
+  require quotient_of(columns, divisor.reciprocal) returns _
+  require less_multiple(columns, q, divisor.negated_multiple) returns _
 
   claim will_do(rest, columns_value(columns), modulus)
 
