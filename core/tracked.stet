@@ -196,6 +196,8 @@ pub fn Tracked.of_columns(edit sum: ColumnSum, bound: Bound, edit engine: Engine
   proved require engine.is_consistent() and bound >= layout.carried
   claim if engine.has_proved_products() and (old sum).is_valid(bound, layout) {
     result.stands_for(layout.columns_value(old sum.columns), engine) and sum.is_zero(layout)
+  } by {
+    floats_are_number(result, layout)
   }
 
   var words = Words.zero(engine.layout)
@@ -299,6 +301,8 @@ pub fn Tracked.carry(edit self, engine: Engine) {
   } by {
     limbs_join(@limbs())
     limbs_join((old self).limbs())
+    floats_are_number(self, engine.layout)
+    floats_are_number(old self, engine.layout)
   }
 
   if edit @words is :triple(limbs) {
@@ -319,6 +323,8 @@ pub fn Tracked.scale_and_carry(edit self, factor: i32, engine: Engine) {
     @stands_for((old self).remainder(engine) * factor, engine)
   } by {
     limbs_join((old self).limbs())
+    floats_are_number(self, engine.layout)
+    floats_are_number(old self, engine.layout)
     remainder_will_do(0, factor, (old self).value(engine.layout), engine.modulus.value())
   }
 
@@ -342,6 +348,7 @@ pub inline fn Tracked.try_multiply(edit self, other: Tracked, edit engine: Engin
   } by {
     factors_fit(old self, other, engine)
     limbs_join(@limbs())
+    floats_are_number(self, engine.layout)
   }
 
   bound = product_bound(@bound, other.bound, engine.layout) else return false
@@ -363,6 +370,7 @@ pub inline fn Tracked.try_square(edit self, edit engine: Engine) -> Bool {
   } by {
     factors_fit(old self, old self, engine)
     limbs_join(@limbs())
+    floats_are_number(self, engine.layout)
   }
 
   bound = product_bound(@bound, @bound, engine.layout) else return false

@@ -59,7 +59,7 @@ pub inline fn Sums.new(base: Base) -> Sums<count> {
 
   ways = [fresh_parts(base, 0), fresh_parts(base, 1), fresh_parts(base, 2), fresh_parts(base, 3)]
   prove every lane in 0..lanes { Tally.of(0).is_held(ways_of(ways, lane, count), base.width) } by {
-    tally.start_is_held(ways_of(ways, lane, count), base)
+    fresh_ways_hold_zero(ways, lane, count, base)
   }
 
   Sums {

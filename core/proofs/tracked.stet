@@ -2,6 +2,18 @@
 
 part of tracked
 
+// What being valid comes to, for limbs in floats.
+proof fn floats_are_number(a: Tracked, layout: Layout) {
+  claim if a.words is not :triple(_) {
+    a.value(layout) == layout.number_in(a.float_words())
+      and a.is_valid(layout)
+        == (layout.method is not :scalar
+          and (a.words is :list(_)) == (layout.size > lanes)
+          and layout.covers_digits(a.bound)
+          and layout.is_number(a.float_words(), a.bound))
+  }
+}
+
 // Working word by word gives a sum's remainder, or a multiple's.
 proof fn words_add_up(total: Tracked, a: Tracked, factor: Int, b: Tracked, engine: Engine) {
   spec layout = engine.layout

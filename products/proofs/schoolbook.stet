@@ -2,6 +2,17 @@
 
 part of schoolbook
 
+proof fn fresh_ways_hold_zero(ways: [Parts; max_ways], lane: Int, count: Size, base: Base) {
+  require 0 <= lane < lanes,
+    every way in 0..max_ways { identical(ways[way], fresh_parts(base, way)) }
+  claim Tally.of(0).is_held(ways_of(ways, lane, count), base.width)
+
+  held = ways_of(ways, lane, count)
+  prove identical(held[0].low, 0.0)
+  prove whole(held[0].low) == 0
+  tally.start_is_held(held, base)
+}
+
 spec fn with_row(tallies: [Tally], row: Int, slot: Int, a: Row, b: Row) -> [Tally] {
   opaque
 
