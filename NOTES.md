@@ -16,8 +16,9 @@
 10. Equal residues have equal halves, however each was reached.
 
 ## Other rules that a user would notice
-- "Few signed bits" means at most 8. Such a modulus is folded even where that's slower, which from about 1,000 bits can be by up to 3 times.
+- "Few signed bits" means at most 8.
 - "Close to a power of two" means that the distance has at most half as many bits as the modulus, and has signed bits in at most 32 of its 64-bit words.
+- A modulus of either kind is folded even where Barrett reduction would be quicker, and there's no promised limit on how much. README.md has measurements.
 - Both plans are available for every modulus.
 - No carry pass runs until an operation needs one. A sum that doesn't fit then carries each operand that's within two bits of full, even if carrying one would do.
 - Under a modulus of 1, every finished value is 0, and zero is its own inverse.

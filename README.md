@@ -73,8 +73,33 @@ Up to 129 bits, or 85 under folding, a number is three Ints. Longer ones are kep
 
 From about 4,300 bits, products use Fourier transforms, and the transform of the last right-hand factor is kept. So put a factor that repeats on the right, as `mul` and `add_product` do in the table. `Modulus.new` costs as much as tens of products, so keep the Modulus.
 
+bench/load.stet times whole jobs, from loading to finishing: a chain of squares, Horner's rule, a matrix product and an elliptic-curve formula.
+
+### When to ask for Barrett
+The plan is chosen by the modulus's shape, and folding isn't always the quicker. Try `Modulus.new(value, :barrett)` if:
+- The modulus has 86 to 129 bits, whatever its shape. A product then takes as little as half as long.
+- Its length is in one of the table's other narrow bands, where folding needs more words than Barrett does.
+- It has over about 1,400 bits, and its signed bits are spread out: five or more of them, or eight or more words of them. That matters most from about 4,300 bits to a few hundred thousand.
+
+This is the time for `mul` under folding, as a multiple of its time under Barrett, so Barrett is the quicker above 1. The 5 or 8 signed bits are spread over the whole length. The last two columns are a power of two, less random 64-bit words that are spread over its lower half, or as many as fit there.
+
+| Bits | 2^n - 1, or less one word | 3 * 2^n + 1 | 5 signed bits | 8 signed bits | Less 8 words | Less 32 words |
+|-|-:|-:|-:|-:|-:|-:|
+| Up to 85 | 0.8 | 0.8 | 0.8 | 0.8 | 0.8 | 0.8 |
+| **86 to 129** | 1.2 to 2.2 | 1.2 to 2.2 | 1.2 to 2.2 | 1.2 to 2.2 | 1.2 to 2.2 | 1.2 to 2.2 |
+| **270 to 313** | 1.1 to 1.5 | 1.2 to 1.5 | 1.2 to 1.5 | 1.1 to 1.5 | 1.1 to 1.5 | 1.1 to 1.5 |
+| **592 to 635, 1,006 to 1,049** | 1.0 to 1.7 | 1.4 to 1.9 | 1.5 to 1.9 | 1.5 to 2.0 | 1.4 to 2.0 | 1.4 to 2.0 |
+| Others from 130 to 1,373 | 0.6 to 0.9 | 0.7 to 1.1 | 0.7 to 1.1 | 0.7 to 1.1 | 0.7 to 1.1 | 0.7 to 1.1 |
+| **1,374 to 1,417, 2,251 to 2,294, 3,076 to 3,119** | 1.0 to 1.4 | 1.6 to 2.0 | 2.0 to 2.4 | 2.0 to 2.4 | 1.8 to 2.1 | 1.8 to 2.2 |
+| Others from 1,418 to 4,317 | 0.6 to 0.9 | 0.8 to 1.1 | 1.0 to 1.4 | 1.1 to 1.5 | 0.9 to 1.2 | 0.9 to 1.3 |
+| 4,318 to 130,000 | 0.5 to 0.8 | 0.6 to 1.4 | 0.8 to 2.9 | 1.0 to 3.6 | 0.9 to 2.2 | 0.9 to 4.4 |
+| 150,000 to 2 million | 0.5 | 0.5 to 0.7 | 0.7 to 1.0 | 0.9 to 1.7 | 0.7 to 1.0 | 1.3 to 2.5 |
+
+These are what bench/plans.stet measured at about 270 lengths, and aren't limits. The worst were at about 6,060 bits for 8 signed bits, and 34,000 for 32 words. If each of those words has just one signed bit, that's about 2.8 at 32,000 bits. Above 4,317 bits the multiple swings with the length, so time both plans on your own modulus.
+
 If you ask for `:folding` where it wouldn't be chosen, a product's time may grow with the square of the length. At a million bits, that can be over 100 times as long as under Barrett.
 
+### Powers, inverses and halves
 These are from bench/powers.stet, on the same machine. The power has a random exponent of 1,024 bits, and a *full* power has one as long as the modulus. The list has 2,000 items, and its one inverse is left out.
 
 | Modulus | `pow`, in µs | Products for each bit | `inverse`, in µs | Share of a full power | `inverses`: products for each item |
@@ -108,8 +133,6 @@ These are nanoseconds from bench/halving.stet, each the median of five runs on a
 | 65,536 random bits | Barrett | 14,500 | 101,250 | 14% |
 
 Halving finishes the residue and loads the half, so its time grows in step with the length, to about a millisecond at 3 million bits. Under a short modulus, that's still more than a product takes. So if that's odd, it's quicker yet to halve 1 once, and `mul` by the result.
-
-bench/load.stet times whole jobs, from loading to finishing: a chain of squares, Horner's rule, a matrix product and an elliptic-curve formula.
 
 ## What's proved
 A residue or a sum is kept in words, with a *tracked bound* on how large those may be. A call is *right* if its answer has the true remainder, and its answer's words are whole numbers within their bound. Each call's proof takes it that the operands' words were too. The claims are on the calls in modfit.stet, powers.stet and division.stet.

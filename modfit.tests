@@ -17,6 +17,14 @@ test "the plan fits the modulus, unless another is asked for" {
   expect Modulus.new(nat(10).pow(100), :folding).plan == :folding
 }
 
+test "2^127 - 1 is folded, though Barrett is quicker and gives the same answer" {
+  value = from_powers([127], [0])
+  expect Modulus.new(value).plan == :folding
+
+  var modulus = Modulus.new(value, each(Plan.all))
+  expect modulus.finish(modulus.square(modulus.load(nat(1).shl(64)))) == nat(2)
+}
+
 test "a number that's loaded and finished is its remainder" {
   modulus = Modulus.new(nat(10))
   expect modulus.finish(modulus.load(nat(1234))) == nat(4)

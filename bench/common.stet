@@ -3,9 +3,9 @@
 import big { Nat }
 import random
 
-fn power(exponent: Size) -> Nat { Nat.from_u64(1).shl(exponent) }
+pub fn power(exponent: Size) -> Nat { Nat.from_u64(1).shl(exponent) }
 
-fn minus(a: Nat, b: Nat) -> Nat { a.checked_sub(b) else panic("b is the smaller") }
+pub fn minus(a: Nat, b: Nat) -> Nat { a.checked_sub(b) else panic("b is the smaller") }
 
 pub fn dense(bits: Size, seed: Int = 0) -> Nat {
   var rng = random.new(seed)

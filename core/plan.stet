@@ -5,8 +5,8 @@ import big { Nat }
 // The usual curve primes have five at most.
 const max_signed_bits = 8
 
-// A fold multiplies each high limb by every word of the distance that has signed bits. Beyond about
-// this many, Barrett reduction is quicker.
+// A fold multiplies each high limb by every word of the distance that has signed bits. Barrett
+// reduction may be quicker well before this many, as bench/plans.stet shows.
 const max_distance_words = 32
 
 pub type Plan = folding | barrett
