@@ -1,8 +1,5 @@
 # Notes
 
-## Open questions about the spec
-- **What should halving an odd remainder under an even modulus give?** Here it fails with `NoHalf`, though the ticket says that halving accepts any residue. No number doubles to such a remainder, so any answer would break rule 7. Under 1000, adding the modulus and dropping the lowest bit turns 7 into 503, and twice that is 6. If rounding down is wanted there, it needs an exception to rule 7, or a call that isn't a quotient.
-
 ## Rules that must always hold
 1. A finished value is the true remainder of what I computed.
 2. A finished value is never negative, and is always less than the modulus.
@@ -23,7 +20,7 @@
 - No carry pass runs until an operation needs one. A sum that doesn't fit then carries each operand that's within two bits of full, even if carrying one would do.
 - Under a modulus of 1, every finished value is 0, and zero is its own inverse.
 - The limit of 1.3 products for each bit of a power doesn't cover a negative power's inverse, which is extra.
-- Halving takes at most half as long as dividing by a loaded 2.
+- Under an odd modulus above 1, halving takes at most half as long as dividing by a loaded 2.
 - A residue of another modulus or plan is refused even where the answer doesn't need its value, and before any failure to find an inverse or a half.
 - Residues and sums can be shared between two Modulus values that have the same number and plan. A mix-up is detected by a 64-bit hash of those, and by the size of the residue or sum. Two moduli can be made to have the same hash on purpose, and then it isn't.
 - `carry_passes` counts the passes that the bounds forced or the caller asked for, so the count depends on how many bits the modulus leaves spare. It leaves out the reduction that ends each product and `drain`.

@@ -1,4 +1,5 @@
-// Times halving, beside dividing by a loaded 2, which should take at least twice as long.
+// Times halving, beside dividing by a loaded 2, which should take at least twice as long under an
+// odd modulus above 1.
 
 import big { Nat }
 import modfit { Modulus, Plan }
