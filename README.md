@@ -184,3 +184,21 @@ The tests compare with big's plain arithmetic, on:
 - sums of hundreds of like-signed products whose factors fill their highest limbs, at every length of modulus from 3 to 4,700 bits, and some up to 2,550,000
 
 Which plan is chosen, that a chosen fold's work grows no faster than the length, and how few carry passes a chain needs, are only tested too. The speeds are only measured.
+
+## Proving and releasing your program
+`stet prove` and `stet release` in your project prove the package's claims that yours rely on, even if you have none of your own. With nothing cached, that first proof takes about 2 minutes on four cores for the example above, and about 3 for a program that makes every call. After that it takes seconds. Commit the proofs/found/ that it writes, to speed up other machines. The published package's claims are proved for any importer, so a program that trusts it assumes them instead.
+
+Your own claims can restate what's proved, in plain arithmetic. This needs no proof steps:
+
+```stet
+fn reduce(m: Modulus, n: Nat) -> Nat {
+  claim result.value() < m.value.value()
+  claim result.value() == n.value() % m.value.value()
+
+  m.finish(m.load(n))
+}
+```
+
+Put the conditions from "What's proved" in an `if`, as in `claim if m.value.bit_length() <= 85 { … }`. IEEE rounding is `floats_round_right()`, which you import from the package. For a residue that your function is passed, `m.is_sound(a)` says that its words are within their bound, and `m.value_of(a)` is its true remainder. callers/every_call.stet has more examples.
+
+The gate, which is .ci/run, proves and releases the function above in a new project. After changing the package, also run slow/shipped.sh and slow/published.sh. Those ship the example, a caller of every call and a WebAssembly library with nothing cached, and check that the package is published with its claims proved for any importer.

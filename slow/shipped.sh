@@ -13,6 +13,12 @@ stet prove
 stet release
 test "$(out/main)" = "$example_output"
 
+# A false claim is refused at the caller's own line, and not inside the package.
+readme_code 2 | sed 's/< m.value.value()$/< m.value.value() - 1/' >> src/main.stet
+line=$(grep -n 'value() - 1$' src/main.stet | cut -d: -f1)
+if stet prove > "$work/report" 2>&1; then exit 1; fi
+tail -n 1 "$work/report" | grep "but the claim at src/main.stet:$line isn't proved"
+
 new_machine every_call
 new_caller every_call tool
 sed 's|^import modfit|import local/modfit|' "$package/callers/every_call.stet" > src/main.stet

@@ -1,6 +1,6 @@
 #!/bin/sh
-# Installs the package in new projects. Imports and proofs can work in this folder and still fail in
-# a caller's.
+# Installs the package in new projects, and tries README.md's code there. Imports and proofs can work
+# in this folder and still fail in a caller's. slow/shipped.sh has the callers that take longer.
 . callers/setup.sh
 
 new_caller example tool
@@ -14,12 +14,8 @@ import local/modfit { Modulus }
 
 fn main() { Console.print("{reduce(Modulus.new(Nat.from_u64(101)), Nat.from_u64(500))}") }
 
-fn reduce(m: Modulus, n: Nat) -> Nat {
-  claim result.value() < m.value.value()
-
-  m.finish(m.load(n))
-}
 END
+readme_code 2 >> src/main.stet
 stet prove
 stet release
 test "$(out/main)" = 96
