@@ -213,7 +213,6 @@ pub simd fn Tracked.finish(self, finisher: Finisher) -> Nat {
   spec source = Source { limbs: @limbs() }
   if @words is :triple(limbs) { return finisher.finish(i => limbs[i], proof_only(source)) }
   limbs = @floats()
-  prove @limbs() == wholes(limbs)
   finisher.finish(i => limb_in(limbs[i]), proof_only(source))
 }
 

@@ -93,6 +93,8 @@ pub inline fn Finisher.finish(self, limb_at: fn(Size) -> Limb, source: ProofOnly
   for i, lift in @lift {
     invariant if are_given { number == number_in(limbs, i, @width) }
     invariant position == @shift + i * @width and words.size == @word_count
+
+    // The words above the position are still zero, and what's carried stays small.
     invariant limbs_value(words) < two_to(position) and carried < 1 << (overhang + 2 - @width)
     invariant limbs_value(words) + carried * two_to(position)
       == (number + number_in(@lift, i, @width)) * two_to(@shift)

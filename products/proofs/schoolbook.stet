@@ -9,7 +9,6 @@ proof fn fresh_ways_hold_zero(ways: [Parts; max_ways], lane: Int, count: Size, b
 
   held = ways_of(ways, lane, count)
   prove identical(held[0].low, 0.0)
-  prove whole(held[0].low) == 0
   tally.start_is_held(held, base)
 }
 
