@@ -186,7 +186,7 @@ The tests compare with big's plain arithmetic, on:
 Which plan is chosen, that a chosen fold's work grows no faster than the length, and how few carry passes a chain needs, are only tested too. The speeds are only measured.
 
 ## Proving and releasing your program
-`stet prove` and `stet release` in your project prove the package's claims that yours rely on, even if you have none of your own. With nothing cached, that first proof takes about 2 minutes on four cores for the example above, and about 3 for a program that makes every call. After that it takes seconds. Commit the proofs/found/ that it writes, to speed up other machines. The published package's claims are proved for any importer, so a program that trusts it assumes them instead.
+`stet prove` and `stet release` in your project prove the package's claims that yours rely on, even if you have none of your own. With nothing cached, that first proof takes about a minute and a half on four cores, for the example above or a program that makes every call, and half a minute for one that only loads and finishes. After that it takes seconds. Commit the proofs/found/ that it writes, to speed up other machines. The published package's claims are proved for any importer, so a program that trusts it assumes them instead.
 
 Your own claims can restate what's proved, in plain arithmetic. This needs no proof steps:
 

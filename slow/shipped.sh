@@ -1,7 +1,7 @@
 #!/bin/sh
 # Proves and releases callers of the package, each as if on a new machine. A caller proves the
 # package's claims again, and isn't given proofs/found/, so `stet prove` here doesn't cover this.
-# Run it from the package's folder after any change to code or proofs. It takes about ten minutes.
+# Run it from the package's folder after any change to code or proofs. It takes about six minutes.
 . callers/setup.sh
 
 new_machine() { export STET_CACHE="$work/cache-$1"; }
