@@ -4,14 +4,10 @@
 # Run it from the package's folder after any change to code or proofs. It takes about six minutes.
 . callers/setup.sh
 
-new_machine() { export STET_CACHE="$work/cache-$1"; }
-
 new_machine example
 new_caller example tool
 readme_code 1 > src/main.stet
-stet prove
-stet release
-test "$(out/main)" = "$example_output"
+ships "$example_output"
 
 # A false claim is refused at the caller's own line, and not inside the package.
 readme_code 2 | sed 's/< m.value.value()$/< m.value.value() - 1/' >> src/main.stet
@@ -21,11 +17,9 @@ tail -n 1 "$work/report" | grep "but the claim at src/main.stet:$line isn't prov
 
 new_machine every_call
 new_caller every_call tool
-sed 's|^import modfit|import local/modfit|' "$package/callers/every_call.stet" > src/main.stet
-stet prove
-stet release
+caller_code every_call > src/main.stet
 answers='500, true, true, 143, 300, no half, 5, 999, 979, 993, 24, 998, 401, 449, 143, 858, shares 2, (667, 143), true'
-test "$(out/main)" = "$answers
+ships "$answers
 $answers"
 
 # What's proved depends on what the program reaches, so these two reach little.

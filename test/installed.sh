@@ -16,6 +16,4 @@ fn main() { Console.print("{reduce(Modulus.new(Nat.from_u64(101)), Nat.from_u64(
 
 END
 readme_code 2 >> src/main.stet
-stet prove
-stet release
-test "$(out/main)" = 96
+ships 96
