@@ -1,5 +1,5 @@
 // A caller that makes every public call, and restates in plain arithmetic what README.md calls
-// proved. slow/shipped.sh proves and releases it in a project of its own.
+// proved. The scripts in slow/ prove and release it in a project of its own.
 
 import big { Integer, Nat }
 import modfit {

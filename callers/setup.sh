@@ -33,6 +33,16 @@ ships() {
   test "$(out/main)" = "$1"
 }
 
+# Checks that a false claim is refused at the caller's own line, which matches a pattern, and not
+# inside the package.
+is_refused_at() {
+  line=$(grep -n "$1" src/main.stet | cut -d: -f1)
+  if stet prove > "$work/report" 2>&1; then exit 1; fi
+  cat "$work/report"
+  tail -n 1 "$work/report" | grep "but the claim at src/main.stet:$line isn't proved"
+  test "$(grep -c "it depends on\|isn't proved to meet" "$work/report")" = 0
+}
+
 # Prints README.md's first block of code, its second, and so on.
 readme_code() {
   awk -v wanted="$1" '/^```/ { inside = /stet/ && ++count == wanted; next } inside' "$package/README.md"
@@ -41,3 +51,8 @@ readme_code() {
 example_output='folding: 19
 24
 true'
+
+# It prints the same answers for each plan.
+answers='500, true, true, 143, 300, no half, 5, 999, 979, 993, 24, 998, 401, 449, 143, 858, shares 2, (667, 143), true'
+every_call_output="$answers
+$answers"

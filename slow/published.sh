@@ -16,7 +16,15 @@ from_archive() {
   new_caller "$1" tool "$work"/published/release/*.tar
 }
 
-from_archive example
+# A program that trusts the package assumes some of its claims, and proves others again from those.
+# Which ones depends on what it calls and claims, so each of these is a program of its own.
+from_archive trusting_every_call
+trust
+caller_code every_call > src/main.stet
+ships "$every_call_output"
+
+from_archive trusting_example
+trust
 readme_code 1 > src/main.stet
 ships "$example_output"
 
@@ -24,3 +32,29 @@ from_archive trusting_product
 trust
 caller_code product > src/main.stet
 ships 95
+
+caller_code product | sed 's/== a.value() \* b.value() % m.value.value()/< m.value.value() - 1/' > src/main.stet
+is_refused_at 'value() - 1 }$'
+
+from_archive trusting_square
+trust
+caller_code square > src/main.stet
+ships 43
+
+from_archive trusting_product_and_sum
+trust
+caller_code product_and_sum > src/main.stet
+ships 1
+
+# Without the mark, a program proves all that it relies on.
+from_archive example
+readme_code 1 > src/main.stet
+ships "$example_output"
+
+from_archive product
+caller_code product > src/main.stet
+ships 95
+
+from_archive every_call
+caller_code every_call > src/main.stet
+ships "$every_call_output"

@@ -9,18 +9,13 @@ new_caller example tool
 readme_code 1 > src/main.stet
 ships "$example_output"
 
-# A false claim is refused at the caller's own line, and not inside the package.
 readme_code 2 | sed 's/< m.value.value()$/< m.value.value() - 1/' >> src/main.stet
-line=$(grep -n 'value() - 1$' src/main.stet | cut -d: -f1)
-if stet prove > "$work/report" 2>&1; then exit 1; fi
-tail -n 1 "$work/report" | grep "but the claim at src/main.stet:$line isn't proved"
+is_refused_at 'value() - 1$'
 
 new_machine every_call
 new_caller every_call tool
 caller_code every_call > src/main.stet
-answers='500, true, true, 143, 300, no half, 5, 999, 979, 993, 24, 998, 401, 449, 143, 858, shares 2, (667, 143), true'
-ships "$answers
-$answers"
+ships "$every_call_output"
 
 # What's proved depends on what the program reaches, so these two reach little.
 new_machine plan
