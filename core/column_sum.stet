@@ -1,6 +1,6 @@
 // A sum of products of limbs in floats, which hasn't been reduced.
 
-part proofs/column_sum
+part lemmas/column_sum
 
 import ../limbs/floats { floats_round_right }
 import ../limbs/layout { Bound, Layout, Weight }

@@ -1,7 +1,7 @@
 // Euclid's algorithm, extended to find inverses. It uses Lehmer's method, which works out many
 // steps from the numbers' leading bits alone, and then takes them all at once on the long numbers.
 
-part proofs/euclid
+part lemmas/euclid
 
 import big { Integer, Nat }
 import ../limbs/meaning { modulo, remainder_will_do }

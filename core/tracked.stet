@@ -1,7 +1,7 @@
 // Limbs with a bound on how far they've grown. Each operation has a rule that says, from the bounds
 // alone, whether it's safe to go ahead without a carry pass.
 
-part proofs/tracked
+part lemmas/tracked
 
 import big { Nat }
 import ../limbs/convert { limb_in, limb_is_small, limb_of, limbs_add_up, split, split_into }

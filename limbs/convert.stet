@@ -1,6 +1,6 @@
 // Converts numbers to limbs.
 
-part proofs/convert
+part lemmas/convert
 
 import big { Integer, Nat, limbs_value }
 import ./floats { is_within }

@@ -4,7 +4,7 @@
 // in floats because a vector unit's widest multiplier is the one for those. A float holds every
 // whole number up to 2^53, so here a word *overflows* if it would have to be rounded.
 
-part proofs/rows
+part lemmas/rows
 
 import big
 import ./floats {

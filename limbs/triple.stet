@@ -1,7 +1,7 @@
 // Numbers of three limbs, which are kept in Ints. They're too short to make up for the time that a
 // vector unit takes to answer. They have the same bounds as limbs in floats.
 
-part proofs/triple
+part lemmas/triple
 
 import ./meaning { number_in }
 import ./rows { carried_bound, max_bound }

@@ -1,6 +1,6 @@
 // Multiplies limbs into columns, by the method that their layout calls for.
 
-part proofs/multiplier
+part lemmas/multiplier
 
 import ../limbs/layout { Bound, Layout, Span }
 import ../limbs/meaning { numbers_add, same_limbs, wholes }

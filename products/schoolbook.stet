@@ -2,7 +2,7 @@
 // register. Column k of a product is the sum of a[i] * b[j] for every i + j == k. It's returned as
 // a low part, plus the high part of the column below.
 
-part proofs/schoolbook
+part lemmas/schoolbook
 
 import big
 import ../limbs/floats { bases_in, floats_round_right, is_within }

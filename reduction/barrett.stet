@@ -6,7 +6,7 @@
 // quotient is out by no more than 2^(s - 2), as `is_close` says. What remains is then within R/4 of
 // zero, and its low n limbs are all of it. The usual correcting subtractions aren't needed.
 
-part proofs/barrett
+part lemmas/barrett
 
 import big { Nat }
 import ../limbs/convert { limbs_of }

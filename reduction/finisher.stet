@@ -2,7 +2,7 @@
 // place by long division. The quotient only has a word or two, so that's one allocation and a few
 // passes.
 
-part proofs/finisher
+part lemmas/finisher
 
 import big { Nat, limbs_value }
 import ../limbs/convert { bits_at, window }

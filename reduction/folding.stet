@@ -8,7 +8,7 @@
 //
 // A long product is folded from the top, `stride` limbs at a time, by moving the same fold down.
 
-part proofs/folding
+part lemmas/folding
 
 import big { Nat }
 import ../limbs/convert { limbs_of }

@@ -4,7 +4,7 @@
 // bases, so the quotient is out by at most 12, and what remains is within R/4 of zero. It's then
 // enough to know it modulo B^points + 1, which takes a transform of half the size.
 
-part proofs/long_barrett
+part lemmas/long_barrett
 
 import big { Nat }
 import ../limbs/layout { Grid, Layout, weight_of }

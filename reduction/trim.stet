@@ -1,7 +1,7 @@
 // Brings back a number that has outgrown its highest limb, by taking away one multiple of the
 // modulus. That's a single pass, whichever way products are reduced.
 
-part proofs/trim
+part lemmas/trim
 
 import big { Nat }
 import ../limbs/convert { limb_in, limbs_of }

@@ -1,6 +1,6 @@
 // Both reductions, for three limbs in Ints. barrett.stet and folding.stet say why they work.
 
-part proofs/triple_reducer
+part lemmas/triple_reducer
 
 import big { Nat }
 import ../limbs/layout { Layout }
