@@ -335,10 +335,13 @@ pub fn Tracked.scale_and_carry(edit self, factor: i32, engine: Engine) {
   }
 }
 
+// The prover can work out that the engine stays consistent, but a program that trusts the package
+// only goes by the claim. So keep that here, and on the other products.
 pub inline fn Tracked.try_multiply(edit self, other: Tracked, edit engine: Engine) -> Bool {
   spec layout = old engine.layout
   claim result == (product_bound(old @bound, other.bound, layout) is not none)
   claim result or identical(self, old self)
+  claim if (old engine).is_consistent() { engine.is_consistent() }
   claim if result
       and engine.has_proved_products()
       and (old self).is_valid(layout)
@@ -364,6 +367,7 @@ pub inline fn Tracked.try_multiply(edit self, other: Tracked, edit engine: Engin
 pub inline fn Tracked.try_square(edit self, edit engine: Engine) -> Bool {
   claim result == (product_bound(old @bound, old @bound, engine.layout) is not none)
   claim result or identical(self, old self)
+  claim if (old engine).is_consistent() { engine.is_consistent() }
   claim if result and engine.has_proved_products() and (old self).is_valid(engine.layout) {
     @stands_for((old self).remainder(engine) * (old self).remainder(engine), engine)
   } by {

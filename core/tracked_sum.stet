@@ -78,6 +78,7 @@ pub inline fn TrackedSum.try_add(
     == (product_bound(a.bound, b.bound, layout) is some(added)
       and sum_bound(old @bound, added) is not none)
   claim result or identical(self, old self)
+  claim if (old engine).is_consistent() { engine.is_consistent() }
   claim if result
       and engine.has_proved_products()
       and (old self).is_valid(layout)
