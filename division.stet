@@ -146,42 +146,120 @@ pub fn Modulus.inverses(edit self, residues: [Residue]) -> List<Residue> fails N
 
   claim if fails NoInverseAt(failure) and is_covered { failure.is_first_of(values, modulus) }
 
-  // Each answer starts as the product of the residues before it.
-  var answers = List<Residue>(), product = @load_int(1)
-  answers.reserve(residues.size)
-  for i, a in residues {
-    invariant if is_covered {
-      @hold_products(answers, values) and @is_product(product, values, i)
-    }
+  // The two passes are proved apart, since one proof of both is too long for a caller to repeat.
+  prove if is_covered { @hold_values(residues, values) }
 
-    answers.push(product)
-    product = @mul(product, a)
+  // Each answer starts as the product of the residues before it.
+  var answers = List<Residue>()
+  product = @push_products(edit answers, residues)
+  inverse = @inverse(product) catch _ { fail @first_failure(residues, answers) }
+  @turn_into_inverses(edit answers, residues, inverse)
+  answers
+}
+
+// Pushes the product of the residues before each one, and returns the product of them all.
+fn Modulus.push_products(edit self, edit products: List<Residue>, residues: [Residue]) -> Residue {
+  spec values = (old self).values_of(residues)
+  spec is_covered = (old self).has_proved_products() and (old self).hold_values(residues, values)
+  proved require products.size == 0
+  claim products.size == residues.size
+  claim if is_covered {
+    @hold_products(products, values, residues.size) and @is_product(result, values, residues.size)
   }
 
-  var inverse = @inverse(product) catch _ { fail @first_failure(residues, answers) }
-  for i in reverse 0..residues.size {
-    invariant if is_covered { @hold_products(answers[..i], values) }
-    invariant if is_covered {
-      @is_sound(inverse)
-        and are_inverses(product_of(values, i, modulus), @value_of(inverse), modulus)
-    }
+  var product = @load_int(1)
+  products.reserve(residues.size)
+  for i, a in residues {
+    invariant products.size == i
+    invariant if is_covered { @hold_products(products, values, i) }
+    invariant if is_covered { @is_product(product, values, i) }
 
+    proof @holds_value(residues, values, i)
+    products.push(product)
+    product = @mul(product, a)
+    proof @product_grows(product, values, i)
+  }
+
+  product
+}
+
+// Turns those products into the residues' inverses, given the inverse of the product of them all.
+fn Modulus.turn_into_inverses(
+  edit self,
+  edit answers: List<Residue>,
+  residues: [Residue],
+  take inverse: Residue,
+) {
+  spec values = (old self).values_of(residues)
+  spec is_covered = (old self).has_proved_products()
+    and (old self).hold_values(residues, values)
+    and (old self).hold_products(old answers, values, residues.size)
+    and (old self).inverts_product(old inverse, values, residues.size)
+  proved require answers.size == residues.size
+  claim answers.size == residues.size
+  claim if is_covered {
+    every i in 0..residues.size { @inverts(answers[i], residues[i]) }
+  }
+
+  for i in reverse 0..residues.size {
+    invariant answers.size == residues.size
+    invariant if is_covered { @hold_products(answers, values, i) }
+    invariant if is_covered { @inverts_product(inverse, values, i) }
     invariant if is_covered {
       every k in i..residues.size { @inverts(answers[k], residues[k]) }
     }
 
-    proof {
-      inverse_of_factor(values[i], product_of(values, i, modulus), @value_of(inverse), modulus)
-      inverse_of_factor(product_of(values, i, modulus), values[i], @value_of(inverse), modulus)
-    }
+    proof @holds_value(residues, values, i)
+    @take_factor(edit answers[i], edit inverse, residues[i])
+  }
+}
 
-    // The inverse is on the right of both, so that a long one is only transformed once.
-    edit answer = answers[i]
-    answer = @mul(answer, inverse)
-    inverse = @mul(residues[i], inverse)
+// Takes a factor out of the inverse of `product * factor`. That leaves the product's inverse, and
+// the factor's own goes in the product's place.
+inline fn Modulus.take_factor(
+  edit self,
+  edit product: Residue,
+  edit inverse: Residue,
+  factor: Residue,
+) {
+  spec modulus = (old @value).value()
+  spec product_value = (old self).value_of(old product)
+  spec factor_value = (old self).value_of(factor)
+  spec inverse_value = (old self).value_of(old inverse)
+  claim if @has_proved_products()
+      and @is_sound(old product)
+      and @is_sound(old inverse)
+      and @is_sound(factor)
+      and are_inverses(modulo(product_value * factor_value, modulus), inverse_value, modulus) {
+    @inverts(product, factor)
+      and @is_sound(inverse)
+      and are_inverses(product_value, @value_of(inverse), modulus)
   }
 
-  answers
+  proof {
+    inverse_of_factor(factor_value, product_value, inverse_value, modulus)
+    inverse_of_factor(product_value, factor_value, inverse_value, modulus)
+  }
+
+  // The inverse is on the right of both, so that a long one is only transformed once.
+  product = @mul(product, inverse)
+  inverse = @mul(factor, inverse)
+}
+
+// Says whether the residues are sound, and stand for the values.
+spec fn Modulus.hold_values(self, residues: [Residue], values: [Int]) -> Bool {
+  opaque
+
+  residues.size == values.size and every i in 0..residues.size {
+    @is_sound(residues[i]) and @value_of(residues[i]) == values[i]
+  }
+}
+
+proof fn Modulus.holds_value(self, residues: [Residue], values: [Int], i: Int) {
+  require 0 <= i < residues.size
+  claim if @hold_values(residues, values) {
+    values.size == residues.size and @is_sound(residues[i]) and @value_of(residues[i]) == values[i]
+  }
 }
 
 // Says whether a residue is sound, and is the product of the first `count` values.
@@ -189,16 +267,28 @@ spec fn Modulus.is_product(self, a: Residue, values: [Int], count: Int) -> Bool 
   @is_sound(a) and @value_of(a) == product_of(values, count, @value.value())
 }
 
-spec fn Modulus.hold_products(self, products: [Residue], values: [Int]) -> Bool {
-  every i in 0..products.size { @is_product(products[i], values, i) }
+proof fn Modulus.product_grows(self, a: Residue, values: [Int], count: Int) {
+  claim if 0 <= count < values.size
+      and @holds(a, product_of(values, count, @value.value()) * values[count]) {
+    @is_product(a, values, count + 1)
+  }
+}
+
+spec fn Modulus.hold_products(self, products: [Residue], values: [Int], count: Int) -> Bool {
+  count <= products.size and every i in 0..count { @is_product(products[i], values, i) }
+}
+
+spec fn Modulus.inverts_product(self, a: Residue, values: [Int], count: Int) -> Bool {
+  @is_sound(a)
+    and are_inverses(product_of(values, count, @value.value()), @value_of(a), @value.value())
 }
 
 // Finds the first residue with no inverse, by bisecting the products of those before each one.
 fn Modulus.first_failure(self, residues: [Residue], products: [Residue]) -> NoInverseAt {
   spec values = @values_of(residues)
   spec modulus = @value.value()
-  spec is_covered =
-    @hold_products(products, values) and gcd(product_of(values, values.size, modulus), modulus) != 1
+  spec is_covered = @hold_products(products, values, residues.size)
+    and gcd(product_of(values, values.size, modulus), modulus) != 1
   claim if is_covered { result.is_first_of(values, modulus) }
 
   var low = 0, high = residues.size
