@@ -61,6 +61,16 @@ pub spec fn Modulus.inverts(self, b: Residue, a: Residue) -> Bool {
   @is_sound(b) and are_inverses(@value_of(a), @value_of(b), @value.value())
 }
 
+// A caller's proof is given this, so that it can speak of the inverse of the number that it loaded.
+proof fn any_number_will_do(m: Modulus, b: Residue, a: Residue, number: Nat) {
+  about m.inverts(b, a), number.value()
+  claim if m.inverts(b, a) and m.value_of(a) == m.reduced(number.value()) {
+    m.reduced(number.value() * m.value_of(b)) == m.reduced(1)
+  }
+
+  remainder_will_do(0, m.value_of(b), number.value(), m.value.value())
+}
+
 // Returns the residue that gives 1 when it's multiplied by a.
 pub fn Modulus.inverse(self, a: Residue) -> Residue fails NoInverse {
   require @owns(a)
