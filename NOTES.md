@@ -11,7 +11,7 @@
 8. I'm told that there's no inverse only when there is none, and the number that I get is the greatest common divisor of that residue and the modulus.
 9. A power finishes as the true remainder, under either plan.
 10. Equal residues have equal halves, however each was reached.
-11. A program that uses any of the package's calls can be proved and released, with nothing cached and no edits to the package. So can one whose claims restate what README.md calls proved.
+11. A program that uses any of the package's calls can be proved and released, with nothing cached and no edits to the package. So can one whose claims restate what README.md calls proved, whether or not it trusts the package.
 
 ## Other rules that a user would notice
 - "Few signed bits" means at most 8.
