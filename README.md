@@ -186,7 +186,7 @@ The tests compare with big's plain arithmetic, on:
 Which plan is chosen, that a chosen fold's work grows no faster than the length, and how few carry passes a chain needs, are only tested too. The speeds are only measured.
 
 ## Proving and releasing your program
-`stet prove` and `stet release` in your project prove the package's claims that yours rely on, even if you have none of your own. With nothing cached, that first proof takes about a minute and a half on four cores, for the example above or a program that makes every call, and half a minute for one that only loads and finishes. After that it takes seconds. Commit the proofs/found/ that it writes, to speed up other machines.
+`stet prove` and `stet release` in your project prove the package's claims that yours rely on, even if you have none of your own. With nothing cached, that first proof takes from a minute and a half to three minutes on four cores, for the example above or a program that makes every call, and half a minute for one that only loads and finishes. After that it takes seconds. Commit the proofs/found/ that it writes, to speed up other machines.
 
 Your own claims can restate what's proved, in plain arithmetic. This needs no proof steps:
 
@@ -210,13 +210,13 @@ package local/modfit sha384:… trusted
 
 That gives the package all of your program's rights, and Stet takes its word for its claims where it can. A program with no claims of its own then has next to nothing to prove. But Stet still proves some of the code again under the calls that your own claims rely on. That's mainly planning a modulus, finishing, sums, powers, and products with their reductions. So such a program's first proof is shorter with the mark, but still takes a minute or two.
 
-These were measured on four cores with nothing cached. `stet release` then takes about two minutes more, mostly to compile.
+These are single measurements on four cores, with nothing cached. The machine was busier for the last column, and those proofs have taken as little as 90 seconds. `stet release` then takes about two minutes more, mostly to compile.
 
-| Program | First proof with the mark, in seconds |
-|-|-:|
-| The example at the top, which has no claim | 13 |
-| A product's remainder, a square's, or a product's plus a number | 60 to 75 |
-| Every call, with claims that restate what's proved | 135 |
+| Seconds for a first proof | With the mark | Without it |
+|-|-:|-:|
+| The example at the top, which has no claim | 13 | 160 |
+| callers/product.stet, which claims a product's remainder | 75 | 120 |
+| callers/every_call.stet, which restates what's proved | 135 | 175 |
 
 The mark only saves time on the published archive, under the version of Stet that published it. If you added the package's folder, its claims are proved as they are without the mark.
 
@@ -225,4 +225,4 @@ The gate, which is .ci/run, proves and releases the function above in a new proj
 
 The gate can't publish the package in the time that it has, so it doesn't try a trusting program. After changing the package, also run these, which start each program with nothing cached:
 - slow/shipped.sh ships the example, a caller of every call and a WebAssembly library, from the package's folder.
-- slow/published.sh publishes the package, and ships the example and each program in callers/ with the mark of trust, and three of them without it. It takes about 40 minutes.
+- slow/published.sh publishes the package, and ships the example and each program in callers/ with the mark of trust, and three of them without it. It takes about 45 minutes.

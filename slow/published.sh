@@ -1,6 +1,6 @@
 #!/bin/sh
 # Publishes the package, and ships callers from the archive, each as if on a new machine.
-# Run it from the package's folder after any change to code or proofs. It takes about 40 minutes.
+# Run it from the package's folder after any change to code or proofs. It takes about 45 minutes.
 . callers/setup.sh
 
 # Publishing writes package.proved beside the source, so it's given a copy.
