@@ -35,7 +35,7 @@ fn main() {
 
 | Call | What it does |
 |-|-|
-| `Modulus.new(value)` | Plans the reduction, and fails if the value is zero. Add `:folding` or `:barrett` to choose the plan yourself. |
+| `Modulus.new(value)` | Plans the reduction, and fails if the value is zero. Add `:folding` or `:barrett` to choose the plan yourself, for any modulus. |
 | `load`, `load_integer`, `load_int` | Turn a `big.Nat`, a `big.Integer` or an Int of any size into a `Residue`. |
 | `add`, `sub`, `neg`, `scale` | Work word by word, with no carries until the spare bits run out. `scale` multiplies by an i32, and a factor of more than about 7 bits may need a carry pass each time. |
 | `mul`, `square` | Multiply and reduce. |
@@ -48,7 +48,7 @@ fn main() {
 | `is_zero`, `are_equal` | Compare true remainders, however each was reached. |
 | `carry`, `carry_passes` | Run a carry pass early, and count those that have run. They only matter for speed. |
 
-A sum or a product reuses its first operand's memory, so `x = field.mul(x, y)` doesn't copy x. A residue belongs to one modulus and plan, and using it with another panics, unless their 64-bit hashes are the same. A Modulus holds scratch space, so give each thread a copy. Timing depends on the values, so don't use this for secrets.
+A sum or a product reuses its first operand's memory, so `x = field.mul(x, y)` doesn't copy x. Two Modulus values with the same number and plan can share residues and sums, and using one with any other panics. That's detected by its size and a 64-bit hash, so two moduli that were made to share a hash can get past it. A Modulus holds scratch space, so give each thread a copy. Timing depends on the values, so don't use this for secrets.
 
 demo/main.stet finds Mersenne primes and the last digits of a huge Fibonacci number. Build it with `stet build demo/main.stet -o tmp/demo`, and run `tmp/demo`.
 
