@@ -103,7 +103,7 @@ pub inline spec fn Modulus.value_of(self, a: Residue) -> Int {
 
 // Says whether a residue is this modulus's, and all its words are within their tracked bound.
 pub inline spec fn Modulus.is_sound(self, a: Residue) -> Bool {
-  @owns(a) and a.is_valid(@carrier.engine.layout)
+  @owns(a) and a.is_sound(@carrier.engine.layout)
 }
 
 // Says whether a residue is sound, and stands for a number's remainder.
@@ -117,7 +117,7 @@ pub inline spec fn Modulus.total_of(self, sum: ProductSum) -> Int {
 }
 
 pub inline spec fn Modulus.is_sound_sum(self, sum: ProductSum) -> Bool {
-  @owns_sum(sum) and sum.is_valid(@carrier.engine.layout)
+  @owns_sum(sum) and sum.is_sound(@carrier.engine.layout)
 }
 
 pub inline spec fn Modulus.holds_total(self, sum: ProductSum, number: Int) -> Bool {
@@ -134,10 +134,10 @@ spec fn Residue.remainder(self, layout: Layout, modulus: Int) -> Int {
   modulo(@number.value(layout), modulus)
 }
 
-spec fn Residue.is_valid(self, layout: Layout) -> Bool {
+spec fn Residue.is_sound(self, layout: Layout) -> Bool {
   opaque
 
-  @number.is_valid(layout)
+  @number.is_sound(layout)
 }
 
 spec fn ProductSum.remainder(self, layout: Layout, modulus: Int) -> Int {
@@ -148,10 +148,10 @@ spec fn ProductSum.remainder(self, layout: Layout, modulus: Int) -> Int {
   modulo(@products.value(layout), modulus)
 }
 
-spec fn ProductSum.is_valid(self, layout: Layout) -> Bool {
+spec fn ProductSum.is_sound(self, layout: Layout) -> Bool {
   opaque
 
-  @products.is_valid(layout)
+  @products.is_sound(layout)
 }
 
 // The carrier's claims say `modulo` for a remainder, and the prover is slow to see that's the same.

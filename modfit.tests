@@ -336,7 +336,7 @@ fn expect_chain(edit modulus: Modulus, seed: u64, steps: [(Register, Step)]) {
     }
 
     expect modulus.finish(residue) == remainder(exact, value)
-    expect residue.number.is_sound()
+    expect residue.number.is_whole_within_bound()
     residues[target] = residue
     plain[target] = remainder(exact, value).to_integer()
     expect modulus.is_zero(residue) == plain[target].is_zero()
@@ -367,7 +367,7 @@ fn cross(
 ) -> Residue {
   modulus.sub_product(edit sum, b, c)
   for _ in 0..times { modulus.add_product(edit sum, a, b) }
-  expect sum.products.is_within_bound(modulus.carrier.engine)
+  expect sum.products.is_whole_within_bound(modulus.carrier.engine)
   modulus.drain(edit sum)
 }
 
@@ -429,7 +429,7 @@ test "like-signed products that fill their highest limbs stay within a sum's bou
       modulus.add_product(edit sum, a, b)
     }
 
-    expect sum.products.is_within_bound(modulus.carrier.engine)
+    expect sum.products.is_whole_within_bound(modulus.carrier.engine)
   }
 
   total = number.pow(2).to_integer().mul_int(factor * if is_subtracted { -count } else { count })

@@ -18,19 +18,19 @@ pub fn Carrier.new(take engine: Engine) -> Carrier {
   Carrier { engine, passes: 0 }
 }
 
-// Each of these says that an answer is right, where that's proved and the operands are valid.
+// Each of these says that an answer is right, where that's proved and the operands are sound.
 spec fn Carrier.is_multiple(self, answer: Tracked, a: Tracked, factor: Int) -> Bool {
-  not (@engine.has_proved_sums() and a.is_valid(@engine.layout))
+  not (@engine.has_proved_sums() and a.is_sound(@engine.layout))
     or answer.stands_for(a.remainder(@engine) * factor, @engine)
 }
 
 spec fn Carrier.is_sum(self, answer: Tracked, a: Tracked, sign: Sign, b: Tracked) -> Bool {
-  not (@engine.has_proved_sums() and a.is_valid(@engine.layout) and b.is_valid(@engine.layout))
+  not (@engine.has_proved_sums() and a.is_sound(@engine.layout) and b.is_sound(@engine.layout))
     or answer.stands_for(a.remainder(@engine) + sign.unit * b.remainder(@engine), @engine)
 }
 
 spec fn Carrier.is_product(self, answer: Tracked, a: Tracked, b: Tracked) -> Bool {
-  not (@engine.has_proved_products() and a.is_valid(@engine.layout) and b.is_valid(@engine.layout))
+  not (@engine.has_proved_products() and a.is_sound(@engine.layout) and b.is_sound(@engine.layout))
     or answer.stands_for(a.remainder(@engine) * b.remainder(@engine), @engine)
 }
 
@@ -45,9 +45,9 @@ spec fn Carrier.is_total(
   layout = @engine.layout
   product = a.remainder(@engine) * b.remainder(@engine)
   not (@engine.has_proved_products()
-      and sum.is_valid(layout)
-      and a.is_valid(layout)
-      and b.is_valid(layout))
+      and sum.is_sound(layout)
+      and a.is_sound(layout)
+      and b.is_sound(layout))
     or answer.stands_for(sum.remainder(@engine) + sign.unit * product, @engine)
 }
 

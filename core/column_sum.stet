@@ -7,7 +7,7 @@ import ../limbs/layout { Bound, Layout, Weight }
 import ../limbs/meaning {
   limbs_split, modulo, remainder_will_do, same_limbs, two_to, whole, wholes,
 }
-import ../limbs/rows { are_within, carry, in_rows, max_bound, nothing_is_dropped }
+import ../limbs/rows { are_whole_within, carry, in_rows, max_bound, nothing_is_dropped }
 import ../products/multiplier { is_unrolled, is_updated }
 import ../products/transform { Complex, zero }
 import ./vector_engine { VectorEngine }
@@ -20,8 +20,8 @@ pub type ColumnSum {
   spectrum_weight: Weight,
 }
 
-// Says whether the columns are within the bound, and are all of the sum.
-pub spec fn ColumnSum.is_valid(self, bound: Int, layout: Layout) -> Bool {
+// Says whether the columns are whole and within the bound, and are all of the sum.
+pub spec fn ColumnSum.is_sound(self, bound: Int, layout: Layout) -> Bool {
   @spectrum_weight == 0
     and @columns.size == layout.work_size
     and layout.are_columns(@columns, bound)
@@ -32,7 +32,7 @@ pub spec fn ColumnSum.remainder(self, engine: VectorEngine) -> Int {
 }
 
 pub spec fn ColumnSum.is_zero(self, layout: Layout) -> Bool {
-  @is_valid(0, layout) and layout.columns_value(@columns) == 0
+  @is_sound(0, layout) and layout.columns_value(@columns) == 0
 }
 
 // Says whether the spectrum has taken a product of this weight, and is no heavier than one product
@@ -55,10 +55,11 @@ pub fn ColumnSum.zero(engine: VectorEngine) -> ColumnSum {
 
 pub inline fn ColumnSum.word_count(self) -> Size { @columns.size }
 
-// Says whether the columns are within a bound, with all that's in the spectrum. Only tests ask.
-pub fn ColumnSum.is_within(take self, bound: Bound, engine: VectorEngine) -> Bool {
+// Says whether the columns are whole and within a bound, with all that's in the spectrum. Only
+// tests ask.
+pub fn ColumnSum.is_whole_within(take self, bound: Bound, engine: VectorEngine) -> Bool {
   @empty_spectrum(bound, engine)
-  are_within(@columns, bound)
+  are_whole_within(@columns, bound)
 }
 
 // Adds a * b times a sign. The columns' `bound` has to cover it, and all that's in the spectrum.
@@ -116,9 +117,9 @@ fn ColumnSum.empty_spectrum(edit self, bound: Bound, engine: VectorEngine) {
 }
 
 pub fn ColumnSum.carry(edit self, bound: Bound, engine: VectorEngine) {
-  spec is_covered = floats_round_right() and (old self).is_valid(max_bound, engine.layout)
+  spec is_covered = floats_round_right() and (old self).is_sound(max_bound, engine.layout)
   claim if is_covered {
-    @is_valid(engine.layout.carried, engine.layout)
+    @is_sound(engine.layout.carried, engine.layout)
       and @remainder(engine) == (old self).remainder(engine)
   }
 
@@ -139,15 +140,15 @@ pub fn ColumnSum.carry(edit self, bound: Bound, engine: VectorEngine) {
 fn ColumnSum.trim(edit self, engine: VectorEngine) {
   spec layout = engine.layout
   spec last = 2 * layout.size - 1
-  spec is_covered = floats_round_right() and (old self).is_valid(max_bound, layout)
+  spec is_covered = floats_round_right() and (old self).is_sound(max_bound, layout)
   claim if is_covered {
-    @is_valid(max_bound, layout) and @remainder(engine) == (old self).remainder(engine)
+    @is_sound(max_bound, layout) and @remainder(engine) == (old self).remainder(engine)
   }
 
   claim if is_covered {
     every k, column in @columns {
       (k != last and identical(column, (old @columns)[k]))
-        or floats.is_within(column, layout.carried)
+        or floats.is_whole_within(column, layout.carried)
     }
   }
 
@@ -169,7 +170,7 @@ fn ColumnSum.trim(edit self, engine: VectorEngine) {
 pub fn ColumnSum.drain(edit self, edit limbs: [F64], bound: Bound, edit engine: VectorEngine) {
   spec layout = old engine.layout
   spec is_covered =
-    floats_round_right() and is_unrolled(layout) and (old self).is_valid(bound, layout)
+    floats_round_right() and is_unrolled(layout) and (old self).is_sound(bound, layout)
   proved require bound >= layout.carried and limbs.size == layout.word_count
   claim if is_covered {
     layout.is_reduced(limbs, layout.columns_value(old @columns), engine.modulus.value())

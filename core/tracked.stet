@@ -11,7 +11,7 @@ import ../limbs/meaning {
   modulo, number_in, numbers_add, product_is_within, remainder_will_do, remainders_add,
   remainders_multiply, wholes,
 }
-import ../limbs/rows { Row, Width, are_within, carried_bound, lanes, max_bound, zero_row }
+import ../limbs/rows { Row, Width, are_whole_within, carried_bound, lanes, max_bound, zero_row }
 import ../limbs/sums { add_limbs, add_row, scale_limbs, scale_row, sub_row }
 import ../limbs/triple {
   Triple, Wide, high_part, limbs_join, passed_up, products_are_within, triple_base, triple_width,
@@ -51,26 +51,26 @@ pub spec fn Tracked.value(self, layout: Layout) -> Int {
 }
 
 // Says whether every limb is a whole number within the bound. Only claims and tests ask.
-pub fn Tracked.is_sound(self) -> Bool {
+pub fn Tracked.is_whole_within_bound(self) -> Bool {
   if @words is :triple(limbs) { return limbs.all(limb => limb.abs() <= @bound) }
-  are_within(@floats(), @bound)
+  are_whole_within(@floats(), @bound)
 }
 
-// Says whether the words and their bound are the kind that a layout uses, and are sound, with zeros
-// above the limbs.
-pub spec fn Tracked.is_valid(self, layout: Layout) -> Bool {
+// Says whether the words and their bound are the kind that a layout uses, with whole limbs within
+// that bound and zeros above them.
+pub spec fn Tracked.is_sound(self, layout: Layout) -> Bool {
   (@words is :triple(_)) == (layout.method is :scalar)
     and (@words is :list(_)) == (layout.size > lanes)
     and @word_count() == layout.word_count
     and layout.covers_digits(@bound)
-    and @is_sound()
+    and @is_whole_within_bound()
     and every i in layout.size..layout.word_count { @limbs()[i] == 0 }
 }
 
 pub spec fn Tracked.remainder(self, engine: Engine) -> Int { engine.reduced(@value(engine.layout)) }
 
 pub spec fn Tracked.stands_for(self, number: Int, engine: Engine) -> Bool {
-  @is_valid(engine.layout) and @remainder(engine) == engine.reduced(number)
+  @is_sound(engine.layout) and @remainder(engine) == engine.reduced(number)
 }
 
 // Returns the bound on a sum or a difference, or none if it might overflow.
@@ -153,7 +153,7 @@ inline fn Tracked.row(self) -> read Row {
 pub simd fn Tracked.of(is_negative: Bool, number: Nat, layout: Layout) -> Tracked {
   require number.bit_length() < layout.size * layout.width
   claim result.value(layout) == if is_negative { -number.value() } else { number.value() }
-  claim result.is_valid(layout)
+  claim result.is_sound(layout)
 
   sign = if is_negative { -1 } else { 1 }
   bound = layout.bound_for(number.bit_length())
@@ -194,7 +194,7 @@ pub fn Tracked.of_wide(wide: Wide, engine: Engine) -> Tracked {
 pub fn Tracked.of_columns(edit sum: ColumnSum, bound: Bound, edit engine: Engine) -> Tracked {
   spec layout = old engine.layout
   proved require engine.is_consistent() and bound >= layout.carried
-  claim if engine.has_proved_products() and (old sum).is_valid(bound, layout) {
+  claim if engine.has_proved_products() and (old sum).is_sound(bound, layout) {
     result.stands_for(layout.columns_value(old sum.columns), engine) and sum.is_zero(layout)
   } by {
     floats_are_number(result, layout)
@@ -219,7 +219,9 @@ pub simd fn Tracked.finish(self, finisher: Finisher) -> Nat {
 // Says whether each word is exactly a's plus a factor times b's, and is within the bound, as long
 // as theirs are within their own.
 spec fn Tracked.is_sum(self, a: Tracked, factor: Int, b: Tracked) -> Bool {
-  if not (a.is_sound() and b.is_sound() and (a.words is :triple(_) or floats_round_right())) {
+  if not (a.is_whole_within_bound()
+      and b.is_whole_within_bound()
+      and (a.words is :triple(_) or floats_round_right())) {
     return true
   }
 
@@ -227,7 +229,7 @@ spec fn Tracked.is_sum(self, a: Tracked, factor: Int, b: Tracked) -> Bool {
     and (@words is :list(_)) == (a.words is :list(_))
     and @word_count() == a.word_count()
     and @word_count() == b.word_count()
-    and @is_sound()
+    and @is_whole_within_bound()
     and every i in 0..@word_count() { @limbs()[i] == a.limbs()[i] + factor * b.limbs()[i] }
 }
 
@@ -239,8 +241,8 @@ pub inline fn Tracked.try_add(edit self, sign: Sign, other: Tracked) -> Bool {
   claim every engine: Engine {
     if result
         and engine.has_proved_sums()
-        and (old self).is_valid(engine.layout)
-        and other.is_valid(engine.layout) {
+        and (old self).is_sound(engine.layout)
+        and other.is_sound(engine.layout) {
       @stands_for((old self).remainder(engine) + sign.unit * other.remainder(engine), engine)
     }
   } by {
@@ -270,7 +272,7 @@ pub inline fn Tracked.try_scale(edit self, factor: i32) -> Bool {
   }
 
   claim every engine: Engine {
-    if result and engine.has_proved_sums() and (old self).is_valid(engine.layout) {
+    if result and engine.has_proved_sums() and (old self).is_sound(engine.layout) {
       @stands_for((old self).remainder(engine) * factor, engine)
     }
   } by {
@@ -295,7 +297,7 @@ pub inline fn Tracked.try_scale(edit self, factor: i32) -> Bool {
 
 pub fn Tracked.carry(edit self, engine: Engine) {
   claim @bound == engine.layout.carried
-  claim if engine.has_proved_sums() and (old self).is_valid(engine.layout) {
+  claim if engine.has_proved_sums() and (old self).is_sound(engine.layout) {
     @stands_for((old self).remainder(engine), engine)
   } by {
     limbs_join(@limbs())
@@ -318,7 +320,7 @@ pub fn Tracked.carry(edit self, engine: Engine) {
 pub fn Tracked.scale_and_carry(edit self, factor: i32, engine: Engine) {
   require factor == 1 or @bound <= engine.layout.carried
   claim @bound == engine.layout.carried
-  claim if engine.has_proved_sums() and (old self).is_valid(engine.layout) {
+  claim if engine.has_proved_sums() and (old self).is_sound(engine.layout) {
     @stands_for((old self).remainder(engine) * factor, engine)
   } by {
     limbs_join((old self).limbs())
@@ -344,8 +346,8 @@ pub inline fn Tracked.try_multiply(edit self, other: Tracked, edit engine: Engin
   claim if (old engine).is_consistent() { engine.is_consistent() }
   claim if result
       and engine.has_proved_products()
-      and (old self).is_valid(layout)
-      and other.is_valid(layout) {
+      and (old self).is_sound(layout)
+      and other.is_sound(layout) {
     @stands_for((old self).remainder(engine) * other.remainder(engine), engine)
   } by {
     factors_fit(old self, other, engine)
@@ -368,7 +370,7 @@ pub inline fn Tracked.try_square(edit self, edit engine: Engine) -> Bool {
   claim result == (product_bound(old @bound, old @bound, engine.layout) is not none)
   claim result or identical(self, old self)
   claim if (old engine).is_consistent() { engine.is_consistent() }
-  claim if result and engine.has_proved_products() and (old self).is_valid(engine.layout) {
+  claim if result and engine.has_proved_products() and (old self).is_sound(engine.layout) {
     @stands_for((old self).remainder(engine) * (old self).remainder(engine), engine)
   } by {
     factors_fit(old self, old self, engine)

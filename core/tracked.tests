@@ -75,7 +75,7 @@ test "the largest product that's allowed is exact" (seed: u64, pattern: Pattern,
   expect a.try_multiply(b, edit engine) and b.try_square(edit engine)
   expect remainder(value(a, layout), modulus) == remainder(x.mul(y), modulus)
   expect remainder(value(b, layout), modulus) == remainder(y.mul(y), modulus)
-  expect a.is_sound() and b.is_sound()
+  expect a.is_whole_within_bound() and b.is_whole_within_bound()
 }
 
 test "full words are carried, and carried ones scaled" (
@@ -93,7 +93,7 @@ test "full words are carried, and carried ones scaled" (
   expected = remainder(value(number, layout).mul_int(factor), modulus)
   if factor == 1 { number.carry(engine) } else { number.scale_and_carry(factor, engine) }
   expect remainder(value(number, layout), modulus) == expected
-  expect number.bound == layout.carried and number.is_sound()
+  expect number.bound == layout.carried and number.is_whole_within_bound()
 }
 
 test "just past the proved lengths, factors that have outgrown their bound make a product panic" {

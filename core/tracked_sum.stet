@@ -13,11 +13,11 @@ type Terms = triples(TripleSum) | columns(ColumnSum)
 // The bound is on the columns as they'll be once each has passed its high part to the next.
 pub type TrackedSum { terms: Terms, bound: Bound }
 
-// Says whether the columns are the kind that a layout uses, and are within the bound.
-pub spec fn TrackedSum.is_valid(self, layout: Layout) -> Bool {
+// Says whether the columns are the kind that a layout uses, and are whole and within the bound.
+pub spec fn TrackedSum.is_sound(self, layout: Layout) -> Bool {
   match @terms {
     :triples(sum) => layout.method is :scalar and sum.is_within(triple_base * @bound / 3)
-    :columns(sum) => layout.method is not :scalar and sum.is_valid(@bound, layout)
+    :columns(sum) => layout.method is not :scalar and sum.is_sound(@bound, layout)
   }
 }
 
@@ -33,7 +33,7 @@ pub spec fn TrackedSum.remainder(self, engine: Engine) -> Int {
 }
 
 pub spec fn TrackedSum.stands_for(self, number: Int, engine: Engine) -> Bool {
-  @is_valid(engine.layout) and @remainder(engine) == engine.reduced(number)
+  @is_sound(engine.layout) and @remainder(engine) == engine.reduced(number)
 }
 
 pub fn TrackedSum.zero(engine: Engine) -> TrackedSum {
@@ -58,10 +58,10 @@ pub inline fn TrackedSum.fits(self, layout: Layout) -> Bool {
 }
 
 // Says whether every column is a whole number within the bound. Only tests ask.
-pub fn TrackedSum.is_within_bound(self, engine: Engine) -> Bool {
+pub fn TrackedSum.is_whole_within_bound(self, engine: Engine) -> Bool {
   match @terms {
     :triples(sum) => sum.columns().all(column => column.abs() >> triple_width <= @bound)
-    :columns(sum) => (copy sum).is_within(@bound, engine.vector())
+    :columns(sum) => (copy sum).is_whole_within(@bound, engine.vector())
   }
 }
 
@@ -81,9 +81,9 @@ pub inline fn TrackedSum.try_add(
   claim if (old engine).is_consistent() { engine.is_consistent() }
   claim if result
       and engine.has_proved_products()
-      and (old self).is_valid(layout)
-      and a.is_valid(layout)
-      and b.is_valid(layout) {
+      and (old self).is_sound(layout)
+      and a.is_sound(layout)
+      and b.is_sound(layout) {
     @stands_for(
       (old self).remainder(engine) + sign.unit * (a.remainder(engine) * b.remainder(engine)),
       engine,
@@ -140,7 +140,7 @@ pub inline fn TrackedSum.try_add(
 
 pub fn TrackedSum.carry(edit self, engine: Engine) {
   claim @bound == engine.layout.carried
-  claim if engine.has_proved_products() and (old self).is_valid(engine.layout) {
+  claim if engine.has_proved_products() and (old self).is_sound(engine.layout) {
     @stands_for((old self).remainder(engine), engine)
   }
 
@@ -159,7 +159,7 @@ pub fn TrackedSum.carry(edit self, engine: Engine) {
 // Returns the sum's value, and leaves zero behind.
 pub fn TrackedSum.drain(edit self, edit engine: Engine) -> Tracked {
   proved require engine.is_consistent()
-  claim if engine.has_proved_products() and (old self).is_valid(engine.layout) {
+  claim if engine.has_proved_products() and (old self).is_sound(engine.layout) {
     result.stands_for((old self).remainder(engine), engine) and @stands_for(0, engine)
   }
 

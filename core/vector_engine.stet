@@ -1,7 +1,7 @@
 // Multiplies and reduces limbs that are kept in floats.
 
 import big { Nat }
-import ../limbs/check { are_inside, check_bound }
+import ../limbs/check { magnitudes_are_within, check_bound }
 import ../limbs/layout { Bound, Layout }
 import ../limbs/rows { Rows, in_rows, put_rows }
 import ../products/multiplier {
@@ -56,7 +56,7 @@ pub spec fn VectorEngine.has_multiplied(
 pub spec fn VectorEngine.has_checked(self, words: [F64], count: Int, bound: Bound) -> Bool {
   @layout.method is :scalar
     or is_unrolled(@layout)
-    or (0 <= count <= words.size and are_inside(words[..count], bound))
+    or (0 <= count <= words.size and magnitudes_are_within(words[..count], bound))
 }
 
 pub fn VectorEngine.new(modulus: Nat, layout: Layout, plan: Plan) -> VectorEngine {

@@ -4,18 +4,20 @@
 import ./layout { Bound }
 import ./rows { Row, lanes, row_at }
 
-pub spec fn are_inside(words: [F64], bound: Bound) -> Bool {
+// This is all that's checked. Unlike `are_whole_within`, which is what's proved of shorter numbers,
+// it doesn't say that the words are whole.
+pub spec fn magnitudes_are_within(words: [F64], bound: Bound) -> Bool {
   every i in 0..words.size { words[i].abs() <= F64(bound) }
 }
 
 // Panics unless every word is within the bound.
 pub simd fn check_bound(words: [F64], bound: Bound) {
   require words.size % lanes == 0
-  claim are_inside(words, bound)
+  claim magnitudes_are_within(words, bound)
 
   var outside: u8 = 0
   for index in 0..words.size / lanes {
-    invariant outside != 0 or are_inside(words[..index * lanes], bound)
+    invariant outside != 0 or magnitudes_are_within(words[..index * lanes], bound)
 
     outside |= lanes_outside(row_at(words, index * lanes), F64(bound))
   }

@@ -3,7 +3,7 @@
 part lemmas/convert
 
 import big { Integer, Nat, limbs_value }
-import ./floats { is_within }
+import ./floats { is_whole_within }
 import ./meaning { holds, number_in, two_to, two_to_grows, two_to_sum, whole, wholes, words_split }
 import ./rows { Width, in_rows, lanes, max_bound }
 import ./triple { Limb }
@@ -43,7 +43,7 @@ pub fn limbs_of(number: Integer, width: Width, size: Size) -> List<F64> {
   claim result.size == (size + lanes - 1) / lanes * lanes
     and number_in(wholes(result), size, width) == number.value()
   claim every i in 0..result.size {
-    is_within(result[i], if i < size { 1 << (width - 1) } else { 0 })
+    is_whole_within(result[i], if i < size { 1 << (width - 1) } else { 0 })
   }
 
   var limbs = List.filled(in_rows(size), 0.0)

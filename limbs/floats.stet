@@ -42,7 +42,7 @@ spec fn is_rounding(word: F64, exact: Int, shift: Shift) -> Bool {
 }
 
 // Says whether a float is a whole number within the bound.
-pub spec fn is_within(word: F64, bound: Int) -> Bool {
+pub spec fn is_whole_within(word: F64, bound: Int) -> Bool {
   is_whole(word) and whole(word).abs() <= bound
 }
 
@@ -83,8 +83,8 @@ pub proof fn doubling_is_exact(word: F64) {
 
   require floats_round_right()
 
-  claim if is_within(word, max_bound) { holds(word + word, 2 * number) }
-  claim if is_within(word, 2 * max_bound) and number % 2 == 0 {
+  claim if is_whole_within(word, max_bound) { holds(word + word, 2 * number) }
+  claim if is_whole_within(word, 2 * max_bound) and number % 2 == 0 {
     holds(word * 0.5, number / 2) and holds(word * 1.0, number) and holds(word * 0.0, 0)
   }
 
@@ -152,7 +152,7 @@ pub proof fn cut_is_exact(limb: F64, offset: F64, width: Width) {
   spec high = limb + offset - offset
 
   require floats_round_right(), identical(offset, F64(1 << width) * F64(3 << 51))
-  require is_within(limb, max_bound)
+  require is_whole_within(limb, max_bound)
 
   claim is_high(high, width) and holds(limb - high, whole(limb) - whole(high))
   claim 2 * (whole(limb) - whole(high)).abs() <= 1 << width

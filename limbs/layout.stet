@@ -1,7 +1,7 @@
 // Chooses how a number is cut into limbs and how those are multiplied, and says how large the
 // factors of a product may be.
 
-import ./floats { is_within }
+import ./floats { is_whole_within }
 import ./meaning { wholes }
 import ./rows { Base, Width, carried_bound, in_rows, lanes, max_bound, min_width }
 import ./triple { triple_width }
@@ -266,7 +266,7 @@ pub inline fn Layout.column_bound(self, weight: Weight) -> Bound {
 // Says whether the words are a number's limbs, each within the bound, and then zeros.
 pub spec fn Layout.is_number(self, words: [F64], bound: Int) -> Bool {
   @size <= words.size and words.size == @word_count and every i in 0..words.size {
-    is_within(words[i], if i < @size { bound } else { 0 })
+    is_whole_within(words[i], if i < @size { bound } else { 0 })
   }
 }
 
@@ -277,7 +277,7 @@ pub spec fn Layout.number_in(self, words: [F64]) -> Int {
 // Says whether the words are columns within the bound, and then zeros.
 pub spec fn Layout.are_columns(self, words: [F64], bound: Int) -> Bool {
   2 * @size <= words.size and every k in 0..words.size {
-    is_within(words[k], if k < 2 * @size { bound } else { 0 })
+    is_whole_within(words[k], if k < 2 * @size { bound } else { 0 })
   }
 }
 
@@ -289,7 +289,7 @@ pub spec fn Layout.columns_value(self, words: [F64]) -> Int {
 pub spec fn Layout.are_reducible(self, words: [F64], bound: Int) -> Bool {
   floats.floats_round_right()
     and @are_columns(words, bound)
-    and is_within(words[2 * @size - 1], @max_highest)
+    and is_whole_within(words[2 * @size - 1], @max_highest)
 }
 
 // Says whether the words are carried limbs that leave the same remainder as a number.
@@ -301,8 +301,8 @@ pub spec fn Layout.is_reduced(self, words: [F64], number: Int, modulus: Int) -> 
 // Says whether the highest of the columns is small enough for a reduction.
 pub inline fn Layout.can_reduce(self, columns: [F64]) -> Bool {
   claim columns.size >= 2 * @size
-  claim if result and is_within(columns[2 * @size - 1], max_bound) {
-    is_within(columns[2 * @size - 1], @max_highest)
+  claim if result and is_whole_within(columns[2 * @size - 1], max_bound) {
+    is_whole_within(columns[2 * @size - 1], @max_highest)
   }
 
   columns[2 * @size - 1].abs() <= F64(@max_highest)
@@ -318,7 +318,7 @@ pub spec fn Sizes.total(self, count: Int) -> Int { count * @bound + @extra }
 pub spec fn Layout.have_sizes(self, words: [F64], sizes: Sizes) -> Bool {
   sizes.extra >= 0
     and @are_columns(words, sizes.bound + sizes.extra)
-    and every k in 0..2 * @size - 1 { is_within(words[k], sizes.bound) }
+    and every k in 0..2 * @size - 1 { is_whole_within(words[k], sizes.bound) }
 }
 
 // Their sizes once all but the highest have been carried.

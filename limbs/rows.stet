@@ -8,7 +8,8 @@ part lemmas/rows
 
 import big
 import ./floats {
-  bases_in, cut_is_exact, floats_round_right, is_high, is_within, offset_is_exact, spill_is_exact,
+  bases_in, cut_is_exact, floats_round_right, is_high, is_whole_within, offset_is_exact,
+  spill_is_exact,
 }
 import ./meaning { is_whole, number_in, two_to, two_to_sum, whole, wholes }
 
@@ -27,8 +28,8 @@ pub type Rows<n> = [Row; (n + lanes - 1) / lanes]
 pub fn in_rows(count: Size) -> Size { (count + lanes - 1) & -lanes }
 
 // Says whether every word is a whole number within the bound. Only claims and tests ask.
-pub fn are_within(words: [F64], bound: Size) -> Bool {
-  claim result == every i in 0..words.size { is_within(words[i], bound) }
+pub fn are_whole_within(words: [F64], bound: Size) -> Bool {
+  claim result == every i in 0..words.size { is_whole_within(words[i], bound) }
 
   words.all(
     word => word.to_int() is some(number) and word == F64(number) and -bound <= number <= bound
@@ -202,7 +203,7 @@ pub spec fn Parts.lane(self, lane: Int) -> Lane {
 
 // Says whether the parts add up to `total` exactly, with the low one within `slack`.
 pub spec fn Lane.is_sum(self, total: Int, slack: Int, width: Width) -> Bool {
-  is_high(@high, width) and is_within(@low, slack) and whole(@high) + whole(@low) == total
+  is_high(@high, width) and is_whole_within(@low, slack) and whole(@high) + whole(@low) == total
 }
 
 pub spec fn Lane.plus_product(self, a: F64, b: F64) -> Lane {
@@ -336,9 +337,9 @@ spec fn Base.carried_at(self, limbs: [F64], size: Int, i: Int) -> F64 {
 spec fn can_carry_into_last(limbs: [F64], count: Int) -> Bool {
   floats_round_right()
     and 0 < count <= limbs.size
-    and is_within(limbs[count - 1], max_bound / 2)
+    and is_whole_within(limbs[count - 1], max_bound / 2)
     and every i in 0..limbs.size {
-      is_within(limbs[i], if i < count { max_bound } else { 0 })
+      is_whole_within(limbs[i], if i < count { max_bound } else { 0 })
     }
 }
 
@@ -349,7 +350,7 @@ pub spec fn Base.is_carry_into_last(self, before: [F64], after: [F64], count: In
   after.size == before.size
     and number_in(wholes(after), count, @width) == number_in(wholes(before), count, @width)
     and every i in 0..after.size {
-      is_within(
+      is_whole_within(
         after[i],
         if i < count - 1 { carried_bound(@width) } else if i < count { highest } else { 0 },
       )

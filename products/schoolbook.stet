@@ -5,7 +5,7 @@
 part lemmas/schoolbook
 
 import big
-import ../limbs/floats { bases_in, floats_round_right, is_within }
+import ../limbs/floats { bases_in, floats_round_right, is_whole_within }
 import ../limbs/meaning { holds, is_whole, number_in, whole, wholes }
 import ../limbs/rows {
   Base, Lane, Parts, Row, Rows, Width, lanes, max_bound, minus, plus, row_at, rows_of, shifted,
@@ -262,10 +262,10 @@ pub spec fn FactorBounds.allow(self, a: [F64], b: [F64], n: Size, width: Width) 
     and n * (@bases + 1) <= 1 << 51
     and n * (1 << (width - 1)) <= 3 << 51
     and (every i in 0..a.size {
-      is_within(a[i], if i < n { min(@a, max_bound) } else { 0 })
+      is_whole_within(a[i], if i < n { min(@a, max_bound) } else { 0 })
     })
     and every i in 0..b.size {
-      is_within(b[i], if i < n { min(@b, max_bound) } else { 0 })
+      is_whole_within(b[i], if i < n { min(@b, max_bound) } else { 0 })
     }
 }
 
@@ -284,7 +284,7 @@ pub spec fn FactorBounds.is_product(
     and number_in(wholes(words), 2 * n, width)
       == number_in(wholes(a), n, width) * number_in(wholes(b), n, width)
     and (every k in 0..words.size {
-      is_within(words[k], if k < 2 * n { bound } else { 0 })
+      is_whole_within(words[k], if k < 2 * n { bound } else { 0 })
     })
     and whole(words[2 * n - 1]).abs() <= @bases + n
 }

@@ -2,7 +2,7 @@
 // use this.
 
 import ../limbs/floats {
-  bases_in, floats_round_right, high_results, is_high, is_within, small_results,
+  bases_in, floats_round_right, high_results, is_high, is_whole_within, small_results,
 }
 import ../limbs/meaning { holds, is_whole, number_in, two_to, whole, wholes }
 import ../limbs/rows { Base, Lane, Width, lane_adds_product, max_bound }
@@ -254,7 +254,7 @@ pub proof fn spill_keeps_value(spill: Spill, count: Int, low: Int, high: Int, wi
     0 <= high <= 1 << 51,
     every k in 0..count { spill.tallies[k].fits(low, high, width) }
   claim spill.passed[count].abs() <= high
-    and every k in 0..count { is_within(spill.words[k], low + high) }
+    and every k in 0..count { is_whole_within(spill.words[k], low + high) }
   claim every k in 0..count {
     spill.tallies[k].has_spilled(spill.words[k], spill.passed[k], spill.passed[k + 1], width)
   }

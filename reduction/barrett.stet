@@ -10,7 +10,7 @@ part lemmas/barrett
 
 import big { Nat }
 import ../limbs/convert { limbs_of }
-import ../limbs/floats { floats_round_right, is_within }
+import ../limbs/floats { floats_round_right, is_whole_within }
 import ../limbs/layout { Bound, Layout, Sizes, max_total }
 import ../limbs/meaning {
   modulo, multiples_vanish, number_in, product_is_within, two_to, two_to_sum, wholes,
@@ -55,8 +55,8 @@ pub spec fn Divisor.is_for(self, modulus: Int, layout: Layout, slack: Int) -> Bo
     and is_reciprocal(number_in(wholes(@reciprocal), n + 1, layout.width), multiple, radix * radix)
     and @negated_multiple.size >= n
     and @reciprocal.size > n
-    and (every i in 0..n { is_within(@negated_multiple[i], half) })
-    and every i in 0..n + 1 { is_within(@reciprocal[i], half) }
+    and (every i in 0..n { is_whole_within(@negated_multiple[i], half) })
+    and every i in 0..n + 1 { is_whole_within(@reciprocal[i], half) }
 }
 
 // Says whether `reciprocal` is `square` over `multiple`, rounded down.
@@ -279,7 +279,7 @@ inline fn Barrett.quotient<n>(
   }
 
   claim if is_covered {
-    bound <= rows.max_bound and every k in 0..n + 1 { is_within(words_in(result)[k], bound) }
+    bound <= rows.max_bound and every k in 0..n + 1 { is_whole_within(words_in(result)[k], bound) }
   }
 
   base = @layout.base

@@ -12,7 +12,7 @@ part lemmas/folding
 
 import big { Nat }
 import ../limbs/convert { limbs_of }
-import ../limbs/floats { bases_in, floats_round_right, is_within }
+import ../limbs/floats { bases_in, floats_round_right, is_whole_within }
 import ../limbs/layout { Bound, Layout, Sizes, max_fold_stride, max_highest_column, max_total }
 import ../limbs/meaning {
   carried_number_is_small, modulo, modulo_of_natural, multiples_vanish, number_in,
@@ -186,7 +186,7 @@ spec fn are_short_limbs(limbs: [F64], k: Int, highest: Int, modulus: Int, layout
   limbs.size > last
     and whole(limbs[last]) == highest
     and is_short_number(number_in(wholes(limbs), last, width), last + k, modulus, width)
-    and every i in 0..limbs.size { is_within(limbs[i], 1 << (width - 1)) }
+    and every i in 0..limbs.size { is_whole_within(limbs[i], 1 << (width - 1)) }
 }
 
 pub spec fn are_short_numbers(numbers: [List<F64>], modulus: Int, layout: Layout) -> Bool {

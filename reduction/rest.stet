@@ -1,7 +1,7 @@
 // The last step of both reductions in registers. What remains of a number is small, so its low
 // limbs are all of it.
 
-import ../limbs/floats { floats_round_right, is_within }
+import ../limbs/floats { floats_round_right, is_whole_within }
 import ../limbs/layout { Layout }
 import ../limbs/meaning { modulo, multiples_vanish, number_in, same_limbs, two_to, wholes }
 import ../limbs/rows { Rows, carried, carry_is_exact, first_limbs, lanes, words_in }
@@ -50,10 +50,10 @@ pub proof fn load_spills(load: Load, spill: Spill, count: Int, layout: Layout) {
 
   claim layout.spilled_bound(load.start, load.terms, load.total) <= rows.max_bound
   claim every k in 0..count {
-    is_within(spill.words[k], layout.spilled_bound(load.start, load.terms, load.total))
+    is_whole_within(spill.words[k], layout.spilled_bound(load.start, load.terms, load.total))
   }
 
-  claim count == 0 or is_within(spill.words[0], load.low(layout))
+  claim count == 0 or is_whole_within(spill.words[0], load.low(layout))
   claim number_in(wholes(spill.words), count, width) + spill.passed[count] * two_to(count * width)
     == number_in(values_of(spill.tallies), count, width)
 

@@ -5,7 +5,7 @@ part lemmas/trim
 
 import big { Nat }
 import ../limbs/convert { limb_in, limbs_of }
-import ../limbs/floats { bases_in, floats_round_right, is_within }
+import ../limbs/floats { bases_in, floats_round_right, is_whole_within }
 import ../limbs/layout { Layout }
 import ../limbs/meaning { modulo, two_to, whole, wholes }
 import ../limbs/rows {

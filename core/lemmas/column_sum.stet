@@ -3,7 +3,7 @@
 part of column_sum
 
 proof fn zeros_are_zero(sum: ColumnSum, layout: Layout) {
-  require sum.is_valid(0, layout)
+  require sum.is_sound(0, layout)
   claim sum.is_zero(layout)
 }
 

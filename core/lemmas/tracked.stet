@@ -2,11 +2,11 @@
 
 part of tracked
 
-// What being valid comes to, for limbs in floats.
+// What being sound comes to, for limbs in floats.
 proof fn floats_are_number(a: Tracked, layout: Layout) {
   claim if a.words is not :triple(_) {
     a.value(layout) == layout.number_in(a.float_words())
-      and a.is_valid(layout)
+      and a.is_sound(layout)
         == (layout.method is not :scalar
           and (a.words is :list(_)) == (layout.size > lanes)
           and layout.covers_digits(a.bound)
@@ -18,8 +18,8 @@ proof fn floats_are_number(a: Tracked, layout: Layout) {
 proof fn words_add_up(total: Tracked, a: Tracked, factor: Int, b: Tracked, engine: Engine) {
   spec layout = engine.layout
   spec is_covered = engine.has_proved_sums()
-    and a.is_valid(layout)
-    and b.is_valid(layout)
+    and a.is_sound(layout)
+    and b.is_sound(layout)
     and total.is_sum(a, factor, b)
     and layout.covers_digits(total.bound)
   claim if is_covered {
@@ -54,7 +54,7 @@ proof fn bounds_leave_room(a: [F64], b: [F64], a_bound: Bound, b_bound: Bound, l
 pub proof fn factors_fit(a: Tracked, b: Tracked, engine: Engine) {
   spec product = a.value(engine.layout) * b.value(engine.layout)
 
-  require a.is_valid(engine.layout), b.is_valid(engine.layout)
+  require a.is_sound(engine.layout), b.is_sound(engine.layout)
 
   claim engine.reduced(product) == engine.reduced(a.remainder(engine) * b.remainder(engine))
   claim if a.words is :triple(x) and b.words is :triple(y) {

@@ -32,9 +32,9 @@ pub proof fn carry_is_exact(base: Base, before: [F64], after: [F64], count: Int)
   spec width = base.width
 
   require floats_round_right(), base.is_carry(before, after), 0 <= count <= before.size
-  require every i in 0..count { is_within(before[i], max_bound) }
+  require every i in 0..count { is_whole_within(before[i], max_bound) }
 
-  claim every i in 0..count { is_within(after[i], carried_bound(width)) }
+  claim every i in 0..count { is_whole_within(after[i], carried_bound(width)) }
   claim every i in 0..count {
     if whole(before[i]) == 0 {
       whole(after[i]) == base.passed(before, i) and base.passed(before, i + 1) == 0
@@ -75,14 +75,14 @@ pub proof fn carry_is_exact(base: Base, before: [F64], after: [F64], count: Int)
 pub proof fn nothing_is_dropped(base: Base, before: [F64], after: [F64], count: Int) {
   require floats_round_right(), base.is_carry(before, after), 0 < count <= before.size
   require every i in 0..before.size {
-    is_within(before[i], if i < count { max_bound } else { 0 })
+    is_whole_within(before[i], if i < count { max_bound } else { 0 })
   }
 
   require 2 * whole(before[count - 1]).abs() < 1 << base.width
     or base.carry_of(before[count - 1]) == 0.0
   claim (whole(after[count - 1]) - whole(before[count - 1])).abs() <= max_bound >> base.width
   claim every i in 0..after.size {
-    is_within(after[i], if i < count { carried_bound(base.width) } else { 0 })
+    is_whole_within(after[i], if i < count { carried_bound(base.width) } else { 0 })
   }
 
   claim number_in(wholes(after), count, base.width) == number_in(wholes(before), count, base.width)

@@ -121,7 +121,7 @@ pub spec fn first_wholes(words: [F64], count: Int) -> [Int] {
 // Says whether the words below `end` are `size` limbs, and then zeros.
 pub spec fn are_limbs(words: [F64], size: Int, end: Int) -> Bool {
   every i in 0..min(end, words.size) {
-    is_within(words[i], if i < size { max_bound } else { 0 })
+    is_whole_within(words[i], if i < size { max_bound } else { 0 })
   }
 }
 

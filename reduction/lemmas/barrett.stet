@@ -188,9 +188,9 @@ proof fn estimate_is_exact(
   }
 
   claim quotient_bound(layout, sizes, false) <= rows.max_bound
-    and is_within(spill.words[0], (n + 1) * half)
+    and is_whole_within(spill.words[0], (n + 1) * half)
   claim every k in 0..n + 1 {
-    is_within(spill.words[k], quotient_bound(layout, sizes, false))
+    is_whole_within(spill.words[k], quotient_bound(layout, sizes, false))
   }
 
   claim reducer.is_estimate(
@@ -228,7 +228,7 @@ proof fn estimate_gives_quotient(
     number_in(wholes(estimate), n + 1, width) + above * two_to((n + 1) * width),
     words,
   )
-  require is_within(estimate[0], max((n + 1) * (1 << (width - 1)), layout.carried))
+  require is_whole_within(estimate[0], max((n + 1) * (1 << (width - 1)), layout.carried))
   require every k in 0..n + 1 {
     identical(quotient[k], if k == 0 { 0.0 } else { estimate[k] })
   }
@@ -302,7 +302,7 @@ proof fn rest_fits(
   spec load = Load { start: sizes.bound, terms: n, total: n * bound }
 
   require reducer.can_take(words, sizes, is_carried), reducer.has_rest(tallies, words, quotient)
-  require quotient.size > n, every k in 0..n + 1 { is_within(quotient[k], bound) }
+  require quotient.size > n, every k in 0..n + 1 { is_whole_within(quotient[k], bound) }
 
   claim load.fits(tallies, n, layout)
 
@@ -311,7 +311,7 @@ proof fn rest_fits(
     first_wholes(quotient, n + 1),
     1 << (layout.width - 1),
   )
-  prove is_within(quotient[0], bound)
+  prove is_whole_within(quotient[0], bound)
   prove are_bounded(digits, half, 0) and are_bounded(limbs, bound, 0)
   prove every k in 0..n { load.covers(tallies[k], layout) } by {
     mass_is_within(digits, limbs, 1 + k, n, half, bound, 0)

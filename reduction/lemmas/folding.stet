@@ -419,7 +419,7 @@ proof fn totals_spill(totals: [Lane], values: [Int], words: [F64], count: Int, b
     is_small_sum(totals[i], values[i], width) and identical(words[i], spilled_at(totals, i, base))
   }
 
-  claim every i in 0..count { is_within(words[i], rows.max_bound) }
+  claim every i in 0..count { is_whole_within(words[i], rows.max_bound) }
   claim number_in(wholes(words), count, width) + passed * two_to(count * width)
     == number_in(values, count, width)
 

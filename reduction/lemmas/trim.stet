@@ -182,7 +182,7 @@ proof fn combined_is_exact(
   require can_combine(a, factor, b, times, base), 0 <= count <= min(a.size, words.size)
   require every i in 0..count { identical(words[i], combined(a, factor, b, times, base, i)) }
 
-  claim every i in 0..count { is_within(words[i], max_bound) }
+  claim every i in 0..count { is_whole_within(words[i], max_bound) }
   claim meaning.number_in(wholes(words), count, width) + passed * two_to(count * width)
     == meaning.number_in(wholes(a), count, width) * whole(factor)
       + meaning.number_in(wholes(b), count, width) * whole(times)
@@ -223,7 +223,7 @@ proof fn rest_is_exact(
   }
 
   claim trimmer.is_trimmed(carried)
-  claim every i in 0..layout.size { is_within(carried[i], layout.carried) }
+  claim every i in 0..layout.size { is_whole_within(carried[i], layout.carried) }
   claim modulo(layout.number_in(carried), trimmer.modulus.value())
     == modulo(layout.number_in(limbs) * factor, trimmer.modulus.value())
 
