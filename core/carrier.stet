@@ -18,23 +18,24 @@ pub fn Carrier.new(take engine: Engine) -> Carrier {
   Carrier { engine, passes: 0 }
 }
 
-// Each of these says that an answer is right, where that's proved and the operands are sound.
-spec fn Carrier.is_multiple(self, answer: Tracked, a: Tracked, factor: Int) -> Bool {
+// Each of these says that an answer is sound and has the right remainder, where that's proved and
+// the operands are sound.
+spec fn Carrier.stands_for_multiple(self, answer: Tracked, a: Tracked, factor: Int) -> Bool {
   not (@engine.has_proved_sums() and a.is_sound(@engine.layout))
     or answer.stands_for(a.remainder(@engine) * factor, @engine)
 }
 
-spec fn Carrier.is_sum(self, answer: Tracked, a: Tracked, sign: Sign, b: Tracked) -> Bool {
+spec fn Carrier.stands_for_sum(self, answer: Tracked, a: Tracked, sign: Sign, b: Tracked) -> Bool {
   not (@engine.has_proved_sums() and a.is_sound(@engine.layout) and b.is_sound(@engine.layout))
     or answer.stands_for(a.remainder(@engine) + sign.unit * b.remainder(@engine), @engine)
 }
 
-spec fn Carrier.is_product(self, answer: Tracked, a: Tracked, b: Tracked) -> Bool {
+spec fn Carrier.stands_for_product(self, answer: Tracked, a: Tracked, b: Tracked) -> Bool {
   not (@engine.has_proved_products() and a.is_sound(@engine.layout) and b.is_sound(@engine.layout))
     or answer.stands_for(a.remainder(@engine) * b.remainder(@engine), @engine)
 }
 
-spec fn Carrier.is_total(
+spec fn Carrier.stands_for_total(
   self,
   answer: TrackedSum,
   sum: TrackedSum,
@@ -52,21 +53,21 @@ spec fn Carrier.is_total(
 }
 
 pub fn Carrier.carry(edit self, edit number: Tracked) {
-  claim number.bound == @engine.layout.carried and @is_multiple(number, old number, 1)
+  claim number.bound == @engine.layout.carried and @stands_for_multiple(number, old number, 1)
 
   number.carry(@engine)
   @passes += 1
 }
 
 pub inline fn Carrier.add(edit self, edit a: Tracked, sign: Sign, b: Tracked) {
-  claim @is_sum(a, old a, sign, b)
+  claim @stands_for_sum(a, old a, sign, b)
 
   if not a.try_add(sign, b) { @add_grown(edit a, sign, b) }
 }
 
 // An operand that had used up most of its spare bits would force another pass at once.
 simd fn Carrier.add_grown(edit self, edit a: Tracked, sign: Sign, b: Tracked) {
-  claim @is_sum(a, old a, sign, b)
+  claim @stands_for_sum(a, old a, sign, b)
 
   if a.bound > max_bound / 4 { @carry(edit a) }
   if b.bound <= max_bound / 4 { return must_fit(a.try_add(sign, b)) }
@@ -77,14 +78,14 @@ simd fn Carrier.add_grown(edit self, edit a: Tracked, sign: Sign, b: Tracked) {
 }
 
 pub inline fn Carrier.scale(edit self, edit number: Tracked, factor: i32) {
-  claim @is_multiple(number, old number, factor)
+  claim @stands_for_multiple(number, old number, factor)
 
   if not number.try_scale(factor) { @scale_grown(edit number, factor) }
 }
 
 // A large factor takes more than all the spare bits, so its product is carried as it's made.
 simd fn Carrier.scale_grown(edit self, edit number: Tracked, factor: i32) {
-  claim @is_multiple(number, old number, factor)
+  claim @stands_for_multiple(number, old number, factor)
 
   if number.bound > @engine.layout.carried { @carry(edit number) }
   if number.try_scale(factor) { return }
@@ -93,14 +94,14 @@ simd fn Carrier.scale_grown(edit self, edit number: Tracked, factor: i32) {
 }
 
 pub inline fn Carrier.multiply(edit self, edit a: Tracked, b: Tracked) {
-  claim @is_product(a, old a, b)
+  claim @stands_for_product(a, old a, b)
 
   if not a.try_multiply(b, edit @engine) { @multiply_grown(edit a, b) }
 }
 
 // b is only copied if it has to be carried.
 simd fn Carrier.multiply_grown(edit self, edit a: Tracked, b: Tracked) {
-  claim @is_product(a, old a, b)
+  claim @stands_for_product(a, old a, b)
 
   if a.bound >= b.bound {
     @carry(edit a)
@@ -113,13 +114,13 @@ simd fn Carrier.multiply_grown(edit self, edit a: Tracked, b: Tracked) {
 }
 
 pub inline fn Carrier.square(edit self, edit a: Tracked) {
-  claim @is_product(a, old a, old a)
+  claim @stands_for_product(a, old a, old a)
 
   if not a.try_square(edit @engine) { @square_grown(edit a) }
 }
 
 simd fn Carrier.square_grown(edit self, edit a: Tracked) {
-  claim @is_product(a, old a, old a)
+  claim @stands_for_product(a, old a, old a)
 
   @carry(edit a)
   must_fit(a.try_square(edit @engine))
@@ -133,7 +134,7 @@ pub inline fn Carrier.add_product(
   a: Tracked,
   b: Tracked,
 ) {
-  claim @is_total(sum, old sum, sign, a, b)
+  claim @stands_for_total(sum, old sum, sign, a, b)
 
   if not sum.try_add(sign, a, b, edit @engine) { @add_grown_product(edit sum, sign, a, b) }
 }
@@ -145,7 +146,7 @@ simd fn Carrier.add_grown_product(
   a: Tracked,
   b: Tracked,
 ) {
-  claim @is_total(sum, old sum, sign, a, b)
+  claim @stands_for_total(sum, old sum, sign, a, b)
 
   if @can_multiply(a, b) { return @add_to_full_sum(edit sum, sign, a, b) }
 
@@ -158,7 +159,7 @@ simd fn Carrier.add_grown_product(
 
 fn Carrier.add_to_full_sum(edit self, edit sum: TrackedSum, sign: Sign, a: Tracked, b: Tracked) {
   proved require @can_multiply(a, b)
-  claim @is_total(sum, old sum, sign, a, b)
+  claim @stands_for_total(sum, old sum, sign, a, b)
 
   sum.carry(@engine)
   @passes += 1
@@ -181,7 +182,9 @@ inline fn Carrier.can_multiply(self, a: Tracked, b: Tracked) -> Bool {
 // Carries the factor that has grown more, and then the other if that wasn't enough. Two carried
 // numbers can always be multiplied.
 fn Carrier.carry_factors(edit self, edit a: Tracked, edit b: Tracked) {
-  claim @can_multiply(a, b) and @is_multiple(a, old a, 1) and @is_multiple(b, old b, 1)
+  claim @can_multiply(a, b)
+    and @stands_for_multiple(a, old a, 1)
+    and @stands_for_multiple(b, old b, 1)
 
   if a.bound >= b.bound {
     @carry(edit a)

@@ -218,7 +218,7 @@ pub simd fn Tracked.finish(self, finisher: Finisher) -> Nat {
 
 // Says whether each word is exactly a's plus a factor times b's, and is within the bound, as long
 // as theirs are within their own.
-spec fn Tracked.is_sum(self, a: Tracked, factor: Int, b: Tracked) -> Bool {
+spec fn Tracked.is_wordwise_sum(self, a: Tracked, factor: Int, b: Tracked) -> Bool {
   if not (a.is_whole_within_bound()
       and b.is_whole_within_bound()
       and (a.words is :triple(_) or floats_round_right())) {
@@ -237,7 +237,12 @@ spec fn Tracked.is_sum(self, a: Tracked, factor: Int, b: Tracked) -> Bool {
 // don't allow it.
 pub inline fn Tracked.try_add(edit self, sign: Sign, other: Tracked) -> Bool {
   claim result == (sum_bound(old @bound, other.bound) is not none)
-  claim if result { @is_sum(old self, sign.unit, other) } else { identical(self, old self) }
+  claim if result {
+    @is_wordwise_sum(old self, sign.unit, other)
+  } else {
+    identical(self, old self)
+  }
+
   claim every engine: Engine {
     if result
         and engine.has_proved_sums()
@@ -266,7 +271,7 @@ pub inline fn Tracked.try_add(edit self, sign: Sign, other: Tracked) -> Bool {
 pub inline fn Tracked.try_scale(edit self, factor: i32) -> Bool {
   claim result == (multiple_bound(old @bound, factor) is not none)
   claim if result {
-    @is_sum(old self, Int(factor) - 1, old self)
+    @is_wordwise_sum(old self, Int(factor) - 1, old self)
   } else {
     identical(self, old self)
   }

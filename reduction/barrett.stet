@@ -105,10 +105,12 @@ pub type Barrett {
   estimate: List<F64>,  // Scratch space for those.
   max_uncarried: Int,   // Up to this bound, neither the columns nor the quotient need a carry pass.
 }
-  claim @layout.method is :schoolbook(_) and can_take(@layout, @layout.carried_sizes(), true)
+  claim @layout.method is :schoolbook(_) and can_take_sizes(@layout, @layout.carried_sizes(), true)
   claim @layout.size > max_unrolled
     or @divisor.is_for(@modulus.value(), @layout, slack_for(@layout))
-  claim every bound in 0..@max_uncarried + 1 { can_take(@layout, Sizes { bound, extra: 0 }, false) }
+  claim every bound in 0..@max_uncarried + 1 {
+    can_take_sizes(@layout, Sizes { bound, extra: 0 }, false)
+  }
 
 // Says whether the quotient is close enough. It's out by the low part of the column below the
 // estimate's point, by the columns that are left out, and by the reciprocal's rounding.
@@ -126,8 +128,8 @@ spec fn quotient_bound(layout: Layout, sizes: Sizes, is_carried: Bool) -> Int {
   if is_carried { layout.carried } else { layout.spilled_bound(0, terms, sizes.total(terms)) }
 }
 
-// All that the reduction needs of its columns: both products are exact, and the quotient is close.
-spec fn can_take(layout: Layout, sizes: Sizes, is_carried: Bool) -> Bool {
+// Says whether any columns of these sizes would make both products exact, and the quotient close.
+spec fn can_take_sizes(layout: Layout, sizes: Sizes, is_carried: Bool) -> Bool {
   (n, total) = (layout.size, sizes.total(layout.size + 1))
   quotient = quotient_bound(layout, sizes, is_carried)
   layout.has_room(0, n + 1, total)
@@ -154,7 +156,7 @@ pub fn Barrett.new(modulus: Nat, layout: Layout) -> Barrett {
   max_uncarried = min(max_total / terms, 2 * (max_quotient / terms - layout.carried))
   proof layout_has_room(layout, 0)
   prove every bound in 0..max_uncarried + 1 {
-    can_take(layout, Sizes { bound, extra: 0 }, false)
+    can_take_sizes(layout, Sizes { bound, extra: 0 }, false)
   } by {
     layout_has_room(layout, bound)
   }
@@ -223,7 +225,7 @@ simd fn Barrett.reduce_sized<n>(self, edit limbs: [F64], columns: [F64], bound: 
 }
 
 inline fn Barrett.must_carry(self, bound: Bound) -> Bool {
-  claim result or can_take(@layout, Sizes { bound, extra: 0 }, false)
+  claim result or can_take_sizes(@layout, Sizes { bound, extra: 0 }, false)
 
   bound > @max_uncarried
 }
@@ -240,7 +242,7 @@ pub inline fn Barrett.reduced<n>(self, take columns: Rows<2 * n>, bound: Bound) 
   if must_carry { columns = carried(columns, 2 * n - 1, @layout.base) }
   spec sizes = if must_carry { @layout.carried_sizes() } else { Sizes { bound, extra: 0 } }
   prove if is_covered {
-    @can_take(words_in(columns), sizes, must_carry)
+    @can_take_columns(words_in(columns), sizes, must_carry)
       and @layout.columns_value(words_in(columns)) == number
   }
 
@@ -272,7 +274,7 @@ inline fn Barrett.quotient<n>(
   must_carry: Bool,
   sizes: ProofOnly<Sizes>,
 ) -> Rows<n + 1> {
-  spec is_covered = @layout.size == n and @can_take(words_in(columns), sizes, must_carry)
+  spec is_covered = @layout.size == n and @can_take_columns(words_in(columns), sizes, must_carry)
   spec bound = quotient_bound(@layout, sizes, must_carry)
   claim if is_covered {
     @is_quotient(words_in(result), @layout.columns_value(words_in(columns)))

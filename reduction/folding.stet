@@ -300,7 +300,7 @@ pub simd fn Folding.reduce(self, edit limbs: [F64], edit columns: [F64]) {
 
 inline fn Folding.fold_into(self, edit limbs: [F64], columns: [F64]) {
   spec is_covered =
-    @can_take(columns, @layout.carried_sizes()) and old limbs.size == @layout.word_count
+    @can_take_columns(columns, @layout.carried_sizes()) and old limbs.size == @layout.word_count
   claim if is_covered {
     @layout.is_reduced(limbs, @layout.columns_value(columns), @modulus.value())
   }
@@ -364,7 +364,7 @@ inline fn Folding.fold_in_place(self, edit columns: [F64]) {
 
 // Returns a row of the columns with all that lands on it.
 inline fn Folding.landed(self, columns: [F64], strip: Strip) -> Parts {
-  spec is_covered = @can_take(columns, @layout.carried_sizes())
+  spec is_covered = @can_take_columns(columns, @layout.carried_sizes())
     and @groups.has_groups(strip, @short_numbers, @layout.size, @short_numbers.size)
   spec fold = @fold_of(columns)
   claim if is_covered {
@@ -439,7 +439,7 @@ pub inline fn Folding.reduced<n>(self, take columns: Rows<2 * n>, bound: Bound) 
   }
 
   prove if is_covered {
-    @can_take(words, sizes) and @layout.columns_value(words) == number
+    @can_take_columns(words, sizes) and @layout.columns_value(words) == number
   }
 
   sums = @folded<n>(columns)

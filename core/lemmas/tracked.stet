@@ -20,7 +20,7 @@ proof fn words_add_up(total: Tracked, a: Tracked, factor: Int, b: Tracked, engin
   spec is_covered = engine.has_proved_sums()
     and a.is_sound(layout)
     and b.is_sound(layout)
-    and total.is_sum(a, factor, b)
+    and total.is_wordwise_sum(a, factor, b)
     and layout.covers_digits(total.bound)
   claim if is_covered {
     total.stands_for(a.remainder(engine) + factor * b.remainder(engine), engine)

@@ -120,19 +120,20 @@ proof fn layout_has_room(layout: Layout, bound: Int) {
 
   require layout.method is :schoolbook(_)
 
-  claim can_take(layout, layout.carried_sizes(), true)
+  claim can_take_sizes(layout, layout.carried_sizes(), true)
   claim if 0 <= bound <= min(max_total / terms, 2 * (max_quotient / terms - layout.carried)) {
-    can_take(layout, Sizes { bound, extra: 0 }, false)
+    can_take_sizes(layout, Sizes { bound, extra: 0 }, false)
   }
 
   prove 7 <= layout.size <= 95
 }
 
-spec fn Barrett.can_take(self, columns: [F64], sizes: Sizes, is_carried: Bool) -> Bool {
+// Says whether these very columns have sizes that can be taken, where the reduction is proved.
+spec fn Barrett.can_take_columns(self, columns: [F64], sizes: Sizes, is_carried: Bool) -> Bool {
   floats_round_right()
     and @layout.size <= max_unrolled
     and @layout.have_sizes(columns, sizes)
-    and can_take(@layout, sizes, is_carried)
+    and can_take_sizes(@layout, sizes, is_carried)
 }
 
 // Whatever the quotient has above its n limbs.
@@ -178,7 +179,7 @@ proof fn estimate_is_exact(
   spec limbs = first_wholes(words, 2 * n)
   spec half = 1 << (layout.width - 1)
 
-  require reducer.can_take(words, sizes, is_carried),
+  require reducer.can_take_columns(words, sizes, is_carried),
     spill.is_exact(layout.width),
     spill.tallies.size > n
   require every k in 0..n + 1 {
@@ -223,7 +224,7 @@ proof fn estimate_gives_quotient(
   spec n = layout.size
   spec width = layout.width
 
-  require reducer.can_take(words, sizes, is_carried), n < min(estimate.size, quotient.size)
+  require reducer.can_take_columns(words, sizes, is_carried), n < min(estimate.size, quotient.size)
   require reducer.is_estimate(
     number_in(wholes(estimate), n + 1, width) + above * two_to((n + 1) * width),
     words,
@@ -301,7 +302,8 @@ proof fn rest_fits(
   spec bound = quotient_bound(layout, sizes, is_carried)
   spec load = Load { start: sizes.bound, terms: n, total: n * bound }
 
-  require reducer.can_take(words, sizes, is_carried), reducer.has_rest(tallies, words, quotient)
+  require reducer.can_take_columns(words, sizes, is_carried),
+    reducer.has_rest(tallies, words, quotient)
   require quotient.size > n, every k in 0..n + 1 { is_whole_within(quotient[k], bound) }
 
   claim load.fits(tallies, n, layout)

@@ -162,7 +162,7 @@ spec fn Folding.load(self, sizes: Sizes) -> Load {
 }
 
 // Says whether one fold can take columns of these sizes.
-spec fn Folding.can_take(self, columns: [F64], sizes: Sizes) -> Bool {
+spec fn Folding.can_take_columns(self, columns: [F64], sizes: Sizes) -> Bool {
   load = @load(sizes)
   floats_round_right()
     and @layout.method is :schoolbook(_)
@@ -198,7 +198,9 @@ proof fn fold_fits(folder: Folding, columns: [F64], sizes: Sizes, sum: Tally, i:
   spec layout = folder.layout
   spec load = folder.load(sizes)
 
-  require folder.can_take(columns, sizes), i < layout.size, folder.fold_of(columns).is_in(sum, i)
+  require folder.can_take_columns(columns, sizes),
+    i < layout.size,
+    folder.fold_of(columns).is_in(sum, i)
 
   claim load.covers(sum, layout) and sum.has_room(layout.width)
 
@@ -304,7 +306,7 @@ proof fn fold_gives_remainder(
   spec n = layout.size
   spec fold = folder.fold_of(columns)
 
-  require folder.can_take(columns, sizes),
+  require folder.can_take_columns(columns, sizes),
     are_low_limbs(limbs, number_in(values, n, layout.width), layout)
   require n <= values.size, every i in 0..n { values[i] == fold.column(i, n + 1) }
 
@@ -443,7 +445,7 @@ proof fn totals_give_remainder(folder: Folding, columns: [F64], totals: [Lane], 
   spec n = layout.size
   spec base = layout.base
 
-  require folder.can_take(columns, layout.carried_sizes()),
+  require folder.can_take_columns(columns, layout.carried_sizes()),
     limbs.size == layout.word_count,
     totals.size >= n
   require every i in 0..n { folder.has_landed(totals[i], columns, i) }
