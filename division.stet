@@ -29,48 +29,6 @@ NoHalf is Shown {
   }
 }
 
-// The greatest common divisor of a residue's true remainder and the modulus.
-pub spec fn Modulus.divisor_of(self, a: Residue) -> Int {
-  spec number = @value_of(a)
-  spec modulus = @value.value()
-  claim result > 0 and number % result == 0 and modulus % result == 0 by {
-    divisors.gcd_divides(number, modulus)
-  }
-
-  claim every other in 1..=modulus {
-    if number % other == 0 and modulus % other == 0 { other <= result }
-  } by {
-    divisors.divides_gcd(other, number, modulus)
-  }
-
-  // Unless that's 1, no number is an inverse.
-  claim every other in 0..modulus {
-    if @reduced(number * other) == @reduced(1) { result == 1 }
-  } by {
-    divisors.inverse_needs_coprime(number, other, modulus)
-  }
-
-  gcd(@value_of(a), @value.value())
-}
-
-// Says whether b is sound, and a times b leaves the same remainder as 1.
-pub spec fn Modulus.inverts(self, b: Residue, a: Residue) -> Bool {
-  // This is the form that a caller's proof can use.
-  claim result == (@is_sound(b) and @reduced(@value_of(a) * @value_of(b)) == @reduced(1))
-
-  @is_sound(b) and are_inverses(@value_of(a), @value_of(b), @value.value())
-}
-
-// A caller's proof is given this, so that it can speak of the inverse of the number that it loaded.
-proof fn any_number_will_do(m: Modulus, b: Residue, a: Residue, number: Nat) {
-  about m.inverts(b, a), number.value()
-  claim if m.inverts(b, a) and m.value_of(a) == m.reduced(number.value()) {
-    m.reduced(number.value() * m.value_of(b)) == m.reduced(1)
-  }
-
-  remainder_will_do(0, m.value_of(b), number.value(), m.value.value())
-}
-
 // Returns the residue that gives 1 when it's multiplied by a.
 pub fn Modulus.inverse(self, a: Residue) -> Residue fails NoInverse {
   require @owns(a)
@@ -124,21 +82,6 @@ pub fn Modulus.halve(self, a: Residue) -> Residue fails NoHalf {
   even = if remainder.is_odd() { remainder.add(@value) } else { remainder }
   if even.is_odd() { fail NoHalf {} }
   @load(even.shr(1))
-}
-
-pub spec fn Modulus.values_of(self, residues: [Residue]) -> [Int] {
-  claim result.size == residues.size
-  claim every i in 0..residues.size { result[i] == @value_of(residues[i]) }
-
-  residues.map(a => @value_of(a))
-}
-
-// Says whether it names the first of the numbers that has no inverse, and that number's divisor.
-pub spec fn NoInverseAt.is_first_of(self, numbers: [Int], modulus: Int) -> Bool {
-  @position < numbers.size
-    and @divisor.value() == gcd(numbers[@position], modulus)
-    and @divisor.value() != 1
-    and every i in 0..@position { gcd(numbers[i], modulus) == 1 }
 }
 
 // Returns each residue's inverse, or fails for the first that has none. It only inverts their

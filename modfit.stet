@@ -3,10 +3,12 @@
 // Load numbers into a Modulus, work on the Residues that it returns, and finish those whose values
 // you need. An operation takes its first operand and reuses its memory for the result, so
 // `x = modulus.mul(x, y)` doesn't copy x. If you use that operand again, it's copied first.
+//
+// More calls are in powers.stet and division.stet. The terms in their claims are in terms.stet.
 
 pub module
 
-part division, powers
+part division, powers, terms, lemmas/callers, lemmas/terms
 
 import big { Integer, Nat }
 import xxh
@@ -88,81 +90,6 @@ pub fn Modulus.new(value: Nat, plan: Plan? = none) -> Modulus fails ZeroModulus 
     carrier: Carrier.new(engine),
   }
 }
-
-// Says that whole numbers in floats are added and multiplied as IEEE 754 says. The prover can't
-// show that, so a claim that relies on it has it as a condition.
-pub spec fn floats_round_right() -> Bool { floats.floats_round_right() }
-
-// A number's true remainder, from zero up to one less than the modulus.
-pub inline spec fn Modulus.reduced(self, number: Int) -> Int { number.floor_mod(@value.value()) }
-
-// The remainder that a residue stands for.
-pub inline spec fn Modulus.value_of(self, a: Residue) -> Int {
-  a.remainder(@carrier.engine.layout, @value.value())
-}
-
-// Says whether a residue is this modulus's, and all its words are within their tracked bound.
-pub inline spec fn Modulus.is_sound(self, a: Residue) -> Bool {
-  @owns(a) and a.is_sound(@carrier.engine.layout)
-}
-
-// Says whether a residue is sound, and stands for a number's remainder.
-pub inline spec fn Modulus.holds(self, a: Residue, number: Int) -> Bool {
-  @is_sound(a) and @value_of(a) == @reduced(number)
-}
-
-// These are the same for a sum.
-pub inline spec fn Modulus.total_of(self, sum: ProductSum) -> Int {
-  sum.remainder(@carrier.engine.layout, @value.value())
-}
-
-pub inline spec fn Modulus.is_sound_sum(self, sum: ProductSum) -> Bool {
-  @owns_sum(sum) and sum.is_sound(@carrier.engine.layout)
-}
-
-pub inline spec fn Modulus.holds_total(self, sum: ProductSum, number: Int) -> Bool {
-  @is_sound_sum(sum) and @total_of(sum) == @reduced(number)
-}
-
-// The terms above are inline and these four are opaque, so that a caller's proof works with plain
-// remainders, and doesn't get lost in the words behind them.
-spec fn Residue.remainder(self, layout: Layout, modulus: Int) -> Int {
-  opaque
-
-  claim if modulus > 0 { 0 <= result < modulus }
-
-  modulo(@number.value(layout), modulus)
-}
-
-spec fn Residue.is_sound(self, layout: Layout) -> Bool {
-  opaque
-
-  @number.is_sound(layout)
-}
-
-spec fn ProductSum.remainder(self, layout: Layout, modulus: Int) -> Int {
-  opaque
-
-  claim if modulus > 0 { 0 <= result < modulus }
-
-  modulo(@products.value(layout), modulus)
-}
-
-spec fn ProductSum.is_sound(self, layout: Layout) -> Bool {
-  opaque
-
-  @products.is_sound(layout)
-}
-
-// The carrier's claims say `modulo` for a remainder, and the prover is slow to see that's the same.
-// Keep the steps that use this, even if the package's own proof passes without them.
-proof fn Modulus.reduced_is_modulo(self, number: Int) {
-  claim @reduced(number) == @carrier.engine.reduced(number)
-}
-
-// These say which moduli the claims below cover. The others are only tested (README.md).
-pub spec fn Modulus.has_proved_sums(self) -> Bool { @carrier.engine.has_proved_sums() }
-pub spec fn Modulus.has_proved_products(self) -> Bool { @carrier.engine.has_proved_products() }
 
 // The number may be larger than the modulus.
 pub fn Modulus.load(self, number: Nat) -> Residue {

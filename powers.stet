@@ -42,23 +42,6 @@ pub fn Modulus.pow(edit self, take a: Residue, exponent: Nat) -> Residue {
   power
 }
 
-// A caller's proof is given this, so that it can speak of a power of the number that it loaded.
-proof fn any_base_will_do(a: Residue, layout: Layout, modulus: Int, base: Int, exponent: Int) {
-  spec remainder = a.remainder(layout, modulus)
-  about a.remainder(layout, modulus).power(exponent), base.power(exponent)
-  claim if modulus > 0 and remainder == base.floor_mod(modulus) {
-    remainder.power(exponent).floor_mod(modulus) == base.power(exponent).floor_mod(modulus)
-  }
-
-  if modulus > 0 { exponents.power_of_remainder(base, exponent, modulus) }
-}
-
-// Says whether a residue holds a power. A negative one is the inverse of the positive one.
-pub inline spec fn Modulus.holds_power(self, a: Residue, base: Int, exponent: Int) -> Bool {
-  if exponent >= 0 { return @holds(a, base.power(exponent)) }
-  @is_sound(a) and @reduced(base.power(-exponent) * @value_of(a)) == @reduced(1)
-}
-
 // A negative power is that power of the inverse, and fails if there's none.
 pub fn Modulus.pow_integer(edit self, take a: Residue, exponent: Integer) -> Residue
     fails NoInverse {
