@@ -135,7 +135,7 @@ These are nanoseconds from bench/halving.stet, each the median of five runs on a
 Halving finishes the residue and loads the half, so its time grows in step with the length, to about a millisecond at 3 million bits. Under a short modulus, that's still more than a product takes. So if that's odd, it's quicker yet to halve 1 once, and `mul` by the result.
 
 ## What's proved
-A residue or a sum is kept in words, with a *tracked bound* on how large those may be. A call is *right* if its answer has the true remainder, and its answer's words are whole numbers within their bound. Each call's proof takes it that the operands' words were too. The claims are on the calls in modfit.stet, powers.stet and division.stet.
+A residue or a sum is kept in words, with a *tracked bound* on how large those may be. A call is *right* if its answer has the true remainder, and its answer's words are whole numbers within their bound. Each call's proof takes it that the operands' words were too. The claims are on the calls in modfit.stet, powers.stet, division.stet and inverses.stet.
 
 | These calls are right | Under folding | Under Barrett | Assuming |
 |-|-|-|-|

@@ -4,11 +4,12 @@
 // you need. An operation takes its first operand and reuses its memory for the result, so
 // `x = modulus.mul(x, y)` doesn't copy x. If you use that operand again, it's copied first.
 //
-// More calls are in powers.stet and division.stet. The terms in their claims are in terms.stet.
+// More calls are in powers.stet, division.stet and inverses.stet. The terms that the claims use are
+// in terms.stet.
 
 pub module
 
-part division, powers, terms, lemmas/callers, lemmas/terms
+part division, inverses, powers, terms, lemmas/callers, lemmas/inverses, lemmas/terms
 
 import big { Integer, Nat }
 import xxh
