@@ -18,7 +18,8 @@ import ./core/divisors { are_inverses, coprime_factors, gcd, inverse_of_factor, 
 import ./core/engine { Engine, is_proved_length }
 import ./core/euclid { Bezout, extended_gcd }
 import ./core/exponents {
-  bits_from, mask_reads_bits, power_of, powers_multiply, powers_of_inverses, window_is_read,
+  bits_from, lookahead, mask_reads_bits, power_of, powers_multiply, powers_of_inverses,
+  window_is_read,
 }
 import ./core/plan as planning
 import ./core/tracked { Tracked }

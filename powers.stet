@@ -118,9 +118,6 @@ fn Modulus.odd_powers(edit self, take a: Residue, count: Size) -> List<Residue> 
 // Some bits of an exponent, from `start` up, and the number that they make.
 data Window { start: Size, digit: Size }
 
-// The exponent is read this many bits at a time.
-const lookahead = 48
-
 // Returns the next window below bit `end`, along with the zeros before it. In a long run of zeros,
 // it's just some of those.
 inline fn window_below(exponent: Nat, end: Size, width: WindowWidth) -> Window {

@@ -1,10 +1,13 @@
-// Powers under a modulus, in exact arithmetic. Only proofs use this.
+// Powers under a modulus, in exact arithmetic. Only proofs use this, apart from `lookahead`.
 
 import big { Integer, Nat }
 import ../limbs/meaning {
   modulo, remainder_will_do, remainders_multiply, two_to, two_to_grows, two_to_sum,
 }
 import ./divisors { are_inverses }
+
+// An exponent is read this many bits at a time.
+pub const lookahead = 48
 
 // The true remainder of a power.
 pub spec fn power_of(base: Int, exponent: Int, modulus: Int) -> Int {
@@ -66,8 +69,8 @@ proof fn bits_split(exponent: Int, start: Int, count: Int) {
 pub proof fn mask_reads_bits(exponent: Nat, start: Size, end: Size, bits: Int) {
   spec number = exponent.value()
 
-  require 0 <= end - start <= 48
-  require bits == (number / two_to(start) % (1 << 48)) & ((1 << (end - start)) - 1)
+  require 0 <= end - start <= lookahead
+  require bits == (number / two_to(start) % (1 << lookahead)) & ((1 << (end - start)) - 1)
 
   claim bits == bits_from(number, start) % (1 << (end - start))
   claim bits_from(number, start) == bits_from(number, end) * two_to(end - start) + bits
@@ -79,13 +82,13 @@ pub proof fn mask_reads_bits(exponent: Nat, start: Size, end: Size, bits: Int) {
 }
 
 proof fn mask_is_remainder(number: Int, count: Int) {
-  require number >= 0, 0 <= count <= 48
-  claim (number % (1 << 48)) & ((1 << count) - 1) == number % (1 << count)
+  require number >= 0, 0 <= count <= lookahead
+  claim (number % (1 << lookahead)) & ((1 << count) - 1) == number % (1 << count)
 }
 
 // `bits` are the exponent's from `start` up to `end`, and a window leaves the lowest few unread.
 pub proof fn window_is_read(exponent: Int, start: Int, end: Int, bits: Int, unread: Int) {
-  require exponent >= 0, start >= 0, 0 <= end - start <= 48, unread >= 0, bits >> unread != 0
+  require exponent >= 0, start >= 0, 0 <= end - start <= lookahead, unread >= 0, bits >> unread != 0
   require bits == bits_from(exponent, start) % (1 << (end - start))
   claim start + unread <= end
   claim bits_from(exponent, start + unread)
