@@ -1,6 +1,5 @@
 // Divisors and inverses in exact arithmetic. Only proofs use this.
 
-import big { Nat }
 import ../limbs/meaning { modulo, remainder_will_do, remainders_multiply }
 
 pub spec fn divides(divisor: Int, number: Int) -> Bool {
@@ -9,7 +8,7 @@ pub spec fn divides(divisor: Int, number: Int) -> Bool {
   if divisor > 0 { modulo(number, divisor) == 0 } else { number == 0 }
 }
 
-// The greatest common divisor, as `gcd_is_greatest` shows.
+// The greatest common divisor, as the claims on `Modulus.divisor_of` show.
 pub spec fn gcd(a: Int, b: Int) -> Int {
   opaque
 
@@ -18,20 +17,6 @@ pub spec fn gcd(a: Int, b: Int) -> Int {
   claim if b == 0 { result == a.abs() }
 
   if b == 0 { a.abs() } else { gcd(b, a.floor_mod(b)) }
-}
-
-pub proof fn gcd_is_greatest(a: Nat, modulus: Nat, other: Nat) {
-  spec divisor = gcd(a.value(), modulus.value())
-
-  require modulus.value() > 0, other.value() > 0
-
-  claim a.value() % divisor == 0 and modulus.value() % divisor == 0
-  claim if a.value() % other.value() == 0 and modulus.value() % other.value() == 0 {
-    other.value() <= divisor
-  }
-
-  gcd_divides(a.value(), modulus.value())
-  divides_gcd(other.value(), a.value(), modulus.value())
 }
 
 // Says whether two numbers' product leaves the same remainder as 1.
