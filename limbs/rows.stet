@@ -357,7 +357,7 @@ pub spec fn Base.is_carry_into_last(self, before: [F64], after: [F64], count: In
     }
 }
 
-// The same for rows that are in registers. Only the first `size` limbs are carried out of.
+// A carry pass on rows that are in registers. Only the first `size` limbs are carried out of.
 pub inline fn carried<count>(rows: [Row; count], size: Size, base: Base) -> [Row; count] {
   spec before = words_in(rows)
   claim if size == count * lanes { base.is_carry(before, words_in(result)) }

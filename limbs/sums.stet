@@ -71,7 +71,7 @@ pub simd fn add_limbs(edit limbs: [F64], sign: i32, other: [F64]) {
   }
 }
 
-// The same for rows that are in registers.
+// Adds or subtracts rows that are in registers.
 pub inline fn add_rows<count>(edit limbs: [F64], sign: i32, rows: [Row; count]) {
   require limbs.size == count * lanes
   claim are_sums(limbs, old limbs, sign, words_in(rows))

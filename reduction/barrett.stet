@@ -230,7 +230,8 @@ inline fn Barrett.must_carry(self, bound: Bound) -> Bool {
   bound > @max_uncarried
 }
 
-// The same for rows that are in registers.
+// Returns carried limbs that leave the same remainder as columns that are in registers. Those are
+// within `bound`.
 pub inline fn Barrett.reduced<n>(self, take columns: Rows<2 * n>, bound: Bound) -> Rows<n> {
   spec is_covered = @layout.size == n and @layout.are_reducible(words_in(old columns), bound)
   spec number = @layout.columns_value(words_in(old columns))
