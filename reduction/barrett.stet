@@ -31,7 +31,7 @@ import ../products/tiled { Factors, max_unrolled, padded }
 import ./rest { Load, are_low_limbs, load_spills, low_limbs, small_number_is_whole }
 
 // With one more limb, a layout has this many bits more than the modulus.
-const spare_bits = 55
+pub const spare_bits = 55
 
 pub fn layout_for(modulus: Nat) -> Layout {
   Layout.holding(modulus.bit_length() + spare_bits, extra_limbs: 1)

@@ -27,7 +27,7 @@ import ../products/tally { Tally, max_slots, values_of }
 import ./rest { Load, are_low_limbs, load_fits, low_limbs, small_number_is_whole }
 
 // A layout has this many bits more than the modulus.
-const spare_bits = 53
+pub const spare_bits = 53
 
 // Neighboring limbs are folded this many at a time.
 const group_size = 4

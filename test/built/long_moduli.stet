@@ -6,6 +6,8 @@ import modfit { Modulus, NoInverseAt, Plan, ProductSum, Residue }
 import random { Rng }
 import ../../core/engine { layout_for }
 import ../../core/plan { plan_for }
+import ../../reduction/barrett
+import ../../reduction/folding
 
 // A dense modulus of more bits than this takes too long to fold.
 const max_dense_fold = 200_000
@@ -29,7 +31,7 @@ fn moduli(edit rng: Rng, bits: Size) -> List<Integer> {
 }
 
 // Works out ((a + b) * (a - 1000 b))^2 + 40 (a * b - b * b) + 2^62 a.
-fn check(edit rng: Rng, value: Integer, plans: [Plan]) {
+fn check_expression(edit rng: Rng, value: Integer, plans: [Plan]) {
   bits = value.magnitude.bit_length()
   a = random_bits(edit rng, bits)
   b = random_bits(edit rng, bits).neg()
@@ -143,7 +145,7 @@ fn check_length(edit rng: Rng, bits: Size, max_products: Size) {
   for value in moduli(edit rng, bits) {
     can_fold = bits <= max_dense_fold or plan_for(value.magnitude) is :folding
     plans = Plan.all.filter(plan => can_fold or plan is :barrett)
-    check(edit rng, value, plans)
+    check_expression(edit rng, value, plans)
     for plan in plans { check_long_sum(edit rng, value, plan, max_products) }
     if bits <= max_inverted { check_division(value.magnitude, plans) }
   }
@@ -161,20 +163,26 @@ fn fullest_lengths() -> List<Size> {
   for level in 7..=12 {
     points = 1 << level
     for width in [30, 32, 33, 34, 36, 39, 42, 45, 48] {
-      lengths.extend([(points - 1) * width - 53, points * width - 55])
+      // A number has fewer limbs than points, but Barrett's spare bits may take one more.
+      lengths.push((points - 1) * width - folding.spare_bits)
+      lengths.push(points * width - barrett.spare_bits)
     }
   }
 
   lengths
 }
 
+// When limbs had at most 28 bits, these just filled or overfilled the longest layout of a width,
+// with 37 spare bits or 1. They're no edge today, and stay as five more lengths for transforms.
+fn former_edges() -> List<Size> {
+  [256 * 26 - 37, 256 * 26 - 1, 256 * 26, 1024 * 25 - 1, 4096 * 24 - 1]
+}
+
 fn main() {
   var rng = random.new(1)
   for bits in 3..=4700 { check_length(edit rng, bits, 300) }
   for _ in 0..100 { check_length(edit rng, rng.between(4700, 30_000), 3000) }
-  for bits in [6619, 6655, 6656, 25_599, 98_303] + fullest_lengths() {
-    check_length(edit rng, bits, 300)
-  }
+  for bits in former_edges() + fullest_lengths() { check_length(edit rng, bits, 300) }
 
   // Each of these is close to the longest that its transform's errors allow.
   for bits in [368_000, 687_000, 2_550_000] { check_length(edit rng, bits, 100) }
