@@ -1,7 +1,7 @@
 import big { Integer }
 import random { Rng }
 import ../limbs/rows { in_rows, row_at }
-import ../limbs/samples { value_of }
+import ../limbs/samples { heaviest_factor, value_of }
 import ./helpers { Pattern, expect_panic, from_powers, random_number, remainder, sample_limbs }
 import ./plan { Plan }
 import ./tracked_sum { TrackedSum }
@@ -69,7 +69,7 @@ test "the largest product that's allowed is exact" (seed: u64, pattern: Pattern,
   modulus = from_powers([each(1, 3, 12, 24) * Int(extra) + 1], [0])
   var engine = Engine.new(modulus, each(Plan.all))
   layout = engine.layout
-  bound = Int(u64(layout.max_weight - 1).isqrt() << 24)
+  bound = heaviest_factor(layout)
   var a = sample(edit rng, pattern, layout, bound), b = sample(edit rng, pattern, layout, bound)
   (x, y) = (value(a, layout), value(b, layout))
   expect a.try_multiply(b, edit engine) and b.try_square(edit engine)

@@ -1,6 +1,6 @@
 import random
 import ../limbs/layout { Grid }
-import ../limbs/samples { largest, sample_words, value_of }
+import ../limbs/samples { heaviest_factor, largest, sample_words, value_of }
 import ./engine { layout_for }
 import ./helpers { Pattern, Shape, expect_panic, from_powers, remainder, sample_modulus }
 
@@ -15,7 +15,7 @@ test "the heaviest products keep their remainder with six planes" (
   layout = Layout.new(width, size, :fourier(Grid { planes: 6, points: 128 }))
   modulus = sample_modulus(edit rng, shape, size * width - 56)
   var engine = VectorEngine.new(modulus, layout, each(Plan.all))
-  factor = sample_words(edit rng, pattern, size, Int(u64(layout.max_weight - 1).isqrt() << 24))
+  factor = sample_words(edit rng, pattern, size, heaviest_factor(layout))
   var product = copy factor, square = copy factor
   engine.multiply(edit product, factor, layout.column_bound(layout.max_weight))
   engine.square(edit square, layout.column_bound(layout.max_weight))

@@ -1,3 +1,5 @@
+import ./samples { heaviest_factor }
+
 fn shape(bits: Size) -> (Int, Int, Method) {
   layout = Layout.holding(bits)
   (layout.width, layout.size, layout.method)
@@ -28,4 +30,10 @@ test "a layout of any length holds its bits, and has room for carried numbers" (
 test "the schoolbook method's carried columns can all meet in a reduction" {
   span = each(Span.all)
   expect (span.size + 1) * carried_bound(span.widest) + max_highest_column <= max_total
+}
+
+test "the tests' heaviest factor is allowed, and one step more isn't" {
+  layout = Layout.holding(each(1, 139, 2303, 4371, 5000, 44_550))
+  (heaviest, next) = (heaviest_factor(layout), heaviest_factor(layout) + (1 << 24))
+  expect weight_of(heaviest, heaviest) <= layout.max_weight < weight_of(next, next)
 }

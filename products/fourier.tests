@@ -2,7 +2,7 @@ import big { Integer }
 import random
 import ../core/helpers { Pattern, remainder }
 import ../limbs/layout { Layout, weight_of }
-import ../limbs/samples { largest, sample_words, value_of }
+import ../limbs/samples { heaviest_factor, largest, sample_words, value_of }
 
 // The widest digits that each grid is used with.
 fn widest_layout() -> (Grid, Layout) {
@@ -21,7 +21,7 @@ test "the heaviest products and squares are exact" (seed: u64, pattern: Pattern)
   var rng = random.new(seed)
   (grid, layout) = widest_layout()
   fourier = Fourier.new(grid, layout.width)
-  bound = Int(u64(layout.max_weight).isqrt() << 24)
+  bound = heaviest_factor(layout)
   a = sample_words(edit rng, pattern, layout.size, bound)
   b = sample_words(edit rng, pattern, layout.size, bound)
   (x, y) = (value_of(a, layout.width), value_of(b, layout.width))

@@ -2,7 +2,7 @@ import random { Rng }
 import ../core/helpers { Pattern }
 import ../limbs/layout { Layout, Span }
 import ../limbs/rows { put_rows }
-import ../limbs/samples { largest, sample_words, value_of }
+import ../limbs/samples { heaviest_factor, largest, sample_words, value_of }
 
 fn words<count>(rows: [Row; count]) -> List<F64> {
   var all = List.filled(count * lanes, 0.0)
@@ -12,9 +12,9 @@ fn words<count>(rows: [Row; count]) -> List<F64> {
 
 fn expect_exact<n>(edit rng: Rng, span: Span, width: Width, pattern: Pattern) {
   layout = Layout.new(min(width, span.widest), n, :schoolbook(span))
-  bound = u64(layout.max_weight - 1).isqrt() << 24
-  a = sample_words(edit rng, pattern, n, Int(bound))
-  b = sample_words(edit rng, pattern, n, Int(bound))
+  bound = heaviest_factor(layout)
+  a = sample_words(edit rng, pattern, n, bound)
+  b = sample_words(edit rng, pattern, n, bound)
   (x, y) = (value_of(a, layout.width), value_of(b, layout.width))
   for (columns, exact) in [
     (words(product<n>(layout.base, a, b)), x.mul(y)),

@@ -1,17 +1,11 @@
-import big { Integer }
 import random { Rng }
 import ../core/helpers { Pattern, Shape, remainder, sample_limbs, sample_modulus }
 import ../limbs/rows { max_bound }
+import ../limbs/samples { heaviest_factor, value_of_ints }
 import ./barrett
 import ./folding
 
 type TinyBits = Int where 1 <= it <= 129
-
-fn value(limbs: [Int]) -> Integer {
-  var total = Integer.from_int(0)
-  for limb in reverse limbs { total = total.shl(triple_width).add_int(limb) }
-  total
-}
 
 // Reduces the heaviest columns of a product, and those of a full sum once they're carried.
 fn expect_reduces_any(edit rng: Rng, modulus: Nat, pattern: Pattern) {
@@ -19,7 +13,7 @@ fn expect_reduces_any(edit rng: Rng, modulus: Nat, pattern: Pattern) {
   var reducers: List<TripleReducer> = [TripleReducer.by_barrett(modulus, long)]
   if short.method is :scalar { reducers.push(TripleReducer.by_folding(modulus, short)) }
 
-  bound = Int(u64(long.max_weight - 1).isqrt() << 24)
+  bound = heaviest_factor(long)
   a = sample_limbs(edit rng, pattern, 3, bound)
   b = sample_limbs(edit rng, pattern, 3, bound)
   var full_sum: triple.Wide = [0; 5]
@@ -33,7 +27,8 @@ fn expect_reduces_any(edit rng: Rng, modulus: Nat, pattern: Pattern) {
       triple.carried(full_sum),
     ] {
       limbs = reducer.reduce(columns)
-      expect remainder(value(limbs), modulus) == remainder(value(columns), modulus)
+      expected = remainder(value_of_ints(columns, triple_width), modulus)
+      expect remainder(value_of_ints(limbs, triple_width), modulus) == expected
       expect limbs.all(limb => limb.abs() <= long.carried)
     }
   }
