@@ -4,8 +4,7 @@ import tasks
 import ./core/helpers {
   ModulusBits, Shape, expect_panic, from_powers, random_number, remainder, sample_modulus,
 }
-
-fn nat(n: u64) -> Nat { Nat.from_u64(n) }
+import ./public_tests/common { doubled, nat }
 
 test "zero isn't a modulus" { expect Modulus.new(Nat.zero()) fails ZeroModulus {} }
 
@@ -35,11 +34,11 @@ test "a number that's loaded and finished is its remainder" {
 
 test "every product under a small modulus is right" {
   value = each(1..=20)
-  var modulus = Modulus.new(nat(u64(value)), each(Plan.all))
+  var modulus = Modulus.new(nat(value), each(Plan.all))
   for a in 0..value {
     for b in 0..value {
       product = modulus.mul(modulus.load_int(a), modulus.load_int(b))
-      expect modulus.finish(product) == nat(u64(a * b % value))
+      expect modulus.finish(product) == nat(a * b % value)
     }
   }
 }
@@ -213,8 +212,8 @@ test "a product of short sums needs no carry pass" (seed: u64, bits: ModulusBits
 
 test "doubling runs a carry pass only when the spare bits are used up" {
   value = from_powers([300, 7, 1])
-  var modulus = Modulus.new(value), x = modulus.load_int(1)
-  for _ in 0..400 { x = modulus.add(x, x) }
+  var modulus = Modulus.new(value)
+  x = doubled(edit modulus, modulus.load_int(1), 400)
   expect modulus.finish(x) == remainder(from_powers([400]).to_integer(), value)
 
   // Fourteen limbs of 30 bits have 23 to spare, and both operands are carried each time.
@@ -349,11 +348,6 @@ fn plain_half(number: Integer, modulus: Nat) -> Integer? {
   rest = remainder(number, modulus)
   even = try [rest, rest.add(modulus)].first_where(candidate => not candidate.is_odd())
   even.shr(1).to_integer()
-}
-
-fn doubled(edit modulus: Modulus, take a: Residue, times: Size) -> Residue {
-  for _ in 0..times { a = modulus.add(a, a) }
-  a
 }
 
 // Returns times * a * b - b * c.

@@ -2,7 +2,7 @@ import big { Nat }
 import modfit { Modulus, Plan }
 import random
 import ../core/helpers { ModulusBits, Shape, from_powers, random_number, remainder, sample_modulus }
-import ./residues { divisor_from, grown_residue, nat }
+import ./common { divisor_from, doubled, grown_residue, nat }
 
 test "under a small modulus, a quotient fails just when no number is the divisor's inverse" {
   value = each(1..=24)
@@ -79,8 +79,8 @@ test "under a power of two, only odd numbers have inverses" {
 
 test "a long chain of doublings is inverted by its true remainder" {
   value = from_powers([521], [0])
-  var modulus = Modulus.new(value, each(Plan.all)), x = modulus.load(from_powers([521], [1]))
-  for _ in 0..100 { x = modulus.add(x, x) }
+  var modulus = Modulus.new(value, each(Plan.all))
+  x = doubled(edit modulus, modulus.load(from_powers([521], [1])), 100)
   expect modulus.finish(modulus.inverse(x)) == from_powers([521], [421, 0])
   zero = modulus.add(x, modulus.load(from_powers([100])))
   expect modulus.is_zero(zero)

@@ -2,7 +2,7 @@ import big { Nat }
 import modfit { Modulus, NoHalf, Plan, Residue }
 import random
 import ../core/helpers { ModulusBits, Shape, expect_panic, from_powers, sample_modulus }
-import ./residues { grown_residue, nat }
+import ./common { doubled, grown_residue, nat }
 
 fn finished_half(modulus: Modulus, a: Residue) -> Nat { modulus.finish(modulus.halve(a)) }
 
@@ -91,8 +91,7 @@ test "under an even modulus, an odd remainder has no half" {
 
 test "a long chain of doublings is halved by its true remainder" {
   var modulus = Modulus.new(from_powers([521], [0]), each(Plan.all))
-  var x = modulus.load(from_powers([521], [1]))
-  for _ in 0..100 { x = modulus.add(x, x) }
+  x = doubled(edit modulus, modulus.load(from_powers([521], [1])), 100)
   expect finished_half(modulus, x) == from_powers([521], [99, 0])
 }
 

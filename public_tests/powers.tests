@@ -2,7 +2,7 @@ import big { Nat }
 import modfit { Modulus, Plan }
 import random
 import ../core/helpers { ModulusBits, Shape, from_powers, random_number, sample_modulus }
-import ./residues { divisor_from, grown_residue, nat }
+import ./common { divisor_from, grown_residue, nat }
 
 test "each small power is the one before it times the base" {
   var modulus = Modulus.new(nat(1_000_003), each(Plan.all)), expected = 1

@@ -2,7 +2,7 @@ import big { Nat }
 import modfit { Modulus, NoInverseAt, Plan, Residue }
 import random
 import ../core/helpers { ModulusBits, Shape, expect_panic, from_powers, sample_modulus }
-import ./residues { grown_residue, nat }
+import ./common { grown_residue, nat }
 
 // Returns what a list fails with, or none if it succeeds.
 fn failure_of(edit modulus: Modulus, residues: [Residue]) -> NoInverseAt? {
