@@ -1,0 +1,116 @@
+import modfit { Modulus, Plan }
+import random
+import sim
+import tasks
+import ../core/helpers { expect_panic, from_powers, random_number, remainder }
+import ./common { nat }
+
+test "a residue belongs to the modulus that it came from" {
+  value = from_powers([200, 3])
+  residue = Modulus.new(value).load_int(5)
+  expect Modulus.new(value).owns(residue)
+  expect not Modulus.new(from_powers([200, 4])).owns(residue)
+  expect not Modulus.new(value, :barrett).owns(residue)
+}
+
+test "a sum belongs to the modulus that it came from" {
+  value = from_powers([200, 3])
+  sum = Modulus.new(value).new_sum()
+  expect Modulus.new(value).owns_sum(sum)
+  expect not Modulus.new(from_powers([200, 4])).owns_sum(sum)
+  expect not Modulus.new(value, :barrett).owns_sum(sum)
+}
+
+test "tasks with copies of a modulus can share its residues and sums" {
+  var rng = random.new(1)
+  value = random_number(edit rng, each(60, 300, 2000, 5000))
+  var modulus = Modulus.new(value, each(Plan.all)), start = modulus.new_sum()
+  number = random_number(edit rng, value.bit_length())
+  x = modulus.load(number)
+  modulus.add_product(edit start, x, x)
+
+  factors: List<i32> = [1, -3, 1000]
+  sums = tasks.map(factors, factor => {
+    var own = copy modulus, sum = copy start
+    own.add_product(edit sum, x, own.scale(x, factor))
+    sum
+  })
+
+  for i, factor in factors {
+    var sum = copy sums[i]
+    expected = number.pow(2).to_integer().mul_int(factor + 1)
+    expect modulus.finish(modulus.drain(edit sum)) == remainder(expected, value)
+  }
+}
+
+table Call    | operands: Size {
+  finish      | 1
+  neg         | 1
+  scale       | 1
+  square      | 1
+  carry       | 1
+  drain       | 1
+  is_zero     | 1
+  inverse     | 1
+  halve       | 1
+  pow         | 1
+  pow_int     | 1
+  are_equal   | 2
+  div         | 2
+  add         | 2
+  sub         | 2
+  mul         | 2
+  add_product | 3
+  sub_product | 3
+}
+
+// Makes a call whose operand at `position` comes from `other`.
+fn call_with(take modulus: Modulus, call: Call, position: Size, other: Modulus) {
+  var sources = List.filled(3, modulus)
+  sources[position] = other
+  (a, b, c) = (sources[0].load_int(5), sources[1].load_int(6), sources[2].load_int(7))
+  var sum = sources[0].new_sum()
+  match call {
+    :finish => _ = modulus.finish(a)
+    :neg => _ = modulus.neg(a)
+    :scale => _ = modulus.scale(a, 3)
+    :square => _ = modulus.square(a)
+    :carry => _ = modulus.carry(a)
+    :drain => _ = modulus.drain(edit sum)
+    :is_zero => _ = modulus.is_zero(a)
+    :inverse => _ = modulus.inverse(a) catch _ {}
+    :halve => _ = modulus.halve(a) catch _ {}
+    :div => _ = modulus.div(a, sources[1].load_int(0)) catch _ {}
+    :pow => _ = modulus.pow(a, nat(each(0, 1, 5)))
+    :pow_int => _ = modulus.pow_int(a, each(-1, 0, 1)) catch _ {}
+    :are_equal => _ = modulus.are_equal(a, b)
+    :add => _ = modulus.add(a, b)
+    :sub => _ = modulus.sub(a, b)
+    :mul => _ = modulus.mul(a, b)
+    :add_product => modulus.add_product(edit sum, b, c)
+    :sub_product => modulus.sub_product(edit sum, b, c)
+  }
+}
+
+test "mixing moduli panics, and doesn't give a wrong answer" {
+  sim.allow_panics(1)
+  bits = each(3, 200, 1000)
+  own = Modulus.new(from_powers([bits, 0]), :folding)
+  stranger = each(Modulus.new(from_powers([bits, 1])), Modulus.new(own.value, :barrett))
+  call = each(Call.all)
+  position = each(0..call.operands)
+  call_with(own, call, position, own)
+  expect tasks.isolated(() => call_with(own, call, position, stranger)) fails tasks.StopReport {
+    reason: :panic,
+    ..,
+  }
+}
+
+test "under 1000, every call refuses what was loaded under 1001" {
+  plan = each(Plan.all)
+  (own, stranger) = (Modulus.new(nat(1000), plan), Modulus.new(nat(1001), plan))
+  call = each(Call.all)
+  position = each(0..call.operands)
+  call_with(own, call, position, own)
+  expect_panic(() => call_with(own, call, position, stranger))
+}
