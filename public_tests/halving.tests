@@ -1,7 +1,7 @@
 import big { Nat }
 import modfit { Modulus, NoHalf, Plan, Residue }
 import random
-import ../core/helpers { ModulusBits, Shape, expect_panic, from_powers, sample_modulus }
+import ../core/helpers { ModulusBits, Shape, from_powers, sample_modulus }
 import ./common { doubled, grown_residue, nat }
 
 fn finished_half(modulus: Modulus, a: Residue) -> Nat { modulus.finish(modulus.halve(a)) }
@@ -107,12 +107,4 @@ test "a long chain of halvings is a negative power of 2" {
 test "under a modulus of 1, every half is zero" {
   modulus = Modulus.new(nat(1), each(Plan.all))
   expect finished_half(modulus, modulus.load_int(5)) == nat(0)
-}
-
-test "under 101, halving refuses what was loaded under 103" {
-  plan = each(Plan.all)
-  (own, stranger) = (Modulus.new(nat(101), plan), Modulus.new(nat(103), plan))
-  expect_panic(() => {
-    _ = own.halve(stranger.load_int(10)) catch _ {}
-  })
 }

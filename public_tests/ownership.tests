@@ -1,6 +1,5 @@
 import modfit { Modulus, Plan }
 import random
-import sim
 import tasks
 import ../core/helpers { expect_panic, from_powers, random_number, remainder }
 import ./common { nat }
@@ -64,11 +63,11 @@ table Call    | operands: Size {
   sub_product | 3
 }
 
-// Makes a call whose operand at `position` comes from `other`.
-fn call_with(take modulus: Modulus, call: Call, position: Size, other: Modulus) {
+// Makes a call whose operand at `position` comes from `other`. Its first residue is `first`.
+fn call_with(take modulus: Modulus, call: Call, first: Int, position: Size, other: Modulus) {
   var sources = List.filled(3, modulus)
   sources[position] = other
-  (a, b, c) = (sources[0].load_int(5), sources[1].load_int(6), sources[2].load_int(7))
+  (a, b, c) = (sources[0].load_int(first), sources[1].load_int(6), sources[2].load_int(7))
   var sum = sources[0].new_sum()
   match call {
     :finish => _ = modulus.finish(a)
@@ -92,25 +91,27 @@ fn call_with(take modulus: Modulus, call: Call, position: Size, other: Modulus) 
   }
 }
 
-test "mixing moduli panics, and doesn't give a wrong answer" {
-  sim.allow_panics(1)
-  bits = each(3, 200, 1000)
-  own = Modulus.new(from_powers([bits, 0]), :folding)
-  stranger = each(Modulus.new(from_powers([bits, 1])), Modulus.new(own.value, :barrett))
-  call = each(Call.all)
-  position = each(0..call.operands)
-  call_with(own, call, position, own)
-  expect tasks.isolated(() => call_with(own, call, position, stranger)) fails tasks.StopReport {
-    reason: :panic,
-    ..,
+// Returns pairs of moduli that differ in their numbers or their plans.
+fn strangers() -> List<(Modulus, Modulus)> {
+  var pairs = List<(Modulus, Modulus)>()
+  for bits in [3, 200, 1000] {
+    own = Modulus.new(from_powers([bits, 0]), :folding)
+    pairs.push((own, Modulus.new(from_powers([bits, 1]))))
+    pairs.push((own, Modulus.new(own.value, :barrett)))
   }
+
+  for plan in Plan.all {
+    pairs.push((Modulus.new(nat(1000), plan), Modulus.new(nat(1001), plan)))
+    pairs.push((Modulus.new(nat(101), plan), Modulus.new(nat(103), plan)))
+  }
+
+  pairs
 }
 
-test "under 1000, every call refuses what was loaded under 1001" {
-  plan = each(Plan.all)
-  (own, stranger) = (Modulus.new(nat(1000), plan), Modulus.new(nat(1001), plan))
+test "mixing moduli panics, and doesn't give a wrong answer" {
+  (own, stranger) = each(strangers())
   call = each(Call.all)
-  position = each(0..call.operands)
-  call_with(own, call, position, own)
-  expect_panic(() => call_with(own, call, position, stranger))
+  (first, position) = (each(5, 10), each(0..call.operands))
+  call_with(own, call, first, position, own)
+  expect_panic(() => call_with(own, call, first, position, stranger))
 }
