@@ -64,3 +64,14 @@ test "a sum of products is carried only when its columns are full" {
   expect modulus.finish(modulus.drain(edit sum)) == remainder(expected, value)
   expect modulus.finish(modulus.drain(edit sum)) == nat(0)
 }
+
+test "a copy of a modulus goes on counting carry passes by itself" {
+  var first = Modulus.new(nat(1000), each(Plan.all))
+  _ = first.carry(first.load_int(7))
+  expect first.carry_passes() == 1
+
+  var second = copy first
+  seven = second.carry(second.load_int(7))
+  expect second.carry_passes() == 2 and first.carry_passes() == 1
+  expect second.finish(seven) == nat(7)
+}

@@ -42,6 +42,18 @@ test "tasks with copies of a modulus can share its residues and sums" {
   }
 }
 
+test "a modulus that's planned afresh can work on a sum, whose copy stays as it was" {
+  (value, plan) = (nat(10).pow(3220), each(Plan.all))
+  var first = Modulus.new(value, plan), second = Modulus.new(value, plan), sum = first.new_sum()
+  expect first.finish(first.drain(edit sum)) == nat(0)
+
+  first.add_product(edit sum, first.load_int(30), first.load_int(40))
+  var earlier = copy sum
+  second.sub_product(edit sum, second.load_int(5), second.load_int(6))
+  expect second.finish(second.drain(edit sum)) == nat(1170)
+  expect first.finish(first.drain(edit earlier)) == nat(1200)
+}
+
 table Call    | operands: Size {
   finish      | 1
   neg         | 1

@@ -26,6 +26,21 @@ test "products and squares are true remainders" (seed: u64, shape: Shape, bits: 
   expect modulus.finish(modulus.square(product)) == remainder(a.mul(b).pow(2).to_integer(), value)
 }
 
+test "a residue may be scaled by zero, or by either end of an i32" {
+  var modulus = Modulus.new(nat(1000), each(Plan.all))
+  (factor, expected) = each((i32(0), 0), (i32.max_value(), 529), (i32.min_value(), 464))
+  expect modulus.finish(modulus.scale(modulus.load_int(7), factor)) == nat(expected)
+}
+
+test "a long product isn't changed by the right-hand factor before it" {
+  (value, root) = (nat(10).pow(3220), nat(10).pow(1610).to_integer())
+  var modulus = Modulus.new(value, each(Plan.all))
+  (x, y) = (modulus.load_integer(root.add_int(1)), modulus.load_integer(root.sub_int(1)))
+  expect modulus.finish(modulus.mul(x, y)).add(nat(1)) == value
+  expect modulus.finish(modulus.mul(x, modulus.neg(y))) == nat(1)
+  expect modulus.finish(modulus.mul(x, modulus.load_int(0))) == nat(0)
+}
+
 // Returns the remainder of `count` times the square of x, which is added up as a sum of products.
 fn sum_of_squares(edit modulus: Modulus, x: Residue, count: Size) -> Nat {
   var sum = modulus.new_sum()
