@@ -53,7 +53,7 @@ A sum or a product reuses its first operand's memory, so `x = field.mul(x, y)` d
 demo/main.stet finds Mersenne primes and the last digits of a huge Fibonacci number. Build it with `stet build demo/main.stet -o tmp/demo`, and run `tmp/demo`.
 
 ## Speed
-These are nanoseconds for one operation on a shared Intel Xeon with AVX-512, from bench/main.stet, which builds as the demo does. They vary by about 30% with what else the machine is doing.
+These are nanoseconds for one operation on a shared Intel Xeon with AVX-512, from bench/calls.stet, which builds as the demo does. They vary by about 30% with what else the machine is doing.
 
 | Modulus | Plan | `mul` | `square` | `add_product` | `add` | `big.mul_mod` |
 |-|-|-:|-:|-:|-:|-:|
@@ -73,7 +73,7 @@ Up to 129 bits, or 85 under folding, a number is three Ints. Longer ones are kep
 
 From about 4,300 bits, products use Fourier transforms, and the transform of the last right-hand factor is kept. So put a factor that repeats on the right, as `mul` and `add_product` do in the table. `Modulus.new` costs as much as tens of products, so keep the Modulus.
 
-bench/load.stet times whole jobs, from loading to finishing: a chain of squares, Horner's rule, a matrix product and an elliptic-curve formula.
+bench/jobs.stet times whole jobs, from loading to finishing: a chain of squares, Horner's rule, a matrix product and an elliptic-curve formula.
 
 ### When to ask for Barrett
 The plan is chosen by the modulus's shape, and folding isn't always the quicker. Try `Modulus.new(value, :barrett)` if:
