@@ -1,21 +1,19 @@
-// Times each plan on moduli of several shapes, beside big's multiplication and division. Each time
-// is in nanoseconds for one operation, in a chain where it needs the result of the one before.
+// Times single calls on moduli of several shapes, beside big's multiplication and division. Each
+// time is in nanoseconds for one call, in a chain where it needs the result of the one before.
 
 import big { Nat }
 import modfit { Modulus, Plan }
-import unicode
-import ./common { dense, elapsed, moduli }
+import ./common { best_times, dense, moduli_for_calls, nanoseconds, table_of }
 
 const rounds = 200
-const round_time = 400us
+const round_nanoseconds = 400_000.0
 
-// `run` is given how many operations to do. The best round is the one that was least disturbed.
-fn nanoseconds(run: fn(Int)) -> Text {
+// Finds how many calls fill a round, and returns the time for one in the best round.
+fn time_of(call: fn()) -> Text {
   var count = 1
-  while elapsed(() => run(count)) < round_time { count *= 2 }
-  var best = elapsed(() => run(count))
-  for _ in 1..rounds { best = min(best, elapsed(() => run(count))) }
-  (best.micros() * 1000 / count).with_commas()
+  while nanoseconds(count, _ => call()) * F64(count) < round_nanoseconds { count *= 2 }
+  [best] = best_times(rounds, _ => [nanoseconds(count, _ => call())])
+  (best.to_int() else panic("a time is finite")).with_commas()
 }
 
 fn row(name: Str, value: Nat) -> List<Text> {
@@ -30,16 +28,14 @@ fn row(name: Str, value: Nat) -> List<Text> {
   [
     name,
     modulus.plan.name,
-    nanoseconds(count => for _ in 0..count { x = modulus.mul(x, y) }),
-    nanoseconds(count => for _ in 0..count { x = modulus.square(x) }),
-    nanoseconds(count => for _ in 0..count { modulus.add_product(edit sum, x, y) }),
-    nanoseconds(count => for _ in 0..count { x = modulus.add(x, y) }),
-    nanoseconds(count => for _ in 0..count { other_x = other.mul(other_x, other_y) }),
-    nanoseconds(
-      count => for _ in 0..count {
-        number = big.mul_mod(number, factor, value) else panic("no modulus here is 0")
-      }
-    ),
+    time_of(() => { x = modulus.mul(x, y) }),
+    time_of(() => { x = modulus.square(x) }),
+    time_of(() => { modulus.add_product(edit sum, x, y) }),
+    time_of(() => { x = modulus.add(x, y) }),
+    time_of(() => { other_x = other.mul(other_x, other_y) }),
+    time_of(() => {
+      number = big.mul_mod(number, factor, value) else panic("no modulus here is 0")
+    }),
   ]
 }
 
@@ -48,8 +44,6 @@ fn main() {
     ["modulus", "plan", "mul", "square", "add_product", "add", "other plan's mul", "big.mul_mod"],
   ]
 
-  for (name, value) in moduli() { rows.push(row(name, value)) }
-  alignments: List<unicode.Align> =
-    List.filled_by(8, column => if column < 2 { :left } else { :right })
-  Console.print(unicode.format_table(rows, alignments))
+  for (name, value) in moduli_for_calls() { rows.push(row(name, value)) }
+  Console.print(table_of(rows, labels: 2))
 }

@@ -7,8 +7,8 @@
 import big { Nat }
 import modfit { Modulus, Residue }
 import random { Rng }
-import unicode
 import xxh
+import ./common { power, random_bits, table_of, well_known_moduli }
 
 // Each job is repeated until it has had this long.
 const share = 60ms
@@ -80,14 +80,6 @@ fn doublings(edit modulus: Modulus, point: [Residue], a: Residue) -> List<Nat> {
   [modulus.finish(x), modulus.finish(y), modulus.finish(z)]
 }
 
-fn power(exponent: Size) -> Nat { Nat.from_u64(1).shl(exponent) }
-
-fn minus(a: Nat, b: Nat) -> Nat { a.checked_sub(b) else panic("b is the smaller") }
-
-fn random_bits(edit rng: Rng, bits: Size) -> Nat {
-  Nat.from_bytes(rng.bytes(bits.ceil_div(8))).low_bits(bits)
-}
-
 fn random_below(edit rng: Rng, limit: Nat) -> Nat {
   loop {
     number = random_bits(edit rng, limit.bit_length())
@@ -95,17 +87,10 @@ fn random_below(edit rng: Rng, limit: Nat) -> Nat {
   }
 }
 
-fn moduli() -> List<(Text, Nat)> {
+fn moduli_for_jobs() -> List<(Text, Nat)> {
   one = power(0)
-  var named: List<(Text, Nat)> = [
-    ("2^255 - 19", minus(power(255), Nat.from_u64(19))),
-    ("P-256", minus(power(256).add(power(192)).add(power(96)), power(224).add(one))),
-    ("2^521 - 1", minus(power(521), one)),
-    ("2^2203 - 1", minus(power(2203), one)),
-    ("3 * 2^2208 + 1", power(2209).add(power(2208)).add(one)),
-    ("2^44497 - 1", minus(power(44_497), one)),
-    ("10^300", Nat.from_u64(10).pow(300)),
-  ]
+  var named = well_known_moduli()
+  named.push(("10^300", Nat.from_u64(10).pow(300)))
 
   var rng = random.new(1)
   for bits in [128, 256, 1024, 2048, 4096, 16_384] {
@@ -144,7 +129,7 @@ fn main() {
   word = Env.args().first() else ""
   var rows: List<List<Text>> = [["modulus", "chain", "horner", "matrix", "curve"]]
   var checksum: u64 = 0
-  for (name, value) in moduli() {
+  for (name, value) in moduli_for_jobs() {
     if not name.contains(word) { continue }
     var modulus = Modulus.new(value), row: List<Text> = [name]
     for job in Job.all {
@@ -156,9 +141,7 @@ fn main() {
     rows.push(row)
   }
 
-  for line in unicode.format_table(rows, [:left, :right, :right, :right, :right]).lines() {
-    Log.line("{line}")
-  }
+  for line in table_of(rows, labels: 1).lines() { Log.line("{line}") }
 
   Console.print(checksum.hex(16))
 }

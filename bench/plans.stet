@@ -3,8 +3,7 @@
 
 import big { Nat }
 import modfit { Modulus, Plan }
-import unicode
-import ./common { dense, elapsed, minus, power }
+import ./common { best_times, dense, minus, nanoseconds, power, table_of }
 
 const rounds = 30
 
@@ -43,20 +42,16 @@ fn less_words(bits: Size, count: Size) -> Nat {
 fn product_time(edit modulus: Modulus, count: Size) -> F64 {
   var x = modulus.load(dense(modulus.value.bit_length(), seed: 1))
   y = modulus.square(x)
-  elapsed(() => for _ in 0..count { x = modulus.mul(x, y) }).float_seconds()
+  nanoseconds(count, _ => { x = modulus.mul(x, y) })
 }
 
-// The plans take turns, so that a busy spell on the machine slows them both alike.
 fn multiple(value: Nat) -> Text {
   var chosen = Modulus.new(value), barrett = Modulus.new(value, :barrett)
   if chosen.plan is :barrett { return "not folded" }
 
   count = Int(1_000_000).ceil_div(value.bit_length()) + 3
-  var best_chosen = F64.infinity(), best_barrett = F64.infinity()
-  for _ in 0..rounds {
-    best_chosen = min(best_chosen, product_time(edit chosen, count))
-    best_barrett = min(best_barrett, product_time(edit barrett, count))
-  }
+  [best_chosen, best_barrett] =
+    best_times(rounds, _ => [product_time(edit chosen, count), product_time(edit barrett, count)])
 
   (best_chosen / best_barrett).to_fixed(1)
 }
@@ -68,5 +63,5 @@ fn main() {
     rows.push(["{bits}"] + shapes(bits).map(shape => multiple(shape.1)))
   }
 
-  Console.print(unicode.format_table(rows, List.filled(rows[0].size, unicode.Align.right)))
+  Console.print(table_of(rows, labels: 0))
 }

@@ -2,19 +2,11 @@
 
 import big { Nat }
 import modfit { Modulus, Residue }
-import unicode
-import ./common { dense, elapsed, moduli }
+import ./common { best_times, dense, moduli_for_calls, nanoseconds, table_of }
 
 const rounds = 25
 const exponent_bits = 1024
 const list_size = 2000
-
-// These are the best times so far, in nanoseconds.
-data Times { mul: F64, pow: F64, inverse: F64, list: F64 }
-
-fn nanoseconds(count: Size, run: fn(Size)) -> F64 {
-  elapsed(() => for i in 0..count { run(i) }).float_seconds() * 1e9 / F64(count)
-}
 
 // Returns different residues, which all have inverses.
 fn units(edit modulus: Modulus) -> List<Residue> {
@@ -27,49 +19,36 @@ fn units(edit modulus: Modulus) -> List<Residue> {
   powers
 }
 
-// The calls take turns, so that a busy spell on the machine slows them all alike. Each round has
-// new exponents and residues, whose branches the processor can't have learned.
-fn times(take modulus: Modulus) -> Times {
+fn row(name: Str, value: Nat) -> List<Text> {
+  var modulus = Modulus.new(value) catch _ { panic("no modulus here is 0") }
   residues = units(edit modulus)
-  repeats = Int(4096).ceil_div(modulus.value.bit_length())
-  slowest = F64.infinity()
-  var best = Times { mul: slowest, pow: slowest, inverse: slowest, list: slowest }
+  repeats = Int(4096).ceil_div(value.bit_length())
   var x = copy residues[0]
-  for round in 0..rounds {
+  [mul, pow, inverse, list] = best_times(rounds, round => {
+    // Each round has new exponents and residues, whose branches the processor can't have learned.
     first = round * repeats
     exponents = List.filled_by(repeats, i => dense(exponent_bits, first + i))
-    mul = nanoseconds(repeats * 1000, _ => { x = modulus.mul(x, residues[1]) })
-    pow = nanoseconds(repeats, i => { x = modulus.pow(residues[first + i], exponents[i]) })
-    inverse = nanoseconds(repeats, i => {
-      x = modulus.inverse(residues[first + i]) catch _ { panic("each has an inverse") }
-    })
+    [
+      nanoseconds(repeats * 1000, _ => { x = modulus.mul(x, residues[1]) }),
+      nanoseconds(repeats, i => { x = modulus.pow(residues[first + i], exponents[i]) }),
+      nanoseconds(repeats, i => {
+        x = modulus.inverse(residues[first + i]) catch _ { panic("each has an inverse") }
+      }),
+      nanoseconds(1, _ => {
+        x = (modulus.inverses(residues) catch _ { panic("each has an inverse") })[0]
+      }),
+    ]
+  })
 
-    list = nanoseconds(1, _ => {
-      x = (modulus.inverses(residues) catch _ { panic("each has an inverse") })[0]
-    })
-
-    best = Times {
-      mul: min(best.mul, mul),
-      pow: min(best.pow, pow),
-      inverse: min(best.inverse, inverse),
-      list: min(best.list, list),
-    }
-  }
-
-  best
-}
-
-fn row(name: Str, value: Nat) -> List<Text> {
-  best = times(Modulus.new(value) catch _ { panic("no modulus here is 0") })
-  per_bit = best.pow / F64(exponent_bits)
+  per_bit = pow / F64(exponent_bits)
   [
     name,
-    best.mul.to_fixed(0),
-    (best.pow / 1000.0).to_fixed(0),
-    (per_bit / best.mul).to_fixed(2),
-    (best.inverse / 1000.0).to_fixed(1),
-    (best.inverse / (per_bit * F64(value.bit_length()))).to_fixed(3),
-    ((best.list - best.inverse) / F64(list_size) / best.mul).to_fixed(1),
+    mul.to_fixed(0),
+    (pow / 1000.0).to_fixed(0),
+    (per_bit / mul).to_fixed(2),
+    (inverse / 1000.0).to_fixed(1),
+    (inverse / (per_bit * F64(value.bit_length()))).to_fixed(3),
+    ((list - inverse) / F64(list_size) / mul).to_fixed(1),
   ]
 }
 
@@ -78,8 +57,6 @@ fn main() {
     ["modulus", "mul ns", "pow us", "muls a bit", "inverse us", "of a full power", "muls an item"],
   ]
 
-  for (name, value) in moduli() { rows.push(row(name, value)) }
-  alignments: List<unicode.Align> =
-    List.filled_by(7, column => if column == 0 { :left } else { :right })
-  Console.print(unicode.format_table(rows, alignments))
+  for (name, value) in moduli_for_calls() { rows.push(row(name, value)) }
+  Console.print(table_of(rows, labels: 1))
 }
