@@ -10,8 +10,8 @@
 7. A program that uses any of the package's calls can be proved and released, with nothing cached and no edits to the package. So can one whose claims restate what README.md calls proved, whether or not it trusts the package.
 
 ## Other rules that a user would notice
-- "Few signed bits" means at most 8.
-- "Close to a power of two" means that the distance has at most half as many bits as the modulus, and has signed bits in at most 32 of its 64-bit words.
+- A modulus is folded if it has at most 8 signed bits, which are powers of two that are added or subtracted.
+- It's also folded if it's close to a power of two. That means that the distance has at most half as many bits as the modulus, and has signed bits in at most 32 of its 64-bit words.
 - Under a modulus of 1, every finished value is 0, and zero is its own inverse.
 - A residue of another modulus or plan is refused even where the answer doesn't need its value, and before any failure to find an inverse or a half.
 - No carry pass runs until an operation needs one. A sum that doesn't fit then carries each operand that's within two bits of full, even if carrying one would do.
