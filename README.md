@@ -91,7 +91,7 @@ The proofs stop here:
 - They rely on the claims of Stet's package `big`.
 
 ## What's only tested
-**Products and sums of products are only tested above 1,373 bits under folding, or 1,417 under Barrett.** So is what's built on them there: the value of a power or a quotient, both the answers and the failure of `inverses`, and that the plans agree.
+**Above 1,373 bits under folding, or 1,417 under Barrett, products and sums of products are only tested.** So is what's built on them: the value of a power or a quotient, both the answers and the failure of `inverses`, and that the plans agree.
 
 At those lengths, the words are checked as the program runs. A product is first worked out as *columns*, each of which adds up the products of limbs that belong in one place. A call panics if a column, or a limb that a reduction leaves, has outgrown its tracked bound, or if the highest column is too large to reduce. Those checks don't show that the words are whole or have the true remainder, and don't cover the working sums inside a product or a reduction. Indexes and Int arithmetic that aren't proved safe are checked too.
 
