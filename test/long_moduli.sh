@@ -1,9 +1,9 @@
 #!/bin/sh
-# Builds built/long_moduli.stet and runs it. It's in a folder of its own because a program that's
-# directly in test/ is run as a script, which is many times slower.
+# Builds built_tests/long_moduli.stet and runs it. That isn't in test/, because Stet would run it as
+# a script, which is many times slower.
 set -eu
 work=$(mktemp -d)
 trap 'rm -rf "$work"' EXIT
 
-stet build test/built/long_moduli.stet -o "$work/long_moduli"
+stet build built_tests/long_moduli.stet -o "$work/long_moduli"
 "$work/long_moduli"

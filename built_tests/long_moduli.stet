@@ -4,10 +4,10 @@
 import big { Integer, Nat }
 import modfit { Modulus, NoInverseAt, Plan, ProductSum, Residue }
 import random { Rng }
-import ../../core/engine { layout_for }
-import ../../core/plan { plan_for }
-import ../../reduction/barrett
-import ../../reduction/folding
+import ../core/engine { layout_for }
+import ../core/plan { plan_for }
+import ../reduction/barrett
+import ../reduction/folding
 
 // A dense modulus of more bits than this takes too long to fold.
 const max_dense_fold = 200_000
